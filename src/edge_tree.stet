@@ -1,0 +1,52 @@
+// Finds the edges that are near a place without looking at them all. Edges that follow each other
+// in an outline are close together, so the tree just halves their list.
+import ./grid { Bounds, Coordinate, Segment }
+
+const edges_per_leaf = 4
+
+pub type EdgeTree { pub readonly edges: List<Segment>, root: Node }
+
+// The edges from `first` up to `end`, and a rectangle around them.
+type Node { first: Size, end: Size, bounds: Bounds, halves: Halves }
+type Halves = leaf | split(Node, Node)
+
+pub fn EdgeTree.new(take edges: List<Segment>) -> EdgeTree {
+  require edges.size > 0
+
+  root = build(edges, 0, edges.size)
+  EdgeTree { edges, root }
+}
+
+fn build(edges: [Segment], first: Size, end: Size) -> Node {
+  require first < end <= edges.size
+
+  if end - first <= edges_per_leaf {
+    var bounds = edges[first].bounds()
+    for i in first..end { bounds = bounds.joined(edges[i].bounds()) }
+    return Node { first, end, bounds, halves: :leaf }
+  }
+
+  middle = (first + end) / 2
+  (before, after) = (build(edges, first, middle), build(edges, middle, end))
+  Node { first, end, bounds: before.bounds.joined(after.bounds), halves: :split(before, after) }
+}
+
+// Returns the positions, in order, of the edges whose rectangles are within `reach` of `place`.
+pub fn EdgeTree.near(self, place: Bounds, reach: Coordinate) -> List<Size> {
+  var found = List<Size>()
+  collect(@root, @edges, place, reach, edit found)
+  found
+}
+
+fn collect(node: Node, edges: [Segment], place: Bounds, reach: Coordinate, edit found: List<Size>) {
+  if place.is_beyond(node.bounds, reach) { return }
+  match node.halves {
+    :leaf => for i in node.first..node.end {
+      if not place.is_beyond(edges[i].bounds(), reach) { found.push(i) }
+    }
+    :split(before, after) => {
+      collect(before, edges, place, reach, edit found)
+      collect(after, edges, place, reach, edit found)
+    }
+  }
+}
