@@ -1,0 +1,127 @@
+// The outline of a part: a closed polygon that never touches itself.
+import ./edge_tree { EdgeTree }
+import ./grid { Point, Segment, steps_per_mm }
+
+// How far from the origin a corner may be, along each axis.
+const max_mm = 10_000
+
+// A corner is known to the user by its line in the file.
+pub data Corner { point: Point, line: Int }
+
+pub fn Corner.label(self) -> Text { "line {@line} {@point.label()}" }
+
+// The corners run clockwise, so the part is to the right of each edge and the cutter to its left.
+// The first is the lowest of the leftmost, and the outline turns at every one. Edge i runs from
+// corner i to the next.
+pub type Outline { pub readonly corners: List<Corner>, pub readonly tree: EdgeTree }
+
+pub type BadOutline =
+  | not_a_point(line: Int)
+  | out_of_range(line: Int)
+  | too_few_corners
+  | touches_itself(edge: (Int, Int), other: (Int, Int))  // Each edge is the lines of its ends.
+
+pub fn BadOutline.message(self) -> Text {
+  match self {
+    :not_a_point(line) => "line {line}: expected two numbers, x and y"
+    :out_of_range(line) => "line {line}: a corner must be within {max_mm} mm of each axis"
+    :too_few_corners => "an outline needs at least three different corners"
+    :touches_itself((a, b), (c, d)) =>
+      "the edge between lines {a} and {b} touches the edge between lines {c} and {d}"
+  }
+}
+
+// Reads a corner from each line, as x and y in millimeters. A # begins a comment.
+pub fn Outline.parse(text: Str) -> Outline {
+  var corners = List<Corner>()
+  for index, whole_line in text.lines() {
+    line = index + 1
+    words = whole_line.cut('#').0.words().list()
+    if words.is_empty() { continue }
+    [x, y] = words else fail BadOutline.not_a_point(line)
+    point = Point { x: parse_coordinate(x, line), y: parse_coordinate(y, line) }
+    corners.push(Corner { point, line })
+  }
+
+  Outline.through(corners)
+}
+
+// Rounds to the grid, since drawing programs write more places than a machine can use.
+fn parse_coordinate(word: Str, line: Int) -> Int {
+  number = word.to_float() else fail BadOutline.not_a_point(line)
+  if number.is_nan() { fail BadOutline.not_a_point(line) }
+  if number.abs() > max_mm { fail BadOutline.out_of_range(line) }
+  (number * steps_per_mm).round().to_int() else panic("the number is in range")
+}
+
+// The corners may run either way round, and may repeat the one before.
+fn Outline.through(take listed: List<Corner>) -> Outline {
+  listed.dedup_by(corner => corner.point)
+  if listed.size > 1 and listed[0].point == listed[listed.size - 1].point { _ = listed.pop() }
+  if listed.size < 3 { fail BadOutline.too_few_corners }
+
+  corners = clockwise_from_left(turning_corners(listed))
+  edges = List.filled_by(corners.size, i => {
+    Segment { from: corners[i].point, to: corners[(i + 1) % corners.size].point }
+  })
+
+  outline = Outline { corners, tree: EdgeTree(edges) }
+  outline.fail_if_touching()
+  outline
+}
+
+// Leaves out the points where the outline goes straight on.
+fn turning_corners(listed: [Corner]) -> List<Corner> {
+  var corners = List<Corner>()
+  for i, corner in listed {
+    (previous, next) = (listed[(i - 1).floor_mod(listed.size)], listed[(i + 1) % listed.size])
+    (before, after) = (corner.point.minus(previous.point), next.point.minus(corner.point))
+    if before.cross(after) != 0 {
+      corners.push(corner)
+    } else if before.dot(after) < 0 {
+      fail BadOutline.touches_itself((previous.line, corner.line), (corner.line, next.line))
+    }
+  }
+
+  corners
+}
+
+fn clockwise_from_left(corners: [Corner]) -> List<Corner> {
+  count = corners.size
+  first = corners.find_min_by(corner => (corner.point.x, corner.point.y))
+    else panic("a closed outline turns somewhere")
+
+  // The leftmost corner is an outside corner, so it turns the way that the whole outline does.
+  here = corners[first].point
+  before = here.minus(corners[(first - 1).floor_mod(count)].point)
+  after = corners[(first + 1) % count].point.minus(here)
+  stride = if before.cross(after) < 0 { 1 } else { -1 }
+  List.filled_by(count, i => corners[(first + stride * i).floor_mod(count)])
+}
+
+fn Outline.fail_if_touching(self) {
+  for i, edge in @tree.edges {
+    for j in @tree.near(edge.bounds(), 0) {
+      // Neighbors share a corner, and nothing more, since the outline turns there.
+      if i + 1 < j < i + @size() - 1 and edge.touches(@edge(j)) {
+        fail BadOutline.touches_itself(@edge_lines(i), @edge_lines(j))
+      }
+    }
+  }
+}
+
+pub fn Outline.size(self) -> Int { @corners.size }
+
+// These count round and round, so corner -1 is the last.
+pub fn Outline.corner(self, i: Int) -> Corner { @corners[i.floor_mod(@size())] }
+pub fn Outline.edge(self, i: Int) -> Segment { @tree.edges[i.floor_mod(@size())] }
+
+pub fn Outline.is_outside_corner(self, i: Int) -> Bool {
+  @edge(i - 1).delta().cross(@edge(i).delta()) < 0
+}
+
+// The lines in the file of an edge's two ends, the earlier first.
+pub fn Outline.edge_lines(self, i: Int) -> (Int, Int) {
+  (from, to) = (@corner(i).line, @corner(i + 1).line)
+  (min(from, to), max(from, to))
+}

@@ -1,0 +1,50 @@
+fn lines_of(text: Str) -> List<Int> { Outline.parse(text).corners.map(corner => corner.line) }
+
+fn complaint(text: Str) -> Text {
+  _ = Outline.parse(text) catch e { return e.message() }
+  "accepted"
+}
+
+test "corners run clockwise from the left, whichever way they were listed" {
+  expect lines_of("9 9\n9 0\n0 0\n0 9") == [3, 4, 1, 2]
+  expect lines_of("0 9\n0 0\n9 0\n9 9") == [2, 1, 4, 3]
+}
+
+test "comments, repeats and points on a straight edge are left out" {
+  expect lines_of("# A plate\n0 0\n\n0 5\n0 9 # top\r\n0 9\n\t9  0\n0 0\n") == [2, 5, 7]
+}
+
+test "numbers are rounded to the grid" {
+  corners = Outline.parse("-1.23456 0\n1e1 0.00004\n10000 -10000").corners
+  expect corners.map(corner => corner.point.fields()) == ["-1.2346 0", "10 0", "10000 -10000"]
+}
+
+test "inside and outside corners are told apart" {
+  ell = Outline.parse("0 0\n0 20\n10 20\n10 10\n20 10\n20 0")
+  expect List.filled_by(6, i => ell.is_outside_corner(i)) == [true, true, true, false, true, true]
+}
+
+test complaint {
+  "0 0\n1"        => "line 2: expected two numbers, x and y"
+  "0 0 0"         => "line 1: expected two numbers, x and y"
+  "0 x"           => "line 1: expected two numbers, x and y"
+  "nan 0"         => "line 1: expected two numbers, x and y"
+  "0 -10000.001"  => "line 1: a corner must be within 10000 mm of each axis"
+  ""              => "an outline needs at least three different corners"
+  "0 0\n1 1\n0 0" => "an outline needs at least three different corners"
+}
+
+test "an outline that crosses, touches or doubles back on itself is refused" {
+  expect complaint("0 0\n9 9\n9 0\n0 9")
+    == "the edge between lines 3 and 4 touches the edge between lines 1 and 2"
+  expect Outline.parse("0 0\n0 9\n5 0\n9 9\n9 0") fails BadOutline.touches_itself(_, _)
+  expect Outline.parse("0 0\n0 9\n0 5\n9 0") fails BadOutline.touches_itself((1, 2), (2, 3))
+  expect Outline.parse("0 0\n1 1\n2 2") fails BadOutline.touches_itself(_, _)
+}
+
+type Small = Int where 0 <= it <= 3
+
+test "any list of points is refused, or encloses an area clockwise" (points: List<(Small, Small)>) {
+  outline = Outline.parse(points.map(((x, y)) => "{x} {y}").join("\n")) catch _ { return }
+  expect outline.tree.edges.sum(edge => edge.from.x * edge.to.y - edge.to.x * edge.from.y) < 0
+}
