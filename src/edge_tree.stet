@@ -5,10 +5,25 @@ import ./grid { Bounds, Coordinate, Segment }
 const edges_per_leaf = 4
 
 pub type EdgeTree { pub readonly edges: List<Segment>, root: Node }
+  claim @root.first == 0 and @root.end == @edges.size and is_sound(@root, @edges)
 
 // The edges from `first` up to `end`, and a rectangle around them.
 type Node { first: Size, end: Size, bounds: Bounds, halves: Halves }
 type Halves = leaf | split(Node, Node)
+
+// Each rectangle holds its edges, and each pair of halves leaves none out.
+spec fn is_sound(node: Node, edges: [Segment]) -> Bool {
+  node.first <= node.end <= edges.size
+    and (every i in node.first..node.end { node.bounds.holds(edges[i]) })
+    and match node.halves {
+      :leaf => true
+      :split(before, after) => before.first == node.first
+        and before.end == after.first
+        and after.end == node.end
+        and is_sound(before, edges)
+        and is_sound(after, edges)
+    }
+}
 
 pub fn EdgeTree.new(take edges: List<Segment>) -> EdgeTree {
   require edges.size > 0
@@ -19,10 +34,16 @@ pub fn EdgeTree.new(take edges: List<Segment>) -> EdgeTree {
 
 fn build(edges: [Segment], first: Size, end: Size) -> Node {
   require first < end <= edges.size
+  claim result.first == first and result.end == end and is_sound(result, edges)
 
   if end - first <= edges_per_leaf {
     var bounds = edges[first].bounds()
-    for i in first..end { bounds = bounds.joined(edges[i].bounds()) }
+    for i in first..end {
+      invariant every done in first..i { bounds.holds(edges[done]) }
+
+      bounds = bounds.joined(edges[i].bounds())
+    }
+
     return Node { first, end, bounds, halves: :leaf }
   }
 
@@ -33,12 +54,20 @@ fn build(edges: [Segment], first: Size, end: Size) -> Node {
 
 // Returns the positions, in order, of the edges whose rectangles are within `reach` of `place`.
 pub fn EdgeTree.near(self, place: Bounds, reach: Coordinate) -> List<Size> {
+  claim every i in 0..@edges.size { result.has(i) or place.is_beyond(@edges[i].bounds(), reach) }
+
   var found = List<Size>()
   collect(@root, @edges, place, reach, edit found)
   found
 }
 
 fn collect(node: Node, edges: [Segment], place: Bounds, reach: Coordinate, edit found: List<Size>) {
+  proved require is_sound(node, edges)
+  claim every i in old found { found.has(i) }
+  claim every i in node.first..node.end {
+    found.has(i) or place.is_beyond(edges[i].bounds(), reach)
+  }
+
   if place.is_beyond(node.bounds, reach) { return }
   match node.halves {
     :leaf => for i in node.first..node.end {

@@ -81,6 +81,13 @@ pub fn Bounds.joined(self, other: Bounds) -> Bounds {
   }
 }
 
+pub spec fn Bounds.holds(self, segment: Segment) -> Bool {
+  @low.x <= segment.from.x <= @high.x
+    and @low.y <= segment.from.y <= @high.y
+    and @low.x <= segment.to.x <= @high.x
+    and @low.y <= segment.to.y <= @high.y
+}
+
 // Whether the two rectangles are more than `reach` apart.
 pub fn Bounds.is_beyond(self, other: Bounds, reach: Coordinate) -> Bool {
   x = max(0, max(@low.x - other.high.x, other.low.x - @high.x))

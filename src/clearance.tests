@@ -1,0 +1,57 @@
+import random
+import ./grid { Point }
+
+// A square whose sides are 10 mm.
+fn square() -> EdgeTree {
+  corners = [at(0, 0), at(0, 100_000), at(100_000, 100_000), at(100_000, 0)]
+  EdgeTree(List.filled_by(4, i => Segment { from: corners[i], to: corners[(i + 1) % 4] }))
+}
+
+fn at(x: Int, y: Int) -> Point { Point { x, y } }
+
+fn passes(from: Point, to: Point, center: Point? = none) -> Bool {
+  is_clear(Move { from, to, center }, square(), 30_000)
+}
+
+test "a straight move may be seven steps too close, and no more" {
+  expect passes(at(-29_993, 0), at(-29_993, 100_000))
+  expect not passes(at(-29_993, 0), at(-29_992, 100_000))
+}
+
+test "a move whose ends are clear can still graze a corner or cross the part" {
+  expect not passes(at(-30_000, 100_000), at(0, 130_000))
+  expect not passes(at(-90_000, 50_000), at(190_000, 50_000))
+}
+
+test "an arc is judged by its middle too" {
+  expect passes(at(-30_000, 100_000), at(0, 130_000), at(0, 100_000))
+  expect not passes(at(0, 130_000), at(-30_000, 100_000), at(0, 100_000))
+  expect not passes(at(-40_000, 70_000), at(-40_000, 30_000), at(-40_000, 50_000))
+}
+
+test "the largest coordinates don't overflow" {
+  far = 200_000_000
+  diagonal = Segment { from: at(-far, -far), to: at(far, far) }
+  expect is_apart(diagonal, Segment { from: at(-far, far), to: at(0, far) }, 10_000_000)
+}
+
+// The proof says that the check is safe. This says that it isn't too strict.
+test "the check agrees with a search along both segments" (seed: u32) {
+  var rng = random.new(seed)
+  ends = List.filled_by(4, _ => at(rng.below(40), rng.below(40)))
+  (a, b) = (Segment { from: ends[0], to: ends[1] }, Segment { from: ends[2], to: ends[3] })
+
+  var closest = F64.infinity()
+  for s in 0..=60 {
+    for t in 0..=60 {
+      on_a = a.from.vector().mix(a.to.vector(), F64(s) / 60)
+      closest = min(closest, (on_a - b.from.vector().mix(b.to.vector(), F64(t) / 60)).length())
+    }
+  }
+
+  // The search may miss the closest points by a step in all.
+  for gap in 1..50 {
+    if F64(gap) <= closest - 1 { expect is_apart(a, b, gap) }
+    if F64(gap) > closest + 1e-9 { expect not is_apart(a, b, gap) }
+  }
+}
