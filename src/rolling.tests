@@ -1,3 +1,8 @@
+import random
+import ./clearance
+import ./made_up { Shape }
+import ./model
+
 fn moves_around(corners: Str, radius: Radius) -> List<Text> {
   roll(Outline.parse(corners.replace(", ", "\n")), radius).path.moves.map(move => move.text())
 }
@@ -40,4 +45,45 @@ test "the cutter goes down the middle of a slot of exactly its width, and back" 
 test "the cutter rides over a narrower slot on its lips" {
   moves = moves_around("0 0, 0 20, 10 20, 10 5, 16 5, 16 20, 30 20, 30 0", 50_000)
   expect moves[3..5] == ["arc 10 25 13 24 10 20", "arc 13 24 16 25 16 20"]
+}
+
+fn expect_right_lap(outline: Outline, radius: Radius) {
+  path = roll(outline, radius).path
+  expect model.is_right(path, outline, radius)
+  expect path.moves.all(move => clearance.is_clear(move, outline.tree, radius))
+}
+
+test "the lap of a made-up outline is right" (shape: Shape, seed: u32) {
+  var rng = random.new(seed)
+  expect_right_lap(Outline.parse(made_up.outline_text(shape, seed)), rng.between(100, 150_000))
+}
+
+test "the lap of a tangle is right when gaps are exactly the cutter's width" (seed: u32) {
+  var rng = random.new(seed)
+  angle = if rng.chance(0.5) { 0.0 } else { rng.float() }
+  outline = model.tangle(edit rng, 1, angle)
+  for radius in [2_500, 5_000, 5_001, 7_071, 10_000, 15_000, 25_000] {
+    expect_right_lap(outline, radius)
+  }
+}
+
+test "the lap of a tangle is right at any scale" (seed: u32) {
+  var rng = random.new(seed)
+  (cell, angle) = ((10.0.pow(6.3 * rng.float())).round() / 10_000, rng.float())
+  radius = 10.0.pow(2 + 5 * rng.float()).to_int_clamped(100, 10_000_000)
+  expect_right_lap(model.tangle(edit rng, cell, angle), radius)
+}
+
+// Rounding to the grid makes such edges zigzag, with inside and outside corners that barely turn.
+test "the lap of a finely divided outline is right" (seed: u32) {
+  var rng = random.new(seed), lines = List<Text>()
+  (cell, angle) = (10.0.pow(4 * rng.float() - 2), rng.float())
+  for edge in model.tangle(edit rng, cell, angle).tree.edges {
+    for share in [0.0, 0.003, 0.006, 0.3, 0.7, 0.997] {
+      lines.push(Point.nearest(edge.from.vector().mix(edge.to.vector(), share)).fields())
+    }
+  }
+
+  outline = Outline.parse(lines.join("\n")) catch _ { return }  // A sliver may touch itself.
+  expect_right_lap(outline, (cell * 5_000).to_int_clamped(100, 10_000_000))
 }

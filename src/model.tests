@@ -1,0 +1,70 @@
+// A slow, plain judge of paths, written from the rules and not from the code, and awkward outlines
+// for it to judge.
+import math { pi, tau }
+import random { Rng }
+import vectors { vec2 }
+import ./grid { Vector }
+import ./outline { Outline }
+import ./path { Move, Path }
+
+// The distance from a place to the nearest point of the outline.
+pub fn distance_to(outline: Outline, place: Vector) -> F64 {
+  var nearest = F64.infinity()
+  for i, corner in outline.corners {
+    (from, to) =
+      (corner.point.vector(), outline.corners[(i + 1) % outline.corners.size].point.vector())
+    share = ((place - from).dot(to - from) / (to - from).length_squared()).clamp(0, 1)
+    nearest = min(nearest, (place - from.mix(to, share)).length())
+  }
+
+  nearest
+}
+
+// The place that's `share` of the way along a move.
+fn place_along(move: Move, share: F64) -> Vector {
+  center = move.center?.vector() else return move.from.vector().mix(move.to.vector(), share)
+  (from, to) = (move.from.vector() - center, move.to.vector() - center)
+  angle = from.y.atan2(from.x) - share * (from.y.atan2(from.x) - to.y.atan2(to.x)).floor_mod(tau)
+  center + vec2(angle.cos(), angle.sin()) * (from.length() * (1 - share) + to.length() * share)
+}
+
+// Places along the path, in order.
+pub fn samples(path: Path) -> List<Vector> {
+  path.moves.flat_map(move => List.filled_by(8, i => place_along(move, F64(i) / 8)))
+}
+
+// Only one closed path stays a radius from the part and goes once around it, so this is a whole
+// description of the right answer.
+pub fn is_right(path: Path, outline: Outline, radius: Int) -> Bool {
+  (places, inside) = (samples(path), outline.corners[0].point.vector())
+  var turned = 0.0
+  for i, place in places {
+    if (distance_to(outline, place) - F64(radius)).abs() > 10 { return false }
+    (from, to) = (place - inside, places[(i + 1) % places.size] - inside)
+    turned += from.cross(to).atan2(from.dot(to))
+  }
+
+  (turned + tau).abs() < pi / 100
+}
+
+// A tangled outline whose corners are whole multiples of `cell`, so that it's full of ties: edges
+// that are parallel, and gaps that are exactly as wide as each other.
+pub fn tangle(edit rng: Rng, cell: F64, angle: F64) -> Outline {
+  side = rng.between(4, 12)
+  var cells: List<(Int, Int)> = [(0, 0), (0, side), (side, side), (side, 0)]
+  for _ in 0..rng.between(1, 150) {
+    var grown = copy cells
+    at = rng.below(cells.size)
+    grown.insert(at, (cells[at].0 + rng.between(-3, 3), cells[at].1 + rng.between(-3, 3)))
+    if drawn(grown, 1, 0) is not none { cells = grown }
+  }
+
+  // Rounding can make a sliver touch itself.
+  drawn(cells, cell, angle) else drawn(cells, cell, 0) else panic("scaling keeps it valid")
+}
+
+fn drawn(cells: [(Int, Int)], cell: F64, angle: F64) -> Outline? {
+  corners =
+    cells.map(((x, y)) => vec2(F64(x), F64(y)).rotate(vec2(angle.cos(), angle.sin())) * cell)
+  Outline.parse(corners.map(corner => "{corner.x} {corner.y}").join("\n")) catch _ { none }
+}
