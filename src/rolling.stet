@@ -197,18 +197,21 @@ fn Roller.center(self, place: Place) -> Vector {
 
 // Moves the center back out from both pieces, by `undersize`. In a corner that's sharper than a
 // right angle it stops short of that, since the move would grow without bound.
-fn Roller.departure(self, leaving: Place, arriving: Place) -> Departure {
+fn Roller.full_size_center(self, leaving: Place, arriving: Place) -> Vector {
   (before, after) = (@contact(leaving).normal, @contact(arriving).normal)
-  outward = (before + after) * (undersize / max(1 + before.dot(after), 1.0))
+  @center(leaving) + (before + after) * (undersize / max(1 + before.dot(after), 1.0))
+}
+
+fn Roller.departure(self, leaving: Place, arriving: Place) -> Departure {
   Departure {
-    from: Point.nearest(@center(leaving) + outward),
+    from: Point.nearest(@full_size_center(leaving, arriving)),
     center: if is_edge(arriving.piece) { none } else { @outline.corner(arriving.piece / 2).point },
   }
 }
 
 fn Roller.wedge(self, leaving: Place, arriving: Place) -> Wedge {
   Wedge {
-    center: @center(leaving),
+    center: @full_size_center(leaving, arriving),
     touches: (@contact(leaving).point, @contact(arriving).point),
     first_edge: (leaving.piece - 1).floor_div(2),
     last_edge: arriving.piece / 2,

@@ -1,0 +1,76 @@
+// What's left uncut wherever the cutter is wedged, and whether that's just an inside corner, which
+// no round cutter can empty, or a feature that's too narrow for this one.
+import ./grid { Point, Radius, mm, tolerance }
+import ./outline { Corner, Outline }
+import ./rolling { Wedge }
+
+// Walls that are within this many degrees of parallel make a slot, and not a corner.
+const slot_taper = 30.0
+
+// A bend away from the cutter by more than this many degrees is a lip, and not a wall's own curve.
+const lip_bend = 15.0
+
+pub type Kind =
+  | inside_corner
+  | slot   // Its walls face each other. A neck with a chamber behind it is one too.
+  | notch  // The cutter rides over it on two lips.
+
+pub data Leftover {
+  kind: Kind,
+  corners: (Corner, Corner),  // The first and the last between the two touches, going clockwise.
+  touches: (Point, Point),
+  deepest: Corner,
+  depth: F64,  // From the cutter's rim to the deepest corner.
+}
+
+// Returns none if what's left is within the tolerance.
+pub fn Leftover.behind(wedge: Wedge, outline: Outline, radius: Radius) -> Leftover? {
+  missed = List.filled_by(wedge.last_edge - wedge.first_edge, i => wedge.first_edge + 1 + i)
+  corners = missed.map(i => outline.corner(i))
+  deepest = corners.max_by(corner => (corner.point.vector() - wedge.center).length())
+    else panic("there's a corner between any two touches")
+  depth = (deepest.point.vector() - wedge.center).length() - F64(radius)
+  if depth <= tolerance { return none }
+
+  Leftover {
+    kind: kind_of(missed.map(i => outline.turn(i).to_degrees())),
+    corners: (corners[0], corners[corners.size - 1]),
+    touches: (Point.nearest(wedge.touches.0), Point.nearest(wedge.touches.1)),
+    deepest,
+    depth,
+  }
+}
+
+// Takes the turns of the outline between the two touches, in degrees and positive at an inside
+// corner. It goes by their running total, so it doesn't matter how finely a curve is divided.
+fn kind_of(turns: [F64]) -> Kind {
+  var heading = 0.0, lowest = 0.0, highest = 0.0
+  for turn in turns {
+    heading += turn
+    if heading - lowest > 180 - slot_taper { return :slot }
+    lowest = min(lowest, heading)
+    highest = max(highest, heading)
+  }
+
+  if -lowest > lip_bend and highest - heading > lip_bend { :notch } else { :inside_corner }
+}
+
+pub fn Leftover.is_too_narrow(self) -> Bool { @kind is not :inside_corner }
+
+pub fn Leftover.message(self) -> Text {
+  if not @is_too_narrow() {
+    return "{mm(@depth)} mm is left in the inside corner at {@deepest.label()}"
+  }
+
+  (first, last) = (@corners.0.line, @corners.1.line)
+  lines = if first == last {
+    "at line {first}"
+  } else {
+    "between lines {min(first, last)} and {max(first, last)}"
+  }
+
+  width = @touches.0.minus(@touches.1).vector().length()
+  "the {@kind.name} {lines} is too narrow: the cutter stops between {@touches.0.label()} and "
+    + "{@touches.1.label()}, which are {mm(width)} mm apart, and {mm(@depth)} mm short of "
+    + @deepest.label()
+}

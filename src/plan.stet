@@ -1,0 +1,46 @@
+// Decides whether a part can be cut, and if so gives the path.
+import ./clearance { stays_apart }
+import ./grid { Radius, Segment }
+import ./leftover { Leftover }
+import ./outline { Outline }
+import ./path { Path }
+import ./rolling
+
+pub data Plan { path: Path, inside_corners: List<Leftover> }
+
+pub data TooNarrow { features: List<Leftover> }
+
+pub fn Plan.around(outline: Outline, radius: Radius) -> Plan {
+  // No point of a straight move comes within the radius, less 0.0007 mm, of any point of any edge.
+  claim if succeeds {
+    every move in result.path.moves {
+      every edge in outline.tree.edges {
+        if move.center is none {
+          stays_apart(Segment { from: move.from, to: move.to }, edge, radius - 7)
+        }
+      }
+    }
+  }
+
+  // Nor does any point of the chords that follow an arc.
+  claim if succeeds {
+    every move in result.path.moves {
+      every chord in move.chords() {
+        every edge in outline.tree.edges { stays_apart(chord, edge, radius - 7) }
+      }
+    }
+  }
+
+  lap = rolling.roll(outline, radius)
+  leftovers = lap.wedges.filter_map(wedge => Leftover.behind(wedge, outline, radius))
+  features = leftovers.filter(leftover => leftover.is_too_narrow())
+  if not features.is_empty() { fail TooNarrow { features } }
+
+  for move in lap.path.moves {
+    if not clearance.is_clear(move, outline.tree, radius) {
+      panic("the path is withheld, since this move is too close to the part: {move.text()}")
+    }
+  }
+
+  Plan { path: lap.path, inside_corners: leftovers }
+}

@@ -1,0 +1,91 @@
+import random
+import vectors { vec2 }
+import ./model
+
+// A plate whose top edge, at y = 20, has these corners in it. The first of them is on line 3.
+fn plate(top: Str) -> Outline {
+  Outline.parse("0 0, 0 20, {top}, 60 20, 60 0".replace(", ", "\n"))
+}
+
+fn narrow_features(outline: Outline, radius: Radius) -> List<Leftover> {
+  _ = Plan.around(outline, radius) catch e { return e.features }
+  []
+}
+
+// What a cutter with a radius of 3 mm makes of that plate.
+fn verdict(top: Str) -> Text {
+  features = narrow_features(plate(top), 30_000)
+  if features.is_empty() {
+    "accepted"
+  } else {
+    features.map(feature => feature.kind.name).join(" ")
+  }
+}
+
+test verdict {
+  "10 20, 10 5, 16 5, 16 20"                           => "accepted"  // exactly the cutter's width
+  "10 20, 10 5, 15.9998 5, 15.9998 20"                 => "slot"
+  "10 20, 10 19.9992, 10.1 19.9992, 10.1 20"           => "accepted"  // a scratch within the tolerance
+  "10 20, 10 19.998, 10.1 19.998, 10.1 20"             => "slot"
+  "10 20, 11 5, 16 5, 17 20"                           => "slot"  // wide enough at the top, but not at the floor
+  "20 20, 20 15, 9 15, 9 3, 35 3, 35 15, 24 15, 24 20" => "slot"  // a chamber behind a neck
+  "20 20, 20 15, 9 15, 9 3, 35 3, 35 15, 27 15, 27 20" => "accepted"
+  "20 20, 20 15, 9 15, 9 12, 27 12, 27 20"             => "slot"  // a side passage off a wide slot
+  "10 20, 10 40, 20 40, 20 10, 24 10, 24 20"           => "slot"  // at the foot of a tall wall
+  "10 20, 11 19, 12 20"                                => "notch"
+  "10 20, 20 10, 30 20"                                => "accepted"  // a V that the cutter enters
+  "10 20, 10 20.5, 30 20.5, 30 20"                     => "accepted"  // low steps
+  "10 20, 10 5, 12 5, 12 20, 30 20, 31 19, 32 20"      => "slot notch"
+}
+
+test "a refusal says where the feature is" {
+  features = narrow_features(plate("10 20, 10 8, 14 8, 14 20"), 25_000)
+  expect features.map(feature => feature.message()) == [
+    "the slot between lines 3 and 6 is too narrow: the cutter stops between (10, 20) and "
+      + "(14, 20), which are 4 mm apart, and 11.1473 mm short of line 4 (10, 8)",
+  ]
+}
+
+test "an accepted plan says what's left in each inside corner" {
+  plan = Plan.around(plate("10 20, 20 10, 30 20"), 30_000)
+  expect plan.inside_corners.map(corner => corner.message())
+    == ["1.2426 mm is left in the inside corner at line 4 (20, 10)"]
+}
+
+test "at any angle, just the slots that are narrower than the cutter are named" (seed: u32) {
+  var rng = random.new(seed), corners: List<(F64, F64)> = [(0, 0), (0, 20)]
+  var narrow = List<(Int, Int)>()
+  for slot in 0..rng.between(1, 5) {
+    width = rng.choice([0.01, 3.0, 5.999, 6.0, 6.0, 6.001, 9.0]) else panic("there are widths")
+    (left, floor) = (F64(10 * slot) + 0.5, 1 + 16 * rng.float())
+    if width < 6 { narrow.push((corners.size + 1, corners.size + 4)) }
+    corners.extend([(left, 20), (left, floor), (left + width, floor), (left + width, 20)])
+  }
+
+  corners.extend([(60, 20), (60, 0)])
+  angle = 7 * rng.float()
+  turned = corners.map(((x, y)) => vec2(x, y).rotate(vec2(angle.cos(), angle.sin())))
+  outline = Outline.parse(turned.map(corner => "{corner.x} {corner.y}").join("\n"))
+
+  features = narrow_features(outline, 30_000)
+  expect features.map(feature => (feature.corners.0.line, feature.corners.1.line)).sorted()
+    == narrow
+}
+
+// This is about the harm, and knows nothing of slots or lips.
+test "an accepted path never leaves more than it says, or more than a few radii" (seed: u32) {
+  var rng = random.new(seed)
+  outline = model.tangle(edit rng, 1, 0)
+  radius = rng.choice([300, 1_000, 2_500, 5_000, 15_000]) else panic("there are radii")
+  plan = Plan.around(outline, radius) catch _ { return }
+  expect model.is_right(plan.path, outline, radius)
+
+  admitted = plan.inside_corners.map(corner => corner.depth).max() else 0.0
+  expect admitted < F64(4 * radius)
+  for corner in outline.corners {
+    reach = F64(radius + 10) + admitted
+    expect plan.path.moves.any(
+      move => (move.from.vector() - corner.point.vector()).length() <= reach
+    )
+  }
+}
