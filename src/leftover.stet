@@ -10,6 +10,9 @@ const slot_taper = 30.0
 // A bend away from the cutter by more than this many degrees is a lip, and not a wall's own curve.
 const lip_bend = 15.0
 
+// How many steps narrower a slot may measure once its corners have been rounded to the grid.
+const width_rounding = 3
+
 pub type Kind =
   | inside_corner
   | slot   // Its walls face each other. A neck with a chamber behind it is one too.
@@ -23,8 +26,45 @@ pub data Leftover {
   depth: F64,  // From the cutter's rim to the deepest corner.
 }
 
-// Returns none if what's left is within the tolerance.
-pub fn Leftover.behind(wedge: Wedge, outline: Outline, radius: Radius) -> Leftover? {
+// Returns what the wedges of a lap leave, apart from what's within the tolerance.
+pub fn find_all(wedges: [Wedge], outline: Outline, radius: Radius) -> List<Leftover> {
+  var leftovers = List<Leftover>(), at = 0
+  while at < wedges.size {
+    if wedges.get(at + 1) is some(next)
+        and shallow_slot(wedges[at], next, outline, radius) is some(slot) {
+      leftovers.push(slot)
+      at += 2
+    } else {
+      if Leftover.behind(wedges[at], outline, radius) is some(leftover) { leftovers.push(leftover) }
+      at += 1
+    }
+  }
+
+  leftovers
+}
+
+// A slot can be so shallow that a cutter which won't fit between its walls still touches its floor.
+// The cutter is then wedged at each end of the floor, as if by a low step.
+fn shallow_slot(near: Wedge, far: Wedge, outline: Outline, radius: Radius) -> Leftover? {
+  if near.last_edge != far.first_edge { return none }
+
+  floor = outline.edge(near.last_edge).delta().vector()
+  width = (far.touches.1 - near.touches.0).dot(floor) / floor.length()
+  if width >= F64(2 * radius - width_rounding) { return none }
+
+  whole = Wedge { ..near, touches: (near.touches.0, far.touches.1), last_edge: far.last_edge }
+  both = try Leftover.behind(whole, outline, radius)
+  is_on_a_lip = both.touches.0 == both.corners.0.point or both.touches.1 == both.corners.1.point
+  if both.kind is not :slot or not is_on_a_lip { return none }
+
+  ends = [near, far].filter_map(wedge => Leftover.behind(wedge, outline, radius))
+  if ends.any(end => end.is_too_narrow()) { return none }  // That one is a feature of its own.
+
+  worst = try ends.max_by(end => end.depth)
+  Leftover { ..both, deepest: worst.deepest, depth: worst.depth }
+}
+
+fn Leftover.behind(wedge: Wedge, outline: Outline, radius: Radius) -> Leftover? {
   missed = List.filled_by(wedge.last_edge - wedge.first_edge, i => wedge.first_edge + 1 + i)
   corners = missed.map(i => outline.corner(i))
   deepest = corners.max_by(corner => (corner.point.vector() - wedge.center).length())

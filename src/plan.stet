@@ -32,8 +32,8 @@ pub fn Plan.around(outline: Outline, radius: Radius) -> Plan {
   }
 
   lap = rolling.roll(outline, radius)
-  leftovers = lap.wedges.filter_map(wedge => Leftover.behind(wedge, outline, radius))
-  features = leftovers.filter(leftover => leftover.is_too_narrow())
+  leftovers = leftover.find_all(lap.wedges, outline, radius)
+  features = leftovers.filter(each => each.is_too_narrow())
   if not features.is_empty() { fail TooNarrow { features } }
 
   for move in lap.path.moves {

@@ -38,6 +38,22 @@ test verdict {
   "10 20, 10 5, 12 5, 12 20, 30 20, 31 19, 32 20"      => "slot notch"
 }
 
+test "a slot is too narrow even if it's so shallow that the cutter touches its floor" {
+  expect verdict("10 20, 10 18, 15.9 18, 15.9 20") == "slot"
+  expect verdict("10 20, 10 18, 16 18, 16 20") == "accepted"
+  expect verdict("10 20, 10 40, 20 40, 20 19.5, 25.5 19.5, 25.5 20") == "slot"
+  expect verdict("10 20, 10 19.9992, 14 19.9992, 14 20") == "accepted"  // within the tolerance
+}
+
+test "a low step isn't named as part of the slot beside it" {
+  features = narrow_features(plate("5 20, 5 19, 14 19, 14 20, 15 20, 15 9, 16 9, 16 20"), 30_000)
+  expect features.map(feature => (feature.corners.0.line, feature.corners.1.line)) == [(7, 10)]
+}
+
+test "a tapered slot is cut if the cutter gets between its walls and down to its floor" {
+  expect verdict("10 20, 12 5, 17.5 5, 19.5 20") == "accepted"
+}
+
 test "a refusal says where the feature is" {
   features = narrow_features(plate("10 20, 10 8, 14 8, 14 20"), 25_000)
   expect features.map(feature => feature.message()) == [
@@ -57,7 +73,7 @@ test "at any angle, just the slots that are narrower than the cutter are named" 
   var narrow = List<(Int, Int)>()
   for slot in 0..rng.between(1, 5) {
     width = rng.choice([0.01, 3.0, 5.999, 6.0, 6.0, 6.001, 9.0]) else panic("there are widths")
-    (left, floor) = (F64(10 * slot) + 0.5, 1 + 16 * rng.float())
+    (left, floor) = (F64(10 * slot) + 0.5, 20 - 0.01 * 1_900.0.pow(rng.float()))
     if width < 6 { narrow.push((corners.size + 1, corners.size + 4)) }
     corners.extend([(left, 20), (left, floor), (left + width, floor), (left + width, 20)])
   }
