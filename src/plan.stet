@@ -1,12 +1,12 @@
 // Decides whether a part can be cut, and if so gives the path.
 import ./clearance { stays_apart }
-import ./grid { Radius, Segment }
+import ./grid { Radius, Segment, mm, tolerance }
 import ./leftover { Leftover }
 import ./outline { Outline }
 import ./path { Path }
 import ./rolling
 
-pub data Plan { path: Path, inside_corners: List<Leftover> }
+pub data Plan { radius: Radius, path: Path, inside_corners: List<Leftover> }
 
 pub data TooNarrow { features: List<Leftover> }
 
@@ -42,5 +42,13 @@ pub fn Plan.around(outline: Outline, radius: Radius) -> Plan {
     }
   }
 
-  Plan { path: lap.path, inside_corners: leftovers }
+  Plan { radius, path: lap.path, inside_corners: leftovers }
+}
+
+// A line for each move, below comments that say what the path promises.
+pub fn Plan.text(self) -> Text {
+  var text = "# radius {mm(F64(@radius))} mm, tolerance {mm(F64(tolerance))} mm\n"
+  for corner in @inside_corners { text.add("# {corner.message()}\n") }
+  for move in @path.moves { text.add("{move.text()}\n") }
+  text
 }
