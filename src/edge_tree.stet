@@ -79,3 +79,41 @@ fn collect(node: Node, edges: [Segment], place: Bounds, reach: Coordinate, edit 
     }
   }
 }
+
+pub data Nearest { edge: Size, distance: F64 }
+
+// Finds the edge for which `distance` is least. `at_least` has to be no more than the distance of
+// any edge inside the rectangle that it's given.
+pub fn EdgeTree.nearest(
+  self,
+  distance: fn(Segment) -> F64,
+  at_least: fn(Bounds) -> F64,
+) -> Nearest {
+  var best = Nearest { edge: 0, distance: distance(@edges[0]) }
+  improve(@root, @edges, distance, at_least, edit best)
+  best
+}
+
+fn improve(
+  node: Node,
+  edges: [Segment],
+  distance: fn(Segment) -> F64,
+  at_least: fn(Bounds) -> F64,
+  edit best: Nearest,
+) {
+  if at_least(node.bounds) >= best.distance { return }
+  match node.halves {
+    :leaf => for edge in node.first..node.end {
+      found = distance(edges[edge])
+      if found < best.distance { best = Nearest { edge, distance: found } }
+    }
+    :split(before, after) => {
+      // The nearer half goes first, since what's found there may rule out the other.
+      is_in_order = at_least(before.bounds) <= at_least(after.bounds)
+      near = if is_in_order { before } else { after }
+      far = if is_in_order { after } else { before }
+      improve(near, edges, distance, at_least, edit best)
+      improve(far, edges, distance, at_least, edit best)
+    }
+  }
+}

@@ -20,8 +20,19 @@ pub fn distance_to(outline: Outline, place: Vector) -> F64 {
   nearest
 }
 
+// Counts the edges that a ray from the place crosses.
+pub fn is_inside(outline: Outline, place: Vector) -> Bool {
+  crossings = outline.tree.edges.count(edge => {
+    (from, to) = (edge.from.vector(), edge.to.vector())
+    (from.y > place.y) != (to.y > place.y)
+      and from.x + (to.x - from.x) * (place.y - from.y) / (to.y - from.y) > place.x
+  })
+
+  crossings % 2 == 1
+}
+
 // The place that's `share` of the way along a move.
-fn place_along(move: Move, share: F64) -> Vector {
+pub fn place_along(move: Move, share: F64) -> Vector {
   center = move.center?.vector() else return move.from.vector().mix(move.to.vector(), share)
   (from, to) = (move.from.vector() - center, move.to.vector() - center)
   angle = from.y.atan2(from.x) - share * (from.y.atan2(from.x) - to.y.atan2(to.x)).floor_mod(tau)

@@ -1,0 +1,114 @@
+// Measures how near the cutter's center comes to the part. It works in floats, since the old
+// routine's points aren't on the grid, and its spikes can be far longer than the grid is wide.
+import math { tau }
+import vectors { Vec2 }
+import ./edge_tree { Nearest }
+import ./grid { Bounds, Segment, Vector }
+import ./outline { Outline }
+import ./path { Move }
+
+// A move of either routine. One with a center is a clockwise arc.
+pub data Stroke { from: Vector, to: Vector, center: Vector? = none }
+
+pub fn Stroke.of(move: Move) -> Stroke {
+  Stroke { from: move.from.vector(), to: move.to.vector(), center: move.center?.vector() }
+}
+
+pub fn Stroke.length(self) -> F64 {
+  center = @center else return (@to - @from).length()
+  (@from - center).length() * @swing(center, @to)
+}
+
+// The stroke's closest approach to the part, which is 0 if it touches it or is inside it.
+pub fn Stroke.approach(self, outline: Outline) -> Nearest {
+  (low, high, bulge) = (@from.min(@to), @from.max(@to), @bulge())
+  nearest = outline.tree.nearest(
+    edge => @distance_to(edge),
+    bounds => max(gap(low, high, bounds) - bulge, 0.0),
+  )
+
+  if distance_from_part(@from, outline) == 0 { Nearest { ..nearest, distance: 0 } } else { nearest }
+}
+
+// This is 0 for a place inside the part.
+pub fn distance_from_part(place: Vector, outline: Outline) -> F64 {
+  nearest =
+    outline.tree.nearest(edge => distance_to_edge(place, edge), bounds => gap(place, place, bounds))
+
+  // A place whose nearest point is a corner is on the side that the corner points to.
+  edge = outline.edge(nearest.edge)
+  share = share_along(place, edge.from.vector(), edge.to.vector())
+  is_outside = if 0 < share < 1 {
+    edge.delta().vector().cross(place - edge.from.vector()) > 0
+  } else {
+    outline.is_outside_corner(if share == 0 { nearest.edge } else { nearest.edge + 1 })
+  }
+
+  if is_outside { nearest.distance } else { 0 }
+}
+
+pub fn distance_to_edge(place: Vector, edge: Segment) -> F64 {
+  (place - nearest_between(place, edge.from.vector(), edge.to.vector())).length()
+}
+
+fn Stroke.distance_to(self, edge: Segment) -> F64 {
+  (a, b) = (edge.from.vector(), edge.to.vector())
+  from_ends = min(distance_to_edge(@from, edge), distance_to_edge(@to, edge))
+  if @center is some(center) { return min(from_ends, @distance_from_arc(center, a, b)) }
+  if straddles(@from, @to, a, b) and straddles(a, b, @from, @to) { return 0 }
+
+  (to_a, to_b) = (a - nearest_between(a, @from, @to), b - nearest_between(b, @from, @to))
+  min(from_ends, min(to_a.length(), to_b.length()))
+}
+
+// The distance from the edge between a and b to the arc, leaving out the arc's ends.
+fn Stroke.distance_from_arc(self, center: Vector, a: Vector, b: Vector) -> F64 {
+  radius = (@from - center).length()
+  heading = (b - a) / (b - a).length()
+  foot = a + heading * (center - a).dot(heading)
+
+  // The nearest point is an end of the edge, the foot of the perpendicular from the center, or a
+  // crossing of the circle.
+  half_chord = max(radius * radius - (foot - center).length_squared(), 0.0).sqrt()
+  var least = F64.infinity()
+  for on_line in [a, b, foot, foot - heading * half_chord, foot + heading * half_chord] {
+    place = nearest_between(on_line, a, b)
+    if @swing(center, place) <= @swing(center, @to) {
+      least = min(least, ((place - center).length() - radius).abs())
+    }
+  }
+
+  least
+}
+
+// The clockwise angle from the start of an arc to a place.
+fn Stroke.swing(self, center: Vector, place: Vector) -> F64 {
+  (start, end) = (@from - center, place - center)
+  end.cross(start).atan2(end.dot(start)).floor_mod(tau)
+}
+
+// How far the stroke strays from the straight line between its ends.
+fn Stroke.bulge(self) -> F64 {
+  center = @center else return 0
+  (@from - center).length() * (1 - (@swing(center, @to) / 2).cos())
+}
+
+// Whether c and d are on opposite sides of the line through a and b.
+fn straddles(a: Vector, b: Vector, c: Vector, d: Vector) -> Bool {
+  (b - a).cross(c - a) * (b - a).cross(d - a) < 0
+}
+
+fn nearest_between(place: Vector, from: Vector, to: Vector) -> Vector {
+  from + (to - from) * share_along(place, from, to)
+}
+
+// How far along a segment its nearest point to `place` is, from 0 to 1.
+fn share_along(place: Vector, from: Vector, to: Vector) -> F64 {
+  if from == to { return 0 }
+  ((place - from).dot(to - from) / (to - from).length_squared()).clamp(0, 1)
+}
+
+// The distance between the rectangle from `low` to `high`, and `bounds`.
+fn gap(low: Vector, high: Vector, bounds: Bounds) -> F64 {
+  (low - bounds.high.vector()).max(bounds.low.vector() - high).max(Vec2.zero()).length()
+}

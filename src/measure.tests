@@ -1,0 +1,50 @@
+import random
+import vectors { vec2 }
+import ./grid { Point }
+import ./model
+
+fn approach_of(stroke: Stroke) -> F64 {
+  square = Outline.parse("0 0\n0 0.01\n0.01 0.01\n0.01 0") catch _ { panic("it's a square") }
+  stroke.approach(square).distance.round_to(6)
+}
+
+test "a line is measured at its nearest point" {
+  expect approach_of(Stroke { from: vec2(-50.0, 130.0), to: vec2(1e15, 130.0) }) == 30
+  expect approach_of(Stroke { from: vec2(-30.0, -40.0), to: vec2(-30.0, -40.0) }) == 50
+}
+
+test "a line through the part, or inside it, has no clearance" {
+  expect approach_of(Stroke { from: vec2(-50.0, 50.0), to: vec2(150.0, 50.0) }) == 0
+  expect approach_of(Stroke { from: vec2(40.0, 50.0), to: vec2(60.0, 50.0) }) == 0
+}
+
+test "an arc is measured on the side that it takes" {
+  (top, bottom, center) = (vec2(-40.0, 80.0), vec2(-40.0, 20.0), vec2(-40.0, 50.0))
+  expect approach_of(Stroke { from: top, to: bottom, center }) == 10
+  expect approach_of(Stroke { from: bottom, to: top, center }) == 40
+  expect Stroke { from: top, to: bottom, center }.length().is_near(15 * tau, 1e-9)
+}
+
+test "the approach agrees with samples along the move" (seed: u32, is_arc: Bool) {
+  var rng = random.new(seed)
+  outline = model.tangle(edit rng, 1, 0.3)
+  center = Point { x: rng.between(-90_000, 150_000), y: rng.between(-90_000, 150_000) }
+  radius = 1_000 + 40_000 * rng.float()
+  ends = List.filled_by(2, _ => {
+    angle = tau * rng.float()
+    Point.nearest(center.vector() + vec2(angle.cos(), angle.sin()) * radius)
+  })
+
+  move = Move { from: ends[0], to: ends[1], center: if is_arc { center } else { none } }
+  var sampled = F64.infinity()
+  for i in 0..=200 {
+    place = model.place_along(move, F64(i) / 200)
+    distance = if model.is_inside(outline, place) { 0.0 } else { model.distance_to(outline, place) }
+    expect distance_from_part(place, outline).is_near(distance, 1e-6)
+    sampled = min(sampled, distance)
+  }
+
+  // Rounding may leave an arc's ends at radii that differ by a step and a half.
+  stroke = Stroke.of(move)
+  expect sampled - stroke.length() / 400 - 1.5 <= stroke.approach(outline).distance <= sampled + 1.5
+}
