@@ -30,6 +30,11 @@ pub fn mm(steps: F64) -> Text {
   (steps.round() / steps_per_mm + 0.0).without_exponent()
 }
 
+// The first line of each report, which states the tolerance.
+pub fn heading(radius: Radius) -> Text {
+  "# radius {mm(F64(radius))} mm, tolerance {mm(F64(tolerance))} mm"
+}
+
 // Returns the nearest point on the grid.
 pub fn Point.nearest(place: Vector) -> Point {
   x = place.x.round().to_int() else panic("a place on the table has a finite x")

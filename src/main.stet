@@ -1,9 +1,11 @@
 // cutter path OUTLINE --radius MM
+// cutter compare OUTLINE --radius MM
 //
-// Offsets a milling path by the cutter's radius.
+// Offsets a milling path by the cutter's radius, and compares that with an older routine in C.
 import cli
 import io
 import system
+import ./comparison { Comparison }
 import ./grid { Millimeters, Radius }
 import ./outline { Outline }
 import ./plan { Plan }
@@ -14,6 +16,7 @@ data Options { command: Command }
 
 type Command =
   | path(outline: cli.FileOrDash, Cutter)  // print the path, or say which features are too narrow
+  | compare(outline: cli.FileOrDash, Cutter)  // measure both paths, and list the old one's faults
 
 data Cutter {
   radius: RadiusInMm,  // the cutter's radius
@@ -59,6 +62,7 @@ fn path_text(outline: Outline, radius: Radius) -> Text {
 fn run(command: Command) {
   output = match command {
     :path(file, cutter) => path_text(read_outline(file), in_steps(cutter.radius))
+    :compare(file, cutter) => Comparison.of(read_outline(file), in_steps(cutter.radius)).text()
   }
 
   io.with_stdout(add => add(output)) catch e {

@@ -1,6 +1,6 @@
 // Decides whether a part can be cut, and if so gives the path.
 import ./clearance { stays_apart }
-import ./grid { Radius, Segment, mm, tolerance }
+import ./grid { Radius, Segment }
 import ./leftover { Leftover }
 import ./outline { Outline }
 import ./path { Path }
@@ -47,7 +47,7 @@ pub fn Plan.around(outline: Outline, radius: Radius) -> Plan {
 
 // A line for each move, below comments that say what the path promises.
 pub fn Plan.text(self) -> Text {
-  var text = "# radius {mm(F64(@radius))} mm, tolerance {mm(F64(tolerance))} mm\n"
+  var text = "{grid.heading(@radius)}\n"
   for corner in @inside_corners { text.add("# {corner.message()}\n") }
   for move in @path.moves { text.add("{move.text()}\n") }
   text

@@ -1,0 +1,149 @@
+// Runs both routines on one outline, measures their paths, and finds the old one's faults.
+import unicode
+import ./grid { Radius, mm, tolerance }
+import ./leftover { Leftover }
+import ./measure { Stroke }
+import ./old_offset
+import ./outline { Corner, Outline }
+import ./plan { Plan }
+
+// The old path overshoots every outside corner a little. Beyond this many radii, which is where a
+// corner is sharper than 60 degrees, that's a spike.
+const spike_radii = 2
+
+pub data Measures {
+  closest: F64,   // The closest approach of the cutter's center to the part.
+  farthest: F64,  // How far from the part a move ends, at most.
+  length: F64,
+}
+
+// The old path turned `distance` away from a corner.
+pub data Spike { corner: Corner, distance: F64 }
+
+// A move of the old path, to or from a corner, came within `clearance` of the part.
+pub data Gouge { corner: Corner, clearance: F64, edge_lines: (Int, Int) }
+
+pub type NewPath = accepted(Measures) | refused(List<Leftover>)
+
+pub data Comparison {
+  radius: Radius,
+  old_path: Measures,
+  spikes: List<Spike>,
+  gouges: List<Gouge>,
+  new_path: NewPath,
+}
+
+pub fn Comparison.of(outline: Outline, radius: Radius) -> Comparison {
+  // Stroke i follows edge i, and begins at the old path's turn for corner i.
+  turns = old_offset.path(outline.corners.map(corner => corner.point.vector()), F64(radius))
+  strokes =
+    List.filled_by(turns.size, i => Stroke { from: turns[i], to: turns[(i + 1) % turns.size] })
+  Comparison {
+    radius,
+    old_path: Measures.of(strokes, outline),
+    spikes: find_spikes(strokes, outline, radius),
+    gouges: find_gouges(strokes, outline, radius),
+    new_path: NewPath.of(outline, radius),
+  }
+}
+
+fn NewPath.of(outline: Outline, radius: Radius) -> NewPath {
+  accepted = Plan.around(outline, radius) catch e { return :refused(e.features) }
+  :accepted(Measures.of(accepted.path.moves.map(move => Stroke.of(move)), outline))
+}
+
+fn Measures.of(strokes: [Stroke], outline: Outline) -> Measures {
+  var measures = Measures { closest: F64.infinity(), farthest: 0, length: 0 }
+  for stroke in strokes {
+    measures.closest = min(measures.closest, stroke.approach(outline).distance)
+    measures.farthest = max(measures.farthest, measure.distance_from_part(stroke.to, outline))
+    measures.length += stroke.length()
+  }
+
+  measures
+}
+
+fn find_spikes(strokes: [Stroke], outline: Outline, radius: Radius) -> List<Spike> {
+  var spikes = List<Spike>()
+  for i, corner in outline.corners {
+    distance = (strokes[i].from - corner.point.vector()).length()
+
+    // A right path also turns far from a sharp inside corner, but it stays beside the walls.
+    stray = if outline.is_outside_corner(i) {
+      distance
+    } else {
+      measure.distance_from_part(strokes[i].from, outline)
+    }
+
+    if stray > F64(spike_radii * radius + tolerance) { spikes.push(Spike { corner, distance }) }
+  }
+
+  spikes.sorted_by(spike => spike.corner.line)
+}
+
+// Each move that's too close is put down to one of its two corners: the one whose own turn is too
+// close, or else the one that's nearer to the damage. A corner is listed once, with its worse move.
+fn find_gouges(strokes: [Stroke], outline: Outline, radius: Radius) -> List<Gouge> {
+  least = F64(radius - tolerance)
+  var gouges = List<Gouge>()
+  for i, stroke in strokes {
+    nearest = stroke.approach(outline)
+    if nearest.distance >= least { continue }
+
+    damaged = outline.edge(nearest.edge)
+    blamed = [stroke.from, stroke.to].find_min_by(turn => {
+      (measure.distance_from_part(turn, outline) >= least, measure.distance_to_edge(turn, damaged))
+    }) else panic("a move has ends")
+
+    gouges.push(Gouge {
+      corner: outline.corner(i + blamed),
+      clearance: nearest.distance,
+      edge_lines: outline.edge_lines(nearest.edge),
+    })
+  }
+
+  gouges.sort_by(gouge => (gouge.corner.line, gouge.clearance))
+  gouges.dedup_by(gouge => gouge.corner.line)
+  gouges
+}
+
+pub fn Comparison.text(self) -> Text {
+  rows: List<List<Text>> = [
+    ["path", "closest", "farthest", "length"],
+    ["old"] + @old_path.cells(),
+    match @new_path {
+      :accepted(measures) => ["new"] + measures.cells()
+      :refused(_) => ["new", "refused"]
+    },
+  ]
+
+  var text =
+    "{grid.heading(@radius)}\n{unicode.format_table(rows, [:left, :right, :right, :right])}"
+  for spike in @spikes { text.add("old: {spike.message()}\n") }
+  for gouge in @gouges { text.add("old: {gouge.message(@radius)}\n") }
+  if @new_path is :refused(features) {
+    for feature in features { text.add("new: {feature.message()}\n") }
+  }
+
+  text
+}
+
+fn Measures.cells(self) -> List<Text> { [cell(@closest), cell(@farthest), cell(@length)] }
+
+// A length for a table, in millimeters and to the tolerance's three places.
+pub fn cell(steps: F64) -> Text { (steps / grid.steps_per_mm).to_fixed(3) }
+
+fn Spike.message(self) -> Text {
+  "at {@corner.label()} it shoots {mm(@distance)} mm from the corner"
+}
+
+fn Gouge.message(self, radius: Radius) -> Text {
+  depth = if @clearance == 0 {
+    "a whole radius or more"
+  } else {
+    "{mm(F64(radius) - @clearance)} mm"
+  }
+
+  "at {@corner.label()} it cuts {depth} into the part, at the edge between lines "
+    + "{@edge_lines.0} and {@edge_lines.1}"
+}

@@ -1,0 +1,80 @@
+// These tests call the real C code, in its sandbox.
+import random
+import ./model
+
+fn compared(corners: Str, radius: Radius) -> Comparison {
+  Comparison.of(Outline.parse(corners.replace(", ", "\n")), radius)
+}
+
+test "square corners are no fault, and both paths keep one radius away" {
+  expect compared("0 0, 0 10, 10 10, 10 0", 30_000).text() == """
+    # radius 3 mm, tolerance 0.001 mm
+    path  closest  farthest  length
+    old     3.000     4.243  64.000
+    new     3.000     3.000  58.850
+
+    """
+}
+
+test "a sharp corner is named for its spike" {
+  expect compared("0 -9, 0 9, 40 0", 90_000).text().lines()[4..]
+    == ["old: at line 3 (40, 0) it shoots 41 mm from the corner"]
+}
+
+test "a sharp inside corner is a spike only if its turn is out in the open" {
+  expect compared("0 0, 0 50, 10 50, 20 20, 30 50, 40 50, 40 0", 30_000).spikes == []
+  tiny = compared("0 0, 0 50, 10 50, 10.1 49, 10.2 50, 40 50, 40 0", 30_000)
+  expect tiny.spikes.map(spike => spike.corner.line) == [4]
+}
+
+test "the old path cuts into both walls beside a small chamfer, and the new one doesn't" {
+  // The shifted chamfer ends 3 * sqrt(2) - 2 from each wall.
+  expect compared("0 0, 0 20, 10 20, 10 11, 11 10, 20 10, 20 0", 30_000).text().lines()[2..] == [
+    "old     2.243     4.243  106.586",
+    "new     3.000     3.000   97.562",
+    "old: at line 4 (10, 11) it cuts 0.7574 mm into the part, at the edge between lines 5 and 6",
+    "old: at line 5 (11, 10) it cuts 0.7574 mm into the part, at the edge between lines 3 and 4",
+  ]
+}
+
+test "a spike that runs into another wall is also a gouge" {
+  claw = compared("0 0, 0 50, 15 50, 70 45, 15 40, 15 15, 85 15, 85 70, 100 70, 100 0", 30_000)
+  expect claw.old_path.closest == 0 and claw.new_path is :accepted(_)
+  expect claw.spikes.map(spike => spike.corner.line) == [4]
+  expect claw.gouges.map(gouge => gouge.corner.line) == [4]
+}
+
+test "the old path widens a narrow slot, which the new one refuses" {
+  slotted = compared("0 0, 0 20, 10 20, 10 8, 14 8, 14 20, 30 20, 30 0", 30_000)
+  expect slotted.old_path.closest == 10_000 and slotted.new_path is :refused([_])
+  expect slotted.gouges.map(gouge => gouge.corner.line) == [4, 5]
+}
+
+test "no move of the old path comes too close without one of its corners being named" (seed: u32) {
+  var rng = random.new(seed)
+  (outline, radius) = (model.tangle(edit rng, 1, 0.3), rng.between(100, 8_000))
+  found = Comparison.of(outline, radius)
+  turns = old_offset.path(outline.corners.map(corner => corner.point.vector()), F64(radius))
+  for i, turn in turns {
+    for eighths in 0..8 {
+      place = turn.mix(turns[(i + 1) % turns.size], F64(eighths) / 8)
+      distance = if model.is_inside(outline, place) {
+        0.0
+      } else {
+        model.distance_to(outline, place)
+      }
+
+      expect found.old_path.closest <= distance + 0.001
+      if distance < F64(radius - 11) {
+        expect found.gouges.any(
+          gouge => [outline.corner(i), outline.corner(i + 1)].has(gouge.corner)
+        )
+      }
+    }
+  }
+
+  expect found.gouges.is_empty() == (found.old_path.closest >= F64(radius - 10))
+  if found.new_path is :accepted(measures) {
+    expect measures.closest.is_near(F64(radius), 10) and measures.farthest.is_near(F64(radius), 10)
+  }
+}
