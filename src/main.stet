@@ -1,5 +1,7 @@
 // cutter path OUTLINE --radius MM
 // cutter compare OUTLINE --radius MM
+// cutter survey --radius MM [--seeds N]
+// cutter outline SHAPE SEED
 //
 // Offsets a milling path by the cutter's radius, and compares that with an older routine in C.
 import cli
@@ -7,8 +9,10 @@ import io
 import system
 import ./comparison { Comparison }
 import ./grid { Millimeters, Radius }
+import ./made_up { Shape }
 import ./outline { Outline }
 import ./plan { Plan }
+import ./survey
 
 // Works out the path of a round cutter around a part. An OUTLINE is a file, or - for standard
 // input, with a line of "x y" in millimeters for each corner.
@@ -17,15 +21,24 @@ data Options { command: Command }
 type Command =
   | path(outline: cli.FileOrDash, Cutter)  // print the path, or say which features are too narrow
   | compare(outline: cli.FileOrDash, Cutter)  // measure both paths, and list the old one's faults
+  | survey(Survey)  // compare both paths on made-up outlines
+  | outline(shape: Shape, seed: Int)  // print one of those outlines
 
 data Cutter {
   radius: RadiusInMm,  // the cutter's radius
 }
 
+data Survey {
+  radius: RadiusInMm,  // the cutter's radius
+  seeds: Seeds = 3,    // how many outlines of each shape to try
+}
+
+type Seeds = Int where it >= 1, "must be at least 1"
 type RadiusInMm = F64 where 0.01 <= it <= 1000, "must be from 0.01 to 1000 mm"
 
 Options is cli.Cli { command as "COMMAND" }
 Cutter is cli.Cli { radius as "-r --radius MM" }
+Survey is cli.Cli { radius as "-r --radius MM", seeds as "--seeds N" }
 
 table Exit    | code: u8 {
   too_narrow  | 1
@@ -63,6 +76,8 @@ fn run(command: Command) {
   output = match command {
     :path(file, cutter) => path_text(read_outline(file), in_steps(cutter.radius))
     :compare(file, cutter) => Comparison.of(read_outline(file), in_steps(cutter.radius)).text()
+    :survey(options) => survey.report(in_steps(options.radius), options.seeds)
+    :outline(shape, seed) => made_up.outline_text(shape, seed)
   }
 
   io.with_stdout(add => add(output)) catch e {

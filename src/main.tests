@@ -42,6 +42,15 @@ test "a narrow slot is named, and no path is printed" with scenarios {
   })
 }
 
+test "a made-up outline can be fed back in" with scenarios {
+  with_tool(() => {
+    star = run_command("outline star 1").stdout
+    expect star.starts_with("# star 1: ")
+    expect run_command("path - -r 1", input: star).exit_code == 0
+    expect run_command("outline blob 1").exit_code == 2
+  })
+}
+
 test "bad input exits with 2" with scenarios {
   with_tool(() => {
     expect run_command("path x -r 3")

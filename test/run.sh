@@ -32,3 +32,7 @@ expect_text err 'no such file or folder'
 expect_exit 0 compare slotted --radius 3
 expect_text out 'old: at line 4 (10, 8) it cuts 2 mm into the part'
 expect_text out 'new: the slot between lines 3 and 6 is too narrow'
+
+expect_exit 0 survey --radius 3 --seeds 20
+expect_text out 'Of 140 outlines'
+expect_exit 2 survey --radius 3 --seeds 0
