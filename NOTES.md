@@ -13,3 +13,17 @@
 4. A slot that the cutter fits is cut, and not refused.
 5. An accepted path goes once around the whole part, one radius from it, with no spikes.
 6. A comparison names each corner where the old routine shot outward or cut into the part, and measures both paths in the same way.
+
+## Other rules
+- Corners are rounded to 0.0001 mm, and the radius is rounded up to that. So that the check's arithmetic is exact, corners have to be within 10,000 mm of each axis, and the radius from 0.01 to 1,000 mm.
+- An outline is one closed polygon. One that crosses or touches itself is bad input. Repeated points, and points in the middle of a straight edge, are dropped before either routine sees it.
+- The path runs clockwise, from one radius to the left of the lowest of the leftmost corners. It has no lead-in, depth or feed.
+- An arc that's shorter than 0.002 mm is printed as a line.
+- A slot of exactly the cutter's width is cut, and so may be one that's up to 0.0003 mm narrower.
+- A *slot* is a place that the cutter can't reach, whose walls are within 30° of parallel. That includes a V that's sharper than 30°, and a chamber behind a narrow neck. A flat-floored slot that's narrower than the cutter is refused even if it's shallow enough for the cutter to touch its floor.
+- A *notch* is a place where the cutter is held out on both sides by lips, each of which bends away from it by more than 15°.
+- Neither is refused if it leaves no more than the tolerance.
+- A low step, and a chamfer or fillet that's too small to reach, count as inside corners.
+- The old path *shoots outward* where it turns more than two radii from an outside corner, or, for an inside corner, more than two radii from the whole part.
+- It *cuts into the part* where a move comes closer than the radius, less the tolerance. Each such move is put down to one of its two corners.
+- `compare` and `survey` exit with 0 whatever they find.
