@@ -23,7 +23,7 @@
 - A *slot* is a place that the cutter can't reach, whose walls are within 30° of parallel. That includes a V that's sharper than 30°, and a chamber behind a narrow neck. A flat-floored slot that's narrower than the cutter is refused even if it's shallow enough for the cutter to touch its floor.
 - A *notch* is a place where the cutter is held out on both sides by lips, each of which bends away from it by more than 15°.
 - Neither is refused if it leaves no more than the tolerance.
-- A low step, and a chamfer or fillet that's too small to reach, count as inside corners.
+- A low step, and a chamfer or fillet that's too small to reach, count as inside corners. So does a slot's round end, if the cutter gets to within a quarter of its radius of it.
 - The old path *shoots outward* where it turns more than two radii from an outside corner, or, for an inside corner, more than two radii from the whole part.
 - It *cuts into the part* where a move comes closer than the radius, less the tolerance. Each such move is put down to one of its two corners.
 - `compare` and `survey` exit with 0 whatever they find.

@@ -72,13 +72,21 @@ fn Leftover.behind(wedge: Wedge, outline: Outline, radius: Radius) -> Leftover? 
   depth = (deepest.point.vector() - wedge.center).length() - F64(radius)
   if depth <= tolerance { return none }
 
+  turns = missed.map(i => outline.turn(i).to_degrees())
   Leftover {
-    kind: kind_of(missed.map(i => outline.turn(i).to_degrees())),
+    kind: if is_round_end(turns, depth, radius) { :inside_corner } else { kind_of(turns) },
     corners: (corners[0], corners[corners.size - 1]),
     touches: (Point.nearest(wedge.touches.0), Point.nearest(wedge.touches.1)),
     deepest,
     depth,
   }
+}
+
+// A round end that's drawn as short edges is a little tighter than the circle that it stands for,
+// so a cutter that fits the slot stops just short of its end. A flat floor that's out of reach
+// between a slot's walls always leaves more than this.
+fn is_round_end(turns: [F64], depth: F64, radius: Radius) -> Bool {
+  turns.all(turn => turn > 0) and depth < F64(radius) / 4
 }
 
 // Takes the turns of the outline between the two touches, in degrees and positive at an inside

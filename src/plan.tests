@@ -1,3 +1,4 @@
+import math { pi }
 import random
 import vectors { vec2 }
 import ./model
@@ -52,6 +53,18 @@ test "a low step isn't named as part of the slot beside it" {
 
 test "a tapered slot is cut if the cutter gets between its walls and down to its floor" {
   expect verdict("10 20, 12 5, 17.5 5, 19.5 20") == "accepted"
+  expect verdict("10 20, 12 5, 17.2 5, 19.2 20") == "slot"  // It stops 0.2 mm above the floor.
+}
+
+test "a slot with a round end is cut if the cutter fits it, however the end is divided" {
+  (edges, radius) = (each(6, 8, 16, 64, 500), each(2.99, 3.0, 3.005))
+  end = List.filled_by(edges + 1, i => {
+    angle = pi * F64(i) / F64(edges)
+    "{13 - radius * angle.cos()} {10 - radius * angle.sin()}"
+  })
+
+  expect verdict("{13 - radius} 20, {end.join(", ")}, {13 + radius} 20")
+    == if radius < 3 { "slot" } else { "accepted" }
 }
 
 test "a refusal says where the feature is" {
