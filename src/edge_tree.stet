@@ -38,11 +38,7 @@ fn build(edges: [Segment], first: Size, end: Size) -> Node {
 
   if end - first <= edges_per_leaf {
     var bounds = edges[first].bounds()
-    for i in first..end {
-      invariant every done in first..i { bounds.holds(edges[done]) }
-
-      bounds = bounds.joined(edges[i].bounds())
-    }
+    for i in first..end { bounds = bounds.joined(edges[i].bounds()) }
 
     return Node { first, end, bounds, halves: :leaf }
   }

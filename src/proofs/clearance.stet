@@ -30,32 +30,8 @@ proof fn ahead_stays_apart(x: Int, y: Int, a: Segment, b: Segment, gap: Int, wid
     dy = between(a.from.y, a.to.y, s, k) - between(b.from.y, b.to.y, t, k)
     stays_between(x * a.from.x + y * a.from.y, x * a.to.x + y * a.to.y, s, k)
     stays_between(x * b.from.x + y * b.from.y, x * b.to.x + y * b.to.y, t, k)
-    points_are_ahead(x, y, a, b, width, s, t, k)
     is_as_long_as_its_shadow(x, y, dx, dy, width, gap, k)
   }
-}
-
-// What holds of the ends holds of the points between them.
-proof fn points_are_ahead(
-  x: Int,
-  y: Int,
-  a: Segment,
-  b: Segment,
-  width: Int,
-  s: Int,
-  t: Int,
-  k: Int,
-) {
-  require 0 <= s <= k, 0 <= t <= k, is_ahead(x, y, a, b, width)
-  claim x * (between(a.from.x, a.to.x, s, k) - between(b.from.x, b.to.x, t, k))
-      + y * (between(a.from.y, a.to.y, s, k) - between(b.from.y, b.to.y, t, k))
-    >= width * k
-
-  high = max(x * b.from.x + y * b.from.y, x * b.to.x + y * b.to.y)
-  mul_monotonic(high + width, x * a.from.x + y * a.from.y, k - s)
-  mul_monotonic(high + width, x * a.to.x + y * a.to.y, s)
-  mul_monotonic(x * b.from.x + y * b.from.y, high, k - t)
-  mul_monotonic(x * b.to.x + y * b.to.y, high, t)
 }
 
 // This is the Cauchy-Schwarz inequality.
@@ -65,12 +41,12 @@ proof fn is_as_long_as_its_shadow(x: Int, y: Int, dx: Int, dy: Int, width: Int, 
   claim dx * dx + dy * dy >= (gap * k) * (gap * k)
 
   (scale, along, across) = (x * x + y * y, x * dx + y * dy, x * dy - y * dx)
+
+  // By Pythagoras, a length is its shadow's and something more.
   prove scale * (dx * dx + dy * dy) == along * along + across * across
   square_grows(0, across)
   square_grows(width * k, along)
-  square_grows(0, k)
   mul_monotonic(gap * gap * scale, width * width, k * k)
-  cancels(scale, (gap * k) * (gap * k), dx * dx + dy * dy)
 }
 
 proof fn distant_bounds_stay_apart(a: Segment, b: Segment, gap: Coordinate) {
@@ -84,7 +60,6 @@ proof fn distant_bounds_stay_apart(a: Segment, b: Segment, gap: Coordinate) {
     y = gap_between(a.from.y, a.to.y, b.from.y, b.to.y)
     keeps_gap(a.from.x, a.to.x, b.from.x, b.to.x, s, t, k)
     keeps_gap(a.from.y, a.to.y, b.from.y, b.to.y, s, t, k)
-    square_grows(0, k)
     mul_monotonic(gap * gap, x * x + y * y, k * k)
   }
 }
@@ -99,8 +74,6 @@ proof fn keeps_gap(a: Int, b: Int, c: Int, d: Int, s: Int, t: Int, k: Int) {
   claim (between(a, b, s, k) - between(c, d, t, k)) * (between(a, b, s, k) - between(c, d, t, k))
     >= (gap_between(a, b, c, d) * k) * (gap_between(a, b, c, d) * k)
 
-  stays_between(a, b, s, k)
-  stays_between(c, d, t, k)
   square_grows(gap_between(a, b, c, d) * k, between(a, b, s, k) - between(c, d, t, k))
 }
 
@@ -112,9 +85,4 @@ proof fn stays_between(from: Int, to: Int, s: Int, k: Int) {
 proof fn square_grows(small: Int, large: Int) {
   require small >= 0, large >= small or -large >= small
   claim large * large >= small * small
-}
-
-proof fn cancels(factor: Int, a: Int, b: Int) {
-  require factor > 0, factor * a <= factor * b
-  claim a <= b
 }
