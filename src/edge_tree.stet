@@ -27,6 +27,7 @@ spec fn is_sound(node: Node, edges: [Segment]) -> Bool {
 
 pub fn EdgeTree.new(take edges: List<Segment>) -> EdgeTree {
   require edges.size > 0
+  claim result.edges == old edges
 
   root = build(edges, 0, edges.size)
   EdgeTree { edges, root }

@@ -14,6 +14,15 @@ pub fn Corner.label(self) -> Text { "line {@line} {@point.label()}" }
 // The first is the lowest of the leftmost, and the outline turns at every one. Edge i runs from
 // corner i to the next.
 pub type Outline { pub readonly corners: List<Corner>, pub readonly tree: EdgeTree }
+  // The tree has every edge, including the one that closes the outline, and no others.
+  claim @tree.edges.size == @corners.size > 0
+  claim every i in 0..@corners.size { @tree.edges[i] == edge_after(@corners, i) }
+
+// The edge from a corner to the next, or from the last corner back to the first.
+pub spec fn edge_after(corners: [Corner], i: Int) -> Segment {
+  next = if i + 1 < corners.size { corners[i + 1] } else { corners[0] }
+  Segment { from: corners[i].point, to: next.point }
+}
 
 pub type BadOutline =
   | not_a_point(line: Int)

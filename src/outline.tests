@@ -1,3 +1,5 @@
+import random
+
 fn lines_of(text: Str) -> List<Int> { Outline.parse(text).corners.map(corner => corner.line) }
 
 fn complaint(text: Str) -> Text {
@@ -47,4 +49,31 @@ type Small = Int where 0 <= it <= 3
 test "any list of points is refused, or encloses an area clockwise" (points: List<(Small, Small)>) {
   outline = Outline.parse(points.map(((x, y)) => "{x} {y}").join("\n")) catch _ { return }
   expect outline.tree.edges.sum(edge => edge.from.x * edge.to.y - edge.to.x * edge.from.y) < 0
+}
+
+// Whether the point is on the segment, ends included.
+fn is_on(point: Point, segment: Segment) -> Bool {
+  (back, ahead) = (segment.from.minus(point), segment.to.minus(point))
+  back.cross(ahead) == 0 and back.dot(ahead) <= 0
+}
+
+// The claims begin at the outline's corners. This ties those to the file.
+test "the edges are just the lines that the file draws" (seed: u32) {
+  var rng = random.new(seed)
+  for _ in 0..100 {
+    points =
+      List.filled_by(rng.between(3, 8), _ => Point { x: rng.below(4) * 12, y: rng.below(4) * 12 })
+    outline = Outline.parse(points.map(point => point.fields()).join("\n")) catch _ { continue }
+    drawn = List.filled_by(points.size, i => {
+      Segment { from: points[i], to: points[(i + 1) % points.size] }
+    })
+
+    expect outline.corners.all(corner => corner.point == points[corner.line - 1])
+    for x in 0..=36 by 2 {
+      for y in 0..=36 by 2 {
+        expect outline.tree.edges.any(edge => is_on(Point { x, y }, edge))
+          == drawn.any(line => is_on(Point { x, y }, line))
+      }
+    }
+  }
 }

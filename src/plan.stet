@@ -2,7 +2,7 @@
 import ./clearance { stays_apart }
 import ./grid { Radius, Segment }
 import ./leftover { Leftover }
-import ./outline { Outline }
+import ./outline { Corner, Outline, edge_after }
 import ./path { Path }
 import ./rolling
 
@@ -10,14 +10,17 @@ pub data Plan { radius: Radius, path: Path, inside_corners: List<Leftover> }
 
 pub data TooNarrow { features: List<Leftover> }
 
+// Every point of the segment is at least `gap` from every point of the polygon with these corners.
+spec fn avoids(segment: Segment, corners: [Corner], gap: Int) -> Bool {
+  every i in 0..corners.size { stays_apart(segment, edge_after(corners, i), gap) }
+}
+
 pub fn Plan.around(outline: Outline, radius: Radius) -> Plan {
   // No point of a straight move comes within the radius, less 0.0007 mm, of any point of any edge.
   claim if succeeds {
     every move in result.path.moves {
-      every edge in outline.tree.edges {
-        if move.center is none {
-          stays_apart(Segment { from: move.from, to: move.to }, edge, radius - 7)
-        }
+      if move.center is none {
+        avoids(Segment { from: move.from, to: move.to }, outline.corners, radius - 7)
       }
     }
   }
@@ -25,9 +28,7 @@ pub fn Plan.around(outline: Outline, radius: Radius) -> Plan {
   // Nor does any point of the chords that follow an arc.
   claim if succeeds {
     every move in result.path.moves {
-      every chord in move.chords() {
-        every edge in outline.tree.edges { stays_apart(chord, edge, radius - 7) }
-      }
+      every chord in move.chords() { avoids(chord, outline.corners, radius - 7) }
     }
   }
 
