@@ -34,8 +34,18 @@ pub fn Move.text(self) -> Text {
   if @center is some(center) { "arc {ends} {center.fields()}" } else { "line {ends}" }
 }
 
+// The segments run without a break from one point to the other.
+pub spec fn is_chain(segments: [Segment], from: Point, to: Point) -> Bool {
+  segments.size > 0
+    and segments[0].from == from
+    and segments[segments.size - 1].to == to
+    and every i in 1..segments.size { segments[i].from == segments[i - 1].to }
+}
+
 // Returns straight pieces that follow the move. Every point of an arc is within 2.25 steps of one.
 pub fn Move.chords(self) -> List<Segment> {
+  claim is_chain(result, @from, @to)
+
   center = @center else return [Segment { from: @from, to: @to }]
   arc_chords(@from, @to, center)
 }
@@ -43,6 +53,8 @@ pub fn Move.chords(self) -> List<Segment> {
 // This reads an arc as a machine does. If its end is just behind its start, it's almost a whole
 // circle, and if rounding has left the two at different radii, it eases from one to the other.
 fn arc_chords(from: Point, to: Point, center: Point) -> List<Segment> {
+  claim is_chain(result, from, to)
+
   (start, end) = (from.minus(center), to.minus(center))
   turn = F64(end.cross(start)).atan2(F64(end.dot(start)))
   sweep = if turn > 0 { turn } else { turn + tau }
@@ -55,6 +67,8 @@ fn arc_chords(from: Point, to: Point, center: Point) -> List<Segment> {
 
   var chords = List<Segment>(), last = from
   for i in 1..count {
+    invariant if chords.is_empty() { last == from } else { is_chain(chords, from, last) }
+
     share = F64(i) / F64(count)
     angle = start_angle - sweep * share
     radius = start_radius + (end_radius - start_radius) * share

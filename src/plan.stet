@@ -3,7 +3,7 @@ import ./clearance { stays_apart }
 import ./grid { Radius, Segment }
 import ./leftover { Leftover }
 import ./outline { Corner, Outline, edge_after }
-import ./path { Path }
+import ./path { Path, is_chain }
 import ./rolling
 
 pub data Plan { radius: Radius, path: Path, inside_corners: List<Leftover> }
@@ -25,10 +25,11 @@ pub fn Plan.around(outline: Outline, radius: Radius) -> Plan {
     }
   }
 
-  // Nor does any point of the chords that follow an arc.
+  // Nor does any point of an arc's chords, which run without a break from its start to its end.
   claim if succeeds {
     every move in result.path.moves {
-      every chord in move.chords() { avoids(chord, outline.corners, radius - 7) }
+      is_chain(move.chords(), move.from, move.to)
+        and every chord in move.chords() { avoids(chord, outline.corners, radius - 7) }
     }
   }
 
