@@ -1,4 +1,5 @@
 // Decides whether a part can be cut, and if so gives the path.
+import ./circuit { laps, starts_outside }
 import ./clearance { stays_apart }
 import ./grid { Radius, Segment }
 import ./leftover { Leftover }
@@ -33,6 +34,12 @@ pub fn Plan.around(outline: Outline, radius: Radius) -> Plan {
     }
   }
 
+  // The path is on the outside of those edges, and goes once around them.
+  claim if succeeds {
+    starts_outside(result.path, outline.corners)
+      and laps(result.path, outline.corners[0].point) == 1
+  }
+
   lap = rolling.roll(outline, radius)
   leftovers = leftover.find_all(lap.wedges, outline, radius)
   features = leftovers.filter(each => each.is_too_narrow())
@@ -42,6 +49,10 @@ pub fn Plan.around(outline: Outline, radius: Radius) -> Plan {
     if not clearance.is_clear(move, outline.tree, radius) {
       panic("the path is withheld, since this move is too close to the part: {move.text()}")
     }
+  }
+
+  if not circuit.is_circuit(lap.path, outline) {
+    panic("the path is withheld, since it doesn't go once around the outside of the part")
   }
 
   Plan { radius, path: lap.path, inside_corners: leftovers }

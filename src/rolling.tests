@@ -1,4 +1,5 @@
 import random
+import ./circuit
 import ./clearance
 import ./made_up { Shape }
 import ./model
@@ -51,6 +52,7 @@ fn expect_right_lap(outline: Outline, radius: Radius) {
   path = roll(outline, radius).path
   expect model.is_right(path, outline, radius)
   expect path.moves.all(move => clearance.is_clear(move, outline.tree, radius))
+  expect circuit.is_circuit(path, outline)
 }
 
 test "the lap of a made-up outline is right" (shape: Shape, seed: u32) {

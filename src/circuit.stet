@@ -1,0 +1,34 @@
+// The check that a path goes around the outside of the part. The check of its clearance can't tell,
+// since a path that runs inside the part, or circles somewhere else, can be clear of every edge.
+import ./grid { Point, Segment }
+import ./outline { Corner, Outline }
+import ./path { Path }
+
+// No point of the part is further left than all of its corners. So an unbroken path that begins
+// there, and never touches an edge, is outside the part all the way.
+pub spec fn starts_outside(path: Path, corners: [Corner]) -> Bool {
+  every corner in corners { path.moves[0].from.x < corner.point.x }
+}
+
+// Whether the path begins outside the part, and goes clockwise around it just once. A path that
+// never touches an edge can't go around one corner without going around them all.
+pub fn is_circuit(path: Path, outline: Outline) -> Bool {
+  claim result
+    == (starts_outside(path, outline.corners) and laps(path, outline.corners[0].point) == 1)
+
+  outline.corners.all(corner => path.moves[0].from.x < corner.point.x)
+    and laps(path, outline.corners[0].point) == 1
+}
+
+// How many times the path goes clockwise around a point.
+pub fn laps(path: Path, point: Point) -> Int {
+  path.moves.sum(move => move.chords().sum(chord => crossing(chord, point)))
+}
+
+// 1 if the chord goes up across the ray that runs left from the point, and -1 if it goes down.
+fn crossing(chord: Segment, point: Point) -> Int {
+  side = chord.delta().cross(point.minus(chord.from))
+  if chord.from.y <= point.y < chord.to.y and side < 0 { return 1 }
+  if chord.to.y <= point.y < chord.from.y and side > 0 { return -1 }
+  0
+}
