@@ -65,6 +65,9 @@ fn read_outline(file: cli.FileOrDash) -> Outline {
 }
 
 fn path_text(outline: Outline, radius: Radius) -> Text {
+  // There's no text for a part that was refused, and none but its plan's for one that wasn't.
+  claim if succeeds { result == Plan.around(outline, radius).text() }
+
   accepted = Plan.around(outline, radius) catch e {
     fail Failure { exit: :too_narrow, messages: e.features.map(feature => feature.message()) }
   }

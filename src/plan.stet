@@ -7,7 +7,14 @@ import ./outline { Corner, Outline, edge_after }
 import ./path { Path, is_chain }
 import ./rolling
 
-pub data Plan { radius: Radius, path: Path, inside_corners: List<Leftover> }
+// Other modules can't make a Plan or change one, so each has come through the checks in `around`.
+pub type Plan {
+  radius: Radius,
+  pub readonly path: Path,
+  pub readonly inside_corners: List<Leftover>,
+}
+  // A narrow feature is never passed off as an inside corner.
+  claim every corner in @inside_corners { corner.kind is :inside_corner }
 
 pub data TooNarrow { features: List<Leftover> }
 
