@@ -79,3 +79,32 @@ fn drawn(cells: [(Int, Int)], cell: F64, angle: F64) -> Outline? {
     cells.map(((x, y)) => vec2(F64(x), F64(y)).rotate(vec2(angle.cos(), angle.sin())) * cell)
   Outline.parse(corners.map(corner => "{corner.x} {corner.y}").join("\n")) catch _ { none }
 }
+
+// The file of the same part, drawn in another way. It's turned and moved, and may be mirrored,
+// listed backward or from another corner, and drawn with more points along its edges. Some of those
+// are only a step or two from a corner, as they are when a drawing program repeats a point.
+pub fn redrawn(corners: [Vector], edit rng: Rng) -> Text {
+  var points = List<Vector>()
+  (most_added, start) =
+    (rng.choice([0, 1, 3, 40]) else panic("there are counts"), rng.below(corners.size))
+  for i in start..start + corners.size {
+    (from, to) = (corners[i % corners.size], corners[(i + 1) % corners.size])
+    (pieces, near_end) =
+      (rng.between(1, most_added + 1), 0.0003 * rng.float() / (to - from).length())
+    points.push(from)
+    if most_added > 0 and rng.chance(0.1) { points.push(from.mix(to, near_end)) }
+    for piece in 1..pieces {
+      points.push(from.mix(to, (F64(piece) + rng.float() - 0.5) / F64(pieces)))
+    }
+
+    if most_added > 0 and rng.chance(0.1) { points.push(from.mix(to, 1 - near_end)) }
+  }
+
+  if rng.chance(0.5) { points.reverse() }
+  (angle, flip) = (tau * rng.float(), if rng.chance(0.5) { -1.0 } else { 1.0 })
+  shift = vec2(rng.float(), rng.float()) * 1_000
+  placed = points.map(
+    point => vec2(point.x * flip, point.y).rotate(vec2(angle.cos(), angle.sin())) + shift
+  )
+  placed.map(point => "{point.x} {point.y}").join("\n")
+}

@@ -1,0 +1,92 @@
+// An outline as its author meant it. Rounding to the grid bends a straight side that's drawn with
+// several points, and points a short edge almost anywhere. So features are judged by these sides,
+// and not by the edges, or a verdict would change when the part was turned.
+import ./grid { Delta, Segment }
+import ./outline { Outline }
+
+// How many steps a corner may be from its side. Rounding can put it 1.42 steps away.
+const wobble = 2
+
+// A run of edges that's straight, but for rounding. Its heading is in degrees counterclockwise, and
+// doesn't wrap around, so two headings differ by all that the outline turns between them.
+pub data Side { first_edge: Int, segment: Segment, heading: F64 }
+
+pub type Sides { list: List<Side>, edge_count: Int }
+
+pub fn Sides.of(outline: Outline) -> Sides {
+  var list = List<Side>(), first = 0
+  while first < outline.size() {
+    end = end_of_side(outline, first)
+    segment = across(outline, first, end)
+
+    // Going by way of the edges keeps the sign of a turn that's almost a half circle.
+    heading = if list.last() is some(before) {
+      before.heading
+        + degrees_between(before.segment.delta(), outline.edge(first - 1).delta())
+        + outline.turn(first).to_degrees()
+        + degrees_between(outline.edge(first).delta(), segment.delta())
+    } else {
+      degrees_between(Delta { x: 1, y: 0 }, segment.delta())
+    }
+
+    list.push(Side { first_edge: first, segment, heading })
+    first = end
+  }
+
+  Sides { list, edge_count: outline.size() }
+}
+
+// These count round and round, as an outline's edges do.
+pub fn Sides.at(self, i: Int) -> Side {
+  (lap, side) = (i.floor_div(@list.size), @list[i.floor_mod(@list.size)])
+  Side {
+    ..side,
+    first_edge: side.first_edge + lap * @edge_count,
+    heading: side.heading - 360 * F64(lap),
+  }
+}
+
+// The side that an edge belongs to.
+pub fn Sides.find(self, edge: Int) -> Int {
+  after = @list.partition_point(side => side.first_edge <= edge.floor_mod(@edge_count))
+  edge.floor_div(@edge_count) * @list.size + after - 1
+}
+
+// The degrees that the outline turns by where a side begins. It's positive at an inside corner.
+pub fn Sides.turn(self, i: Int) -> F64 { @at(i).heading - @at(i - 1).heading }
+
+// Finds the corner by doubling and then halving, since each try has to look at every edge so far.
+fn end_of_side(outline: Outline, first: Int) -> Int {
+  var end = first + 1, stride = 1
+  while is_straight(outline, first, end + stride) {
+    end += stride
+    stride *= 2
+  }
+
+  while stride > 1 {
+    stride /= 2
+    if is_straight(outline, first, end + stride) { end += stride }
+  }
+
+  end
+}
+
+// Whether the edges between two corners keep close to a line, and never go backward along it.
+fn is_straight(outline: Outline, first: Int, end: Int) -> Bool {
+  if end > outline.size() or end - first == outline.size() { return false }
+
+  side = across(outline, first, end)
+  limit = wobble * side.delta().vector().length()
+  outline.tree.edges[first..end].all(edge => {
+    side.delta().dot(edge.delta()) >= 0
+      and F64(side.delta().cross(edge.to.minus(side.from))).abs() <= limit
+  })
+}
+
+fn across(outline: Outline, first: Int, end: Int) -> Segment {
+  Segment { from: outline.corner(first).point, to: outline.corner(end).point }
+}
+
+fn degrees_between(from: Delta, to: Delta) -> F64 {
+  F64(from.cross(to)).atan2(F64(from.dot(to))).to_degrees()
+}
