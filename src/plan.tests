@@ -1,6 +1,7 @@
 import math { pi }
 import random
 import vectors { vec2 }
+import ./grid { Vector }
 import ./model
 
 // A plate whose top edge, at y = 20, has these corners in it. The first of them is on line 3.
@@ -46,6 +47,50 @@ test "a slot is too narrow even if it's so shallow that the cutter touches its f
   expect verdict("10 20, 10 19.9992, 14 19.9992, 14 20") == "accepted"  // within the tolerance
 }
 
+// The plate's corners, in millimeters.
+fn plate_corners(top: Str) -> List<Vector> {
+  "0 0, 0 20, {top}, 60 20, 60 0".split_text(", ").map(pair => {
+    numbers = pair.words().map(word => word.to_float() else panic("it's a number"))
+    vec2(numbers[0], numbers[1])
+  })
+}
+
+// Draws the plate in several other ways, and expects the same kinds of feature in each.
+fn expect_however_drawn(top: Str, expected: Str, edit rng: random.Rng) {
+  expect (top, verdict(top)) == (top, expected)
+  for _ in 0..4 {
+    file = model.redrawn(plate_corners(top), edit rng)
+    outline = Outline.parse(file) catch _ { continue }  // A sharp corner may touch itself.
+    kinds = narrow_features(outline, 30_000).map(feature => feature.kind.name)
+    expect (top, if kinds.is_empty() { "accepted" } else { kinds.join(" ") }) == (top, expected)
+  }
+}
+
+test "a verdict is the same when the part is turned, mirrored or drawn with more points" (
+  seed: u32,
+) {
+  var rng = random.new(seed)
+  for (top, expected) in [
+    ("10 20, 10 5, 16 5, 16 20", "accepted"),
+    ("10 20, 10 5, 15.999 5, 15.999 20", "slot"),
+    ("10 20, 10 19.997, 10.1 19.997, 10.1 20", "slot"),
+    ("10 20, 12 5, 17.2 5, 19.2 20", "slot"),
+    ("20 20, 20 15, 9 15, 9 3, 35 3, 35 15, 24 15, 24 20", "slot"),
+    ("20 20, 20 15, 9 15, 9 3, 35 3, 35 15, 26 15, 26 20", "accepted"),
+    ("10 20, 11 19, 12 20", "notch"),
+    ("10 20, 20 10, 30 20", "accepted"),
+    ("10 20, 10 20.5, 30 20.5, 30 20", "accepted"),
+
+    // These are right at a limit.
+    ("10 20, 14.019238 5, 18.038476 20", "slot"),              // a V of 30 degrees
+    ("10 20, 10.5 19.866025, 11 20", "notch"),                 // lips of 15 degrees
+    ("10 20, 10 23, 13 23, 13 26, 16 26, 16 20", "accepted"),  // stairs of just the cutter's radius
+    ("10 20, 10 22.9, 12.9 22.9, 12.9 25.8, 16 25.8, 16 20", "notch"),
+  ] {
+    expect_however_drawn(top, expected, edit rng)
+  }
+}
+
 test "a low step isn't named as part of the slot beside it" {
   features = narrow_features(plate("5 20, 5 19, 14 19, 14 20, 15 20, 15 9, 16 9, 16 20"), 30_000)
   expect features.map(feature => (feature.corners.0.line, feature.corners.1.line)) == [(7, 10)]
@@ -56,15 +101,29 @@ test "a tapered slot is cut if the cutter gets between its walls and down to its
   expect verdict("10 20, 12 5, 17.2 5, 19.2 20") == "slot"  // It stops 0.2 mm above the floor.
 }
 
-test "a slot with a round end is cut if the cutter fits it, however the end is divided" {
-  (edges, radius) = (each(6, 8, 16, 64, 500), each(2.99, 3.0, 3.005))
+fn round_ended_slot(edges: Int, radius: F64) -> Text {
   end = List.filled_by(edges + 1, i => {
     angle = pi * F64(i) / F64(edges)
     "{13 - radius * angle.cos()} {10 - radius * angle.sin()}"
   })
 
-  expect verdict("{13 - radius} 20, {end.join(", ")}, {13 + radius} 20")
-    == if radius < 3 { "slot" } else { "accepted" }
+  "{13 - radius} 20, {end.join(", ")}, {13 + radius} 20"
+}
+
+test "a slot with a round end is cut if the cutter fits it, however the end is divided" {
+  (edges, radius) = (each(6, 8, 16, 64, 500), each(2.99, 3.0, 3.005))
+  expect verdict(round_ended_slot(edges, radius)) == if radius < 3 { "slot" } else { "accepted" }
+}
+
+test "and however that slot is drawn" (seed: u32) {
+  var rng = random.new(seed)
+  (edges, radius) =
+    (rng.between(6, 64), rng.choice([2.99, 3.0, 3.005]) else panic("there are radii"))
+  expect_however_drawn(
+    round_ended_slot(edges, radius),
+    if radius < 3 { "slot" } else { "accepted" },
+    edit rng,
+  )
 }
 
 test "a refusal says where the feature is" {
