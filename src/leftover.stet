@@ -138,15 +138,16 @@ fn is_round_end(turns: [F64], depth: F64, radius: Radius) -> Bool {
 // Takes the turns of the outline between the two touches, in degrees and positive at an inside
 // corner. It goes by their running total, so it doesn't matter how finely a curve is divided.
 fn kind_of(turns: [F64]) -> Kind {
-  var heading = 0.0, lowest = 0.0, highest = 0.0
+  var heading = 0.0, lowest = 0.0
+  var highest: F64? = none  // Since the first lip, so that one bend can't count as both lips.
   for turn in turns {
     heading += turn
     if heading - lowest > 180 - slot_taper { return :slot }
     lowest = min(lowest, heading)
-    highest = max(highest, heading)
+    if -lowest > lip_bend and turn > 0 { highest = max(highest else heading, heading) }
   }
 
-  if -lowest > lip_bend and highest - heading > lip_bend { :notch } else { :inside_corner }
+  if highest is some(peak) and peak - heading > lip_bend { :notch } else { :inside_corner }
 }
 
 pub fn Leftover.is_too_narrow(self) -> Bool { @kind is not :inside_corner }

@@ -80,6 +80,7 @@ test "a verdict is the same when the part is turned, mirrored or drawn with more
     ("10 20, 11 19, 12 20", "notch"),
     ("10 20, 20 10, 30 20", "accepted"),
     ("10 20, 10 20.5, 30 20.5, 30 20", "accepted"),
+    ("10 20, 10 19.7, 20 9.7, 30 19.7, 30 20", "accepted"),  // a wide V below low steps
 
     // These are right at a limit.
     ("10 20, 14.019238 5, 18.038476 20", "slot"),              // a V of 30 degrees
