@@ -7,6 +7,9 @@ import ./outline { Outline }
 // How many steps a corner may be from its side. Rounding can put it 1.42 steps away.
 const wobble = 2
 
+// A side of fewer steps may be just a corner that was drawn twice, and its heading means nothing.
+const shortest_side = 6
+
 // A run of edges that's straight, but for rounding. Its heading is in degrees counterclockwise, and
 // doesn't wrap around, so two headings differ by all that the outline turns between them.
 pub data Side { first_edge: Int, segment: Segment, heading: F64 }
@@ -14,13 +17,13 @@ pub data Side { first_edge: Int, segment: Segment, heading: F64 }
 pub type Sides { list: List<Side>, edge_count: Int }
 
 pub fn Sides.of(outline: Outline) -> Sides {
-  var list = List<Side>(), first = 0
+  var list = List<Side>(), previous: Side? = none, first = 0
   while first < outline.size() {
     end = end_of_side(outline, first)
     segment = across(outline, first, end)
 
     // Going by way of the edges keeps the sign of a turn that's almost a half circle.
-    heading = if list.last() is some(before) {
+    heading = if previous is some(before) {
       before.heading
         + degrees_between(before.segment.delta(), outline.edge(first - 1).delta())
         + outline.turn(first).to_degrees()
@@ -29,7 +32,11 @@ pub fn Sides.of(outline: Outline) -> Sides {
       degrees_between(Delta { x: 1, y: 0 }, segment.delta())
     }
 
-    list.push(Side { first_edge: first, segment, heading })
+    // A short side goes with the one before. Two in a row don't, or a jagged wall could vanish.
+    follows_a_side = previous is some(before) and list.last()?.first_edge == before.first_edge
+    side = Side { first_edge: first, segment, heading }
+    if not follows_a_side or segment.delta().vector().length() >= shortest_side { list.push(side) }
+    previous = side
     first = end
   }
 

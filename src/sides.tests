@@ -16,6 +16,11 @@ test turns {
   "0 0, 0 9, 4 9, 2 8.9999, 4.1 8.9999, 9 9, 9 0"    => [-90, -90, -180, 180, -90, -90]
 }
 
+test "a corner that's drawn twice is one corner" {
+  // The bend in the top is as much as a side may have, so the extra point doesn't fit on it.
+  expect turns("0 0, 0 9, 4 9.0002, 9 9, 9.0003 8.9999, 9 0") == [-90, -90, -90, -90]
+}
+
 test "sides and edges are counted round and round" {
   sides = sides_of("0 0, 0 9, 4 9.0001, 9 9, 9 0")
   expect List.filled_by(7, i => sides.find(i - 1)) == [-1, 0, 1, 1, 2, 3, 4]
