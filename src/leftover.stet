@@ -1,6 +1,8 @@
 // What's left uncut wherever the cutter is wedged, and whether that's just an inside corner, which
 // no round cutter can empty, or a feature that's too narrow for this one.
+import vectors { vec2 }
 import ./grid { Point, Radius, Vector, mm, tolerance }
+import ./measure { nearest_between }
 import ./outline { Corner, Outline }
 import ./rolling { Wedge }
 import ./sides { Sides }
@@ -31,70 +33,134 @@ pub data Leftover {
   depth: F64,  // From the cutter's rim to the deepest corner.
 }
 
+// What's behind a wedge, or behind all the wedges of a shallow slot.
+data Recess {
+  leftover: Leftover,
+  center: Vector,
+  near_wall: Wall,  // The one that the cutter meets first, if this is the start of a slot.
+  far_wall: Wall,   // The one that it meets last, if this is the end of one.
+}
+
+data Wall {
+  top: Vector,
+  foot: Vector,
+  heading: F64,
+  floor_heading: F64,    // Of the side that the cutter touches across from the wall.
+  is_below_a_lip: Bool,  // If not, the cutter touches the wall itself.
+}
+
 // Returns what the wedges of a lap leave, apart from what's within the tolerance.
 pub fn find_all(wedges: [Wedge], outline: Outline, radius: Radius) -> List<Leftover> {
   sides = Sides.of(outline)
-  var leftovers = List<Leftover>(), at = 0
-  while at < wedges.size {
-    if wedges.get(at + 1) is some(next)
-        and shallow_slot(wedges[at], next, outline, sides, radius) is some(slot) {
-      leftovers.push(slot)
-      at += 2
-    } else {
-      if Leftover.behind(wedges[at], outline, sides, radius) is some(leftover) {
-        leftovers.push(leftover)
-      }
-
-      at += 1
+  var recesses = List<Recess>()
+  for wedge in wedges {
+    recesses.push(Recess.behind(wedge, outline, sides, radius) else continue)
+    if start_of_shallow_slot(recesses, radius) is some(start) {
+      slot = joined(recesses.split_off(start))
+      recesses.push(slot)
     }
   }
 
-  leftovers
+  recesses.map(recess => recess.leftover).filter(leftover => leftover.depth > tolerance)
 }
 
 // A slot can be so shallow that a cutter which won't fit between its walls still touches its floor.
-// The cutter is then wedged at each end of the floor, as if by a low step.
-fn shallow_slot(
-  near: Wedge,
-  far: Wedge,
-  outline: Outline,
-  sides: Sides,
-  radius: Radius,
-) -> Leftover? {
-  if near.last_edge != far.first_edge { return none }
+// The cutter is then wedged at each wall, as if by a low step, and wherever the floor bends upward.
+// If the last recess ends such a slot, this returns the one that begins it.
+fn start_of_shallow_slot(recesses: [Recess], radius: Radius) -> Size? {
+  far = try recesses.last()
+  if far.leftover.is_too_narrow() { return none }  // That's a feature of its own.
 
-  floor = outline.edge(near.last_edge).delta().vector()
-  width = (far.touches.1 - near.touches.0).dot(floor) / floor.length()
-  if width >= F64(2 * radius - width_rounding) { return none }
+  for start, near in reverse recesses[..recesses.size - 1] {
+    if near.leftover.is_too_narrow() or (far.center - near.center).length() > F64(2 * radius) {
+      return none
+    }
 
-  whole = Wedge { ..near, touches: (near.touches.0, far.touches.1), last_edge: far.last_edge }
-  both = try Leftover.behind(whole, outline, sides, radius)
-  is_on_a_lip = both.touches.0 == both.corners.0.point or both.touches.1 == both.corners.1.point
-  if both.kind is not :slot or not is_on_a_lip { return none }
+    leaves_some = max(near.leftover.depth, far.leftover.depth) > tolerance
+    if leaves_some and is_too_close(near.near_wall, far.far_wall, radius) { return start }
+  }
 
-  ends = [near, far].filter_map(wedge => Leftover.behind(wedge, outline, sides, radius))
-  if ends.any(end => end.is_too_narrow()) { return none }  // That one is a feature of its own.
-
-  worst = try ends.max_by(end => end.depth)
-  Leftover { ..both, deepest: worst.deepest, depth: worst.depth }
+  none
 }
 
-fn Leftover.behind(wedge: Wedge, outline: Outline, sides: Sides, radius: Radius) -> Leftover? {
-  missed = List.filled_by(wedge.last_edge - wedge.first_edge, i => wedge.first_edge + 1 + i)
-  corners = missed.map(i => outline.corner(i))
+// A cutter that touches both walls and the floor fits, even if the slot tapers below its widest
+// part.
+fn is_too_close(near: Wall, far: Wall, radius: Radius) -> Bool {
+  far.heading - near.heading > 180 - slot_taper
+    and (near.is_below_a_lip or far.is_below_a_lip)
+    and opening(near, far) < F64(2 * radius - width_rounding)
+}
+
+// The distance from the top of the lower wall to the other one, at that height or above it.
+fn opening(near: Wall, far: Wall) -> F64 {
+  floor = ((near.floor_heading + far.floor_heading) / 2).to_radians()
+  up = vec2(floor.cos(), floor.sin()).perpendicular()
+  (lower, higher) = if near.top.dot(up) < far.top.dot(up) { (near, far) } else { (far, near) }
+
+  (above, below) = ((higher.top - lower.top).dot(up), (lower.top - higher.foot).dot(up))
+  level = if below > 0 { higher.foot.mix(higher.top, below / (below + above)) } else { higher.foot }
+  (lower.top - nearest_between(lower.top, level, higher.top)).length()
+}
+
+fn joined(recesses: [Recess]) -> Recess {
+  (near, far) = (recesses[0].leftover, recesses[recesses.size - 1].leftover)
+  worst = recesses.max_by(recess => recess.leftover.depth) else panic("a slot has two ends")
+  leftover = Leftover {
+    ..worst.leftover,
+    kind: :slot,
+    corners: (near.corners.0, far.corners.1),
+    touches: (near.touches.0, far.touches.1),
+  }
+
+  Recess { ..worst, leftover }
+}
+
+// This is none for a wedge that's made by rounding alone, on a straight side.
+fn Recess.behind(wedge: Wedge, outline: Outline, sides: Sides, radius: Radius) -> Recess? {
+  corners = List.filled_by(
+    wedge.last_edge - wedge.first_edge,
+    i => outline.corner(wedge.first_edge + 1 + i),
+  )
   deepest = corners.max_by(corner => (corner.point.vector() - wedge.center).length())
     else panic("there's a corner between any two touches")
   depth = (deepest.point.vector() - wedge.center).length() - F64(radius)
-  if depth <= tolerance { return none }
-
   (first, last) = (first_side(wedge, sides), last_side(wedge, sides))
+  if first >= last and depth <= tolerance { return none }
+
   turns = List.filled_by(max(last - first, 0), i => sides.turn(first + 1 + i))
-  Leftover {
-    kind: if is_round_end(turns, depth, radius) { :inside_corner } else { kind_of(turns) },
+  is_harmless = depth <= tolerance or is_round_end(turns, depth, radius)
+  leftover = Leftover {
+    kind: if is_harmless { :inside_corner } else { kind_of(turns) },
     corners: (corners[0], corners[corners.size - 1]),
     touches: (Point.nearest(wedge.touches.0), Point.nearest(wedge.touches.1)),
     deepest,
     depth,
+  }
+
+  Recess {
+    leftover,
+    center: wedge.center,
+    near_wall: Wall.between(first, last, sides),
+    far_wall: Wall.between(last, first, sides),
+  }
+}
+
+// Finds the wall on the way down from the side `rim` to the side `floor`, in either direction. It's
+// the highest side that's about as steep as any, which leaves out a chamfer at its top or its foot.
+fn Wall.between(rim: Int, floor: Int, sides: Sides) -> Wall {
+  step = (floor - rim).sign()
+  descent = List.filled_by(max((floor - rim).abs(), 1), i => sides.at(rim + step * i))
+  slopes = descent.map(side => -F64(step) * side.heading)
+  steepest = slopes.find_max_by(slope => slope) else panic("there's a side at the rim")
+  highest = slopes.find_where(slope => slopes[steepest] - slope < lip_bend) else steepest
+
+  (from, to) = (descent[highest].segment.from.vector(), descent[highest].segment.to.vector())
+  Wall {
+    top: if step > 0 { from } else { to },
+    foot: if step > 0 { to } else { from },
+    heading: descent[steepest].heading,
+    floor_heading: sides.at(floor).heading,
+    is_below_a_lip: highest > 0,
   }
 }
 

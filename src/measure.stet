@@ -98,7 +98,7 @@ fn straddles(a: Vector, b: Vector, c: Vector, d: Vector) -> Bool {
   (b - a).cross(c - a) * (b - a).cross(d - a) < 0
 }
 
-fn nearest_between(place: Vector, from: Vector, to: Vector) -> Vector {
+pub fn nearest_between(place: Vector, from: Vector, to: Vector) -> Vector {
   from + (to - from) * share_along(place, from, to)
 }
 

@@ -92,6 +92,62 @@ test "a verdict is the same when the part is turned, mirrored or drawn with more
   }
 }
 
+test "the slot that was refused only if it lay square is refused at every angle" {
+  angle = F64(each(0..90)).to_radians()
+  turned = plate_corners("10 20, 10 19, 12.5 19, 15 19, 15 20")
+    .map(corner => corner.rotate(vec2(angle.cos(), angle.sin())))
+  outline = Outline.parse(turned.map(corner => "{corner.x} {corner.y}").join("\n"))
+  expect narrow_features(outline, 30_000)
+      .map(feature => (feature.corners.0.line, feature.corners.1.line))
+    == [(3, 7)]
+}
+
+test "a shallow slot is judged by its width, whatever the shape of its floor" {
+  height = each(19.0001, 18.9999, 19.001, 18.999, 19.1, 18.9, 18.5)
+  expect verdict("10 20, 10 19, 12.5 {height}, 15 19, 15 20") == "slot"
+  expect verdict("10 20, 10 19, 12.5 {height}, 16 19, 16 20") == "accepted"
+}
+
+test "and whatever its lips, however it's drawn" (seed: u32) {
+  var rng = random.new(seed)
+  for (top, expected) in [
+    ("10 20, 10 19, 15 19, 15 20", "slot"),
+    ("10 20, 10 19.99, 15.999 19.99, 15.999 20", "slot"),
+    ("10 20, 10 19.99, 16 19.99, 16 20", "accepted"),
+    ("9.8 20, 10 19.8, 10 19, 15 19, 15 19.8, 15.2 20", "slot"),  // chamfered lips
+    ("9.8 20, 10 19.8, 10 19, 16 19, 16 19.8, 16.2 20", "accepted"),
+    ("10 20, 10 19.2, 10.2 19, 15.8 19, 16 19.2, 16 20", "accepted"),  // a chamfered floor
+    ("10 20, 10 19.7, 12.95 16.75, 15.9 19.7, 15.9 20", "slot"),       // a pointed floor
+    ("10 20, 10 19.7, 13 16.7, 16 19.7, 16 20", "accepted"),
+    ("10 20, 10 19.9, 15.9 18, 15.9 20", "slot"),  // a sloping floor
+    ("10 20, 9.5 19, 16.4 19, 15.9 20", "slot"),   // a dovetail
+    ("10 20, 9.5 19, 16.5 19, 16 20", "accepted"),
+    ("10 20, 10.2 19, 15.7 19, 15.9 20", "slot"),  // a taper
+    ("10 20, 10.2 19, 15.8 19, 16 20", "accepted"),
+    ("10 20, 12 5, 17.5 5, 19.5 20", "accepted"),
+    ("10 20, 10 40, 20 40, 20 19.5, 25.999 19.5, 25.999 20", "slot"),  // at the foot of a tall wall
+    ("10 20, 10 40, 20 40, 20 19.5, 26 19.5, 26 20", "accepted"),
+    ("10 20, 10 40, 20 40, 20 19.5, 21 19.4, 26 19.5, 26 20", "accepted"),
+  ] {
+    expect_however_drawn(top, expected, edit rng)
+  }
+}
+
+// This knows only how far apart it put the walls.
+test "a slot with upright walls and any floor is refused just if it's too narrow" (seed: u32) {
+  var rng = random.new(seed)
+  width = rng.choice([1.0, 4.0, 5.5, 5.9, 6.0, 6.0, 6.001, 9.0]) else panic("there are widths")
+  (depth, pieces) = (0.05 * 200.0.pow(rng.float()), rng.between(1, 12))
+  (sag, ripple) = (min(depth, width) * (rng.float() - 0.5) / 4, 0.01 * rng.float().powi(4))
+  floor = List.filled_by(pieces + 1, i => {
+    share = F64(i) / F64(pieces)
+    "{10 + width * share} {20 - depth - sag * (pi * share).sin() + ripple * rng.float()}"
+  })
+
+  top = "10 20, {floor.join(", ")}, {10 + width} 20"
+  expect_however_drawn(top, if width < 6 { "slot" } else { "accepted" }, edit rng)
+}
+
 test "a low step isn't named as part of the slot beside it" {
   features = narrow_features(plate("5 20, 5 19, 14 19, 14 20, 15 20, 15 9, 16 9, 16 20"), 30_000)
   expect features.map(feature => (feature.corners.0.line, feature.corners.1.line)) == [(7, 10)]
