@@ -217,6 +217,26 @@ test "at any angle, just the slots that are narrower than the cutter are named" 
     == narrow
 }
 
+test "a tangle is accepted or refused alike, however it's drawn" (seed: u32) {
+  var rng = random.new(seed)
+  (outline, radius) = (
+    model.tangle(edit rng, 1, 0),
+    rng.choice([1_000, 2_300, 6_100, 13_000, 31_000]) else panic("there are radii"),
+  )
+  is_accepted = narrow_features(outline, radius).is_empty()
+
+  // Rounding may decide for a part that's very near a limit.
+  for other in [radius * 98 / 100, radius * 102 / 100] {
+    if narrow_features(outline, other).is_empty() != is_accepted { return }
+  }
+
+  corners = outline.corners.map(corner => corner.point.vector() / 10_000)
+  for _ in 0..3 {
+    redrawn = Outline.parse(model.redrawn(corners, edit rng)) catch _ { continue }
+    expect narrow_features(redrawn, radius).is_empty() == is_accepted
+  }
+}
+
 // This is about the harm, and knows nothing of slots or lips.
 test "an accepted path never leaves more than it says, or more than a few radii" (seed: u32) {
   var rng = random.new(seed)
