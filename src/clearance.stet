@@ -22,10 +22,13 @@ spec fn is_apart_at(a: Segment, b: Segment, gap: Int, s: Int, t: Int, k: Int) ->
   x * x + y * y >= (gap * k) * (gap * k)
 }
 
+// Two fractions, s / k and t / k. Unlike an Int in code, these numbers can be of any size.
+spec data Shares { s: Int, t: Int, k: Int }
+
 // Every point of a is at least `gap` from every point of b.
 pub spec fn stays_apart(a: Segment, b: Segment, gap: Int) -> Bool {
-  every s: Int, t: Int, k: Int {
-    if 0 <= s <= k and 0 <= t <= k { is_apart_at(a, b, gap, s, t, k) }
+  every at: Shares {
+    if 0 <= at.s <= at.k and 0 <= at.t <= at.k { is_apart_at(a, b, gap, at.s, at.t, at.k) }
   }
 }
 

@@ -23,9 +23,10 @@ proof fn ahead_stays_apart(x: Int, y: Int, a: Segment, b: Segment, gap: Int, wid
   claim stays_apart(a, b, gap)
 
   prove x * x + y * y > 0
-  prove every s: Int, t: Int, k: Int {
-    if 0 <= s <= k and 0 <= t <= k { is_apart_at(a, b, gap, s, t, k) }
+  prove every at: Shares {
+    if 0 <= at.s <= at.k and 0 <= at.t <= at.k { is_apart_at(a, b, gap, at.s, at.t, at.k) }
   } by {
+    (s, t, k) = (at.s, at.t, at.k)
     dx = between(a.from.x, a.to.x, s, k) - between(b.from.x, b.to.x, t, k)
     dy = between(a.from.y, a.to.y, s, k) - between(b.from.y, b.to.y, t, k)
     stays_between(x * a.from.x + y * a.from.y, x * a.to.x + y * a.to.y, s, k)
@@ -53,9 +54,10 @@ proof fn distant_bounds_stay_apart(a: Segment, b: Segment, gap: Coordinate) {
   require a.bounds().is_beyond(b.bounds(), gap)
   claim stays_apart(a, b, gap)
 
-  prove every s: Int, t: Int, k: Int {
-    if 0 <= s <= k and 0 <= t <= k { is_apart_at(a, b, gap, s, t, k) }
+  prove every at: Shares {
+    if 0 <= at.s <= at.k and 0 <= at.t <= at.k { is_apart_at(a, b, gap, at.s, at.t, at.k) }
   } by {
+    (s, t, k) = (at.s, at.t, at.k)
     x = gap_between(a.from.x, a.to.x, b.from.x, b.to.x)
     y = gap_between(a.from.y, a.to.y, b.from.y, b.to.y)
     keeps_gap(a.from.x, a.to.x, b.from.x, b.to.x, s, t, k)
