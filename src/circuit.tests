@@ -21,7 +21,7 @@ fn lines(points: [(Int, Int)]) -> List<Departure> {
 test "a path that goes once clockwise around the part passes" {
   expect passes(lines([(-3, -3), (-3, 23), (23, 23), (23, -3)]))
   expect passes(lines([(-3, 0), (-3, 23), (23, 23), (23, -3), (-3, -3)]))
-  expect passes([Departure { from: at(-10, 10), center: at(10, 10) }])
+  expect passes([at(-10, 10), at(30, 10)].map(from => Departure { from, center: at(10, 10) }))
 }
 
 test "a path that runs inside the part, one radius from its edges, doesn't" {

@@ -1,14 +1,19 @@
 // The check that a path has to pass before it's accepted. It's exact, and shares no arithmetic with
 // the code that works out the path.
 import ./edge_tree { EdgeTree }
-import ./grid { Coordinate, Delta, Radius, Segment, tolerance }
-import ./path { Move }
+import ./grid { Coordinate, Delta, Point, Radius, Segment, tolerance }
+import ./path { Move, is_chain }
 
-part proofs/clearance
+part proofs/arcs, proofs/clearance
 
-// The part of the tolerance that the check can't spend. An arc may be 2.25 steps from its chords,
-// and a corner may have moved by 0.71 steps when it was read.
-const reserve = 3
+// The part of the tolerance that a straight move can't spend, and that an arc's chords can't. A
+// corner may have moved by 0.71 steps when it was read, and an arc may stray from its chords.
+const line_reserve = 3
+const arc_reserve = 1 + stray
+
+// How many steps an arc may be from its chords. Its ends' radii may differ by 2.3, the check rounds
+// them by up to 1, and a chord may be 1.6 inside them.
+const stray = 5
 
 // The coordinate of the point that's `share` / `whole` of the way along, multiplied by `whole`.
 spec fn between(from: Int, to: Int, share: Int, whole: Int) -> Int {
@@ -32,6 +37,59 @@ pub spec fn stays_apart(a: Segment, b: Segment, gap: Int) -> Bool {
   }
 }
 
+// The points (x / k, y / k) from an arc's center, and t / k of the way along an edge.
+spec data Pair { x: Int, y: Int, t: Int, k: Int }
+
+// A clockwise sweep from one direction to another passes the direction (x, y).
+spec fn is_swept(start: Delta, end: Delta, x: Int, y: Int) -> Bool {
+  (is_after_start, is_before_end) = (start.x * y - start.y * x <= 0, x * end.y - y * end.x <= 0)
+  if start.cross(end) < 0 {
+    is_after_start and is_before_end
+  } else {
+    is_after_start or is_before_end
+  }
+}
+
+// Rounding leaves an arc's ends at slightly different radii, and machines differ in what they make
+// of that. So this takes in every point that's swept, at either of those radii or any between.
+spec fn is_on_arc(start: Delta, end: Delta, at: Pair) -> Bool {
+  is_swept(start, end, at.x, at.y)
+    and min(start.dot(start), end.dot(end)) * (at.k * at.k) <= at.x * at.x + at.y * at.y
+    and at.x * at.x + at.y * at.y <= max(start.dot(start), end.dot(end)) * (at.k * at.k)
+}
+
+// That isn't empty, and doesn't go the wrong way. An arc has both of its ends, and one that's less
+// than half a circle has the direction between them, and not the opposite one.
+pub proof fn an_arc_has_its_ends_and_its_middle(start: Delta, end: Delta) {
+  claim is_on_arc(start, end, Pair { x: start.x, y: start.y, t: 0, k: 1 })
+  claim is_on_arc(start, end, Pair { x: end.x, y: end.y, t: 0, k: 1 })
+  claim if start.cross(end) < 0 {
+    is_swept(start, end, start.x + end.x, start.y + end.y)
+      and not is_swept(start, end, -start.x - end.x, -start.y - end.y)
+  }
+}
+
+spec fn is_pair_apart(center: Point, edge: Segment, gap: Int, at: Pair) -> Bool {
+  x = center.x * at.k + at.x - between(edge.from.x, edge.to.x, at.t, at.k)
+  y = center.y * at.k + at.y - between(edge.from.y, edge.to.y, at.t, at.k)
+  x * x + y * y >= (gap * at.k) * (gap * at.k)
+}
+
+// Every point of the clockwise arc is at least `gap` from every point of the edge.
+pub spec fn arc_stays_apart(
+  from: Point,
+  to: Point,
+  center: Point,
+  edge: Segment,
+  gap: Int,
+) -> Bool {
+  every at: Pair {
+    if at.k > 0 and 0 <= at.t <= at.k and is_on_arc(from.minus(center), to.minus(center), at) {
+      is_pair_apart(center, edge, gap, at)
+    }
+  }
+}
+
 // Whether a move stays at least `radius` from every edge, within the tolerance.
 pub fn is_clear(move: Move, outline: EdgeTree, radius: Radius) -> Bool {
   claim if result {
@@ -40,7 +98,68 @@ pub fn is_clear(move: Move, outline: EdgeTree, radius: Radius) -> Bool {
     }
   }
 
-  move.chords().all(chord => is_chord_clear(chord, outline, radius - tolerance + reserve))
+  claim if result and move.center is some(center) {
+    every edge in outline.edges {
+      arc_stays_apart(move.from, move.to, center, edge, radius - 9)
+    }
+  }
+
+  chords = move.chords()
+  center = move.center else return chords.all(
+    chord => is_chord_clear(chord, outline, radius - tolerance + line_reserve)
+  )
+
+  gap = radius - tolerance + arc_reserve
+  if not follows_arc(chords, move.from, move.to, center) { return false }
+  if not chords.all(chord => is_chord_clear(chord, outline, gap)) { return false }
+
+  prove every edge in outline.edges {
+    arc_stays_apart(move.from, move.to, center, edge, radius - 9)
+  } by {
+    clear_chords_clear_the_arc(chords, move.from, move.to, center, edge, gap)
+  }
+
+  prove every chord in chords {
+    every edge in outline.edges { stays_apart(chord, edge, radius - 7) }
+  } by {
+    keeps_a_smaller_gap(chord, edge, gap, radius - 7)
+  }
+
+  true
+}
+
+// The chords were worked out in floats. This checks exactly that they can stand in for the arc:
+// each goes clockwise, and is never more than `stray` from either end's radius.
+fn follows_arc(chords: [Segment], from: Point, to: Point, center: Point) -> Bool {
+  require chords.size > 0
+  claim if result { stands_in(chords, from, to, center) }
+
+  (start, end) = (from.minus(center), to.minus(center))
+  (low, high) = radii(start, end)
+  inner = Coordinate.of(high - stray) else return false
+  low > 0
+    and inner > 0
+    and is_less_than_a_circle(start, chords[chords.size / 2].from.minus(center), end)
+    and chords.all(chord => is_in_ring(chord, center, inner, low + stray))
+}
+
+// Whole numbers below and above the radii of both ends.
+fn radii(start: Delta, end: Delta) -> (Int, Int) {
+  (min(start.dot(start), end.dot(end)).isqrt(), max(start.dot(start), end.dot(end)).isqrt() + 1)
+}
+
+// Whether the sweep is less than half a circle, or each of its halves is.
+fn is_less_than_a_circle(start: Delta, middle: Delta, end: Delta) -> Bool {
+  start.cross(end) < 0 or (start.cross(middle) < 0 and middle.cross(end) < 0)
+}
+
+fn is_in_ring(chord: Segment, center: Point, inner: Coordinate, outer: Int) -> Bool {
+  claim if result { runs_in_ring(chord, center, inner, outer) }
+
+  (from, to) = (chord.from.minus(center), chord.to.minus(center))
+  from.cross(to) < 0
+    and max(from.dot(from), to.dot(to)) <= outer * outer
+    and is_apart(chord, Segment { from: center, to: center }, inner)
 }
 
 fn is_chord_clear(chord: Segment, outline: EdgeTree, gap: Coordinate) -> Bool {

@@ -1,5 +1,5 @@
 import random
-import ./grid { Point }
+import vectors { vec2 }
 
 // A square whose sides are 10 mm.
 fn square() -> EdgeTree {
@@ -27,6 +27,46 @@ test "an arc is judged by its middle too" {
   expect passes(at(-30_000, 100_000), at(0, 130_000), at(0, 100_000))
   expect not passes(at(0, 130_000), at(-30_000, 100_000), at(0, 100_000))
   expect not passes(at(-40_000, 70_000), at(-40_000, 30_000), at(-40_000, 50_000))
+}
+
+test "an arc's chords may be four steps too close, and no more" {
+  expect passes(at(-29_998, 100_000), at(0, 129_998), at(0, 100_000))
+  expect not passes(at(-29_995, 100_000), at(0, 129_995), at(0, 100_000))
+}
+
+test "chords can't stand in for an arc if they cut it short, swing wide or go backward" {
+  (from, to, center) = (at(-1_000, 0), at(0, 1_000), at(0, 0))
+  chords = Move { from, to, center }.chords()
+  expect follows_arc(chords, from, to, center)
+
+  outside = at(-1_000, 1_000)
+  expect not follows_arc([Segment { from, to }], from, to, center)
+  expect not follows_arc(
+    [Segment { from, to: outside }, Segment { from: outside, to }],
+    from,
+    to,
+    center,
+  )
+  backward = chords.reversed().map(chord => Segment { from: chord.to, to: chord.from })
+  expect not follows_arc(backward, to, from, center)
+}
+
+// The proof says that chords which pass are safe. This says that the real ones do pass.
+test "the chords of any arc that the cutter could make stand in for it" (seed: u32) {
+  var rng = random.new(seed)
+  radius = 10.0.pow(2 + 5 * rng.float().powi(2))
+  (start, sweep) = (7 * rng.float(), 21 / radius + 3.2 * rng.float().powi(3))
+
+  // In a sharp wedge, one end is left as much as 0.8731 steps short before it's rounded.
+  (first, last) = if rng.chance(0.5) {
+    (radius - 0.8731, radius)
+  } else {
+    (radius, radius - 0.8731)
+  }
+
+  from = Point.nearest(vec2(start.cos(), start.sin()) * first)
+  to = Point.nearest(vec2((start - sweep).cos(), (start - sweep).sin()) * last)
+  expect follows_arc(Move { from, to, center: at(0, 0) }.chords(), from, to, at(0, 0))
 }
 
 test "the largest coordinates don't overflow" {

@@ -4,7 +4,7 @@ import vectors { vec2 }
 import ./grid { Point, Segment }
 
 // How far an arc may bulge from the chords that stand in for it, before their ends are rounded.
-const max_bulge = 1.5
+const max_bulge = 0.8
 
 // A move with a center is a clockwise arc around it.
 pub data Move { from: Point, to: Point, center: Point? }

@@ -1,6 +1,6 @@
 // Decides whether a part can be cut, and if so gives the path.
 import ./circuit { laps, starts_outside }
-import ./clearance { stays_apart }
+import ./clearance { arc_stays_apart, stays_apart }
 import ./grid { Radius, Segment }
 import ./leftover { Leftover }
 import ./outline { Corner, Outline, edge_after }
@@ -33,7 +33,18 @@ pub fn Plan.around(outline: Outline, radius: Radius) -> Plan {
     }
   }
 
-  // Nor does any point of an arc's chords, which run without a break from its start to its end.
+  // No point of an arc comes within the radius, less 0.0009 mm.
+  claim if succeeds {
+    every move in result.path.moves {
+      if move.center is some(center) {
+        every i in 0..outline.corners.size {
+          arc_stays_apart(move.from, move.to, center, edge_after(outline.corners, i), radius - 9)
+        }
+      }
+    }
+  }
+
+  // The chords, which `laps` follows, keep clear too, and run without a break along each move.
   claim if succeeds {
     every move in result.path.moves {
       is_chain(move.chords(), move.from, move.to)
