@@ -44,6 +44,12 @@ def distance_to_edge(place, start, end):
     return abs(place - start - (end - start) * share)
 
 
+def laps(places, point):
+    """Returns how many times a closed line goes clockwise around a point."""
+    turns = [(places[i - 1] - point) / (place - point) for i, place in enumerate(places)]
+    return round(sum(math.atan2(turn.imag, turn.real) for turn in turns) / math.tau)
+
+
 def check_made_up_outlines():
     accepted = 0
     for shape in "wedge star bracket claw clover comb keyhole".split():
@@ -60,14 +66,15 @@ def check_made_up_outlines():
 
             assert result.returncode == 0, result.stderr
             accepted += 1
-            for move in joined_moves(result.stdout):
-                for quarter in range(4):
-                    place = place_along(move, quarter / 4)
-                    distance = min(
-                        distance_to_edge(place, corners[i - 1], corner)
-                        for i, corner in enumerate(corners)
-                    )
-                    assert abs(distance - radius) <= TOLERANCE, (shape, seed, move, distance)
+            moves = joined_moves(result.stdout)
+            places = [place_along(move, quarter / 4) for move in moves for quarter in range(4)]
+            for place in places:
+                distance = min(
+                    distance_to_edge(place, corners[i - 1], corner)
+                    for i, corner in enumerate(corners)
+                )
+                assert abs(distance - radius) <= TOLERANCE, (shape, seed, place, distance)
+            assert all(laps(places, corner) == 1 for corner in corners), (shape, seed)
     assert accepted >= 18
 
 
@@ -83,5 +90,20 @@ def check_largest_outline():
     assert result.stdout.splitlines()[3].split()[:3] == ["new", "3.000", "3.000"], result.stdout
 
 
+def check_finely_drawn_slot():
+    """A shallow slot in a turned plate, whose every side is drawn with 10,000 points."""
+    for width, exit_code in (5.999, 1), (6, 0):
+        plate = [0, 20j, 10 + 20j, 10 + 19j, 10 + width + 19j, 10 + width + 20j, 30 + 20j, 30]
+        points = [
+            (plate[i - 1] + (corner - plate[i - 1]) * step / 10_000) * (0.6 + 0.8j)
+            for i, corner in enumerate(plate)
+            for step in range(10_000)
+        ]
+        result = run("path", "-", "--radius", 3, text=file_of(points))
+        assert result.returncode == exit_code, (width, result.stderr)
+        assert result.stderr.count("is too narrow") == exit_code, (width, result.stderr)
+
+
 check_made_up_outlines()
+check_finely_drawn_slot()
 check_largest_outline()
