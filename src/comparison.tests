@@ -78,3 +78,57 @@ test "no move of the old path comes too close without one of its corners being n
     expect measures.closest.is_near(F64(radius), 10) and measures.farthest.is_near(F64(radius), 10)
   }
 }
+
+// This knows nothing of the C. A shifted corner is r / cos(a / 2) away, where the edges turn by a.
+test "the spikes are just the corners where the old path turns over two radii out" (seed: u32) {
+  var rng = random.new(seed), expected = List<(Int, F64)>()
+  (outline, radius) = (model.tangle(edit rng, 1, 0.3), rng.between(100, 8_000))
+  for i, corner in outline.corners {
+    here = corner.point.vector()
+    (before, after) =
+      (here - outline.corner(i - 1).point.vector(), outline.corner(i + 1).point.vector() - here)
+    middle = (before / before.length() + after / after.length()).perpendicular() / 2
+    turn = here + middle * (F64(radius) / middle.length_squared())
+    stray = if before.cross(after) < 0 {
+      (turn - here).length()
+    } else if model.is_inside(outline, turn) {
+      0.0
+    } else {
+      model.distance_to(outline, turn)
+    }
+
+    if stray > F64(2 * radius + 10) { expected.push((corner.line, (turn - here).length())) }
+  }
+
+  expected.sort_by(spike => spike.0)
+  spikes = Comparison.of(outline, radius).spikes
+  expect spikes.map(spike => spike.corner.line) == expected.map(spike => spike.0)
+  for i, spike in spikes { expect spike.distance.is_near(expected[i].1, 0.1) }
+}
+
+test "no corner is named for a gouge unless one of its own moves made it" (seed: u32) {
+  var rng = random.new(seed)
+  (outline, radius) = (model.tangle(edit rng, 1, 0.3), rng.between(100, 8_000))
+  turns = old_offset.path(outline.corners.map(corner => corner.point.vector()), F64(radius))
+  for gouge in Comparison.of(outline, radius).gouges {
+    i = outline.corners.find(gouge.corner) else panic("it's a corner of the outline")
+    expect gouge.clearance < F64(radius - 10)
+    expect [-1, 1].any(step => {
+      (from, to) = (turns[i], turns[(i + step).floor_mod(turns.size)])
+      gouge.clearance.is_near(model.approach(outline, from, to), 0.01)
+    })
+  }
+}
+
+test "the report of a refused part names the feature, and a gouge of a whole radius" {
+  // Each wall is shifted 3 mm across a slot of 2 mm, so its move comes down through the top edge.
+  slotted = compared("0 0, 0 20, 10 20, 10 8, 12 8, 12 20, 30 20, 30 0", 30_000)
+  [refusal, left, right, feature] =
+    slotted.text().lines()[3..] else panic("four lines follow the old row")
+  expect refusal == "new   refused"
+  expect left
+    == "old: at line 4 (10, 8) it cuts a whole radius or more into the part, at the edge "
+      + "between lines 6 and 7"
+  expect right.starts_with("old: at line 5 (12, 8) it cuts a whole radius or more into the part")
+  expect feature.starts_with("new: the slot between lines 3 and 6 is too narrow")
+}

@@ -31,6 +31,25 @@ pub fn is_inside(outline: Outline, place: Vector) -> Bool {
   crossings % 2 == 1
 }
 
+// How near a straight move comes to the part. If it crosses no edge, it's nearest at one of its own
+// ends, or across from a corner.
+pub fn approach(outline: Outline, from: Vector, to: Vector) -> F64 {
+  if is_inside(outline, from) { return 0 }
+
+  var nearest = min(distance_to(outline, from), distance_to(outline, to))
+  for edge in outline.tree.edges {
+    (a, b, along) = (edge.from.vector(), edge.to.vector(), to - from)
+    crosses = along.cross(a - from) * along.cross(b - from) < 0
+      and (b - a).cross(from - a) * (b - a).cross(to - a) < 0
+    if crosses { return 0 }
+
+    share = ((a - from).dot(along) / max(along.length_squared(), 1e-9)).clamp(0, 1)
+    nearest = min(nearest, (a - from.mix(to, share)).length())
+  }
+
+  nearest
+}
+
 // The place that's `share` of the way along a move.
 pub fn place_along(move: Move, share: F64) -> Vector {
   center = move.center?.vector() else return move.from.vector().mix(move.to.vector(), share)
