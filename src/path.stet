@@ -67,8 +67,6 @@ fn arc_chords(from: Point, to: Point, center: Point) -> List<Segment> {
 
   var chords = List<Segment>(), last = from
   for i in 1..count {
-    invariant if chords.is_empty() { last == from } else { is_chain(chords, from, last) }
-
     share = F64(i) / F64(count)
     angle = start_angle - sweep * share
     radius = start_radius + (end_radius - start_radius) * share

@@ -61,7 +61,6 @@ proof fn is_between_radii(start: Delta, end: Delta, at: Pair) {
 
   (low, high) = radii(start, end)
   mul_monotonic(low * low, min(start.dot(start), end.dot(end)), at.k * at.k)
-  mul_monotonic(max(start.dot(start), end.dot(end)), high * high, at.k * at.k)
 }
 
 // Finds a chord that lies across a direction that the arc sweeps.
@@ -120,17 +119,6 @@ proof fn is_in_a_half(start: Delta, middle: Delta, end: Delta, x: Int, y: Int) {
     cross(start.x, start.y, x, y) <= 0 <= cross(middle.x, middle.y, x, y)
       or cross(middle.x, middle.y, x, y) <= 0 <= cross(end.x, end.y, x, y)
   }
-
-  (s, m, e) =
-    (cross(start.x, start.y, x, y), cross(middle.x, middle.y, x, y), cross(end.x, end.y, x, y))
-  if start.cross(end) >= 0 {
-    signs_agree(s, m, e, start.cross(middle), middle.cross(end), start.cross(end))
-  }
-}
-
-proof fn signs_agree(s: Int, m: Int, e: Int, first: Int, second: Int, whole: Int) {
-  require first < 0, second < 0, whole >= 0, s <= 0 or e >= 0, first * e + second * s == whole * m
-  claim s <= 0 <= m or m <= 0 <= e
 }
 
 proof fn point_is_clear(
@@ -154,6 +142,8 @@ proof fn point_is_clear(
     (chord.from.x - center.x, chord.from.y - center.y, chord.to.x - center.x, chord.to.y - center.y)
   (u, v, area) = (cross(bx, by, x, y), -cross(ax, ay, x, y), -cross(ax, ay, bx, by))
   w = u + v
+
+  // This is Cramer's rule.
   prove between(ax, bx, v, w) == area * x and between(ay, by, v, w) == area * y
   is_positive(low, k, x, y, area, ax, ay, bx, by, u, v)
 
@@ -161,7 +151,6 @@ proof fn point_is_clear(
   hub = Segment { from: center, to: center }
   measures(chord, hub, high - stray, Shares { s: v, t: 0, k: w }, area * x, area * y)
   stays_in_circle(ax, ay, bx, by, u, v, low + stray)
-  prove norm(area * x, area * y) <= square((low + stray) * w)
   is_near_the_chord(x, y, k, area, w, low, high)
 
   // And it's clear of the edge.
@@ -169,8 +158,6 @@ proof fn point_is_clear(
     between(edge.from.x, edge.to.x, at.t, k) - center.x * k,
     between(edge.from.y, edge.to.y, at.t, k) - center.y * k,
   )
-  mul_monotonic(v, w, k)
-  mul_monotonic(at.t, k, w)
   shares = Shares { s: v * k, t: at.t * w, k: w * k }
   measures(chord, edge, gap, shares, k * area * x - w * ex, k * area * y - w * ey)
   loses_at_most_stray(x, y, ex, ey, k, area, w, gap)
@@ -182,8 +169,6 @@ proof fn measures(a: Segment, b: Segment, gap: Int, at: Shares, x: Int, y: Int) 
   require x == between(a.from.x, a.to.x, at.s, at.k) - between(b.from.x, b.to.x, at.t, at.k)
   require y == between(a.from.y, a.to.y, at.s, at.k) - between(b.from.y, b.to.y, at.t, at.k)
   claim norm(x, y) >= square(gap * at.k)
-
-  prove is_apart_at(a, b, gap, at.s, at.t, at.k)
 }
 
 proof fn is_positive(
@@ -210,10 +195,6 @@ proof fn stays_in_circle(ax: Int, ay: Int, bx: Int, by: Int, u: Int, v: Int, rad
 
   prove norm(between(ax, bx, v, u + v), between(ay, by, v, u + v)) + u * v * norm(ax - bx, ay - by)
     == norm(ax, ay) * (u * (u + v)) + norm(bx, by) * (v * (u + v))
-
-  mul_nonnegative(u * v, norm(ax - bx, ay - by))
-  mul_monotonic(norm(ax, ay), radius * radius, u * (u + v))
-  mul_monotonic(norm(bx, by), radius * radius, v * (u + v))
 }
 
 proof fn is_near_the_chord(x: Int, y: Int, k: Int, area: Int, w: Int, low: Int, high: Int) {
@@ -241,9 +222,7 @@ proof fn lengths_differ_by(a: Int, b: Int, n: Int, most: Int, least: Int) {
 
   mul_monotonic(square(a) * n, square(most), square(b))
   mul_monotonic(square(least), square(b) * n, square(a))
-  root_grows(a * least, b * most)
   square_grows((a - b) * most, a * (most - least))
-  mul_monotonic(square((a - b) * most), square(a * (most - least)), n)
   mul_monotonic(square(a) * n, square(most), square(most - least))
   cancels(square(a - b) * n, square(most - least), square(most))
 }
@@ -282,9 +261,7 @@ proof fn triangle(ax: Int, ay: Int, bx: Int, by: Int, a: Int, b: Int) {
   if norm(ax, ay) < square(a) {
     dot = ax * bx + ay * by
     prove square(dot) + square(cross(ax, ay, bx, by)) == norm(ax, ay) * norm(bx, by)
-    mul_monotonic(norm(ax, ay), square(a), norm(bx, by))
     mul_monotonic(norm(bx, by), square(b), square(a))
-    square_grows(0, cross(ax, ay, bx, by))
     root_grows(dot, a * b)
   }
 }
@@ -292,13 +269,6 @@ proof fn triangle(ax: Int, ay: Int, bx: Int, by: Int, a: Int, b: Int) {
 proof fn keeps_a_smaller_gap(a: Segment, b: Segment, gap: Int, smaller: Int) {
   require stays_apart(a, b, gap), 0 <= smaller <= gap
   claim stays_apart(a, b, smaller)
-
-  prove every at: Shares {
-    if 0 <= at.s <= at.k and 0 <= at.t <= at.k { is_apart_at(a, b, smaller, at.s, at.t, at.k) }
-  } by {
-    mul_monotonic(smaller, gap, at.k)
-    square_grows(smaller * at.k, gap * at.k)
-  }
 }
 
 proof fn root_grows(small: Int, large: Int) {
