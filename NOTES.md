@@ -1,7 +1,7 @@
 # Notes
 
 ## Open questions
-- **Where does an inside corner end, and a narrow feature begin?** A round cutter leaves material in both, and SPEC.md asks for one to be trimmed and the other refused. Here a place that the cutter can't reach is refused if its walls are within 30° of parallel, or if the cutter rides over it on two lips. Any other is an inside corner, and the output says how much is left there.
+- **Where does an inside corner end, and a narrow feature begin?** A round cutter leaves material in both, and SPEC.md asks for one to be trimmed and the other refused. Here a place that the cutter can't reach is refused if its walls are within 30° of parallel, or if the cutter rides over it on two lips. Any other is an inside corner, and the output says how much is left there. That includes a low step beside a slope, which has only one lip.
 - **What is "the stated tolerance"?** SPEC.md states none. It's 0.001 mm, and each path says so.
 - **Is the cutter ever inside the outline, as in a pocket?** SPEC.md speaks only of a part, so the cutter is always outside.
 - **What did the builder's C routine look like?** None was given, so src/old_offset.c is written from SPEC.md's description of it.
@@ -11,8 +11,9 @@
 2. Each move begins at exactly the coordinates where the last one ended, and the last ends where the first began.
 3. A feature that's too narrow for the cutter is refused, and I'm told where it is. No path is printed for that part.
 4. A slot that the cutter fits is cut, and not refused.
-5. An accepted path goes once around the whole part, one radius from it, with no spikes.
+5. An accepted path goes once around the outside of the whole part, one radius from it, with no spikes.
 6. A comparison names each corner where the old routine shot outward or cut into the part, and measures both paths in the same way.
+7. A part gets the same verdict when it's turned, mirrored or drawn with more points along its edges, unless it's within rounding of a limit.
 
 ## Other rules
 - Corners are rounded to 0.0001 mm, and the radius is rounded up to that. So that the check's arithmetic is exact, corners have to be within 10,000 mm of each axis, and the radius from 0.01 to 1,000 mm.
@@ -20,9 +21,12 @@
 - The path runs clockwise, from one radius to the left of the lowest of the leftmost corners. It has no lead-in, depth or feed.
 - An arc that's shorter than 0.002 mm is printed as a line.
 - A slot of exactly the cutter's width is cut, and so may be one that's up to 0.0003 mm narrower.
-- A *slot* is a place that the cutter can't reach, whose walls are within 30° of parallel. That includes a V that's sharper than 30°, and a chamber behind a narrow neck. A flat-floored slot that's narrower than the cutter is refused even if it's shallow enough for the cutter to touch its floor.
-- A *notch* is a place where the cutter is held out on both sides by lips, each of which bends away from it by more than 15°.
+- A *slot* is a place that the cutter can't reach, whose walls are within 30° of parallel. That includes a V of 30° or sharper, and a chamber behind a narrow neck.
+- A slot that's narrower than the cutter is refused even if it's shallow enough for the cutter to touch its floor, whatever that floor's shape. It's measured from the top of its lower wall, below any chamfer or rounding of the lip, to the other wall. A tapered slot is cut if the cutter touches both its walls and its floor.
+- A *notch* is a place where the cutter is held out on both sides by lips, each of which bends away from it by 15° or more.
 - Neither is refused if it leaves no more than the tolerance.
+- Features are judged by their straight sides. Points within 0.0002 mm of a straight line count as on it, and the limits of 30° and 15° each take in another 0.1°, toward refusing.
+- Rounding can decide the verdict of a part that's very near a limit: within 0.0003 mm of one on width or depth, or with a cutter that comes within about 0.03 mm of resting on a lip, if the wall below that lip is drawn with many points. Sides shorter than about 0.2 mm can also be turned by more than the 0.1°.
 - A low step, and a chamfer or fillet that's too small to reach, count as inside corners. So does a slot's round end, if the cutter gets to within a quarter of its radius of it.
 - The old path *shoots outward* where it turns more than two radii from an outside corner, or, for an inside corner, more than two radii from the whole part.
 - It *cuts into the part* where a move comes closer than the radius, less the tolerance. Each such move is put down to one of its two corners.

@@ -47,13 +47,22 @@ It exits with 1 if `path` refuses a part, 2 for bad input, and 3 if output was l
 
 ## What's proved
 - Each move of a path begins at exactly the coordinates where the last one ended, and the last ends where the first began.
-- Every path is checked against the outline before it's accepted, on every call, and one that failed would end the program with nothing printed. The check is proved for every point of every straight move and every edge: if it passes, they're at least the radius apart, less 0.0007 mm.
-- The same is proved of the short chords that stand in for each arc in that check. That the arc stays within 0.000225 mm of its chords is only tested.
+- The edges that a path is checked against are all those between the outline's corners, including the one that closes it.
+- `path` gets its text only from a plan that has passed the checks below.
 
-Those proofs are about the edges as they were read, on a grid of 0.0001 mm, which moves a corner by 0.00007 mm at most. The three amounts together are within the tolerance of 0.001 mm.
+## What's checked on every call
+A path that failed one of these checks would end the program with nothing printed. It's proved that no path is accepted without them, and that one which passes has these properties.
+- Every point of every straight move is at least the radius, less 0.0007 mm, from every point of every edge.
+- Every point of every arc is at least the radius, less 0.0009 mm, from every point of every edge. Rounding can leave an arc's two ends at slightly different distances from its center, and this covers both, and any distance between.
+- The path begins to the left of every corner. Since it's unbroken and never touches an edge, it's outside the part all the way. That last step is plain geometry, and isn't part of the proof.
+
+One more check counts the times that the path goes clockwise around the part's first corner, which has to be once. The counting itself is only tested.
+
+The proofs begin at the corners as they were read, on a grid of 0.0001 mm, and end at the moves before they're printed. Reading moves a corner by 0.00007 mm at most, which keeps the total within the tolerance of 0.001 mm.
 
 ## What's only tested
-- That the path passes its check, stays outside the part, and goes once around it at one radius. A plain model judges this on random outlines.
-- That narrow features are refused and named, and that slots which fit are not.
-- Reading the outline and printing the path. A script checks the joins and the clearance again from the printed text.
+- That the path passes its checks, and is never further than one radius from the part. A plain model judges this on random outlines.
+- That narrow features are refused and named, and that slots which fit are not. Tests also ask for the same verdict when a part is turned, mirrored, or drawn with more points along its edges. NOTES.md says where rounding can still decide.
+- Reading the outline, which includes dropping its repeated points and refusing one that touches itself.
+- Printing the path. A script checks the joins, the clearance and the lap around the part again from the printed text.
 - The C routine, the measurements, and the lists of spikes and gouges.
