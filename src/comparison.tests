@@ -16,6 +16,13 @@ test "square corners are no fault, and both paths keep one radius away" {
     """
 }
 
+test "a point that rounding leaves just off a straight edge is no gouge" {
+  // A square of 500 mm that's turned by one degree, with a point in the middle of one side.
+  square =
+    compared("0 0, -8.7262 499.9238, 491.1976 508.6501, 495.5607 258.6881, 499.9238 8.7262", 30_000)
+  expect square.gouges == [] and square.old_path.closest.is_near(30_000, 1)
+}
+
 test "a sharp corner is named for its spike" {
   expect compared("0 -9, 0 9, 40 0", 90_000).text().lines()[4..]
     == ["old: at line 3 (40, 0) it shoots 41 mm from the corner"]
