@@ -48,3 +48,23 @@ test "the approach agrees with samples along the move" (seed: u32, is_arc: Bool)
   stroke = Stroke.of(move)
   expect sampled - stroke.length() / 400 - 1.5 <= stroke.approach(outline).distance <= sampled + 1.5
 }
+
+// Paths turn level with a corner, where floats can't tell which of its two edges is the nearer.
+test "a place that's level with a corner is measured on the right side of the outline" (seed: u32) {
+  var rng = random.new(seed)
+  cell = 10.0.pow(2.3 * rng.float())
+  corners = model.tangle(edit rng, cell, 0).corners.map(corner => corner.point.vector() / 10_000)
+
+  // It may touch itself.
+  outline = Outline.parse(model.redrawn(corners, edit rng)) catch _ { return }
+  for _ in 0..200 {
+    edge = outline.edge(rng.below(outline.size()))
+    corner = if rng.chance(0.5) { edge.from } else { edge.to }
+    along = edge.delta().vector() / edge.delta().vector().length()
+    out = 10.0.pow(2 + 5 * rng.float()) * if rng.chance(0.5) { 1.0 } else { -1.0 }
+    place = corner.vector() + along.perpendicular() * out + along * (rng.float() - 0.5).powi(5)
+
+    distance = if model.is_inside(outline, place) { 0.0 } else { model.distance_to(outline, place) }
+    expect distance_from_part(place, outline).is_near(distance, 1)
+  }
+}
