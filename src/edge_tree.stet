@@ -1,6 +1,6 @@
 // Finds the edges that are near a place without looking at them all. Edges that follow each other
 // in an outline are close together, so the tree just halves their list.
-import ./grid { Bounds, Coordinate, Segment }
+import ./grid { Bounds, Coordinate, Segment, Vector }
 
 const edges_per_leaf = 4
 
@@ -75,6 +75,30 @@ fn collect(node: Node, edges: [Segment], place: Bounds, reach: Coordinate, edit 
       collect(after, edges, place, reach, edit found)
     }
   }
+}
+
+// Whether the edges go around a place. They have to form a closed line, as an outline's do.
+pub fn EdgeTree.encloses(self, place: Vector) -> Bool { crossings(@root, @edges, place) % 2 == 1 }
+
+// Is odd if the node's edges cross the ray that runs left from the place an odd number of times.
+fn crossings(node: Node, edges: [Segment], place: Vector) -> Int {
+  // Edges whose rectangle misses the place can't go around it, so one segment can stand for them.
+  (low, high) = (node.bounds.low.vector(), node.bounds.high.vector())
+  if not (low.x <= place.x <= high.x and low.y <= place.y <= high.y) {
+    shortcut = Segment { from: edges[node.first].from, to: edges[node.end - 1].to }
+    return if crosses_ray(shortcut, place) { 1 } else { 0 }
+  }
+
+  match node.halves {
+    :leaf => edges[node.first..node.end].count(edge => crosses_ray(edge, place))
+    :split(before, after) => crossings(before, edges, place) + crossings(after, edges, place)
+  }
+}
+
+fn crosses_ray(segment: Segment, place: Vector) -> Bool {
+  (from, to) = (segment.from.vector(), segment.to.vector())
+  side = (to - from).cross(place - from)
+  (from.y <= place.y < to.y and side < 0) or (to.y <= place.y < from.y and side > 0)
 }
 
 pub data Nearest { edge: Size, distance: F64 }

@@ -27,24 +27,17 @@ pub fn Stroke.approach(self, outline: Outline) -> Nearest {
     bounds => max(gap(low, high, bounds) - bulge, 0.0),
   )
 
-  if distance_from_part(@from, outline) == 0 { Nearest { ..nearest, distance: 0 } } else { nearest }
+  if outline.tree.encloses(@from) { Nearest { ..nearest, distance: 0 } } else { nearest }
 }
 
 // This is 0 for a place inside the part.
 pub fn distance_from_part(place: Vector, outline: Outline) -> F64 {
+  // The side of the nearest edge wouldn't do, since floats can't always tell which edge that is.
+  if outline.tree.encloses(place) { return 0 }
+
   nearest =
     outline.tree.nearest(edge => distance_to_edge(place, edge), bounds => gap(place, place, bounds))
-
-  // A place whose nearest point is a corner is on the side that the corner points to.
-  edge = outline.edge(nearest.edge)
-  share = share_along(place, edge.from.vector(), edge.to.vector())
-  is_outside = if 0 < share < 1 {
-    edge.delta().vector().cross(place - edge.from.vector()) > 0
-  } else {
-    outline.is_outside_corner(if share == 0 { nearest.edge } else { nearest.edge + 1 })
-  }
-
-  if is_outside { nearest.distance } else { 0 }
+  nearest.distance
 }
 
 pub fn distance_to_edge(place: Vector, edge: Segment) -> F64 {
@@ -99,13 +92,10 @@ fn straddles(a: Vector, b: Vector, c: Vector, d: Vector) -> Bool {
 }
 
 pub fn nearest_between(place: Vector, from: Vector, to: Vector) -> Vector {
-  from + (to - from) * share_along(place, from, to)
-}
+  if from == to { return from }
 
-// How far along a segment its nearest point to `place` is, from 0 to 1.
-fn share_along(place: Vector, from: Vector, to: Vector) -> F64 {
-  if from == to { return 0 }
-  ((place - from).dot(to - from) / (to - from).length_squared()).clamp(0, 1)
+  share = (place - from).dot(to - from) / (to - from).length_squared()
+  from + (to - from) * share.clamp(0, 1)
 }
 
 // The distance between the rectangle from `low` to `high`, and `bounds`.

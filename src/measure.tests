@@ -65,6 +65,6 @@ test "a place that's level with a corner is measured on the right side of the ou
     place = corner.vector() + along.perpendicular() * out + along * (rng.float() - 0.5).powi(5)
 
     distance = if model.is_inside(outline, place) { 0.0 } else { model.distance_to(outline, place) }
-    expect distance_from_part(place, outline).is_near(distance, 1)
+    expect distance_from_part(place, outline).is_near(distance, 1e-6)
   }
 }
