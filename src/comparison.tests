@@ -57,6 +57,12 @@ test "the old path widens a narrow slot, which the new one refuses" {
   expect slotted.gouges.map(gouge => gouge.corner.line) == [4, 5]
 }
 
+test "a corner that cuts into the part is named even if both of its neighbors do too" {
+  slotted = compared("0 0, 0 20, 10 20, 10 8, 11 7, 13 7, 14 8, 14 20, 30 20, 30 0", 30_000)
+  expect slotted.gouges.map(gouge => (gouge.corner.line, mm(30_000 - gouge.clearance)))
+    == [(4, "2"), (5, "1.2426"), (6, "1.2426"), (7, "2")]
+}
+
 test "no move of the old path comes too close without one of its corners being named" (seed: u32) {
   var rng = random.new(seed)
   (outline, radius) = (model.tangle(edit rng, 1, 0.3), rng.between(100, 8_000))
