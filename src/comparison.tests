@@ -92,6 +92,23 @@ test "no move of the old path comes too close without one of its corners being n
   }
 }
 
+test "each corner where the old path turns too close is named, with at least that depth" (
+  seed: u32,
+) {
+  var rng = random.new(seed)
+  (outline, radius) = (model.tangle(edit rng, 1, 0.3), rng.between(100, 8_000))
+  gouges = Comparison.of(outline, radius).gouges
+  turns = old_offset.path(outline.corners.map(corner => corner.point.vector()), F64(radius))
+  for i, turn in turns {
+    distance = model.approach(outline, turn, turn)
+    if distance < F64(radius - 11) {
+      expect gouges.any(
+        gouge => gouge.corner == outline.corner(i) and gouge.clearance <= distance + 0.01
+      )
+    }
+  }
+}
+
 // This knows nothing of the C. A shifted corner is r / cos(a / 2) away, where the edges turn by a.
 test "the spikes are just the corners where the old path turns over two radii out" (seed: u32) {
   var rng = random.new(seed), expected = List<(Int, F64)>()
