@@ -29,5 +29,5 @@
 - Rounding can decide the verdict of a part that's very near a limit: within 0.0003 mm of one on width or depth, or with a cutter that comes within about 0.03 mm of resting on a lip, if the wall below that lip is drawn with many points. Sides shorter than about 0.2 mm can also be turned by more than the 0.1°.
 - A low step, and a chamfer or fillet that's too small to reach, count as inside corners. So does a slot's round end, if the cutter gets to within a quarter of its radius of it.
 - The old path *shoots outward* where it turns more than two radii from an outside corner, or, for an inside corner, more than two radii from the whole part.
-- It *cuts into the part* where a move comes closer than the radius, less the tolerance. Each such move is put down to one of its two corners.
+- It *cuts into the part* where a move comes closer than the radius, less the tolerance. Each such move is put down to one of its two corners, and a corner whose own turn is that close is always named.
 - `compare` and `survey` exit with 0 whatever they find.

@@ -1,5 +1,6 @@
 // Runs both routines on one outline, measures their paths, and finds the old one's faults.
 import unicode
+import ./edge_tree { Nearest }
 import ./grid { Radius, mm, tolerance }
 import ./leftover { Leftover }
 import ./measure { Stroke }
@@ -20,7 +21,7 @@ pub data Measures {
 // The old path turned `distance` away from a corner.
 pub data Spike { corner: Corner, distance: F64 }
 
-// A move of the old path, to or from a corner, came within `clearance` of the part.
+// The old path, at a corner or on a move to or from it, came within `clearance` of the part.
 pub data Gouge { corner: Corner, clearance: F64, edge_lines: (Int, Int) }
 
 pub type NewPath = accepted(Measures) | refused(List<Leftover>)
@@ -82,7 +83,7 @@ fn find_spikes(strokes: [Stroke], outline: Outline, radius: Radius) -> List<Spik
 }
 
 // Each move that's too close is put down to one of its two corners: the one whose own turn is too
-// close, or else the one that's nearer to the damage. A corner is listed once, with its worse move.
+// close, or else the one that's nearer to the damage. A corner is listed once, at its worst.
 fn find_gouges(strokes: [Stroke], outline: Outline, radius: Radius) -> List<Gouge> {
   least = F64(radius - tolerance)
   var gouges = List<Gouge>()
@@ -95,16 +96,24 @@ fn find_gouges(strokes: [Stroke], outline: Outline, radius: Radius) -> List<Goug
       (measure.distance_from_part(turn, outline) >= least, measure.distance_to_edge(turn, damaged))
     }) else panic("a move has ends")
 
-    gouges.push(Gouge {
-      corner: outline.corner(i + blamed),
-      clearance: nearest.distance,
-      edge_lines: outline.edge_lines(nearest.edge),
-    })
+    gouges.push(Gouge.at(i + blamed, nearest, outline))
+
+    // A turn that's too close is a fault of its corner, even if neither move is put down to it.
+    at_turn = Stroke { from: stroke.to, to: stroke.to }.approach(outline)
+    if at_turn.distance < least { gouges.push(Gouge.at(i + 1, at_turn, outline)) }
   }
 
   gouges.sort_by(gouge => (gouge.corner.line, gouge.clearance))
   gouges.dedup_by(gouge => gouge.corner.line)
   gouges
+}
+
+fn Gouge.at(corner: Int, nearest: Nearest, outline: Outline) -> Gouge {
+  Gouge {
+    corner: outline.corner(corner),
+    clearance: nearest.distance,
+    edge_lines: outline.edge_lines(nearest.edge),
+  }
 }
 
 pub fn Comparison.text(self) -> Text {

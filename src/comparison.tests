@@ -136,14 +136,14 @@ test "the spikes are just the corners where the old path turns over two radii ou
   for i, spike in spikes { expect spike.distance.is_near(expected[i].1, 0.1) }
 }
 
-test "no corner is named for a gouge unless one of its own moves made it" (seed: u32) {
+test "no corner is named for a gouge unless its own turn or one of its moves made it" (seed: u32) {
   var rng = random.new(seed)
   (outline, radius) = (model.tangle(edit rng, 1, 0.3), rng.between(100, 8_000))
   turns = old_offset.path(outline.corners.map(corner => corner.point.vector()), F64(radius))
   for gouge in Comparison.of(outline, radius).gouges {
     i = outline.corners.find(gouge.corner) else panic("it's a corner of the outline")
     expect gouge.clearance < F64(radius - 10)
-    expect [-1, 1].any(step => {
+    expect [-1, 0, 1].any(step => {
       (from, to) = (turns[i], turns[(i + step).floor_mod(turns.size)])
       gouge.clearance.is_near(model.approach(outline, from, to), 0.01)
     })
