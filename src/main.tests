@@ -42,6 +42,23 @@ test "a narrow slot is named, and no path is printed" with scenarios {
   })
 }
 
+test "a cutter of 3/16 inch is let into a slot of 3/16 inch that lies at an angle" with scenarios {
+  turned = """
+    0 0
+    -1.046719 19.972591
+    8.939576 20.495950
+    9.567608 8.512396
+    14.323581 8.761646
+    13.695549 20.745200
+    28.912167 21.542669
+    29.958886 1.570079
+    """
+  with_tool(() => {
+    expect run_command("path - -r 2.38125", input: turned).stderr == ""
+    expect not run_command("compare - -r 2.38125", input: turned).stdout.contains("refused")
+  })
+}
+
 test "a made-up outline can be fed back in" with scenarios {
   with_tool(() => {
     star = run_command("outline star 1").stdout
