@@ -1,5 +1,8 @@
 // These tests run the real main on a simulated machine.
+import random
+import vectors { vec2 }
 import server/scenarios { CommandResult, run_command, start_command }
+import ./model
 
 const ell = "0 0\n0 20\n10 20\n10 10\n20 10\n20 0\n"
 const slotted = "0 0\n0 20\n10 20\n10 8\n14 8\n14 20\n30 20\n30 0\n"
@@ -85,6 +88,31 @@ test in_steps {
   0.07    => 700
   0.79371 => 7_938
   1000.0  => 10_000_000
+}
+
+test "a cutter of any radius fits a slot of its width, and not one that's 0.001 mm less" (
+  seed: u32,
+) {
+  var rng = random.new(seed)
+  radius = 10.0.pow(4 * rng.float().powi(2) - 1)
+  depth = radius * 10.0.pow(1.7 * rng.float() - 1.2)
+  for (width, fits) in [(2 * radius, true), (2 * radius - 0.001, false)] {
+    (left, right, base) = (-radius, width + radius, -depth - radius)
+    corners: List<(F64, F64)> = [
+      (left, base),
+      (left, 0),
+      (0, 0),
+      (0, -depth),
+      (width, -depth),
+      (width, 0),
+      (right, 0),
+      (right, base),
+    ]
+    file = model.redrawn(corners.map(((x, y)) => vec2(x, y)), edit rng)
+    outline = Outline.parse(file) catch _ { continue }  // A repeated point may touch its edge.
+    text = path_text(outline, in_steps(radius)) catch _ { "" }
+    expect (radius, width, not text.is_empty()) == (radius, width, fits)
+  }
 }
 
 test "a reader that goes away ends the tool with 141" with scenarios {
