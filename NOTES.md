@@ -16,7 +16,7 @@
 7. A part gets the same verdict when it's turned, mirrored or drawn with more points along its edges, unless it's within rounding of a limit.
 
 ## Other rules
-- Corners are rounded to 0.0001 mm, and the radius is rounded up to that. So that the check's arithmetic is exact, corners have to be within 10,000 mm of each axis, and the radius from 0.01 to 1,000 mm.
+- Corners and moves are rounded to 0.0001 mm. The radius is used as it's given, but clearance is checked against the next 0.0001 mm up. So that the check's arithmetic is exact, corners have to be within 10,000 mm of each axis, and the radius from 0.01 to 1,000 mm.
 - An outline is one closed polygon. One that crosses or touches itself is bad input. Repeated points, and points in the middle of a straight edge, are dropped before either routine sees it.
 - The path runs clockwise, from one radius to the left of the lowest of the leftmost corners. It has no lead-in, depth or feed.
 - An arc that's shorter than 0.002 mm is printed as a line.

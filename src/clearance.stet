@@ -1,7 +1,7 @@
 // The check that a path has to pass before it's accepted. It's exact, and shares no arithmetic with
 // the code that works out the path.
 import ./edge_tree { EdgeTree }
-import ./grid { Coordinate, Delta, Point, Radius, Segment, tolerance }
+import ./grid { Coordinate, Delta, Point, WholeRadius, Segment, tolerance }
 import ./path { Move, is_chain }
 
 part proofs/arcs, proofs/clearance
@@ -91,7 +91,7 @@ pub spec fn arc_stays_apart(
 }
 
 // Whether a move stays at least `radius` from every edge, within the tolerance.
-pub fn is_clear(move: Move, outline: EdgeTree, radius: Radius) -> Bool {
+pub fn is_clear(move: Move, outline: EdgeTree, radius: WholeRadius) -> Bool {
   claim if result {
     every chord in move.chords() {
       every edge in outline.edges { stays_apart(chord, edge, radius - 7) }

@@ -36,7 +36,7 @@ pub data Comparison {
 
 pub fn Comparison.of(outline: Outline, radius: Radius) -> Comparison {
   // Stroke i follows edge i, and begins at the old path's turn for corner i.
-  turns = old_offset.path(outline.corners.map(corner => corner.point.vector()), F64(radius))
+  turns = old_offset.path(outline.corners.map(corner => corner.point.vector()), radius)
   strokes =
     List.filled_by(turns.size, i => Stroke { from: turns[i], to: turns[(i + 1) % turns.size] })
   Comparison {
@@ -76,7 +76,7 @@ fn find_spikes(strokes: [Stroke], outline: Outline, radius: Radius) -> List<Spik
       measure.distance_from_part(strokes[i].from, outline)
     }
 
-    if stray > F64(spike_radii * radius + tolerance) { spikes.push(Spike { corner, distance }) }
+    if stray > spike_radii * radius + tolerance { spikes.push(Spike { corner, distance }) }
   }
 
   spikes.sorted_by(spike => spike.corner.line)
@@ -85,7 +85,7 @@ fn find_spikes(strokes: [Stroke], outline: Outline, radius: Radius) -> List<Spik
 // Each move that's too close is put down to one of its two corners: the one whose own turn is too
 // close, or else the one that's nearer to the damage. A corner is listed once, at its worst.
 fn find_gouges(strokes: [Stroke], outline: Outline, radius: Radius) -> List<Gouge> {
-  least = F64(radius - tolerance)
+  least = radius - tolerance
   var gouges = List<Gouge>()
   for i, stroke in strokes {
     nearest = stroke.approach(outline)
@@ -147,11 +147,7 @@ fn Spike.message(self) -> Text {
 }
 
 fn Gouge.message(self, radius: Radius) -> Text {
-  depth = if @clearance == 0 {
-    "a whole radius or more"
-  } else {
-    "{mm(F64(radius) - @clearance)} mm"
-  }
+  depth = if @clearance == 0 { "a whole radius or more" } else { "{mm(radius - @clearance)} mm" }
 
   "at {@corner.label()} it cuts {depth} into the part, at the edge between lines "
     + "{@edge_lines.0} and {@edge_lines.1}"

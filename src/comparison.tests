@@ -65,9 +65,9 @@ test "a corner that cuts into the part is named even if both of its neighbors do
 
 test "no move of the old path comes too close without one of its corners being named" (seed: u32) {
   var rng = random.new(seed)
-  (outline, radius) = (model.tangle(edit rng, 1, 0.3), rng.between(100, 8_000))
+  (outline, radius) = (model.tangle(edit rng, 1, 0.3), F64(rng.between(100, 8_000)))
   found = Comparison.of(outline, radius)
-  turns = old_offset.path(outline.corners.map(corner => corner.point.vector()), F64(radius))
+  turns = old_offset.path(outline.corners.map(corner => corner.point.vector()), radius)
   for i, turn in turns {
     for eighths in 0..8 {
       place = turn.mix(turns[(i + 1) % turns.size], F64(eighths) / 8)
@@ -78,7 +78,7 @@ test "no move of the old path comes too close without one of its corners being n
       }
 
       expect found.old_path.closest <= distance + 0.001
-      if distance < F64(radius - 11) {
+      if distance < radius - 11 {
         expect found.gouges.any(
           gouge => [outline.corner(i), outline.corner(i + 1)].has(gouge.corner)
         )
@@ -86,9 +86,9 @@ test "no move of the old path comes too close without one of its corners being n
     }
   }
 
-  expect found.gouges.is_empty() == (found.old_path.closest >= F64(radius - 10))
+  expect found.gouges.is_empty() == (found.old_path.closest >= radius - 10)
   if found.new_path is :accepted(measures) {
-    expect measures.closest.is_near(F64(radius), 10) and measures.farthest.is_near(F64(radius), 10)
+    expect measures.closest.is_near(radius, 10) and measures.farthest.is_near(radius, 10)
   }
 }
 
@@ -96,12 +96,12 @@ test "each corner where the old path turns too close is named, with at least tha
   seed: u32,
 ) {
   var rng = random.new(seed)
-  (outline, radius) = (model.tangle(edit rng, 1, 0.3), rng.between(100, 8_000))
+  (outline, radius) = (model.tangle(edit rng, 1, 0.3), F64(rng.between(100, 8_000)))
   gouges = Comparison.of(outline, radius).gouges
-  turns = old_offset.path(outline.corners.map(corner => corner.point.vector()), F64(radius))
+  turns = old_offset.path(outline.corners.map(corner => corner.point.vector()), radius)
   for i, turn in turns {
     distance = model.approach(outline, turn, turn)
-    if distance < F64(radius - 11) {
+    if distance < radius - 11 {
       expect gouges.any(
         gouge => gouge.corner == outline.corner(i) and gouge.clearance <= distance + 0.01
       )
@@ -112,13 +112,13 @@ test "each corner where the old path turns too close is named, with at least tha
 // This knows nothing of the C. A shifted corner is r / cos(a / 2) away, where the edges turn by a.
 test "the spikes are just the corners where the old path turns over two radii out" (seed: u32) {
   var rng = random.new(seed), expected = List<(Int, F64)>()
-  (outline, radius) = (model.tangle(edit rng, 1, 0.3), rng.between(100, 8_000))
+  (outline, radius) = (model.tangle(edit rng, 1, 0.3), F64(rng.between(100, 8_000)))
   for i, corner in outline.corners {
     here = corner.point.vector()
     (before, after) =
       (here - outline.corner(i - 1).point.vector(), outline.corner(i + 1).point.vector() - here)
     middle = (before / before.length() + after / after.length()).perpendicular() / 2
-    turn = here + middle * (F64(radius) / middle.length_squared())
+    turn = here + middle * (radius / middle.length_squared())
     stray = if before.cross(after) < 0 {
       (turn - here).length()
     } else if model.is_inside(outline, turn) {
@@ -127,7 +127,7 @@ test "the spikes are just the corners where the old path turns over two radii ou
       model.distance_to(outline, turn)
     }
 
-    if stray > F64(2 * radius + 10) { expected.push((corner.line, (turn - here).length())) }
+    if stray > 2 * radius + 10 { expected.push((corner.line, (turn - here).length())) }
   }
 
   expected.sort_by(spike => spike.0)
@@ -138,11 +138,11 @@ test "the spikes are just the corners where the old path turns over two radii ou
 
 test "no corner is named for a gouge unless its own turn or one of its moves made it" (seed: u32) {
   var rng = random.new(seed)
-  (outline, radius) = (model.tangle(edit rng, 1, 0.3), rng.between(100, 8_000))
-  turns = old_offset.path(outline.corners.map(corner => corner.point.vector()), F64(radius))
+  (outline, radius) = (model.tangle(edit rng, 1, 0.3), F64(rng.between(100, 8_000)))
+  turns = old_offset.path(outline.corners.map(corner => corner.point.vector()), radius)
   for gouge in Comparison.of(outline, radius).gouges {
     i = outline.corners.find(gouge.corner) else panic("it's a corner of the outline")
-    expect gouge.clearance < F64(radius - 10)
+    expect gouge.clearance < radius - 10
     expect [-1, 0, 1].any(step => {
       (from, to) = (turns[i], turns[(i + step).floor_mod(turns.size)])
       gouge.clearance.is_near(model.approach(outline, from, to), 0.01)

@@ -2,8 +2,6 @@
 // compared, checked and printed exactly. Every length in the program, even a float, counts steps.
 import vectors { Vec2, vec2 }
 
-pub type Millimeters = Decimal(4)
-
 pub const steps_per_mm = 10_000
 
 // How much closer than its radius the cutter may come to the part: 0.001 mm.
@@ -12,8 +10,10 @@ pub const tolerance = 10
 // The range keeps a product of four lengths within an i128.
 pub type Coordinate = Int where -200_000_000 <= it <= 200_000_000
 
-// From 0.01 mm, which is ten times the tolerance, to 1,000 mm.
-pub type Radius = Int where 100 <= it <= 10_000_000
+// From 0.01 mm, which is ten times the tolerance, to 1,000 mm. It needn't be a whole number of
+// steps, since a cutter that was rounded up wouldn't fit a slot of its own width.
+pub type Radius = F64 where 100 <= it <= 10_000_000
+pub type WholeRadius = Int where 100 <= it <= 10_000_000
 
 pub type Vector = Vec2<F64>
 
@@ -30,9 +30,17 @@ pub fn mm(steps: F64) -> Text {
   (steps.round() / steps_per_mm + 0.0).without_exponent()
 }
 
+// The radius for the exact check of a path. It's rounded up, which is the safe way for the part.
+pub fn whole_steps(radius: Radius) -> WholeRadius {
+  claim F64(result) >= radius
+
+  radius.ceil().to_int() else panic("the radius is finite")
+}
+
 // The first line of each report, which states the tolerance.
 pub fn heading(radius: Radius) -> Text {
-  "# radius {mm(F64(radius))} mm, tolerance {mm(F64(tolerance))} mm"
+  in_mm = (radius / steps_per_mm).round_to(10).without_exponent()
+  "# radius {in_mm} mm, tolerance {mm(F64(tolerance))} mm"
 }
 
 // Returns the nearest point on the grid.

@@ -6,6 +6,18 @@ test mm {
   199_999_999.0 => "19999.9999"
 }
 
+test heading {
+  30_000.0 => "# radius 3 mm, tolerance 0.001 mm"
+  23_812.5 => "# radius 2.38125 mm, tolerance 0.001 mm"
+}
+
+test whole_steps {
+  700.0   => 700
+  7_937.1 => 7_938
+}
+
+type Millimeters = Decimal(4)
+
 test "a printed coordinate reads back exactly" (steps: Coordinate) {
   expect Millimeters.read(mm(F64(steps))) == Millimeters.units(steps)
 }

@@ -72,7 +72,7 @@ fn start_of_shallow_slot(recesses: [Recess], radius: Radius) -> Size? {
   if far.leftover.is_too_narrow() { return none }  // That's a feature of its own.
 
   for start, near in reverse recesses[..recesses.size - 1] {
-    if near.leftover.is_too_narrow() or (far.center - near.center).length() > F64(2 * radius) {
+    if near.leftover.is_too_narrow() or (far.center - near.center).length() > 2 * radius {
       return none
     }
 
@@ -88,7 +88,7 @@ fn start_of_shallow_slot(recesses: [Recess], radius: Radius) -> Size? {
 fn is_too_close(near: Wall, far: Wall, radius: Radius) -> Bool {
   far.heading - near.heading > 180 - slot_taper
     and (near.is_below_a_lip or far.is_below_a_lip)
-    and opening(near, far) < F64(2 * radius - width_rounding)
+    and opening(near, far) < 2 * radius - width_rounding
 }
 
 // The distance from the top of the lower wall to the other one, at that height or above it.
@@ -123,7 +123,7 @@ fn Recess.behind(wedge: Wedge, outline: Outline, sides: Sides, radius: Radius) -
   )
   deepest = corners.max_by(corner => (corner.point.vector() - wedge.center).length())
     else panic("there's a corner between any two touches")
-  depth = (deepest.point.vector() - wedge.center).length() - F64(radius)
+  depth = (deepest.point.vector() - wedge.center).length() - radius
   (first, last) = (first_side(wedge, sides), last_side(wedge, sides))
   if first >= last and depth <= tolerance { return none }
 
@@ -198,7 +198,7 @@ fn is_past(place: Vector, foot: Point, top: Point) -> Bool {
 // so a cutter that fits the slot stops just short of its end. A flat floor that's out of reach
 // between a slot's walls always leaves more than this.
 fn is_round_end(turns: [F64], depth: F64, radius: Radius) -> Bool {
-  turns.all(turn => turn > -angle_rounding) and depth < F64(radius) / 4
+  turns.all(turn => turn > -angle_rounding) and depth < radius / 4
 }
 
 // Takes the turns of the outline between the two touches, in degrees and positive at an inside

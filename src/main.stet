@@ -8,7 +8,7 @@ import cli
 import io
 import system
 import ./comparison { Comparison }
-import ./grid { Millimeters, Radius }
+import ./grid { Radius, steps_per_mm }
 import ./made_up { Shape }
 import ./outline { Outline }
 import ./plan { Plan }
@@ -48,11 +48,8 @@ table Exit    | code: u8 {
 
 data Failure { exit: Exit, messages: List<Text> }
 
-// Rounds up to the grid, which is the safe way for the part.
-fn in_steps(radius: RadiusInMm) -> Radius {
-  rounded = Millimeters.from_float(radius, :up) else panic("the radius is in range")
-  rounded.units
-}
+// The rounding only takes off the product's own error, so that 0.07 mm is 700 steps exactly.
+fn in_steps(radius: RadiusInMm) -> Radius { (radius * steps_per_mm).round_to(6) }
 
 fn read_outline(file: cli.FileOrDash) -> Outline {
   bytes = io.reader_or_stdin(file.path()).read_all() catch e {

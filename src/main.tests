@@ -84,10 +84,8 @@ test "bad input exits with 2" with scenarios {
   })
 }
 
-test in_steps {
-  0.07    => 700
-  0.79371 => 7_938
-  1000.0  => 10_000_000
+test "the radius is taken as it's given" {
+  expect [0.01, 0.07, 0.79371, 1000.0].map(mm => in_steps(mm)) == [100, 700, 7_937.1, 10_000_000]
 }
 
 test "a cutter of any radius fits a slot of its width, and not one that's 0.001 mm less" (

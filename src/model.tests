@@ -65,11 +65,11 @@ pub fn samples(path: Path) -> List<Vector> {
 
 // Only one closed path stays a radius from the part and goes once around it, so this is a whole
 // description of the right answer.
-pub fn is_right(path: Path, outline: Outline, radius: Int) -> Bool {
+pub fn is_right(path: Path, outline: Outline, radius: F64) -> Bool {
   (places, inside) = (samples(path), outline.corners[0].point.vector())
   var turned = 0.0
   for i, place in places {
-    if (distance_to(outline, place) - F64(radius)).abs() > 10 { return false }
+    if (distance_to(outline, place) - radius).abs() > 10 { return false }
     (from, to) = (place - inside, places[(i + 1) % places.size] - inside)
     turned += from.cross(to).atan2(from.dot(to))
   }

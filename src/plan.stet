@@ -1,7 +1,7 @@
 // Decides whether a part can be cut, and if so gives the path.
 import ./circuit { laps, starts_outside }
 import ./clearance { arc_stays_apart, stays_apart }
-import ./grid { Radius, Segment }
+import ./grid { Radius, Segment, whole_steps }
 import ./leftover { Leftover }
 import ./outline { Corner, Outline, edge_after }
 import ./path { Path, is_chain }
@@ -28,7 +28,7 @@ pub fn Plan.around(outline: Outline, radius: Radius) -> Plan {
   claim if succeeds {
     every move in result.path.moves {
       if move.center is none {
-        avoids(Segment { from: move.from, to: move.to }, outline.corners, radius - 7)
+        avoids(Segment { from: move.from, to: move.to }, outline.corners, whole_steps(radius) - 7)
       }
     }
   }
@@ -38,7 +38,13 @@ pub fn Plan.around(outline: Outline, radius: Radius) -> Plan {
     every move in result.path.moves {
       if move.center is some(center) {
         every i in 0..outline.corners.size {
-          arc_stays_apart(move.from, move.to, center, edge_after(outline.corners, i), radius - 9)
+          arc_stays_apart(
+            move.from,
+            move.to,
+            center,
+            edge_after(outline.corners, i),
+            whole_steps(radius) - 9,
+          )
         }
       }
     }
@@ -48,7 +54,7 @@ pub fn Plan.around(outline: Outline, radius: Radius) -> Plan {
   claim if succeeds {
     every move in result.path.moves {
       is_chain(move.chords(), move.from, move.to)
-        and every chord in move.chords() { avoids(chord, outline.corners, radius - 7) }
+        and every chord in move.chords() { avoids(chord, outline.corners, whole_steps(radius) - 7) }
     }
   }
 
@@ -64,7 +70,7 @@ pub fn Plan.around(outline: Outline, radius: Radius) -> Plan {
   if not features.is_empty() { fail TooNarrow { features } }
 
   for move in lap.path.moves {
-    if not clearance.is_clear(move, outline.tree, radius) {
+    if not clearance.is_clear(move, outline.tree, whole_steps(radius)) {
       panic("the path is withheld, since this move is too close to the part: {move.text()}")
     }
   }

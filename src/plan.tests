@@ -221,7 +221,7 @@ test "a tangle is accepted or refused alike, however it's drawn" (seed: u32) {
   var rng = random.new(seed)
   (outline, radius) = (
     model.tangle(edit rng, 1, 0),
-    rng.choice([1_000, 2_300, 6_100, 13_000, 31_000]) else panic("there are radii"),
+    rng.choice([1_000.0, 2_300.0, 6_100.0, 13_000.0, 31_000.0]) else panic("there are radii"),
   )
   is_accepted = narrow_features(outline, radius).is_empty()
 
@@ -241,14 +241,14 @@ test "a tangle is accepted or refused alike, however it's drawn" (seed: u32) {
 test "an accepted path never leaves more than it says, or more than a few radii" (seed: u32) {
   var rng = random.new(seed)
   outline = model.tangle(edit rng, 1, 0)
-  radius = rng.choice([300, 1_000, 2_500, 5_000, 15_000]) else panic("there are radii")
+  radius = rng.choice([300.0, 1_000.0, 2_500.0, 5_000.0, 15_000.0]) else panic("there are radii")
   plan = Plan.around(outline, radius) catch _ { return }
   expect model.is_right(plan.path, outline, radius)
 
   admitted = plan.inside_corners.map(corner => corner.depth).max() else 0.0
-  expect admitted < F64(4 * radius)
+  expect admitted < 4 * radius
   for corner in outline.corners {
-    reach = F64(radius + 10) + admitted
+    reach = radius + 10 + admitted
     expect plan.path.moves.any(
       move => (move.from.vector() - corner.point.vector()).length() <= reach
     )

@@ -42,7 +42,7 @@ data Bump { along: F64, piece: Int }
 data Roller { outline: read Outline, radius: F64 }
 
 pub fn roll(outline: Outline, radius: Radius) -> Lap {
-  roller = Roller { outline, radius: F64(radius) - undersize }
+  roller = Roller { outline, radius: radius - undersize }
   start = Place { piece: 0, along: roller.along_corner(0, vec2(-1.0, 0.0)) }
 
   var place = start, wedges = List<Wedge>()
@@ -196,10 +196,11 @@ fn Roller.center(self, place: Place) -> Vector {
 }
 
 // Moves the center back out from both pieces, by `undersize`. In a corner that's sharper than a
-// right angle it stops short of that, since the move would grow without bound.
+// right angle it stops short of that, since the move would grow without bound. The slack makes a
+// center that's midway between two points of the grid always round away from the part.
 fn Roller.full_size_center(self, leaving: Place, arriving: Place) -> Vector {
   (before, after) = (@contact(leaving).normal, @contact(arriving).normal)
-  @center(leaving) + (before + after) * (undersize / max(1 + before.dot(after), 1.0))
+  @center(leaving) + (before + after) * ((undersize + slack) / max(1 + before.dot(after), 1.0))
 }
 
 fn Roller.departure(self, leaving: Place, arriving: Place) -> Departure {

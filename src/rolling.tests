@@ -1,6 +1,7 @@
 import random
 import ./circuit
 import ./clearance
+import ./grid { whole_steps }
 import ./made_up { Shape }
 import ./model
 
@@ -22,6 +23,11 @@ test "outside corners get arcs, and an inside corner is trimmed" {
     "line 20 -3 0 -3",
     "arc 0 -3 -3 0 0 0",
   ]
+}
+
+test "a radius that's midway between two steps leaves straight moves square to the axes" {
+  expect moves_around("0 0, 0 20, 10 20, 10 10, 20 10, 20 0", 23_812.5)[4..6]
+    == ["line 12.3813 20 12.3813 12.3813", "line 12.3813 12.3813 20 12.3813"]
 }
 
 test "a sharp corner gets an arc, and not a spike" {
@@ -51,20 +57,22 @@ test "the cutter rides over a narrower slot on its lips" {
 fn expect_right_lap(outline: Outline, radius: Radius) {
   path = roll(outline, radius).path
   expect model.is_right(path, outline, radius)
-  expect path.moves.all(move => clearance.is_clear(move, outline.tree, radius))
+  expect path.moves.all(move => clearance.is_clear(move, outline.tree, whole_steps(radius)))
   expect circuit.is_circuit(path, outline)
 }
 
 test "the lap of a made-up outline is right" (shape: Shape, seed: u32) {
   var rng = random.new(seed)
-  expect_right_lap(Outline.parse(made_up.outline_text(shape, seed)), rng.between(100, 150_000))
+  expect_right_lap(Outline.parse(made_up.outline_text(shape, seed)), 100 + 149_900 * rng.float())
 }
 
 test "the lap of a tangle is right when gaps are exactly the cutter's width" (seed: u32) {
   var rng = random.new(seed)
   angle = if rng.chance(0.5) { 0.0 } else { rng.float() }
   outline = model.tangle(edit rng, 1, angle)
-  for radius in [2_500, 5_000, 5_001, 7_071, 10_000, 15_000, 25_000] {
+  for radius in [
+    2_500.0, 5_000.0, 5_000.01, 5_000.87, 5_001.0, 7_071.0, 10_000.0, 15_000.0, 25_000.0,
+  ] {
     expect_right_lap(outline, radius)
   }
 }
@@ -72,7 +80,7 @@ test "the lap of a tangle is right when gaps are exactly the cutter's width" (se
 test "the lap of a tangle is right at any scale" (seed: u32) {
   var rng = random.new(seed)
   (cell, angle) = ((10.0.pow(6.3 * rng.float())).round() / 10_000, rng.float())
-  radius = 10.0.pow(2 + 5 * rng.float()).to_int_clamped(100, 10_000_000)
+  radius = 10.0.pow(2 + 5 * rng.float())
   expect_right_lap(model.tangle(edit rng, cell, angle), radius)
 }
 
@@ -87,5 +95,5 @@ test "the lap of a finely divided outline is right" (seed: u32) {
   }
 
   outline = Outline.parse(lines.join("\n")) catch _ { return }  // A sliver may touch itself.
-  expect_right_lap(outline, (cell * 5_000).to_int_clamped(100, 10_000_000))
+  expect_right_lap(outline, (cell * 5_000).clamp(100, 10_000_000))
 }
