@@ -133,6 +133,28 @@ test "and whatever its lips, however it's drawn" (seed: u32) {
   }
 }
 
+test "a shallow slot is measured between its walls, and not its roundings" {
+  for (top, expected) in [
+    // 5.9 mm wide, with lips that are rounded to 1 mm
+    (
+      "9 20, 9.3827 19.9239, 9.7071 19.7071, 9.9239 19.3827, 10 19, 10 18, "
+        + "15.9 18, 15.9 19, 15.9761 19.3827, 16.1929 19.7071, 16.5173 19.9239, 16.9 20",
+      "slot",
+    ),
+
+    // A dovetail whose neck is 5.9 mm, and whose walls lean more below it
+    ("10 20, 9.9 19.5, 9.4 19, 16.5 19, 16 19.5, 15.9 20", "slot"),
+
+    // 5.7 mm wide, with a chamfer at the foot of one wall that's taller than the other wall
+    ("10 20, 10 19.5, 13.2 19.5, 15.7 22, 15.7 30, 20 30, 20 20", "slot"),
+
+    // 6.1 mm wide, with a rounding there instead
+    ("10 20, 10 19, 13.1 19, 15.2213 19.8787, 16.1 22, 16.1 30, 20 30, 20 20", "accepted"),
+  ] {
+    expect (top, verdict(top)) == (top, expected)
+  }
+}
+
 // This knows only how far apart it put the walls.
 test "a slot with upright walls and any floor is refused just if it's too narrow" (seed: u32) {
   var rng = random.new(seed)
