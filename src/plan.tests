@@ -170,6 +170,39 @@ test "a slot with upright walls and any floor is refused just if it's too narrow
   expect_however_drawn(top, if width < 6 { "slot" } else { "accepted" }, edit rng)
 }
 
+// A quarter circle that's drawn as some number of edges. One edge makes a chamfer, and a size of 0
+// a sharp corner. It begins at the origin, heading along x, and bends toward y.
+fn quarter(size: F64, edit rng: random.Rng) -> List<Vector> {
+  edges = rng.choice([1, 2, 3, 4, 8, 16, 100]) else panic("there are counts")
+  List.filled_by(edges + 1, i => {
+    angle = pi / 2 * F64(i) / F64(edges)
+    vec2(angle.sin(), 1 - angle.cos()) * size
+  })
+}
+
+// An upright wall at x = 0, from a floor at y = 0 on its left to the plate's top on its right.
+fn upright_wall(edit rng: random.Rng) -> List<Vector> {
+  foot = if rng.chance(0.3) { 0.0 } else { 0.2 + 2.1 * rng.float() }
+  lip = if rng.chance(0.3) { 0.0 } else { 0.2 + 2.8 * rng.float() }
+  top = foot + 0.5 + 4 * rng.float().powi(2)
+  quarter(foot, edit rng).map(point => point - vec2(foot, 0.0))
+    + quarter(lip, edit rng).map(point => vec2(point.y, top + point.x))
+    + [vec2(12.0, top + lip)]
+}
+
+test "and so is one whose walls have any height, and any chamfer or rounding at each end" (
+  seed: u32,
+) {
+  var rng = random.new(seed)
+  width = rng.choice([5.0, 5.8, 5.9, 5.99, 6.0, 6.0, 6.01, 6.3]) else panic("there are widths")
+  left = upright_wall(edit rng).reversed().map(point => vec2(27 - point.x, 15 + point.y))
+  right = upright_wall(edit rng).map(point => vec2(27 + width + point.x, 15 + point.y))
+  var corners = left + right
+  corners.dedup()
+  top = corners.map(corner => "{corner.x} {corner.y}").join(", ")
+  expect_however_drawn(top, if width < 6 { "slot" } else { "accepted" }, edit rng)
+}
+
 test "a low step isn't named as part of the slot beside it" {
   features = narrow_features(plate("5 20, 5 19, 14 19, 14 20, 15 20, 15 9, 16 9, 16 20"), 30_000)
   expect features.map(feature => (feature.corners.0.line, feature.corners.1.line)) == [(7, 10)]
