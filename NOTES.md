@@ -22,7 +22,8 @@
 - An arc that's shorter than 0.002 mm is printed as a line.
 - A slot of exactly the cutter's width is cut, and so may be one that's up to 0.0003 mm narrower.
 - A *slot* is a place that the cutter can't reach, whose walls are within 30° of parallel. That includes a V of 30° or sharper, and a chamber behind a narrow neck.
-- A slot that's narrower than the cutter is refused even if it's shallow enough for the cutter to touch its floor, whatever that floor's shape. It's measured from the top of its lower wall, below any chamfer or rounding of the lip, to the other wall. A tapered slot is cut if the cutter touches both its walls and its floor.
+- A slot that's narrower than the cutter is refused even if it's shallow enough for the cutter to touch its floor, whatever that floor's shape. It's measured from the top of its lower wall, below any chamfer or rounding of the lip, to the other wall, or between its lips if they're closer. A chamfer or rounding at the foot of the other wall is looked behind, to a depth of one radius. A tapered slot is cut if the cutter touches both its walls and its floor.
+- A curve at a wall's top or foot is a *rounding* if its radius is less than twice the cutter's, and the wall's own shape if it's more than four times. Between those, it depends on how the curve is divided into edges.
 - A *notch* is a place where the cutter is held out on both sides by lips, each of which bends away from it by 15° or more.
 - Neither is refused if it leaves no more than the tolerance.
 - Features are judged by their straight sides. Points within 0.0002 mm of a straight line count as on it, and the limits of 30° and 15° each take in another 0.1°, toward refusing.

@@ -1,21 +1,13 @@
 // What's left uncut wherever the cutter is wedged, and whether that's just an inside corner, which
 // no round cutter can empty, or a feature that's too narrow for this one.
-import vectors { vec2 }
 import ./grid { Point, Radius, Vector, mm, tolerance }
-import ./measure { nearest_between }
 import ./outline { Corner, Outline }
 import ./rolling { Wedge }
-import ./sides { Sides }
-
-// How many degrees an angle may be off once its corners have been rounded to the grid. The limits
-// allow for it, so that a part that's drawn with exactly 30 or 15 degrees always gets one verdict.
-const angle_rounding = 0.1
+import ./sides { Sides, angle_rounding, lip_bend }
+import ./wall { Wall, opening }
 
 // Walls that are within this many degrees of parallel make a slot, and not a corner.
 const slot_taper = 30.0 + angle_rounding
-
-// A bend away from the cutter by more than this many degrees is a lip, and not a wall's own curve.
-const lip_bend = 15.0 - angle_rounding
 
 // How many steps narrower a slot may measure once its corners have been rounded to the grid.
 const width_rounding = 3
@@ -37,16 +29,8 @@ pub data Leftover {
 data Recess {
   leftover: Leftover,
   center: Vector,
-  near_wall: Wall,  // The one that the cutter meets first, if this is the start of a slot.
-  far_wall: Wall,   // The one that it meets last, if this is the end of one.
-}
-
-data Wall {
-  top: Vector,
-  foot: Vector,
-  heading: F64,
-  floor_heading: F64,    // Of the side that the cutter touches across from the wall.
-  is_below_a_lip: Bool,  // If not, the cutter touches the wall itself.
+  near_wall: Wall?,  // The one that the cutter meets first, if this is the start of a slot.
+  far_wall: Wall?,   // The one that it meets last, if this is the end of one.
 }
 
 // Returns what the wedges of a lap leave, apart from what's within the tolerance.
@@ -55,7 +39,7 @@ pub fn find_all(wedges: [Wedge], outline: Outline, radius: Radius) -> List<Lefto
   var recesses = List<Recess>()
   for wedge in wedges {
     recesses.push(Recess.behind(wedge, outline, sides, radius) else continue)
-    if start_of_shallow_slot(recesses, radius) is some(start) {
+    if start_of_shallow_slot(recesses, outline, radius) is some(start) {
       slot = joined(recesses.split_off(start))
       recesses.push(slot)
     }
@@ -67,17 +51,19 @@ pub fn find_all(wedges: [Wedge], outline: Outline, radius: Radius) -> List<Lefto
 // A slot can be so shallow that a cutter which won't fit between its walls still touches its floor.
 // The cutter is then wedged at each wall, as if by a low step, and wherever the floor bends upward.
 // If the last recess ends such a slot, this returns the one that begins it.
-fn start_of_shallow_slot(recesses: [Recess], radius: Radius) -> Size? {
+fn start_of_shallow_slot(recesses: [Recess], outline: Outline, radius: Radius) -> Size? {
   far = try recesses.last()
   if far.leftover.is_too_narrow() { return none }  // That's a feature of its own.
 
+  far_wall = try far.far_wall
   for start, near in reverse recesses[..recesses.size - 1] {
     if near.leftover.is_too_narrow() or (far.center - near.center).length() > 2 * radius {
       return none
     }
 
+    near_wall = near.near_wall else continue
     leaves_some = max(near.leftover.depth, far.leftover.depth) > tolerance
-    if leaves_some and is_too_close(near.near_wall, far.far_wall, radius) { return start }
+    if leaves_some and is_too_close(near_wall, far_wall, outline, radius) { return start }
   }
 
   none
@@ -85,21 +71,10 @@ fn start_of_shallow_slot(recesses: [Recess], radius: Radius) -> Size? {
 
 // A cutter that touches both walls and the floor fits, even if the slot tapers below its widest
 // part.
-fn is_too_close(near: Wall, far: Wall, radius: Radius) -> Bool {
+fn is_too_close(near: Wall, far: Wall, outline: Outline, radius: Radius) -> Bool {
   far.heading - near.heading > 180 - slot_taper
     and (near.is_below_a_lip or far.is_below_a_lip)
-    and opening(near, far) < 2 * radius - width_rounding
-}
-
-// The distance from the top of the lower wall to the other one, at that height or above it.
-fn opening(near: Wall, far: Wall) -> F64 {
-  floor = ((near.floor_heading + far.floor_heading) / 2).to_radians()
-  up = vec2(floor.cos(), floor.sin()).perpendicular()
-  (lower, higher) = if near.top.dot(up) < far.top.dot(up) { (near, far) } else { (far, near) }
-
-  (above, below) = ((higher.top - lower.top).dot(up), (lower.top - higher.foot).dot(up))
-  level = if below > 0 { higher.foot.mix(higher.top, below / (below + above)) } else { higher.foot }
-  (lower.top - nearest_between(lower.top, level, higher.top)).length()
+    and opening(near, far, outline, radius) < 2 * radius - width_rounding
 }
 
 fn joined(recesses: [Recess]) -> Recess {
@@ -115,7 +90,7 @@ fn joined(recesses: [Recess]) -> Recess {
   Recess { ..worst, leftover }
 }
 
-// This is none for a wedge that's made by rounding alone, on a straight side.
+// This is none for a wedge that's made by rounding alone, on a straight side or an outward curve.
 fn Recess.behind(wedge: Wedge, outline: Outline, sides: Sides, radius: Radius) -> Recess? {
   corners = List.filled_by(
     wedge.last_edge - wedge.first_edge,
@@ -125,9 +100,9 @@ fn Recess.behind(wedge: Wedge, outline: Outline, sides: Sides, radius: Radius) -
     else panic("there's a corner between any two touches")
   depth = (deepest.point.vector() - wedge.center).length() - radius
   (first, last) = (first_side(wedge, sides), last_side(wedge, sides))
-  if first >= last and depth <= tolerance { return none }
-
   turns = List.filled_by(max(last - first, 0), i => sides.turn(first + 1 + i))
+  if depth <= tolerance and turns.all(turn => turn < 0) { return none }
+
   is_harmless = depth <= tolerance or is_round_end(turns, depth, radius)
   leftover = Leftover {
     kind: if is_harmless { :inside_corner } else { kind_of(turns) },
@@ -140,27 +115,8 @@ fn Recess.behind(wedge: Wedge, outline: Outline, sides: Sides, radius: Radius) -
   Recess {
     leftover,
     center: wedge.center,
-    near_wall: Wall.between(first, last, sides),
-    far_wall: Wall.between(last, first, sides),
-  }
-}
-
-// Finds the wall on the way down from the side `rim` to the side `floor`, in either direction. It's
-// the highest side that's about as steep as any, which leaves out a chamfer at its top or its foot.
-fn Wall.between(rim: Int, floor: Int, sides: Sides) -> Wall {
-  step = (floor - rim).sign()
-  descent = List.filled_by(max((floor - rim).abs(), 1), i => sides.at(rim + step * i))
-  slopes = descent.map(side => -F64(step) * side.heading)
-  steepest = slopes.find_max_by(slope => slope) else panic("there's a side at the rim")
-  highest = slopes.find_where(slope => slopes[steepest] - slope < lip_bend) else steepest
-
-  (from, to) = (descent[highest].segment.from.vector(), descent[highest].segment.to.vector())
-  Wall {
-    top: if step > 0 { from } else { to },
-    foot: if step > 0 { to } else { from },
-    heading: descent[steepest].heading,
-    floor_heading: sides.at(floor).heading,
-    is_below_a_lip: highest > 0,
+    near_wall: Wall.between(first, last, sides, radius),
+    far_wall: Wall.between(last, first, sides, radius),
   }
 }
 

@@ -10,6 +10,13 @@ const wobble = 2
 // A side of fewer steps may be just a corner that was drawn twice, and its heading means nothing.
 const shortest_side = 6
 
+// How many degrees an angle may be off once its corners have been rounded to the grid. The limits
+// allow for it, so that a part that's drawn with exactly 30 or 15 degrees always gets one verdict.
+pub const angle_rounding = 0.1
+
+// A bend away from the cutter by more than this many degrees is a lip, and not a wall's own curve.
+pub const lip_bend = 15.0 - angle_rounding
+
 // A run of edges that's straight, but for rounding. Its heading is in degrees counterclockwise, and
 // doesn't wrap around, so two headings differ by all that the outline turns between them.
 pub data Side { first_edge: Int, segment: Segment, heading: F64 }

@@ -1,0 +1,130 @@
+// The walls of a shallow slot, and how far apart they are. The cutter is wedged at each wall as if
+// by a low step, so where it touches says little about the slot's width.
+import vectors { vec2 }
+import ./grid { Radius, Vector }
+import ./measure { nearest_between }
+import ./outline { Outline }
+import ./sides { Sides, lip_bend }
+
+// A side is part of a chamfer or a rounding if it's shorter than an arc of this many cutter's radii
+// would be, through the angle between it and a steeper side. A gentler bend is the wall's own.
+const rounding_radii = 4.0
+
+// How many steps a wall's ends may be out of line, once they've been rounded and straightened.
+const lean = 6.0
+
+pub type Wall {
+  lip: List<Vector>,   // The corners between the cutter's touch and the top, if there are any.
+  face: List<Vector>,  // The corners from the top to the foot.
+  pub readonly heading: F64,
+  pub readonly is_below_a_lip: Bool,  // If not, the cutter touches the wall itself.
+}
+
+// A side, taken in the direction that leads down into the slot. A steeper one has a greater slope.
+data Pitch { top: Vector, foot: Vector, slope: F64 }
+
+// The step is 1 if the way down is clockwise, and -1 if it's counterclockwise.
+fn Pitch.of(side: Int, step: Int, sides: Sides) -> Pitch {
+  (segment, heading) = (sides.at(side).segment, sides.at(side).heading)
+  (top, foot) = if step > 0 { (segment.from, segment.to) } else { (segment.to, segment.from) }
+  Pitch { top: top.vector(), foot: foot.vector(), slope: -F64(step) * heading }
+}
+
+fn Pitch.rounds_into(self, next: Pitch, radius: Radius) -> Bool {
+  (@top - @foot).length() < rounding_radii * radius * (next.slope - @slope).to_radians()
+}
+
+// Finds the wall on the way down from the side `rim` to the side `floor`, in either direction. It's
+// the highest run of sides that are about as steep as any, less a chamfer or rounding at each end.
+// There's none if the cutter touches the rounding at a wall's foot, since the wall is further up.
+pub fn Wall.between(rim: Int, floor: Int, sides: Sides, radius: Radius) -> Wall? {
+  step = if floor < rim { -1 } else { 1 }
+  descent = List.filled_by(max((floor - rim).abs(), 1), i => Pitch.of(rim + step * i, step, sides))
+  steepest = descent.map(pitch => pitch.slope).max() else panic("there's a side at the rim")
+
+  var first = descent.find_where(pitch => steepest - pitch.slope < lip_bend)
+    else panic("one side is the steepest")
+  if first == 0 and descent[0].rounds_into(Pitch.of(rim - step, step, sides), radius) {
+    return none
+  }
+
+  while descent.get(first + 1) is some(next) and descent[first].rounds_into(next, radius) {
+    first += 1
+  }
+
+  var end = first + 1
+  while descent.get(end) is some(next)
+      and steepest - next.slope < lip_bend
+      and not next.rounds_into(descent[end - 1], radius) {
+    end += 1
+  }
+
+  Wall {
+    lip: descent[min(first, 1)..first].map(pitch => pitch.top),
+    face: [descent[first].top] + descent[first..end].map(pitch => pitch.foot),
+    heading: -F64(step) * steepest,
+    is_below_a_lip: first > 0,
+  }
+}
+
+// The distance from the top of the lower wall to the other one, at that height or above it, or
+// between their lips if those are closer. Heights are taken along the slot, midway between the two.
+pub fn opening(near: Wall, far: Wall, outline: Outline, radius: Radius) -> F64 {
+  across = ((near.heading + far.heading) / 2).to_radians()
+  up = vec2(across.cos(), across.sin()).perpendicular()
+  (lower, higher) = if near.top().dot(up) < far.top().dot(up) { (near, far) } else { (far, near) }
+
+  (one, other) = (lower.lip + [lower.top()], higher.lip + higher.face_down_to(lower.top(), up))
+  direct = min(least_distance(one, other), least_distance(other, one))
+  min(direct, higher.distance_below_foot(lower.top(), up, outline, radius) else direct)
+}
+
+fn Wall.top(self) -> Vector { @face[0] }
+
+// The part of the face that's at least as high as `level`.
+fn Wall.face_down_to(self, level: Vector, up: Vector) -> List<Vector> {
+  var kept: List<Vector> = [@top()]
+  for i in 1..@face.size {
+    (above, below) = ((@face[i - 1] - level).dot(up), (level - @face[i]).dot(up))
+    if below > 0 {
+      return kept + [@face[i].mix(@face[i - 1], below / (below + above))]
+    }
+
+    kept.push(@face[i])
+  }
+
+  kept
+}
+
+// The chamfer or rounding at a wall's foot may be taller than the other wall. This carries the wall
+// on down behind it, by a radius at most, and returns its distance from the other's top.
+fn Wall.distance_below_foot(
+  self,
+  other_top: Vector,
+  up: Vector,
+  outline: Outline,
+  radius: Radius,
+) -> F64? {
+  foot = @face[@face.size - 1]
+  (drop, height) = ((foot - other_top).dot(up), (@top() - foot).dot(up))
+  if not (0 < drop <= radius and height > 0) { return none }
+
+  level = foot + (foot - @top()) * (drop / height)
+  if not outline.tree.encloses(level) { return none }
+
+  // Carrying a short wall a long way magnifies its lean, and the slot gets the benefit of the
+  // doubt.
+  least_distance([other_top], [foot, level]) + lean * drop / height
+}
+
+// The least distance from any of the places to the line that joins the corners.
+fn least_distance(places: [Vector], corners: [Vector]) -> F64 {
+  var least = F64.infinity()
+  for place in places {
+    for i, corner in corners {
+      least = min(least, (place - nearest_between(place, corners[max(i - 1, 0)], corner)).length())
+    }
+  }
+
+  least
+}
