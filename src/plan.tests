@@ -92,6 +92,10 @@ test "a verdict is the same when the part is turned, mirrored or drawn with more
   }
 }
 
+test "an inside corner that's drawn three times isn't a slot" {
+  expect verdict("10 20, 10 10, 10.0002 10.0001, 10.0001 10.0001, 30 15, 30 20") == "accepted"
+}
+
 test "the slot that was refused only if it lay square is refused at every angle" {
   angle = F64(each(0..90)).to_radians()
   turned = plate_corners("10 20, 10 19, 12.5 19, 15 19, 15 20")
