@@ -96,6 +96,32 @@ test "an inside corner that's drawn three times isn't a slot" {
   expect verdict("10 20, 10 10, 10.0002 10.0001, 10.0001 10.0001, 30 15, 30 20") == "accepted"
 }
 
+test "a verdict is the same when any corner is a huddle of points" (seed: u32) {
+  var rng = random.new(seed)
+  for (top, expected) in [
+    ("10 20, 10 10, 30 15, 30 20", "accepted"),
+    ("10 20, 10 20.5, 30 20.5, 30 20", "accepted"),
+    ("0.5 19, 30 19, 30 20", "accepted"),  // a low step from a corner of the plate
+    ("10 20, 10 19, 15 19, 15 20", "slot"),
+    ("10 20, 11 19, 12 20", "notch"),
+  ] {
+    for _ in 0..20 {
+      angle = 7 * rng.float()
+      var corners = plate_corners(top).map(corner => corner.rotate(vec2(angle.cos(), angle.sin())))
+      at = rng.below(corners.size)
+      center = corners[at]
+      for _ in 0..rng.between(2, 4) {
+        corners.insert(at, center + vec2(rng.float() - 0.5, rng.float() - 0.5) * 0.0003)
+      }
+
+      file = corners.map(corner => "{corner.x} {corner.y}").join("\n")
+      outline = Outline.parse(file) catch _ { continue }  // The huddle may touch itself.
+      kinds = narrow_features(outline, 30_000).map(feature => feature.kind.name)
+      expect (file, if kinds.is_empty() { "accepted" } else { kinds.join(" ") }) == (file, expected)
+    }
+  }
+}
+
 test "the slot that was refused only if it lay square is refused at every angle" {
   angle = F64(each(0..90)).to_radians()
   turned = plate_corners("10 20, 10 19, 12.5 19, 15 19, 15 20")
