@@ -103,6 +103,7 @@ test "a verdict is the same when any corner is a huddle of points" (seed: u32) {
     ("10 20, 10 20.5, 30 20.5, 30 20", "accepted"),
     ("0.5 19, 30 19, 30 20", "accepted"),  // a low step from a corner of the plate
     ("10 20, 10 19, 15 19, 15 20", "slot"),
+    ("1 19, 2 20", "notch"),
     ("10 20, 11 19, 12 20", "notch"),
   ] {
     for _ in 0..20 {

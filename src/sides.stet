@@ -7,7 +7,7 @@ import ./outline { Outline }
 // How many steps a corner may be from its side. Rounding can put it 1.42 steps away.
 const wobble = 2
 
-// A side of fewer steps may be just a corner that was drawn twice, and its heading means nothing.
+// A side of fewer steps may be just a corner that was drawn again, and its heading means nothing.
 const shortest_side = 6
 
 // How many degrees an angle may be off once its corners have been rounded to the grid. The limits
@@ -39,10 +39,15 @@ pub fn Sides.of(outline: Outline) -> Sides {
       degrees_between(Delta { x: 1, y: 0 }, segment.delta())
     }
 
-    // A short side goes with the one before. Two in a row don't, or a jagged wall could vanish.
-    follows_a_side = previous is some(before) and list.last()?.first_edge == before.first_edge
+    // Short sides go with the one before, but only near its end, or a jagged wall could vanish.
+    last_end = list.last()?.segment.to else outline.corner(0).point
+    is_huddled = [segment.from, last_end].all(
+      point => segment.to.minus(point).vector().length() < shortest_side
+    )
+
+    // Even the tiniest outline keeps one side.
     side = Side { first_edge: first, segment, heading }
-    if not follows_a_side or segment.delta().vector().length() >= shortest_side { list.push(side) }
+    if not is_huddled or (list.is_empty() and end == outline.size()) { list.push(side) }
     previous = side
     first = end
   }

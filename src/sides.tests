@@ -21,6 +21,10 @@ test "a corner that's drawn twice is one corner" {
   expect turns("0 0, 0 9, 4 9.0002, 9 9, 9.0003 8.9999, 9 0") == [-90, -90, -90, -90]
 }
 
+test "an outline that's no bigger than a huddle of points still has a side" {
+  expect turns("0 0, 0 0.0002, 0.0002 0") == [-360]
+}
+
 test "sides and edges are counted round and round" {
   sides = sides_of("0 0, 0 9, 4 9.0001, 9 9, 9 0")
   expect List.filled_by(7, i => sides.find(i - 1)) == [-1, 0, 1, 1, 2, 3, 4]
