@@ -1,7 +1,9 @@
 # Notes
 
 ## Open questions
-- **Where does an inside corner end, and a narrow feature begin?** A round cutter leaves material in both, and SPEC.md asks for one to be trimmed and the other refused. Here a place that the cutter can't reach is refused if its walls are within 30° of parallel, or if the cutter rides over it on two lips. Any other is an inside corner, and the output says how much is left there. That includes a low step beside a slope, which has only one lip.
+- **Where does an inside corner end, and a narrow feature begin?** A round cutter leaves material in both, and SPEC.md asks for one to be trimmed and the other refused. Here a place that the cutter can't reach is refused if its walls are within 30° of parallel, or if the cutter rides over it on two lips. Any other is an inside corner, and the output says how much is left there. That includes a low step beside a slope, which has only one lip. So a 6 mm cutter is let into a V of 31°, and leaves 8.2 mm there. The alternative is a limit on how much an inside corner may keep.
+- **Does a cutter fit a slot that narrows below it?** Here it does if it touches both walls and the floor, or gets to within a quarter of its radius of a round end. So a 6 mm cutter is let into a taper with a floor of 5.5 mm, and into a slot of 5.8 mm whose mouth flares out on a radius of 13 mm. The output says what's left. The alternative is to refuse any slot whose walls come closer than the cutter's width.
+- **Should a slot be refused just for its floor?** One of exactly the cutter's width is, if a rounding of nearly the cutter's radius is drawn with so few edges that it holds the cutter off the floor, and the other corner is square. The alternative is to cut it, and say what's left.
 - **What is "the stated tolerance"?** SPEC.md states none. It's 0.001 mm, and each path says so.
 - **Is the cutter ever inside the outline, as in a pocket?** SPEC.md speaks only of a part, so the cutter is always outside.
 - **What did the builder's C routine look like?** None was given, so src/old_offset.c is written from SPEC.md's description of it.
@@ -27,7 +29,8 @@
 - A *notch* is a place where the cutter is held out on both sides by lips, each of which bends away from it by 15° or more.
 - Neither is refused if it leaves no more than the tolerance.
 - Features are judged by their straight sides. Points within 0.0002 mm of a straight line count as on it, and the limits of 30° and 15° each take in another 0.1°, toward refusing.
-- Rounding can decide the verdict of a part that's very near a limit: within 0.0003 mm of one on width or depth, or with a cutter that comes within about 0.03 mm of resting on a lip, if the wall below that lip is drawn with many points. Sides shorter than about 0.2 mm can also be turned by more than the 0.1°.
+- Rounding can decide the verdict of a part that's very near a limit: within 0.0003 mm of one on width or depth, or with a cutter that comes within about 0.03 mm of resting on a lip, if the wall below that lip is drawn with many points. Sides shorter than about 0.2 mm can also be turned by more than the 0.1°, and points within 0.0006 mm of a corner count as that corner.
+- A shallow slot's width is less sure where its walls have roundings: by 0.0007 mm between upright walls, and by a few thousandths of a millimeter between tapered ones. A wall that's looked at behind its foot may measure 0.0006 mm further off for each of its own heights that it's carried down.
 - A low step, and a chamfer or fillet that's too small to reach, count as inside corners. So does a slot's round end, if the cutter gets to within a quarter of its radius of it.
 - The old path *shoots outward* where it turns more than two radii from an outside corner, or, for an inside corner, more than two radii from the whole part.
 - It *cuts into the part* where a move comes closer than the radius, less the tolerance. Each such move is put down to one of its two corners, and a corner whose own turn is that close is always named.

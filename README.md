@@ -48,7 +48,7 @@ It exits with 1 if `path` refuses a part, 2 for bad input, and 3 if output was l
 ## What's proved
 - Each move of a path begins at exactly the coordinates where the last one ended, and the last ends where the first began.
 - The edges that a path is checked against are all those between the outline's corners, including the one that closes it.
-- `path` gets its text only from a plan that has passed the checks below.
+- The text of a path is only made from a plan that has passed the checks below.
 
 ## What's checked on every call
 A path that failed one of these checks would end the program with nothing printed. It's proved that no path is accepted without them, and that one which passes has these properties.
@@ -58,11 +58,11 @@ A path that failed one of these checks would end the program with nothing printe
 
 One more check counts the times that the path goes clockwise around the part's first corner, which has to be once. The counting itself is only tested.
 
-The proofs begin at the corners as they were read, on a grid of 0.0001 mm, and end at the moves before they're printed. Reading moves a corner by 0.00007 mm at most, which keeps the total within the tolerance of 0.001 mm.
+The proofs begin at the radius and the corners as they were read, the corners on a grid of 0.0001 mm, and end at the moves before they're printed. Reading moves a corner by 0.00007 mm at most, which keeps the total within the tolerance of 0.001 mm.
 
 ## What's only tested
 - That the path passes its checks, and is never further than one radius from the part. A plain model judges this on random outlines.
-- That narrow features are refused and named, and that slots which fit are not. Tests also ask for the same verdict when a part is turned, mirrored, or drawn with more points along its edges. NOTES.md says where rounding can still decide.
-- Reading the outline, which includes dropping its repeated points and refusing one that touches itself.
-- Printing the path. A script checks the joins, the clearance and the lap around the part again from the printed text.
+- That narrow features are refused and named, and that slots which fit are not. The proofs would allow every part to be refused. Tests also ask for the same verdict when a part is turned, mirrored, or drawn with more points along its edges. NOTES.md says where rounding can still decide.
+- Reading the radius and the outline, which includes dropping its repeated points and refusing one that touches itself.
+- Printing the path, and that `path` prints nothing else. A script checks the joins, the clearance and the lap around the part again from the printed text.
 - The C routine, the measurements, and the lists of spikes and gouges.
