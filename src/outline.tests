@@ -16,6 +16,10 @@ test "comments, repeats and points on a straight edge are left out" {
   expect lines_of("# A plate\n0 0\n\n0 5\n0 9 # top\r\n0 9\n\t9  0\n0 0\n") == [2, 5, 7]
 }
 
+test "a lone carriage return ends a comment" {
+  expect lines_of("0 0\n0 20 # top left\r30 20\n30 0\n") == [1, 2, 3, 4]
+}
+
 test "numbers are rounded to the grid" {
   corners = Outline.parse("-1.23456 0\n1e1 0.00004\n10000 -10000").corners
   expect corners.map(corner => corner.point.fields()) == ["-1.2346 0", "10 0", "10000 -10000"]
