@@ -20,6 +20,40 @@ test "a lone carriage return ends a comment" {
   expect lines_of("0 0\n0 20 # top left\r30 20\n30 0\n") == [1, 2, 3, 4]
 }
 
+type Ending = lf | cr | cr_lf
+data Line { has_corner: Bool, has_comment: Bool, ending: Ending }
+type Lines = List<Line> where it.size < 100  // More would take the corners off the table.
+
+test "every corner is read, and known by its line, however the lines end" (
+  lines: Lines,
+  is_last_line_ended: Bool,
+) {
+  var file = "0 0\n1 1\n", drawn: List<(Int, Text)> = [(1, "0 0"), (2, "1 1")]
+  for i, line in lines {
+    // On a parabola, each point is a corner.
+    if line.has_corner {
+      corner = "{drawn.size} {drawn.size * drawn.size}"
+      file.add(corner)
+      drawn.push((i + 3, corner))
+    }
+
+    if line.has_comment { file.add("# 5 5") }
+
+    // An empty line's LF would be one ending with the CR before it.
+    if line.ending is :lf and file.ends_with("\r") { file.add(" ") }
+    file.add(match line.ending {
+      :lf => "\n"
+      :cr => "\r"
+      :cr_lf => "\r\n"
+    })
+  }
+
+  file.add(if is_last_line_ended { "-1 1\r" } else { "-1 1" })
+  drawn.push((lines.size + 3, "-1 1"))
+  expect Outline.parse(file).corners.map(corner => (corner.line, corner.point.fields())).sorted()
+    == drawn
+}
+
 test "numbers are rounded to the grid" {
   corners = Outline.parse("-1.23456 0\n1e1 0.00004\n10000 -10000").corners
   expect corners.map(corner => corner.point.fields()) == ["-1.2346 0", "10 0", "10000 -10000"]
