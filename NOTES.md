@@ -16,6 +16,7 @@
 5. An accepted path goes once around the outside of the whole part, one radius from it, with no spikes.
 6. A comparison names each corner where the old routine shot outward or cut into the part, and measures both paths in the same way.
 7. A part gets the same verdict when it's turned, mirrored or drawn with more points along its edges, unless it's within rounding of a limit.
+8. Every corner that I can see in the file is part of the outline, however its lines end.
 
 ## Other rules
 - Corners and moves are rounded to 0.0001 mm. The radius is used as it's given, but clearance is checked against the next 0.0001 mm up. So that the check's arithmetic is exact, corners have to be within 10,000 mm of each axis, and the radius from 0.01 to 1,000 mm.

@@ -5,7 +5,7 @@ Works out the path of a round milling cutter around the outside of a part: arcs 
 ## Running it
 Build it with `stet release -o out/cutter`, which needs a C compiler. Keep the folder out/ together.
 
-An outline is a file with a line of `x y` for each corner, in millimeters and in either direction. A `#` begins a comment, and `-` reads standard input.
+An outline is a file with a line of `x y` for each corner, in millimeters and in either direction. A line ends with LF, CR or CR LF. A `#` begins a comment, and `-` reads standard input.
 
     $ printf '0 0\n0 20\n10 20\n10 8\n14 8\n14 20\n30 20\n30 0\n' > slotted.txt
     $ out/cutter path slotted.txt --radius 2 | head -6

@@ -40,10 +40,11 @@ pub fn BadOutline.message(self) -> Text {
   }
 }
 
-// Reads a corner from each line, as x and y in millimeters. A # begins a comment.
+// Reads a corner from each line, as x and y in millimeters. A # begins a comment. A line ends
+// with LF, CR or CR LF.
 pub fn Outline.parse(text: Str) -> Outline {
   var corners = List<Corner>()
-  for index, whole_line in text.lines() {
+  for index, whole_line in text.replace("\r\n", "\n").replace("\r", "\n").lines() {
     line = index + 1
     words = whole_line.cut('#').0.words().list()
     if words.is_empty() { continue }
