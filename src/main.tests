@@ -62,6 +62,68 @@ test "a cutter of 3/16 inch is let into a slot of 3/16 inch that lies at an angl
   })
 }
 
+// A plate with these corners in its top edge, as the owner writes one.
+fn plate(top: Str) -> Text { "0 0, 0 20, {top}, 60 20, 60 0".replace(", ", "\n") }
+
+test "a slot is cut even if a foot holds the cutter off its floor" with scenarios {
+  rounded = """
+    # radius 3 mm, tolerance 0.001 mm
+    # 1.3112 mm is left in the inside corner at line 4 (20, 10)
+    # 0.0588 mm is left in the inside corner at line 7 (26, 12.5)
+    line -3 0 -3 20
+    arc -3 20 0 23 0 20
+    line 0 23 20 23
+    arc 20 23 23 20 20 20
+    line 23 20 22.9999 13.0963
+    line 22.9999 13.0963 23 13.0967
+    line 23 13.0967 23 20
+    arc 23 20 26 23 26 20
+    line 26 23 60 23
+    arc 60 23 63 20 60 20
+    line 63 20 63 0
+    arc 63 0 60 -3 60 0
+    line 60 -3 0 -3
+    arc 0 -3 -3 0 0 0
+
+    """
+  chamfered = """
+    # radius 3 mm, tolerance 0.001 mm
+    # 1.4153 mm is left in the inside corner at line 4 (20, 10)
+    # 0.0594 mm is left in the inside corner at line 6 (26.1, 12.88)
+    line -3 0 -3 20
+    arc -3 20 0 23 0 20
+    line 0 23 20 23
+    arc 20 23 23 20 20 20
+    line 23 20 22.9999 13.2396
+    line 22.9999 13.2396 23.1 13.48
+    line 23.1 13.48 23.1 20
+    arc 23.1 20 26.1 23 26.1 20
+    line 26.1 23 60 23
+    arc 60 23 63 20 60 20
+    line 63 20 63 0
+    arc 63 0 60 -3 60 0
+    line 60 -3 0 -3
+    arc 0 -3 -3 0 0 0
+
+    """
+  with_tool(() => {
+    for (top, stdout) in [
+      ("20 20, 20 10, 23.5 10, 25.2678 10.7322, 26 12.5, 26 20", rounded),
+      ("20 20, 20 10, 24.9 10, 26.1 12.88, 26.1 20", chamfered),
+    ] {
+      expect run_command("path - -r 3", input: plate(top)) == CommandResult { stdout }
+    }
+  })
+}
+
+test "but not if that foot is taller than the cutter's radius" with scenarios {
+  with_tool(() => {
+    result = run_command("path - -r 3", input: plate("20 20, 20 10, 24.4 10, 26.1 14.08, 26.1 20"))
+    expect result.exit_code == 1 and result.stdout == ""
+    expect result.stderr.contains("the slot between lines 4 and 5 is too narrow")
+  })
+}
+
 test "a made-up outline can be fed back in" with scenarios {
   with_tool(() => {
     star = run_command("outline star 1").stdout
