@@ -234,6 +234,100 @@ test "and so is one whose walls have any height, and any chamfer or rounding at 
   expect_however_drawn(top, if width < 6 { "slot" } else { "accepted" }, edit rng)
 }
 
+// A chamfer, a quarter of an ellipse, or a few edges of any length that get steadily steeper. It
+// runs from a floor at y = 0 to the wall's bottom at (0, height).
+fn any_foot(height: F64, edit rng: random.Rng) -> List<Vector> {
+  var corners: List<Vector> = [vec2(0.0, 0.0)]
+  if rng.chance(0.6) {
+    corners = quarter(1, edit rng)
+  } else {
+    for angle in List.filled_by(rng.between(2, 5), _ => 0.35 + 1.2 * rng.float()).sorted() {
+      edge = vec2(angle.cos(), angle.sin()) * (0.2 + rng.float())
+      corners.push(corners[corners.size - 1] + edge)
+    }
+  }
+
+  end = corners[corners.size - 1]
+  run = min(height * (0.02 + rng.float().powi(2)), 2.4)
+  corners.map(corner => vec2(run * (corner.x / end.x - 1), height * corner.y / end.y))
+}
+
+// An upright wall at x = 0, as for `upright_wall`, whose foot may be as tall as the cutter's
+// radius.
+fn wall_on_any_foot(edit rng: random.Rng) -> List<Vector> {
+  height =
+    rng.choice([0.0, 3.0, 3 - rng.float(), 3 - 2.5 * rng.float()]) else panic("there are heights")
+  top = height + 0.5 + 8 * rng.float().powi(2)
+  any_foot(height, edit rng) + [vec2(0.0, top), vec2(12.0, top)]
+}
+
+// The top of a plate, with a slot between two such walls. The floor climbs by `rise` to the right.
+fn slot_between(left: [Vector], right: [Vector], width: F64, rise: F64 = 0) -> Text {
+  var corners = left.reversed().map(point => vec2(27 - point.x, 15 + point.y))
+    + right.map(point => vec2(27 + width + point.x, 15 + rise + point.y))
+  corners.dedup()
+  corners.map(corner => "{corner.x} {corner.y}").join(", ")
+}
+
+// This knows only how far apart it put the walls, and that no foot is taller than the radius.
+test "a slot is never refused just for a low foot, however that's drawn" (seed: u32) {
+  var rng = random.new(seed)
+  width = rng.choice([5.5, 5.9, 6.0, 6.0, 6.0, 6.01, 6.1]) else panic("there are widths")
+  (left, right) = (wall_on_any_foot(edit rng), wall_on_any_foot(edit rng))
+  floor = width + left[0].x + right[0].x
+  rise = if rng.chance(0.7) { 0.0 } else { floor * (rng.float() - 0.5) * 0.03 }
+  expect_however_drawn(
+    slot_between(left, right, width, rise),
+    if width < 6 { "slot" } else { "accepted" },
+    edit rng,
+  )
+}
+
+test "a low foot doesn't hide a narrower slot in the floor" (seed: u32) {
+  var rng = random.new(seed)
+  (left, right) = (wall_on_any_foot(edit rng), wall_on_any_foot(edit rng))
+  (from, depth) = (right[0].x - 0.1 - 0.4 * rng.float(), 0.05 * 100.0.pow(rng.float()))
+  to = from - 0.1 - 0.4 * rng.float()
+  groove: List<Vector> = [vec2(to, 0.0), vec2(to, -depth), vec2(from, -depth), vec2(from, 0.0)]
+  expect verdict(slot_between(left, groove + right, 6)).contains("slot")
+}
+
+test "a foot belongs to the floor up to the cutter's radius, and excuses nothing else" (seed: u32) {
+  var rng = random.new(seed)
+  for (top, expected) in [
+    ("20 20, 20 10, 24.8 10, 26 13, 26 20", "accepted"),
+    ("20 20, 20 10, 24.8 10, 26 13.01, 26 20", "slot"),
+    ("20 20, 20 10, 25.9 10, 26 13, 26 20", "accepted"),                       // almost upright
+    ("20 20, 20 12.9, 20.5 10, 25.5 10, 26 12.9, 26 20", "accepted"),          // two feet
+    ("20 20, 20 14.08, 21.7 10, 24.9 10, 26.1 12.88, 26.1 20", "slot"),        // and one is taller
+    ("20 20, 20 10, 24.8 10, 25.65 11.17, 25.9 12.47, 26 14, 26 20", "slot"),  // a tall rounding
+    ("20 20, 20 19.5, 25.5 19.5, 26 22.5, 26 30, 40 30, 40 20", "accepted"),   // facing a low wall
+    ("20 20, 20 19.5, 25.4 19.5, 25.9 22.5, 25.9 30, 40 30, 40 20", "slot"),
+    ("20 20, 20 9, 24.9 10, 26.1 13, 26.1 20", "accepted"),  // a sloping floor
+    ("20 20, 20 1, 25.5 12, 26 14, 26 20", "slot"),  // a floor so steep that it's a V
+    ("20 20, 20 10, 24.9 10, 26.1 12.88, 26.1 16, 26 16.1, 26 20", "accepted"),  // below a neck
+    ("20 20, 20 10, 25.5 10, 25.5 12, 26 12, 26 20", "slot"),  // A ledge isn't a foot.
+    ("20 20, 20 10, 22 10, 22.5 9.5, 23 10, 24.9 10, 26.1 12.88, 26.1 20", "slot"),  // a notch
+
+    // Tapers that are 6 mm wide above the foot, that would fit without it, and that are neither.
+    ("18 20, 20 5, 24.4 5, 25.61 8, 27.21 20", "accepted"),
+    ("18 20, 20 5, 24.75 5, 25.6467 7.6, 27.3 20", "accepted"),
+    ("18 20, 20 5, 24.3 5, 25.5 8, 27.1 20", "slot"),
+  ] {
+    expect_however_drawn(top, expected, edit rng)
+  }
+}
+
+test "a slot is still refused for a tall rounding that holds the cutter off its floor" {
+  (radius, edges) = (each(3.1, 4.0, 5.5), each(2, 3, 8, 16, 100))
+  foot = List.filled_by(edges + 1, i => {
+    angle = pi / 2 * F64(i) / F64(edges)
+    "{26 - radius + radius * angle.sin()} {10 + radius - radius * angle.cos()}"
+  })
+
+  expect verdict("20 20, 20 10, {foot.join(", ")}, 26 20") == "slot"
+}
+
 test "a low step isn't named as part of the slot beside it" {
   features = narrow_features(plate("5 20, 5 19, 14 19, 14 20, 15 20, 15 9, 16 9, 16 20"), 30_000)
   expect features.map(feature => (feature.corners.0.line, feature.corners.1.line)) == [(7, 10)]
