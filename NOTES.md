@@ -3,7 +3,6 @@
 ## Open questions
 - **Where does an inside corner end, and a narrow feature begin?** A round cutter leaves material in both, and SPEC.md asks for one to be trimmed and the other refused. Here a place that the cutter can't reach is refused if its walls are within 30° of parallel, or if the cutter rides over it on two lips. Any other is an inside corner, and the output says how much is left there. That includes a low step beside a slope, which has only one lip. So a 6 mm cutter is let into a V of 31°, and leaves 8.2 mm there. The alternative is a limit on how much an inside corner may keep.
 - **Does a cutter fit a slot that narrows below it?** Here it does if it touches both walls and the floor, or gets to within a quarter of its radius of a round end. So a 6 mm cutter is let into a taper with a floor of 5.5 mm, and into a slot of 5.8 mm whose mouth flares out on a radius of 13 mm. The output says what's left. The alternative is to refuse any slot whose walls come closer than the cutter's width.
-- **Should a slot be refused just for its floor?** One of exactly the cutter's width is, if a rounding of nearly the cutter's radius is drawn with so few edges that it holds the cutter off the floor, and the other corner is square. The alternative is to cut it, and say what's left.
 - **What is "the stated tolerance"?** SPEC.md states none. It's 0.001 mm, and each path says so.
 - **Is the cutter ever inside the outline, as in a pocket?** SPEC.md speaks only of a part, so the cutter is always outside.
 - **What did the builder's C routine look like?** None was given, so src/old_offset.c is written from SPEC.md's description of it.
@@ -17,6 +16,7 @@
 6. A comparison names each corner where the old routine shot outward or cut into the part, and measures both paths in the same way.
 7. A part gets the same verdict when it's turned, mirrored or drawn with more points along its edges, unless it's within rounding of a limit.
 8. Every corner that I can see in the file is part of the outline, however its lines end.
+9. A slot is never refused just for a foot that's no taller than the cutter's radius, however that foot is drawn.
 
 ## Other rules
 - Corners and moves are rounded to 0.0001 mm. The radius is used as it's given, but clearance is checked against the next 0.0001 mm up. So that the check's arithmetic is exact, corners have to be within 10,000 mm of each axis, and the radius from 0.01 to 1,000 mm.
@@ -27,11 +27,14 @@
 - A *slot* is a place that the cutter can't reach, whose walls are within 30° of parallel. That includes a V of 30° or sharper, and a chamber behind a narrow neck.
 - A slot that's narrower than the cutter is refused even if it's shallow enough for the cutter to touch its floor, whatever that floor's shape. It's measured from the top of its lower wall, below any chamfer or rounding of the lip, to the other wall, or between its lips if they're closer. A chamfer or rounding at the foot of the other wall is looked behind, to a depth of one radius. A tapered slot is cut if the cutter touches both its walls and its floor.
 - A curve at a wall's top or foot is a *rounding* if its radius is less than twice the cutter's, and the wall's own shape if it's more than four times. Between those, it depends on how the curve is divided into edges.
+- A *foot* is what joins a wall to the floor, if it's everywhere less steep than the wall and has no lip. So a ledge isn't one, nor is a bulge of 15° or more. Its height is taken along the slot, from the floor, which is the longest side within 15° of level, or else the nearest to level. It goes on up for as long as the outline gets steeper, until a side that bends less in four radii than the corner below it does.
+- A low foot doesn't excuse a narrower slot or a notch in the floor that it holds the cutter off. A tapered slot with a low foot is cut if its walls are the cutter's width apart at the top of that foot, or if the cutter would reach the floor without it. A taller foot that the cutter never touches doesn't count against a slot.
 - A *notch* is a place where the cutter is held out on both sides by lips, each of which bends away from it by 15° or more.
 - Neither is refused if it leaves no more than the tolerance.
 - Features are judged by their straight sides. Points within 0.0002 mm of a straight line count as on it, and the limits of 30° and 15° each take in another 0.1°, toward refusing.
 - Rounding can decide the verdict of a part that's very near a limit: within 0.0003 mm of one on width or depth, or with a cutter that comes within about 0.03 mm of resting on a lip, if the wall below that lip is drawn with many points. Sides shorter than about 0.2 mm can also be turned by more than the 0.1°, and points within 0.0006 mm of a corner count as that corner.
 - A shallow slot's width is less sure where its walls have roundings: by 0.0007 mm between upright walls, and by a few thousandths of a millimeter between tapered ones. A wall that's looked at behind its foot may measure 0.0006 mm further off for each of its own heights that it's carried down.
+- A foot may count as low if it's a little taller than the radius: by about 0.001 mm at a sharp corner, and by up to about 0.1 mm where it meets its wall so gently that rounding hides the place.
 - A low step, and a chamfer or fillet that's too small to reach, count as inside corners. So does a slot's round end, if the cutter gets to within a quarter of its radius of it.
 - The old path *shoots outward* where it turns more than two radii from an outside corner, or, for an inside corner, more than two radii from the whole part.
 - It *cuts into the part* where a move comes closer than the radius, less the tolerance. Each such move is put down to one of its two corners, and a corner whose own turn is that close is always named.

@@ -43,7 +43,9 @@ Each move gives where the cutter's center begins and ends. An arc runs clockwise
     The new path was accepted for 6 and refused for 1.
     $ out/cutter outline claw 1 | out/cutter compare - --radius 3
 
-It exits with 1 if `path` refuses a part, 2 for bad input, and 3 if output was lost. NOTES.md says what counts as too narrow.
+A chamfer or rounding at the foot of a wall belongs to the floor if it's no taller than the cutter's radius. If the walls above it are at least the cutter's width apart, the slot is cut, and the output says what's left. A taller foot gets no such allowance, so a steep one that holds the cutter off the floor has the slot refused. NOTES.md says what else counts as too narrow.
+
+It exits with 1 if `path` refuses a part, 2 for bad input, and 3 if output was lost.
 
 ## What's proved
 - Each move of a path begins at exactly the coordinates where the last one ended, and the last ends where the first began.
@@ -62,7 +64,7 @@ The proofs begin at the radius and the corners as they were read, the corners on
 
 ## What's only tested
 - That the path passes its checks, and is never further than one radius from the part. A plain model judges this on random outlines.
-- That narrow features are refused and named, and that slots which fit are not. The proofs would allow every part to be refused. Tests also ask for the same verdict when a part is turned, mirrored, or drawn with more points along its edges. NOTES.md says where rounding can still decide.
+- That narrow features are refused and named, and that slots which fit are not, whatever low feet they have. The proofs would allow every part to be refused. Tests also ask for the same verdict when a part is turned, mirrored, or drawn with more points along its edges. NOTES.md says where rounding can still decide.
 - Reading the radius and the outline, which includes dropping its repeated points and refusing one that touches itself.
 - Printing the path, and that `path` prints nothing else. A script checks the joins, the clearance and the lap around the part again from the printed text.
 - The C routine, the measurements, and the lists of spikes and gouges.

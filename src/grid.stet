@@ -7,6 +7,9 @@ pub const steps_per_mm = 10_000
 // How much closer than its radius the cutter may come to the part: 0.001 mm.
 pub const tolerance = 10
 
+// How many steps a width or a height may be off once its corners have been rounded to the grid.
+pub const width_rounding = 3
+
 // The range keeps a product of four lengths within an i128.
 pub type Coordinate = Int where -200_000_000 <= it <= 200_000_000
 

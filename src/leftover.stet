@@ -1,16 +1,13 @@
 // What's left uncut wherever the cutter is wedged, and whether that's just an inside corner, which
 // no round cutter can empty, or a feature that's too narrow for this one.
-import ./grid { Point, Radius, Vector, mm, tolerance }
+import ./grid { Point, Radius, Vector, mm, tolerance, width_rounding }
 import ./outline { Corner, Outline }
 import ./rolling { Wedge }
 import ./sides { Sides, angle_rounding, lip_bend }
-import ./wall { Wall, opening }
+import ./wall { Wall, above_feet, has_room, opening }
 
 // Walls that are within this many degrees of parallel make a slot, and not a corner.
 const slot_taper = 30.0 + angle_rounding
-
-// How many steps narrower a slot may measure once its corners have been rounded to the grid.
-const width_rounding = 3
 
 pub type Kind =
   | inside_corner
@@ -39,7 +36,7 @@ pub fn find_all(wedges: [Wedge], outline: Outline, radius: Radius) -> List<Lefto
   var recesses = List<Recess>()
   for wedge in wedges {
     recesses.push(Recess.behind(wedge, outline, sides, radius) else continue)
-    if start_of_shallow_slot(recesses, outline, radius) is some(start) {
+    if start_of_shallow_slot(recesses, outline, sides, radius) is some(start) {
       slot = joined(recesses.split_off(start))
       recesses.push(slot)
     }
@@ -51,7 +48,12 @@ pub fn find_all(wedges: [Wedge], outline: Outline, radius: Radius) -> List<Lefto
 // A slot can be so shallow that a cutter which won't fit between its walls still touches its floor.
 // The cutter is then wedged at each wall, as if by a low step, and wherever the floor bends upward.
 // If the last recess ends such a slot, this returns the one that begins it.
-fn start_of_shallow_slot(recesses: [Recess], outline: Outline, radius: Radius) -> Size? {
+fn start_of_shallow_slot(
+  recesses: [Recess],
+  outline: Outline,
+  sides: Sides,
+  radius: Radius,
+) -> Size? {
   far = try recesses.last()
   if far.leftover.is_too_narrow() { return none }  // That's a feature of its own.
 
@@ -63,7 +65,9 @@ fn start_of_shallow_slot(recesses: [Recess], outline: Outline, radius: Radius) -
 
     near_wall = near.near_wall else continue
     leaves_some = max(near.leftover.depth, far.leftover.depth) > tolerance
-    if leaves_some and is_too_close(near_wall, far_wall, outline, radius) { return start }
+    if leaves_some and is_too_close(near_wall, far_wall, outline, radius) {
+      if not fits_above_feet(near_wall, far_wall, outline, sides, radius) { return start }
+    }
   }
 
   none
@@ -75,6 +79,38 @@ fn is_too_close(near: Wall, far: Wall, outline: Outline, radius: Radius) -> Bool
   far.heading - near.heading > 180 - slot_taper
     and (near.is_below_a_lip or far.is_below_a_lip)
     and opening(near, far, outline, radius) < 2 * radius - width_rounding
+}
+
+// Whether a slot that seems too narrow is only made so by feet that belong to its floor.
+fn fits_above_feet(
+  low_near: Wall,
+  low_far: Wall,
+  outline: Outline,
+  sides: Sides,
+  radius: Radius,
+) -> Bool {
+  (near, far) = above_feet(low_near, low_far, sides, radius)
+  if is_too_close(near, far, outline, radius) { return false }
+
+  // A foot doesn't excuse a narrow feature in the floor, or between the floor and a wall.
+  near_floor = low_near.floor(far, sides) else return false
+  far_floor = low_far.floor(near, sides) else return false
+  (first, last) = (min(near_floor, far_floor), max(near_floor, far_floor))
+  for (from, to) in [(low_near.rim, last), (first, last), (first, low_far.rim)] {
+    if kind_of(sides.turns(from, to)) is not :inside_corner { return false }
+  }
+
+  near.is_below_a_lip
+    or far.is_below_a_lip
+    or has_room(sides.at(near.rim), sides.at(near_floor), sides.at(far.rim), radius)
+}
+
+// What seem to be the walls between two touches, if either touch is really on a foot.
+fn walls_on_a_foot(first: Int, last: Int, sides: Sides, radius: Radius) -> (Wall, Wall)? {
+  (low_near, low_far) =
+    (Wall.steepest(first, last, sides, radius), Wall.steepest(last, first, sides, radius))
+  (near, far) = above_feet(low_near, low_far, sides, radius)
+  if near.rim < first or far.rim > last { (low_near, low_far) } else { none }
 }
 
 fn joined(recesses: [Recess]) -> Recess {
@@ -100,12 +136,17 @@ fn Recess.behind(wedge: Wedge, outline: Outline, sides: Sides, radius: Radius) -
     else panic("there's a corner between any two touches")
   depth = (deepest.point.vector() - wedge.center).length() - radius
   (first, last) = (first_side(wedge, sides), last_side(wedge, sides))
-  turns = List.filled_by(max(last - first, 0), i => sides.turn(first + 1 + i))
+  turns = sides.turns(first, last)
   if depth <= tolerance and turns.all(turn => turn < 0) { return none }
 
   is_harmless = depth <= tolerance or is_round_end(turns, depth, radius)
+  var kind: Kind = if is_harmless { :inside_corner } else { kind_of(turns) }
+  if kind is :slot and walls_on_a_foot(first, last, sides, radius) is some((near, far)) {
+    if fits_above_feet(near, far, outline, sides, radius) { kind = :inside_corner }
+  }
+
   leftover = Leftover {
-    kind: if is_harmless { :inside_corner } else { kind_of(turns) },
+    kind,
     corners: (corners[0], corners[corners.size - 1]),
     touches: (Point.nearest(wedge.touches.0), Point.nearest(wedge.touches.1)),
     deepest,

@@ -298,6 +298,7 @@ test "a foot belongs to the floor up to the cutter's radius, and excuses nothing
     ("20 20, 20 10, 24.8 10, 26 13, 26 20", "accepted"),
     ("20 20, 20 10, 24.8 10, 26 13.01, 26 20", "slot"),
     ("20 20, 20 10, 25.9 10, 26 13, 26 20", "accepted"),                       // almost upright
+    ("20 20, 20 10, 24.8 10, 25.1 11, 25.6 12.1, 26 13, 26 20", "accepted"),   // bulging a little
     ("20 20, 20 12.9, 20.5 10, 25.5 10, 26 12.9, 26 20", "accepted"),          // two feet
     ("20 20, 20 14.08, 21.7 10, 24.9 10, 26.1 12.88, 26.1 20", "slot"),        // and one is taller
     ("20 20, 20 10, 24.8 10, 25.65 11.17, 25.9 12.47, 26 14, 26 20", "slot"),  // a tall rounding

@@ -1,7 +1,7 @@
 // An outline as its author meant it. Rounding to the grid bends a straight side that's drawn with
 // several points, and points a short edge almost anywhere. So features are judged by these sides,
 // and not by the edges, or a verdict would change when the part was turned.
-import ./grid { Delta, Segment }
+import ./grid { Delta, Segment, Vector }
 import ./outline { Outline }
 
 // How many steps a corner may be from its side. Rounding can put it 1.42 steps away.
@@ -20,6 +20,15 @@ pub const lip_bend = 15.0 - angle_rounding
 // A run of edges that's straight, but for rounding. Its heading is in degrees counterclockwise, and
 // doesn't wrap around, so two headings differ by all that the outline turns between them.
 pub data Side { first_edge: Int, segment: Segment, heading: F64 }
+
+pub fn Side.direction(self) -> Vector {
+  @segment.delta().vector().normalize() else panic("a side has two different ends")
+}
+
+// How far a place can go in a direction before it's just `gap` outside this side's line.
+pub fn Side.run_from(self, place: Vector, direction: Vector, gap: F64) -> F64 {
+  (@direction().cross(place - @segment.from.vector()) - gap) / direction.cross(@direction())
+}
 
 pub type Sides { list: List<Side>, edge_count: Int }
 
@@ -73,6 +82,18 @@ pub fn Sides.find(self, edge: Int) -> Int {
 
 // The degrees that the outline turns by where a side begins. It's positive at an inside corner.
 pub fn Sides.turn(self, i: Int) -> F64 { @at(i).heading - @at(i - 1).heading }
+
+// The turns on the way from one side to a later one.
+pub fn Sides.turns(self, first: Int, last: Int) -> List<F64> {
+  List.filled_by(max(last - first, 0), i => @turn(first + 1 + i))
+}
+
+// How many steps a side's beginning may be from the true corner. If the side before it has several
+// edges, it may have run on past a gentle bend.
+pub fn Sides.slide(self, i: Int) -> F64 {
+  has_one_edge = @at(i).first_edge - @at(i - 1).first_edge == 1
+  if has_one_edge { 0 } else { wobble / max(@turn(i).abs(), angle_rounding).to_radians() }
+}
 
 // Finds the corner by doubling and then halving, since each try has to look at every edge so far.
 fn end_of_side(outline: Outline, first: Int) -> Int {

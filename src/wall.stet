@@ -1,10 +1,12 @@
-// The walls of a shallow slot, and how far apart they are. The cutter is wedged at each wall as if
-// by a low step, so where it touches says little about the slot's width.
+// The walls of a slot, and how far apart they are. In a shallow one the cutter is wedged at each
+// wall as if by a low step, so where it touches says little about the slot's width.
+part foot
+
 import vectors { vec2 }
-import ./grid { Radius, Vector }
+import ./grid { Radius, Vector, width_rounding }
 import ./measure { nearest_between }
 import ./outline { Outline }
-import ./sides { Sides, lip_bend }
+import ./sides { Side, Sides, angle_rounding, lip_bend }
 
 // A side is part of a chamfer or a rounding if it's shorter than an arc of this many cutter's radii
 // would be, through the angle between it and a steeper side. A gentler bend is the wall's own.
@@ -14,8 +16,11 @@ const rounding_radii = 4.0
 const lean = 6.0
 
 pub type Wall {
-  lip: List<Vector>,   // The corners between the cutter's touch and the top, if there are any.
-  face: List<Vector>,  // The corners from the top to the foot.
+  pub readonly rim: Int,  // The side that the way down begins at.
+  lowest: Int,            // The face's lowest side.
+  step: Int,              // As for a Pitch.
+  lip: List<Vector>,      // The corners between the cutter's touch and the top, if there are any.
+  face: List<Vector>,     // The corners from the top to the foot.
   pub readonly heading: F64,
   pub readonly is_below_a_lip: Bool,  // If not, the cutter touches the wall itself.
 }
@@ -30,24 +35,29 @@ fn Pitch.of(side: Int, step: Int, sides: Sides) -> Pitch {
   Pitch { top: top.vector(), foot: foot.vector(), slope: -F64(step) * heading }
 }
 
+fn Pitch.length(self) -> F64 { (@top - @foot).length() }
+
 fn Pitch.rounds_into(self, next: Pitch, radius: Radius) -> Bool {
-  (@top - @foot).length() < rounding_radii * radius * (next.slope - @slope).to_radians()
+  @length() < rounding_radii * radius * (next.slope - @slope).to_radians()
 }
 
-// Finds the wall on the way down from the side `rim` to the side `floor`, in either direction. It's
-// the highest run of sides that are about as steep as any, less a chamfer or rounding at each end.
+// Finds the wall on the way down from the side `rim` to the side `floor`, in either direction.
 // There's none if the cutter touches the rounding at a wall's foot, since the wall is further up.
 pub fn Wall.between(rim: Int, floor: Int, sides: Sides, radius: Radius) -> Wall? {
+  wall = Wall.steepest(rim, floor, sides, radius)
+  (touched, above) = (Pitch.of(rim, wall.step, sides), Pitch.of(rim - wall.step, wall.step, sides))
+  is_steep = (wall.heading - sides.at(rim).heading).abs() < lip_bend
+  if is_steep and touched.rounds_into(above, radius) { none } else { wall }
+}
+
+// The highest run of sides that are about as steep as any, less a chamfer or rounding at each end.
+pub fn Wall.steepest(rim: Int, floor: Int, sides: Sides, radius: Radius) -> Wall {
   step = if floor < rim { -1 } else { 1 }
   descent = List.filled_by(max((floor - rim).abs(), 1), i => Pitch.of(rim + step * i, step, sides))
   steepest = descent.map(pitch => pitch.slope).max() else panic("there's a side at the rim")
 
   var first = descent.find_where(pitch => steepest - pitch.slope < lip_bend)
     else panic("one side is the steepest")
-  if first == 0 and descent[0].rounds_into(Pitch.of(rim - step, step, sides), radius) {
-    return none
-  }
-
   while descent.get(first + 1) is some(next) and descent[first].rounds_into(next, radius) {
     first += 1
   }
@@ -60,6 +70,9 @@ pub fn Wall.between(rim: Int, floor: Int, sides: Sides, radius: Radius) -> Wall?
   }
 
   Wall {
+    rim,
+    lowest: rim + step * (end - 1),
+    step,
     lip: descent[min(first, 1)..first].map(pitch => pitch.top),
     face: [descent[first].top] + descent[first..end].map(pitch => pitch.foot),
     heading: -F64(step) * steepest,
