@@ -124,6 +124,36 @@ test "but not if that foot is taller than the cutter's radius" with scenarios {
   })
 }
 
+test "the refusal of a shallow slot says how far apart its walls are" with scenarios {
+  groove = "0 0\n0 40\n20 40\n20 19.5\n25.5 19.5\n25.5 20\n60 20\n60 0\n"
+  refusal = "the slot between lines 4 and 6 is too narrow: the cutter stops between (20, 22.4999) "
+    + "and (25.5, 20), which are 6.0415 mm apart, and 1.2426 mm short of line 4 (20, 19.5); "
+    + "its walls are 5.5 mm apart"
+  compared = """
+    # radius 3 mm, tolerance 0.001 mm
+    path  closest  farthest   length
+    old     2.500     4.243  226.000
+    new   refused
+    old: at line 5 (25.5, 19.5) it cuts 0.5 mm into the part, at the edge between lines 3 and 4
+    old: at line 6 (25.5, 20) it cuts 0.5 mm into the part, at the edge between lines 3 and 4
+    new: {refusal}
+
+    """
+  rounded_lips = plate(
+    "19 20, 19.3827 19.9239, 19.7071 19.7071, 19.9239 19.3827, 20 19, 20 18, "
+      + "25.9 18, 25.9 19, 25.9761 19.3827, 26.1929 19.7071, 26.5173 19.9239, 26.9 20"
+  )
+  with_tool(() => {
+    expect run_command("compare - -r 3", input: groove) == CommandResult { stdout: compared }
+    expect run_command("path - -r 3", input: groove)
+      == CommandResult { exit_code: 1, stderr: "cutter: {refusal}\n" }
+
+    result = run_command("path - -r 3", input: rounded_lips)
+    expect result.exit_code == 1 and result.stdout == ""
+    expect result.stderr.ends_with("; its walls are 5.9 mm apart\n")
+  })
+}
+
 test "a made-up outline can be fed back in" with scenarios {
   with_tool(() => {
     star = run_command("outline star 1").stdout
