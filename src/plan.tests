@@ -372,6 +372,56 @@ test "a refusal says where the feature is" {
   ]
 }
 
+// What a refusal says of its slot's walls, in millimeters.
+fn stated_width(feature: Leftover) -> F64? {
+  ending = try feature.message().cut_text("; its walls are ").1.map(rest => Text(rest))
+  ending.strip_suffix(" mm apart")?.to_float() else panic("the ending gives a length")
+}
+
+// This knows only how far apart it put the walls, and how far a cutter sinks between two lips.
+test "a slot's width is given just if the cutter touches its floor" (seed: u32) {
+  var rng = random.new(seed)
+  width = F64(rng.between(10_000, 59_990)) / 10_000
+  sag = 3 - (9 - width * width / 4).sqrt()
+  is_shallow = rng.chance(0.5)
+  depth = sag * if is_shallow { 0.1 + 0.85 * rng.float() } else { 1.05 + 3 * rng.float() }
+  stated: F64? = if is_shallow { width } else { none }
+  top = "10 20, 10 {20 - depth}, {10 + width} {20 - depth}, {10 + width} 20"
+  expect narrow_features(plate(top), 30_000).map(feature => stated_width(feature)) == [stated]
+}
+
+test "a refusal never leaves a slot seeming as wide as the cutter" (seed: u32) {
+  var rng = random.new(seed)
+  width = rng.choice([5.0, 5.5, 5.9, 5.99, 5.9996]) else panic("there are widths")
+  walls = List.filled_by(2, _ => {
+    if rng.chance(0.5) { upright_wall(edit rng) } else { wall_on_any_foot(edit rng) }
+  })
+
+  for feature in narrow_features(plate(slot_between(walls[0], walls[1], width)), 30_000) {
+    if stated_width(feature) is some(stated) {
+      expect (stated - width).abs() < 0.001 and stated < 6
+    } else {
+      expect feature.touches.0.minus(feature.touches.1).vector().length() < 60_000
+    }
+  }
+}
+
+test "the width that's given is between the walls, and other refusals give none" {
+  for (top, expected) in [
+    ("10 20, 10 19.5, 13.2 19.5, 15.7 22, 15.7 30, 20 30, 20 20", some(5.7)),  // behind a foot
+    ("20 20, 20 19.5, 25.4 19.5, 25.9 22.5, 25.9 30, 40 30, 40 20", some(5.9)),
+    ("20 20, 20 18, 24.7 18, 25.9 20.88, 25.9 30, 40 30, 40 20", some(5.9)),  // resting on a foot
+    ("10 20, 9.5 19, 16.4 19, 15.9 20", some(5.9)),  // a dovetail
+    ("10 20, 11 19, 12 20", none),  // a notch
+    ("10 20, 12 5, 17.2 5, 19.2 20", none),  // a taper that holds the cutter off its floor
+    ("20 20, 20 10, 24.4 10, 26.1 14.08, 26.1 20", none),  // and a tall foot that does
+    ("20 20, 20 10, 22 10, 22 9, 23 9, 23 10, 24.9 10, 26.1 12.88, 26.1 20", none),
+  ] {
+    expect (top, narrow_features(plate(top), 30_000).map(feature => stated_width(feature)))
+      == (top, [expected])
+  }
+}
+
 test "an accepted plan says what's left in each inside corner" {
   plan = Plan.around(plate("10 20, 20 10, 30 20"), 30_000)
   expect plan.inside_corners.map(corner => corner.message())
