@@ -17,6 +17,7 @@
 7. A part gets the same verdict when it's turned, mirrored or drawn with more points along its edges, unless it's within rounding of a limit.
 8. Every corner that I can see in the file is part of the outline, however its lines end.
 9. A slot is never refused just for a foot that's no taller than the cutter's radius, however that foot is drawn.
+10. A refused slot's walls are never said to be as far apart as the cutter is wide.
 
 ## Other rules
 - Corners and moves are rounded to 0.0001 mm. The radius is used as it's given, but clearance is checked against the next 0.0001 mm up. So that the check's arithmetic is exact, corners have to be within 10,000 mm of each axis, and the radius from 0.01 to 1,000 mm.
@@ -26,6 +27,7 @@
 - A slot of exactly the cutter's width is cut, and so may be one that's up to 0.0003 mm narrower.
 - A *slot* is a place that the cutter can't reach, whose walls are within 30° of parallel. That includes a V of 30° or sharper, and a chamber behind a narrow neck.
 - A slot that's narrower than the cutter is refused even if it's shallow enough for the cutter to touch its floor, whatever that floor's shape. It's measured from the top of its lower wall, below any chamfer or rounding of the lip, to the other wall, or between its lips if they're closer. A chamfer or rounding at the foot of the other wall is looked behind, to a depth of one radius. A tapered slot is cut if the cutter touches both its walls and its floor.
+- If such a slot is refused for its width, the message ends with that width, as in `; its walls are 5.5 mm apart`. A cutter that rests on a low foot and a lip counts as touching the floor. No other refusal has that ending.
 - A curve at a wall's top or foot is a *rounding* if its radius is less than twice the cutter's, and the wall's own shape if it's more than four times. Between those, it depends on how the curve is divided into edges.
 - A *foot* is what joins a wall to the floor, if it's everywhere less steep than the wall and has no lip. So a ledge isn't one, nor is a bulge of 15° or more. Its height is taken along the slot, from the floor, which is the longest side within 15° of level, or else the nearest to level. It goes on up for as long as the outline gets steeper, until a side that bends less in four radii than the corner below it does.
 - A low foot doesn't excuse a narrower slot or a notch in the floor that it holds the cutter off. A tapered slot with a low foot is cut if its walls are the cutter's width apart at the top of that foot, or if the cutter would reach the floor without it. A taller foot that the cutter never touches doesn't count against a slot.

@@ -20,6 +20,18 @@ pub data Leftover {
   touches: (Point, Point),
   deepest: Corner,
   depth: F64,  // From the cutter's rim to the deepest corner.
+  // Between a slot's walls, if it's refused for that though the cutter touches its floor.
+  width: F64?,
+}
+
+// How the cutter fits a slot whose floor it touches, where a low foot counts as floor.
+type Fit =
+  | fits
+  | too_close(width: F64)
+  | held_out  // It's refused for something other than that width.
+
+fn Fit.width(self) -> F64? {
+  if self is :too_close(width) { width } else { none }
 }
 
 // What's behind a wedge, or behind all the wedges of a shallow slot.
@@ -36,8 +48,8 @@ pub fn find_all(wedges: [Wedge], outline: Outline, radius: Radius) -> List<Lefto
   var recesses = List<Recess>()
   for wedge in wedges {
     recesses.push(Recess.behind(wedge, outline, sides, radius) else continue)
-    if start_of_shallow_slot(recesses, outline, sides, radius) is some(start) {
-      slot = joined(recesses.split_off(start))
+    if start_of_shallow_slot(recesses, outline, sides, radius) is some((start, fit)) {
+      slot = joined(recesses.split_off(start), fit)
       recesses.push(slot)
     }
   }
@@ -47,13 +59,13 @@ pub fn find_all(wedges: [Wedge], outline: Outline, radius: Radius) -> List<Lefto
 
 // A slot can be so shallow that a cutter which won't fit between its walls still touches its floor.
 // The cutter is then wedged at each wall, as if by a low step, and wherever the floor bends upward.
-// If the last recess ends such a slot, this returns the one that begins it.
+// If the last recess ends such a slot, this returns the one that begins it, and why it's refused.
 fn start_of_shallow_slot(
   recesses: [Recess],
   outline: Outline,
   sides: Sides,
   radius: Radius,
-) -> Size? {
+) -> (Size, Fit)? {
   far = try recesses.last()
   if far.leftover.is_too_narrow() { return none }  // That's a feature of its own.
 
@@ -65,44 +77,51 @@ fn start_of_shallow_slot(
 
     near_wall = near.near_wall else continue
     leaves_some = max(near.leftover.depth, far.leftover.depth) > tolerance
-    if leaves_some and is_too_close(near_wall, far_wall, outline, radius) {
-      if not fits_above_feet(near_wall, far_wall, outline, sides, radius) { return start }
+    if leaves_some and narrow_width(near_wall, far_wall, outline, radius) is not none {
+      fit = fit_above_feet(near_wall, far_wall, outline, sides, radius)
+      if fit is not :fits { return (start, fit) }
     }
   }
 
   none
 }
 
-// A cutter that touches both walls and the floor fits, even if the slot tapers below its widest
-// part.
-fn is_too_close(near: Wall, far: Wall, outline: Outline, radius: Radius) -> Bool {
-  far.heading - near.heading > 180 - slot_taper
-    and (near.is_below_a_lip or far.is_below_a_lip)
-    and opening(near, far, outline, radius) < 2 * radius - width_rounding
+// How far apart two walls are, if they're too close. A cutter that touches both walls and the floor
+// fits, even if the slot tapers below its widest part.
+fn narrow_width(near: Wall, far: Wall, outline: Outline, radius: Radius) -> F64? {
+  face_each_other = far.heading - near.heading > 180 - slot_taper
+  if not (face_each_other and (near.is_below_a_lip or far.is_below_a_lip)) { return none }
+
+  gap = opening(near, far, outline, radius)
+  if gap.widest < 2 * radius - width_rounding { gap.width } else { none }
 }
 
-// Whether a slot that seems too narrow is only made so by feet that belong to its floor.
-fn fits_above_feet(
+// Judges a slot that seems too narrow again, without the feet that belong to its floor.
+fn fit_above_feet(
   low_near: Wall,
   low_far: Wall,
   outline: Outline,
   sides: Sides,
   radius: Radius,
-) -> Bool {
+) -> Fit {
   (near, far) = above_feet(low_near, low_far, sides, radius)
-  if is_too_close(near, far, outline, radius) { return false }
+  if narrow_width(near, far, outline, radius) is some(width) { return :too_close(width) }
 
   // A foot doesn't excuse a narrow feature in the floor, or between the floor and a wall.
-  near_floor = low_near.floor(far, sides) else return false
-  far_floor = low_far.floor(near, sides) else return false
+  near_floor = low_near.floor(far, sides) else return :held_out
+  far_floor = low_far.floor(near, sides) else return :held_out
   (first, last) = (min(near_floor, far_floor), max(near_floor, far_floor))
   for (from, to) in [(low_near.rim, last), (first, last), (first, low_far.rim)] {
-    if kind_of(sides.turns(from, to)) is not :inside_corner { return false }
+    if kind_of(sides.turns(from, to)) is not :inside_corner { return :held_out }
   }
 
-  near.is_below_a_lip
-    or far.is_below_a_lip
-    or has_room(sides.at(near.rim), sides.at(near_floor), sides.at(far.rim), radius)
+  // Below a lip, the width has settled it.
+  if near.is_below_a_lip or far.is_below_a_lip { return :fits }
+  if has_room(sides.at(near.rim), sides.at(near_floor), sides.at(far.rim), radius) {
+    :fits
+  } else {
+    :held_out
+  }
 }
 
 // What seem to be the walls between two touches, if either touch is really on a foot.
@@ -113,7 +132,7 @@ fn walls_on_a_foot(first: Int, last: Int, sides: Sides, radius: Radius) -> (Wall
   if near.rim < first or far.rim > last { (low_near, low_far) } else { none }
 }
 
-fn joined(recesses: [Recess]) -> Recess {
+fn joined(recesses: [Recess], fit: Fit) -> Recess {
   (near, far) = (recesses[0].leftover, recesses[recesses.size - 1].leftover)
   worst = recesses.max_by(recess => recess.leftover.depth) else panic("a slot has two ends")
   leftover = Leftover {
@@ -121,6 +140,7 @@ fn joined(recesses: [Recess]) -> Recess {
     kind: :slot,
     corners: (near.corners.0, far.corners.1),
     touches: (near.touches.0, far.touches.1),
+    width: fit.width(),
   }
 
   Recess { ..worst, leftover }
@@ -141,8 +161,11 @@ fn Recess.behind(wedge: Wedge, outline: Outline, sides: Sides, radius: Radius) -
 
   is_harmless = depth <= tolerance or is_round_end(turns, depth, radius)
   var kind: Kind = if is_harmless { :inside_corner } else { kind_of(turns) }
+  var width: F64? = none
   if kind is :slot and walls_on_a_foot(first, last, sides, radius) is some((near, far)) {
-    if fits_above_feet(near, far, outline, sides, radius) { kind = :inside_corner }
+    fit = fit_above_feet(near, far, outline, sides, radius)
+    if fit is :fits { kind = :inside_corner }
+    width = fit.width()
   }
 
   leftover = Leftover {
@@ -151,6 +174,7 @@ fn Recess.behind(wedge: Wedge, outline: Outline, sides: Sides, radius: Radius) -
     touches: (Point.nearest(wedge.touches.0), Point.nearest(wedge.touches.1)),
     deepest,
     depth,
+    width,
   }
 
   Recess {
@@ -227,8 +251,9 @@ pub fn Leftover.message(self) -> Text {
     "between lines {min(first, last)} and {max(first, last)}"
   }
 
-  width = @touches.0.minus(@touches.1).vector().length()
+  walls = if @width is some(width) { "; its walls are {mm(width)} mm apart" } else { "" }
+  span = @touches.0.minus(@touches.1).vector().length()
   "the {@kind.name} {lines} is too narrow: the cutter stops between {@touches.0.label()} and "
-    + "{@touches.1.label()}, which are {mm(width)} mm apart, and {mm(@depth)} mm short of "
-    + @deepest.label()
+    + "{@touches.1.label()}, which are {mm(span)} mm apart, and {mm(@depth)} mm short of "
+    + "{@deepest.label()}{walls}"
 }

@@ -80,16 +80,21 @@ pub fn Wall.steepest(rim: Int, floor: Int, sides: Sides, radius: Radius) -> Wall
   }
 }
 
+// A slot's width as it's measured, and the most that it may have been before rounding.
+pub data Opening { width: F64, widest: F64 }
+
 // The distance from the top of the lower wall to the other one, at that height or above it, or
 // between their lips if those are closer. Heights are taken along the slot, midway between the two.
-pub fn opening(near: Wall, far: Wall, outline: Outline, radius: Radius) -> F64 {
+pub fn opening(near: Wall, far: Wall, outline: Outline, radius: Radius) -> Opening {
   across = ((near.heading + far.heading) / 2).to_radians()
   up = vec2(across.cos(), across.sin()).perpendicular()
   (lower, higher) = if near.top().dot(up) < far.top().dot(up) { (near, far) } else { (far, near) }
 
   (one, other) = (lower.lip + [lower.top()], higher.lip + higher.face_down_to(lower.top(), up))
   direct = min(least_distance(one, other), least_distance(other, one))
-  min(direct, higher.distance_below_foot(lower.top(), up, outline, radius) else direct)
+  behind = higher.opening_below_foot(lower.top(), up, outline, radius)
+    else return Opening { width: direct, widest: direct }
+  Opening { width: min(direct, behind.width), widest: min(direct, behind.widest) }
 }
 
 fn Wall.top(self) -> Vector { @face[0] }
@@ -111,13 +116,13 @@ fn Wall.face_down_to(self, level: Vector, up: Vector) -> List<Vector> {
 
 // The chamfer or rounding at a wall's foot may be taller than the other wall. This carries the wall
 // on down behind it, by a radius at most, and returns its distance from the other's top.
-fn Wall.distance_below_foot(
+fn Wall.opening_below_foot(
   self,
   other_top: Vector,
   up: Vector,
   outline: Outline,
   radius: Radius,
-) -> F64? {
+) -> Opening? {
   foot = @face[@face.size - 1]
   (drop, height) = ((foot - other_top).dot(up), (@top() - foot).dot(up))
   if not (0 < drop <= radius and height > 0) { return none }
@@ -127,7 +132,8 @@ fn Wall.distance_below_foot(
 
   // Carrying a short wall a long way magnifies its lean, and the slot gets the benefit of the
   // doubt.
-  least_distance([other_top], [foot, level]) + lean * drop / height
+  width = least_distance([other_top], [foot, level])
+  Opening { width, widest: width + lean * drop / height }
 }
 
 // The least distance from any of the places to the line that joins the corners.
