@@ -154,6 +154,27 @@ test "the refusal of a shallow slot says how far apart its walls are" with scena
   })
 }
 
+test "a slot that the file begins in is named from its end to its top" with scenarios {
+  clockwise = "14 8\n14 20\n30 20\n30 0\n0 0\n0 20\n10 20\n10 8\n"
+  compared = "# radius 2.5 mm, tolerance 0.001 mm\n"
+    + "path  closest  farthest   length\n"
+    + "old     1.500     3.536  146.000\n"
+    + "new   refused\n"
+    + "old: at line 1 (14, 8) it cuts 1 mm into the part, at the edge between lines 7 and 8\n"
+    + "old: at line 8 (10, 8) it cuts 1 mm into the part, at the edge between lines 1 and 2\n"
+    + "new: the slot between lines 7 and 2 is too narrow: the cutter stops between (10, 20) and "
+    + "(14, 20), which are 4 mm apart, and 11.1473 mm short of line 8 (10, 8)\n"
+  counterclockwise =
+    "# slotted plate\r# counterclockwise\r\n" + "10 20\r0 20\r0 0\r30 0\r30 20\r14 20\r14 8\r10 8\r"
+  with_tool(() => {
+    expect run_command("compare - -r 2.5", input: clockwise) == CommandResult { stdout: compared }
+
+    result = run_command("path - -r 2.5", input: counterclockwise)
+    expect result.exit_code == 1 and result.stdout == ""
+    expect result.stderr.contains("the slot between lines 8 and 3 is too narrow")
+  })
+}
+
 test "a made-up outline can be fed back in" with scenarios {
   with_tool(() => {
     star = run_command("outline star 1").stdout
