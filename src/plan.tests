@@ -372,6 +372,32 @@ test "a refusal says where the feature is" {
   ]
 }
 
+test "reading down between the lines that are named passes through just the feature" {
+  top = each(
+    "10 20, 10 8, 14 8, 14 20",               // a slot
+    "10 20, 10 19, 12.5 18.9, 15 19, 15 20",  // a shallow one
+    "10 20, 11 19, 12 20",                    // a notch
+    "10 20, 10 8, 16 8, 16 9, 13 9, 13 20",   // a bent slot
+  )
+  var corners = "0 0, 0 20, {top}, 60 20, 60 0".split_text(", ").map(corner => Text(corner))
+  if each(false, true) { corners.reverse() }
+  start = each(0..10) % corners.size
+  lines = corners[start..] + corners[..start]
+
+  [feature] = narrow_features(Outline.parse(lines.join("\n")), 30_000) else panic("there's one")
+  message = feature.message()
+  ["the", _, "between", "lines", first, "and", last, ..] =
+    message.words().list() else panic("it names two lines")
+  var line = first.to_int() else panic("it's a number")
+  var passed: List<Text> = [lines[line - 1]]
+  while "{line}" != last {
+    line = line % lines.size + 1
+    passed.push(lines[line - 1])
+  }
+
+  expect passed.join(", ") == top or passed.reversed().join(", ") == top
+}
+
 // What a refusal says of its slot's walls, in millimeters.
 fn stated_width(feature: Leftover) -> F64? {
   ending = try feature.message().cut_text("; its walls are ").1.map(rest => Text(rest))
