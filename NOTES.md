@@ -33,6 +33,7 @@
 - A low foot doesn't excuse a narrower slot or a notch in the floor that it holds the cutter off. A tapered slot with a low foot is cut if its walls are the cutter's width apart at the top of that foot, or if the cutter would reach the floor without it. A taller foot that the cutter never touches doesn't count against a slot.
 - A *notch* is a place where the cutter is held out on both sides by lips, each of which bends away from it by 15° or more.
 - Neither is refused if it leaves no more than the tolerance.
+- A slot or notch is named by two lines. Reading down from the first to the second, and on from the file's end to its top, passes through it, whichever way round the outline is drawn. An edge is named with its earlier line first.
 - Features are judged by their straight sides. Points within 0.0002 mm of a straight line count as on it, and the limits of 30° and 15° each take in another 0.1°, toward refusing.
 - Rounding can decide the verdict of a part that's very near a limit: within 0.0003 mm of one on width or depth, or with a cutter that comes within about 0.03 mm of resting on a lip, if the wall below that lip is drawn with many points. Sides shorter than about 0.2 mm can also be turned by more than the 0.1°, and points within 0.0006 mm of a corner count as that corner.
 - A shallow slot's width is less sure where its walls have roundings: by 0.0007 mm between upright walls, and by a few thousandths of a millimeter between tapered ones. A wall that's looked at behind its foot may measure 0.0006 mm further off for each of its own heights that it's carried down.

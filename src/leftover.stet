@@ -17,6 +17,7 @@ pub type Kind =
 pub data Leftover {
   kind: Kind,
   corners: (Corner, Corner),  // The first and the last between the two touches, going clockwise.
+  is_listed_clockwise: Bool,  // If not, the file has them the other way round.
   touches: (Point, Point),
   deepest: Corner,
   depth: F64,  // From the cutter's rim to the deepest corner.
@@ -171,6 +172,7 @@ fn Recess.behind(wedge: Wedge, outline: Outline, sides: Sides, radius: Radius) -
   leftover = Leftover {
     kind,
     corners: (corners[0], corners[corners.size - 1]),
+    is_listed_clockwise: outline.is_listed_clockwise(),
     touches: (Point.nearest(wedge.touches.0), Point.nearest(wedge.touches.1)),
     deepest,
     depth,
@@ -244,12 +246,9 @@ pub fn Leftover.message(self) -> Text {
     return "{mm(@depth)} mm is left in the inside corner at {@deepest.label()}"
   }
 
-  (first, last) = (@corners.0.line, @corners.1.line)
-  lines = if first == last {
-    "at line {first}"
-  } else {
-    "between lines {min(first, last)} and {max(first, last)}"
-  }
+  (from, to) = (@corners.0.line, @corners.1.line)
+  (first, last) = if @is_listed_clockwise { (from, to) } else { (to, from) }
+  lines = if first == last { "at line {first}" } else { "between lines {first} and {last}" }
 
   walls = if @width is some(width) { "; its walls are {mm(width)} mm apart" } else { "" }
   span = @touches.0.minus(@touches.1).vector().length()

@@ -126,6 +126,13 @@ pub fn Outline.size(self) -> Int { @corners.size }
 pub fn Outline.corner(self, i: Int) -> Corner { @corners[i.floor_mod(@size())] }
 pub fn Outline.edge(self, i: Int) -> Segment { @tree.edges[i.floor_mod(@size())] }
 
+// Whether reading down the file, and on from its end to its top, goes clockwise. If so, the line
+// number falls just once on the way around any three corners.
+pub fn Outline.is_listed_clockwise(self) -> Bool {
+  (a, b, c) = (@corner(0).line, @corner(1).line, @corner(2).line)
+  a < b < c or b < c < a or c < a < b
+}
+
 pub fn Outline.is_outside_corner(self, i: Int) -> Bool {
   @edge(i - 1).delta().cross(@edge(i).delta()) < 0
 }
