@@ -1,11 +1,9 @@
 # Notes
 
 ## Open questions
-- **Where does an inside corner end, and a narrow feature begin?** A round cutter leaves material in both, and SPEC.md asks for one to be trimmed and the other refused. Here a place that the cutter can't reach is refused if its walls are within 30° of parallel, or if the cutter rides over it on two lips. Any other is an inside corner, and the output says how much is left there. That includes a low step beside a slope, which has only one lip. So a 6 mm cutter is let into a V of 31°, and leaves 8.2 mm there. The alternative is a limit on how much an inside corner may keep.
-- **Does a cutter fit a slot that narrows below it?** Here it does if it touches both walls and the floor, or gets to within a quarter of its radius of a round end. So a 6 mm cutter is let into a taper with a floor of 5.5 mm, and into a slot of 5.8 mm whose mouth flares out on a radius of 13 mm. The output says what's left. The alternative is to refuse any slot whose walls come closer than the cutter's width.
-- **What is "the stated tolerance"?** SPEC.md states none. It's 0.001 mm, and each path says so.
-- **Is the cutter ever inside the outline, as in a pocket?** SPEC.md speaks only of a part, so the cutter is always outside.
-- **What did the builder's C routine look like?** None was given, so src/old_offset.c is written from SPEC.md's description of it.
+- **Should a shallow groove in the floor of a tight slot be refused?** One of 5 mm by 1 mm in the floor of a 6 mm slot is accepted for a 6 mm cutter, which goes from the outer walls straight to the groove's floor. What's left is reported as inside corners. Rule 3 suggests refusing it, but that would change an accepted path.
+- **Does resting on a low foot count as touching the floor of a taper?** Here it isn't enough, so a taper that's too narrow both above its foot and without it is refused. The alternative is to cut it, and say what's left.
+- **Should anything but LF and CR end a line?** Here a form feed, U+0085 or U+2028 doesn't, so in a comment it hides what follows, though some editors show a new line there.
 
 ## Rules that must always hold
 1. An accepted path never comes closer to the outline than the cutter's radius, less the tolerance.
@@ -20,13 +18,16 @@
 10. A refused slot's walls are never said to be as far apart as the cutter is wide.
 
 ## Other rules
+- The tolerance is 0.001 mm, and each path says so.
+- The cutter is always outside the outline, and never inside as in a pocket.
+- The old routine is src/old_offset.c, as it's written from SPEC.md's description.
 - Corners and moves are rounded to 0.0001 mm. The radius is used as it's given, but clearance is checked against the next 0.0001 mm up. So that the check's arithmetic is exact, corners have to be within 10,000 mm of each axis, and the radius from 0.01 to 1,000 mm.
 - An outline is one closed polygon. One that crosses or touches itself is bad input. Repeated points, and points in the middle of a straight edge, are dropped before either routine sees it.
 - The path runs clockwise, from one radius to the left of the lowest of the leftmost corners. It has no lead-in, depth or feed.
 - An arc that's shorter than 0.002 mm is printed as a line.
 - A slot of exactly the cutter's width is cut, and so may be one that's up to 0.0003 mm narrower.
 - A *slot* is a place that the cutter can't reach, whose walls are within 30° of parallel. That includes a V of 30° or sharper, and a chamber behind a narrow neck.
-- A slot that's narrower than the cutter is refused even if it's shallow enough for the cutter to touch its floor, whatever that floor's shape. It's measured from the top of its lower wall, below any chamfer or rounding of the lip, to the other wall, or between its lips if they're closer. A chamfer or rounding at the foot of the other wall is looked behind, to a depth of one radius. A tapered slot is cut if the cutter touches both its walls and its floor.
+- A slot that's narrower than the cutter is refused even if it's shallow enough for the cutter to touch its floor, whatever that floor's shape. It's measured from the top of its lower wall, below any chamfer or rounding of the lip, to the other wall, or between its lips if they're closer. A chamfer or rounding at the foot of the other wall is looked behind, to a depth of one radius. A tapered or flared slot is cut if the cutter touches both its walls and its floor.
 - If such a slot is refused for its width, the message ends with that width, as in `; its walls are 5.5 mm apart`. A cutter that rests on a low foot and a lip counts as touching the floor. No other refusal has that ending.
 - A curve at a wall's top or foot is a *rounding* if its radius is less than twice the cutter's, and the wall's own shape if it's more than four times. Between those, it depends on how the curve is divided into edges.
 - A *foot* is what joins a wall to the floor, if it's everywhere less steep than the wall and has no lip. So a ledge isn't one, nor is a bulge of 15° or more. Its height is taken along the slot, from the floor, which is the longest side within 15° of level, or else the nearest to level. It goes on up for as long as the outline gets steeper, until a side that bends less in four radii than the corner below it does.
@@ -38,7 +39,7 @@
 - Rounding can decide the verdict of a part that's very near a limit: within 0.0003 mm of one on width or depth, or with a cutter that comes within about 0.03 mm of resting on a lip, if the wall below that lip is drawn with many points. Sides shorter than about 0.2 mm can also be turned by more than the 0.1°, and points within 0.0006 mm of a corner count as that corner.
 - A shallow slot's width is less sure where its walls have roundings: by 0.0007 mm between upright walls, and by a few thousandths of a millimeter between tapered ones. A wall that's looked at behind its foot may measure 0.0006 mm further off for each of its own heights that it's carried down.
 - A foot may count as low if it's a little taller than the radius: by about 0.001 mm at a sharp corner, and by up to about 0.1 mm where it meets its wall so gently that rounding hides the place.
-- A low step, and a chamfer or fillet that's too small to reach, count as inside corners. So does a slot's round end, if the cutter gets to within a quarter of its radius of it.
+- Any other place that the cutter can't reach is an *inside corner*. What it keeps is reported, and has no limit. A low step, even beside a slope, and a chamfer or fillet that's too small to reach, count as inside corners. So does a slot's round end, if the cutter gets to within a quarter of its radius of it.
 - The old path *shoots outward* where it turns more than two radii from an outside corner, or, for an inside corner, more than two radii from the whole part.
 - It *cuts into the part* where a move comes closer than the radius, less the tolerance. Each such move is put down to one of its two corners, and a corner whose own turn is that close is always named.
 - `compare` and `survey` exit with 0 whatever they find.

@@ -64,7 +64,7 @@ The proofs begin at the radius and the corners as they were read, the corners on
 
 ## What's only tested
 - That the path passes its checks, and is never further than one radius from the part. A plain model judges this on random outlines.
-- That narrow features are refused and named, and that slots which fit are not, whatever low feet they have. The proofs would allow every part to be refused. Tests also ask for the same verdict when a part is turned, mirrored, or drawn with more points along its edges. NOTES.md says where rounding can still decide.
-- Reading the radius and the outline, which includes dropping its repeated points and refusing one that touches itself.
+- That narrow features are refused and named, and that slots which fit are not, whatever low feet they have. So are the lines and the width that a refusal gives. The proofs would allow every part to be refused. Tests also ask for the same verdict when a part is turned, mirrored, or drawn with more points along its edges. NOTES.md says where rounding can still decide.
+- Reading the radius and the outline, which includes finding its lines, dropping its repeated points and refusing one that touches itself.
 - Printing the path, and that `path` prints nothing else. A script checks the joins, the clearance and the lap around the part again from the printed text.
 - The C routine, the measurements, and the lists of spikes and gouges.
