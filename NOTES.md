@@ -1,29 +1,33 @@
 # Notes
 
 ## Open questions
-- **Should a shallow groove in the floor of a tight slot be refused?** One of 5 mm by 1 mm in the floor of a 6 mm slot is accepted for a 6 mm cutter, which goes from the outer walls straight to the groove's floor. What's left is reported as inside corners. Rule 3 suggests refusing it, but that would change an accepted path.
-- **Does resting on a low foot count as touching the floor of a taper?** Here it isn't enough, so a taper that's too narrow both above its foot and without it is refused. The alternative is to cut it, and say what's left.
-- **Should anything but LF and CR end a line?** Here a form feed, U+0085 or U+2028 doesn't, so in a comment it hides what follows, though some editors show a new line there.
+None.
 
 ## Rules that must always hold
-1. An accepted path never comes closer to the outline than the cutter's radius, less the tolerance.
-2. Each move begins at exactly the coordinates where the last one ended, and the last ends where the first began.
+1. No lap of an accepted path comes closer to any of the part than the cutter's radius, less the tolerance.
+2. Each move, lifts included, begins at exactly the coordinates where the last one ended, and each lap ends where it began.
 3. A feature that's too narrow for the cutter is refused, and I'm told where it is. No path is printed for that part.
 4. A slot that the cutter fits is cut, and not refused.
-5. An accepted path goes once around the outside of the whole part, one radius from it, with no spikes.
+5. An accepted path goes once around the outside of the whole part, unless that's an endless sheet, one radius from it, with no spikes.
 6. A comparison names each corner where the old routine shot outward or cut into the part, and measures both paths in the same way.
 7. A part gets the same verdict when it's turned, mirrored or drawn with more points along its edges, unless it's within rounding of a limit.
-8. Every corner that I can see in the file is part of the outline, however its lines end.
+8. Every corner that I can see in the file is part of its outline, whether its lines end with LF, CR or both.
 9. A slot is never refused just for a foot that's no taller than the cutter's radius, however that foot is drawn.
 10. A refused slot's walls are never said to be as far apart as the cutter is wide.
+11. Every hole is cut all the way round, or the part is refused. No edge that the cutter could reach is passed over.
+12. A hole's lap stays inside that hole.
 
 ## Other rules
 - The tolerance is 0.001 mm, and each path says so.
-- The cutter is always outside the outline, and never inside as in a pocket.
+- Only LF and CR end a line. A form feed, U+0085 or U+2028 doesn't, so in a comment it hides what follows.
 - The old routine is src/old_offset.c, as it's written from SPEC.md's description.
 - Corners and moves are rounded to 0.0001 mm. The radius is used as it's given, but clearance is checked against the next 0.0001 mm up. So that the check's arithmetic is exact, corners have to be within 10,000 mm of each axis, and the radius from 0.01 to 1,000 mm.
-- An outline is one closed polygon. One that crosses or touches itself is bad input. Repeated points, and points in the middle of a straight edge, are dropped before either routine sees it.
-- The path runs clockwise, from one radius to the left of the lowest of the leftmost corners. It has no lead-in, depth or feed.
+- An outline is one closed polygon, which is the part's outside or a hole. One that crosses or touches itself or another is bad input, but metal between outlines has no least thickness. Repeated points, and points in the middle of a straight edge, are dropped before either routine sees it.
+- Of the faults that holes can have, too few corners is reported first, then edges that touch, then a hole that's not inside the part, and then one that's inside another.
+- The outside's lap runs clockwise, from one radius to the left of the lowest of the leftmost corners. A path has no lead-in, depth or feed.
+- A hole's lap runs counterclockwise, from the leftmost of its moves' printed ends, and the lowest of those. Its comments are sorted by line.
+- A hole that's exactly as wide as the cutter is cut there and back. If the cutter fits but can't move, the lap is one line that ends where it begins.
+- A hole's slots, notches and inside corners are judged as on the outside. A neck that the cutter can't pass is a slot, even if the cutter fits on both sides, and may be described from either.
 - An arc that's shorter than 0.002 mm is printed as a line.
 - A slot of exactly the cutter's width is cut, and so may be one that's up to 0.0003 mm narrower.
 - A *slot* is a place that the cutter can't reach, whose walls are within 30° of parallel. That includes a V of 30° or sharper, and a chamber behind a narrow neck.
@@ -32,9 +36,10 @@
 - A curve at a wall's top or foot is a *rounding* if its radius is less than twice the cutter's, and the wall's own shape if it's more than four times. Between those, it depends on how the curve is divided into edges.
 - A *foot* is what joins a wall to the floor, if it's everywhere less steep than the wall and has no lip. So a ledge isn't one, nor is a bulge of 15° or more. Its height is taken along the slot, from the floor, which is the longest side within 15° of level, or else the nearest to level. It goes on up for as long as the outline gets steeper, until a side that bends less in four radii than the corner below it does.
 - A low foot doesn't excuse a narrower slot or a notch in the floor that it holds the cutter off. A tapered slot with a low foot is cut if its walls are the cutter's width apart at the top of that foot, or if the cutter would reach the floor without it. A taller foot that the cutter never touches doesn't count against a slot.
+- Resting on a low foot isn't touching a taper's floor. A shallow groove in a tight slot's floor is cut if the cutter goes straight from the outer walls to the groove's floor.
 - A *notch* is a place where the cutter is held out on both sides by lips, each of which bends away from it by 15° or more.
 - Neither is refused if it leaves no more than the tolerance.
-- A slot or notch is named by two lines. Reading down from the first to the second, and on from the file's end to its top, passes through it, whichever way round the outline is drawn. An edge is named with its earlier line first.
+- A slot or notch is named by two lines. Reading down from the first to the second, and on from its outline's last corner to its first, passes through it, whichever way round the outline is drawn. An edge is named with its earlier line first.
 - Features are judged by their straight sides. Points within 0.0002 mm of a straight line count as on it, and the limits of 30° and 15° each take in another 0.1°, toward refusing.
 - Rounding can decide the verdict of a part that's very near a limit: within 0.0003 mm of one on width or depth, or with a cutter that comes within about 0.03 mm of resting on a lip, if the wall below that lip is drawn with many points. Sides shorter than about 0.2 mm can also be turned by more than the 0.1°, and points within 0.0006 mm of a corner count as that corner.
 - A shallow slot's width is less sure where its walls have roundings: by 0.0007 mm between upright walls, and by a few thousandths of a millimeter between tapered ones. A wall that's looked at behind its foot may measure 0.0006 mm further off for each of its own heights that it's carried down.
@@ -42,4 +47,5 @@
 - Any other place that the cutter can't reach is an *inside corner*. What it keeps is reported, and has no limit. A low step, even beside a slope, and a chamfer or fillet that's too small to reach, count as inside corners. So does a slot's round end, if the cutter gets to within a quarter of its radius of it.
 - The old path *shoots outward* where it turns more than two radii from an outside corner, or, for an inside corner, more than two radii from the whole part.
 - It *cuts into the part* where a move comes closer than the radius, less the tolerance. Each such move is put down to one of its two corners, and a corner whose own turn is that close is always named.
+- A comparison's rows cover all laps and leave out lifts. Its distances are to the whole part, and are 0 in the metal. Spikes and then cuts are listed for all outlines together, by line.
 - `compare` and `survey` exit with 0 whatever they find.
