@@ -292,6 +292,10 @@ test "a low foot doesn't hide a narrower slot in the floor" (seed: u32) {
   expect verdict(slot_between(left, groove + right, 6)).contains("slot")
 }
 
+test "a groove is cut if the cutter goes straight from a tight slot's walls to the groove's floor" {
+  expect verdict("20 20, 20 10, 20.5 10, 20.5 9, 25.5 9, 25.5 10, 26 10, 26 20") == "accepted"
+}
+
 test "a foot belongs to the floor up to the cutter's radius, and excuses nothing else" (seed: u32) {
   var rng = random.new(seed)
   for (top, expected) in [
