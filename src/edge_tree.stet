@@ -77,6 +77,26 @@ fn collect(node: Node, edges: [Segment], place: Bounds, reach: Coordinate, edit 
   }
 }
 
+// Whether any edge `is_wanted`. `may_hold` has to be true of each rectangle that holds such an
+// edge.
+pub fn EdgeTree.any(self, is_wanted: fn(Segment) -> Bool, may_hold: fn(Bounds) -> Bool) -> Bool {
+  has_any(@root, @edges, is_wanted, may_hold)
+}
+
+fn has_any(
+  node: Node,
+  edges: [Segment],
+  is_wanted: fn(Segment) -> Bool,
+  may_hold: fn(Bounds) -> Bool,
+) -> Bool {
+  if not may_hold(node.bounds) { return false }
+  match node.halves {
+    :leaf => edges[node.first..node.end].any(is_wanted)
+    :split(before, after) =>
+      has_any(before, edges, is_wanted, may_hold) or has_any(after, edges, is_wanted, may_hold)
+  }
+}
+
 // Whether the edges go around a place. They have to form a closed line, as an outline's do.
 pub fn EdgeTree.encloses(self, place: Vector) -> Bool { crossings(@root, @edges, place) % 2 == 1 }
 

@@ -44,6 +44,8 @@ pub fn distance_to_edge(place: Vector, edge: Segment) -> F64 {
   (place - nearest_between(place, edge.from.vector(), edge.to.vector())).length()
 }
 
+pub fn distance_to_bounds(place: Vector, bounds: Bounds) -> F64 { gap(place, place, bounds) }
+
 fn Stroke.distance_to(self, edge: Segment) -> F64 {
   (a, b) = (edge.from.vector(), edge.to.vector())
   from_ends = min(distance_to_edge(@from, edge), distance_to_edge(@to, edge))

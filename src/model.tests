@@ -77,6 +77,33 @@ pub fn is_right(path: Path, outline: Outline, radius: F64) -> Bool {
   (turned + tau).abs() < pi / 100
 }
 
+// The same for a hole, where the lap is a radius from the edges and doesn't go clockwise. That
+// leaves open which room it's in, if necks divide the hole.
+pub fn is_right_inside(path: Path, hole: Outline, radius: F64) -> Bool {
+  (places, start) = (samples(path), path.moves[0].from)
+  var area = 0.0, length = 0.0
+  for i, place in places {
+    if not is_inside(hole, place) or (distance_to(hole, place) - radius).abs() > 10 { return false }
+    next = places[(i + 1) % places.size]
+    area += (place - places[0]).cross(next - places[0]) / 2
+    length += (next - place).length()
+  }
+
+  // Eight samples cut across an arc, but always on the metal's side, which only adds to the area.
+  area >= -2 * length and path.moves.all(move => (start.x, start.y) <= (move.to.x, move.to.y))
+}
+
+// Places in a hole where the cutter's center can be while it touches an edge.
+pub fn rooms(hole: Outline, radius: F64) -> List<Vector> {
+  places = hole.tree.edges.flat_map(edge => {
+    (from, to) = (edge.from.vector(), edge.to.vector())
+    side = (to - from).perpendicular() * (radius / (to - from).length())
+    List.filled_by(9, i => from.mix(to, F64(i) / 8) + side)
+  })
+
+  places.filter(place => distance_to(hole, place) > radius - 0.01 and is_inside(hole, place))
+}
+
 // A tangled outline whose corners are whole multiples of `cell`, so that it's full of ties: edges
 // that are parallel, and gaps that are exactly as wide as each other.
 pub fn tangle(edit rng: Rng, cell: F64, angle: F64) -> Outline {

@@ -1,4 +1,4 @@
-// The outline of a part: a closed polygon that never touches itself.
+// The outline of a part, or of a hole in it: a closed polygon that never touches itself.
 import ./edge_tree { EdgeTree }
 import ./grid { Point, Segment, steps_per_mm }
 
@@ -10,10 +10,14 @@ pub data Corner { point: Point, line: Int }
 
 pub fn Corner.label(self) -> Text { "line {@line} {@point.label()}" }
 
-// The corners run clockwise, so the part is to the right of each edge and the cutter to its left.
-// The first is the lowest of the leftmost, and the outline turns at every one. Edge i runs from
-// corner i to the next.
-pub type Outline { pub readonly corners: List<Corner>, pub readonly tree: EdgeTree }
+// The corners run clockwise around a part and counterclockwise around a hole, so the metal is to
+// the right of each edge and the cutter to its left. The first is the lowest of the leftmost, and
+// the outline turns at every one. Edge i runs from corner i to the next.
+pub type Outline {
+  pub readonly corners: List<Corner>,
+  pub readonly tree: EdgeTree,
+  pub readonly hole: Int?,  // The line that a hole is known by. It's none for a part's outside.
+}
   // The tree has every edge, including the one that closes the outline, and no others.
   claim @tree.edges.size == @corners.size > 0
   claim every i in 0..@corners.size { @tree.edges[i] == edge_after(@corners, i) }
@@ -70,14 +74,22 @@ fn Outline.through(take listed: List<Corner>) -> Outline {
   if listed.size > 1 and listed[0].point == listed[listed.size - 1].point { _ = listed.pop() }
   if listed.size < 3 { fail BadOutline.too_few_corners }
 
-  corners = clockwise_from_left(turning_corners(listed))
+  outline = Outline.joining(clockwise_from_left(turning_corners(listed)), hole: none)
+  outline.fail_if_touching()
+  outline
+}
+
+// The hole that has the same shape as this part.
+pub fn Outline.as_hole(self, line: Int) -> Outline {
+  Outline.joining(List.filled_by(@size(), i => @corner(-i)), hole: line)
+}
+
+fn Outline.joining(take corners: List<Corner>, hole: Int?) -> Outline {
   edges = List.filled_by(corners.size, i => {
     Segment { from: corners[i].point, to: corners[(i + 1) % corners.size].point }
   })
 
-  outline = Outline { corners, tree: EdgeTree(edges) }
-  outline.fail_if_touching()
-  outline
+  Outline { corners, tree: EdgeTree(edges), hole }
 }
 
 // Leaves out the points where the outline goes straight on.

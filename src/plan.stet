@@ -64,7 +64,7 @@ pub fn Plan.around(outline: Outline, radius: Radius) -> Plan {
       and laps(result.path, outline.corners[0].point) == 1
   }
 
-  lap = rolling.roll(outline, radius)
+  lap = rolling.roll(outline, radius) else panic("there's always room outside a part")
   leftovers = leftover.find_all(lap.wedges, outline, radius)
   features = leftovers.filter(each => each.is_too_narrow())
   if not features.is_empty() { fail TooNarrow { features } }

@@ -1,9 +1,12 @@
-// Works out the path by rolling the cutter clockwise around the outline. It runs along each edge
-// and swings around each outside corner, until it bumps into a later part of the outline and
-// carries on from there. That one rule trims inside corners, and passes over whatever is too small
-// to enter. Nothing here is trusted: the path is checked afterward.
+// Works out the path by rolling the cutter around the outline, with the metal on its right. It runs
+// along each edge and swings around each outside corner, until it bumps into a later part of the
+// outline and carries on from there. That one rule trims inside corners, and passes over whatever
+// is too small to enter. Nothing here is trusted: the path is checked afterward.
+part room
+
 import vectors { vec2 }
 import ./grid { Bounds, Point, Radius, Vector }
+import ./measure { distance_to_bounds, distance_to_edge }
 import ./outline { Outline }
 import ./path { Departure, Path }
 
@@ -29,8 +32,8 @@ pub data Wedge {
 
 pub data Lap { path: Path, wedges: List<Wedge> }
 
-// The pieces of the outline are numbered in order: corner i is 2i, and edge i is 2i + 1. The lap
-// begins and ends to the left of the first corner, so that corner is both piece 0 and the last.
+// The pieces of the outline are numbered in order: corner i is 2i, and edge i is 2i + 1. The
+// numbers go on rising as a lap comes round again, so the piece that it begins on is also its last.
 // `along` is how far the cutter's center has gone along the piece.
 data Place { piece: Int, along: F64 }
 
@@ -41,26 +44,35 @@ data Bump { along: F64, piece: Int }
 
 data Roller { outline: read Outline, radius: F64 }
 
-pub fn roll(outline: Outline, radius: Radius) -> Lap {
+// There's no lap in a hole where the cutter fits nowhere.
+pub fn roll(outline: Outline, radius: Radius) -> Lap? {
   roller = Roller { outline, radius: radius - undersize }
-  start = Place { piece: 0, along: roller.along_corner(0, vec2(-1.0, 0.0)) }
+  start = try roller.start()
 
-  var place = start, wedges = List<Wedge>()
-  var departures: List<Departure> = [roller.departure(start, start)]
-  while place.piece < 2 * outline.size() {
-    (leaving, arriving) = roller.advance(place)
+  // A hole's lap has no move that ends at `start`, which is just where some room was found.
+  var place = start, wedges = List<Wedge>(), departures = List<Departure>()
+  if outline.hole is none { departures.push(roller.departure(start, start)) }
+  while place.piece < start.piece + 2 * outline.size() {
+    (leaving, arriving) = roller.advance(place, start)
     departures.push(roller.departure(leaving, arriving))
     if arriving.piece > leaving.piece + 1 { wedges.push(roller.wedge(leaving, arriving)) }
     place = arriving
   }
 
-  Lap { path: Path.through(tidied(departures)), wedges }
+  kept = tidied(departures)
+  Lap { path: Path.through(if outline.hole is none { kept } else { from_leftmost(kept) }), wedges }
+}
+
+fn Roller.start(self) -> Place? {
+  if @outline.hole is not none { return @find_room(0, 2 * @outline.size()) }
+
+  Place { piece: 0, along: @along_corner(0, vec2(-1.0, 0.0)) }
 }
 
 // Returns where the cutter leaves this piece, and the same spot as a place on its next one.
-fn Roller.advance(self, place: Place) -> (Place, Place) {
+fn Roller.advance(self, place: Place, start: Place) -> (Place, Place) {
   piece = place.piece
-  if @first_bump(place) is some(bump) {
+  if @first_bump(place, start) is some(bump) {
     leaving = Place { piece, along: bump.along }
     return (leaving, @place_on(bump.piece, @center(leaving)))
   }
@@ -74,17 +86,20 @@ fn Roller.advance(self, place: Place) -> (Place, Place) {
 
 fn is_edge(piece: Int) -> Bool { piece % 2 == 1 }
 
-fn Roller.first_bump(self, place: Place) -> Bump? {
+fn Roller.first_bump(self, place: Place, start: Place) -> Bump? {
   end = @length(place.piece)
   var first: Bump? = none
   for edge in @edges_in_reach(place, end) {
-    for piece in [2 * edge + 1, 2 * edge + 2] {
+    for number in [2 * edge + 1, 2 * edge + 2] {
+      piece = if number > start.piece { number } else { number + 2 * @outline.size() }
+
       // What's behind can't be in the way, and the very next piece is joined smoothly.
       if piece <= place.piece + 1 { continue }
       along = @bump_along(place.piece, piece) else continue
-      if place.along - slack <= along <= (first?.along else end + slack) {
-        first = Bump { along, piece }
-      }
+
+      // Of two pieces that it meets at once, it goes on along the later.
+      is_first = first.map(other => (along, -piece) < (other.along, -other.piece)) else true
+      if is_first and place.along - slack <= along <= end + slack { first = Bump { along, piece } }
     }
   }
 
@@ -232,4 +247,11 @@ fn tidied(departures: [Departure]) -> List<Departure> {
   }
 
   kept
+}
+
+// Begins the same lap at its leftmost departure, and the lowest of those.
+fn from_leftmost(departures: [Departure]) -> List<Departure> {
+  first = departures.find_min_by(departure => (departure.from.x, departure.from.y))
+    else panic("a lap has a move")
+  departures[first..] + departures[..first]
 }

@@ -6,7 +6,16 @@ import ./made_up { Shape }
 import ./model
 
 fn moves_around(corners: Str, radius: Radius) -> List<Text> {
-  roll(Outline.parse(corners.replace(", ", "\n")), radius).path.moves.map(move => move.text())
+  moves(Outline.parse(corners.replace(", ", "\n")), radius)
+}
+
+fn moves_inside(corners: Str, radius: Radius) -> List<Text> {
+  moves(Outline.parse(corners.replace(", ", "\n")).as_hole(1), radius)
+}
+
+fn moves(outline: Outline, radius: Radius) -> List<Text> {
+  lap = roll(outline, radius) else return []
+  lap.path.moves.map(move => move.text())
 }
 
 test "outside corners get arcs, and an inside corner is trimmed" {
@@ -55,7 +64,7 @@ test "the cutter rides over a narrower slot on its lips" {
 }
 
 fn expect_right_lap(outline: Outline, radius: Radius) {
-  path = roll(outline, radius).path
+  path = roll(outline, radius)?.path else panic("there's always room outside a part")
   expect model.is_right(path, outline, radius)
   expect path.moves.all(move => clearance.is_clear(move, outline.tree, whole_steps(radius)))
   expect circuit.is_circuit(path, outline)
@@ -96,4 +105,57 @@ test "the lap of a finely divided outline is right" (seed: u32) {
 
   outline = Outline.parse(lines.join("\n")) catch _ { return }  // A sliver may touch itself.
   expect_right_lap(outline, (cell * 5_000).clamp(100, 10_000_000))
+}
+
+test "a hole's lap runs counterclockwise from its leftmost end, with clockwise arcs" {
+  expect moves_inside("40 10, 10 10, 10 40, 20 40, 20 20, 40 20", 20_000) == [
+    "line 12 12 38 12",
+    "line 38 12 38 18",
+    "line 38 18 20 18",
+    "arc 20 18 18 20 20 20",
+    "line 18 20 18 38",
+    "line 18 38 12 38",
+    "line 12 38 12 12",
+  ]
+}
+
+test "a hole of exactly the cutter's width is cut there and back, and a narrower one has no lap" {
+  expect moves_inside("0 0, 0 6, 20 6, 20 0", 30_000) == ["line 3 3 17 3", "line 17 3 3 3"]
+  expect moves_inside("0 0, 0 5.9998, 20 5.9998, 20 0", 30_000) == []
+}
+
+test "room is found where the cutter can touch nothing but corners" {
+  cross = "-3 -3, -3 -9, 3 -9, 3 -3, 9 -3, 9 3, 3 3, 3 9, -3 9, -3 3, -9 3, -9 -3"
+  expect moves_inside(cross, 42_000).map(move => Text(move[..3])) == ["arc", "arc", "arc", "arc"]
+  expect moves_inside(cross, 42_430) == []
+}
+
+test "no room is found in the metal beyond a sliver" {
+  expect moves_inside("0 0, 9000 0.0001, 9000 0", each(100.0, 30_000.0, 10_000_000.0)) == []
+}
+
+fn expect_right_lap_inside(hole: Outline, radius: Radius) {
+  lap = roll(hole, radius) else {
+    expect model.rooms(hole, radius).is_empty()
+    return
+  }
+
+  expect model.is_right_inside(lap.path, hole, radius)
+  expect lap.path.moves.all(move => clearance.is_clear(move, hole.tree, whole_steps(radius)))
+}
+
+test "the lap of a made-up hole is right, and there's one if the cutter fits" (
+  shape: Shape,
+  seed: u32,
+) {
+  var rng = random.new(seed)
+  hole = Outline.parse(made_up.outline_text(shape, seed)).as_hole(1)
+  expect_right_lap_inside(hole, 100 + 299_900 * rng.float().powi(2))
+}
+
+test "and so is that of a tangled hole, at any scale" (seed: u32) {
+  var rng = random.new(seed)
+  (cell, angle) = (10.0.pow(3 * rng.float() - 1), rng.float())
+  hole = model.tangle(edit rng, cell, angle).as_hole(1)
+  expect_right_lap_inside(hole, cell * (1_000 + 30_000 * rng.float().powi(2)))
 }

@@ -1,0 +1,50 @@
+// Looks for a place where the cutter touches the outline and is clear of all the rest. Outside a
+// part there's always one, to its left. In a hole there may be none, or just one that's far smaller
+// than a step, so this doesn't sample: it only passes over what it has shown to be blocked.
+part of rolling
+
+// How many steps a place has to be clear by. It's far more than a float's error, so the cutter
+// never begins at a bump, or just past one.
+const margin = 0.00001
+
+// Looks along the pieces from `first` up to `end`.
+fn Roller.find_room(self, first: Int, end: Int) -> Place? {
+  for piece in first..end {
+    if not is_edge(piece) and not @outline.is_outside_corner(piece / 2) { continue }
+    if @room_on(piece, 0, @length(piece)) is some(place) { return place }
+  }
+
+  none
+}
+
+fn Roller.room_on(self, piece: Int, from: F64, to: F64) -> Place? {
+  if @is_blocked(piece, @hull(piece, from, to)) { return none }
+
+  middle = Place { piece, along: (from + to) / 2 }
+  if not @is_blocked(piece, [@center(middle)]) { return middle }
+  if to - from < slack { return none }
+
+  @room_on(piece, from, middle.along) else @room_on(piece, middle.along, to)
+}
+
+// The corners of a line or a triangle that holds the cutter's center all along a stretch.
+fn Roller.hull(self, piece: Int, from: F64, to: F64) -> List<Vector> {
+  ends = [from, to].map(along => @center(Place { piece, along }))
+  if is_edge(piece) { return ends }
+
+  middle = @contact(Place { piece, along: (from + to) / 2 })
+  ends + [middle.point + middle.normal * (@radius / ((to - from) / @radius / 2).cos())]
+}
+
+// Whether one edge, other than the piece's own, is in the cutter's way at all of these centers. If
+// so, it's in the way everywhere between them too.
+fn Roller.is_blocked(self, piece: Int, centers: [Vector]) -> Bool {
+  (before, after) = (@outline.edge((piece - 1).floor_div(2)), @outline.edge(piece / 2))
+  reach = @radius + margin
+  @outline.tree.any(
+    edge => edge != before
+      and edge != after
+      and centers.all(center => distance_to_edge(center, edge) < reach),
+    bounds => centers.all(center => distance_to_bounds(center, bounds) < reach),
+  )
+}
