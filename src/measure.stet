@@ -2,7 +2,7 @@
 // routine's points aren't on the grid, and its spikes can be far longer than the grid is wide.
 import math { tau }
 import vectors { Vec2 }
-import ./edge_tree { Nearest }
+import ./edge_tree { EdgeTree, Nearest }
 import ./grid { Bounds, Segment, Vector }
 import ./outline { Outline }
 import ./path { Move }
@@ -33,11 +33,11 @@ pub fn Stroke.approach(self, outline: Outline) -> Nearest {
 // This is 0 for a place inside the part.
 pub fn distance_from_part(place: Vector, outline: Outline) -> F64 {
   // The side of the nearest edge wouldn't do, since floats can't always tell which edge that is.
-  if outline.tree.encloses(place) { return 0 }
+  if outline.tree.encloses(place) { 0 } else { distance_to_edges(place, outline.tree) }
+}
 
-  nearest =
-    outline.tree.nearest(edge => distance_to_edge(place, edge), bounds => gap(place, place, bounds))
-  nearest.distance
+pub fn distance_to_edges(place: Vector, tree: EdgeTree) -> F64 {
+  tree.nearest(edge => distance_to_edge(place, edge), bounds => gap(place, place, bounds)).distance
 }
 
 pub fn distance_to_edge(place: Vector, edge: Segment) -> F64 {

@@ -5,8 +5,8 @@
 part room
 
 import vectors { vec2 }
-import ./grid { Bounds, Point, Radius, Vector }
-import ./measure { distance_to_bounds, distance_to_edge }
+import ./grid { Bounds, Point, Radius, Vector, tolerance }
+import ./measure { distance_to_bounds, distance_to_edge, distance_to_edges }
 import ./outline { Outline }
 import ./path { Departure, Path }
 
@@ -59,8 +59,15 @@ pub fn roll(outline: Outline, radius: Radius) -> Lap? {
     place = arriving
   }
 
-  kept = tidied(departures)
-  Lap { path: Path.through(if outline.hole is none { kept } else { from_leftmost(kept) }), wedges }
+  kept: List<Departure> = if outline.hole is none {
+    tidied(departures)
+  } else if resting_place(wedges, outline, radius) is some(from) {
+    [Departure { from, center: none }]
+  } else {
+    from_leftmost(tidied(departures))
+  }
+
+  Lap { path: Path.through(kept), wedges }
 }
 
 fn Roller.start(self) -> Place? {
@@ -246,6 +253,8 @@ fn tidied(departures: [Departure]) -> List<Departure> {
     }
   }
 
+  // Rounding may have put all of a tiny lap on one point.
+  if kept.is_empty() { kept.push(Departure { ..departures[0], center: none }) }
   kept
 }
 

@@ -1,3 +1,4 @@
+import math { tau }
 import random
 import ./circuit
 import ./clearance
@@ -158,4 +159,58 @@ test "and so is that of a tangled hole, at any scale" (seed: u32) {
   (cell, angle) = (10.0.pow(3 * rng.float() - 1), rng.float())
   hole = model.tangle(edit rng, cell, angle).as_hole(1)
   expect_right_lap_inside(hole, cell * (1_000 + 30_000 * rng.float().powi(2)))
+}
+
+test "a cutter that fits but can't move gets one line that ends where it begins" {
+  expect moves_inside("0 0, 0 6, 6 6, 6 0", 30_000) == ["line 3 3 3 3"]
+
+  // Sharp corners give an undersize cutter the most play.
+  expect moves_inside("0 0, 12 0, 0 9", 30_000) == ["line 3 3 3 3"]
+
+  // These centers are midway between points of the grid.
+  expect moves_inside("0 0, 0 6, 5.9999 6, 5.9999 0", 30_000).size == 1
+  expect moves_inside("0 0, 0 4.7625, 4.7625 4.7625, 4.7625 0", 23_812.5).size == 1
+}
+
+test "one that can move by a step does" {
+  expect moves_inside("0 0, 0 6, 6.0001 6, 6.0001 0", 30_000)
+    == ["line 3 3 3.0001 3", "line 3.0001 3 3 3"]
+}
+
+fn expect_regular_hole_holds_cutter(seed: u32) {
+  var rng = random.new(seed)
+  count = rng.choice([3, 5, 6, 7, 8, 64, 500]) else panic("there are counts")
+  (radius, start) = (10.0.pow(4 * rng.float() - 1), rng.float())
+  corners = List.filled_by(count, i => {
+    (angle, reach) = (start + tau * F64(i) / F64(count), radius / (tau / 2 / F64(count)).cos())
+    "{reach * angle.cos()} {reach * angle.sin()}"
+  })
+
+  hole = Outline.parse(corners.join("\n")).as_hole(1)
+  lap = roll(hole, radius * 10_000) else panic("the cutter fits")
+  expect lap.path.moves.all(move => move.from.vector().length() <= 3)
+  expect_right_lap_inside(hole, radius * 10_000)
+}
+
+test "a regular hole that's drawn around the cutter holds it at its center" (seed: u32) {
+  expect_regular_hole_holds_cutter(seed)
+}
+
+test "even if it can move a step, between places that round to one point" {
+  expect_regular_hole_holds_cutter(2_826_104_771)
+}
+
+test "the lap is right for the largest cutter that fits, whose room is next to nothing" (
+  seed: u32,
+) {
+  var rng = random.new(seed), fits = 100.0, too_large = 1_000_000.0
+  angle = if rng.chance(0.5) { 0.0 } else { rng.float() }
+  hole = model.tangle(edit rng, 1, angle).as_hole(1)
+  for _ in 0..45 {
+    radius = (fits + too_large) / 2
+    if roll(hole, radius) is none { too_large = radius } else { fits = radius }
+  }
+
+  for less in [0.0, 0.001, 0.5, 0.8731, 1.5, 4.0] { expect_right_lap_inside(hole, fits - less) }
+  expect_right_lap_inside(hole, too_large)
 }

@@ -48,3 +48,26 @@ fn Roller.is_blocked(self, piece: Int, centers: [Vector]) -> Bool {
     bounds => centers.all(center => distance_to_bounds(center, bounds) < reach),
   )
 }
+
+// Where the cutter stands, if it fits a hole but can't move by a step. Its lap is then no more than
+// the play that it has from being undersize.
+fn resting_place(wedges: [Wedge], outline: Outline, radius: Radius) -> Point? {
+  if wedges.any(wedge => (wedge.center - wedges[0].center).length() > tolerance) { return none }
+
+  centers = wedges.map(wedge => wedge.exact_center(radius))
+  free = centers.filter(center => distance_to_edges(center, outline.tree) > radius - 0.01)
+  if free.any(one => free.any(other => (one - other).length() > 0.99)) { return none }
+
+  best = centers.max_by(center => distance_to_edges(center, outline.tree))
+    else panic("a hole's lap turns left somewhere")
+  Point.nearest(best)
+}
+
+// A wedge's center stops short of this in a sharp corner. Between walls that are almost parallel it
+// could be anywhere, so there this stops short too.
+fn Wedge.exact_center(self, radius: Radius) -> Vector {
+  (before, after) = (@center - @touches.0, @center - @touches.1)
+  outward = (before + after) / before.length()
+  lack = radius - before.length()
+  @center + outward * (2 * lack / max(outward.length_squared(), 0.25))
+}
