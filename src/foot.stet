@@ -42,7 +42,7 @@ fn Wall.above_foot(self, other: Wall, sides: Sides, radius: Radius) -> Wall {
 }
 
 fn Wall.bank(self, other: Wall, sides: Sides) -> Bank {
-  Bank { sides, step: @step, parallel: 180 - F64(@step) * other.heading }
+  Bank { sides, step: @step, parallel: @parallel_to(other) }
 }
 
 // The wall above `side`, if that's part of a foot that's no taller than the radius.

@@ -3,11 +3,8 @@
 import ./grid { Point, Radius, Vector, mm, tolerance, width_rounding }
 import ./outline { Corner, Outline }
 import ./rolling { Wedge }
-import ./sides { Sides, angle_rounding, lip_bend }
-import ./wall { Wall, above_feet, has_room, opening }
-
-// Walls that are within this many degrees of parallel make a slot, and not a corner.
-const slot_taper = 30.0 + angle_rounding
+import ./sides { Side, Sides, angle_rounding, lip_bend }
+import ./wall { Wall, above_feet, has_room, opening, slot_taper }
 
 pub type Kind =
   | inside_corner
@@ -16,8 +13,8 @@ pub type Kind =
 
 pub data Leftover {
   kind: Kind,
-  corners: (Corner, Corner),  // The first and the last between the two touches, going clockwise.
-  is_listed_clockwise: Bool,  // If not, the file has them the other way round.
+  corners: (Corner, Corner),  // The first and the last between the two touches, as the cutter goes.
+  is_listed_forward: Bool,    // If not, the file has them the other way round.
   touches: (Point, Point),
   deepest: Corner,
   depth: F64,  // From the cutter's rim to the deepest corner.
@@ -39,6 +36,8 @@ fn Fit.width(self) -> F64? {
 data Recess {
   leftover: Leftover,
   center: Vector,
+  // The cutter's, as it arrives and as it leaves. They count as a side's does.
+  headings: (F64, F64),
   near_wall: Wall?,  // The one that the cutter meets first, if this is the start of a slot.
   far_wall: Wall?,   // The one that it meets last, if this is the end of one.
 }
@@ -46,16 +45,33 @@ data Recess {
 // Returns what the wedges of a lap leave, apart from what's within the tolerance.
 pub fn find_all(wedges: [Wedge], outline: Outline, radius: Radius) -> List<Leftover> {
   sides = Sides.of(outline)
-  var recesses = List<Recess>()
-  for wedge in wedges {
-    recesses.push(Recess.behind(wedge, outline, sides, radius) else continue)
-    if start_of_shallow_slot(recesses, outline, sides, radius) is some((start, fit)) {
-      slot = joined(recesses.split_off(start), fit)
-      recesses.push(slot)
+
+  // A hole's lap may begin in the middle of a shallow slot. So this goes around a hole twice, and
+  // keeps what ends on the second lap.
+  lap_count = if outline.hole is none { 1 } else { 2 }
+  var recesses = List<Recess>(), first_kept = 0
+  for lap in 0..lap_count {
+    first_kept = recesses.size
+    for wedge in wedges {
+      shift = lap * outline.size()
+      met = Wedge {
+        ..wedge,
+        first_edge: wedge.first_edge + shift,
+        last_edge: wedge.last_edge + shift,
+      }
+
+      recesses.push(Recess.behind(met, outline, sides, radius) else continue)
+      if start_of_shallow_slot(recesses, outline, sides, radius) is some((start, fit)) {
+        slot = joined(recesses.split_off(start), fit)
+        recesses.push(slot)
+        first_kept = min(first_kept, start)
+      }
     }
   }
 
-  recesses.map(recess => recess.leftover).filter(leftover => leftover.depth > tolerance)
+  leftovers =
+    recesses[first_kept..].map(recess => recess.leftover).filter(each => each.depth > tolerance)
+  if outline.hole is none { leftovers } else { leftovers.sorted_by(each => each.deepest.line) }
 }
 
 // A slot can be so shallow that a cutter which won't fit between its walls still touches its floor.
@@ -76,7 +92,15 @@ fn start_of_shallow_slot(
       return none
     }
 
+    // A cutter that has turned right round was between these walls. In a small hole they may be
+    // close for all that, as the two sides of a tab are.
+    if outline.hole is not none and far.headings.1 - near.headings.0 >= 180 { return none }
+
     near_wall = near.near_wall else continue
+    if near_wall.is_a_foot_across_from(far_wall) or far_wall.is_a_foot_across_from(near_wall) {
+      continue
+    }
+
     leaves_some = max(near.leftover.depth, far.leftover.depth) > tolerance
     if leaves_some and narrow_width(near_wall, far_wall, outline, radius) is not none {
       fit = fit_above_feet(near_wall, far_wall, outline, sides, radius)
@@ -169,10 +193,14 @@ fn Recess.behind(wedge: Wedge, outline: Outline, sides: Sides, radius: Radius) -
     width = fit.width()
   }
 
+  // However its walls are shaped, a neck mustn't leave another room of a hole uncut.
+  may_be_neck = outline.hole is not none and depth > tolerance and kind is not :slot
+  if may_be_neck and wedge.hides_room(outline, radius) { kind = :slot }
+
   leftover = Leftover {
     kind,
     corners: (corners[0], corners[corners.size - 1]),
-    is_listed_clockwise: outline.is_listed_clockwise(),
+    is_listed_forward: outline.is_listed_forward(),
     touches: (Point.nearest(wedge.touches.0), Point.nearest(wedge.touches.1)),
     deepest,
     depth,
@@ -182,9 +210,21 @@ fn Recess.behind(wedge: Wedge, outline: Outline, sides: Sides, radius: Radius) -
   Recess {
     leftover,
     center: wedge.center,
-    near_wall: Wall.between(first, last, sides, radius),
-    far_wall: Wall.between(last, first, sides, radius),
+    headings: cutter_headings(wedge, sides.at(first)),
+    near_wall: Wall.between(first, last, outline, sides, radius),
+    far_wall: Wall.between(last, first, outline, sides, radius),
   }
+}
+
+// The cutter moves square to each touch. The first is on `side`, or on the lip that ends it.
+fn cutter_headings(wedge: Wedge, side: Side) -> (F64, F64) {
+  (before, after) = (wedge.center - wedge.touches.0, wedge.center - wedge.touches.1)
+  arriving = side.heading + degrees_between(side.direction(), before) - 90
+  (arriving, arriving + degrees_between(before, after).abs())
+}
+
+fn degrees_between(from: Vector, to: Vector) -> F64 {
+  from.cross(to).atan2(from.dot(to)).to_degrees()
 }
 
 // The side that the cutter leaves, or the one before the lip that it rests on. Near a lip, rounding
@@ -247,7 +287,7 @@ pub fn Leftover.message(self) -> Text {
   }
 
   (from, to) = (@corners.0.line, @corners.1.line)
-  (first, last) = if @is_listed_clockwise { (from, to) } else { (to, from) }
+  (first, last) = if @is_listed_forward { (from, to) } else { (to, from) }
   lines = if first == last { "at line {first}" } else { "between lines {first} and {last}" }
 
   walls = if @width is some(width) { "; its walls are {mm(width)} mm apart" } else { "" }

@@ -1,3 +1,10 @@
+import math { pi }
+import random
+import vectors { vec2 }
+import ./measure { nearest_between }
+import ./model
+import ./rolling
+
 test kind_of {
   [90.0]                             => :inside_corner
   [149.0]                            => :inside_corner
@@ -20,4 +27,116 @@ type Turn = Int where -170 <= it <= 170
 test "a feature is of the same kind from either end" (turns: List<Turn>) {
   degrees = turns.map(turn => F64(turn))
   expect kind_of(degrees) == kind_of(degrees.reversed())
+}
+
+fn hole(corners: Str) -> Outline { Outline.parse(corners.replace(", ", "\n")).as_hole(0) }
+
+fn narrow_features(outline: Outline, radius: Radius) -> List<Leftover> {
+  lap = rolling.roll(outline, radius) else panic("the cutter fits")
+  find_all(lap.wedges, outline, radius).filter(each => each.is_too_narrow())
+}
+
+// What a cutter with a radius of 3 mm makes of a hole.
+fn verdict(outline: Outline) -> Text {
+  kinds = narrow_features(outline, 30_000).map(feature => feature.kind.name)
+  if kinds.is_empty() { "accepted" } else { kinds.join(" ") }
+}
+
+test "a small hole is judged by the same rules, however it's drawn" (seed: u32) {
+  var rng = random.new(seed)
+  for (corners, expected) in [
+    ("0 0, 6 0, 6 6, 0 6", "accepted"),
+    ("1 0, 5 0, 6 1, 6 5, 5 6, 1 6, 0 5, 0 1", "accepted"),
+    ("0 0, 40 0, 0 20", "slot"),  // a corner of less than 30 degrees
+    ("0 0, 30 0, 0 20", "accepted"),
+
+    // A tab's two sides are close, but the cutter goes round the whole hole between them.
+    ("0 0, 6 0, 6 0.5, 7 0.5, 7 0, 13 0, 13 7, 0 7", "accepted"),
+    ("0 0, 4 0.5, 4 0, 10 0, 10 7, 0 7", "accepted"),
+
+    // Shallow slots, whose floors the cutter touches
+    ("0 0, 1 0, 1 -1, 6.9 -1, 6.9 0, 8 0, 8 7, 0 7", "slot"),
+    ("0 0, 1 0, 1 -1, 7 -1, 7 0, 8 0, 8 7, 0 7", "accepted"),
+    ("0 0, 5 0, 5 0.5, 6 0.5, 6 0, 12 0, 12 7, 0 7", "slot"),
+
+    // Necks
+    ("0 0, 20 0, 20 8, 24 8, 24 0, 44 0, 44 20, 24 20, 24 12, 20 12, 20 20, 0 20", "slot"),
+    ("0 0, 20 0, 20 7, 24 7, 24 0, 44 0, 44 20, 24 20, 24 13, 20 13, 20 20, 0 20", "accepted"),
+    ("0 0, 40 0, 40 6.01, 20 5.999, 0 6.01", "slot"),
+  ] {
+    plain = hole(corners)
+    expect (corners, verdict(plain)) == (corners, expected)
+
+    file = model.redrawn(plain.corners.map(corner => corner.point.vector() / 10_000), edit rng)
+    redrawn = Outline.parse(file) catch _ { continue }  // A repeated point may touch its edge.
+    expect (corners, verdict(redrawn.as_hole(0))) == (corners, expected)
+  }
+}
+
+// This knows only how far it put the step from the wall.
+test "a groove beside a window's wall is judged by its width, however low the window is" (
+  seed: u32,
+) {
+  var rng = random.new(seed)
+  width = rng.choice([5.0, 5.9, 6.0, 6.1]) else panic("there are widths")
+  (step, height) = (0.05 + 2 * rng.float(), 8.1 + 20 * rng.float().powi(2))
+  chamfer = rng.choice([0.0, 0.5, 2.0]) else panic("there are sizes")
+  plain = hole(
+    "0 0, {width} 0, {width} {step}, 20 {step}, 20 {height}, {chamfer} {height}, 0 {height - chamfer}"
+  )
+  expected = if width < 6 { "slot" } else { "accepted" }
+  expect verdict(plain) == expected
+
+  file = model.redrawn(plain.corners.map(corner => corner.point.vector() / 10_000), edit rng)
+  redrawn = Outline.parse(file) catch _ { return }  // A repeated point may touch its edge.
+  expect verdict(redrawn.as_hole(0)) == expected
+}
+
+test "a neck is a slot even if it's so slight that what's behind it looks like a round end" {
+  // Two half circles, 20 mm apart, that a cutter of 200 mm fits. Their sides bend in by 0.08
+  // degrees.
+  half = List.filled_by(
+    201,
+    i => vec2((pi * F64(i) / 200).sin(), -(pi * F64(i) / 200).cos()) * 100.005 + vec2(10.0, 0.0),
+  ) + [vec2(0.0, 99.998)]
+  pinched =
+    hole((half + half.map(corner => -corner)).map(corner => "{corner.x} {corner.y}").join(", "))
+  expect narrow_features(pinched, 1_000_000).map(feature => feature.kind) == [:slot]
+  expect narrow_features(pinched, 999_900) == []
+}
+
+test "a shallow slot that a hole's lap begins in is named once, and whole" {
+  slotted = hole("0 0, 20 0, 20 20, 0 20, 0 13, -1 13, -1.1 10, -1 7.5, 0 7.5")
+  expect narrow_features(slotted, 30_000)
+      .map(feature => (feature.corners.0.line, feature.corners.1.line, feature.width))
+    == [(5, 9, 55_000.0)]
+}
+
+// This is about the harm, and knows nothing of necks or slots.
+test "a hole is refused, or its lap passes wherever the cutter could touch an edge" (seed: u32) {
+  var rng = random.new(seed)
+  for _ in 0..10 {
+    // A few corners, with a gentle wave in them, leave rooms that are hard to tell apart.
+    (count, wave) = (rng.between(4, 30), 10.0.pow(-3 * rng.float()))
+    stretch = 1 + rng.float().powi(2)
+    corners = List.filled_by(count, i => {
+      (angle, reach) = (6.283 * F64(i) / F64(count), 4 * (1 + wave * (rng.float() - 0.5)))
+      "{reach * stretch * angle.cos()} {reach * angle.sin()}"
+    })
+
+    outline = if rng.chance(0.3) {
+      model.tangle(edit rng, 1, 0.3).as_hole(0)
+    } else {
+      hole(corners.join(", "))
+    }
+
+    radius = 40_000 * (1 - rng.float().powi(2) * 0.95)
+    lap = rolling.roll(outline, radius) else continue
+    if not narrow_features(outline, radius).is_empty() { continue }
+    for place in model.rooms(outline, radius) {
+      expect lap.path.moves.any(move => {
+        (place - nearest_between(place, move.from.vector(), move.to.vector())).length() <= 10
+      })
+    }
+  }
 }

@@ -1,6 +1,6 @@
 // The outline of a part, or of a hole in it: a closed polygon that never touches itself.
 import ./edge_tree { EdgeTree }
-import ./grid { Point, Segment, steps_per_mm }
+import ./grid { Point, Segment, Vector, steps_per_mm }
 
 // How far from the origin a corner may be, along each axis.
 const max_mm = 10_000
@@ -138,9 +138,14 @@ pub fn Outline.size(self) -> Int { @corners.size }
 pub fn Outline.corner(self, i: Int) -> Corner { @corners[i.floor_mod(@size())] }
 pub fn Outline.edge(self, i: Int) -> Segment { @tree.edges[i.floor_mod(@size())] }
 
-// Whether reading down the file, and on from its end to its top, goes clockwise. If so, the line
-// number falls just once on the way around any three corners.
-pub fn Outline.is_listed_clockwise(self) -> Bool {
+// Whether a place is on the metal's side of this outline.
+pub fn Outline.has_metal_at(self, place: Vector) -> Bool {
+  @tree.encloses(place) == (@hole is none)
+}
+
+// Whether reading down the file, and on from the outline's end to its top, goes the way that the
+// corners do. If so, the line number falls just once on the way around any three corners.
+pub fn Outline.is_listed_forward(self) -> Bool {
   (a, b, c) = (@corner(0).line, @corner(1).line, @corner(2).line)
   a < b < c or b < c < a or c < a < b
 }

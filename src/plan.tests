@@ -10,6 +10,11 @@ fn plate(top: Str) -> Outline {
 }
 
 fn narrow_features(outline: Outline, radius: Radius) -> List<Leftover> {
+  if outline.hole is not none {
+    lap = rolling.roll(outline, radius) else panic("the cutter fits")
+    return leftover.find_all(lap.wedges, outline, radius).filter(each => each.is_too_narrow())
+  }
+
   _ = Plan.around(outline, radius) catch e { return e.features }
   []
 }
@@ -63,6 +68,22 @@ fn expect_however_drawn(top: Str, expected: Str, edit rng: random.Rng) {
     outline = Outline.parse(file) catch _ { continue }  // A sharp corner may touch itself.
     kinds = narrow_features(outline, 30_000).map(feature => feature.kind.name)
     expect (top, if kinds.is_empty() { "accepted" } else { kinds.join(" ") }) == (top, expected)
+  }
+
+  expect_in_a_hole(top, expected, edit rng)
+}
+
+// Makes the plate's top the bottom edge of a large hole, where it has to be judged alike. A quarter
+// turn puts it at the left, so that the hole's corners and its lap begin in the middle of it.
+fn expect_in_a_hole(top: Str, expected: Str, edit rng: random.Rng) {
+  on_plate = plate_corners(top)
+  corners = on_plate[1..on_plate.size - 1]
+    + [vec2(120.0, 20.0), vec2(120.0, 99.0), vec2(-60.0, 99.0), vec2(-60.0, 20.0)]
+  at_left = corners.map(corner => "{corner.y} {-corner.x}").join("\n")
+  for file in [at_left, model.redrawn(corners, edit rng), model.redrawn(corners, edit rng)] {
+    outline = Outline.parse(file) catch _ { continue }
+    kinds = narrow_features(outline.as_hole(0), 30_000).map(feature => feature.kind.name)
+    expect (file, if kinds.is_empty() { "accepted" } else { kinds.join(" ") }) == (file, expected)
   }
 }
 

@@ -28,6 +28,7 @@ pub data Wedge {
   // Where it touches a corner, these are the edge before the first and the edge after the second.
   first_edge: Int,
   last_edge: Int,
+  pieces: (Int, Int),  // The two that it touches, numbered as for a Place.
 }
 
 pub data Lap { path: Path, wedges: List<Wedge> }
@@ -94,7 +95,7 @@ fn Roller.advance(self, place: Place, start: Place) -> (Place, Place) {
 fn is_edge(piece: Int) -> Bool { piece % 2 == 1 }
 
 fn Roller.first_bump(self, place: Place, start: Place) -> Bump? {
-  end = @length(place.piece)
+  (end, last_piece) = (@length(place.piece), start.piece + 2 * @outline.size())
   var first: Bump? = none
   for edge in @edges_in_reach(place, end) {
     for number in [2 * edge + 1, 2 * edge + 2] {
@@ -103,6 +104,12 @@ fn Roller.first_bump(self, place: Place, start: Place) -> Bump? {
       // What's behind can't be in the way, and the very next piece is joined smoothly.
       if piece <= place.piece + 1 { continue }
       along = @bump_along(place.piece, piece) else continue
+
+      // Of the piece that the lap began on, what lies past `start` is behind too.
+      if piece == last_piece
+          and @place_on(piece, @center(Place { ..place, along })).along > start.along + slack {
+        continue
+      }
 
       // Of two pieces that it meets at once, it goes on along the later.
       is_first = first.map(other => (along, -piece) < (other.along, -other.piece)) else true
@@ -238,6 +245,7 @@ fn Roller.wedge(self, leaving: Place, arriving: Place) -> Wedge {
     touches: (@contact(leaving).point, @contact(arriving).point),
     first_edge: (leaving.piece - 1).floor_div(2),
     last_edge: arriving.piece / 2,
+    pieces: (leaving.piece, arriving.piece),
   }
 }
 

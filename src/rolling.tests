@@ -135,6 +135,12 @@ test "no room is found in the metal beyond a sliver" {
   expect moves_inside("0 0, 9000 0.0001, 9000 0", each(100.0, 30_000.0, 10_000_000.0)) == []
 }
 
+test "a lap isn't cut short by a corner that barely turns, just after it begins" {
+  corners = each("40.0001 40\n80.0001 79.9999", "40 40.0001\n79.9999 80.0001")
+  hole = Outline.parse("0 0\n{corners}\n0 95").as_hole(1)
+  expect roll(hole, 30_000)?.path.moves.any(move => move.to.y > 800_000) == true
+}
+
 fn expect_right_lap_inside(hole: Outline, radius: Radius) {
   lap = roll(hole, radius) else {
     expect model.rooms(hole, radius).is_empty()

@@ -7,11 +7,22 @@ part of rolling
 // never begins at a bump, or just past one.
 const margin = 0.00001
 
+// How far a place has to be from each end of its piece. If a lap began within the slack of an end,
+// the cutter could seem to bump into the piece just behind it, and be done at once.
+const inset = 10 * slack
+
+// Whether the cutter would fit somewhere behind this wedge, if it could get there.
+pub fn Wedge.hides_room(self, outline: Outline, radius: Radius) -> Bool {
+  roller = Roller { outline, radius: radius - undersize }
+  roller.find_room(@pieces.0 + 1, @pieces.1) is not none
+}
+
 // Looks along the pieces from `first` up to `end`.
 fn Roller.find_room(self, first: Int, end: Int) -> Place? {
   for piece in first..end {
-    if not is_edge(piece) and not @outline.is_outside_corner(piece / 2) { continue }
-    if @room_on(piece, 0, @length(piece)) is some(place) { return place }
+    // An inside corner's length is negative.
+    (from, to) = (inset, @length(piece) - inset)
+    if from < to and @room_on(piece, from, to) is some(place) { return place }
   }
 
   none

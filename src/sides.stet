@@ -30,7 +30,7 @@ pub fn Side.run_from(self, place: Vector, direction: Vector, gap: F64) -> F64 {
   (@direction().cross(place - @segment.from.vector()) - gap) / direction.cross(@direction())
 }
 
-pub type Sides { list: List<Side>, edge_count: Int }
+pub type Sides { list: List<Side>, edge_count: Int, lap_turn: F64 }
 
 pub fn Sides.of(outline: Outline) -> Sides {
   var list = List<Side>(), previous: Side? = none, first = 0
@@ -61,7 +61,11 @@ pub fn Sides.of(outline: Outline) -> Sides {
     first = end
   }
 
-  Sides { list, edge_count: outline.size() }
+  Sides {
+    list,
+    edge_count: outline.size(),
+    lap_turn: if outline.hole is none { -360 } else { 360 },
+  }
 }
 
 // These count round and round, as an outline's edges do.
@@ -70,7 +74,7 @@ pub fn Sides.at(self, i: Int) -> Side {
   Side {
     ..side,
     first_edge: side.first_edge + lap * @edge_count,
-    heading: side.heading - 360 * F64(lap),
+    heading: side.heading + @lap_turn * F64(lap),
   }
 }
 

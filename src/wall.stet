@@ -8,6 +8,9 @@ import ./measure { nearest_between }
 import ./outline { Outline }
 import ./sides { Side, Sides, angle_rounding, lip_bend }
 
+// Walls that are within this many degrees of parallel make a slot, and not a corner.
+pub const slot_taper = 30.0 + angle_rounding
+
 // A side is part of a chamfer or a rounding if it's shorter than an arc of this many cutter's radii
 // would be, through the angle between it and a steeper side. A gentler bend is the wall's own.
 const rounding_radii = 4.0
@@ -23,12 +26,13 @@ pub type Wall {
   face: List<Vector>,     // The corners from the top to the foot.
   pub readonly heading: F64,
   pub readonly is_below_a_lip: Bool,  // If not, the cutter touches the wall itself.
+  slope_above: F64? = none,  // That of a steeper side, if this may be just the chamfer below it.
 }
 
 // A side, taken in the direction that leads down into the slot. A steeper one has a greater slope.
 data Pitch { top: Vector, foot: Vector, slope: F64 }
 
-// The step is 1 if the way down is clockwise, and -1 if it's counterclockwise.
+// The step is 1 if the way down is the way that the cutter goes, and -1 if it's the other way.
 fn Pitch.of(side: Int, step: Int, sides: Sides) -> Pitch {
   (segment, heading) = (sides.at(side).segment, sides.at(side).heading)
   (top, foot) = if step > 0 { (segment.from, segment.to) } else { (segment.to, segment.from) }
@@ -43,12 +47,29 @@ fn Pitch.rounds_into(self, next: Pitch, radius: Radius) -> Bool {
 
 // Finds the wall on the way down from the side `rim` to the side `floor`, in either direction.
 // There's none if the cutter touches the rounding at a wall's foot, since the wall is further up.
-pub fn Wall.between(rim: Int, floor: Int, sides: Sides, radius: Radius) -> Wall? {
+pub fn Wall.between(rim: Int, floor: Int, outline: Outline, sides: Sides, radius: Radius) -> Wall? {
   wall = Wall.steepest(rim, floor, sides, radius)
   (touched, above) = (Pitch.of(rim, wall.step, sides), Pitch.of(rim - wall.step, wall.step, sides))
   is_steep = (wall.heading - sides.at(rim).heading).abs() < lip_bend
-  if is_steep and touched.rounds_into(above, radius) { none } else { wall }
+  if not (is_steep and touched.rounds_into(above, radius)) { return wall }
+
+  // A window's own wall is often this short, and the sharp corner at its top is then no rounding.
+  // Only the slot's other wall can tell that from a chamfer.
+  is_sharp = above.slope - touched.slope > slot_taper
+  if outline.hole is not none and is_sharp {
+    Wall { ..wall, slope_above: above.slope }
+  } else {
+    none
+  }
 }
+
+// Whether the slot's real wall is the side above this one. One that overhangs too far is a ceiling.
+pub fn Wall.is_a_foot_across_from(self, other: Wall) -> Bool {
+  @slope_above is some(slope) and slope < @parallel_to(other) + slot_taper
+}
+
+// The slope that this wall would have if it were parallel to the other.
+fn Wall.parallel_to(self, other: Wall) -> F64 { 180 - F64(@step) * other.heading }
 
 // The highest run of sides that are about as steep as any, less a chamfer or rounding at each end.
 pub fn Wall.steepest(rim: Int, floor: Int, sides: Sides, radius: Radius) -> Wall {
@@ -128,7 +149,7 @@ fn Wall.opening_below_foot(
   if not (0 < drop <= radius and height > 0) { return none }
 
   level = foot + (foot - @top()) * (drop / height)
-  if not outline.tree.encloses(level) { return none }
+  if not outline.has_metal_at(level) { return none }
 
   // Carrying a short wall a long way magnifies its lean, and the slot gets the benefit of the
   // doubt.
