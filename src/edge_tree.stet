@@ -1,6 +1,6 @@
 // Finds the edges that are near a place without looking at them all. Edges that follow each other
 // in an outline are close together, so the tree just halves their list.
-import ./grid { Bounds, Coordinate, Segment, Vector }
+import ./grid { Bounds, Coordinate, Point, Segment, Vector }
 
 const edges_per_leaf = 4
 
@@ -48,6 +48,8 @@ fn build(edges: [Segment], first: Size, end: Size) -> Node {
   (before, after) = (build(edges, first, middle), build(edges, middle, end))
   Node { first, end, bounds: before.bounds.joined(after.bounds), halves: :split(before, after) }
 }
+
+pub fn EdgeTree.bounds(self) -> Bounds { @root.bounds }
 
 // Returns the positions, in order, of the edges whose rectangles are within `reach` of `place`.
 pub fn EdgeTree.near(self, place: Bounds, reach: Coordinate) -> List<Size> {
@@ -98,26 +100,38 @@ fn has_any(
 }
 
 // Whether the edges go around a place. They have to form a closed line, as an outline's do.
-pub fn EdgeTree.encloses(self, place: Vector) -> Bool { crossings(@root, @edges, place) % 2 == 1 }
+pub fn EdgeTree.encloses(self, place: Vector) -> Bool {
+  crossings(@root, @edges, place, edge => edge.delta().vector().cross(place - edge.from.vector()))
+      % 2
+    == 1
+}
+
+// The same for a point of the grid. It's exact, however close that is to an edge.
+pub fn EdgeTree.encloses_point(self, point: Point) -> Bool {
+  crossings(@root, @edges, point.vector(), edge => F64(edge.delta().cross(point.minus(edge.from))))
+      % 2
+    == 1
+}
 
 // Is odd if the node's edges cross the ray that runs left from the place an odd number of times.
-fn crossings(node: Node, edges: [Segment], place: Vector) -> Int {
+// `side` is positive if the place is to the left of a segment, and negative if it's to the right.
+fn crossings(node: Node, edges: [Segment], place: Vector, side: fn(Segment) -> F64) -> Int {
   // Edges whose rectangle misses the place can't go around it, so one segment can stand for them.
   (low, high) = (node.bounds.low.vector(), node.bounds.high.vector())
   if not (low.x <= place.x <= high.x and low.y <= place.y <= high.y) {
     shortcut = Segment { from: edges[node.first].from, to: edges[node.end - 1].to }
-    return if crosses_ray(shortcut, place) { 1 } else { 0 }
+    return if crosses_ray(shortcut, place, side(shortcut)) { 1 } else { 0 }
   }
 
   match node.halves {
-    :leaf => edges[node.first..node.end].count(edge => crosses_ray(edge, place))
-    :split(before, after) => crossings(before, edges, place) + crossings(after, edges, place)
+    :leaf => edges[node.first..node.end].count(edge => crosses_ray(edge, place, side(edge)))
+    :split(before, after) =>
+      crossings(before, edges, place, side) + crossings(after, edges, place, side)
   }
 }
 
-fn crosses_ray(segment: Segment, place: Vector) -> Bool {
+fn crosses_ray(segment: Segment, place: Vector, side: F64) -> Bool {
   (from, to) = (segment.from.vector(), segment.to.vector())
-  side = (to - from).cross(place - from)
   (from.y <= place.y < to.y and side < 0) or (to.y <= place.y < from.y and side > 0)
 }
 

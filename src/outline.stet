@@ -33,6 +33,9 @@ pub type BadOutline =
   | out_of_range(line: Int)
   | too_few_corners
   | touches_itself(edge: (Int, Int), other: (Int, Int))  // Each edge is the lines of its ends.
+  | hole_too_few_corners(hole: Int)
+  | hole_outside(hole: Int)
+  | hole_in_hole(hole: Int, outer: Int)
 
 pub fn BadOutline.message(self) -> Text {
   match self {
@@ -41,23 +44,47 @@ pub fn BadOutline.message(self) -> Text {
     :too_few_corners => "an outline needs at least three different corners"
     :touches_itself((a, b), (c, d)) =>
       "the edge between lines {a} and {b} touches the edge between lines {c} and {d}"
+    :hole_too_few_corners(hole) => "the hole at line {hole} needs at least three different corners"
+    :hole_outside(hole) => "the hole at line {hole} is not inside the part"
+    :hole_in_hole(hole, outer) => "the hole at line {hole} is inside the hole at line {outer}"
   }
 }
 
-// Reads a corner from each line, as x and y in millimeters. A # begins a comment. A line ends
-// with LF, CR or CR LF.
+// What a file lists for one outline: at least three corners, none of which repeats the one before.
+pub type Listing { hole: Int?, corners: List<Corner> }
+
+// Reads a file that has no holes.
 pub fn Outline.parse(text: Str) -> Outline {
-  var corners = List<Corner>()
+  listed = listings(text)
+  if listed.filter_map(listing => listing.hole).first() is some(line) {
+    fail BadOutline.not_a_point(line)
+  }
+
+  Outline.of(listed[0])
+}
+
+// Reads a corner from each line, as x and y in millimeters, or else the word that begins a hole.
+// A # begins a comment. A line ends with LF, CR or CR LF.
+pub fn listings(text: Str) -> List<Listing> {
+  var listed: List<Listing> = [Listing { hole: none, corners: [] }]
   for index, whole_line in text.replace("\r\n", "\n").replace("\r", "\n").lines() {
     line = index + 1
     words = whole_line.cut('#').0.words().list()
     if words.is_empty() { continue }
+    if words is ["hole"] {
+      listed.push(Listing { hole: line, corners: [] })
+      continue
+    }
+
     [x, y] = words else fail BadOutline.not_a_point(line)
     point = Point { x: parse_coordinate(x, line), y: parse_coordinate(y, line) }
-    corners.push(Corner { point, line })
+    listed[listed.size - 1].corners.push(Corner { point, line })
   }
 
-  Outline.through(corners)
+  is_endless_sheet = listed.size > 1 and listed[0].corners.is_empty()
+  if is_endless_sheet { listed.remove(0) }
+  for edit listing in listed { listing.drop_repeats() }
+  listed
 }
 
 // Rounds to the grid, since drawing programs write more places than a machine can use.
@@ -68,15 +95,27 @@ fn parse_coordinate(word: Str, line: Int) -> Int {
   (number * steps_per_mm).round().to_int() else panic("the number is in range")
 }
 
-// The corners may run either way round, and may repeat the one before.
-fn Outline.through(take listed: List<Corner>) -> Outline {
-  listed.dedup_by(corner => corner.point)
-  if listed.size > 1 and listed[0].point == listed[listed.size - 1].point { _ = listed.pop() }
-  if listed.size < 3 { fail BadOutline.too_few_corners }
+fn Listing.drop_repeats(edit self) {
+  @corners.dedup_by(corner => corner.point)
+  if @corners.size > 1 and @corners[0].point == @corners[@corners.size - 1].point {
+    _ = @corners.pop()
+  }
 
-  outline = Outline.joining(clockwise_from_left(turning_corners(listed)), hole: none)
+  if @hole is some(line) {
+    points = @corners.map(corner => corner.point)
+    if points.all(point => points.first_items(2).has(point)) {
+      fail BadOutline.hole_too_few_corners(line)
+    }
+  } else if @corners.size < 3 {
+    fail BadOutline.too_few_corners
+  }
+}
+
+// The corners may be listed either way round.
+pub fn Outline.of(listing: Listing) -> Outline {
+  outline = Outline.joining(clockwise_from_left(turning_corners(listing.corners)), hole: none)
   outline.fail_if_touching()
-  outline
+  if listing.hole is some(line) { outline.as_hole(line) } else { outline }
 }
 
 // The hole that has the same shape as this part.

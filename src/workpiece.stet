@@ -1,0 +1,119 @@
+// The whole part: its outside, unless it's an endless sheet, and its holes.
+import ./edge_tree { EdgeTree }
+import ./grid { Bounds, Point, Segment }
+import ./outline { BadOutline, Outline }
+
+pub type Workpiece {
+  pub readonly outlines: List<Outline>,  // In the order of their laps: the holes, then the outside.
+  pub readonly tree: EdgeTree,
+  pub readonly edge_lines: List<(Int, Int)>,  // For each edge of that tree.
+  diagonals: EdgeTree,                        // Those of the outlines' rectangles.
+  positions: List<Size>,                      // Of the outline that each diagonal belongs to.
+}
+  // The tree has every edge of every outline.
+  claim @outlines.size > 0
+  claim every outline in @outlines {
+    every edge in outline.tree.edges { @tree.edges.has(edge) }
+  }
+
+pub fn Workpiece.parse(text: Str) -> Workpiece {
+  Workpiece.of(outline.listings(text).map(listing => Outline.of(listing)))
+}
+
+// Takes the outlines in the order of the file.
+pub fn Workpiece.of(take outlines: List<Outline>) -> Workpiece {
+  if outlines[0].hole is none { outlines.push(outlines.remove(0)) }
+
+  workpiece = Workpiece.indexing(outlines)
+  if workpiece.has_holes() {
+    workpiece.fail_if_outlines_touch()
+    workpiece.fail_if_a_hole_is_astray()
+  }
+
+  workpiece
+}
+
+fn Workpiece.indexing(take outlines: List<Outline>) -> Workpiece {
+  require outlines.size > 0
+
+  // A tree needs neighbors in its list to be close together, and a file may list holes at random.
+  var positions: List<Size> = List.filled_by(outlines.size, i => i)
+  positions.sort_by_int(i => z_order(outlines[i].corners[0].point))
+
+  var edges = List<Segment>(), edge_lines = List<(Int, Int)>()
+  for i in positions {
+    edges.extend(outlines[i].tree.edges)
+    for edge in 0..outlines[i].size() { edge_lines.push(outlines[i].edge_lines(edge)) }
+  }
+
+  diagonals = positions.map(i => {
+    bounds = outlines[i].tree.bounds()
+    Segment { from: bounds.low, to: bounds.high }
+  })
+
+  Workpiece {
+    outlines,
+    tree: EdgeTree(edges),
+    edge_lines,
+    diagonals: EdgeTree(diagonals),
+    positions,
+  }
+}
+
+// A point's place on a curve that fills each quarter of the table before it goes on to the next.
+fn z_order(point: Point) -> Int {
+  (x, y) = (point.x + (1 << 28), point.y + (1 << 28))
+  var order = 0
+  for bit in reverse 0..29 { order = 4 * order + 2 * ((x >> bit) & 1) + ((y >> bit) & 1) }
+  order
+}
+
+pub fn Workpiece.has_holes(self) -> Bool { @outlines[0].hole is not none }
+
+fn Workpiece.outside(self) -> read Outline? {
+  if @outlines[@outlines.size - 1].hole is none { @outlines[@outlines.size - 1] } else { none }
+}
+
+// The positions, in order, of the holes whose rectangles hold the point.
+fn Workpiece.holes_near(self, point: Point) -> List<Size> {
+  near = @diagonals.near(Bounds.of(point), 0).map(diagonal => @positions[diagonal])
+  near.filter(i => @outlines[i].hole is not none).sorted()
+}
+
+// Names the first outline in the file that touches a later one.
+fn Workpiece.fail_if_outlines_touch(self) {
+  if @outside() is some(outside) { @fail_if_a_later_one_touches(outside) }
+  for hole in @outlines {
+    if hole.hole is not none { @fail_if_a_later_one_touches(hole) }
+  }
+}
+
+fn Workpiece.fail_if_a_later_one_touches(self, earlier: Outline) {
+  last_line = earlier.corners.map(corner => corner.line).max() else panic("an outline has corners")
+  for i, edge in earlier.tree.edges {
+    touched = @tree.near(edge.bounds(), 0)
+      .filter(j => @edge_lines[j].0 > last_line and edge.touches(@tree.edges[j]))
+    if touched.map(j => @edge_lines[j]).min() is some(lines) {
+      fail BadOutline.touches_itself(earlier.edge_lines(i), lines)
+    }
+  }
+}
+
+// No two outlines touch, so one corner of a hole tells where all of it is.
+fn Workpiece.fail_if_a_hole_is_astray(self) {
+  for hole in @outlines {
+    line = hole.hole else continue
+    if @outside() is some(outside) and not outside.tree.encloses_point(hole.corners[0].point) {
+      fail BadOutline.hole_outside(line)
+    }
+  }
+
+  for i, hole in @outlines {
+    (line, corner) = (hole.hole else continue, hole.corners[0].point)
+    for j in @holes_near(corner) {
+      if j != i and @outlines[j].tree.encloses_point(corner) and @outlines[j].hole is some(outer) {
+        fail BadOutline.hole_in_hole(line, outer)
+      }
+    }
+  }
+}
