@@ -1,5 +1,6 @@
-// The check that a path goes around the outside of the part. The check of its clearance can't tell,
-// since a path that runs inside the part, or circles somewhere else, can be clear of every edge.
+// The check that a lap goes around the outside of the part, or is inside its hole. The check of its
+// clearance can't tell, since a lap that runs in the metal, or circles somewhere else, can be clear
+// of every edge.
 import ./grid { Point, Segment }
 import ./outline { Corner, Outline }
 import ./path { Path }
@@ -10,11 +11,22 @@ pub spec fn starts_outside(path: Path, corners: [Corner]) -> Bool {
   every corner in corners { path.moves[0].from.x < corner.point.x }
 }
 
-// Whether the path begins outside the part, and goes clockwise around it just once. A path that
-// never touches an edge can't go around one corner without going around them all.
+// A hole's edges go once counterclockwise around the path's start. So if it's unbroken and never
+// touches an edge, it's inside that hole all the way.
+pub fn starts_inside(path: Path, hole: Outline) -> Bool {
+  hole.tree.edges.sum(edge => crossing(edge, path.moves[0].from)) == -1
+}
+
+// Whether the path begins inside its hole, or begins outside the part and goes clockwise around it
+// just once. A path that never touches an edge can't go around one corner without going around them
+// all.
 pub fn is_circuit(path: Path, outline: Outline) -> Bool {
-  claim result
-    == (starts_outside(path, outline.corners) and laps(path, outline.corners[0].point) == 1)
+  claim if outline.hole is not none { result == starts_inside(path, outline) }
+  claim if outline.hole is none {
+    result == (starts_outside(path, outline.corners) and laps(path, outline.corners[0].point) == 1)
+  }
+
+  if outline.hole is not none { return starts_inside(path, outline) }
 
   outline.corners.all(corner => path.moves[0].from.x < corner.point.x)
     and laps(path, outline.corners[0].point) == 1

@@ -36,3 +36,11 @@ test "nor does one that goes backward, twice around, beside the part, or round i
   expect not passes(lines([(-9, -3), (-9, 23), (-3, 23), (-3, -3)]))
   expect not passes(once + lines([(23, 23), (-3, 23)]))
 }
+
+test "a hole's lap has to be inside that hole" {
+  hole = Outline.parse("0 0\n0 20\n20 20\n20 0").as_hole(1)
+  expect is_circuit(Path.through(lines([(3, 3), (17, 3), (17, 17), (3, 17)])), hole)
+  expect is_circuit(Path.through(lines([(10, 10)])), hole)
+  expect not is_circuit(Path.through(lines([(-3, -3), (23, -3), (23, 23), (-3, 23)])), hole)
+  expect not is_circuit(Path.through(lines([(23, 10)])), hole)
+}

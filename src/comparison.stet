@@ -2,11 +2,11 @@
 import unicode
 import ./edge_tree { Nearest }
 import ./grid { Radius, mm, tolerance }
-import ./leftover { Leftover }
 import ./measure { Stroke }
 import ./old_offset
 import ./outline { Corner, Outline }
-import ./plan { Plan }
+import ./plan { Plan, Refusal }
+import ./workpiece { Workpiece }
 
 // The old path overshoots every outside corner a little. Beyond this many radii, which is where a
 // corner is sharper than 60 degrees, that's a spike.
@@ -24,7 +24,7 @@ pub data Spike { corner: Corner, distance: F64 }
 // The old path, at a corner or on a move to or from it, came within `clearance` of the part.
 pub data Gouge { corner: Corner, clearance: F64, edge_lines: (Int, Int) }
 
-pub type NewPath = accepted(Measures) | refused(List<Leftover>)
+pub type NewPath = accepted(Measures) | refused(List<Refusal>)
 
 pub data Comparison {
   radius: Radius,
@@ -49,8 +49,9 @@ pub fn Comparison.of(outline: Outline, radius: Radius) -> Comparison {
 }
 
 fn NewPath.of(outline: Outline, radius: Radius) -> NewPath {
-  accepted = Plan.around(outline, radius) catch e { return :refused(e.features) }
-  :accepted(Measures.of(accepted.path.moves.map(move => Stroke.of(move)), outline))
+  workpiece = Workpiece.of([outline]) catch _ { panic("one outline can't clash with another") }
+  accepted = Plan.around(workpiece, radius) catch e { return :refused(e.refusals) }
+  :accepted(Measures.of(accepted.cuts[0].path.moves.map(move => Stroke.of(move)), outline))
 }
 
 fn Measures.of(strokes: [Stroke], outline: Outline) -> Measures {
@@ -130,8 +131,8 @@ pub fn Comparison.text(self) -> Text {
     "{grid.heading(@radius)}\n{unicode.format_table(rows, [:left, :right, :right, :right])}"
   for spike in @spikes { text.add("old: {spike.message()}\n") }
   for gouge in @gouges { text.add("old: {gouge.message(@radius)}\n") }
-  if @new_path is :refused(features) {
-    for feature in features { text.add("new: {feature.message()}\n") }
+  if @new_path is :refused(refusals) {
+    for refusal in refusals { text.add("new: {refusal.message()}\n") }
   }
 
   text

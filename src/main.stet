@@ -13,9 +13,11 @@ import ./made_up { Shape }
 import ./outline { Outline }
 import ./plan { Plan }
 import ./survey
+import ./workpiece { Workpiece }
 
 // Works out the path of a round cutter around a part. An OUTLINE is a file, or - for standard
-// input, with a line of "x y" in millimeters for each corner.
+// input, with a line of "x y" in millimeters for each corner. A line with just "hole" begins
+// the corners of a hole.
 data Options { command: Command }
 
 type Command =
@@ -61,12 +63,22 @@ fn read_outline(file: cli.FileOrDash) -> Outline {
   }
 }
 
-fn path_text(outline: Outline, radius: Radius) -> Text {
-  // There's no text for a part that was refused, and none but its plan's for one that wasn't.
-  claim if succeeds { result == Plan.around(outline, radius).text() }
+fn read_workpiece(file: cli.FileOrDash) -> Workpiece {
+  bytes = io.reader_or_stdin(file.path()).read_all() catch e {
+    fail Failure { exit: :bad_input, messages: ["{e}"] }
+  }
 
-  accepted = Plan.around(outline, radius) catch e {
-    fail Failure { exit: :too_narrow, messages: e.features.map(feature => feature.message()) }
+  Workpiece.parse(bytes.utf8_lossy()) catch e {
+    fail Failure { exit: :bad_input, messages: [e.message()] }
+  }
+}
+
+fn path_text(workpiece: Workpiece, radius: Radius) -> Text {
+  // There's no text for a part that was refused, and none but its plan's for one that wasn't.
+  claim if succeeds { result == Plan.around(workpiece, radius).text() }
+
+  accepted = Plan.around(workpiece, radius) catch e {
+    fail Failure { exit: :too_narrow, messages: e.refusals.map(refusal => refusal.message()) }
   }
 
   accepted.text()
@@ -74,7 +86,7 @@ fn path_text(outline: Outline, radius: Radius) -> Text {
 
 fn run(command: Command) {
   output = match command {
-    :path(file, cutter) => path_text(read_outline(file), in_steps(cutter.radius))
+    :path(file, cutter) => path_text(read_workpiece(file), in_steps(cutter.radius))
     :compare(file, cutter) => Comparison.of(read_outline(file), in_steps(cutter.radius)).text()
     :survey(options) => survey.report(in_steps(options.radius), options.seeds)
     :outline(shape, seed) => made_up.outline_text(shape, seed)

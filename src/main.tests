@@ -220,8 +220,8 @@ test "a cutter of any radius fits a slot of its width, and not one that's 0.001 
       (right, base),
     ]
     file = model.redrawn(corners.map(((x, y)) => vec2(x, y)), edit rng)
-    outline = Outline.parse(file) catch _ { continue }  // A repeated point may touch its edge.
-    text = path_text(outline, in_steps(radius)) catch _ { "" }
+    workpiece = Workpiece.parse(file) catch _ { continue }  // A repeated point may touch its edge.
+    text = path_text(workpiece, in_steps(radius)) catch _ { "" }
     expect (radius, width, not text.is_empty()) == (radius, width, fits)
   }
 }
@@ -231,5 +231,142 @@ test "a reader that goes away ends the tool with 141" with scenarios {
     process = start_command("path ell -r 3")
     process.close_output()
     expect process.wait_for_exit(1m) == 141
+  })
+}
+
+// The outside of the parts that have holes, on lines 1 to 4.
+const blank = "0 0\n0 40\n60 40\n60 0\n"
+
+test "a window is cut first, and a lift leads to the outside" with scenarios {
+  input = "{blank}hole\n10 10\n30 10\n30 30\n10 30\n"
+  stdout = """
+    # radius 3 mm, tolerance 0.001 mm
+    # hole at line 5
+    # 1.2426 mm is left in the inside corner at line 6 (10, 10)
+    # 1.2426 mm is left in the inside corner at line 7 (30, 10)
+    # 1.2426 mm is left in the inside corner at line 8 (30, 30)
+    # 1.2426 mm is left in the inside corner at line 9 (10, 30)
+    line 13 13 27 13
+    line 27 13 27 27
+    line 27 27 13 27
+    line 13 27 13 13
+    lift 13 13 -3 0
+    # outside
+    line -3 0 -3 40
+    arc -3 40 0 43 0 40
+    line 0 43 60 43
+    arc 60 43 63 40 60 40
+    line 63 40 63 0
+    arc 63 0 60 -3 60 0
+    line 60 -3 0 -3
+    arc 0 -3 -3 0 0 0
+
+    """
+  with_tool(() => {
+    expect run_command("path - --radius 3", input: input) == CommandResult { stdout }
+  })
+}
+
+test "a hole in an endless sheet is the only lap" with scenarios {
+  input = "hole # an L, drawn clockwise\n40 10\n10 10\n10 40\n20 40\n20 20\n40 20\n"
+  stdout = """
+    # radius 2 mm, tolerance 0.001 mm
+    # hole at line 1
+    # 0.8284 mm is left in the inside corner at line 2 (40, 10)
+    # 0.8284 mm is left in the inside corner at line 3 (10, 10)
+    # 0.8284 mm is left in the inside corner at line 4 (10, 40)
+    # 0.8284 mm is left in the inside corner at line 5 (20, 40)
+    # 0.8284 mm is left in the inside corner at line 7 (40, 20)
+    line 12 12 38 12
+    line 38 12 38 18
+    line 38 18 20 18
+    arc 20 18 18 20 20 20
+    line 18 20 18 38
+    line 18 38 12 38
+    line 12 38 12 12
+
+    """
+  with_tool(() => {
+    expect run_command("path - --radius 2", input: input) == CommandResult { stdout }
+  })
+}
+
+test "holes that the cutter just fits are cut in the file's order" with scenarios {
+  input = "{blank}hole\n50 20\n56 20\n56 26\n50 26\n\nhole\n10 0.5\n10 6.5\n30 6.5\n30 0.5\n"
+  stdout = """
+    # radius 3 mm, tolerance 0.001 mm
+    # hole at line 5
+    # 1.2426 mm is left in the inside corner at line 6 (50, 20)
+    # 1.2426 mm is left in the inside corner at line 7 (56, 20)
+    # 1.2426 mm is left in the inside corner at line 8 (56, 26)
+    # 1.2426 mm is left in the inside corner at line 9 (50, 26)
+    line 53 23 53 23
+    lift 53 23 13 3.5
+    # hole at line 11
+    # 1.2426 mm is left in the inside corner at line 12 (10, 0.5)
+    # 1.2426 mm is left in the inside corner at line 13 (10, 6.5)
+    # 1.2426 mm is left in the inside corner at line 14 (30, 6.5)
+    # 1.2426 mm is left in the inside corner at line 15 (30, 0.5)
+    line 13 3.5 27 3.5
+    line 27 3.5 13 3.5
+    lift 13 3.5 -3 0
+    # outside
+    line -3 0 -3 40
+    arc -3 40 0 43 0 40
+    line 0 43 60 43
+    arc 60 43 63 40 60 40
+    line 63 40 63 0
+    arc 63 0 60 -3 60 0
+    line 60 -3 0 -3
+    arc 0 -3 -3 0 0 0
+
+    """
+  with_tool(() => {
+    expect run_command("path - --radius 3", input: input) == CommandResult { stdout }
+  })
+}
+
+test "a hole that can't be cut withholds the whole path" with scenarios {
+  with_tool(() => {
+    for (input, exit_code, message) in [
+      (
+        "{blank}hole\n10 10\n20 10\n20 20\n10 20\nhole\n30 10\n50 10\n50 15.9\n30 15.9\n",
+        1,
+        "the hole at line 10 is too small for the cutter",
+      ),
+      (
+        "{blank}hole\n18 35\n18 30\n10 30\n10 10\n30 10\n30 30\n22 30\n22 35\n",
+        1,
+        "in the hole at line 5, the slot between lines 12 and 7 is too narrow",
+      ),
+      (
+        "hole\n0 0\n20 0\n20 8\n24 8\n24 0\n44 0\n44 20\n24 20\n24 12\n20 12\n20 20\n0 20\n",
+        1,
+        "in the hole at line 1, the slot between lines ",
+      ),
+      (
+        "{blank}hole\n5 5\n55 5\n55 35\n5 35\nhole\n20 15\n40 15\n40 25\n20 25\n",
+        2,
+        "the hole at line 10 is inside the hole at line 5",
+      ),
+    ] {
+      result = run_command("path - --radius 3", input: input)
+      expect result.exit_code == exit_code and result.stdout == ""
+      expect result.stderr.starts_with("cutter: {message}") and result.stderr.lines().size == 1
+    }
+  })
+}
+
+test "every outline's refusals are given, in the order of the laps" with scenarios {
+  input = plate("10 20, 11 19, 12 20")
+    + "\nhole\n30 2\n58 2\n58 16\nhole\n14 2\n22 2\n22 10\n14 10\nhole\n2 2\n4 2\n2 4\n"
+  with_tool(() => {
+    result = run_command("path - -r 3", input: input)
+    expect result.exit_code == 1 and result.stdout == ""
+    expect result.stderr.lines().map(line => Text(line.cut_text(" is too").0)) == [
+      "cutter: in the hole at line 8, the slot at line 9",
+      "cutter: the hole at line 17",
+      "cutter: the notch between lines 3 and 5",
+    ]
   })
 }

@@ -6,6 +6,12 @@ import vectors { vec2 }
 import ./grid { Vector }
 import ./outline { Outline }
 import ./path { Move, Path }
+import ./workpiece { Workpiece }
+
+// The part that has just this outline.
+pub fn alone(outline: Outline) -> Workpiece {
+  Workpiece.of([outline]) catch _ { panic("one outline can't clash with another") }
+}
 
 // The distance from a place to the nearest point of the outline.
 pub fn distance_to(outline: Outline, place: Vector) -> F64 {

@@ -1,91 +1,170 @@
 // Decides whether a part can be cut, and if so gives the path.
-import ./circuit { laps, starts_outside }
+import ./circuit { laps, starts_inside, starts_outside }
 import ./clearance { arc_stays_apart, stays_apart }
 import ./grid { Radius, Segment, whole_steps }
 import ./leftover { Leftover }
 import ./outline { Corner, Outline, edge_after }
 import ./path { Path, is_chain }
 import ./rolling
+import ./workpiece { Workpiece }
 
 // Other modules can't make a Plan or change one, so each has come through the checks in `around`.
-pub type Plan {
-  radius: Radius,
+pub type Plan { radius: Radius, pub readonly cuts: List<Cut> }
+
+// The lap for one outline.
+pub type Cut {
+  pub readonly hole: Int?,
   pub readonly path: Path,
   pub readonly inside_corners: List<Leftover>,
 }
   // A narrow feature is never passed off as an inside corner.
   claim every corner in @inside_corners { corner.kind is :inside_corner }
 
-pub data TooNarrow { features: List<Leftover> }
+pub type Refusal = too_small(hole: Int) | feature(hole: Int?, Leftover)
+
+pub data TooNarrow { refusals: List<Refusal> }
 
 // Every point of the segment is at least `gap` from every point of the polygon with these corners.
 spec fn avoids(segment: Segment, corners: [Corner], gap: Int) -> Bool {
   every i in 0..corners.size { stays_apart(segment, edge_after(corners, i), gap) }
 }
 
-pub fn Plan.around(outline: Outline, radius: Radius) -> Plan {
-  // No point of a straight move comes within the radius, less 0.0007 mm, of any point of any edge.
-  claim if succeeds {
-    every move in result.path.moves {
-      if move.center is none {
-        avoids(Segment { from: move.from, to: move.to }, outline.corners, whole_steps(radius) - 7)
+// No point of a straight move comes within the radius, less 0.0007 mm, of any point of any edge.
+spec fn lines_avoid(path: Path, corners: [Corner], radius: Int) -> Bool {
+  every move in path.moves {
+    if move.center is none {
+      avoids(Segment { from: move.from, to: move.to }, corners, radius - 7)
+    }
+  }
+}
+
+// No point of an arc comes within the radius, less 0.0009 mm.
+spec fn arcs_avoid(path: Path, corners: [Corner], radius: Int) -> Bool {
+  every move in path.moves {
+    if move.center is some(center) {
+      every i in 0..corners.size {
+        arc_stays_apart(move.from, move.to, center, edge_after(corners, i), radius - 9)
       }
     }
   }
+}
 
-  // No point of an arc comes within the radius, less 0.0009 mm.
+pub fn Plan.around(workpiece: Workpiece, radius: Radius) -> Plan {
+  // Each outline has its lap, in order.
   claim if succeeds {
-    every move in result.path.moves {
-      if move.center is some(center) {
-        every i in 0..outline.corners.size {
-          arc_stays_apart(
-            move.from,
-            move.to,
-            center,
-            edge_after(outline.corners, i),
-            whole_steps(radius) - 9,
-          )
-        }
+    result.cuts.size == workpiece.outlines.size
+      and every i, outline in workpiece.outlines { result.cuts[i].hole == outline.hole }
+  }
+
+  // Each lap keeps clear of every outline, and not just its own.
+  claim if succeeds {
+    every cut in result.cuts {
+      every outline in workpiece.outlines {
+        lines_avoid(cut.path, outline.corners, whole_steps(radius))
+          and arcs_avoid(cut.path, outline.corners, whole_steps(radius))
       }
     }
   }
 
   // The chords, which `laps` follows, keep clear too, and run without a break along each move.
   claim if succeeds {
-    every move in result.path.moves {
-      is_chain(move.chords(), move.from, move.to)
-        and every chord in move.chords() { avoids(chord, outline.corners, whole_steps(radius) - 7) }
+    every cut in result.cuts {
+      every move in cut.path.moves {
+        is_chain(move.chords(), move.from, move.to) and every outline in workpiece.outlines {
+          every chord in move.chords() { avoids(chord, outline.corners, whole_steps(radius) - 7) }
+        }
+      }
     }
   }
 
-  // The path is on the outside of those edges, and goes once around them.
+  // A hole's lap is inside it. The outside's is outside the part, and goes once around it.
   claim if succeeds {
-    starts_outside(result.path, outline.corners)
-      and laps(result.path, outline.corners[0].point) == 1
+    every i, outline in workpiece.outlines {
+      if outline.hole is not none {
+        starts_inside(result.cuts[i].path, outline)
+      } else {
+        starts_outside(result.cuts[i].path, outline.corners)
+          and laps(result.cuts[i].path, outline.corners[0].point) == 1
+      }
+    }
   }
 
-  lap = rolling.roll(outline, radius) else panic("there's always room outside a part")
+  var cuts = List<Cut>(), refusals = List<Refusal>()
+  for outline in workpiece.outlines {
+    cut = Cut.along(outline, workpiece, radius) catch e {
+      refusals.extend(e.refusals)
+      continue
+    }
+
+    cuts.push(cut)
+  }
+
+  if not refusals.is_empty() { fail TooNarrow { refusals } }
+  Plan { radius, cuts }
+}
+
+fn Cut.along(outline: Outline, workpiece: Workpiece, radius: Radius) -> Cut {
+  lap = rolling.roll(outline, radius) else {
+    hole = outline.hole else panic("there's always room outside a part")
+    fail TooNarrow { refusals: [:too_small(hole)] }
+  }
+
   leftovers = leftover.find_all(lap.wedges, outline, radius)
   features = leftovers.filter(each => each.is_too_narrow())
-  if not features.is_empty() { fail TooNarrow { features } }
+  if not features.is_empty() {
+    fail TooNarrow { refusals: features.map(feature => Refusal.feature(outline.hole, feature)) }
+  }
 
   for move in lap.path.moves {
-    if not clearance.is_clear(move, outline.tree, whole_steps(radius)) {
+    if not clearance.is_clear(move, workpiece.tree, whole_steps(radius)) {
       panic("the path is withheld, since this move is too close to the part: {move.text()}")
     }
   }
 
   if not circuit.is_circuit(lap.path, outline) {
-    panic("the path is withheld, since it doesn't go once around the outside of the part")
+    panic("the path is withheld, since a lap is on the wrong side of its outline, or goes astray")
   }
 
-  Plan { radius, path: lap.path, inside_corners: leftovers }
+  Cut { hole: outline.hole, path: lap.path, inside_corners: leftovers }
+}
+
+// The move with the cutter raised that follows a lap.
+pub fn Plan.lift_after(self, lap: Size) -> Segment? {
+  require lap < @cuts.size
+
+  // There's one between any two laps, from exactly where one ends to where the next begins.
+  claim (result is none) == (lap == @cuts.size - 1)
+  claim if result is some(lift) {
+    lift.from == @cuts[lap].path.moves[@cuts[lap].path.moves.size - 1].to
+      and lift.to == @cuts[lap + 1].path.moves[0].from
+  }
+
+  next = try @cuts.get(lap + 1)
+  Segment { from: @cuts[lap].path.moves[0].from, to: next.path.moves[0].from }
 }
 
 // A line for each move, below comments that say what the path promises.
 pub fn Plan.text(self) -> Text {
   var text = "{grid.heading(@radius)}\n"
-  for corner in @inside_corners { text.add("# {corner.message()}\n") }
-  for move in @path.moves { text.add("{move.text()}\n") }
+  for i, cut in @cuts {
+    if cut.hole is some(line) {
+      text.add("# hole at line {line}\n")
+    } else if @cuts.size > 1 {
+      text.add("# outside\n")
+    }
+
+    for corner in cut.inside_corners { text.add("# {corner.message()}\n") }
+    for move in cut.path.moves { text.add("{move.text()}\n") }
+    if @lift_after(i) is some(lift) { text.add("lift {lift.from.fields()} {lift.to.fields()}\n") }
+  }
+
   text
+}
+
+pub fn Refusal.message(self) -> Text {
+  match self {
+    :too_small(hole) => "the hole at line {hole} is too small for the cutter"
+    :feature(some(hole), feature) => "in the hole at line {hole}, {feature.message()}"
+    :feature(none, feature) => feature.message()
+  }
 }

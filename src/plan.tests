@@ -10,12 +10,13 @@ fn plate(top: Str) -> Outline {
 }
 
 fn narrow_features(outline: Outline, radius: Radius) -> List<Leftover> {
-  if outline.hole is not none {
-    lap = rolling.roll(outline, radius) else panic("the cutter fits")
-    return leftover.find_all(lap.wedges, outline, radius).filter(each => each.is_too_narrow())
+  _ = Plan.around(model.alone(outline), radius) catch e {
+    return e.refusals.map(refusal => {
+      :feature(_, feature) = refusal else panic("the cutter fits")
+      feature
+    })
   }
 
-  _ = Plan.around(outline, radius) catch e { return e.features }
   []
 }
 
@@ -474,8 +475,8 @@ test "the width that's given is between the walls, and other refusals give none"
 }
 
 test "an accepted plan says what's left in each inside corner" {
-  plan = Plan.around(plate("10 20, 20 10, 30 20"), 30_000)
-  expect plan.inside_corners.map(corner => corner.message())
+  cut = Plan.around(model.alone(plate("10 20, 20 10, 30 20")), 30_000).cuts[0]
+  expect cut.inside_corners.map(corner => corner.message())
     == ["1.2426 mm is left in the inside corner at line 4 (20, 10)"]
 }
 
@@ -524,15 +525,34 @@ test "an accepted path never leaves more than it says, or more than a few radii"
   var rng = random.new(seed)
   outline = model.tangle(edit rng, 1, 0)
   radius = rng.choice([300.0, 1_000.0, 2_500.0, 5_000.0, 15_000.0]) else panic("there are radii")
-  plan = Plan.around(outline, radius) catch _ { return }
-  expect model.is_right(plan.path, outline, radius)
+  cut = (Plan.around(model.alone(outline), radius) catch _ { return }).cuts[0]
+  expect model.is_right(cut.path, outline, radius)
 
-  admitted = plan.inside_corners.map(corner => corner.depth).max() else 0.0
+  admitted = cut.inside_corners.map(corner => corner.depth).max() else 0.0
   expect admitted < 4 * radius
   for corner in outline.corners {
     reach = radius + 10 + admitted
-    expect plan.path.moves.any(
+    expect cut.path.moves.any(
       move => (move.from.vector() - corner.point.vector()).length() <= reach
     )
+  }
+}
+
+test "a hole doesn't change the outside's lap or its verdict, however thin the metal is" {
+  solid = "0 0, 0 20, 10 20, 10 19.5, 13.2 19.5, 15.7 22, 15.7 30, 40 30, 40 0"
+
+  // The slot's far wall is looked at behind its foot, at a place that's in this hole.
+  holed = "{solid}, hole, 15 5, 15 21, 30 21, 30 5"
+  for radius in [20_000.0, 30_000.0] {
+    outcomes = [solid, holed].map(file => {
+      workpiece = Workpiece.parse(file.replace(", ", "\n"))
+      plan = Plan.around(workpiece, radius) catch e {
+        return e.refusals.map(refusal => refusal.message())
+      }
+
+      plan.cuts[plan.cuts.size - 1].path.moves.map(move => move.text())
+    })
+
+    expect outcomes[0] == outcomes[1]
   }
 }
