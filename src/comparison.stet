@@ -1,4 +1,4 @@
-// Runs both routines on one outline, measures their paths, and finds the old one's faults.
+// Runs both routines on one part, measures their paths, and finds the old one's faults.
 import unicode
 import ./edge_tree { Nearest }
 import ./grid { Radius, mm, tolerance }
@@ -34,38 +34,53 @@ pub data Comparison {
   new_path: NewPath,
 }
 
-pub fn Comparison.of(outline: Outline, radius: Radius) -> Comparison {
-  // Stroke i follows edge i, and begins at the old path's turn for corner i.
-  turns = old_offset.path(outline.corners.map(corner => corner.point.vector()), radius)
-  strokes =
-    List.filled_by(turns.size, i => Stroke { from: turns[i], to: turns[(i + 1) % turns.size] })
+pub fn Comparison.of(workpiece: Workpiece, radius: Radius) -> Comparison {
+  var strokes = List<Stroke>(), spikes = List<Spike>(), gouges = List<Gouge>()
+  for outline in workpiece.outlines {
+    lap = old_lap(outline, radius)
+    spikes.append(find_spikes(lap, outline, workpiece, radius))
+    gouges.append(find_gouges(lap, outline, workpiece, radius))
+    strokes.append(lap)
+  }
+
   Comparison {
     radius,
-    old_path: Measures.of(strokes, outline),
-    spikes: find_spikes(strokes, outline, radius),
-    gouges: find_gouges(strokes, outline, radius),
-    new_path: NewPath.of(outline, radius),
+    old_path: Measures.of(strokes, workpiece),
+    spikes: spikes.sorted_by(spike => spike.corner.line),
+    gouges: gouges.sorted_by(gouge => gouge.corner.line),
+    new_path: NewPath.of(workpiece, radius),
   }
 }
 
-fn NewPath.of(outline: Outline, radius: Radius) -> NewPath {
-  workpiece = Workpiece.of([outline]) catch _ { panic("one outline can't clash with another") }
-  accepted = Plan.around(workpiece, radius) catch e { return :refused(e.refusals) }
-  :accepted(Measures.of(accepted.cuts[0].path.moves.map(move => Stroke.of(move)), outline))
+// Stroke i follows edge i, and begins at the old path's turn for corner i.
+fn old_lap(outline: Outline, radius: Radius) -> List<Stroke> {
+  turns = old_offset.path(outline.corners.map(corner => corner.point.vector()), radius)
+  List.filled_by(turns.size, i => Stroke { from: turns[i], to: turns[(i + 1) % turns.size] })
 }
 
-fn Measures.of(strokes: [Stroke], outline: Outline) -> Measures {
+fn NewPath.of(workpiece: Workpiece, radius: Radius) -> NewPath {
+  accepted = Plan.around(workpiece, radius) catch e { return :refused(e.refusals) }
+  strokes = accepted.cuts.flat_map(cut => cut.path.moves.map(move => Stroke.of(move)))
+  :accepted(Measures.of(strokes, workpiece))
+}
+
+fn Measures.of(strokes: [Stroke], workpiece: Workpiece) -> Measures {
   var measures = Measures { closest: F64.infinity(), farthest: 0, length: 0 }
   for stroke in strokes {
-    measures.closest = min(measures.closest, stroke.approach(outline).distance)
-    measures.farthest = max(measures.farthest, measure.distance_from_part(stroke.to, outline))
+    measures.closest = min(measures.closest, stroke.approach(workpiece).distance)
+    measures.farthest = max(measures.farthest, measure.distance_from_part(stroke.to, workpiece))
     measures.length += stroke.length()
   }
 
   measures
 }
 
-fn find_spikes(strokes: [Stroke], outline: Outline, radius: Radius) -> List<Spike> {
+fn find_spikes(
+  strokes: [Stroke],
+  outline: Outline,
+  workpiece: Workpiece,
+  radius: Radius,
+) -> List<Spike> {
   var spikes = List<Spike>()
   for i, corner in outline.corners {
     distance = (strokes[i].from - corner.point.vector()).length()
@@ -74,34 +89,44 @@ fn find_spikes(strokes: [Stroke], outline: Outline, radius: Radius) -> List<Spik
     stray = if outline.is_outside_corner(i) {
       distance
     } else {
-      measure.distance_from_part(strokes[i].from, outline)
+      measure.distance_from_part(strokes[i].from, workpiece)
     }
 
     if stray > spike_radii * radius + tolerance { spikes.push(Spike { corner, distance }) }
   }
 
-  spikes.sorted_by(spike => spike.corner.line)
+  spikes
 }
 
 // Each move that's too close is put down to one of its two corners: the one whose own turn is too
 // close, or else the one that's nearer to the damage. A corner is listed once, at its worst.
-fn find_gouges(strokes: [Stroke], outline: Outline, radius: Radius) -> List<Gouge> {
+fn find_gouges(
+  strokes: [Stroke],
+  outline: Outline,
+  workpiece: Workpiece,
+  radius: Radius,
+) -> List<Gouge> {
   least = radius - tolerance
   var gouges = List<Gouge>()
   for i, stroke in strokes {
-    nearest = stroke.approach(outline)
+    nearest = stroke.approach(workpiece)
     if nearest.distance >= least { continue }
 
-    damaged = outline.edge(nearest.edge)
+    damaged = workpiece.tree.edges[nearest.edge]
     blamed = [stroke.from, stroke.to].find_min_by(turn => {
-      (measure.distance_from_part(turn, outline) >= least, measure.distance_to_edge(turn, damaged))
+      (
+        measure.distance_from_part(turn, workpiece) >= least,
+        measure.distance_to_edge(turn, damaged),
+      )
     }) else panic("a move has ends")
 
-    gouges.push(Gouge.at(i + blamed, nearest, outline))
+    gouges.push(Gouge.at(outline.corner(i + blamed), nearest, workpiece))
 
     // A turn that's too close is a fault of its corner, even if neither move is put down to it.
-    at_turn = Stroke { from: stroke.to, to: stroke.to }.approach(outline)
-    if at_turn.distance < least { gouges.push(Gouge.at(i + 1, at_turn, outline)) }
+    at_turn = Stroke { from: stroke.to, to: stroke.to }.approach(workpiece)
+    if at_turn.distance < least {
+      gouges.push(Gouge.at(outline.corner(i + 1), at_turn, workpiece))
+    }
   }
 
   gouges.sort_by(gouge => (gouge.corner.line, gouge.clearance))
@@ -109,12 +134,8 @@ fn find_gouges(strokes: [Stroke], outline: Outline, radius: Radius) -> List<Goug
   gouges
 }
 
-fn Gouge.at(corner: Int, nearest: Nearest, outline: Outline) -> Gouge {
-  Gouge {
-    corner: outline.corner(corner),
-    clearance: nearest.distance,
-    edge_lines: outline.edge_lines(nearest.edge),
-  }
+fn Gouge.at(corner: Corner, nearest: Nearest, workpiece: Workpiece) -> Gouge {
+  Gouge { corner, clearance: nearest.distance, edge_lines: workpiece.edge_lines[nearest.edge] }
 }
 
 pub fn Comparison.text(self) -> Text {

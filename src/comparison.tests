@@ -3,7 +3,7 @@ import random
 import ./model
 
 fn compared(corners: Str, radius: Radius) -> Comparison {
-  Comparison.of(Outline.parse(corners.replace(", ", "\n")), radius)
+  Comparison.of(Workpiece.parse(corners.replace(", ", "\n")), radius)
 }
 
 test "square corners are no fault, and both paths keep one radius away" {
@@ -66,7 +66,7 @@ test "a corner that cuts into the part is named even if both of its neighbors do
 test "no move of the old path comes too close without one of its corners being named" (seed: u32) {
   var rng = random.new(seed)
   (outline, radius) = (model.tangle(edit rng, 1, 0.3), F64(rng.between(100, 8_000)))
-  found = Comparison.of(outline, radius)
+  found = Comparison.of(model.alone(outline), radius)
   turns = old_offset.path(outline.corners.map(corner => corner.point.vector()), radius)
   for i, turn in turns {
     for eighths in 0..8 {
@@ -97,7 +97,7 @@ test "each corner where the old path turns too close is named, with at least tha
 ) {
   var rng = random.new(seed)
   (outline, radius) = (model.tangle(edit rng, 1, 0.3), F64(rng.between(100, 8_000)))
-  gouges = Comparison.of(outline, radius).gouges
+  gouges = Comparison.of(model.alone(outline), radius).gouges
   turns = old_offset.path(outline.corners.map(corner => corner.point.vector()), radius)
   for i, turn in turns {
     distance = model.approach(outline, turn, turn)
@@ -131,7 +131,7 @@ test "the spikes are just the corners where the old path turns over two radii ou
   }
 
   expected.sort_by(spike => spike.0)
-  spikes = Comparison.of(outline, radius).spikes
+  spikes = Comparison.of(model.alone(outline), radius).spikes
   expect spikes.map(spike => spike.corner.line) == expected.map(spike => spike.0)
   for i, spike in spikes { expect spike.distance.is_near(expected[i].1, 0.1) }
 }
@@ -140,7 +140,7 @@ test "no corner is named for a gouge unless its own turn or one of its moves mad
   var rng = random.new(seed)
   (outline, radius) = (model.tangle(edit rng, 1, 0.3), F64(rng.between(100, 8_000)))
   turns = old_offset.path(outline.corners.map(corner => corner.point.vector()), radius)
-  for gouge in Comparison.of(outline, radius).gouges {
+  for gouge in Comparison.of(model.alone(outline), radius).gouges {
     i = outline.corners.find(gouge.corner) else panic("it's a corner of the outline")
     expect gouge.clearance < radius - 10
     expect [-1, 0, 1].any(step => {
@@ -161,4 +161,47 @@ test "the report of a refused part names the feature, and a gouge of a whole rad
       + "between lines 6 and 7"
   expect right.starts_with("old: at line 5 (12, 8) it cuts a whole radius or more into the part")
   expect feature.starts_with("new: the slot between lines 3 and 6 is too narrow")
+}
+
+test "in a hole that's too small, the old path is in the metal and the new one is refused" {
+  lines = compared("hole, 0 0, 2 0, 2 2, 0 2", 30_000).text().lines()
+  expect lines[2..4] == ["old     0.000     0.000  16.000", "new   refused"]
+  expect lines[4].starts_with("old: at line 2 (0, 0) it cuts a whole radius or more into the part")
+  expect lines[8..] == ["new: the hole at line 1 is too small for the cutter"]
+}
+
+test "faults are listed by line for all outlines together, the spikes first" {
+  // The outside and the hole each have a sharp point and a small chamfer in an inside corner.
+  found = compared(
+    "0 0, 0 99, 70 99, 70 81, 71 80, 90 80, 200 60, 90 40, 90 0, "
+      + "hole, 10 10, 28 10, 30 30, 32 10, 60 10, 60 69, 59 70, 10 70",
+    30_000,
+  )
+  expect found.spikes.map(spike => spike.corner.line) == [7, 13]
+  expect found.gouges.map(gouge => gouge.corner.line) == [4, 5, 16, 17]
+}
+
+// The model measures each outline by itself.
+test "the old laps are measured against the whole part" (seed: u32) {
+  var rng = random.new(seed)
+  (workpiece, radius) = (model.perforated(edit rng), F64(rng.between(100, 30_000)))
+  var closest = F64.infinity(), farthest = 0.0, length = 0.0
+  for outline in workpiece.outlines {
+    turns = old_offset.path(outline.corners.map(corner => corner.point.vector()), radius)
+    for i, turn in turns {
+      next = turns[(i + 1) % turns.size]
+      closest = min(closest, model.approach_to_part(workpiece, turn, next))
+      farthest = max(farthest, model.approach_to_part(workpiece, turn, turn))
+      length += (next - turn).length()
+    }
+  }
+
+  found = Comparison.of(workpiece, radius)
+  expect found.old_path.closest.is_near(closest, 0.01)
+  expect found.old_path.farthest.is_near(farthest, 0.01)
+  expect found.old_path.length.is_near(length, 0.01)
+  expect found.gouges.is_empty() == (closest >= radius - 10)
+  if found.new_path is :accepted(measures) {
+    expect measures.closest.is_near(radius, 10) and measures.farthest.is_near(radius, 10)
+  }
 }

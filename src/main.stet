@@ -10,7 +10,6 @@ import system
 import ./comparison { Comparison }
 import ./grid { Radius, steps_per_mm }
 import ./made_up { Shape }
-import ./outline { Outline }
 import ./plan { Plan }
 import ./survey
 import ./workpiece { Workpiece }
@@ -53,16 +52,6 @@ data Failure { exit: Exit, messages: List<Text> }
 // The rounding only takes off the product's own error, so that 0.07 mm is 700 steps exactly.
 fn in_steps(radius: RadiusInMm) -> Radius { (radius * steps_per_mm).round_to(6) }
 
-fn read_outline(file: cli.FileOrDash) -> Outline {
-  bytes = io.reader_or_stdin(file.path()).read_all() catch e {
-    fail Failure { exit: :bad_input, messages: ["{e}"] }
-  }
-
-  Outline.parse(bytes.utf8_lossy()) catch e {
-    fail Failure { exit: :bad_input, messages: [e.message()] }
-  }
-}
-
 fn read_workpiece(file: cli.FileOrDash) -> Workpiece {
   bytes = io.reader_or_stdin(file.path()).read_all() catch e {
     fail Failure { exit: :bad_input, messages: ["{e}"] }
@@ -87,7 +76,7 @@ fn path_text(workpiece: Workpiece, radius: Radius) -> Text {
 fn run(command: Command) {
   output = match command {
     :path(file, cutter) => path_text(read_workpiece(file), in_steps(cutter.radius))
-    :compare(file, cutter) => Comparison.of(read_outline(file), in_steps(cutter.radius)).text()
+    :compare(file, cutter) => Comparison.of(read_workpiece(file), in_steps(cutter.radius)).text()
     :survey(options) => survey.report(in_steps(options.radius), options.seeds)
     :outline(shape, seed) => made_up.outline_text(shape, seed)
   }

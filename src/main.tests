@@ -370,3 +370,19 @@ test "every outline's refusals are given, in the order of the laps" with scenari
     ]
   })
 }
+
+test "a comparison covers every lap" with scenarios {
+  input = "{blank}hole\n10 10\n25 10\n30 22\n35 10\n50 10\n50 28\n10 28\n"
+  stdout = """
+    # radius 2 mm, tolerance 0.001 mm
+    path  closest  farthest   length
+    old     0.800     2.828  336.267
+    new     2.000     2.000  327.937
+    old: at line 8 (30, 22) it shoots 5.2 mm from the corner
+    old: at line 8 (30, 22) it cuts 1.2 mm into the part, at the edge between lines 11 and 12
+
+    """
+  with_tool(() => {
+    expect run_command("compare - --radius 2", input: input) == CommandResult { stdout }
+  })
+}

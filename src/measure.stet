@@ -4,8 +4,8 @@ import math { tau }
 import vectors { Vec2 }
 import ./edge_tree { EdgeTree, Nearest }
 import ./grid { Bounds, Segment, Vector }
-import ./outline { Outline }
 import ./path { Move }
+import ./workpiece { Workpiece }
 
 // A move of either routine. One with a center is a clockwise arc.
 pub data Stroke { from: Vector, to: Vector, center: Vector? = none }
@@ -19,21 +19,21 @@ pub fn Stroke.length(self) -> F64 {
   (@from - center).length() * @swing(center, @to)
 }
 
-// The stroke's closest approach to the part, which is 0 if it touches it or is inside it.
-pub fn Stroke.approach(self, outline: Outline) -> Nearest {
+// The stroke's closest approach to the part, which is 0 if it touches it or is in the metal.
+pub fn Stroke.approach(self, workpiece: Workpiece) -> Nearest {
   (low, high, bulge) = (@from.min(@to), @from.max(@to), @bulge())
-  nearest = outline.tree.nearest(
+  nearest = workpiece.tree.nearest(
     edge => @distance_to(edge),
     bounds => max(gap(low, high, bounds) - bulge, 0.0),
   )
 
-  if outline.tree.encloses(@from) { Nearest { ..nearest, distance: 0 } } else { nearest }
+  if workpiece.has_metal_at(@from) { Nearest { ..nearest, distance: 0 } } else { nearest }
 }
 
-// This is 0 for a place inside the part.
-pub fn distance_from_part(place: Vector, outline: Outline) -> F64 {
+// This is 0 for a place in the metal.
+pub fn distance_from_part(place: Vector, workpiece: Workpiece) -> F64 {
   // The side of the nearest edge wouldn't do, since floats can't always tell which edge that is.
-  if outline.tree.encloses(place) { 0 } else { distance_to_edges(place, outline.tree) }
+  if workpiece.has_metal_at(place) { 0 } else { distance_to_edges(place, workpiece.tree) }
 }
 
 pub fn distance_to_edges(place: Vector, tree: EdgeTree) -> F64 {

@@ -2,9 +2,10 @@ import random
 import vectors { vec2 }
 import ./grid { Point }
 import ./model
+import ./outline { Outline }
 
 fn approach_of(stroke: Stroke) -> F64 {
-  square = Outline.parse("0 0\n0 0.01\n0.01 0.01\n0.01 0") catch _ { panic("it's a square") }
+  square = Workpiece.parse("0 0\n0 0.01\n0.01 0.01\n0.01 0") catch _ { panic("it's a square") }
   stroke.approach(square).distance.round_to(6)
 }
 
@@ -28,6 +29,7 @@ test "an arc is measured on the side that it takes" {
 test "the approach agrees with samples along the move" (seed: u32, is_arc: Bool) {
   var rng = random.new(seed)
   outline = model.tangle(edit rng, 1, 0.3)
+  workpiece = model.alone(outline)
   center = Point { x: rng.between(-90_000, 150_000), y: rng.between(-90_000, 150_000) }
   radius = 1_000 + 40_000 * rng.float()
   ends = List.filled_by(2, _ => {
@@ -40,13 +42,15 @@ test "the approach agrees with samples along the move" (seed: u32, is_arc: Bool)
   for i in 0..=200 {
     place = model.place_along(move, F64(i) / 200)
     distance = if model.is_inside(outline, place) { 0.0 } else { model.distance_to(outline, place) }
-    expect distance_from_part(place, outline).is_near(distance, 1e-6)
+    expect distance_from_part(place, workpiece).is_near(distance, 1e-6)
     sampled = min(sampled, distance)
   }
 
   // Rounding may leave an arc's ends at radii that differ by a step and a half.
   stroke = Stroke.of(move)
-  expect sampled - stroke.length() / 400 - 1.5 <= stroke.approach(outline).distance <= sampled + 1.5
+  expect sampled - stroke.length() / 400 - 1.5
+    <= stroke.approach(workpiece).distance
+    <= sampled + 1.5
 }
 
 // Paths turn level with a corner, where floats can't tell which of its two edges is the nearer.
@@ -57,6 +61,7 @@ test "a place that's level with a corner is measured on the right side of the ou
 
   // It may touch itself.
   outline = Outline.parse(model.redrawn(corners, edit rng)) catch _ { return }
+  workpiece = model.alone(outline)
   for _ in 0..200 {
     edge = outline.edge(rng.below(outline.size()))
     corner = if rng.chance(0.5) { edge.from } else { edge.to }
@@ -65,6 +70,6 @@ test "a place that's level with a corner is measured on the right side of the ou
     place = corner.vector() + along.perpendicular() * out + along * (rng.float() - 0.5).powi(5)
 
     distance = if model.is_inside(outline, place) { 0.0 } else { model.distance_to(outline, place) }
-    expect distance_from_part(place, outline).is_near(distance, 1e-6)
+    expect distance_from_part(place, workpiece).is_near(distance, 1e-6)
   }
 }

@@ -37,11 +37,23 @@ pub fn is_inside(outline: Outline, place: Vector) -> Bool {
   crossings % 2 == 1
 }
 
-// How near a straight move comes to the part. If it crosses no edge, it's nearest at one of its own
-// ends, or across from a corner.
+// How near a straight move comes to a part with no holes.
 pub fn approach(outline: Outline, from: Vector, to: Vector) -> F64 {
-  if is_inside(outline, from) { return 0 }
+  if is_inside(outline, from) { 0 } else { approach_to_edges(outline, from, to) }
+}
 
+// And to any part.
+pub fn approach_to_part(workpiece: Workpiece, from: Vector, to: Vector) -> F64 {
+  if workpiece.outlines.all(outline => is_inside(outline, from) == (outline.hole is none)) {
+    return 0
+  }
+
+  workpiece.outlines.map(outline => approach_to_edges(outline, from, to)).min()
+    else panic("a part has an outline")
+}
+
+// If a move crosses no edge, it's nearest at one of its own ends, or across from a corner.
+fn approach_to_edges(outline: Outline, from: Vector, to: Vector) -> F64 {
   var nearest = min(distance_to(outline, from), distance_to(outline, to))
   for edge in outline.tree.edges {
     (a, b, along) = (edge.from.vector(), edge.to.vector(), to - from)
@@ -124,6 +136,26 @@ pub fn tangle(edit rng: Rng, cell: F64, angle: F64) -> Outline {
 
   // Rounding can make a sliver touch itself.
   drawn(cells, cell, angle) else drawn(cells, cell, 0) else panic("scaling keeps it valid")
+}
+
+// A plate or an endless sheet, with holes in no order. Each is a few corners around the middle of
+// its own square, and may come very close to the next.
+pub fn perforated(edit rng: Rng) -> Workpiece {
+  var file = Text(if rng.chance(0.7) { "0 0\n0 60\n60 60\n60 0\n" } else { "" })
+  var squares = List.filled_by(9, i => vec2(F64(i % 3), F64(i / 3)) * 20 + vec2(10.0, 10.0))
+  rng.shuffle(edit squares)
+  dent = rng.float().powi(2) * 0.9
+  for middle in squares[..rng.between(1, 9)] {
+    file.add("hole\n")
+    (count, start) = (rng.between(3, 10), rng.float())
+    for i in 0..count {
+      angle = start + tau * F64(i) / F64(count)
+      corner = middle + vec2(angle.cos(), angle.sin()) * (9.999 * (1 - dent * rng.float()))
+      file.add("{corner.x} {corner.y}\n")
+    }
+  }
+
+  Workpiece.parse(file) catch _ { panic("the holes are apart") }
 }
 
 fn drawn(cells: [(Int, Int)], cell: F64, angle: F64) -> Outline? {

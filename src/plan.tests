@@ -556,3 +556,22 @@ test "a hole doesn't change the outside's lap or its verdict, however thin the m
     expect outcomes[0] == outcomes[1]
   }
 }
+
+test "each hole of an accepted part has its own right lap, and lifts join them" (seed: u32) {
+  var rng = random.new(seed)
+  (workpiece, radius) = (model.perforated(edit rng), F64(rng.between(100, 30_000)))
+  plan = Plan.around(workpiece, radius) catch _ { return }
+  for i, outline in workpiece.outlines {
+    path = plan.cuts[i].path
+    if outline.hole is none {
+      expect model.is_right(path, outline, radius)
+    } else {
+      expect model.is_right_inside(path, outline, radius)
+    }
+  }
+
+  moves =
+    plan.text().lines().filter(line => not line.starts_with("#")).map(line => line.words().list())
+  expect moves.count(move => move[0] == "lift") == workpiece.outlines.size - 1
+  for i in 1..moves.size { expect moves[i][1..3] == moves[i - 1][3..5] }
+}

@@ -3,7 +3,7 @@ import unicode
 import ./comparison { Comparison, cell }
 import ./grid { Radius }
 import ./made_up { Shape }
-import ./outline { Outline }
+import ./workpiece { Workpiece }
 
 // Returns a table with a row for each shape and each seed from 1 to `seeds`, and then the totals.
 pub fn report(radius: Radius, seeds: Int) -> Text {
@@ -16,11 +16,11 @@ pub fn report(radius: Radius, seeds: Int) -> Text {
   var spiked = 0, gouged = 0, refused = 0
   for shape in Shape.all {
     for seed in 1..=seeds {
-      outline = Outline.parse(made_up.outline_text(shape, seed)) catch e {
+      workpiece = Workpiece.parse(made_up.outline_text(shape, seed)) catch e {
         panic("a made-up outline isn't valid: {e.message()}")
       }
 
-      found = Comparison.of(outline, radius)
+      found = Comparison.of(workpiece, radius)
       rows.push([shape.name, "{seed}"] + cells(found))
       if not found.spikes.is_empty() { spiked += 1 }
       if not found.gouges.is_empty() { gouged += 1 }

@@ -5,7 +5,7 @@ test "each row is that outline's comparison, and the totals add up the rows" {
 
   for i, row in rows {
     (shape, seed) = (Shape.all[i / 2], i % 2 + 1)
-    found = Comparison.of(Outline.parse(made_up.outline_text(shape, seed)), 30_000)
+    found = Comparison.of(Workpiece.parse(made_up.outline_text(shape, seed)), 30_000)
     expect row[..3].join(" ") == "{shape.name} {seed} {cell(found.old_path.closest)}"
     expect row[4..6].join(" ") == "{found.spikes.size} {found.gouges.size}"
     expect row[6..].join(" ")

@@ -1,6 +1,6 @@
 // The whole part: its outside, unless it's an endless sheet, and its holes.
 import ./edge_tree { EdgeTree }
-import ./grid { Bounds, Point, Segment }
+import ./grid { Bounds, Point, Segment, Vector }
 import ./outline { BadOutline, Outline }
 
 pub type Workpiece {
@@ -72,6 +72,16 @@ pub fn Workpiece.has_holes(self) -> Bool { @outlines[0].hole is not none }
 
 fn Workpiece.outside(self) -> read Outline? {
   if @outlines[@outlines.size - 1].hole is none { @outlines[@outlines.size - 1] } else { none }
+}
+
+pub fn Workpiece.has_metal_at(self, place: Vector) -> Bool {
+  if @outside() is some(outside) and not outside.has_metal_at(place) { return false }
+
+  // The old path's spikes can end far off the grid, where there are no holes.
+  (low, high) = (@tree.bounds().low.vector(), @tree.bounds().high.vector())
+  if place.max(low).min(high) != place { return true }
+
+  @holes_near(Point.nearest(place)).all(i => @outlines[i].has_metal_at(place))
 }
 
 // The positions, in order, of the holes whose rectangles hold the point.
