@@ -29,7 +29,7 @@ test "a feature is of the same kind from either end" (turns: List<Turn>) {
   expect kind_of(degrees) == kind_of(degrees.reversed())
 }
 
-fn hole(corners: Str) -> Outline { Outline.parse(corners.replace(", ", "\n")).as_hole(0) }
+fn hole(corners: Str) -> Outline { model.outline_of(corners.replace(", ", "\n")).as_hole(0) }
 
 fn narrow_features(outline: Outline, radius: Radius) -> List<Leftover> {
   lap = rolling.roll(outline, radius) else panic("the cutter fits")
@@ -68,7 +68,7 @@ test "a small hole is judged by the same rules, however it's drawn" (seed: u32) 
     expect (corners, verdict(plain)) == (corners, expected)
 
     file = model.redrawn(plain.corners.map(corner => corner.point.vector() / 10_000), edit rng)
-    redrawn = Outline.parse(file) catch _ { continue }  // A repeated point may touch its edge.
+    redrawn = model.outline_of(file) catch _ { continue }  // A repeated point may touch its edge.
     expect (corners, verdict(redrawn.as_hole(0))) == (corners, expected)
   }
 }
@@ -88,7 +88,7 @@ test "a groove beside a window's wall is judged by its width, however low the wi
   expect verdict(plain) == expected
 
   file = model.redrawn(plain.corners.map(corner => corner.point.vector() / 10_000), edit rng)
-  redrawn = Outline.parse(file) catch _ { return }  // A repeated point may touch its edge.
+  redrawn = model.outline_of(file) catch _ { return }  // A repeated point may touch its edge.
   expect verdict(redrawn.as_hole(0)) == expected
 }
 

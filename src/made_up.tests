@@ -1,7 +1,7 @@
-import ./outline { Outline }
+import ./model
 
 test "every made-up outline is a valid one" (shape: Shape, seed: Int) {
-  expect Outline.parse(outline_text(shape, seed)) succeeds
+  expect model.outline_of(outline_text(shape, seed)) succeeds
 }
 
 test "a seed always gives the same outline, and another seed gives another" {

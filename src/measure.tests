@@ -2,7 +2,6 @@ import random
 import vectors { vec2 }
 import ./grid { Point }
 import ./model
-import ./outline { Outline }
 
 fn approach_of(stroke: Stroke) -> F64 {
   square = Workpiece.parse("0 0\n0 0.01\n0.01 0.01\n0.01 0") catch _ { panic("it's a square") }
@@ -60,7 +59,7 @@ test "a place that's level with a corner is measured on the right side of the ou
   corners = model.tangle(edit rng, cell, 0).corners.map(corner => corner.point.vector() / 10_000)
 
   // It may touch itself.
-  outline = Outline.parse(model.redrawn(corners, edit rng)) catch _ { return }
+  outline = model.outline_of(model.redrawn(corners, edit rng)) catch _ { return }
   workpiece = model.alone(outline)
   for _ in 0..200 {
     edge = outline.edge(rng.below(outline.size()))

@@ -8,6 +8,12 @@ import ./outline { Outline }
 import ./path { Move, Path }
 import ./workpiece { Workpiece }
 
+// Reads a file that has just one outline.
+pub fn outline_of(file: Str) -> Outline {
+  [only] = Workpiece.parse(file).outlines else panic("the file has one outline")
+  only
+}
+
 // The part that has just this outline.
 pub fn alone(outline: Outline) -> Workpiece {
   Workpiece.of([outline]) catch _ { panic("one outline can't clash with another") }
@@ -161,7 +167,7 @@ pub fn perforated(edit rng: Rng) -> Workpiece {
 fn drawn(cells: [(Int, Int)], cell: F64, angle: F64) -> Outline? {
   corners =
     cells.map(((x, y)) => vec2(F64(x), F64(y)).rotate(vec2(angle.cos(), angle.sin())) * cell)
-  Outline.parse(corners.map(corner => "{corner.x} {corner.y}").join("\n")) catch _ { none }
+  outline_of(corners.map(corner => "{corner.x} {corner.y}").join("\n")) catch _ { none }
 }
 
 // The file of the same part, drawn in another way. It's turned and moved, and may be mirrored,

@@ -53,16 +53,6 @@ pub fn BadOutline.message(self) -> Text {
 // What a file lists for one outline: at least three corners, none of which repeats the one before.
 pub type Listing { hole: Int?, corners: List<Corner> }
 
-// Reads a file that has no holes.
-pub fn Outline.parse(text: Str) -> Outline {
-  listed = listings(text)
-  if listed.filter_map(listing => listing.hole).first() is some(line) {
-    fail BadOutline.not_a_point(line)
-  }
-
-  Outline.of(listed[0])
-}
-
 // Reads a corner from each line, as x and y in millimeters, or else the word that begins a hole.
 // A # begins a comment. A line ends with LF, CR or CR LF.
 pub fn listings(text: Str) -> List<Listing> {

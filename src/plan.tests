@@ -6,7 +6,7 @@ import ./model
 
 // A plate whose top edge, at y = 20, has these corners in it. The first of them is on line 3.
 fn plate(top: Str) -> Outline {
-  Outline.parse("0 0, 0 20, {top}, 60 20, 60 0".replace(", ", "\n"))
+  model.outline_of("0 0, 0 20, {top}, 60 20, 60 0".replace(", ", "\n"))
 }
 
 fn narrow_features(outline: Outline, radius: Radius) -> List<Leftover> {
@@ -66,7 +66,7 @@ fn expect_however_drawn(top: Str, expected: Str, edit rng: random.Rng) {
   expect (top, verdict(top)) == (top, expected)
   for _ in 0..4 {
     file = model.redrawn(plate_corners(top), edit rng)
-    outline = Outline.parse(file) catch _ { continue }  // A sharp corner may touch itself.
+    outline = model.outline_of(file) catch _ { continue }  // A sharp corner may touch itself.
     kinds = narrow_features(outline, 30_000).map(feature => feature.kind.name)
     expect (top, if kinds.is_empty() { "accepted" } else { kinds.join(" ") }) == (top, expected)
   }
@@ -82,7 +82,7 @@ fn expect_in_a_hole(top: Str, expected: Str, edit rng: random.Rng) {
     + [vec2(120.0, 20.0), vec2(120.0, 99.0), vec2(-60.0, 99.0), vec2(-60.0, 20.0)]
   at_left = corners.map(corner => "{corner.y} {-corner.x}").join("\n")
   for file in [at_left, model.redrawn(corners, edit rng), model.redrawn(corners, edit rng)] {
-    outline = Outline.parse(file) catch _ { continue }
+    outline = model.outline_of(file) catch _ { continue }
     kinds = narrow_features(outline.as_hole(0), 30_000).map(feature => feature.kind.name)
     expect (file, if kinds.is_empty() { "accepted" } else { kinds.join(" ") }) == (file, expected)
   }
@@ -138,7 +138,7 @@ test "a verdict is the same when any corner is a huddle of points" (seed: u32) {
       }
 
       file = corners.map(corner => "{corner.x} {corner.y}").join("\n")
-      outline = Outline.parse(file) catch _ { continue }  // The huddle may touch itself.
+      outline = model.outline_of(file) catch _ { continue }  // The huddle may touch itself.
       kinds = narrow_features(outline, 30_000).map(feature => feature.kind.name)
       expect (file, if kinds.is_empty() { "accepted" } else { kinds.join(" ") }) == (file, expected)
     }
@@ -149,7 +149,7 @@ test "the slot that was refused only if it lay square is refused at every angle"
   angle = F64(each(0..90)).to_radians()
   turned = plate_corners("10 20, 10 19, 12.5 19, 15 19, 15 20")
     .map(corner => corner.rotate(vec2(angle.cos(), angle.sin())))
-  outline = Outline.parse(turned.map(corner => "{corner.x} {corner.y}").join("\n"))
+  outline = model.outline_of(turned.map(corner => "{corner.x} {corner.y}").join("\n"))
   expect narrow_features(outline, 30_000)
       .map(feature => (feature.corners.0.line, feature.corners.1.line))
     == [(3, 7)]
@@ -410,7 +410,7 @@ test "reading down between the lines that are named passes through just the feat
   start = each(0..10) % corners.size
   lines = corners[start..] + corners[..start]
 
-  [feature] = narrow_features(Outline.parse(lines.join("\n")), 30_000) else panic("there's one")
+  [feature] = narrow_features(model.outline_of(lines.join("\n")), 30_000) else panic("there's one")
   message = feature.message()
   ["the", _, "between", "lines", first, "and", last, ..] =
     message.words().list() else panic("it names two lines")
@@ -493,7 +493,7 @@ test "at any angle, just the slots that are narrower than the cutter are named" 
   corners.extend([(60, 20), (60, 0)])
   angle = 7 * rng.float()
   turned = corners.map(((x, y)) => vec2(x, y).rotate(vec2(angle.cos(), angle.sin())))
-  outline = Outline.parse(turned.map(corner => "{corner.x} {corner.y}").join("\n"))
+  outline = model.outline_of(turned.map(corner => "{corner.x} {corner.y}").join("\n"))
 
   features = narrow_features(outline, 30_000)
   expect features.map(feature => (feature.corners.0.line, feature.corners.1.line)).sorted()
@@ -515,7 +515,7 @@ test "a tangle is accepted or refused alike, however it's drawn" (seed: u32) {
 
   corners = outline.corners.map(corner => corner.point.vector() / 10_000)
   for _ in 0..3 {
-    redrawn = Outline.parse(model.redrawn(corners, edit rng)) catch _ { continue }
+    redrawn = model.outline_of(model.redrawn(corners, edit rng)) catch _ { continue }
     expect narrow_features(redrawn, radius).is_empty() == is_accepted
   }
 }

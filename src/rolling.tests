@@ -7,11 +7,11 @@ import ./made_up { Shape }
 import ./model
 
 fn moves_around(corners: Str, radius: Radius) -> List<Text> {
-  moves(Outline.parse(corners.replace(", ", "\n")), radius)
+  moves(model.outline_of(corners.replace(", ", "\n")), radius)
 }
 
 fn moves_inside(corners: Str, radius: Radius) -> List<Text> {
-  moves(Outline.parse(corners.replace(", ", "\n")).as_hole(1), radius)
+  moves(model.outline_of(corners.replace(", ", "\n")).as_hole(1), radius)
 }
 
 fn moves(outline: Outline, radius: Radius) -> List<Text> {
@@ -73,7 +73,7 @@ fn expect_right_lap(outline: Outline, radius: Radius) {
 
 test "the lap of a made-up outline is right" (shape: Shape, seed: u32) {
   var rng = random.new(seed)
-  expect_right_lap(Outline.parse(made_up.outline_text(shape, seed)), 100 + 149_900 * rng.float())
+  expect_right_lap(model.outline_of(made_up.outline_text(shape, seed)), 100 + 149_900 * rng.float())
 }
 
 test "the lap of a tangle is right when gaps are exactly the cutter's width" (seed: u32) {
@@ -104,7 +104,7 @@ test "the lap of a finely divided outline is right" (seed: u32) {
     }
   }
 
-  outline = Outline.parse(lines.join("\n")) catch _ { return }  // A sliver may touch itself.
+  outline = model.outline_of(lines.join("\n")) catch _ { return }  // A sliver may touch itself.
   expect_right_lap(outline, (cell * 5_000).clamp(100, 10_000_000))
 }
 
@@ -137,7 +137,7 @@ test "no room is found in the metal beyond a sliver" {
 
 test "a lap isn't cut short by a corner that barely turns, just after it begins" {
   corners = each("40.0001 40\n80.0001 79.9999", "40 40.0001\n79.9999 80.0001")
-  hole = Outline.parse("0 0\n{corners}\n0 95").as_hole(1)
+  hole = model.outline_of("0 0\n{corners}\n0 95").as_hole(1)
   expect roll(hole, 30_000)?.path.moves.any(move => move.to.y > 800_000) == true
 }
 
@@ -156,7 +156,7 @@ test "the lap of a made-up hole is right, and there's one if the cutter fits" (
   seed: u32,
 ) {
   var rng = random.new(seed)
-  hole = Outline.parse(made_up.outline_text(shape, seed)).as_hole(1)
+  hole = model.outline_of(made_up.outline_text(shape, seed)).as_hole(1)
   expect_right_lap_inside(hole, 100 + 299_900 * rng.float().powi(2))
 }
 
@@ -192,7 +192,7 @@ fn expect_regular_hole_holds_cutter(seed: u32) {
     "{reach * angle.cos()} {reach * angle.sin()}"
   })
 
-  hole = Outline.parse(corners.join("\n")).as_hole(1)
+  hole = model.outline_of(corners.join("\n")).as_hole(1)
   lap = roll(hole, radius * 10_000) else panic("the cutter fits")
   expect lap.path.moves.all(move => move.from.vector().length() <= 3)
   expect_right_lap_inside(hole, radius * 10_000)

@@ -1,7 +1,7 @@
 import random
 import ./model
 
-fn sides_of(corners: Str) -> Sides { Sides.of(Outline.parse(corners.replace(", ", "\n"))) }
+fn sides_of(corners: Str) -> Sides { Sides.of(model.outline_of(corners.replace(", ", "\n"))) }
 
 fn turns(corners: Str) -> List<Int> {
   sides = sides_of(corners)
@@ -38,7 +38,7 @@ test "points that are added along the edges, at any angle, add no sides" (seed: 
   corners = plain.corners.map(corner => corner.point.vector() / 10_000)
 
   // A sliver may touch itself.
-  redrawn = Outline.parse(model.redrawn(corners, edit rng)) catch _ { return }
+  redrawn = model.outline_of(model.redrawn(corners, edit rng)) catch _ { return }
 
   // The first corner always begins a side. If it's one that was added, it cuts a side in two, and
   // the smaller piece may be too short to have a heading.
