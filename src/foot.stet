@@ -74,7 +74,7 @@ fn Bank.foot_through(self, side: Int) -> Foot? {
   }
 
   // Upright is square to the floor if the slot's taper allows that, and else along a wall.
-  floor = try @floor_below(side, wall)
+  floor = try @floor_below(side, if @is_ceiling(wall) { side } else { wall })
   upright = (@slope(floor) + 90).clamp(min(@slope(wall), @parallel), max(@slope(wall), @parallel))
   if @slope(wall) - upright < upright - @slope(side) { Foot { wall, floor, upright } } else { none }
 }
@@ -112,9 +112,26 @@ fn Bank.is_low(self, foot: Foot, radius: Radius) -> Bool {
 // Whether a side is just more of a taller foot. A wall may go on to a steeper side too, but so
 // gently that it takes `rounding_radii` to bend as much as it does at its foot.
 fn Bank.curves_on(self, side: Int, steeper: Int, radius: Radius) -> Bool {
+  if @is_ceiling(steeper) { return false }
+
   length = (@pitch(steeper).foot - @pitch(side).foot).length()
   (@slope(steeper) - @slope(side) - angle_rounding) * rounding_radii * radius
     > (@slope(side) - @slope(side + @step)) * length
+}
+
+// A hole's wall needn't end in a lip. It may close in on the other wall, and go on until it
+// overhangs by more than a slot's taper. A side on that way up doesn't show what's level, or that
+// the wall below it is just more of a foot.
+fn Bank.is_ceiling(self, side: Int) -> Bool {
+  if not (@sides.is_of_a_hole and @slope(side) > @parallel + angle_rounding) { return false }
+
+  var above = side
+  while @slope(above) <= @parallel + slot_taper {
+    if @slope(side) - @slope(above) > lip_bend { return false }
+    above -= @step
+  }
+
+  true
 }
 
 fn Bank.pitch(self, side: Int) -> Pitch { Pitch.of(side, @step, @sides) }

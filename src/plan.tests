@@ -305,6 +305,35 @@ test "a slot is never refused just for a low foot, however that's drawn" (seed: 
   )
 }
 
+// One end of a hole between upright walls at x = 0 and x = width, with its floor at y = 0.
+fn end_on_low_feet(width: F64, edit rng: random.Rng) -> List<Vector> {
+  [left, right] = List.filled_by(2, _ => {
+    height =
+      rng.choice([0.0, 3.0, 3 - rng.float(), 3 - 2.5 * rng.float()]) else panic("there are heights")
+    if rng.chance(0.5) { return any_foot(height, edit rng) }
+
+    // A chamfer or rounding that's as wide as it's tall may leave next to no floor.
+    quarter(height, edit rng).map(point => point - vec2(height, 0.0))
+  }) else panic("an end has two feet")
+
+  left.reversed().map(point => vec2(-point.x, point.y))
+    + right.map(point => point + vec2(width, 0.0))
+}
+
+// In a hole a wall has no lip. It goes on into the foot at the other end, which overhangs it.
+test "nor is a hole that the cutter fits, with a low foot at each end of each wall" (seed: u32) {
+  var rng = random.new(seed)
+  width = rng.choice([6.0, 6.0, 6.01, 6.1]) else panic("there are widths")
+  length = 9 + 20 * rng.float().powi(2)
+  corners = end_on_low_feet(width, edit rng)
+    + end_on_low_feet(width, edit rng).map(point => vec2(width, length) - point)
+  plain = corners.map(corner => "{corner.x} {corner.y}").join("\n")
+  for file in [plain, model.redrawn(corners, edit rng)] {
+    outline = model.outline_of(file) catch _ { continue }
+    expect narrow_features(outline.as_hole(0), 30_000).map(feature => feature.message()) == []
+  }
+}
+
 test "a low foot doesn't hide a narrower slot in the floor" (seed: u32) {
   var rng = random.new(seed)
   (left, right) = (wall_on_any_foot(edit rng), wall_on_any_foot(edit rng))

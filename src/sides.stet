@@ -30,7 +30,7 @@ pub fn Side.run_from(self, place: Vector, direction: Vector, gap: F64) -> F64 {
   (@direction().cross(place - @segment.from.vector()) - gap) / direction.cross(@direction())
 }
 
-pub type Sides { list: List<Side>, edge_count: Int, lap_turn: F64 }
+pub type Sides { list: List<Side>, edge_count: Int, pub readonly is_of_a_hole: Bool }
 
 pub fn Sides.of(outline: Outline) -> Sides {
   var list = List<Side>(), previous: Side? = none, first = 0
@@ -61,11 +61,7 @@ pub fn Sides.of(outline: Outline) -> Sides {
     first = end
   }
 
-  Sides {
-    list,
-    edge_count: outline.size(),
-    lap_turn: if outline.hole is none { -360 } else { 360 },
-  }
+  Sides { list, edge_count: outline.size(), is_of_a_hole: outline.hole is not none }
 }
 
 // These count round and round, as an outline's edges do.
@@ -74,7 +70,7 @@ pub fn Sides.at(self, i: Int) -> Side {
   Side {
     ..side,
     first_edge: side.first_edge + lap * @edge_count,
-    heading: side.heading + @lap_turn * F64(lap),
+    heading: side.heading + F64(if @is_of_a_hole { 360 * lap } else { -360 * lap }),
   }
 }
 
