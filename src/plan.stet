@@ -1,7 +1,7 @@
 // Decides whether a part can be cut, and if so gives the path.
 import ./circuit { laps, starts_inside, starts_outside }
 import ./clearance { arc_stays_apart, stays_apart }
-import ./grid { Radius, Segment, whole_steps }
+import ./grid { Radius, Segment, WholeRadius, whole_steps }
 import ./leftover { Leftover }
 import ./outline { Corner, Outline, edge_after }
 import ./path { Path, is_chain }
@@ -22,7 +22,7 @@ pub type Cut {
 
 pub type Refusal = too_small(hole: Int) | feature(hole: Int?, Leftover)
 
-pub data TooNarrow { refusals: List<Refusal> }
+pub data TooNarrow { refusals: List<Refusal> } where refusals.size > 0
 
 // Every point of the segment is at least `gap` from every point of the polygon with these corners.
 spec fn avoids(segment: Segment, corners: [Corner], gap: Int) -> Bool {
@@ -90,8 +90,12 @@ pub fn Plan.around(workpiece: Workpiece, radius: Radius) -> Plan {
   }
 
   var cuts = List<Cut>(), refusals = List<Refusal>()
-  for outline in workpiece.outlines {
-    cut = Cut.along(outline, workpiece, radius) catch e {
+  for at, outline in workpiece.outlines {
+    invariant if refusals.is_empty() {
+      cuts.size == at and every i in 0..at { cuts[i].hole == workpiece.outlines[i].hole }
+    }
+
+    cut = Cut.along(outline, radius) catch e {
       refusals.extend(e.refusals)
       continue
     }
@@ -100,10 +104,38 @@ pub fn Plan.around(workpiece: Workpiece, radius: Radius) -> Plan {
   }
 
   if not refusals.is_empty() { fail TooNarrow { refusals } }
+
+  for i, cut in cuts {
+    check_clearance(cut.path, workpiece, whole_steps(radius))
+    if not circuit.is_circuit(cut.path, workpiece.outlines[i]) {
+      panic("the path is withheld, since a lap is on the wrong side of its outline, or goes astray")
+    }
+  }
+
   Plan { radius, cuts }
 }
 
-fn Cut.along(outline: Outline, workpiece: Workpiece, radius: Radius) -> Cut {
+fn check_clearance(path: Path, workpiece: Workpiece, radius: WholeRadius) {
+  claim every outline in workpiece.outlines {
+    lines_avoid(path, outline.corners, radius) and arcs_avoid(path, outline.corners, radius)
+  }
+
+  claim every move in path.moves {
+    is_chain(move.chords(), move.from, move.to) and every outline in workpiece.outlines {
+      every chord in move.chords() { avoids(chord, outline.corners, radius - 7) }
+    }
+  }
+
+  for move in path.moves {
+    if not clearance.is_clear(move, workpiece.tree, radius) {
+      panic("the path is withheld, since this move is too close to the part: {move.text()}")
+    }
+  }
+}
+
+fn Cut.along(outline: Outline, radius: Radius) -> Cut {
+  claim if succeeds { result.hole == outline.hole }
+
   lap = rolling.roll(outline, radius) else {
     hole = outline.hole else panic("there's always room outside a part")
     fail TooNarrow { refusals: [:too_small(hole)] }
@@ -113,16 +145,6 @@ fn Cut.along(outline: Outline, workpiece: Workpiece, radius: Radius) -> Cut {
   features = leftovers.filter(each => each.is_too_narrow())
   if not features.is_empty() {
     fail TooNarrow { refusals: features.map(feature => Refusal.feature(outline.hole, feature)) }
-  }
-
-  for move in lap.path.moves {
-    if not clearance.is_clear(move, workpiece.tree, whole_steps(radius)) {
-      panic("the path is withheld, since this move is too close to the part: {move.text()}")
-    }
-  }
-
-  if not circuit.is_circuit(lap.path, outline) {
-    panic("the path is withheld, since a lap is on the wrong side of its outline, or goes astray")
   }
 
   Cut { hole: outline.hole, path: lap.path, inside_corners: leftovers }

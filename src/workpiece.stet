@@ -39,9 +39,14 @@ fn Workpiece.indexing(take outlines: List<Outline>) -> Workpiece {
   // A tree needs neighbors in its list to be close together, and a file may list holes at random.
   var positions: List<Size> = List.filled_by(outlines.size, i => i)
   positions.sort_by_int(i => z_order(outlines[i].corners[0].point))
+  prove every i in 0..outlines.size { positions.has(i) }
 
   var edges = List<Segment>(), edge_lines = List<(Int, Int)>()
-  for i in positions {
+  for at, i in positions {
+    invariant every done in positions[..at] {
+      every edge in outlines[done].tree.edges { edges.has(edge) }
+    }
+
     edges.extend(outlines[i].tree.edges)
     for edge in 0..outlines[i].size() { edge_lines.push(outlines[i].edge_lines(edge)) }
   }
