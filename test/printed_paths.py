@@ -2,6 +2,7 @@
 """Judges the paths that the built program, $PROGRAM, prints, from their text alone."""
 import math
 import os
+import random
 import subprocess
 
 TOLERANCE = 0.001
@@ -78,6 +79,67 @@ def check_made_up_outlines():
     assert accepted >= 18
 
 
+def laps_in(output):
+    """Returns each lap's title and moves, once it's seen that the lifts join them exactly."""
+    lines = output.splitlines()[1:]
+    moves = [line.split() for line in lines if not line.startswith("#")]
+    assert all(move[1:3] == before[3:5] for before, move in zip(moves, moves[1:]))
+    texts = [[]]
+    for line in lines:
+        if line.startswith("lift "):
+            texts.append([])
+        else:
+            texts[-1].append(line)
+    return [(text[0], joined_moves("\n".join(text))) for text in texts]
+
+
+def check_made_up_holes():
+    """Three made-up holes in a plate, whose edges are within a hair of the first one."""
+    accepted = 0
+    shapes = "bracket clover comb keyhole".split()  # In a hole, the others' points are slots.
+    for seed, radius in enumerate([0.01, 0.79375, 1.5, 3] * 5):
+        holes = []
+        for i, shape in enumerate(random.Random(seed).sample(shapes, 3)):
+            lines = run("outline", shape, seed).stdout.splitlines()[1:]
+            holes.append([point + 300 * i for point in points_in(" ".join(lines).split())])
+        left = min(corner.real for corner in holes[0]) - 0.0001
+        plate = [complex(left, -200), complex(left, 200), 800 + 200j, 800 - 200j]
+        text = "hole\n".join(map(file_of, [plate, *holes]))
+        result = run("path", "-", "--radius", radius, text=text)
+        if result.returncode == 1:
+            assert result.stdout == "" and result.stderr.startswith("cutter: in the hole at line ")
+            continue
+
+        assert result.returncode == 0, result.stderr
+        accepted += 1
+        cut = laps_in(result.stdout)
+        starts = [i + 1 for i, line in enumerate(text.splitlines()) if line == "hole"]
+        titles = [f"# hole at line {i}" for i in starts] + ["# outside"]
+        assert [title for title, _ in cut] == titles
+        for own, (_, moves) in zip([*holes, plate], cut):
+            for place in (place_along(move, half / 2) for move in moves for half in range(2)):
+                distance = min(
+                    distance_to_edge(place, outline[i - 1], corner)
+                    for outline in [*holes, plate]
+                    for i, corner in enumerate(outline)
+                )
+                assert abs(distance - radius) <= TOLERANCE, (seed, place, distance)
+                assert abs(laps(own, place)) == (own is not plate), (seed, place)
+    assert accepted >= 12, accepted
+
+
+def check_many_holes():
+    """A sheet with 22,500 windows in no order, which mustn't be compared pair by pair."""
+    places = [complex(x, y) * 20 for x in range(150) for y in range(150)]
+    random.Random(1).shuffle(places)
+    sheet = "".join("hole\n" + file_of([at, at + 10, at + 10 + 10j, at + 10j]) for at in places)
+    result = run("path", "-", "--radius", 3, text=sheet)
+    assert [moves[0][0] for _, moves in laps_in(result.stdout)] == [at + 3 + 3j for at in places]
+
+    result = run("compare", "-", "--radius", 3, text=sheet)
+    assert result.stdout.splitlines()[3].split() == ["new", "3.000", "3.000", "360000.000"]
+
+
 def check_largest_outline():
     """A wheel of 200,000 corners that fills the table, with the largest cutter and a usual one."""
     angles = [math.tau * i / 200_000 for i in range(200_000)]
@@ -88,6 +150,14 @@ def check_largest_outline():
 
     result = run("compare", "-", "--radius", 3, text=wheel)
     assert result.stdout.splitlines()[3].split()[:3] == ["new", "3.000", "3.000"], result.stdout
+
+    result = run("path", "-", "--radius", 1000, text="hole\n" + wheel)
+    assert result.returncode == 0, result.stderr
+    assert all(abs(abs(move[0]) - 9_000) <= TOLERANCE for move in joined_moves(result.stdout))
+
+    small = file_of(complex(math.cos(angle), math.sin(angle)) * 999 for angle in angles)
+    result = run("path", "-", "--radius", 1000, text="hole\n" + small)
+    assert result.stderr == "cutter: the hole at line 1 is too small for the cutter\n"
 
 
 def check_finely_drawn_slot():
@@ -105,5 +175,7 @@ def check_finely_drawn_slot():
 
 
 check_made_up_outlines()
+check_made_up_holes()
+check_many_holes()
 check_finely_drawn_slot()
 check_largest_outline()
