@@ -328,7 +328,10 @@ test "nor is a hole that the cutter fits, with a low foot at each end of each wa
   corners = end_on_low_feet(width, edit rng)
     + end_on_low_feet(width, edit rng).map(point => vec2(width, length) - point)
   plain = corners.map(corner => "{corner.x} {corner.y}").join("\n")
-  for file in [plain, model.redrawn(corners, edit rng)] {
+
+  // Once it's redrawn, rounding may decide for a foot that's right at the limit, as on the outside.
+  lower = corners.map(corner => vec2(corner.x, corner.y * 2.99 / 3))
+  for file in [plain, model.redrawn(lower, edit rng)] {
     outline = model.outline_of(file) catch _ { continue }
     expect narrow_features(outline.as_hole(0), 30_000).map(feature => feature.message()) == []
   }
