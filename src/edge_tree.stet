@@ -101,16 +101,20 @@ fn has_any(
 
 // Whether the edges go around a place. They have to form a closed line, as an outline's do.
 pub fn EdgeTree.encloses(self, place: Vector) -> Bool {
-  crossings(@root, @edges, place, edge => edge.delta().vector().cross(place - edge.from.vector()))
-      % 2
-    == 1
+  count = crossings(@root, @edges, place, edge => {
+    edge.delta().vector().cross(place - edge.from.vector())
+  })
+
+  count % 2 == 1
 }
 
 // The same for a point of the grid. It's exact, however close that is to an edge.
 pub fn EdgeTree.encloses_point(self, point: Point) -> Bool {
-  crossings(@root, @edges, point.vector(), edge => F64(edge.delta().cross(point.minus(edge.from))))
-      % 2
-    == 1
+  count = crossings(@root, @edges, point.vector(), edge => {
+    F64(edge.delta().cross(point.minus(edge.from)))
+  })
+
+  count % 2 == 1
 }
 
 // Is odd if the node's edges cross the ray that runs left from the place an odd number of times.

@@ -110,6 +110,8 @@ pub fn Outline.of(listing: Listing) -> Outline {
 
 // The hole that has the same shape as this part.
 pub fn Outline.as_hole(self, line: Int) -> Outline {
+  require @hole is none
+
   Outline.joining(List.filled_by(@size(), i => @corner(-i)), hole: line)
 }
 
