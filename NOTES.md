@@ -1,7 +1,8 @@
 # Notes
 
 ## Open questions
-None.
+- **Should the outside treat a wall below a ceiling as a hole does?** A wall that's shorter than about six radii and ends in an inside corner, as in a C-shaped pocket, is taken for a rounding on the outside. So a shallow groove of 5 mm beside it is accepted for a 6 mm cutter, against rule 3, and a slot that fits can be refused for a low foot below it, against rule 9. Most of a window's walls are like that, so in a hole both rules are kept. The outside is unchanged, since a file without holes has to get the same answers as before.
+- **Should a gentle foot get more benefit of the doubt?** A rounding that's exactly one radius tall, and has about 100 edges with more points along each, can measure too tall once the part is turned. Facing a second gentle foot, up to a tenth of such drawings are refused, on the outside and in a hole alike. At 0.01 mm lower, none was. Mending it would change answers for files without holes.
 
 ## Rules that must always hold
 1. No lap of an accepted path comes closer to any of the part than the cutter's radius, less the tolerance.
@@ -24,10 +25,12 @@ None.
 - Corners and moves are rounded to 0.0001 mm. The radius is used as it's given, but clearance is checked against the next 0.0001 mm up. So that the check's arithmetic is exact, corners have to be within 10,000 mm of each axis, and the radius from 0.01 to 1,000 mm.
 - An outline is one closed polygon, which is the part's outside or a hole. One that crosses or touches itself or another is bad input, but metal between outlines has no least thickness. Repeated points, and points in the middle of a straight edge, are dropped before either routine sees it.
 - Of the faults that holes can have, too few corners is reported first, then edges that touch, then a hole that's not inside the part, and then one that's inside another.
+- Within each of those kinds, the earliest outline in the file is named. Its own edges are checked against each other before any are checked against another outline's.
 - The outside's lap runs clockwise, from one radius to the left of the lowest of the leftmost corners. A path has no lead-in, depth or feed.
-- A hole's lap runs counterclockwise, from the leftmost of its moves' printed ends, and the lowest of those. Its comments are sorted by line.
-- A hole that's exactly as wide as the cutter is cut there and back. If the cutter fits but can't move, the lap is one line that ends where it begins.
-- A hole's slots, notches and inside corners are judged as on the outside. A neck that the cutter can't pass is a slot, even if the cutter fits on both sides, and may be described from either.
+- A hole's lap runs counterclockwise, from the leftmost of its moves' printed ends, and the lowest of those. Its comments are sorted by line, and its refusals by the line that the cutter stops short of.
+- A hole that's exactly as wide as the cutter is cut there and back. If the cutter fits but can't move, the lap is one line that ends where it begins. A hole may be up to 0.0003 mm too small and still be cut, as a slot may.
+- A hole's slots, notches and inside corners are judged as on the outside. A neck that the cutter can't pass is a slot, even if the cutter fits on both sides, and may be described from either. What's behind it isn't judged.
+- In a hole, the side that closes in above a wall, and goes on to overhang by more than 30°, is a ceiling. It doesn't make the wall below it a foot, or a rounding if they meet at more than 30°.
 - An arc that's shorter than 0.002 mm is printed as a line.
 - A slot of exactly the cutter's width is cut, and so may be one that's up to 0.0003 mm narrower.
 - A *slot* is a place that the cutter can't reach, whose walls are within 30° of parallel. That includes a V of 30° or sharper, and a chamber behind a narrow neck.

@@ -1,6 +1,6 @@
 # cutter
 
-Works out the path of a round milling cutter around the outside of a part: arcs around outside corners, and trimmed inside ones. It refuses a part that has a slot too narrow to enter, and says where that is. It also runs a machine builder's older C routine, which extends the shifted edges until they meet, and shows where that one shoots outward or cuts into the part.
+Works out the path of a round milling cutter around the outside of a part and inside its holes: arcs around outside corners, and trimmed inside ones. It refuses a part that has a slot too narrow to enter, and says where that is. It also runs a machine builder's older C routine, which extends the shifted edges until they meet, and shows where that one shoots outward or cuts into the part.
 
 ## Running it
 Build it with `stet release -o out/cutter`, which needs a C compiler. Keep the folder out/ together.
@@ -18,6 +18,20 @@ An outline is a file with a line of `x y` for each corner, in millimeters and in
 
 Each move gives where the cutter's center begins and ends. An arc runs clockwise, and its last two numbers are its center.
 
+A line with just the word `hole` begins a hole, and the corners up to the next such line are its outline. With no corners before the first one, the holes are in an endless sheet. Each hole gets a lap, in the file's order, and the outside comes last. A `lift` raises the cutter where one lap ended, and lowers it where the next begins.
+
+    $ printf '0 0\n0 40\n60 40\n60 0\nhole\n10 10\n30 10\n30 16\n10 16\n' > window.txt
+    $ out/cutter path window.txt --radius 3 | grep -v 'is left' | head -7
+    # radius 3 mm, tolerance 0.001 mm
+    # hole at line 5
+    line 13 13 27 13
+    line 27 13 13 13
+    lift 13 13 -3 0
+    # outside
+    line -3 0 -3 40
+
+No path is printed if any hole is too small for the cutter, or if any outline has a feature that's too narrow. To see what the old routine does:
+
     $ out/cutter compare slotted.txt --radius 2.5
     # radius 2.5 mm, tolerance 0.001 mm
     path  closest  farthest   length
@@ -27,7 +41,7 @@ Each move gives where the cutter's center begins and ends. An arc runs clockwise
     old: at line 5 (14, 8) it cuts 1 mm into the part, at the edge between lines 3 and 4
     new: the slot between lines 3 and 6 is too narrow: the cutter stops between (10, 20) and (14, 20), which are 4 mm apart, and 11.1473 mm short of line 4 (10, 8)
 
-`closest` is the closest approach of the cutter's center to the part, and `farthest` is how far from the part a move ends, at most. To compare the two on made-up outlines, and then look into one of them:
+`closest` is the closest approach of the cutter's center to the part, and `farthest` is how far from the part a move ends, at most. Each row covers every lap, and leaves out the lifts. To compare the two on made-up outlines, and then look into one of them:
 
     $ out/cutter survey --radius 3 --seeds 1
     # radius 3 mm, tolerance 0.001 mm
@@ -48,23 +62,25 @@ A chamfer or rounding at the foot of a wall belongs to the floor if it's no tall
 It exits with 1 if `path` refuses a part, 2 for bad input, and 3 if output was lost.
 
 ## What's proved
-- Each move of a path begins at exactly the coordinates where the last one ended, and the last ends where the first began.
-- The edges that a path is checked against are all those between the outline's corners, including the one that closes it.
+- Each move of a lap begins at exactly the coordinates where the last one ended, and the last ends where the first began. The lift between two laps goes from exactly where one ends to where the next begins.
+- An accepted path has a lap for each outline that was read.
+- The edges that each lap is checked against include all those between the corners of every outline, and the one that closes each.
 - The text of a path is only made from a plan that has passed the checks below.
 
 ## What's checked on every call
 A path that failed one of these checks would end the program with nothing printed. It's proved that no path is accepted without them, and that one which passes has these properties.
-- Every point of every straight move is at least the radius, less 0.0007 mm, from every point of every edge.
+- Every point of every straight move is at least the radius, less 0.0007 mm, from every point of every edge, of the outside or of any hole. Lifts aren't checked, since the cutter is raised.
 - Every point of every arc is at least the radius, less 0.0009 mm, from every point of every edge. Rounding can leave an arc's two ends at slightly different distances from its center, and this covers both, and any distance between.
-- The path begins to the left of every corner. Since it's unbroken and never touches an edge, it's outside the part all the way. That last step is plain geometry, and isn't part of the proof.
+- The outside's lap begins to the left of all the outside's corners. Since it's unbroken and never touches an edge, it's outside the part all the way. That last step is plain geometry, and isn't part of the proof.
 
-One more check counts the times that the path goes clockwise around the part's first corner, which has to be once. The counting itself is only tested.
+Two more checks count turns. The outside's lap has to go once clockwise around the part's first corner. A hole's edges have to go once around the start of its lap, which is then inside that hole all the way. The counting itself is only tested.
 
 The proofs begin at the radius and the corners as they were read, the corners on a grid of 0.0001 mm, and end at the moves before they're printed. Reading moves a corner by 0.00007 mm at most, which keeps the total within the tolerance of 0.001 mm.
 
 ## What's only tested
 - That the path passes its checks, and is never further than one radius from the part. A plain model judges this on random outlines.
+- That a hole's lap goes all the way round, counterclockwise from its leftmost end, and passes every edge that the cutter could reach. That a hole is called too small only if the cutter fits nowhere in it.
 - That narrow features are refused and named, and that slots which fit are not, whatever low feet they have. So are the lines and the width that a refusal gives. The proofs would allow every part to be refused. Tests also ask for the same verdict when a part is turned, mirrored, or drawn with more points along its edges. NOTES.md says where rounding can still decide.
-- Reading the radius and the outline, which includes finding its lines, dropping its repeated points and refusing one that touches itself.
-- Printing the path, and that `path` prints nothing else. A script checks the joins, the clearance and the lap around the part again from the printed text.
+- Reading the radius and the file, which includes finding its lines and its holes, dropping its repeated points, and refusing edges that touch and holes that aren't in the metal.
+- Printing the path, and that `path` prints nothing else. A script checks the joins, the lifts, the clearance and which side each lap is on again from the printed text.
 - The C routine, the measurements, and the lists of spikes and gouges.
