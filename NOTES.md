@@ -1,22 +1,22 @@
 # Notes
 
 ## Open questions
-- **Should the outside treat a wall below a ceiling as a hole does?** A wall that's shorter than about six radii and ends in an inside corner, as in a C-shaped pocket, is taken for a rounding on the outside. So a shallow groove of 5 mm beside it is accepted for a 6 mm cutter, against rule 3, and a slot that fits can be refused for a low foot below it, against rule 9. Most of a window's walls are like that, so in a hole both rules are kept. The outside is unchanged, since a file without holes has to get the same answers as before.
-- **Should a gentle foot get more benefit of the doubt?** A rounding that's exactly one radius tall, and has about 100 edges with more points along each, can measure too tall once the part is turned. Facing a second gentle foot, up to a tenth of such drawings are refused, on the outside and in a hole alike. At 0.01 mm lower, none was. Mending it would change answers for files without holes.
+- **What should a hole's lead do when metal is in its way?** In an L-shaped or C-shaped hole, the way toward the middle can pass too close to a wall, or go through it, which rules 1 and 12 forbid. Refusing the part would break rules 4 and 7. So that lap's lead is shortened, or left out, as "Other rules" says. Nothing in the output points that out, since the comments have to stay as they are. Would you rather be warned, or have such a lead go another way?
 
 ## Rules that must always hold
-1. No lap of an accepted path comes closer to any of the part than the cutter's radius, less the tolerance.
+1. No lap of an accepted path comes closer to any of the part than the cutter's radius, less the tolerance. That includes the moves from and to its entry.
 2. Each move, lifts included, begins at exactly the coordinates where the last one ended, and each lap ends where it began.
 3. A feature that's too narrow for the cutter is refused, and I'm told where it is. No path is printed for that part.
 4. A slot that the cutter fits is cut, and not refused.
-5. An accepted path goes once around the outside of the whole part, unless that's an endless sheet, one radius from it, with no spikes.
+5. An accepted path goes once around the outside of the whole part, unless that's an endless sheet, one radius from it apart from its lead, with no spikes.
 6. A comparison names each corner where the old routine shot outward or cut into the part, and measures both paths in the same way.
 7. A part gets the same verdict when it's turned, mirrored or drawn with more points along its edges, unless it's within rounding of a limit.
 8. Every corner that I can see in the file is part of its outline, whether its lines end with LF, CR or both.
-9. A slot is never refused just for a foot that's no taller than the cutter's radius, however that foot is drawn.
+9. A slot is never refused just for a foot that's no taller than the cutter's radius, however that foot is drawn. Within 0.01 mm of that height, rounding may decide.
 10. A refused slot's walls are never said to be as far apart as the cutter is wide.
 11. Every hole is cut all the way round, or the part is refused. No edge that the cutter could reach is passed over.
 12. A hole's lap stays inside that hole.
+13. Apart from the moves from and to its entry, each lap has exactly the moves that it has without a lead.
 
 ## Other rules
 - The tolerance is 0.001 mm, and each path says so.
@@ -26,11 +26,13 @@
 - An outline is one closed polygon, which is the part's outside or a hole. One that crosses or touches itself or another is bad input, but metal between outlines has no least thickness. Repeated points, and points in the middle of a straight edge, are dropped before either routine sees it.
 - Of the faults that holes can have, too few corners is reported first, then edges that touch, then a hole that's not inside the part, and then one that's inside another.
 - Within each of those kinds, the earliest outline in the file is named. Its own edges are checked against each other before any are checked against another outline's.
-- The outside's lap runs clockwise, from one radius to the left of the lowest of the leftmost corners. A path has no lead-in, depth or feed.
+- The outside's lap runs clockwise, from one radius to the left of the lowest of the leftmost corners. A path has no depth or feed.
 - A hole's lap runs counterclockwise, from the leftmost of its moves' printed ends, and the lowest of those. Its comments are sorted by line, and its refusals by the line that the cutter stops short of.
+- With a lead, a lap begins and ends at its *entry*, and a line joins that to the start that it has without one. The outside's entry is to the left of that start. A hole's is toward the middle of the rectangle around its corners, and never past it. An entry is rounded to 0.0001 mm, and if it's then the start, the lap gets no extra moves.
+- If a hole's lead would come closer to the part than the radius, less 0.0007 mm, its entry is halfway to where it first would. If the cutter would be within the tolerance of a wall even there, that lap gets no lead. A lead never changes whether a part is refused.
 - A hole that's exactly as wide as the cutter is cut there and back. If the cutter fits but can't move, the lap is one line that ends where it begins. A hole may be up to 0.0003 mm too small and still be cut, as a slot may.
 - A hole's slots, notches and inside corners are judged as on the outside. A neck that the cutter can't pass is a slot, even if the cutter fits on both sides, and may be described from either. What's behind it isn't judged.
-- In a hole, the side that closes in above a wall, and goes on to overhang by more than 30°, is a ceiling. It doesn't make the wall below it a foot, or a rounding if they meet at more than 30°.
+- A side that closes in above a wall, and goes on to overhang by more than 30°, is a ceiling, on the outside as in a hole. It doesn't make the wall below it a foot, or a rounding if they meet at more than 30°.
 - An arc that's shorter than 0.002 mm is printed as a line.
 - A slot of exactly the cutter's width is cut, and so may be one that's up to 0.0003 mm narrower.
 - A *slot* is a place that the cutter can't reach, whose walls are within 30° of parallel. That includes a V of 30° or sharper, and a chamber behind a narrow neck.
