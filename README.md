@@ -57,7 +57,7 @@ No path is printed if any hole is too small for the cutter, or if any outline ha
     The new path was accepted for 6 and refused for 1.
     $ out/cutter outline claw 1 | out/cutter compare - --radius 3
 
-A chamfer or rounding at the foot of a wall belongs to the floor if it's no taller than the cutter's radius. If the walls above it are at least the cutter's width apart, the slot is cut, and the output says what's left. A taller foot gets no such allowance, so a steep one that holds the cutter off the floor has the slot refused. NOTES.md says what else counts as too narrow.
+A chamfer or rounding at the foot of a wall belongs to the floor if it's no taller than the cutter's radius. If the walls above it are at least the cutter's width apart, the slot is cut, and the output says what's left. A taller foot gets no such allowance, so a steep one that holds the cutter off the floor has the slot refused. Within 0.01 mm of one radius tall, rounding may decide, and a foot that meets its wall very gently may pass for low when it's up to about 0.1 mm too tall. A wall below a ceiling, as in a C-shaped pocket, is judged on the outside just as in a hole. NOTES.md says what else counts as too narrow.
 
 It exits with 1 if `path` refuses a part, 2 for bad input, and 3 if output was lost.
 

@@ -119,11 +119,11 @@ fn Bank.curves_on(self, side: Int, steeper: Int, radius: Radius) -> Bool {
     > (@slope(side) - @slope(side + @step)) * length
 }
 
-// A hole's wall needn't end in a lip. It may close in on the other wall, and go on until it
+// A wall needn't end in a lip. It may close in on the other wall, and go on until it
 // overhangs by more than a slot's taper. A side on that way up doesn't show what's level, or that
 // the wall below it is just more of a foot.
 fn Bank.is_ceiling(self, side: Int) -> Bool {
-  if not (@sides.is_of_a_hole and @slope(side) > @parallel + angle_rounding) { return false }
+  if @slope(side) <= @parallel + angle_rounding { return false }
 
   var above = side
   while @slope(above) <= @parallel + slot_taper {

@@ -94,12 +94,16 @@ fn start_of_shallow_slot(
 
     // A cutter that has turned right round was between these walls. In a small hole they may be
     // close for all that, as the two sides of a tab are.
-    if outline.hole is not none and far.headings.1 - near.headings.0 >= 180 { return none }
+    has_turned_round = far.headings.1 - near.headings.0 >= 180
+    if has_turned_round and outline.hole is not none { return none }
 
     near_wall = near.near_wall else continue
     if near_wall.is_a_foot_across_from(far_wall) or far_wall.is_a_foot_across_from(near_wall) {
       continue
     }
+
+    // The same goes for the walls of a small pocket on the outside, if either is below a ceiling.
+    if has_turned_round and (near_wall.is_cut_short() or far_wall.is_cut_short()) { continue }
 
     leaves_some = max(near.leftover.depth, far.leftover.depth) > tolerance
     if leaves_some and narrow_width(near_wall, far_wall, outline, radius) is not none {
@@ -211,8 +215,8 @@ fn Recess.behind(wedge: Wedge, outline: Outline, sides: Sides, radius: Radius) -
     leftover,
     center: wedge.center,
     headings: cutter_headings(wedge, sides.at(first)),
-    near_wall: Wall.between(first, last, outline, sides, radius),
-    far_wall: Wall.between(last, first, outline, sides, radius),
+    near_wall: Wall.between(first, last, sides, radius),
+    far_wall: Wall.between(last, first, sides, radius),
   }
 }
 

@@ -154,6 +154,15 @@ test "the refusal of a shallow slot says how far apart its walls are" with scena
   })
 }
 
+test "a shallow groove at the back of a C-shaped pocket is refused" with scenarios {
+  input = "0 0\n0 40\n60 40\n60 25\n10 25\n10 9.5\n15 9.5\n15 10\n60 10\n60 0\n"
+  with_tool(() => {
+    result = run_command("path - --radius 3", input: input)
+    expect result.exit_code == 1 and result.stdout == ""
+    expect result.stderr.ends_with("; its walls are 5 mm apart\n")
+  })
+}
+
 test "a slot that the file begins in is named from its end to its top" with scenarios {
   clockwise = "14 8\n14 20\n30 20\n30 0\n0 0\n0 20\n10 20\n10 8\n"
   compared = "# radius 2.5 mm, tolerance 0.001 mm\n"

@@ -337,6 +337,37 @@ test "nor is a hole that the cutter fits, with a low foot at each end of each wa
   }
 }
 
+// This knows only how far it put the step from the pocket's back wall.
+test "a groove at the back of a C-shaped pocket is judged by its width, however low the pocket is" {
+  (width, floor) = (each(5.0, 5.9, 6.0, 6.1), each(18.0, 19.5))
+  (ceiling, chamfer) = (each(28.1, 45.0), each(0.0, 2.0))
+  top = "0 60, 40 60, 40 {ceiling}, {10 + chamfer} {ceiling}, 10 {ceiling - chamfer}, "
+    + "10 {floor}, {10 + width} {floor}, {10 + width} 20"
+  var rng = random.new(1)
+  expect_however_drawn(top, if width < 6 { "slot" } else { "accepted" }, edit rng)
+}
+
+// The slot runs down from the pocket's back wall, so that wall ends in the ceiling and has no lip.
+test "a slot below a pocket's ceiling isn't refused for a low foot" {
+  (ceiling, chamfer) = (each(26.5, 28.0, 45.0), each(0.0, 2.0))
+  top = "0 60, 40 60, 40 {ceiling}, {10 + chamfer / 3} {ceiling}, 10 {ceiling - chamfer}, "
+    + "10 17.9, 10.5 15, 16 15, 16 20"
+  var rng = random.new(1)
+  expect_however_drawn(top, "accepted", edit rng)
+}
+
+test "a small pocket that the cutter turns round in isn't taken for a shallow slot" {
+  // The ceiling is close to a burr on the back wall, but the cutter gets to the end of the pocket.
+  top = "0 40, 40 40, 40 26.87, 21.35 26.87, 21.35 27.04, 9.82 26.34, 9.82 20.46, 10 20.69, "
+    + "10 19.01, 21.35 20"
+  var rng = random.new(1)
+  expect_however_drawn(top, "accepted", edit rng)
+}
+
+test "an open slot is still refused for a narrow foot, though the cutter turns round in it" {
+  expect verdict("20 20, 20 10, 25.83 10, 25.83 10.75, 25.62 10.96, 26.1 10.96, 26.07 20") == "slot"
+}
+
 test "a low foot doesn't hide a narrower slot in the floor" (seed: u32) {
   var rng = random.new(seed)
   (left, right) = (wall_on_any_foot(edit rng), wall_on_any_foot(edit rng))

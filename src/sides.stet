@@ -30,7 +30,7 @@ pub fn Side.run_from(self, place: Vector, direction: Vector, gap: F64) -> F64 {
   (@direction().cross(place - @segment.from.vector()) - gap) / direction.cross(@direction())
 }
 
-pub type Sides { list: List<Side>, edge_count: Int, pub readonly is_of_a_hole: Bool }
+pub type Sides { list: List<Side>, edge_count: Int, is_of_a_hole: Bool }
 
 pub fn Sides.of(outline: Outline) -> Sides {
   var list = List<Side>(), previous: Side? = none, first = 0

@@ -47,21 +47,20 @@ fn Pitch.rounds_into(self, next: Pitch, radius: Radius) -> Bool {
 
 // Finds the wall on the way down from the side `rim` to the side `floor`, in either direction.
 // There's none if the cutter touches the rounding at a wall's foot, since the wall is further up.
-pub fn Wall.between(rim: Int, floor: Int, outline: Outline, sides: Sides, radius: Radius) -> Wall? {
+pub fn Wall.between(rim: Int, floor: Int, sides: Sides, radius: Radius) -> Wall? {
   wall = Wall.steepest(rim, floor, sides, radius)
   (touched, above) = (Pitch.of(rim, wall.step, sides), Pitch.of(rim - wall.step, wall.step, sides))
   is_steep = (wall.heading - sides.at(rim).heading).abs() < lip_bend
   if not (is_steep and touched.rounds_into(above, radius)) { return wall }
 
-  // A window's own wall is often this short, and the sharp corner at its top is then no rounding.
-  // Only the slot's other wall can tell that from a chamfer.
+  // A window's or a pocket's own wall is often this short, and the sharp corner at its top is then
+  // no rounding. Only the slot's other wall can tell that from a chamfer.
   is_sharp = above.slope - touched.slope > slot_taper
-  if outline.hole is not none and is_sharp {
-    Wall { ..wall, slope_above: above.slope }
-  } else {
-    none
-  }
+  if is_sharp { Wall { ..wall, slope_above: above.slope } } else { none }
 }
+
+// Whether this is a short wall, with a sharp inside corner at its top.
+pub fn Wall.is_cut_short(self) -> Bool { @slope_above is not none }
 
 // Whether the slot's real wall is the side above this one. One that overhangs too far is a ceiling.
 pub fn Wall.is_a_foot_across_from(self, other: Wall) -> Bool {
