@@ -117,6 +117,17 @@ pub fn is_right_inside(path: Path, hole: Outline, radius: F64) -> Bool {
   area >= -2 * length and path.moves.all(move => (start.x, start.y) <= (move.to.x, move.to.y))
 }
 
+// Where a lead would have the cutter go down, before that's rounded, if nothing were in its way.
+pub fn entry(start: Vector, outline: Outline, lead: F64) -> Vector {
+  if outline.hole is none { return vec2(start.x - lead, start.y) }
+
+  xs = outline.corners.map(corner => corner.point.x).sorted()
+  ys = outline.corners.map(corner => corner.point.y).sorted()
+  middle = vec2(F64(xs[0] + xs[xs.size - 1]), F64(ys[0] + ys[ys.size - 1])) / 2
+  distance = (middle - start).length()
+  if distance <= lead { middle } else { start.mix(middle, lead / distance) }
+}
+
 // Places in a hole where the cutter's center can be while it touches an edge.
 pub fn rooms(hole: Outline, radius: F64) -> List<Vector> {
   places = hole.tree.edges.flat_map(edge => {
