@@ -30,6 +30,24 @@ A line with just the word `hole` begins a hole, and the corners up to the next s
     # outside
     line -3 0 -3 40
 
+The cutter leaves a mark where it goes down. To put that in the waste, give `path` a `--lead` of up to 100 mm. The default is 0, which is no lead. Each lap then begins with a line from its *entry* to its usual start, and ends with a line back. Lifts run from one entry to the next.
+
+    $ out/cutter path window.txt --radius 3 --lead 2 | grep -v 'is left' | head -10
+    # radius 3 mm, tolerance 0.001 mm
+    # hole at line 5
+    line 15 13 13 13
+    line 13 13 27 13
+    line 27 13 13 13
+    line 13 13 15 13
+    lift 15 13 -5 0
+    # outside
+    line -5 0 -3 0
+    line -3 0 -3 40
+
+The outside's entry is that far to the left of its start. A hole's is that far toward its middle, or at the middle if that's nearer. The middle is halfway between the hole's leftmost and rightmost corners, and between its lowest and highest. A lap whose entry is its start gets no extra moves.
+
+A lead never cuts into the part. If a wall is in its way, as it can be in an L-shaped hole, the entry is halfway to where the cutter would meet that wall. If the cutter would be against a wall even there, that lap gets no lead.
+
 No path is printed if any hole is too small for the cutter, or if any outline has a feature that's too narrow. To see what the old routine does:
 
     $ out/cutter compare slotted.txt --radius 2.5

@@ -1,4 +1,4 @@
-// cutter path OUTLINE --radius MM
+// cutter path OUTLINE --radius MM [--lead MM]
 // cutter compare OUTLINE --radius MM
 // cutter survey --radius MM [--seeds N]
 // cutter outline SHAPE SEED
@@ -8,6 +8,7 @@ import cli
 import io
 import system
 import ./comparison { Comparison }
+import ./entry { Lead }
 import ./grid { Radius, steps_per_mm }
 import ./made_up { Shape }
 import ./plan { Plan }
@@ -20,10 +21,15 @@ import ./workpiece { Workpiece }
 data Options { command: Command }
 
 type Command =
-  | path(outline: cli.FileOrDash, Cutter)  // print the path, or say which features are too narrow
+  | path(outline: cli.FileOrDash, Milling)  // print the path, or say which features are too narrow
   | compare(outline: cli.FileOrDash, Cutter)  // measure both paths, and list the old one's faults
   | survey(Survey)  // compare both paths on made-up outlines
   | outline(shape: Shape, seed: Int)  // print one of those outlines
+
+data Milling {
+  radius: RadiusInMm,  // the cutter's radius
+  lead: LeadInMm = 0,  // how far from the start of each lap the cutter goes down
+}
 
 data Cutter {
   radius: RadiusInMm,  // the cutter's radius
@@ -36,8 +42,10 @@ data Survey {
 
 type Seeds = Int where it >= 1, "must be at least 1"
 type RadiusInMm = F64 where 0.01 <= it <= 1000, "must be from 0.01 to 1000 mm"
+type LeadInMm = F64 where 0 <= it <= 100, "must be from 0 to 100 mm"
 
 Options is cli.Cli { command as "COMMAND" }
+Milling is cli.Cli { radius as "-r --radius MM", lead as "--lead MM" }
 Cutter is cli.Cli { radius as "-r --radius MM" }
 Survey is cli.Cli { radius as "-r --radius MM", seeds as "--seeds N" }
 
@@ -50,7 +58,7 @@ table Exit    | code: u8 {
 data Failure { exit: Exit, messages: List<Text> }
 
 // The rounding only takes off the product's own error, so that 0.07 mm is 700 steps exactly.
-fn in_steps(radius: RadiusInMm) -> Radius { (radius * steps_per_mm).round_to(6) }
+fn in_steps(mm: F64) -> F64 { (mm * steps_per_mm).round_to(6) }
 
 fn read_workpiece(file: cli.FileOrDash) -> Workpiece {
   bytes = io.reader_or_stdin(file.path()).read_all() catch e {
@@ -62,11 +70,11 @@ fn read_workpiece(file: cli.FileOrDash) -> Workpiece {
   }
 }
 
-fn path_text(workpiece: Workpiece, radius: Radius) -> Text {
+fn path_text(workpiece: Workpiece, radius: Radius, lead: Lead = 0) -> Text {
   // There's no text for a part that was refused, and none but its plan's for one that wasn't.
-  claim if succeeds { result == Plan.around(workpiece, radius).text() }
+  claim if succeeds { result == Plan.around(workpiece, radius, lead).text() }
 
-  accepted = Plan.around(workpiece, radius) catch e {
+  accepted = Plan.around(workpiece, radius, lead) catch e {
     fail Failure { exit: :too_narrow, messages: e.refusals.map(refusal => refusal.message()) }
   }
 
@@ -75,7 +83,8 @@ fn path_text(workpiece: Workpiece, radius: Radius) -> Text {
 
 fn run(command: Command) {
   output = match command {
-    :path(file, cutter) => path_text(read_workpiece(file), in_steps(cutter.radius))
+    :path(file, milling) =>
+      path_text(read_workpiece(file), in_steps(milling.radius), in_steps(milling.lead))
     :compare(file, cutter) => Comparison.of(read_workpiece(file), in_steps(cutter.radius)).text()
     :survey(options) => survey.report(in_steps(options.radius), options.seeds)
     :outline(shape, seed) => made_up.outline_text(shape, seed)

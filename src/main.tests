@@ -395,3 +395,173 @@ test "a comparison covers every lap" with scenarios {
     expect run_command("compare - --radius 2", input: input) == CommandResult { stdout }
   })
 }
+
+test "with a lead, the cutter goes down to the left of the outside's start" with scenarios {
+  input = blank
+  stdout = """
+    # radius 3 mm, tolerance 0.001 mm
+    line -8 0 -3 0
+    line -3 0 -3 40
+    arc -3 40 0 43 0 40
+    line 0 43 60 43
+    arc 60 43 63 40 60 40
+    line 63 40 63 0
+    arc 63 0 60 -3 60 0
+    line 60 -3 0 -3
+    arc 0 -3 -3 0 0 0
+    line -3 0 -8 0
+
+    """
+  with_tool(() => {
+    expect run_command("path - --radius 3 --lead 5", input: input) == CommandResult { stdout }
+  })
+}
+
+test "a hole's entry is toward its middle, and a lift goes from one entry to the next"
+    with scenarios {
+  input = "{blank}hole\n10 10\n30 10\n30 30\n10 30\n"
+  stdout = """
+    # radius 3 mm, tolerance 0.001 mm
+    # hole at line 5
+    # 1.2426 mm is left in the inside corner at line 6 (10, 10)
+    # 1.2426 mm is left in the inside corner at line 7 (30, 10)
+    # 1.2426 mm is left in the inside corner at line 8 (30, 30)
+    # 1.2426 mm is left in the inside corner at line 9 (10, 30)
+    line 14.4142 14.4142 13 13
+    line 13 13 27 13
+    line 27 13 27 27
+    line 27 27 13 27
+    line 13 27 13 13
+    line 13 13 14.4142 14.4142
+    lift 14.4142 14.4142 -5 0
+    # outside
+    line -5 0 -3 0
+    line -3 0 -3 40
+    arc -3 40 0 43 0 40
+    line 0 43 60 43
+    arc 60 43 63 40 60 40
+    line 63 40 63 0
+    arc 63 0 60 -3 60 0
+    line 60 -3 0 -3
+    arc 0 -3 -3 0 0 0
+    line -3 0 -5 0
+
+    """
+  with_tool(() => {
+    expect run_command("path - --radius 3 --lead 2", input: input) == CommandResult { stdout }
+  })
+}
+
+test "an entry is never past its hole's middle" with scenarios {
+  input = "hole\n0 0\n44 0\n44 20\n30 34\n0 34\nhole\n50 0\n58 0\n58 6\n50 6\n"
+  stdout = """
+    # radius 2 mm, tolerance 0.001 mm
+    # hole at line 1
+    # 0.8284 mm is left in the inside corner at line 2 (0, 0)
+    # 0.8284 mm is left in the inside corner at line 3 (44, 0)
+    # 0.1648 mm is left in the inside corner at line 4 (44, 20)
+    # 0.1648 mm is left in the inside corner at line 5 (30, 34)
+    # 0.8284 mm is left in the inside corner at line 6 (0, 34)
+    line 6 5 2 2
+    line 2 2 42 2
+    line 42 2 42 19.1716
+    line 42 19.1716 29.1716 32
+    line 29.1716 32 2 32
+    line 2 32 2 2
+    line 2 2 6 5
+    lift 6 5 54 3
+    # hole at line 7
+    # 0.8284 mm is left in the inside corner at line 8 (50, 0)
+    # 0.8284 mm is left in the inside corner at line 9 (58, 0)
+    # 0.8284 mm is left in the inside corner at line 10 (58, 6)
+    # 0.8284 mm is left in the inside corner at line 11 (50, 6)
+    line 54 3 52 2
+    line 52 2 56 2
+    line 56 2 56 4
+    line 56 4 52 4
+    line 52 4 52 2
+    line 52 2 54 3
+
+    """
+  with_tool(() => {
+    expect run_command("path - --radius 2 --lead 5", input: input) == CommandResult { stdout }
+  })
+}
+
+test "a lap that starts at its entry gets no extra moves" with scenarios {
+  input = "hole\n50 20\n56 20\n56 26\n50 26\nhole\n10 10\n30 10\n30 16\n10 16\n"
+  stdout = """
+    # radius 3 mm, tolerance 0.001 mm
+    # hole at line 1
+    # 1.2426 mm is left in the inside corner at line 2 (50, 20)
+    # 1.2426 mm is left in the inside corner at line 3 (56, 20)
+    # 1.2426 mm is left in the inside corner at line 4 (56, 26)
+    # 1.2426 mm is left in the inside corner at line 5 (50, 26)
+    line 53 23 53 23
+    lift 53 23 14.5 13
+    # hole at line 6
+    # 1.2426 mm is left in the inside corner at line 7 (10, 10)
+    # 1.2426 mm is left in the inside corner at line 8 (30, 10)
+    # 1.2426 mm is left in the inside corner at line 9 (30, 16)
+    # 1.2426 mm is left in the inside corner at line 10 (10, 16)
+    line 14.5 13 13 13
+    line 13 13 27 13
+    line 27 13 13 13
+    line 13 13 14.5 13
+
+    """
+  with_tool(() => {
+    expect run_command("path - --radius 3 --lead 1.5", input: input) == CommandResult { stdout }
+  })
+}
+
+test "a lead of 0 is no lead" with scenarios {
+  input = "hole\n10 10\n30 10\n30 30\n10 30\n"
+  stdout = """
+    # radius 3 mm, tolerance 0.001 mm
+    # hole at line 1
+    # 1.2426 mm is left in the inside corner at line 2 (10, 10)
+    # 1.2426 mm is left in the inside corner at line 3 (30, 10)
+    # 1.2426 mm is left in the inside corner at line 4 (30, 30)
+    # 1.2426 mm is left in the inside corner at line 5 (10, 30)
+    line 13 13 27 13
+    line 27 13 27 27
+    line 27 27 13 27
+    line 13 27 13 13
+
+    """
+  with_tool(() => {
+    expect run_command("path - --radius 3 --lead 0", input: input) == CommandResult { stdout }
+  })
+}
+
+test "a lead is from 0 to 100 mm, and only for a path" with scenarios {
+  with_tool(() => {
+    expect run_command("path - --radius 3 --lead 100", input: blank).stdout.contains("line -103 0")
+    for command in [
+      "path - --radius 3 --lead 100.5",
+      "path - --radius 3 --lead 100.00001",
+      "path - --radius 3 --lead -0.00001",
+      "path - --radius 3 --lead nan",
+      "path - --radius 3 --lead inf",
+      "path - --radius 3 --lead far",
+      "path - --radius 3 --lead",
+      "compare - --radius 3 --lead 2",
+      "survey --radius 3 --lead 2",
+      "outline star 1 --lead 2",
+    ] {
+      result = run_command(command, input: blank)
+      expect result.exit_code == 2 and result.stdout == "" and result.stderr.contains("--lead")
+    }
+  })
+}
+
+test "a hole whose middle is in the metal is cut with a shorter lead" with scenarios {
+  input = "hole\n0 0\n40 0\n40 10\n10 10\n10 40\n0 40\n"
+  with_tool(() => {
+    result = run_command("path - --radius 3 --lead 20", input: input)
+    expect result.exit_code == 0 and result.stderr == ""
+    expect result.stdout.contains("(0, 40)\nline 5.4396 5.4396 3 3\nline 3 3 37 3\n")
+    expect result.stdout.ends_with("line 3 37 3 3\nline 3 3 5.4396 5.4396\n")
+  })
+}

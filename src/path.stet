@@ -29,6 +29,16 @@ pub fn Path.through(departures: [Departure]) -> Path {
   Path { moves }
 }
 
+// The same lap, with a line from `entry` to its start and another back, unless it starts there.
+pub fn Path.entered_at(take self, entry: Point) -> Path {
+  start = @moves[0].from
+  if entry == start { return self }
+
+  lead_in = Move { from: entry, to: start, center: none }
+  lead_out = Move { from: start, to: entry, center: none }
+  Path { moves: [lead_in] + @moves + [lead_out] }
+}
+
 pub fn Move.text(self) -> Text {
   ends = "{@from.fields()} {@to.fields()}"
   if @center is some(center) { "arc {ends} {center.fields()}" } else { "line {ends}" }

@@ -1,6 +1,7 @@
 // Decides whether a part can be cut, and if so gives the path.
 import ./circuit { laps, starts_inside, starts_outside }
 import ./clearance { arc_stays_apart, stays_apart }
+import ./entry { Lead }
 import ./grid { Radius, Segment, WholeRadius, whole_steps }
 import ./leftover { Leftover }
 import ./outline { Corner, Outline, edge_after }
@@ -49,7 +50,7 @@ spec fn arcs_avoid(path: Path, corners: [Corner], radius: Int) -> Bool {
   }
 }
 
-pub fn Plan.around(workpiece: Workpiece, radius: Radius) -> Plan {
+pub fn Plan.around(workpiece: Workpiece, radius: Radius, lead: Lead = 0) -> Plan {
   // Each outline has its lap, in order.
   claim if succeeds {
     result.cuts.size == workpiece.outlines.size
@@ -95,7 +96,7 @@ pub fn Plan.around(workpiece: Workpiece, radius: Radius) -> Plan {
       cuts.size == at and every i in 0..at { cuts[i].hole == workpiece.outlines[i].hole }
     }
 
-    cut = Cut.along(outline, radius) catch e {
+    cut = Cut.along(outline, radius, lead) catch e {
       refusals.extend(e.refusals)
       continue
     }
@@ -133,7 +134,7 @@ fn check_clearance(path: Path, workpiece: Workpiece, radius: WholeRadius) {
   }
 }
 
-fn Cut.along(outline: Outline, radius: Radius) -> Cut {
+fn Cut.along(outline: Outline, radius: Radius, lead: Lead) -> Cut {
   claim if succeeds { result.hole == outline.hole }
 
   lap = rolling.roll(outline, radius) else {
@@ -147,7 +148,8 @@ fn Cut.along(outline: Outline, radius: Radius) -> Cut {
     fail TooNarrow { refusals: features.map(feature => Refusal.feature(outline.hole, feature)) }
   }
 
-  Cut { hole: outline.hole, path: lap.path, inside_corners: leftovers }
+  way_in = entry.find(lap.path.moves[0].from, outline, radius, lead)
+  Cut { hole: outline.hole, path: lap.path.entered_at(way_in), inside_corners: leftovers }
 }
 
 // The move with the cutter raised that follows a lap.

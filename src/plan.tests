@@ -638,3 +638,33 @@ test "each hole of an accepted part has its own right lap, and lifts join them" 
   expect moves.count(move => move[0] == "lift") == workpiece.outlines.size - 1
   for i in 1..moves.size { expect moves[i][1..3] == moves[i - 1][3..5] }
 }
+
+test "a lead adds a line at each end of a lap, and changes nothing else" (seed: u32) {
+  var rng = random.new(seed)
+  workpiece = if rng.chance(0.5) {
+    model.perforated(edit rng)
+  } else {
+    model.alone(model.tangle(edit rng, 3, 0).as_hole(0))
+  }
+
+  (radius, lead) = (100 + 30_000 * rng.float().powi(3), 1_000_000 * rng.float().powi(3))
+  plain = Plan.around(workpiece, radius) catch _ {
+    expect Plan.around(workpiece, radius, lead) fails TooNarrow { .. }
+    return
+  }
+
+  plan = Plan.around(workpiece, radius, lead)
+  for i, cut in plan.cuts {
+    (moves, without) = (cut.path.moves, plain.cuts[i].path.moves)
+    expect cut.inside_corners == plain.cuts[i].inside_corners
+    expect moves == without or moves[1..moves.size - 1] == without
+    if moves != without {
+      expect model.approach_to_part(workpiece, moves[0].from.vector(), moves[0].to.vector())
+        >= radius - 10
+    }
+  }
+
+  moves =
+    plan.text().lines().filter(line => not line.starts_with("#")).map(line => line.words().list())
+  for i in 1..moves.size { expect moves[i][1..3] == moves[i - 1][3..5] }
+}
