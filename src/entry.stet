@@ -12,6 +12,8 @@ pub type Lead = F64 where 0 <= it <= 1_000_000
 
 // The entry for an outline's lap, which would begin at `start` if it had no lead.
 pub fn find(start: Point, outline: Outline, radius: Radius, lead: Lead) -> Point {
+  claim if lead == 0 { result == start }
+
   if lead == 0 { return start }
   if outline.hole is none { return Point.nearest(start.vector() - vec2(lead, 0.0)) }
 

@@ -29,8 +29,20 @@ pub fn Path.through(departures: [Departure]) -> Path {
   Path { moves }
 }
 
+// `led` is the same as `plain`, or has just one more straight move at each end.
+pub spec fn adds_only_a_lead(led: [Move], plain: [Move]) -> Bool {
+  led == plain
+    or (led.size == plain.size + 2
+      and led[1..led.size - 1] == plain
+      and led[0].center is none
+      and led[led.size - 1].center is none)
+}
+
 // The same lap, with a line from `entry` to its start and another back, unless it starts there.
 pub fn Path.entered_at(take self, entry: Point) -> Path {
+  claim adds_only_a_lead(result.moves, (old self).moves) and result.moves[0].from == entry
+  claim if entry == (old self).moves[0].from { result.moves == (old self).moves }
+
   start = @moves[0].from
   if entry == start { return self }
 

@@ -5,8 +5,8 @@ import ./entry { Lead }
 import ./grid { Radius, Segment, WholeRadius, whole_steps }
 import ./leftover { Leftover }
 import ./outline { Corner, Outline, edge_after }
-import ./path { Path, is_chain }
-import ./rolling
+import ./path { Path, adds_only_a_lead, is_chain }
+import ./rolling { Lap }
 import ./workpiece { Workpiece }
 
 // Other modules can't make a Plan or change one, so each has come through the checks in `around`.
@@ -50,11 +50,24 @@ spec fn arcs_avoid(path: Path, corners: [Corner], radius: Int) -> Bool {
   }
 }
 
+spec fn is_lap(path: Path, rolled: Lap?, lead: Lead) -> Bool {
+  rolled is some(lap)
+    and adds_only_a_lead(path.moves, lap.path.moves)
+    and if lead == 0 { path.moves == lap.path.moves }
+}
+
 pub fn Plan.around(workpiece: Workpiece, radius: Radius, lead: Lead = 0) -> Plan {
   // Each outline has its lap, in order.
   claim if succeeds {
     result.cuts.size == workpiece.outlines.size
       and every i, outline in workpiece.outlines { result.cuts[i].hole == outline.hole }
+  }
+
+  // Each lap is the one that's rolled along its outline, with nothing added but a lead.
+  claim if succeeds {
+    every i, outline in workpiece.outlines {
+      is_lap(result.cuts[i].path, rolling.roll(outline, radius), lead)
+    }
   }
 
   // Each lap keeps clear of every outline, and not just its own.
@@ -96,6 +109,12 @@ pub fn Plan.around(workpiece: Workpiece, radius: Radius, lead: Lead = 0) -> Plan
       cuts.size == at and every i in 0..at { cuts[i].hole == workpiece.outlines[i].hole }
     }
 
+    invariant if refusals.is_empty() {
+      every i in 0..at {
+        is_lap(cuts[i].path, rolling.roll(workpiece.outlines[i], radius), lead)
+      }
+    }
+
     cut = Cut.along(outline, radius, lead) catch e {
       refusals.extend(e.refusals)
       continue
@@ -114,6 +133,17 @@ pub fn Plan.around(workpiece: Workpiece, radius: Radius, lead: Lead = 0) -> Plan
   }
 
   Plan { radius, cuts }
+}
+
+// Apart from the moves from and to its entry, each lap has exactly the moves that it has without a
+// lead.
+pub proof fn a_lead_changes_no_other_move(workpiece: Workpiece, radius: Radius, lead: Lead) {
+  claim if (Plan.around(workpiece, radius, lead) catch _ { none }) is some(led)
+      and (Plan.around(workpiece, radius, 0) catch _ { none }) is some(plain) {
+    every i in 0..workpiece.outlines.size {
+      adds_only_a_lead(led.cuts[i].path.moves, plain.cuts[i].path.moves)
+    }
+  }
 }
 
 fn check_clearance(path: Path, workpiece: Workpiece, radius: WholeRadius) {
@@ -136,6 +166,7 @@ fn check_clearance(path: Path, workpiece: Workpiece, radius: WholeRadius) {
 
 fn Cut.along(outline: Outline, radius: Radius, lead: Lead) -> Cut {
   claim if succeeds { result.hole == outline.hole }
+  claim if succeeds { is_lap(result.path, rolling.roll(outline, radius), lead) }
 
   lap = rolling.roll(outline, radius) else {
     hole = outline.hole else panic("there's always room outside a part")
