@@ -102,5 +102,5 @@ The proofs begin at the radius and the corners as they were read, the corners on
 - That a hole's lap goes all the way round, counterclockwise from its leftmost end, and passes every edge that the cutter could reach. That a hole is called too small only if the cutter fits nowhere in it.
 - That narrow features are refused and named, and that slots which fit are not, whatever low feet they have. So are the lines and the width that a refusal gives. The proofs would allow every part to be refused. Tests also ask for the same verdict when a part is turned, mirrored, or drawn with more points along its edges. NOTES.md says where rounding can still decide.
 - Reading the radius, the lead and the file, which includes finding its lines and its holes, dropping its repeated points, and refusing edges that touch and holes that aren't in the metal.
-- Printing the path, and that `path` prints nothing else. A script checks the joins, the lifts, the clearance and which side each lap is on again from the printed text.
+- Printing the path, and that `path` prints nothing else. A script checks the joins, the lifts, the leads, the clearance and which side each lap is on again from the printed text.
 - The C routine, the measurements, and the lists of spikes and gouges.

@@ -128,6 +128,50 @@ def check_made_up_holes():
     assert accepted >= 12, accepted
 
 
+def check_leads():
+    """Made-up holes in a plate. Some have metal between the lap's start and their middle."""
+    whole = shortened = 0
+    plate = [-200 - 200j, -200 + 200j, 200 + 200j, 200 - 200j]
+    for shape in "bracket clover comb keyhole".split():
+        for seed, (radius, lead) in enumerate([(0.01, 100), (0.79375, 2), (1.5, 30), (3, 100)] * 2):
+            hole = points_in(" ".join(run("outline", shape, seed).stdout.splitlines()[1:]).split())
+            text = file_of(plate) + "hole\n" + file_of(hole)
+            plain = run("path", "-", "--radius", radius, text=text)
+            led = run("path", "-", "--radius", radius, "--lead", lead, text=text)
+            assert (led.returncode, led.stderr) == (plain.returncode, plain.stderr), (shape, seed)
+            if plain.returncode == 1:
+                continue
+
+            (_, inside), (_, outside) = laps_in(led.stdout)
+            (_, plain_inside), (_, plain_outside) = laps_in(plain.stdout)
+            assert outside[1:-1] == plain_outside
+            assert abs(outside[0][0] + lead - plain_outside[0][0]) < 1e-9
+            assert plain_inside in (inside, inside[1:-1]), (shape, seed)
+
+            entry, start = inside[0][0], plain_inside[0][0]
+            for place in (place_along([entry, start], step / 100) for step in range(100)):
+                distance = min(distance_to_edge(place, hole[i - 1], at) for i, at in enumerate(hole))
+                assert distance >= radius - TOLERANCE and laps(hole, place) != 0, (shape, seed)
+
+            xs, ys = [corner.real for corner in hole], [corner.imag for corner in hole]
+            way = complex(min(xs) + max(xs), min(ys) + max(ys)) / 2 - start
+            if abs(start + way * min(lead / abs(way), 1) - entry) < 0.0001:
+                whole += 1
+            else:
+                shortened += 1
+    assert whole >= 8 and shortened >= 4, (whole, shortened)
+
+
+def check_largest_lead():
+    """A curved hole of 200,000 corners, whose lead is cut short by the metal in its middle."""
+    angles = [math.tau * (0.05 + 0.9 * i / 100_000) for i in range(100_001)]
+    ring = [complex(math.cos(angle), math.sin(angle)) for angle in angles]
+    hole = [point * 1000 for point in ring] + [point * 950 for point in reversed(ring)]
+    result = run("path", "-", "--radius", 3, "--lead", 100, text="hole\n" + file_of(hole))
+    assert result.returncode == 0, result.stderr
+    assert abs(abs(joined_moves(result.stdout)[0][0]) - 975) <= TOLERANCE
+
+
 def check_many_holes():
     """A sheet with 22,500 windows in no order, which mustn't be compared pair by pair."""
     places = [complex(x, y) * 20 for x in range(150) for y in range(150)]
@@ -135,6 +179,9 @@ def check_many_holes():
     sheet = "".join("hole\n" + file_of([at, at + 10, at + 10 + 10j, at + 10j]) for at in places)
     result = run("path", "-", "--radius", 3, text=sheet)
     assert [moves[0][0] for _, moves in laps_in(result.stdout)] == [at + 3 + 3j for at in places]
+
+    result = run("path", "-", "--radius", 3, "--lead", 100, text=sheet)
+    assert [moves[0][0] for _, moves in laps_in(result.stdout)] == [at + 5 + 5j for at in places]
 
     result = run("compare", "-", "--radius", 3, text=sheet)
     assert result.stdout.splitlines()[3].split() == ["new", "3.000", "3.000", "360000.000"]
@@ -176,6 +223,8 @@ def check_finely_drawn_slot():
 
 check_made_up_outlines()
 check_made_up_holes()
+check_leads()
+check_largest_lead()
 check_many_holes()
 check_finely_drawn_slot()
 check_largest_outline()
