@@ -150,8 +150,8 @@ def check_leads():
 
             entry, start = inside[0][0], plain_inside[0][0]
             for place in (place_along([entry, start], step / 100) for step in range(100)):
-                distance = min(distance_to_edge(place, hole[i - 1], at) for i, at in enumerate(hole))
-                assert distance >= radius - TOLERANCE and laps(hole, place) != 0, (shape, seed)
+                gap = min(distance_to_edge(place, *edge) for edge in zip(hole[-1:] + hole, hole))
+                assert gap >= radius - TOLERANCE and laps(hole, place) != 0, (shape, seed)
 
             xs, ys = [corner.real for corner in hole], [corner.imag for corner in hole]
             way = complex(min(xs) + max(xs), min(ys) + max(ys)) / 2 - start
