@@ -2,6 +2,7 @@
 
 ## Open questions
 - **What should a hole's lead do when metal is in its way?** In an L-shaped or C-shaped hole, the way toward the middle can pass too close to a wall, or go through it, which rules 1 and 12 forbid. Refusing the part would break rules 4 and 7. So that lap's lead is shortened, or left out, as "Other rules" says. Nothing in the output points that out, since the comments have to stay as they are. Would you rather be warned, or have such a lead go another way?
+- **Should a hole refuse a slot that's only too narrow just above its floor?** Take one that's 6.1 mm wide, with an undercut ledge 1 mm tall that narrows it to 5.62 mm. With a 6 mm cutter, the outside refuses it. A hole cuts it and reports inside corners, since the cutter turns right round between its walls. The two have differed there since holes were added, and no ticket has asked for either answer to change.
 
 ## Rules that must always hold
 1. No lap of an accepted path comes closer to any of the part than the cutter's radius, less the tolerance. That includes the moves from and to its entry.
