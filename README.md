@@ -81,26 +81,28 @@ It exits with 1 if `path` refuses a part, 2 for bad input, and 3 if output was l
 
 ## What's proved
 - Each move of a lap begins at exactly the coordinates where the last one ended, and the last ends where the first began. The lift between two laps goes from exactly where one ends to where the next begins.
-- An accepted path has a lap for each outline that was read.
+- An accepted path has a lap for the outside, if there is one, and for each hole. That a hole's lap goes all the way round is only tested.
 - If a part is accepted with a lead and without one, each lap has the same moves in both, apart from at most one more straight move at each end.
-- The edges that each lap is checked against include all those between the corners of every outline, and the one that closes each.
-- The text of a path is only made from a plan that has passed the checks below.
+- No path is accepted unless it passes the checks below. They take in every edge of the outside and of every hole, including the one that closes each.
+
+The proofs begin once the radius and the file have been read, and end before the moves are printed. Reading and printing are only tested.
 
 ## What's checked on every call
-A path that failed one of these checks would end the program with nothing printed. It's proved that no path is accepted without them, and that one which passes has these properties.
+If a path failed one of these checks, the program would stop and print no path. It's proved that a path which passes has these properties.
 - Every point of every straight move is at least the radius, less 0.0007 mm, from every point of every edge, of the outside or of any hole. That includes the moves from and to an entry. Lifts aren't checked, since the cutter is raised.
-- Every point of every arc is at least the radius, less 0.0009 mm, from every point of every edge. Rounding can leave an arc's two ends at slightly different distances from its center, and this covers both, and any distance between.
+- Every point of every arc is at least the radius, less 0.0009 mm, from every point of every edge. Rounding can leave an arc's two ends at slightly different distances from its center. The rule holds whichever distance the machine uses, or any between.
 - The outside's lap begins to the left of all the outside's corners. Since it's unbroken and never touches an edge, it's outside the part all the way. That last step is plain geometry, and isn't part of the proof.
 
-Two more checks count turns. The outside's lap has to go once clockwise around the part's first corner. A hole's edges have to go once around the start of its lap, which is then inside that hole all the way. The counting itself is only tested.
+These distances are to the corners as they were read, rounded to 0.0001 mm. That moves a corner by about 0.00007 mm at most, so the total is still within the tolerance of 0.001 mm.
 
-The proofs begin at the radius and the corners as they were read, the corners on a grid of 0.0001 mm, and end at the moves before they're printed. Reading moves a corner by 0.00007 mm at most, which keeps the total within the tolerance of 0.001 mm.
+Two more checks count turns. The outside's lap has to go once clockwise around a corner of the part. A hole's edges have to go once around the start of its lap, which is then inside that hole all the way. The counting itself is only tested.
 
 ## What's only tested
 - That the path passes its checks, and apart from a lead is never further than one radius from the part. A plain model judges this on random outlines.
 - Where an entry is, that a lead is only shortened if the part is in its way, and that a lead never changes whether a part is refused. The proofs would allow every lead to be left out.
 - That a hole's lap goes all the way round, counterclockwise from its leftmost end, and passes every edge that the cutter could reach. That a hole is called too small only if the cutter fits nowhere in it.
 - That narrow features are refused and named, and that slots which fit are not, whatever low feet they have. So are the lines and the width that a refusal gives. The proofs would allow every part to be refused. Tests also ask for the same verdict when a part is turned, mirrored, or drawn with more points along its edges. NOTES.md says where rounding can still decide.
-- Reading the radius, the lead and the file, which includes finding its lines and its holes, dropping its repeated points, and refusing edges that touch and holes that aren't in the metal.
+- The comments that say how much is left in each inside corner.
+- Reading the radius, the lead and the file. That includes finding its lines and its holes, dropping points that are repeated or in the middle of a straight edge, and refusing edges that touch and holes that aren't in the metal.
 - Printing the path, and that `path` prints nothing else. A script checks the joins, the lifts, the leads, the clearance and which side each lap is on again from the printed text.
 - The C routine, the measurements, and the lists of spikes and gouges.
