@@ -14,7 +14,7 @@ The input is 100 concentric slots, each 7 mm wide, in a grille 2 m across. It ha
                 a = radians(10 + 340*k/300)
                 print(f"{r*cos(a):.4f} {r*sin(a):.4f}")
 
-`compare FILE --radius 3` should take seconds, since it only measures two paths, and `path` finds one and checks every move's clearance in 1.9 s. It took **131 s** on an idle machine, built by `stet build`. With the machine busy, 50 slots took 26 s against 0.5 s, and I stopped 200 slots after 4 minutes, against 7 s. A plate with 1,600 round holes of 360 corners took 76 s against 5 s.
+`compare FILE --radius 3` should take seconds, since it only measures two paths, and `path` finds one and checks every move's clearance in 1.8 s. It took **126 s** on an idle machine, built by `stet build`. With the machine busy, 50 slots took 26 s against 0.5 s, and I stopped 200 slots after 8 minutes, against 8 s. A plate with 1,600 round holes of 360 corners took 76 s against 5 s.
 
 ### For the owner to decide
 README.md or NOTES.md allows each of these, but they could hurt.
