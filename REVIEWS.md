@@ -32,3 +32,34 @@ README.md or NOTES.md allows each of these, but they could hurt.
 - The old path's row in `compare`, against a model, on 2,464 plates with a hole. Surveys with the least and the greatest radius.
 - Leads at and beyond their limits. A byte order mark, UTF-16, an empty or cut file, an outline listed twice, a link, a folder, a full disk, and `path` piped into itself.
 - Large files: perforated plates, a spiral, long slanted slots, rough edges, and circles of up to 50,000 corners.
+
+## 2027-01-09: a second look, at curves and reports (c8b0162)
+The code is the same as in the review above, so its bug and its gaps still stand. I found one more bug, a false refusal. I found no panic, and no narrow slot that was cut. Again the radius is 3, and commas separate a file's lines.
+
+### Bug: a round cutout that's larger than the cutter is refused as a slot
+The input is a plate with a bite out of its top edge. That's a circle of 6.35 mm, drawn with 16 sides, whose center is 1 mm above the edge.
+
+    0 0, 0 20, 27.0239 20, 27.0667 19.785, 27.7549 18.7549, 28.785 18.0667, 30 17.825, 31.215 18.0667, 32.2451 18.7549, 32.9333 19.785, 32.9761 20, 60 20, 60 0
+
+`path` should cut it, by rule 4, and report 0.0588 mm in its corners. The cutter fits: at the circle's center it's 0.11 mm clear of every edge, and nothing is above it. Even the old path stays 3.000 mm from the part. Instead `path` exits with 1, as it does if the bite is in a hole's wall:
+
+    the slot between lines 3 and 11 is too narrow: the cutter stops between (27.0239, 20) and (32.9761, 20), which are 5.9522 mm apart, and 0.0588 mm short of line 9 (32.2451, 18.7549); its walls are 5.9522 mm apart
+
+NOTES.md does refuse a shallow slot whose lips are closer than the cutter's width, but it cuts a flared one, and these lips don't hold the cutter out. The same bite is cut if it's 0.25 mm deeper, or 0.25 mm shallower with its lips only 5.82 mm apart, and each leaves the same 0.0588 mm. It's also cut if the circle has 24 or 32 sides.
+
+Of 4,410 such bites, from circles of 6.02 to 6.5 mm that the cutter fits, 339 were refused. Finer ones fail too, such as a circle of 6.1 mm with 72 sides and its center 0.7 mm above the edge.
+
+### For the owner to decide
+NOTES.md allows both of these, but they could hurt.
+
+1. **A plain circle is refused if it's written with many points and few decimals.** A 10 mm disc with 720 corners, rounded to 0.01 mm, is refused for 48 "notches" that are about 0.01 mm deep. The same circle as a hole is refused for 32. Both are cut with 360 corners, or with three decimals. README.md doesn't say how many decimals a file needs.
+2. **A round hole of the cutter's own size is usually "too small".** With its corners on a 6 mm circle, it's refused with 36, 72, 180 or 360 of them, and cut with 720. The polygon really is smaller than the cutter, but with 360 corners that's by 0.0002 mm, and the message doesn't say by how much.
+
+### What I tried
+- About 9,000 holes that the cutter fits by construction, with radii from 0.1 to 25 mm and two to four decimals. Dogbones, T-bones, keyholes, round-ended slots, scallops and gears.
+- 25,000 recesses with steps, chambers and rounded corners, looking for one that's narrow and yet cut. Each was also scaled, moved to the table's edge, and redrawn with points as little as 0.02 mm apart. Nine changed between cut and refused. Those that I looked into were within the rounding that NOTES.md allows.
+- 7,500 outlines made of square tiles, with radii that tie exactly, at four angles.
+- The comments on what's left, against the printed lap, on 23,000 parts and holes. About 850 gave more than the plain distance to the lap, but in the few that I looked at, that distance seemed to run through metal.
+- Each spike and cut that `compare` lists, with its depth and its edge, and the new path's row, against a model, on 3,600 parts with holes. Surveys of 1,000 seeds at 11 radii.
+- Odd ways to write a number or an option, closed input and output, and running the program through a link.
+- A million corners, and 40,000 holes. `path` took 3 s at most, and `compare` 13 s.
