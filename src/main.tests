@@ -497,6 +497,7 @@ test "a lap that starts at its entry gets no extra moves" with scenarios {
     # 1.2426 mm is left in the inside corner at line 3 (56, 20)
     # 1.2426 mm is left in the inside corner at line 4 (56, 26)
     # 1.2426 mm is left in the inside corner at line 5 (50, 26)
+    # the cutter goes down close to the wall
     line 53 23 53 23
     lift 53 23 14.5 13
     # hole at line 6
@@ -504,6 +505,7 @@ test "a lap that starts at its entry gets no extra moves" with scenarios {
     # 1.2426 mm is left in the inside corner at line 8 (30, 10)
     # 1.2426 mm is left in the inside corner at line 9 (30, 16)
     # 1.2426 mm is left in the inside corner at line 10 (10, 16)
+    # the cutter goes down close to the wall
     line 14.5 13 13 13
     line 13 13 27 13
     line 27 13 13 13
@@ -563,5 +565,99 @@ test "a hole whose middle is in the metal is cut with a shorter lead" with scena
     expect result.exit_code == 0 and result.stderr == ""
     expect result.stdout.contains("(0, 40)\nline 5.4396 5.4396 3 3\nline 3 3 37 3\n")
     expect result.stdout.ends_with("line 3 37 3 3\nline 3 3 5.4396 5.4396\n")
+  })
+}
+
+test "a window whose middle is on a wall gets a lead that halves its lap's corner" with scenarios {
+  input = "hole\n0 0\n40 0\n40 30\n"
+  stdout = """
+    # radius 3 mm, tolerance 0.001 mm
+    # hole at line 1
+    # 6.4866 mm is left in the inside corner at line 2 (0, 0)
+    # 1.2426 mm is left in the inside corner at line 3 (40, 0)
+    # 3.7081 mm is left in the inside corner at line 4 (40, 30)
+    line 11.3715 3.7905 8.9998 2.9999
+    line 8.9998 2.9999 37 3
+    line 37 3 37.0001 24.0001
+    line 37.0001 24.0001 8.9998 2.9999
+    line 8.9998 2.9999 11.3715 3.7905
+
+    """
+  with_tool(() => {
+    expect run_command("path - --radius 3 --lead 2.5", input: input) == CommandResult { stdout }
+  })
+}
+
+test "and so does one whose entry would only just clear a wall" with scenarios {
+  input = "hole\n0 30\n0 42\n42 42\n42 0\n30 0\n30 30\n"
+  stdout = """
+    # radius 3 mm, tolerance 0.001 mm
+    # hole at line 1
+    # 1.2426 mm is left in the inside corner at line 2 (0, 30)
+    # 1.2426 mm is left in the inside corner at line 3 (0, 42)
+    # 1.2426 mm is left in the inside corner at line 4 (42, 42)
+    # 1.2426 mm is left in the inside corner at line 5 (42, 0)
+    # 1.2426 mm is left in the inside corner at line 6 (30, 0)
+    line 4.4142 34.4142 3 33
+    line 3 33 30 33
+    arc 30 33 33 30 30 30
+    line 33 30 33 3
+    line 33 3 39 3
+    line 39 3 39 39
+    line 39 39 3 39
+    line 3 39 3 33
+    line 3 33 4.4142 34.4142
+
+    """
+  with_tool(() => {
+    expect run_command("path - --radius 3 --lead 2", input: input) == CommandResult { stdout }
+  })
+}
+
+test "a lap with no room for its entry says that the cutter goes down close" with scenarios {
+  input = "0 0\n0 40\n60 40\n60 0\nhole\n10 10\n30 10\n30 16.1\n10 16.1\n"
+  stdout = """
+    # radius 3 mm, tolerance 0.001 mm
+    # hole at line 5
+    # 1.2426 mm is left in the inside corner at line 6 (10, 10)
+    # 1.2426 mm is left in the inside corner at line 7 (30, 10)
+    # 1.2426 mm is left in the inside corner at line 8 (30, 16.1)
+    # 1.2426 mm is left in the inside corner at line 9 (10, 16.1)
+    # the cutter goes down close to the wall
+    line 14.9999 13.0143 13 13
+    line 13 13 27 13
+    line 27 13 27 13.1
+    line 27 13.1 13 13.1
+    line 13 13.1 13 13
+    line 13 13 14.9999 13.0143
+    lift 14.9999 13.0143 -5 0
+    # outside
+    line -5 0 -3 0
+    line -3 0 -3 40
+    arc -3 40 0 43 0 40
+    line 0 43 60 43
+    arc 60 43 63 40 60 40
+    line 63 40 63 0
+    arc 63 0 60 -3 60 0
+    line 60 -3 0 -3
+    arc 0 -3 -3 0 0 0
+    line -3 0 -5 0
+
+    """
+  with_tool(() => {
+    expect run_command("path - --radius 3 --lead 2", input: input) == CommandResult { stdout }
+  })
+}
+
+test "the outside's lap says so too, with any lead that's under 0.1 mm" with scenarios {
+  with_tool(() => {
+    for (lead, first_line) in [
+      ("0", "line -3 0 -3 40"),
+      ("1e-20", "# the cutter goes down close to the wall"),
+      ("0.098", "# the cutter goes down close to the wall"),
+      ("0.1", "line -3.1 0 -3 0"),
+    ] {
+      expect run_command("path - -r 3 --lead {lead}", input: blank).stdout.lines()[1] == first_line
+    }
   })
 }
