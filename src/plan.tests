@@ -668,3 +668,60 @@ test "a lead adds a line at each end of a lap, and changes nothing else" (seed: 
     plan.text().lines().filter(line => not line.starts_with("#")).map(line => line.words().list())
   for i in 1..moves.size { expect moves[i][1..3] == moves[i - 1][3..5] }
 }
+
+// How far the cutter is from the part where it goes down for each lap, and whether the line above
+// says that it's close. This goes by the printed text alone.
+fn entries(workpiece: Workpiece, plan: Plan) -> List<(F64, Bool)> {
+  text = plan.text()
+  lines = text.lines()
+  var found = List<(F64, Bool)>()
+  for i, line in lines {
+    [kind, x, y, ..] = line.words().list() else continue
+    if not (kind is "line" | "arc" and lines[i - 1].starts_with("#")) { continue }
+
+    [at_x, at_y] =
+      [x, y].map(word => word.to_float() else panic("it's a number")) else panic("there are two")
+    place = vec2(at_x, at_y) * 10_000
+    gap = model.approach_to_part(workpiece, place, place) - plan.radius
+    found.push((gap, lines[i - 1] == "# the cutter goes down close to the wall"))
+  }
+
+  expect found.size == workpiece.outlines.size
+  expect text.count("goes down") == found.count(entry => entry.1)
+  found
+}
+
+// This is about the harm, and knows nothing of where an entry should be.
+test "with a lead, the output says so just where the cutter goes down close to a wall" (seed: u32) {
+  var rng = random.new(seed)
+  for _ in 0..5 {
+    workpiece = if rng.chance(0.7) {
+      model.perforated(edit rng)
+    } else {
+      model.alone(model.tangle(edit rng, 3, 0).as_hole(0))
+    }
+
+    (radius, lead) = (100 + 30_000 * rng.float().powi(3), 10.0.pow(2 + 4 * rng.float()))
+    plain = Plan.around(workpiece, radius) catch _ { continue }
+    expect entries(workpiece, plain).all(entry => not entry.1)
+    for (gap, is_pointed_out) in entries(workpiece, Plan.around(workpiece, radius, lead)) {
+      expect if is_pointed_out { gap < 1_010 } else { gap > 990 }
+    }
+  }
+}
+
+// And this knows only that it made the window far larger than the cutter.
+test "a roomy window gets an entry that's clear of its walls, wherever its middle is" (seed: u32) {
+  var rng = random.new(seed)
+  (wide, tall) = (40 + 15 * rng.float(), 40 + 15 * rng.float())
+  for shape in [
+    [(0.0, 0.0), (wide, 0.0), (wide, tall)][..],
+    [(0.0, 0.0), (wide, 0.0), (wide, 12.0), (12.0, 12.0), (12.0, tall), (0.0, tall)][..],
+    [(0.0, 0.0), (wide, 0.0), (wide, tall), (0.0, tall), (0.0, tall - 12), (25.0, 20.0)][..],
+  ] {
+    file = model.redrawn(shape.map(((x, y)) => vec2(x, y)), edit rng)
+    window = model.alone((model.outline_of(file) catch _ { continue }).as_hole(0))
+    plan = Plan.around(window, 30_000, 10.0.pow(4 + 2 * rng.float()))
+    expect entries(window, plan).all(entry => entry.0 > 990)
+  }
+}
