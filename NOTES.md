@@ -1,7 +1,6 @@
 # Notes
 
 ## Open questions
-- **What should a hole's lead do when metal is in its way?** In an L-shaped or C-shaped hole, the way toward the middle can pass too close to a wall, or go through it, which rules 1 and 12 forbid. Refusing the part would break rules 4 and 7. So that lap's lead is shortened, or left out, as "Other rules" says. Nothing in the output points that out, since the comments have to stay as they are. Would you rather be warned, or have such a lead go another way?
 - **Should a hole refuse a slot that's only too narrow just above its floor?** Take one that's 6.1 mm wide, with an undercut ledge 1 mm tall that narrows it to 5.62 mm. With a 6 mm cutter, the outside refuses it. A hole cuts it and reports inside corners, since the cutter turns right round between its walls. The two have differed there since holes were added, and no ticket has asked for either answer to change.
 
 ## Rules that must always hold
@@ -18,6 +17,8 @@
 11. Every hole is cut all the way round, or the part is refused. No edge that the cutter could reach is passed over.
 12. A hole's lap stays inside that hole.
 13. Apart from the moves from and to its entry, each lap has exactly the moves that it has without a lead.
+14. With a lead, the cutter never goes down close to a wall unless the output says so.
+15. No lead changes whether a part is refused.
 
 ## Other rules
 - The tolerance is 0.001 mm, and each path says so.
@@ -30,7 +31,8 @@
 - The outside's lap runs clockwise, from one radius to the left of the lowest of the leftmost corners. A path has no depth or feed.
 - A hole's lap runs counterclockwise, from the leftmost of its moves' printed ends, and the lowest of those. Its comments are sorted by line, and its refusals by the line that the cutter stops short of.
 - With a lead, a lap begins and ends at its *entry*, and a line joins that to the start that it has without one. The outside's entry is to the left of that start. A hole's is toward the middle of the rectangle around its corners, and never past it. An entry is rounded to 0.0001 mm, and if it's then the start, the lap gets no extra moves.
-- If a hole's lead would come closer to the part than the radius, less 0.0007 mm, its entry is halfway to where it first would. If the cutter would be within the tolerance of a wall even there, that lap gets no lead. A lead never changes whether a part is refused.
+- If a hole's lead would come closer to the part than the radius, less 0.0007 mm, its entry is halfway to where it first would. If the cutter would be within the tolerance of a wall even there, its entry is its start. Only then is it asked whether that entry is close, and the other way tried.
+- That other way halves the corner between the lap's printed moves, leaving out any that stay within the tolerance of its start. On it too, the cutter meets the part at the radius less 0.0007 mm. An entry is close below 0.0997 mm, so that a lead of 0.1 mm is enough on the outside.
 - A hole that's exactly as wide as the cutter is cut there and back. If the cutter fits but can't move, the lap is one line that ends where it begins. A hole may be up to 0.0003 mm too small and still be cut, as a slot may.
 - A hole's slots, notches and inside corners are judged as on the outside. A neck that the cutter can't pass is a slot, even if the cutter fits on both sides, and may be described from either. What's behind it isn't judged.
 - A side that closes in above a wall, and goes on to overhang by more than 30°, is a ceiling, on the outside as in a hole. It doesn't make the wall below it a foot, or a rounding if they meet at more than 30°.

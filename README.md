@@ -48,6 +48,8 @@ The outside's entry is that far to the left of its start. A hole's is that far t
 
 A lead never cuts into the part. If a wall is in its way, as it can be in an L-shaped hole, the entry is halfway to where the cutter would meet that wall. If the cutter would be against a wall even there, that lap gets no lead.
 
+An entry is *close* if the cutter there is less than 0.1 mm from the part. A lap with no lead has its start as its entry. If a hole's entry is close, the way that halves the lap's corner at its start is tried instead, for the lead's length, or halfway to where the cutter would meet the part if that's nearer. That entry is used unless it's close too. With a lead above 0, any lap whose entry is still close has `# the cutter goes down close to the wall` just before its first move.
+
 No path is printed if any hole is too small for the cutter, or if any outline has a feature that's too narrow. To see what the old routine does:
 
     $ out/cutter compare slotted.txt --radius 2.5
@@ -83,6 +85,7 @@ It exits with 1 if `path` refuses a part, 2 for bad input, and 3 if output was l
 - Each move of a lap begins at exactly the coordinates where the last one ended, and the last ends where the first began. The lift between two laps goes from exactly where one ends to where the next begins.
 - An accepted path has a lap for the outside, if there is one, and for each hole. That a hole's lap goes all the way round is only tested.
 - If a part is accepted with a lead and without one, each lap has the same moves in both, apart from at most one more straight move at each end.
+- With a lead, a lap is marked for the comment that the cutter goes down close, unless the cutter there is at least 0.0997 mm from every edge.
 - No path is accepted unless it passes the checks below. They take in every edge of the outside and of every hole, including the one that closes each.
 
 The proofs begin once the radius and the file have been read, and end before the moves are printed. Reading and printing are only tested.
@@ -99,7 +102,7 @@ Two more checks count turns. The outside's lap has to go once clockwise around a
 
 ## What's only tested
 - That the path passes its checks, and apart from a lead is never further than one radius from the part. A plain model judges this on random outlines.
-- Where an entry is, that a lead is only shortened if the part is in its way, and that a lead never changes whether a part is refused. The proofs would allow every lead to be left out.
+- Where an entry is, that a lead is only shortened if the part is in its way, and that a lead never changes whether a part is refused. The proofs would allow every lead to be left out, and every lap to have the comment that its entry is close.
 - That a hole's lap goes all the way round, counterclockwise from its leftmost end, and passes every edge that the cutter could reach. That a hole is called too small only if the cutter fits nowhere in it.
 - That narrow features are refused and named, and that slots which fit are not, whatever low feet they have. So are the lines and the width that a refusal gives. The proofs would allow every part to be refused. Tests also ask for the same verdict when a part is turned, mirrored, or drawn with more points along its edges. NOTES.md says where rounding can still decide.
 - The comments that say how much is left in each inside corner.

@@ -162,7 +162,8 @@ fn is_in_ring(chord: Segment, center: Point, inner: Coordinate, outer: Int) -> B
     and is_apart(chord, Segment { from: center, to: center }, inner)
 }
 
-fn is_chord_clear(chord: Segment, outline: EdgeTree, gap: Coordinate) -> Bool {
+// Whether a segment, which may be a single point, is at least `gap` from every edge.
+pub fn is_chord_clear(chord: Segment, outline: EdgeTree, gap: Coordinate) -> Bool {
   claim if result {
     every edge in outline.edges { stays_apart(chord, edge, gap) }
   }

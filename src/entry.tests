@@ -6,7 +6,7 @@ import ./rolling
 fn entry_in(file: Str, lead_in_mm: F64) -> Text {
   outline = model.outline_of(file.replace(", ", "\n"))
   lap = rolling.roll(outline, 30_000) else panic("the cutter fits")
-  find(lap.path.moves[0].from, outline, 30_000, lead_in_mm * 10_000).fields()
+  find(lap.path, outline, 30_000, lead_in_mm * 10_000).fields()
 }
 
 test entry_in {
@@ -26,7 +26,8 @@ test entry_in {
 test "a lead that would come too close to the part goes halfway to where it would" {
   // The lap starts at (3, 3), and the cutter meets the corner (10, 10) at (7.8787, 7.8787).
   ell = "hole, 0 0, 40 0, 40 10, 10 10, 10 40, 0 40"
-  expect entry_in(ell, 6.8) == "7.8083 7.8083"
+  expect entry_in(ell, 6.79) == "7.8013 7.8013"
+  expect entry_in(ell, 6.81) == "5.4396 5.4396"  // The whole lead would end 0.09 mm from it.
   expect entry_in(ell, each(7.0, 15.0, 100.0)) == "5.4396 5.4396"
 }
 
@@ -35,8 +36,49 @@ test "even if its entry would be in the waste, beyond a tongue of metal" {
   expect entry_in(tongue, 100) == "5.1475 4.3521"
 }
 
-test "there's no lead if the way to the middle goes straight into a wall" {
+test "there's no lead if both ways go straight into a wall" {
   expect entry_in("hole, 0 0, 40 0, 40 40, 34 40, 34 6, 0 6", each(0.01, 5.0, 100.0)) == "3 3"
+}
+
+test "a close entry gives way to one that halves the lap's corner, if that isn't close" {
+  triangle = "hole, 0 0, 40 0, 40 30"
+  expect entry_in(triangle, 2.5) == "11.3715 3.7905"
+  expect entry_in(triangle, 0.3) == "8.9998 2.9999"  // It would be 0.095 mm from both walls.
+
+  // The cutter would meet the far wall 29.5 mm along, and halfway there is between two steps.
+  expect entry_in(triangle, each(15.0, 29.0)) == "23.0003 7.6667"
+  expect entry_in(triangle, 100) == "23.0002 7.6667"
+
+  // The lap turns right round at the end of a slot that the cutter just fits.
+  keyhole = "hole, 0 0, 5 0, 5 -9, 30 -9, 30 40, 5 40, 5 6, 0 6"
+  expect entry_in(keyhole, 6) == "9 3"
+  expect entry_in(keyhole, 2) == "3 3"
+}
+
+test "a lap's corner is halved between its moves' headings at the start" {
+  departures = [(0, 0), (1_000, 0), (1_000, 1_000)].map(((x, y)) => path.Departure {
+    from: Point { x, y },
+    center: none,
+  })
+
+  expect halving_degrees(departures) == 22.5
+
+  // An arc sets off square to its radius, and not along its chord.
+  arc = path.Departure { ..departures[0], center: Point { x: 500, y: -500 * 3 } }
+  expect halving_degrees([arc] + departures[1..]) == 31.72
+
+  // A move of one step is just rounding.
+  blip = path.Departure { from: Point { x: 0, y: -1 }, center: none }
+  expect halving_degrees([departures[0], blip] + departures[1..]) == 22.5
+
+  // With no corner, the way is square to the lap.
+  straight_on = path.Departure { from: Point { x: -1_000, y: 0 }, center: none }
+  expect halving_degrees(departures + [straight_on]) == 90
+}
+
+fn halving_degrees(departures: [path.Departure]) -> F64 {
+  way = corner_bisector(Path.through(departures)) else panic("the lap goes somewhere")
+  way.y.atan2(way.x).to_degrees().round_to(2)
 }
 
 test "an entry is where the model puts it, unless the part is in the way" (seed: u32) {
@@ -45,14 +87,21 @@ test "an entry is where the model puts it, unless the part is in the way" (seed:
     part = model.tangle(edit rng, 3, if rng.chance(0.5) { 0 } else { 7 * rng.float() })
     outline = if rng.chance(0.8) { part.as_hole(0) } else { part }
     (radius, lead) = (F64(rng.between(100, 30_000)), 1_000_000 * rng.float().powi(3))
-    start = (rolling.roll(outline, radius) else continue).path.moves[0].from
-    (found, wanted) =
-      (find(start, outline, radius, lead).vector(), model.entry(start.vector(), outline, lead))
-    part_of = model.alone(outline)
+    lap = (rolling.roll(outline, radius) else continue).path
+    (start, part_of) = (lap.moves[0].from, model.alone(outline))
+    chosen = find(lap, outline, radius, lead).vector()
 
     // This is about the harm, and knows nothing of where an entry should be.
-    expect model.approach_to_part(part_of, found, start.vector()) >= radius - 10
+    expect model.approach_to_part(part_of, chosen, start.vector()) >= radius - 10
 
+    wanted = model.entry(start.vector(), outline, lead)
+    found = if outline.hole is none {
+      chosen
+    } else {
+      toward_middle(start, outline, radius, lead).vector()
+    }
+
+    expect model.approach_to_part(part_of, found, start.vector()) >= radius - 10
     if model.approach_to_part(part_of, wanted, start.vector()) > radius - 6 {
       expect (found - wanted).length() < 0.71
     } else if found != start.vector() and (found - wanted).length() >= 0.71 {
@@ -60,6 +109,37 @@ test "an entry is where the model puts it, unless the part is in the way" (seed:
       expect (found - start.vector()).cross(way).abs() < 0.71 * way.length()
       expect 0 < (found - start.vector()).dot(way) < way.length_squared() / 2 + way.length()
       expect model.distance_to(outline, found) > radius + 9.99
+    }
+  }
+}
+
+test "a hole's entry only changes if it's close, and then just as the model says" (seed: u32) {
+  var rng = random.new(seed)
+  for _ in 0..10 {
+    hole = model.tangle(edit rng, 3, 7 * rng.float()).as_hole(0)
+    (radius, lead) = (F64(rng.between(100, 30_000)), 1_000_000 * rng.float().powi(3))
+    lap = (rolling.roll(hole, radius) else continue).path
+    usual = toward_middle(lap.moves[0].from, hole, radius, lead).vector()
+    chosen = find(lap, hole, radius, lead).vector()
+    usual_gap = model.distance_to(hole, usual) - radius
+    if usual_gap > 1_010 { expect chosen == usual }
+    if chosen != usual { expect model.distance_to(hole, chosen) - radius > 990 }
+
+    // The model can't tell the heading of a move that's only a few steps long.
+    ends = [lap.moves[0], lap.moves[lap.moves.size - 1]]
+    if usual_gap > 990 or ends.any(move => move.to.minus(move.from).vector().length() < 100) {
+      continue
+    }
+
+    // Where the cutter grazes a wall, a step or two of clearance moves the meeting a long way.
+    [nearest, farthest] = [5.0, 9.0].map(
+      slack => model.other_entry(lap, hole, radius - slack, lead)
+    ) else panic("there are two")
+    gaps = [nearest, farthest].map(place => model.distance_to(hole, place) - radius)
+    if gaps.all(gap => gap > 1_010) {
+      expect (chosen - measure.nearest_between(chosen, nearest, farthest)).length() < 3
+    } else if gaps.all(gap => gap < 990) {
+      expect chosen == usual
     }
   }
 }

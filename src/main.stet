@@ -58,7 +58,11 @@ table Exit    | code: u8 {
 data Failure { exit: Exit, messages: List<Text> }
 
 // The rounding only takes off the product's own error, so that 0.07 mm is 700 steps exactly.
-fn in_steps(mm: F64) -> F64 { (mm * steps_per_mm).round_to(6) }
+// It mustn't turn a tiny lead into none.
+fn in_steps(mm: F64) -> F64 {
+  steps = mm * steps_per_mm
+  if steps < 0.000001 { steps } else { steps.round_to(6) }
+}
 
 fn read_workpiece(file: cli.FileOrDash) -> Workpiece {
   bytes = io.reader_or_stdin(file.path()).read_all() catch e {

@@ -128,6 +128,26 @@ pub fn entry(start: Vector, outline: Outline, lead: F64) -> Vector {
   if distance <= lead { middle } else { start.mix(middle, lead / distance) }
 }
 
+// Where it would go down on the way that halves the corner at the start of a hole's lap.
+pub fn other_entry(lap: Path, hole: Outline, radius: F64, lead: F64) -> Vector {
+  (first, last) = (lap.moves[0], lap.moves[lap.moves.size - 1])
+  start = first.from.vector()
+  ahead =
+    first.center.map(center => center.minus(first.from).left()) else first.to.minus(first.from)
+  behind = last.center.map(center => last.to.minus(center).left()) else last.from.minus(last.to)
+  corner = F64(ahead.cross(behind)).atan2(F64(ahead.dot(behind)))
+  angle = F64(ahead.y).atan2(F64(ahead.x)) + (if corner < -1 { corner + tau } else { corner }) / 2
+
+  way = vec2(angle.cos(), angle.sin())
+  var run = 0.0
+  for halvings in 0..30 {
+    longer = run + lead / 2.0.powi(halvings)
+    if approach_to_edges(hole, start, start + way * longer) >= radius { run = longer }
+  }
+
+  start + way * (run / 2)
+}
+
 // Places in a hole where the cutter's center can be while it touches an edge.
 pub fn rooms(hole: Outline, radius: F64) -> List<Vector> {
   places = hole.tree.edges.flat_map(edge => {

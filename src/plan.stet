@@ -17,6 +17,7 @@ pub type Cut {
   pub readonly hole: Int?,
   pub readonly path: Path,
   pub readonly inside_corners: List<Leftover>,
+  pub readonly warns_of_entry: Bool,  // There's a lead, and yet the cutter goes down close.
 }
   // A narrow feature is never passed off as an inside corner.
   claim every corner in @inside_corners { corner.kind is :inside_corner }
@@ -50,6 +51,11 @@ spec fn arcs_avoid(path: Path, corners: [Corner], radius: Int) -> Bool {
   }
 }
 
+// The cutter goes down at least 0.1 mm, less 0.0003 mm, from any point of any edge.
+spec fn enters_clear(path: Path, corners: [Corner], radius: Int) -> Bool {
+  avoids(Segment { from: path.moves[0].from, to: path.moves[0].from }, corners, radius + 997)
+}
+
 spec fn is_lap(path: Path, rolled: Lap?, lead: Lead) -> Bool {
   rolled is some(lap)
     and adds_only_a_lead(path.moves, lap.path.moves)
@@ -76,6 +82,15 @@ pub fn Plan.around(workpiece: Workpiece, radius: Radius, lead: Lead = 0) -> Plan
       every outline in workpiece.outlines {
         lines_avoid(cut.path, outline.corners, whole_steps(radius))
           and arcs_avoid(cut.path, outline.corners, whole_steps(radius))
+      }
+    }
+  }
+
+  // With a lead, the cutter never goes down close to a wall without a warning.
+  claim if succeeds and lead > 0 {
+    every cut in result.cuts {
+      cut.warns_of_entry or every outline in workpiece.outlines {
+        enters_clear(cut.path, outline.corners, whole_steps(radius))
       }
     }
   }
@@ -115,7 +130,7 @@ pub fn Plan.around(workpiece: Workpiece, radius: Radius, lead: Lead = 0) -> Plan
       }
     }
 
-    cut = Cut.along(outline, radius, lead) catch e {
+    cut = Cut.along(outline, workpiece, radius, lead) catch e {
       refusals.extend(e.refusals)
       continue
     }
@@ -164,9 +179,14 @@ fn check_clearance(path: Path, workpiece: Workpiece, radius: WholeRadius) {
   }
 }
 
-fn Cut.along(outline: Outline, radius: Radius, lead: Lead) -> Cut {
+fn Cut.along(outline: Outline, workpiece: Workpiece, radius: Radius, lead: Lead) -> Cut {
   claim if succeeds { result.hole == outline.hole }
   claim if succeeds { is_lap(result.path, rolling.roll(outline, radius), lead) }
+  claim if succeeds and lead > 0 {
+    result.warns_of_entry or every other in workpiece.outlines {
+      enters_clear(result.path, other.corners, whole_steps(radius))
+    }
+  }
 
   lap = rolling.roll(outline, radius) else {
     hole = outline.hole else panic("there's always room outside a part")
@@ -179,8 +199,13 @@ fn Cut.along(outline: Outline, radius: Radius, lead: Lead) -> Cut {
     fail TooNarrow { refusals: features.map(feature => Refusal.feature(outline.hole, feature)) }
   }
 
-  way_in = entry.find(lap.path.moves[0].from, outline, radius, lead)
-  Cut { hole: outline.hole, path: lap.path.entered_at(way_in), inside_corners: leftovers }
+  way_in = entry.find(lap.path, outline, radius, lead)
+  Cut {
+    hole: outline.hole,
+    path: lap.path.entered_at(way_in),
+    inside_corners: leftovers,
+    warns_of_entry: lead > 0 and entry.is_close(way_in, workpiece.tree, radius),
+  }
 }
 
 // The move with the cutter raised that follows a lap.
@@ -209,6 +234,7 @@ pub fn Plan.text(self) -> Text {
     }
 
     for corner in cut.inside_corners { text.add("# {corner.message()}\n") }
+    if cut.warns_of_entry { text.add("# the cutter goes down close to the wall\n") }
     for move in cut.path.moves { text.add("{move.text()}\n") }
     if @lift_after(i) is some(lift) { text.add("lift {lift.from.fields()} {lift.to.fields()}\n") }
   }
