@@ -661,3 +661,15 @@ test "the outside's lap says so too, with any lead that's under 0.1 mm" with sce
     }
   })
 }
+
+test "a slot that a ledge narrows is refused in a hole as on the outside" with scenarios {
+  slot = "20 20, 20 10, 25.83 10, 25.83 10.75, 25.62 10.96, 26.1 10.96, 26.07 20"
+  in_hole = "hole, 0 40, 0 20, {slot}, 60 20, 60 40".replace(", ", "\n")
+  with_tool(() => {
+    for input in [plate(slot), in_hole] {
+      result = run_command("path - --radius 3", input: input)
+      expect result.exit_code == 1 and result.stdout == ""
+      expect result.stderr.ends_with("; its walls are 5.62 mm apart\n")
+    }
+  })
+}
