@@ -368,6 +368,28 @@ test "an open slot is still refused for a narrow foot, though the cutter turns r
   expect verdict("20 20, 20 10, 25.83 10, 25.83 10.75, 25.62 10.96, 26.1 10.96, 26.07 20") == "slot"
 }
 
+// A wall at about x = 0, from a floor at y = 0 to y = 10. It may lean either way, and has a few
+// ledges and undercuts near its foot.
+fn ragged_wall(edit rng: random.Rng) -> List<Vector> {
+  heights = [0.0] + List.filled_by(rng.below(5), _ => 0.1 + 1.5 * rng.float()).sorted()
+  heights.map(height => vec2(0.8 * rng.float() - 0.5, height))
+    + [vec2(0.3 * rng.float() - 0.2, 10.0), vec2(12.0, 10.0)]
+}
+
+// This has no idea which slots are too narrow.
+test "any slot gets the same refusal in a hole's wall as on the outside" (seed: u32) {
+  var rng = random.new(seed)
+  for _ in 0..50 {
+    top = slot_between(ragged_wall(edit rng), ragged_wall(edit rng), 5.9 + 0.6 * rng.float())
+    file = "0 60, 0 20, {top}, 60 20, 60 60".replace(", ", "\n")
+    [outside, in_hole] = [plate(top), model.outline_of(file).as_hole(0)].map(outline => {
+      narrow_features(outline, 30_000).map(feature => feature.message()).sorted()
+    }) else panic("there are two")
+
+    expect (top, in_hole) == (top, outside)
+  }
+}
+
 test "a low foot doesn't hide a narrower slot in the floor" (seed: u32) {
   var rng = random.new(seed)
   (left, right) = (wall_on_any_foot(edit rng), wall_on_any_foot(edit rng))
