@@ -1,13 +1,13 @@
 # Notes
 
 ## Open questions
-- **Should a hole refuse a slot that's only too narrow just above its floor?** Take one that's 6.1 mm wide, with an undercut ledge 1 mm tall that narrows it to 5.62 mm. With a 6 mm cutter, the outside refuses it. A hole cuts it and reports inside corners, since the cutter turns right round between its walls. The two have differed there since holes were added, and no ticket has asked for either answer to change.
+None.
 
 ## Rules that must always hold
 1. No lap of an accepted path comes closer to any of the part than the cutter's radius, less the tolerance. That includes the moves from and to its entry.
 2. Each move, lifts included, begins at exactly the coordinates where the last one ended, and each lap ends where it began.
 3. A feature that's too narrow for the cutter is refused, and I'm told where it is. No path is printed for that part.
-4. A slot that the cutter fits is cut, and not refused.
+4. A slot that the cutter fits is cut, and not refused. One that's too narrow is refused in a hole as on the outside.
 5. An accepted path goes once around the outside of the whole part, unless that's an endless sheet, one radius from it apart from its lead, with no spikes.
 6. A comparison names each corner where the old routine shot outward or cut into the part, and measures both paths in the same way.
 7. A part gets the same verdict when it's turned, mirrored or drawn with more points along its edges, unless it's within rounding of a limit.
@@ -34,7 +34,7 @@
 - If a hole's lead would come closer to the part than the radius, less 0.0007 mm, its entry is halfway to where it first would. If the cutter would be within the tolerance of a wall even there, its entry is its start. Only then is it asked whether that entry is close, and the other way tried.
 - That other way halves the corner between the lap's printed moves, leaving out any that stay within the tolerance of its start. On it too, the cutter meets the part at the radius less 0.0007 mm. An entry is close below 0.0997 mm, so that a lead of 0.1 mm is enough on the outside.
 - A hole that's exactly as wide as the cutter is cut there and back. If the cutter fits but can't move, the lap is one line that ends where it begins. A hole may be up to 0.0003 mm too small and still be cut, as a slot may.
-- A hole's slots, notches and inside corners are judged as on the outside. A neck that the cutter can't pass is a slot, even if the cutter fits on both sides, and may be described from either. What's behind it isn't judged.
+- A hole's slots, notches and inside corners are judged as on the outside. A neck that the cutter can't pass is a slot, even if the cutter fits on both sides, and may be described from either. What's behind it isn't judged. Two walls that are only close the other way round a small hole, as a tab's sides are, aren't a slot.
 - A side that closes in above a wall, and goes on to overhang by more than 30°, is a ceiling, on the outside as in a hole. It doesn't make the wall below it a foot, or a rounding if they meet at more than 30°.
 - An arc that's shorter than 0.002 mm is printed as a line.
 - A slot of exactly the cutter's width is cut, and so may be one that's up to 0.0003 mm narrower.

@@ -104,7 +104,7 @@ Two more checks count turns. The outside's lap has to go once clockwise around a
 - That the path passes its checks, and apart from a lead is never further than one radius from the part. A plain model judges this on random outlines.
 - Where an entry is, that a lead is only shortened if the part is in its way, and that a lead never changes whether a part is refused. The proofs would allow every lead to be left out, and every lap to have the comment that its entry is close.
 - That a hole's lap goes all the way round, counterclockwise from its leftmost end, and passes every edge that the cutter could reach. That a hole is called too small only if the cutter fits nowhere in it.
-- That narrow features are refused and named, and that slots which fit are not, whatever low feet they have. So are the lines and the width that a refusal gives. The proofs would allow every part to be refused. Tests also ask for the same verdict when a part is turned, mirrored, or drawn with more points along its edges. NOTES.md says where rounding can still decide.
+- That narrow features are refused and named, and that slots which fit are not, whatever low feet they have. So are the lines and the width that a refusal gives. The proofs would allow every part to be refused. Tests also ask for the same verdict when a part is turned, mirrored, or drawn with more points along its edges, and when a slot is in a hole's wall. NOTES.md says where rounding can still decide.
 - The comments that say how much is left in each inside corner.
 - Reading the radius, the lead and the file. That includes finding its lines and its holes, dropping points that are repeated or in the middle of a straight edge, and refusing edges that touch and holes that aren't in the metal.
 - Printing the path, and that `path` prints nothing else. A script checks the joins, the lifts, the leads, the clearance and which side each lap is on again from the printed text.

@@ -4,7 +4,7 @@ import ./grid { Point, Radius, Vector, mm, tolerance, width_rounding }
 import ./outline { Corner, Outline }
 import ./rolling { Wedge }
 import ./sides { Side, Sides, angle_rounding, lip_bend }
-import ./wall { Wall, above_feet, has_room, opening, slot_taper }
+import ./wall { Opening, Wall, above_feet, has_room, opening, slot_taper }
 
 pub type Kind =
   | inside_corner
@@ -92,37 +92,39 @@ fn start_of_shallow_slot(
       return none
     }
 
-    // A cutter that has turned right round was between these walls. In a small hole they may be
-    // close for all that, as the two sides of a tab are.
-    has_turned_round = far.headings.1 - near.headings.0 >= 180
-    if has_turned_round and outline.hole is not none { return none }
+    turn = far.headings.1 - near.headings.0
+    if turn >= 360 { return none }  // That's all the way round a small hole.
 
     near_wall = near.near_wall else continue
     if near_wall.is_a_foot_across_from(far_wall) or far_wall.is_a_foot_across_from(near_wall) {
       continue
     }
 
-    // The same goes for the walls of a small pocket on the outside, if either is below a ceiling.
-    if has_turned_round and (near_wall.is_cut_short() or far_wall.is_cut_short()) { continue }
+    if max(near.leftover.depth, far.leftover.depth) <= tolerance { continue }
+    gap = narrow_opening(near_wall, far_wall, outline, radius) else continue
 
-    leaves_some = max(near.leftover.depth, far.leftover.depth) > tolerance
-    if leaves_some and narrow_width(near_wall, far_wall, outline, radius) is not none {
-      fit = fit_above_feet(near_wall, far_wall, outline, sides, radius)
-      if fit is not :fits { return (start, fit) }
-    }
+    // A cutter that has turned right round may have been between these walls, though they're close.
+    // One may be below a pocket's ceiling, or they may be close the other way round a small hole,
+    // as the two sides of a tab are.
+    is_pocket = near_wall.is_cut_short() or far_wall.is_cut_short()
+    is_shut_in = not (gap.keeps_out(near.center) and gap.keeps_out(far.center))
+    if turn >= 180 and (is_pocket or is_shut_in) { continue }
+
+    fit = fit_above_feet(near_wall, far_wall, outline, sides, radius)
+    if fit is not :fits { return (start, fit) }
   }
 
   none
 }
 
-// How far apart two walls are, if they're too close. A cutter that touches both walls and the floor
-// fits, even if the slot tapers below its widest part.
-fn narrow_width(near: Wall, far: Wall, outline: Outline, radius: Radius) -> F64? {
+// The opening between two walls, if they're too close. A cutter that touches both walls and the
+// floor fits, even if the slot tapers below its widest part.
+fn narrow_opening(near: Wall, far: Wall, outline: Outline, radius: Radius) -> Opening? {
   face_each_other = far.heading - near.heading > 180 - slot_taper
   if not (face_each_other and (near.is_below_a_lip or far.is_below_a_lip)) { return none }
 
   gap = opening(near, far, outline, radius)
-  if gap.widest < 2 * radius - width_rounding { gap.width } else { none }
+  if gap.widest < 2 * radius - width_rounding { gap } else { none }
 }
 
 // Judges a slot that seems too narrow again, without the feet that belong to its floor.
@@ -134,7 +136,7 @@ fn fit_above_feet(
   radius: Radius,
 ) -> Fit {
   (near, far) = above_feet(low_near, low_far, sides, radius)
-  if narrow_width(near, far, outline, radius) is some(width) { return :too_close(width) }
+  if narrow_opening(near, far, outline, radius) is some(gap) { return :too_close(gap.width) }
 
   // A foot doesn't excuse a narrow feature in the floor, or between the floor and a wall.
   near_floor = low_near.floor(far, sides) else return :held_out

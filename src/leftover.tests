@@ -59,6 +59,10 @@ test "a small hole is judged by the same rules, however it's drawn" (seed: u32) 
     ("0 0, 1 0, 1 -1, 7 -1, 7 0, 8 0, 8 7, 0 7", "accepted"),
     ("0 0, 5 0, 5 0.5, 6 0.5, 6 0, 12 0, 12 7, 0 7", "slot"),
 
+    // A dovetail that the outside refuses too. The cutter turns right round between the hole's
+    // walls.
+    ("0 0, 0.6 0, 0.5 -0.2, 5.7 -0.2, 5.6 0, 7.2 0, 7.2 11, 0 11, 0 3.8, 0.4 3.8", "slot"),
+
     // Necks
     ("0 0, 20 0, 20 8, 24 8, 24 0, 44 0, 44 20, 24 20, 24 12, 20 12, 20 20, 0 20", "slot"),
     ("0 0, 20 0, 20 7, 24 7, 24 0, 44 0, 44 20, 24 20, 24 13, 20 13, 20 20, 0 20", "accepted"),

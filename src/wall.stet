@@ -101,7 +101,18 @@ pub fn Wall.steepest(rim: Int, floor: Int, sides: Sides, radius: Radius) -> Wall
 }
 
 // A slot's width as it's measured, and the most that it may have been before rounding.
-pub data Opening { width: F64, widest: F64 }
+pub data Opening { width: F64, widest: F64, line: Line }
+
+// Where an opening is measured, from the near wall to the far one.
+pub data Line { from: Vector, to: Vector }
+
+fn Line.length(self) -> F64 { (@to - @from).length() }
+fn Line.reversed(self) -> Line { Line { from: @to, to: @from } }
+
+// Whether the opening keeps a cutter with this center out of the slot, and doesn't shut it in.
+pub fn Opening.keeps_out(self, center: Vector) -> Bool {
+  (@line.to - @line.from).cross(center - @line.from) > 0
+}
 
 // The distance from the top of the lower wall to the other one, at that height or above it, or
 // between their lips if those are closer. Heights are taken along the slot, midway between the two.
@@ -111,10 +122,12 @@ pub fn opening(near: Wall, far: Wall, outline: Outline, radius: Radius) -> Openi
   (lower, higher) = if near.top().dot(up) < far.top().dot(up) { (near, far) } else { (far, near) }
 
   (one, other) = (lower.lip + [lower.top()], higher.lip + higher.face_down_to(lower.top(), up))
-  direct = min(least_distance(one, other), least_distance(other, one))
-  behind = higher.opening_below_foot(lower.top(), up, outline, radius)
-    else return Opening { width: direct, widest: direct }
-  Opening { width: min(direct, behind.width), widest: min(direct, behind.widest) }
+  (forth, back) = (shortest_line(one, other), shortest_line(other, one).reversed())
+  shortest = if forth.length() < back.length() { forth } else { back }
+  (direct, line) = (shortest.length(), if lower.step > 0 { shortest } else { shortest.reversed() })
+  (behind, doubt) = higher.distance_below_foot(lower.top(), up, outline, radius)
+    else return Opening { width: direct, widest: direct, line }
+  Opening { width: min(direct, behind), widest: min(direct, behind + doubt), line }
 }
 
 fn Wall.top(self) -> Vector { @face[0] }
@@ -135,14 +148,15 @@ fn Wall.face_down_to(self, level: Vector, up: Vector) -> List<Vector> {
 }
 
 // The chamfer or rounding at a wall's foot may be taller than the other wall. This carries the wall
-// on down behind it, by a radius at most, and returns its distance from the other's top.
-fn Wall.opening_below_foot(
+// on down behind it, by a radius at most, and returns its distance from the other's top, with how
+// much more that may have been before rounding.
+fn Wall.distance_below_foot(
   self,
   other_top: Vector,
   up: Vector,
   outline: Outline,
   radius: Radius,
-) -> Opening? {
+) -> (F64, F64)? {
   foot = @face[@face.size - 1]
   (drop, height) = ((foot - other_top).dot(up), (@top() - foot).dot(up))
   if not (0 < drop <= radius and height > 0) { return none }
@@ -152,18 +166,18 @@ fn Wall.opening_below_foot(
 
   // Carrying a short wall a long way magnifies its lean, and the slot gets the benefit of the
   // doubt.
-  width = least_distance([other_top], [foot, level])
-  Opening { width, widest: width + lean * drop / height }
+  (shortest_line([other_top], [foot, level]).length(), lean * drop / height)
 }
 
-// The least distance from any of the places to the line that joins the corners.
-fn least_distance(places: [Vector], corners: [Vector]) -> F64 {
-  var least = F64.infinity()
+// The shortest line from any of the places to the one that joins the corners.
+fn shortest_line(places: [Vector], corners: [Vector]) -> Line {
+  var shortest = Line { from: places[0], to: corners[0] }
   for place in places {
     for i, corner in corners {
-      least = min(least, (place - nearest_between(place, corners[max(i - 1, 0)], corner)).length())
+      line = Line { from: place, to: nearest_between(place, corners[max(i - 1, 0)], corner) }
+      if line.length() < shortest.length() { shortest = line }
     }
   }
 
-  least
+  shortest
 }
