@@ -673,3 +673,23 @@ test "a slot that a ledge narrows is refused in a hole as on the outside" with s
     }
   })
 }
+
+test "a round cutout that the cutter fits is cut, though its lips are closer than that"
+    with scenarios {
+  on_plate = plate(
+    "27.0239 20, 27.0667 19.785, 27.7549 18.7549, 28.785 18.0667, 30 17.825, 31.215 18.0667, "
+      + "32.2451 18.7549, 32.9333 19.785, 32.9761 20"
+  )
+  in_hole = "hole\n0 40\n0 20\n27.0179 20\n27.1854 19.375\n28.375 18.1854\n30 17.75\n"
+    + "31.625 18.1854\n32.8146 19.375\n32.9821 20\n60 20\n60 40\n"
+  with_tool(() => {
+    expect run_command("path - --radius 3", input: on_plate).stdout.contains("# 0.0588 mm is left")
+    for (input, rows) in [
+      (on_plate, "old     3.000     4.243  187.412\nnew     3.000     3.000  180.672\n"),
+      (in_hole, "old     3.000     3.781  139.229\nnew     3.000     3.000  137.877\n"),
+    ] {
+      stdout = "# radius 3 mm, tolerance 0.001 mm\npath  closest  farthest   length\n{rows}"
+      expect run_command("compare - --radius 3", input: input) == CommandResult { stdout }
+    }
+  })
+}
