@@ -475,6 +475,58 @@ test "and however that slot is drawn" (seed: u32) {
   )
 }
 
+// A plate's top with a bite out of it, by a circle that's drawn with equal sides. Those are `reach`
+// from its center, which is `height` above the top. It's turned by `phase` of one side.
+fn bite(sides: Int, reach: F64, height: F64, phase: F64) -> Text {
+  circle = List.filled_by(sides + 2, i => {
+    angle = pi / 2 + 2 * pi * (F64(i - 1) + phase) / F64(sides)
+    vec2(angle.cos(), angle.sin()) * (reach / (pi / F64(sides)).cos()) + vec2(0.0, height)
+  })
+
+  var corners = List<Vector>()
+  for i in 1..circle.size {
+    (from, to) = (circle[i - 1], circle[i])
+    if (from.y < 0) != (to.y < 0) { corners.push(from.mix(to, from.y / (from.y - to.y))) }
+    if to.y < 0 { corners.push(to) }
+  }
+
+  corners.map(corner => "{30 + corner.x} {20 + corner.y}").join(", ")
+}
+
+// This knows only that the cutter fits the circle, and can get to its center.
+test "a round cutout that the cutter fits is never a slot, however it's drawn" (seed: u32) {
+  var rng = random.new(seed)
+  for _ in 0..4 {
+    (sides, reach) = (rng.between(5, 72), 3.0001 + 0.25 * rng.float().powi(3))
+    phase = rng.choice([0.0, 0.5, rng.float()]) else panic("there are phases")
+    expect_however_drawn(bite(sides, reach, 1.2 * rng.float(), phase), "accepted", edit rng)
+  }
+}
+
+// And this knows only how far apart it put the walls.
+test "but a round floor doesn't excuse upright walls that are too close, however low" (seed: u32) {
+  var rng = random.new(seed)
+  width = rng.choice([5.5, 5.9, 5.95, 5.99]) else panic("there are widths")
+  (edges, radius) = (rng.between(2, 24), 3 + 0.3 * rng.float().powi(2))
+  (sweep, foot) = ((width / 2 / radius).asin(), 20 - 0.1 * 20.0.pow(rng.float()))
+  floor = List.filled_by(edges + 1, i => {
+    angle = sweep * (2 * F64(i) / F64(edges) - 1)
+    "{30 + radius * angle.sin()} {foot - radius * (angle.cos() - sweep.cos())}"
+  })
+
+  top = "{30 - width / 2} 20, {floor.join(", ")}, {30 + width / 2} 20"
+  expect_however_drawn(top, "slot", edit rng)
+}
+
+test "nor is a shallow taper taken for a round cutout" {
+  for top in [
+    "10 20, 10.2 19, 12.95 18.9, 15.7 19, 15.9 20",                        // with a dished floor
+    "10 20, 10.1 19.5, 10.6 19, 12.95 18.9, 15.3 19, 15.8 19.5, 15.9 20",  // and with chamfers too
+  ] {
+    expect (top, verdict(top)) == (top, "slot")
+  }
+}
+
 test "a refusal says where the feature is" {
   features = narrow_features(plate("10 20, 10 8, 14 8, 14 20"), 25_000)
   expect features.map(feature => feature.message()) == [
