@@ -1,7 +1,7 @@
 # Notes
 
 ## Open questions
-None.
+- **Should a lead look past the lap's start for a corner?** On a wall that's upright but for rounding, and drawn with many points, a hole's lap can start less than 0.1 mm from a corner and not at it. The way that's square to the lap then runs along the corner's other wall. So a roomy window can still get a close entry there, and the output says so.
 
 ## Rules that must always hold
 1. No lap of an accepted path comes closer to any of the part than the cutter's radius, less the tolerance. That includes the moves from and to its entry.

@@ -796,6 +796,16 @@ test "a roomy window gets an entry that's clear of its walls, wherever its middl
     file = model.redrawn(shape.map(((x, y)) => vec2(x, y)), edit rng)
     window = model.alone((model.outline_of(file) catch _ { continue }).as_hole(0))
     plan = Plan.around(window, 30_000, 10.0.pow(4 + 2 * rng.float()))
-    expect entries(window, plan).all(entry => entry.0 > 990)
+    [(gap, is_pointed_out)] = entries(window, plan) else panic("there's one lap")
+
+    // On a wall that's upright but for rounding, a lap may start just beside a corner. The way
+    // that's square to the lap then runs along the corner's other wall.
+    lap = Plan.around(window, 30_000).cuts[0].path.moves
+    starts_on_an_upright = [lap[0], lap[lap.size - 1]].all(move => {
+      way = move.to.minus(move.from)
+      way.x.abs() <= 2 + way.y.abs() / 100
+    })
+
+    expect gap > 990 or (starts_on_an_upright and is_pointed_out)
   }
 }
