@@ -19,6 +19,7 @@
 13. Apart from the moves from and to its entry, each lap has exactly the moves that it has without a lead.
 14. With a lead, the cutter never goes down close to a wall unless the output says so.
 15. No lead changes whether a part is refused.
+16. A round cutout is never a slot if the cutter fits its circle, as that's drawn with equal sides, and its center isn't in the metal. If it only just fits, rounding may decide.
 
 ## Other rules
 - The tolerance is 0.001 mm, and each path says so.
@@ -40,7 +41,8 @@
 - A slot of exactly the cutter's width is cut, and so may be one that's up to 0.0003 mm narrower.
 - A *slot* is a place that the cutter can't reach, whose walls are within 30° of parallel. That includes a V of 30° or sharper, and a chamber behind a narrow neck.
 - A slot that's narrower than the cutter is refused even if it's shallow enough for the cutter to touch its floor, whatever that floor's shape. It's measured from the top of its lower wall, below any chamfer or rounding of the lip, to the other wall, or between its lips if they're closer. A chamfer or rounding at the foot of the other wall is looked behind, to a depth of one radius. A tapered or flared slot is cut if the cutter touches both its walls and its floor.
-- If such a slot is refused for its width, the message ends with that width, as in `; its walls are 5.5 mm apart`. A cutter that rests on a low foot and a lip counts as touching the floor. No other refusal has that ending.
+- Nor is a *round cutout* a slot, though its lips are closer than the cutter's width. That's any recess whose walls flare, whose corners each bend toward the cutter by less than 60°, and whose every side the cutter could touch if the walls went on up. Its sides needn't be equal. It can still be a notch.
+- If a shallow slot is refused for its width, the message ends with that width, as in `; its walls are 5.5 mm apart`. A cutter that rests on a low foot and a lip counts as touching the floor. No other refusal has that ending.
 - A curve at a wall's top or foot is a *rounding* if its radius is less than twice the cutter's, and the wall's own shape if it's more than four times. Between those, it depends on how the curve is divided into edges.
 - A *foot* is what joins a wall to the floor, if it's everywhere less steep than the wall and has no lip. So a ledge isn't one, nor is a bulge of 15° or more. Its height is taken along the slot, from the floor, which is the longest side within 15° of level, or else the nearest to level. It goes on up for as long as the outline gets steeper, until a side that bends less in four radii than the corner below it does.
 - A low foot doesn't excuse a narrower slot or a notch in the floor that it holds the cutter off. A tapered slot with a low foot is cut if its walls are the cutter's width apart at the top of that foot, or if the cutter would reach the floor without it. A taller foot that the cutter never touches doesn't count against a slot.

@@ -77,7 +77,9 @@ No path is printed if any hole is too small for the cutter, or if any outline ha
     The new path was accepted for 6 and refused for 1.
     $ out/cutter outline claw 1 | out/cutter compare - --radius 3
 
-A chamfer or rounding at the foot of a wall belongs to the floor if it's no taller than the cutter's radius. If the walls above it are at least the cutter's width apart, the slot is cut, and the output says what's left. A taller foot gets no such allowance, so a steep one that holds the cutter off the floor has the slot refused. Within 0.01 mm of one radius tall, rounding may decide, and a foot that meets its wall very gently may pass for low when it's up to about 0.1 mm too tall. A wall below a ceiling, as in a C-shaped pocket, is judged on the outside just as in a hole. NOTES.md says what else counts as too narrow.
+A chamfer or rounding at the foot of a wall belongs to the floor if it's no taller than the cutter's radius. If the walls above it are at least the cutter's width apart, the slot is cut, and the output says what's left. A taller foot gets no such allowance, so a steep one that holds the cutter off the floor has the slot refused. Within 0.01 mm of one radius tall, rounding may decide, and a foot that meets its wall very gently may pass for low when it's up to about 0.1 mm too tall. A wall below a ceiling, as in a C-shaped pocket, is judged on the outside just as in a hole.
+
+A round cutout isn't a slot if the cutter fits its circle, as that's drawn with equal sides, and its center isn't in the metal. A shallow slot whose upright walls are too close is refused, whatever its floor. NOTES.md says what else counts as too narrow.
 
 It exits with 1 if `path` refuses a part, 2 for bad input, and 3 if output was lost.
 
@@ -104,7 +106,7 @@ Two more checks count turns. The outside's lap has to go once clockwise around a
 - That the path passes its checks, and apart from a lead is never further than one radius from the part. A plain model judges this on random outlines.
 - Where an entry is, that a lead is only shortened if the part is in its way, and that a lead never changes whether a part is refused. The proofs would allow every lead to be left out, and every lap to have the comment that its entry is close.
 - That a hole's lap goes all the way round, counterclockwise from its leftmost end, and passes every edge that the cutter could reach. That a hole is called too small only if the cutter fits nowhere in it.
-- That narrow features are refused and named, and that slots which fit are not, whatever low feet they have. So are the lines and the width that a refusal gives. The proofs would allow every part to be refused. Tests also ask for the same verdict when a part is turned, mirrored, or drawn with more points along its edges, and when a slot is in a hole's wall. NOTES.md says where rounding can still decide.
+- That narrow features are refused and named, and that slots which fit are not, whatever low feet they have, and nor are round cutouts. So are the lines and the width that a refusal gives. The proofs would allow every part to be refused. Tests also ask for the same verdict when a part is turned, mirrored, or drawn with more points along its edges, and when a slot is in a hole's wall. NOTES.md says where rounding can still decide.
 - The comments that say how much is left in each inside corner.
 - Reading the radius, the lead and the file. That includes finding its lines and its holes, dropping points that are repeated or in the middle of a straight edge, and refusing edges that touch and holes that aren't in the metal.
 - Printing the path, and that `path` prints nothing else. A script checks the joins, the lifts, the leads, the clearance and which side each lap is on again from the printed text.

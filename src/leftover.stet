@@ -4,7 +4,7 @@ import ./grid { Point, Radius, Vector, mm, tolerance, width_rounding }
 import ./outline { Corner, Outline }
 import ./rolling { Wedge }
 import ./sides { Side, Sides, angle_rounding, lip_bend }
-import ./wall { Opening, Wall, above_feet, has_room, opening, slot_taper }
+import ./wall { Opening, Wall, above_feet, has_room, is_round_cutout, opening, slot_taper }
 
 pub type Kind =
   | inside_corner
@@ -109,6 +109,8 @@ fn start_of_shallow_slot(
     is_pocket = near_wall.is_cut_short() or far_wall.is_cut_short()
     is_shut_in = not (gap.keeps_out(near.center) and gap.keeps_out(far.center))
     if turn >= 180 and (is_pocket or is_shut_in) { continue }
+
+    if is_round_cutout(near_wall, far_wall, sides, radius) { continue }
 
     fit = fit_above_feet(near_wall, far_wall, outline, sides, radius)
     if fit is not :fits { return (start, fit) }

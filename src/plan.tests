@@ -503,6 +503,12 @@ test "a round cutout that the cutter fits is never a slot, however it's drawn" (
   }
 }
 
+test "not even if the lip leaves just a sliver of its top side" {
+  // The corners that are 5 degrees below the center are up to 0.003 mm below the plate's top.
+  corner = 3.0001 / (pi / 72).cos() * (pi / 36).sin()
+  expect verdict(bite(72, 3.0001, corner - F64(each(0..30)) / 10_000, 0)) == "accepted"
+}
+
 // And this knows only how far apart it put the walls.
 test "but a round floor doesn't excuse upright walls that are too close, however low" (seed: u32) {
   var rng = random.new(seed)

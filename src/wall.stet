@@ -1,6 +1,6 @@
 // The walls of a slot, and how far apart they are. In a shallow one the cutter is wedged at each
 // wall as if by a low step, so where it touches says little about the slot's width.
-part foot
+part cutout, foot
 
 import vectors { vec2 }
 import ./grid { Radius, Vector, width_rounding }
@@ -20,7 +20,8 @@ const lean = 6.0
 
 pub type Wall {
   pub readonly rim: Int,  // The side that the way down begins at.
-  lowest: Int,            // The face's lowest side.
+  highest: Int,           // The face's highest side.
+  lowest: Int,            // And its lowest.
   step: Int,              // As for a Pitch.
   lip: List<Vector>,      // The corners between the cutter's touch and the top, if there are any.
   face: List<Vector>,     // The corners from the top to the foot.
@@ -91,6 +92,7 @@ pub fn Wall.steepest(rim: Int, floor: Int, sides: Sides, radius: Radius) -> Wall
 
   Wall {
     rim,
+    highest: rim + step * first,
     lowest: rim + step * (end - 1),
     step,
     lip: descent[min(first, 1)..first].map(pitch => pitch.top),
