@@ -693,3 +693,39 @@ test "a round cutout that the cutter fits is cut, though its lips are closer tha
     }
   })
 }
+
+test "a circle of 720 corners that's written to two decimals is cut, and so is such a hole"
+    with scenarios {
+  corners = List.filled_by(720, i => {
+    angle = (F64(i) / 2).to_radians()
+    "{(5 * angle.cos()).to_fixed(2)} {(5 * angle.sin()).to_fixed(2)}\n"
+  })
+
+  with_tool(() => {
+    for heading in ["", "hole\n"] {
+      result = run_command("path - --radius 3", input: heading + corners.join(""))
+      expect result.exit_code == 0 and result.stderr == ""
+    }
+  })
+}
+
+test "a notch is only refused if it leaves more than 0.02 mm" with scenarios {
+  (slight, deeper) =
+    (plate("29.95 20, 30 19.985, 30.05 20"), plate("29.95 20, 30 19.975, 30.05 20"))
+  stdout = """
+    # radius 2.5 mm, tolerance 0.001 mm
+    path  closest  farthest   length
+    old     2.500     3.536  181.296
+    new     2.500     2.500  175.708
+
+    """
+  with_tool(() => {
+    expect run_command("compare - --radius 2.5", input: slight) == CommandResult { stdout }
+    expect run_command("path - --radius 2.5", input: slight).stdout.lines()[1]
+      == "# 0.0145 mm is left in the inside corner at line 4 (30, 19.985)"
+
+    result = run_command("path - --radius 3", input: deeper)
+    expect result.exit_code == 1 and result.stdout == ""
+    expect result.stderr.contains("the notch between lines 3 and 5 is too narrow")
+  })
+}
