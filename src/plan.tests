@@ -533,6 +533,71 @@ test "nor is a shallow taper taken for a round cutout" {
   }
 }
 
+// This knows only how far a cutter sinks between two lips.
+test "a notch is refused just if it leaves over 0.02 mm, and what it leaves is said" (seed: u32) {
+  var rng = random.new(seed)
+  (depth, slope) = (0.005 + 0.03 * rng.float(), (17 + 53 * rng.float()).to_radians())
+  half = depth / slope.tan()
+  left = depth - 3 + (9 - half * half).sqrt()
+  if (left - 0.02).abs() < 0.0003 { return }
+
+  top = "{30 - half} 20, 30 {20 - depth}, {30 + half} 20"
+  expect_however_drawn(top, if left < 0.02 { "accepted" } else { "notch" }, edit rng)
+  if left < 0.02 {
+    [corner] =
+      Plan.around(model.alone(plate(top)), 30_000).cuts[0].inside_corners else panic("there's one")
+    expect corner.depth.is_near(left * 10_000, 2)
+  }
+}
+
+// This knows only the verdict without the scratch.
+test "a scratch in a slot's floor doesn't change its verdict" (seed: u32) {
+  var rng = random.new(seed)
+  for (before, at, floor, after, expected) in [
+    ("20 20, 20 10", 24.0, 10.0, "28 10, 28 20", "accepted"),
+    ("20 20, 20 19.5", 23.2, 19.5, "26.4 19.5, 26.4 20", "accepted"),
+    ("20 20, 20 19.5", 22.7, 19.5, "25.5 19.5, 25.5 20", "slot"),
+    ("20 20, 20 19.99", 22.0, 19.99, "24 19.99, 24 20", "slot"),
+
+    // A low foot, which the cutter goes round, and one that holds it off the floor
+    ("20 20, 20 19.5", 22.3, 19.5, "25.5 19.5, 26 22.5, 26 30, 40 30, 40 20", "accepted"),
+    ("20 20, 20 10", 23.0, 10.0, "24.9 10, 26.1 12.88, 26.1 20", "accepted"),
+  ] {
+    (depth, slope) = (0.005 + 0.014 * rng.float(), (17 + 40 * rng.float()).to_radians())
+    half = depth / slope.tan()
+    scratch = "{at - half} {floor}, {at} {floor - depth}, {at + half} {floor}"
+    expect verdict("{before}, {after}") == expected
+    expect_however_drawn("{before}, {scratch}, {after}", expected, edit rng)
+  }
+}
+
+test "a steep scratch doesn't make a slot with a wall that's near it" {
+  expect verdict("20 20, 20 10, 24 10, 24.005 9.985, 24.01 10, 40 10, 40 20") == "accepted"
+  expect verdict("20 20, 20 10, 36 10, 36.005 9.985, 36.01 10, 40 10, 40 20") == "accepted"
+}
+
+test "but a slot is refused though its floor makes a slight notch with its wall" {
+  expect verdict("10 20, 10 19.985, 10.02 19.992, 14 19.992, 14 20") != "accepted"
+  expect verdict("10 20, 10 19.992, 13.98 19.992, 14 19.985, 14 20") != "accepted"
+}
+
+// This knows only that the outline is a circle, but for its decimals.
+test "a circle that's written to two decimals is cut, wherever it is" (seed: u32) {
+  var rng = random.new(seed)
+  radius = 4 + 4 * rng.float()
+  (center, count) = (vec2(rng.float(), rng.float()), rng.between(100, 720))
+  corners = List.filled_by(count, i => {
+    angle = 2 * pi * F64(i) / F64(count)
+    corner = center + vec2(angle.cos(), angle.sin()) * radius
+    "{corner.x.to_fixed(2)} {corner.y.to_fixed(2)}"
+  })
+
+  disc = model.outline_of(corners.join("\n"))
+  for outline in [disc, disc.as_hole(0)] {
+    expect narrow_features(outline, 30_000).map(feature => feature.message()) == []
+  }
+}
+
 test "a refusal says where the feature is" {
   features = narrow_features(plate("10 20, 10 8, 14 8, 14 20"), 25_000)
   expect features.map(feature => feature.message()) == [
