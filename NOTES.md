@@ -45,10 +45,10 @@
 - If a shallow slot is refused for its width, the message ends with that width, as in `; its walls are 5.5 mm apart`. A cutter that rests on a low foot and a lip counts as touching the floor. No other refusal has that ending.
 - A curve at a wall's top or foot is a *rounding* if its radius is less than twice the cutter's, and the wall's own shape if it's more than four times. Between those, it depends on how the curve is divided into edges.
 - A *foot* is what joins a wall to the floor, if it's everywhere less steep than the wall and has no lip. So a ledge isn't one, nor is a bulge of 15° or more. Its height is taken along the slot, from the floor, which is the longest side within 15° of level, or else the nearest to level. It goes on up for as long as the outline gets steeper, until a side that bends less in four radii than the corner below it does.
-- A low foot doesn't excuse a narrower slot or a notch in the floor that it holds the cutter off. A tapered slot with a low foot is cut if its walls are the cutter's width apart at the top of that foot, or if the cutter would reach the floor without it. A taller foot that the cutter never touches doesn't count against a slot.
+- A low foot doesn't excuse a narrower slot in the floor that it holds the cutter off, or a notch there that's more than 0.02 mm deep. A tapered slot with a low foot is cut if its walls are the cutter's width apart at the top of that foot, or if the cutter would reach the floor without it. A taller foot that the cutter never touches doesn't count against a slot.
 - Resting on a low foot isn't touching a taper's floor. A shallow groove in a tight slot's floor is cut if the cutter goes straight from the outer walls to the groove's floor.
 - A *notch* is a place where the cutter is held out on both sides by lips, each of which bends away from it by 15° or more.
-- Neither is refused if it leaves no more than the tolerance.
+- A slot isn't refused if it leaves no more than the tolerance, nor a notch if it leaves no more than 0.02 mm. Such a notch is a *scratch*, and counts as an inside corner. Its side is only the wall of a wider slot if its other lip is lower by more than the tolerance. One that lies in a corner which the cutter can't reach is judged with that corner, by all that's left there.
 - A slot or notch is named by two lines. Reading down from the first to the second, and on from its outline's last corner to its first, passes through it, whichever way round the outline is drawn. An edge is named with its earlier line first.
 - Features are judged by their straight sides. Points within 0.0002 mm of a straight line count as on it, and the limits of 30° and 15° each take in another 0.1°, toward refusing.
 - Rounding can decide the verdict of a part that's very near a limit: within 0.0003 mm of one on width or depth, or with a cutter that comes within about 0.03 mm of resting on a lip, if the wall below that lip is drawn with many points. Sides shorter than about 0.2 mm can also be turned by more than the 0.1°, and points within 0.0006 mm of a corner count as that corner.

@@ -79,7 +79,9 @@ No path is printed if any hole is too small for the cutter, or if any outline ha
 
 A chamfer or rounding at the foot of a wall belongs to the floor if it's no taller than the cutter's radius. If the walls above it are at least the cutter's width apart, the slot is cut, and the output says what's left. A taller foot gets no such allowance, so a steep one that holds the cutter off the floor has the slot refused. Within 0.01 mm of one radius tall, rounding may decide, and a foot that meets its wall very gently may pass for low when it's up to about 0.1 mm too tall. A wall below a ceiling, as in a C-shaped pocket, is judged on the outside just as in a hole.
 
-A round cutout isn't a slot if the cutter fits its circle, as that's drawn with equal sides, and its center isn't in the metal. A shallow slot whose upright walls are too close is refused, whatever its floor. NOTES.md says what else counts as too narrow.
+A round cutout isn't a slot if the cutter fits its circle, as that's drawn with equal sides, and its center isn't in the metal. A shallow slot whose upright walls are too close is refused, whatever its floor.
+
+A notch that leaves no more than 0.02 mm isn't refused, and what it leaves is reported as an inside corner's is. That's enough for the notches that two decimals make in a curve. A slot is refused if it leaves more than the tolerance of 0.001 mm. NOTES.md says what else counts as too narrow.
 
 It exits with 1 if `path` refuses a part, 2 for bad input, and 3 if output was lost.
 

@@ -6,6 +6,9 @@ import ./rolling { Wedge }
 import ./sides { Side, Sides, angle_rounding, lip_bend }
 import ./wall { Opening, Wall, above_feet, has_room, is_round_cutout, opening, slot_taper }
 
+// A notch that leaves no more than 0.02 mm is just a scratch, and counts as an inside corner.
+const max_scratch = 200.0
+
 pub type Kind =
   | inside_corner
   | slot   // Its walls face each other. A neck with a chamber behind it is one too.
@@ -144,7 +147,13 @@ fn fit_above_feet(
   near_floor = low_near.floor(far, sides) else return :held_out
   far_floor = low_far.floor(near, sides) else return :held_out
   (first, last) = (min(near_floor, far_floor), max(near_floor, far_floor))
-  for (from, to) in [(low_near.rim, last), (first, last), (first, low_far.rim)] {
+  stretches: List<(Int, Int)> = if is_only_scratched(first, last, sides) {
+    [(low_near.rim, first), (last, low_far.rim)]
+  } else {
+    [(low_near.rim, last), (first, last), (first, low_far.rim)]
+  }
+
+  for (from, to) in stretches {
     if kind_of(sides.turns(from, to)) is not :inside_corner { return :held_out }
   }
 
@@ -155,6 +164,14 @@ fn fit_above_feet(
   } else {
     :held_out
   }
+}
+
+// Whether there are notches between two sides of a floor, but none that's more than a scratch.
+fn is_only_scratched(first: Int, last: Int, sides: Sides) -> Bool {
+  if kind_of(sides.turns(first, last)) is not :notch { return false }
+
+  corners = List.filled_by(last - first, i => sides.at(first + 1 + i).segment.from.vector())
+  corners.all(corner => sides.at(first).depth_of(corner).abs().round() <= max_scratch)
 }
 
 // What seem to be the walls between two touches, if either touch is really on a foot.
@@ -194,6 +211,9 @@ fn Recess.behind(wedge: Wedge, outline: Outline, sides: Sides, radius: Radius) -
 
   is_harmless = depth <= tolerance or is_round_end(turns, depth, radius)
   var kind: Kind = if is_harmless { :inside_corner } else { kind_of(turns) }
+  is_scratch = kind is :notch and depth.round() <= max_scratch
+  if is_scratch { kind = :inside_corner }
+
   var width: F64? = none
   if kind is :slot and walls_on_a_foot(first, last, sides, radius) is some((near, far)) {
     fit = fit_above_feet(near, far, outline, sides, radius)
@@ -215,12 +235,15 @@ fn Recess.behind(wedge: Wedge, outline: Outline, sides: Sides, radius: Radius) -
     width,
   }
 
+  // A scratch's side is only the wall of a wider slot if its other lip is further down.
+  may_begin_slot = not is_scratch or sides.at(first).depth_of(wedge.touches.1) > tolerance
+  may_end_slot = not is_scratch or sides.at(last).depth_of(wedge.touches.0) > tolerance
   Recess {
     leftover,
     center: wedge.center,
     headings: cutter_headings(wedge, sides.at(first)),
-    near_wall: Wall.between(first, last, sides, radius),
-    far_wall: Wall.between(last, first, sides, radius),
+    near_wall: if may_begin_slot { Wall.between(first, last, sides, radius) } else { none },
+    far_wall: if may_end_slot { Wall.between(last, first, sides, radius) } else { none },
   }
 }
 

@@ -577,8 +577,8 @@ test "a steep scratch doesn't make a slot with a wall that's near it" {
 }
 
 test "but a slot is refused though its floor makes a slight notch with its wall" {
-  expect verdict("10 20, 10 19.985, 10.02 19.992, 14 19.992, 14 20") != "accepted"
-  expect verdict("10 20, 10 19.992, 13.98 19.992, 14 19.985, 14 20") != "accepted"
+  expect verdict("10 20, 10 19.985, 10.02 19.992, 14 19.992, 14 20") == "slot"
+  expect verdict("10 20, 10 19.992, 13.98 19.992, 14 19.985, 14 20") == "slot"
 }
 
 // This knows only that the outline is a circle, but for its decimals.

@@ -25,6 +25,11 @@ pub fn Side.direction(self) -> Vector {
   @segment.delta().vector().normalize() else panic("a side has two different ends")
 }
 
+// How far a place is behind this side's line, on the metal's side.
+pub fn Side.depth_of(self, place: Vector) -> F64 {
+  (place - @segment.from.vector()).cross(@direction())
+}
+
 // How far a place can go in a direction before it's just `gap` outside this side's line.
 pub fn Side.run_from(self, place: Vector, direction: Vector, gap: F64) -> F64 {
   (@direction().cross(place - @segment.from.vector()) - gap) / direction.cross(@direction())
