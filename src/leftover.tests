@@ -144,3 +144,12 @@ test "a hole is refused, or its lap passes wherever the cutter could touch an ed
     }
   }
 }
+
+test "two steps that are in line, at opposite ends of a small hole's lap, aren't 0 mm apart" {
+  corners = List.filled_by(20_000, i => {
+    angle = 2 * pi * F64(i) / 20_000
+    "{(5.9 * angle.cos()).to_fixed(3)} {(5.9 * angle.sin()).to_fixed(3)}"
+  })
+
+  expect verdict(hole(corners.join(", "))) == "accepted"
+}

@@ -121,12 +121,13 @@ pub fn Opening.keeps_out(self, center: Vector) -> Bool {
 pub fn opening(near: Wall, far: Wall, outline: Outline, radius: Radius) -> Opening {
   across = ((near.heading + far.heading) / 2).to_radians()
   up = vec2(across.cos(), across.sin()).perpendicular()
-  (lower, higher) = if near.top().dot(up) < far.top().dot(up) { (near, far) } else { (far, near) }
+  is_near_lower = near.top().dot(up) < far.top().dot(up)
+  (lower, higher) = if is_near_lower { (near, far) } else { (far, near) }
 
   (one, other) = (lower.lip + [lower.top()], higher.lip + higher.face_down_to(lower.top(), up))
   (forth, back) = (shortest_line(one, other), shortest_line(other, one).reversed())
   shortest = if forth.length() < back.length() { forth } else { back }
-  (direct, line) = (shortest.length(), if lower.step > 0 { shortest } else { shortest.reversed() })
+  (direct, line) = (shortest.length(), if is_near_lower { shortest } else { shortest.reversed() })
   (behind, doubt) = higher.distance_below_foot(lower.top(), up, outline, radius)
     else return Opening { width: direct, widest: direct, line }
   Opening { width: min(direct, behind), widest: min(direct, behind + doubt), line }
@@ -140,6 +141,7 @@ fn Wall.face_down_to(self, level: Vector, up: Vector) -> List<Vector> {
   for i in 1..@face.size {
     (above, below) = ((@face[i - 1] - level).dot(up), (level - @face[i]).dot(up))
     if below > 0 {
+      if above <= 0 { return kept }  // A float's error can put a level top below the level.
       return kept + [@face[i].mix(@face[i - 1], below / (below + above))]
     }
 
