@@ -1,6 +1,7 @@
 # Notes
 
 ## Open questions
+- **Should a slot that leaves under 0.02 mm be cut too?** Two decimals also make low steps in a round hole, and two of those can face each other less than the cutter's width apart. That's a slot, whose limit stays. So with a 6 mm cutter, a hole that's written to two decimals is still refused if it's 6.4 mm across with 720 corners, or 10 mm with 3,000.
 - **Should a lead look past the lap's start for a corner?** On a wall that's upright but for rounding, and drawn with many points, a hole's lap can start less than 0.1 mm from a corner and not at it. The way that's square to the lap then runs along the corner's other wall. So a roomy window can still get a close entry there, and the output says so.
 
 ## Rules that must always hold
@@ -48,7 +49,7 @@
 - A low foot doesn't excuse a narrower slot in the floor that it holds the cutter off, or a notch there that's more than 0.02 mm deep. A tapered slot with a low foot is cut if its walls are the cutter's width apart at the top of that foot, or if the cutter would reach the floor without it. A taller foot that the cutter never touches doesn't count against a slot.
 - Resting on a low foot isn't touching a taper's floor. A shallow groove in a tight slot's floor is cut if the cutter goes straight from the outer walls to the groove's floor.
 - A *notch* is a place where the cutter is held out on both sides by lips, each of which bends away from it by 15° or more.
-- A slot isn't refused if it leaves no more than the tolerance, nor a notch if it leaves no more than 0.02 mm. Such a notch is a *scratch*, and counts as an inside corner. Its side is only the wall of a wider slot if its other lip is lower by more than the tolerance. One that lies in a corner which the cutter can't reach is judged with that corner, by all that's left there.
+- A slot isn't refused if it leaves no more than the tolerance, nor a notch if it leaves no more than 0.02 mm. Such a notch is a *scratch*, and counts as an inside corner. Its side is only the wall of a wider slot if it's within 30° of square to the cutter's way, and its other lip is lower by more than the tolerance. One that lies in a corner which the cutter can't reach is judged with that corner, by all that's left there.
 - A slot or notch is named by two lines. Reading down from the first to the second, and on from its outline's last corner to its first, passes through it, whichever way round the outline is drawn. An edge is named with its earlier line first.
 - Features are judged by their straight sides. Points within 0.0002 mm of a straight line count as on it, and the limits of 30° and 15° each take in another 0.1°, toward refusing.
 - Rounding can decide the verdict of a part that's very near a limit: within 0.0003 mm of one on width or depth, or with a cutter that comes within about 0.03 mm of resting on a lip, if the wall below that lip is drawn with many points. Sides shorter than about 0.2 mm can also be turned by more than the 0.1°, and points within 0.0006 mm of a corner count as that corner.

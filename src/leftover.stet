@@ -235,16 +235,23 @@ fn Recess.behind(wedge: Wedge, outline: Outline, sides: Sides, radius: Radius) -
     width,
   }
 
-  // A scratch's side is only the wall of a wider slot if its other lip is further down.
-  may_begin_slot = not is_scratch or sides.at(first).depth_of(wedge.touches.1) > tolerance
-  may_end_slot = not is_scratch or sides.at(last).depth_of(wedge.touches.0) > tolerance
-  Recess {
-    leftover,
-    center: wedge.center,
-    headings: cutter_headings(wedge, sides.at(first)),
-    near_wall: if may_begin_slot { Wall.between(first, last, sides, radius) } else { none },
-    far_wall: if may_end_slot { Wall.between(last, first, sides, radius) } else { none },
+  headings = cutter_headings(wedge, sides.at(first))
+  var near_wall = Wall.between(first, last, sides, radius)
+  var far_wall = Wall.between(last, first, sides, radius)
+  if is_scratch {
+    if not steps_down(near_wall, headings.0, sides.at(first), wedge.touches.1) { near_wall = none }
+    if not steps_down(far_wall, headings.1, sides.at(last), wedge.touches.0) { far_wall = none }
   }
+
+  Recess { leftover, center: wedge.center, headings, near_wall, far_wall }
+}
+
+// A scratch's side is only the wall of a wider slot if it's steep to the cutter's heading, and the
+// scratch's other lip is lower than its rim.
+fn steps_down(side: Wall?, heading: F64, rim: Side, other_lip: Vector) -> Bool {
+  side is some(wall)
+    and (wall.heading - heading).abs() > 90 - slot_taper
+    and rim.depth_of(other_lip) > tolerance
 }
 
 // The cutter moves square to each touch. The first is on `side`, or on the lip that ends it.

@@ -581,6 +581,16 @@ test "but a slot is refused though its floor makes a slight notch with its wall"
   expect verdict("10 20, 10 19.992, 13.98 19.992, 14 19.985, 14 20") == "slot"
 }
 
+test "the scratches on opposite sides of a small round hole aren't a slot's walls" {
+  radius = each(3.5, 3.8, 4.4)
+  corners = List.filled_by(720, i => {
+    angle = (F64(i) / 2).to_radians()
+    "{(radius * angle.cos()).to_fixed(2)} {(radius * angle.sin()).to_fixed(2)}"
+  })
+
+  expect narrow_features(model.outline_of(corners.join("\n")).as_hole(0), 30_000) == []
+}
+
 // This knows only that the outline is a circle, but for its decimals.
 test "a circle that's written to two decimals is cut, wherever it is" (seed: u32) {
   var rng = random.new(seed)
