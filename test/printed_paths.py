@@ -1,5 +1,6 @@
 #!/usr/bin/env python3
 """Judges the paths that the built program, $PROGRAM, prints, from their text alone."""
+import hashlib
 import math
 import os
 import random
@@ -187,6 +188,35 @@ def check_many_holes():
     assert result.stdout.splitlines()[3].split() == ["new", "3.000", "3.000", "360000.000"]
 
 
+def timed(*arguments, text):
+    """Also returns the seconds of processor time that the run took, which a busy machine spares."""
+    before = os.times().children_user
+    return run(*arguments, text=text), os.times().children_user - before
+
+
+def check_round_grille():
+    """100 concentric slots, whose rectangles all lie inside each other."""
+    grille = ""
+    for i in range(100):
+        grille += "hole\n"
+        for radius, steps in (20 + 10 * i, range(301)), (27 + 10 * i, range(300, -1, -1)):
+            for angle in (math.radians(10 + 340 * step / 300) for step in steps):
+                grille += f"{radius * math.cos(angle):.4f} {radius * math.sin(angle):.4f}\n"
+
+    path, path_time = timed("path", "-", "--radius", 3, text=grille)
+    compared, compare_time = timed("compare", "-", "--radius", 3, text=grille)
+    assert (path.returncode, compared.returncode) == (0, 0)
+    assert compared.stdout.splitlines()[2:4] == [
+        "old     0.455     3.000  614498.284",
+        "new     3.000     3.000  614357.949",
+    ]
+
+    # The rest is 130 lines on where the old path cuts in.
+    digest = "54f46f5b4b18982e60e880e9f0d51702ece2967bd9e7985da23698fdde9899b2"
+    assert hashlib.sha256(compared.stdout.encode()).hexdigest() == digest
+    assert compare_time < 10 * path_time, (compare_time, path_time)
+
+
 def check_largest_outline():
     """A wheel of 200,000 corners that fills the table, with the largest cutter and a usual one."""
     angles = [math.tau * i / 200_000 for i in range(200_000)]
@@ -226,5 +256,6 @@ check_made_up_holes()
 check_leads()
 check_largest_lead()
 check_many_holes()
+check_round_grille()
 check_finely_drawn_slot()
 check_largest_outline()
