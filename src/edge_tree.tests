@@ -1,5 +1,8 @@
+import math { tau }
 import random
+import vectors { vec2 }
 import ./grid { Point }
+import ./measure { distance_to_bounds, distance_to_edge }
 
 fn random_segment(edit rng: random.Rng) -> Segment {
   from = Point { x: rng.below(100), y: rng.below(100) }
@@ -17,4 +20,48 @@ test "the tree finds the same edges as a look at each one" (seed: u32) {
   }
 
   expect EdgeTree(edges).near(place, reach) == expected
+}
+
+// Closed rings around the origin, in any order, so that their rectangles hold each other.
+fn rings(edit rng: random.Rng) -> List<Segment> {
+  var radii = List.filled_by(rng.between(1, 40), i => 1_000 * F64(i + 1))
+  if rng.chance(0.5) { rng.shuffle(edit radii) }
+  radii.flat_map(radius => {
+    corners = List.filled_by(101, i => {
+      angle = tau * F64(i) / 100
+      Point.nearest(vec2(angle.cos(), angle.sin()) * radius)
+    })
+
+    List.filled_by(100, i => Segment { from: corners[i], to: corners[i + 1] })
+  })
+}
+
+// This counts work, so it doesn't depend on the machine.
+test "the nearest edge is found without measuring those that are much further off" (seed: u32) {
+  var rng = random.new(seed)
+  tree = EdgeTree(rings(edit rng))
+  place = vec2(rng.float() - 0.5, rng.float() - 0.5) * 60_000
+  var measured = 0
+  found = tree.nearest(
+    edge => {
+      measured += 1
+      distance_to_edge(place, edge)
+    },
+    bounds => distance_to_bounds(place, bounds),
+  )
+
+  expect found.distance == tree.edges.map(edge => distance_to_edge(place, edge)).min()
+  expect found.distance == distance_to_edge(place, tree.edges[found.edge])
+
+  // No search by rectangles can pass over a leaf whose own is as near as the answer.
+  needed = leaves_within(tree.root, place, found.distance + 1)
+  expect measured <= 2 * edges_per_leaf * needed + 2
+}
+
+fn leaves_within(node: Node, place: Vector, reach: F64) -> Int {
+  match node.halves {
+    :leaf => if distance_to_bounds(place, node.bounds) <= reach { 1 } else { 0 }
+    :split(before, after) =>
+      leaves_within(before, place, reach) + leaves_within(after, place, reach)
+  }
 }
