@@ -1,8 +1,7 @@
 // Runs both routines on one part, measures their paths, and finds the old one's faults.
 import unicode
-import ./edge_tree { Nearest }
 import ./grid { Radius, mm, tolerance }
-import ./measure { Stroke }
+import ./measure { Gauge, Stroke }
 import ./old_offset
 import ./outline { Corner, Outline }
 import ./plan { Plan, Refusal }
@@ -35,20 +34,21 @@ pub data Comparison {
 }
 
 pub fn Comparison.of(workpiece: Workpiece, radius: Radius) -> Comparison {
+  gauge = Gauge.of(workpiece)
   var strokes = List<Stroke>(), spikes = List<Spike>(), gouges = List<Gouge>()
   for outline in workpiece.outlines {
     lap = old_lap(outline, radius)
-    spikes.append(find_spikes(lap, outline, workpiece, radius))
-    gouges.append(find_gouges(lap, outline, workpiece, radius))
+    spikes.append(find_spikes(lap, outline, gauge, radius))
+    gouges.append(find_gouges(lap, outline, gauge, radius))
     strokes.append(lap)
   }
 
   Comparison {
     radius,
-    old_path: Measures.of(strokes, workpiece),
+    old_path: Measures.of(strokes, gauge),
     spikes: spikes.sorted_by(spike => spike.corner.line),
     gouges: gouges.sorted_by(gouge => gouge.corner.line),
-    new_path: NewPath.of(workpiece, radius),
+    new_path: NewPath.of(gauge, radius),
   }
 }
 
@@ -58,29 +58,24 @@ fn old_lap(outline: Outline, radius: Radius) -> List<Stroke> {
   List.filled_by(turns.size, i => Stroke { from: turns[i], to: turns[(i + 1) % turns.size] })
 }
 
-fn NewPath.of(workpiece: Workpiece, radius: Radius) -> NewPath {
-  accepted = Plan.around(workpiece, radius) catch e { return :refused(e.refusals) }
+fn NewPath.of(gauge: Gauge, radius: Radius) -> NewPath {
+  accepted = Plan.around(gauge.workpiece, radius) catch e { return :refused(e.refusals) }
   strokes = accepted.cuts.flat_map(cut => cut.path.moves.map(move => Stroke.of(move)))
-  :accepted(Measures.of(strokes, workpiece))
+  :accepted(Measures.of(strokes, gauge))
 }
 
-fn Measures.of(strokes: [Stroke], workpiece: Workpiece) -> Measures {
+fn Measures.of(strokes: [Stroke], gauge: Gauge) -> Measures {
   var measures = Measures { closest: F64.infinity(), farthest: 0, length: 0 }
   for stroke in strokes {
-    measures.closest = min(measures.closest, stroke.approach(workpiece).distance)
-    measures.farthest = max(measures.farthest, measure.distance_from_part(stroke.to, workpiece))
+    measures.closest = min(measures.closest, stroke.approach(gauge))
+    measures.farthest = max(measures.farthest, measure.distance_from_part(stroke.to, gauge))
     measures.length += stroke.length()
   }
 
   measures
 }
 
-fn find_spikes(
-  strokes: [Stroke],
-  outline: Outline,
-  workpiece: Workpiece,
-  radius: Radius,
-) -> List<Spike> {
+fn find_spikes(strokes: [Stroke], outline: Outline, gauge: Gauge, radius: Radius) -> List<Spike> {
   var spikes = List<Spike>()
   for i, corner in outline.corners {
     distance = (strokes[i].from - corner.point.vector()).length()
@@ -89,7 +84,7 @@ fn find_spikes(
     stray = if outline.is_outside_corner(i) {
       distance
     } else {
-      measure.distance_from_part(strokes[i].from, workpiece)
+      measure.distance_from_part(strokes[i].from, gauge)
     }
 
     if stray > spike_radii * radius + tolerance { spikes.push(Spike { corner, distance }) }
@@ -100,32 +95,26 @@ fn find_spikes(
 
 // Each move that's too close is put down to one of its two corners: the one whose own turn is too
 // close, or else the one that's nearer to the damage. A corner is listed once, at its worst.
-fn find_gouges(
-  strokes: [Stroke],
-  outline: Outline,
-  workpiece: Workpiece,
-  radius: Radius,
-) -> List<Gouge> {
+fn find_gouges(strokes: [Stroke], outline: Outline, gauge: Gauge, radius: Radius) -> List<Gouge> {
   least = radius - tolerance
   var gouges = List<Gouge>()
   for i, stroke in strokes {
-    nearest = stroke.approach(workpiece)
-    if nearest.distance >= least { continue }
+    clearance = stroke.approach(gauge)
+    if clearance >= least { continue }
 
-    damaged = workpiece.tree.edges[nearest.edge]
+    edge = stroke.nearest_edge(gauge)
+    damaged = gauge.workpiece.tree.edges[edge]
     blamed = [stroke.from, stroke.to].find_min_by(turn => {
-      (
-        measure.distance_from_part(turn, workpiece) >= least,
-        measure.distance_to_edge(turn, damaged),
-      )
+      (measure.distance_from_part(turn, gauge) >= least, measure.distance_to_edge(turn, damaged))
     }) else panic("a move has ends")
 
-    gouges.push(Gouge.at(outline.corner(i + blamed), nearest, workpiece))
+    gouges.push(Gouge.at(outline.corner(i + blamed), clearance, edge, gauge))
 
     // A turn that's too close is a fault of its corner, even if neither move is put down to it.
-    at_turn = Stroke { from: stroke.to, to: stroke.to }.approach(workpiece)
-    if at_turn.distance < least {
-      gouges.push(Gouge.at(outline.corner(i + 1), at_turn, workpiece))
+    turn = Stroke { from: stroke.to, to: stroke.to }
+    at_turn = turn.approach(gauge)
+    if at_turn < least {
+      gouges.push(Gouge.at(outline.corner(i + 1), at_turn, turn.nearest_edge(gauge), gauge))
     }
   }
 
@@ -134,8 +123,8 @@ fn find_gouges(
   gouges
 }
 
-fn Gouge.at(corner: Corner, nearest: Nearest, workpiece: Workpiece) -> Gouge {
-  Gouge { corner, clearance: nearest.distance, edge_lines: workpiece.edge_lines[nearest.edge] }
+fn Gouge.at(corner: Corner, clearance: F64, edge: Size, gauge: Gauge) -> Gouge {
+  Gouge { corner, clearance, edge_lines: gauge.workpiece.edge_lines[edge] }
 }
 
 pub fn Comparison.text(self) -> Text {

@@ -33,6 +33,29 @@ pub fn EdgeTree.new(take edges: List<Segment>) -> EdgeTree {
   EdgeTree { edges, root }
 }
 
+// A tree for edges in any order, or for outlines that wind around each other as a grille's slots
+// do. It lists them by where they are, so they no longer form a line that could enclose a place.
+pub fn EdgeTree.by_place(take edges: List<Segment>) -> EdgeTree {
+  require edges.size > 0
+
+  arrange(edit edges)
+  EdgeTree(edges)
+}
+
+// Puts each half of the list, and each half of those, on its own side of a line.
+fn arrange(edit edges: [Segment]) {
+  if edges.size <= edges_per_leaf { return }
+
+  var spread = Bounds.of(edges[0].from)
+  for edge in edges { spread = spread.joined(Bounds.of(edge.from)) }
+  span = spread.high.minus(spread.low)
+  edges.sort_by_int(edge => if span.x > span.y { edge.from.x } else { edge.from.y })
+
+  middle = edges.size / 2
+  arrange(edit edges[..middle])
+  arrange(edit edges[middle..])
+}
+
 fn build(edges: [Segment], first: Size, end: Size) -> Node {
   require first < end <= edges.size
   claim result.first == first and result.end == end and is_sound(result, edges)
@@ -142,13 +165,15 @@ fn crosses_ray(segment: Segment, place: Vector, side: F64) -> Bool {
 pub data Nearest { edge: Size, distance: F64 }
 
 // Finds the edge for which `distance` is least. `at_least` has to be no more than the distance of
-// any edge inside the rectangle that it's given.
+// any edge inside the rectangle that it's given. If there's a `limit`, some edge has to be nearer
+// than that. It saves time, and doesn't change which is found.
 pub fn EdgeTree.nearest(
   self,
   distance: fn(Segment) -> F64,
   at_least: fn(Bounds) -> F64,
+  limit: F64 = F64.infinity(),
 ) -> Nearest {
-  var best = Nearest { edge: 0, distance: distance(@edges[0]) }
+  var best = Nearest { edge: 0, distance: min(distance(@edges[0]), limit) }
   improve(@root, @edges, distance, at_least, edit best)
   best
 }

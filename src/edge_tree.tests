@@ -39,23 +39,26 @@ fn rings(edit rng: random.Rng) -> List<Segment> {
 // This counts work, so it doesn't depend on the machine.
 test "the nearest edge is found without measuring those that are much further off" (seed: u32) {
   var rng = random.new(seed)
-  tree = EdgeTree(rings(edit rng))
-  place = vec2(rng.float() - 0.5, rng.float() - 0.5) * 60_000
-  var measured = 0
-  found = tree.nearest(
-    edge => {
-      measured += 1
-      distance_to_edge(place, edge)
-    },
-    bounds => distance_to_bounds(place, bounds),
-  )
+  tree = EdgeTree.by_place(rings(edit rng))
+  var measured = 0, needed = 0
+  for _ in 0..20 {
+    place = vec2(rng.float() - 0.5, rng.float() - 0.5) * 60_000
+    found = tree.nearest(
+      edge => {
+        measured += 1
+        distance_to_edge(place, edge)
+      },
+      bounds => distance_to_bounds(place, bounds),
+    )
 
-  expect found.distance == tree.edges.map(edge => distance_to_edge(place, edge)).min()
-  expect found.distance == distance_to_edge(place, tree.edges[found.edge])
+    expect found.distance == tree.edges.map(edge => distance_to_edge(place, edge)).min()
+    expect found.distance == distance_to_edge(place, tree.edges[found.edge])
 
-  // No search by rectangles can pass over a leaf whose own is as near as the answer.
-  needed = leaves_within(tree.root, place, found.distance + 1)
-  expect measured <= 2 * edges_per_leaf * needed + 2
+    // No search by rectangles can pass over a leaf whose own is as near as the answer.
+    needed += edges_per_leaf * leaves_within(tree.root, place, found.distance + 1) + 1
+  }
+
+  expect measured <= 2 * needed
 }
 
 fn leaves_within(node: Node, place: Vector, reach: F64) -> Int {
@@ -64,4 +67,26 @@ fn leaves_within(node: Node, place: Vector, reach: F64) -> Int {
     :split(before, after) =>
       leaves_within(before, place, reach) + leaves_within(after, place, reach)
   }
+}
+
+test "a tree by place has the same edges, and a limit settles no tie differently" (seed: u32) {
+  var rng = random.new(seed)
+  tree = EdgeTree(List.filled_by(rng.between(1, 60), _ => random_segment(edit rng)))
+  edges = [tree, EdgeTree.by_place(tree.edges)].map(each => {
+    each.edges.map(edge => (edge.from.x, edge.from.y, edge.to.x, edge.to.y)).sorted()
+  })
+
+  expect edges[0] == edges[1]
+
+  // Whole tens make many ties.
+  place = vec2(F64(rng.below(100)), F64(rng.below(100)))
+  limited = [F64.infinity(), measure.distance_to_edges(place, tree) + 1].map(limit => {
+    tree.nearest(
+      edge => (distance_to_edge(place, edge) / 10).floor() * 10,
+      bounds => (distance_to_bounds(place, bounds) / 10).floor() * 10,
+      limit,
+    )
+  })
+
+  expect limited[0] == limited[1]
 }

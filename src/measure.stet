@@ -19,21 +19,36 @@ pub fn Stroke.length(self) -> F64 {
   (@from - center).length() * @swing(center, @to)
 }
 
+// A part, with its edges in a tree that's quick to measure from anywhere.
+pub type Gauge { pub readonly workpiece: read Workpiece, by_place: EdgeTree }
+
+pub fn Gauge.of(workpiece: Workpiece) -> Gauge {
+  Gauge { workpiece, by_place: EdgeTree.by_place(workpiece.tree.edges) }
+}
+
 // The stroke's closest approach to the part, which is 0 if it touches it or is in the metal.
-pub fn Stroke.approach(self, workpiece: Workpiece) -> Nearest {
+pub fn Stroke.approach(self, gauge: Gauge) -> F64 {
+  if gauge.workpiece.has_metal_at(@from) { 0 } else { @nearest_in(gauge.by_place).distance }
+}
+
+// Which of the edges in the workpiece's own tree is nearest. That tree's order settles a tie.
+pub fn Stroke.nearest_edge(self, gauge: Gauge) -> Size {
+  @nearest_in(gauge.workpiece.tree, limit: @nearest_in(gauge.by_place).distance + 1).edge
+}
+
+fn Stroke.nearest_in(self, tree: EdgeTree, limit: F64 = F64.infinity()) -> Nearest {
   (low, high, bulge) = (@from.min(@to), @from.max(@to), @bulge())
-  nearest = workpiece.tree.nearest(
+  tree.nearest(
     edge => @distance_to(edge),
     bounds => max(gap(low, high, bounds) - bulge, 0.0),
+    limit,
   )
-
-  if workpiece.has_metal_at(@from) { Nearest { ..nearest, distance: 0 } } else { nearest }
 }
 
 // This is 0 for a place in the metal.
-pub fn distance_from_part(place: Vector, workpiece: Workpiece) -> F64 {
+pub fn distance_from_part(place: Vector, gauge: Gauge) -> F64 {
   // The side of the nearest edge wouldn't do, since floats can't always tell which edge that is.
-  if workpiece.has_metal_at(place) { 0 } else { distance_to_edges(place, workpiece.tree) }
+  if gauge.workpiece.has_metal_at(place) { 0 } else { distance_to_edges(place, gauge.by_place) }
 }
 
 pub fn distance_to_edges(place: Vector, tree: EdgeTree) -> F64 {

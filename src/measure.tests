@@ -5,7 +5,7 @@ import ./model
 
 fn approach_of(stroke: Stroke) -> F64 {
   square = Workpiece.parse("0 0\n0 0.01\n0.01 0.01\n0.01 0") catch _ { panic("it's a square") }
-  stroke.approach(square).distance.round_to(6)
+  stroke.approach(Gauge.of(square)).round_to(6)
 }
 
 test "a line is measured at its nearest point" {
@@ -29,6 +29,7 @@ test "the approach agrees with samples along the move" (seed: u32, is_arc: Bool)
   var rng = random.new(seed)
   outline = model.tangle(edit rng, 1, 0.3)
   workpiece = model.alone(outline)
+  gauge = Gauge.of(workpiece)
   center = Point { x: rng.between(-90_000, 150_000), y: rng.between(-90_000, 150_000) }
   radius = 1_000 + 40_000 * rng.float()
   ends = List.filled_by(2, _ => {
@@ -41,15 +42,13 @@ test "the approach agrees with samples along the move" (seed: u32, is_arc: Bool)
   for i in 0..=200 {
     place = model.place_along(move, F64(i) / 200)
     distance = if model.is_inside(outline, place) { 0.0 } else { model.distance_to(outline, place) }
-    expect distance_from_part(place, workpiece).is_near(distance, 1e-6)
+    expect distance_from_part(place, gauge).is_near(distance, 1e-6)
     sampled = min(sampled, distance)
   }
 
   // Rounding may leave an arc's ends at radii that differ by a step and a half.
   stroke = Stroke.of(move)
-  expect sampled - stroke.length() / 400 - 1.5
-    <= stroke.approach(workpiece).distance
-    <= sampled + 1.5
+  expect sampled - stroke.length() / 400 - 1.5 <= stroke.approach(gauge) <= sampled + 1.5
 }
 
 // Paths turn level with a corner, where floats can't tell which of its two edges is the nearer.
@@ -61,6 +60,7 @@ test "a place that's level with a corner is measured on the right side of the ou
   // It may touch itself.
   outline = model.outline_of(model.redrawn(corners, edit rng)) catch _ { return }
   workpiece = model.alone(outline)
+  gauge = Gauge.of(workpiece)
   for _ in 0..200 {
     edge = outline.edge(rng.below(outline.size()))
     corner = if rng.chance(0.5) { edge.from } else { edge.to }
@@ -69,6 +69,6 @@ test "a place that's level with a corner is measured on the right side of the ou
     place = corner.vector() + along.perpendicular() * out + along * (rng.float() - 0.5).powi(5)
 
     distance = if model.is_inside(outline, place) { 0.0 } else { model.distance_to(outline, place) }
-    expect distance_from_part(place, workpiece).is_near(distance, 1e-6)
+    expect distance_from_part(place, gauge).is_near(distance, 1e-6)
   }
 }
