@@ -42,7 +42,7 @@
 - A slot of exactly the cutter's width is cut, and so may be one that's up to 0.0003 mm narrower.
 - A *slot* is a place that the cutter can't reach, whose walls are within 30° of parallel. That includes a V of 30° or sharper, and a chamber behind a narrow neck.
 - A slot that's narrower than the cutter is refused even if it's shallow enough for the cutter to touch its floor, whatever that floor's shape. It's measured from the top of its lower wall, below any chamfer or rounding of the lip, to the other wall, or between its lips if they're closer. A chamfer or rounding at the foot of the other wall is looked behind, to a depth of one radius. A tapered or flared slot is cut if the cutter touches both its walls and its floor.
-- Nor is a *round cutout* a slot, though its lips are closer than the cutter's width. That's any recess whose walls flare, whose corners each bend toward the cutter by less than 60°, and whose every side the cutter could touch if the walls went on up. Its sides needn't be equal. It can still be a notch.
+- A *round cutout* isn't a slot, though its lips are closer than the cutter's width. That's any recess whose walls flare, whose corners each bend toward the cutter by less than 60°, and whose every side the cutter could touch if the walls went on up. Its sides needn't be equal, and one of the two walls may just stand beside it. It can still be a notch.
 - If a shallow slot is refused for its width, the message ends with that width, as in `; its walls are 5.5 mm apart`. A cutter that rests on a low foot and a lip counts as touching the floor. No other refusal has that ending.
 - A curve at a wall's top or foot is a *rounding* if its radius is less than twice the cutter's, and the wall's own shape if it's more than four times. Between those, it depends on how the curve is divided into edges.
 - A *foot* is what joins a wall to the floor, if it's everywhere less steep than the wall and has no lip. So a ledge isn't one, nor is a bulge of 15° or more. Its height is taken along the slot, from the floor, which is the longest side within 15° of level, or else the nearest to level. It goes on up for as long as the outline gets steeper, until a side that bends less in four radii than the corner below it does.

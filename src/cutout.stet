@@ -9,19 +9,33 @@ const sharpest_bend = 60.0
 // The side at one end of a curve, and how many radians rounding may have tilted it.
 data Brim { side: Int, step: Int, pitch: Pitch, tilt: F64 }
 
-// Whether the outline between two walls is one curve that the cutter fits. That's so if they flare,
-// and the cutter could touch every side between them even if they went on up.
+// Whether two walls flare, and what's between them is a curve that the cutter fits.
 pub fn is_round_cutout(near_wall: Wall, far_wall: Wall, sides: Sides, radius: Radius) -> Bool {
   (near, far) = (Brim.of(near_wall, sides), Brim.of(far_wall, sides))
   turns = sides.turns(near.side, far.side)
-  if not turns.all(turn => -angle_rounding < turn < sharpest_bend) { return false }
 
   // Walls that may be upright are no part of a circle. This allows for just half of the most that
   // they could be tilted, since a circle's top side may be very short too.
   flare = 180 - turns.sum()
   if flare < angle_rounding + (near.tilt + far.tilt).to_degrees() / 2 { return false }
 
-  for i in near.side + 1..far.side {
+  // One of them may just stand beside the cutout, which then ends at a lip before it gets there.
+  before_lips = near.side + (turns.find_where(turn => turn < -lip_bend) else turns.size)
+  after_lips = near.side + 1 + (turns.find_last_where(turn => turn < -lip_bend) else -1)
+  is_curve(near.side, before_lips, near, far, sides, radius)
+    or is_curve(after_lips, far.side, near, far, sides, radius)
+}
+
+// Whether a run of sides bends gently down and up again, and the cutter could touch each one that's
+// between its ends even if the walls went on up.
+fn is_curve(first: Int, last: Int, near: Brim, far: Brim, sides: Sides, radius: Radius) -> Bool {
+  level = (sides.at(near.side).heading + sides.at(far.side).heading) / 2
+  if not (sides.at(first).heading < level < sides.at(last).heading) { return false }
+  if not sides.turns(first, last).all(turn => -angle_rounding < turn < sharpest_bend) {
+    return false
+  }
+
+  for i in first + 1..last {
     side = sides.at(i)
     (along, length) = (side.direction(), side.segment.delta().vector().length())
     center = side.segment.from.vector() + along.perpendicular() * radius

@@ -503,7 +503,16 @@ test "a round cutout that the cutter fits is never a slot, however it's drawn" (
   }
 }
 
-test "not even if the lip leaves just a sliver of its top side" {
+// This knows only that the whole circle is clear of the wall.
+test "nor is one that's right beside a wall, however near that is to its other lip" (seed: u32) {
+  var rng = random.new(seed)
+  (sides, reach) = (rng.between(12, 72), 3.001 + 0.15 * rng.float())
+  wall = 30 - reach / (pi / F64(sides)).cos() - 0.01 - 0.1 * rng.float()
+  cutout = bite(sides, reach, 0.8 + 0.8 * rng.float(), rng.float())
+  expect_however_drawn("0 40, {wall} 40, {wall} 20, {cutout}", "accepted", edit rng)
+}
+
+test "nor is one whose lip leaves just a sliver of its top side" {
   // The corners that are 5 degrees below the center are up to 0.003 mm below the plate's top.
   corner = 3.0001 / (pi / 72).cos() * (pi / 36).sin()
   expect verdict(bite(72, 3.0001, corner - F64(each(0..30)) / 10_000, 0)) == "accepted"
