@@ -81,7 +81,7 @@ A chamfer or rounding at the foot of a wall belongs to the floor if it's no tall
 
 A round cutout isn't a slot if the cutter fits its circle, as that's drawn with equal sides, and its center isn't in the metal. A shallow slot whose upright walls are too close is refused, whatever its floor.
 
-A notch that leaves no more than 0.02 mm isn't refused, and what it leaves is reported as an inside corner's is. That's enough for the notches that two decimals make in a curve. A slot is refused if it leaves more than the tolerance of 0.001 mm. NOTES.md says what else counts as too narrow.
+A notch that leaves no more than 0.02 mm isn't refused, and what it leaves is reported as an inside corner's is. That's enough for the notches that two decimals make in a curve. The limit for a slot is the tolerance of 0.001 mm. NOTES.md says what else counts as too narrow.
 
 It exits with 1 if `path` refuses a part, 2 for bad input, and 3 if output was lost.
 
@@ -108,8 +108,8 @@ Two more checks count turns. The outside's lap has to go once clockwise around a
 - That the path passes its checks, and apart from a lead is never further than one radius from the part. A plain model judges this on random outlines.
 - Where an entry is, that a lead is only shortened if the part is in its way, and that a lead never changes whether a part is refused. The proofs would allow every lead to be left out, and every lap to have the comment that its entry is close.
 - That a hole's lap goes all the way round, counterclockwise from its leftmost end, and passes every edge that the cutter could reach. That a hole is called too small only if the cutter fits nowhere in it.
-- That narrow features are refused and named, and that slots which fit are not, whatever low feet they have, and nor are round cutouts. So are the lines and the width that a refusal gives. The proofs would allow every part to be refused. Tests also ask for the same verdict when a part is turned, mirrored, or drawn with more points along its edges, and when a slot is in a hole's wall. NOTES.md says where rounding can still decide.
+- That narrow features are refused and named, with the right lines and width. That slots which fit are cut, whatever low feet they have, and so are round cutouts and notches of up to 0.02 mm. The proofs would allow every part to be refused. Tests also ask for the same verdict when a part is turned, mirrored, or drawn with more points along its edges, and when a slot is in a hole's wall. NOTES.md says where rounding can still decide.
 - The comments that say how much is left in each inside corner.
 - Reading the radius, the lead and the file. That includes finding its lines and its holes, dropping points that are repeated or in the middle of a straight edge, and refusing edges that touch and holes that aren't in the metal.
 - Printing the path, and that `path` prints nothing else. A script checks the joins, the lifts, the leads, the clearance and which side each lap is on again from the printed text.
-- The C routine, the measurements, and the lists of spikes and gouges.
+- The C routine, the measurements, and the lists of spikes and gouges. A script checks that `compare` keeps up with `path` on a round grille.
