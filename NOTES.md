@@ -1,9 +1,5 @@
 # Notes
 
-## Open questions
-- **Should a slot that leaves under 0.02 mm be cut too?** Two decimals also make low steps in a round hole, and two of those can face each other less than the cutter's width apart. That's a slot, whose limit stays. So with a 6 mm cutter, a hole that's written to two decimals is still refused if it's 6.4 mm across with 720 corners, or 10 mm with 3,000.
-- **Should a lead look past the lap's start for a corner?** On a wall that's upright but for rounding, and drawn with many points, a hole's lap can start less than 0.1 mm from a corner and not at it. The way that's square to the lap then runs along the corner's other wall. So a roomy window can still get a close entry there, and the output says so.
-
 ## Rules that must always hold
 1. No lap of an accepted path comes closer to any of the part than the cutter's radius, less the tolerance. That includes the moves from and to its entry.
 2. Each move, lifts included, begins at exactly the coordinates where the last one ended, and each lap ends where it began.

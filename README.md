@@ -85,6 +85,10 @@ A notch that leaves no more than 0.02 mm isn't refused, and what it leaves is re
 
 It exits with 1 if `path` refuses a part, 2 for bad input, and 3 if output was lost.
 
+## Limits
+- A finely drawn round hole that's written to two decimals may be refused, so write it to three or more. The rounding makes low steps in its wall, and two of those can face each other as a slot's walls do. With a radius of 3 mm, that happens to a hole of 6.4 mm with 720 corners, and to one of 10 mm with 3,000.
+- A lap that starts just beside a corner may get a close entry, with its comment, even in a roomy window. That can happen on a wall that's upright but for rounding, and is drawn with many points.
+
 ## What's proved
 - Each move of a lap begins at exactly the coordinates where the last one ended, and the last ends where the first began. The lift between two laps goes from exactly where one ends to where the next begins.
 - An accepted path has a lap for the outside, if there is one, and for each hole. That a hole's lap goes all the way round is only tested.
