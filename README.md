@@ -1,11 +1,13 @@
 # cutter
 
-Works out the path of a round milling cutter around the outside of a part and inside its holes: arcs around outside corners, and trimmed inside ones. It refuses a part that has a slot too narrow to enter, and says where that is. It also runs a machine builder's older C routine, which extends the shifted edges until they meet, and shows where that one shoots outward or cuts into the part.
+This command works out the path of a round milling cutter around the outside of a flat part and inside its holes. The cutter's center stays one radius from the part, to within a tolerance of 0.001 mm. It swings around each outside corner in an arc, and stops short in each inside one. If the part has a feature that's too narrow for the cutter, the command refuses it and says where that is.
 
-## Running it
-Build it with `stet release -o out/cutter`, which needs a C compiler. Keep the folder out/ together.
+It replaces a machine builder's older C routine, which extends the shifted edges until they meet. It can run that routine too, and show where its path shoots outward or cuts into the part.
 
-An outline is a file with a line of `x y` for each corner, in millimeters and in either direction. A line ends with LF, CR or CR LF. A `#` begins a comment, and `-` reads standard input.
+## Getting a path
+Build the command with `stet release -o out/cutter`, which needs a C compiler. If you move it, keep the folder out/ together.
+
+Describe the part in a file, with a line of `x y` for each corner. The numbers are millimeters, and the corners may go round in either direction. A `#` begins a comment. Give `path` that file, or `-` for standard input, and the cutter's radius:
 
     $ printf '0 0\n0 20\n10 20\n10 8\n14 8\n14 20\n30 20\n30 0\n' > slotted.txt
     $ out/cutter path slotted.txt --radius 2 | head -6
@@ -16,41 +18,71 @@ An outline is a file with a line of `x y` for each corner, in millimeters and in
     arc -2 20 0 22 0 20
     line 0 22 10 22
 
-Each move gives where the cutter's center begins and ends. An arc runs clockwise, and its last two numbers are its center.
+Each move gives where the cutter's center begins and ends. An arc runs clockwise, and its last two numbers are its center. The comments say how much metal the cutter has to leave in each inside corner.
 
-A line with just the word `hole` begins a hole, and the corners up to the next such line are its outline. With no corners before the first one, the holes are in an endless sheet. Each hole gets a lap, in the file's order, and the outside comes last. A `lift` raises the cutter where one lap ended, and lowers it where the next begins.
+The command exits with 1 if `path` refuses a part, with 2 for bad input, and with 3 if output was lost.
 
-    $ printf '0 0\n0 40\n60 40\n60 0\nhole\n10 10\n30 10\n30 16\n10 16\n' > window.txt
-    $ out/cutter path window.txt --radius 3 | grep -v 'is left' | head -7
+## Holes
+A line with just the word `hole` begins a hole, and the corners up to the next such line are its outline. If there are no corners before the first one, the holes are in an endless sheet.
+
+The cutter makes one *lap* for each outline. The holes come first, in the file's order, and the outside comes last. A `lift` raises the cutter where one lap ended, and lowers it where the next begins.
+
+    $ printf '0 0\n0 40\n60 40\n60 0\nhole\n10 10\n30 10\n30 30\n10 30\n' > window.txt
+    $ out/cutter path window.txt --radius 3 | grep -v 'is left' | head -9
     # radius 3 mm, tolerance 0.001 mm
     # hole at line 5
     line 13 13 27 13
-    line 27 13 13 13
+    line 27 13 27 27
+    line 27 27 13 27
+    line 13 27 13 13
     lift 13 13 -3 0
     # outside
     line -3 0 -3 40
 
+## What's too narrow
+A place that the cutter can't reach is one of three kinds, in a hole as on the outside.
+- A *slot* has walls that are within 30° of parallel. That includes a V of 30° or sharper, and a chamber behind a narrow neck. It's refused if it leaves more than the tolerance. If its upright walls are too close, that holds even when it's so shallow that the cutter touches its floor.
+- A *notch* holds the cutter out on two *lips*, which are corners or curves that bend away from it by 15° or more. It's refused if it leaves more than 0.02 mm. A slighter one, such as two decimals make in a curve, is a *scratch*, and counts as an inside corner.
+- Any other place is an *inside corner*. It isn't refused, however much it leaves, and a comment says how much that is.
+
+Two shapes look like slots that are too narrow, and yet are cut.
+- A *foot* is a chamfer or rounding at the bottom of a wall. One that's no taller than the cutter's radius belongs to the floor, so the slot is cut if the walls above it are at least the cutter's width apart. A taller foot gets no such allowance, so a steep one that holds the cutter off the floor has the slot refused.
+- A *round cutout* may have lips that are closer than the cutter's width. It isn't a slot if the cutter fits its circle, as that's drawn with equal sides, and its center isn't in the metal.
+
+If any feature is too narrow, or any hole is too small for the cutter, no path is printed. Each one is named by its lines in the file:
+
+    $ out/cutter path slotted.txt --radius 2.5
+    cutter: the slot between lines 3 and 6 is too narrow: the cutter stops between (10, 20) and (14, 20), which are 4 mm apart, and 11.1473 mm short of line 4 (10, 8)
+
+NOTES.md says how each of these is measured, and where rounding can decide.
+
+## Leads
 The cutter leaves a mark where it goes down. To put that in the waste, give `path` a `--lead` of up to 100 mm. The default is 0, which is no lead. Each lap then begins with a line from its *entry* to its usual start, and ends with a line back. Lifts run from one entry to the next.
 
-    $ out/cutter path window.txt --radius 3 --lead 2 | grep -v 'is left' | head -10
+    $ out/cutter path window.txt --radius 3 --lead 2 | grep -v 'is left' | head -12
     # radius 3 mm, tolerance 0.001 mm
     # hole at line 5
-    line 15 13 13 13
+    line 14.4142 14.4142 13 13
     line 13 13 27 13
-    line 27 13 13 13
-    line 13 13 15 13
-    lift 15 13 -5 0
+    line 27 13 27 27
+    line 27 27 13 27
+    line 13 27 13 13
+    line 13 13 14.4142 14.4142
+    lift 14.4142 14.4142 -5 0
     # outside
     line -5 0 -3 0
     line -3 0 -3 40
 
-The outside's entry is that far to the left of its start. A hole's is that far toward its middle, or at the middle if that's nearer. The middle is halfway between the hole's leftmost and rightmost corners, and between its lowest and highest. A lap whose entry is its start gets no extra moves.
+A lead never cuts into the part, but its entry may be *close*, which means that the cutter goes down less than 0.1 mm from the part. With a lead above 0, any lap whose entry is close has `# the cutter goes down close to the wall` just before its first move.
 
-A lead never cuts into the part. If a wall is in its way, as it can be in an L-shaped hole, the entry is halfway to where the cutter would meet that wall. If the cutter would be against a wall even there, that lap gets no lead.
+The outside's entry is the lead's length to the left of its start. A hole's entry is the first of these two places that isn't close, or the first if both are.
+1. The first place is the lead's length toward the hole's middle, but never past it. The middle is halfway between the hole's leftmost and rightmost corners, and between its lowest and highest. If a wall is in the way, as it can be in an L-shaped hole, the place is halfway to where the cutter would meet it. If the cutter would be against a wall even there, the place is the lap's start.
+2. The second place is on the line that halves the lap's corner at its start. It's the lead's length along that line, or halfway to where the cutter would meet the part if that's nearer.
 
-An entry is *close* if the cutter there is less than 0.1 mm from the part. A lap with no lead has its start as its entry. If a hole's entry is close, the way that halves the lap's corner at its start is tried instead, for the lead's length, or halfway to where the cutter would meet the part if that's nearer. That entry is used unless it's close too. With a lead above 0, any lap whose entry is still close has `# the cutter goes down close to the wall` just before its first move.
+A lap whose entry is its start gets no extra moves.
 
-No path is printed if any hole is too small for the cutter, or if any outline has a feature that's too narrow. To see what the old routine does:
+## Comparing with the old routine
+`compare` measures both paths, and lists the corners where the old one goes wrong.
 
     $ out/cutter compare slotted.txt --radius 2.5
     # radius 2.5 mm, tolerance 0.001 mm
@@ -61,7 +93,9 @@ No path is printed if any hole is too small for the cutter, or if any outline ha
     old: at line 5 (14, 8) it cuts 1 mm into the part, at the edge between lines 3 and 4
     new: the slot between lines 3 and 6 is too narrow: the cutter stops between (10, 20) and (14, 20), which are 4 mm apart, and 11.1473 mm short of line 4 (10, 8)
 
-`closest` is the closest approach of the cutter's center to the part, and `farthest` is how far from the part a move ends, at most. Each row covers every lap, and leaves out the lifts. To compare the two on made-up outlines, and then look into one of them:
+`closest` is the closest approach of the cutter's center to the part, and `farthest` is how far from the part a move ends, at most. Each row covers every lap, and leaves out the lifts.
+
+`survey` compares the two on made-up outlines. It counts the corners where the old path shoots outward as `spikes`, and those where it cuts into the part as `gouges`.
 
     $ out/cutter survey --radius 3 --seeds 1
     # radius 3 mm, tolerance 0.001 mm
@@ -75,17 +109,20 @@ No path is printed if any hole is too small for the cutter, or if any outline ha
     keyhole     1        3.000         4.243       0       0        3.000         3.000
     Of 7 outlines, the old path shot outward on 3 and cut into 4.
     The new path was accepted for 6 and refused for 1.
+
+`outline` prints one of those outlines, so that you can look into it:
+
     $ out/cutter outline claw 1 | out/cutter compare - --radius 3
-
-A chamfer or rounding at the foot of a wall belongs to the floor if it's no taller than the cutter's radius. If the walls above it are at least the cutter's width apart, the slot is cut, and the output says what's left. A taller foot gets no such allowance, so a steep one that holds the cutter off the floor has the slot refused. Within 0.01 mm of one radius tall, rounding may decide, and a foot that meets its wall very gently may pass for low when it's up to about 0.1 mm too tall. A wall below a ceiling, as in a C-shaped pocket, is judged on the outside just as in a hole.
-
-A round cutout isn't a slot if the cutter fits its circle, as that's drawn with equal sides, and its center isn't in the metal. A shallow slot whose upright walls are too close is refused, whatever its floor.
-
-A notch that leaves no more than 0.02 mm isn't refused, and what it leaves is reported as an inside corner's is. That's enough for the notches that two decimals make in a curve. The limit for a slot is the tolerance of 0.001 mm. NOTES.md says what else counts as too narrow.
-
-It exits with 1 if `path` refuses a part, 2 for bad input, and 3 if output was lost.
+    # radius 3 mm, tolerance 0.001 mm
+    path  closest  farthest   length
+    old     0.000     4.243  586.923
+    new     3.000     3.000  508.925
+    old: at line 5 (29.4898, -70.1265) it shoots 40.381 mm from the corner
+    old: at line 5 (29.4898, -70.1265) it cuts a whole radius or more into the part, at the edge between lines 8 and 9
 
 ## Limits
+- Corners have to be within 10,000 mm of each axis, and the radius has to be from 0.01 to 1,000 mm.
+- A path has no depth or feed.
 - A finely drawn round hole that's written to two decimals may be refused, so write it to three or more. The rounding makes low steps in its wall, and two of those can face each other as a slot's walls do. With a radius of 3 mm, that happens to a hole of 6.4 mm with 720 corners, and to one of 10 mm with 3,000.
 - A lap that starts just beside a corner may get a close entry, with its comment, even in a roomy window. That can happen on a wall that's upright but for rounding, and is drawn with many points.
 
@@ -109,11 +146,12 @@ These distances are to the corners as they were read, rounded to 0.0001 mm. That
 Two more checks count turns. The outside's lap has to go once clockwise around a corner of the part. A hole's edges have to go once around the start of its lap, which is then inside that hole all the way. The counting itself is only tested.
 
 ## What's only tested
-- That the path passes its checks, and apart from a lead is never further than one radius from the part. A plain model judges this on random outlines.
-- Where an entry is, that a lead is only shortened if the part is in its way, and that a lead never changes whether a part is refused. The proofs would allow every lead to be left out, and every lap to have the comment that its entry is close.
-- That a hole's lap goes all the way round, counterclockwise from its leftmost end, and passes every edge that the cutter could reach. That a hole is called too small only if the cutter fits nowhere in it.
-- That narrow features are refused and named, with the right lines and width. That slots which fit are cut, whatever low feet they have, and so are round cutouts and notches of up to 0.02 mm. The proofs would allow every part to be refused. Tests also ask for the same verdict when a part is turned, mirrored, or drawn with more points along its edges, and when a slot is in a hole's wall. NOTES.md says where rounding can still decide.
-- The comments that say how much is left in each inside corner.
-- Reading the radius, the lead and the file. That includes finding its lines and its holes, dropping points that are repeated or in the middle of a straight edge, and refusing edges that touch and holes that aren't in the metal.
-- Printing the path, and that `path` prints nothing else. A script checks the joins, the lifts, the leads, the clearance and which side each lap is on again from the printed text.
-- The C routine, the measurements, and the lists of spikes and gouges. A script checks that `compare` keeps up with `path` on a round grille.
+- Tests show that paths pass those checks, and apart from a lead are never further than one radius from the part. A plain model judges this on random outlines.
+- Tests show that a hole's lap goes all the way round, counterclockwise from its leftmost end, and passes every edge that the cutter could reach. They show that a hole is only called too small if the cutter fits nowhere in it.
+- The proofs would allow every part to be refused. Tests show that narrow features are refused and named, with the right lines and width. They show that slots which fit are cut, whatever low feet they have, and so are round cutouts and scratches. They also ask for the same verdict when a part is turned, mirrored, or drawn with more points along its edges, and when a slot is in a hole's wall.
+- The proofs would allow every lead to be left out, and every lap to have the comment that its entry is close. Tests show that each entry is where this page says, so a lead is only shortened or turned aside if the part is in its way or its entry would be close. They also show that a lead never changes whether a part is refused.
+- The comments that say how much is left in each inside corner are only tested.
+- Reading the radius, the lead and the file is only tested. That includes finding its lines and its holes, dropping points that are repeated or in the middle of a straight edge, and refusing edges that touch and holes that aren't in the metal.
+- Printing the path is only tested, and so is that `path` prints nothing else. A script checks the joins, the lifts, the leads, the clearance and which side each lap is on again from the printed text.
+- The C routine, the measurements, and the lists of spikes and gouges are only tested.
+- A script runs the largest inputs, and checks that `compare` keeps up with `path` on a round grille.
