@@ -2,7 +2,7 @@
 
 This command works out the path of a round milling cutter around the outside of a flat part and inside its holes. The cutter's center stays one radius from the part, to within a tolerance of 0.001 mm. It swings around each outside corner in an arc, and stops short in each inside one. If the part has a feature that's too narrow for the cutter, the command refuses it and says where that is.
 
-It replaces a machine builder's older C routine, which extends the shifted edges until they meet. It can run that routine too, and show where its path shoots outward or cuts into the part.
+It replaces a machine builder's older C routine, which extends the shifted edges until they meet. That routine is written here from SPEC.md's description, as src/old_offset.c, so the command can run it too, and show where its path shoots outward or cuts into the part.
 
 ## Getting a path
 Build the command with `stet release -o out/cutter`, which needs a C compiler. If you move it, keep the folder out/ together.
