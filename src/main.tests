@@ -45,6 +45,40 @@ test "a narrow slot is named, and no path is printed" with scenarios {
   })
 }
 
+test "a slot of 1/4 inch is cut there and back by a cutter of 1/4 inch" with scenarios {
+  input = "0 0\n0 20\n10 20\n10 8\n16.35 8\n16.35 20\n30 20\n30 0\n"
+  stdout = """
+    # radius 3.175 mm, tolerance 0.001 mm
+    # 1.3151 mm is left in the inside corner at line 4 (10, 8)
+    # 1.3151 mm is left in the inside corner at line 5 (16.35, 8)
+    line -3.175 0 -3.175 20
+    arc -3.175 20 0 23.175 0 20
+    line 0 23.175 10 23.175
+    arc 10 23.175 13.175 20 10 20
+    line 13.175 20 13.175 11.175
+    line 13.175 11.175 13.175 20
+    arc 13.175 20 16.35 23.175 16.35 20
+    line 16.35 23.175 30 23.175
+    arc 30 23.175 33.175 20 30 20
+    line 33.175 20 33.175 0
+    arc 33.175 0 30 -3.175 30 0
+    line 30 -3.175 0 -3.175
+    arc 0 -3.175 -3.175 0 0 0
+
+    """
+  with_tool(() => {
+    expect run_command("path - --radius 3.175", input: input) == CommandResult { stdout }
+  })
+}
+
+test "a sharp V is refused as a slot, and named by its one line" with scenarios {
+  with_tool(() => {
+    result = run_command("path - --radius 3", input: plate("20 20, 24 4, 28 20"))
+    expect result.exit_code == 1 and result.stdout == ""
+    expect result.stderr.contains("the slot at line 4 is too narrow")
+  })
+}
+
 test "a cutter of 3/16 inch is let into a slot of 3/16 inch that lies at an angle" with scenarios {
   turned = """
     0 0
@@ -366,6 +400,15 @@ test "a hole that can't be cut withholds the whole path" with scenarios {
   })
 }
 
+test "a hole that touches the outside is bad input" with scenarios {
+  with_tool(() => {
+    result = run_command("path - --radius 3", input: "{blank}hole\n50 10\n60 20\n50 30\n")
+    expect result.exit_code == 2 and result.stdout == ""
+    expect result.stderr
+      == "cutter: the edge between lines 3 and 4 touches the edge between lines 6 and 7\n"
+  })
+}
+
 test "every outline's refusals are given, in the order of the laps" with scenarios {
   input = plate("10 20, 11 19, 12 20")
     + "\nhole\n30 2\n58 2\n58 16\nhole\n14 2\n22 2\n22 10\n14 10\nhole\n2 2\n4 2\n2 4\n"
@@ -393,6 +436,61 @@ test "a comparison covers every lap" with scenarios {
     """
   with_tool(() => {
     expect run_command("compare - --radius 2", input: input) == CommandResult { stdout }
+  })
+}
+
+test "a comparison names a corner for both its spike and its gouge" with scenarios {
+  input = "0 0\n0 50\n15 50\n70 45\n15 40\n15 15\n85 15\n85 70\n100 70\n100 0\n"
+  stdout = """
+    # radius 3 mm, tolerance 0.001 mm
+    path  closest  farthest   length
+    old     0.000     4.243  589.246
+    new     3.000     3.000  525.689
+    old: at line 4 (70, 45) it shoots 33.1361 mm from the corner
+    old: at line 4 (70, 45) it cuts a whole radius or more into the part, at the edge between lines 7 and 8
+
+    """
+  with_tool(() => {
+    expect run_command("compare - --radius 3", input: input) == CommandResult { stdout }
+  })
+}
+
+test "a comparison lists the old path's gouges in a hole that's too small" with scenarios {
+  input = "hole\n0 0\n20 0\n20 5\n0 5\n"
+  stdout = """
+    # radius 3 mm, tolerance 0.001 mm
+    path  closest  farthest  length
+    old     2.000     2.000  30.000
+    new   refused
+    old: at line 2 (0, 0) it cuts 1 mm into the part, at the edge between lines 4 and 5
+    old: at line 3 (20, 0) it cuts 1 mm into the part, at the edge between lines 4 and 5
+    old: at line 4 (20, 5) it cuts 1 mm into the part, at the edge between lines 2 and 3
+    old: at line 5 (0, 5) it cuts 1 mm into the part, at the edge between lines 2 and 3
+    new: the hole at line 1 is too small for the cutter
+
+    """
+  with_tool(() => {
+    expect run_command("compare - --radius 3", input: input) == CommandResult { stdout }
+  })
+}
+
+test "a survey prints a row for each shape, and then the totals" with scenarios {
+  stdout = """
+    # radius 2 mm, tolerance 0.001 mm
+    shape    seed  old closest  old farthest  spikes  gouges  new closest  new farthest
+    wedge       1        2.000         9.317       1       0        2.000         2.000
+    star        1        2.000        11.722       4       0        2.000         2.000
+    bracket     1        2.000         2.828       0       0        2.000         2.000
+    claw        1        0.000         2.828       1       1        2.000         2.000
+    clover      1        2.000         2.003       0       0        2.000         2.000
+    comb        1        1.000         2.828       0       4      refused
+    keyhole     1        2.000         2.828       0       0        2.000         2.000
+    Of 7 outlines, the old path shot outward on 3 and cut into 2.
+    The new path was accepted for 6 and refused for 1.
+
+    """
+  with_tool(() => {
+    expect run_command("survey --radius 2 --seeds 1") == CommandResult { stdout }
   })
 }
 
@@ -560,11 +658,27 @@ test "a lead is from 0 to 100 mm, and only for a path" with scenarios {
 
 test "a hole whose middle is in the metal is cut with a shorter lead" with scenarios {
   input = "hole\n0 0\n40 0\n40 10\n10 10\n10 40\n0 40\n"
+  stdout = """
+    # radius 3 mm, tolerance 0.001 mm
+    # hole at line 1
+    # 1.2426 mm is left in the inside corner at line 2 (0, 0)
+    # 1.2426 mm is left in the inside corner at line 3 (40, 0)
+    # 1.2426 mm is left in the inside corner at line 4 (40, 10)
+    # 1.2426 mm is left in the inside corner at line 6 (10, 40)
+    # 1.2426 mm is left in the inside corner at line 7 (0, 40)
+    line 5.4396 5.4396 3 3
+    line 3 3 37 3
+    line 37 3 37 7
+    line 37 7 10 7
+    arc 10 7 7 10 10 10
+    line 7 10 7 37
+    line 7 37 3 37
+    line 3 37 3 3
+    line 3 3 5.4396 5.4396
+
+    """
   with_tool(() => {
-    result = run_command("path - --radius 3 --lead 20", input: input)
-    expect result.exit_code == 0 and result.stderr == ""
-    expect result.stdout.contains("(0, 40)\nline 5.4396 5.4396 3 3\nline 3 3 37 3\n")
-    expect result.stdout.ends_with("line 3 37 3 3\nline 3 3 5.4396 5.4396\n")
+    expect run_command("path - --radius 3 --lead 20", input: input) == CommandResult { stdout }
   })
 }
 
@@ -646,6 +760,28 @@ test "a lap with no room for its entry says that the cutter goes down close" wit
     """
   with_tool(() => {
     expect run_command("path - --radius 3 --lead 2", input: input) == CommandResult { stdout }
+  })
+}
+
+test "a lead of 0.05 mm is still added to the outside's lap, below the comment" with scenarios {
+  input = "0 0\n0 40\n60 40\n60 0\n"
+  stdout = """
+    # radius 3 mm, tolerance 0.001 mm
+    # the cutter goes down close to the wall
+    line -3.05 0 -3 0
+    line -3 0 -3 40
+    arc -3 40 0 43 0 40
+    line 0 43 60 43
+    arc 60 43 63 40 60 40
+    line 63 40 63 0
+    arc 63 0 60 -3 60 0
+    line 60 -3 0 -3
+    arc 0 -3 -3 0 0 0
+    line -3 0 -3.05 0
+
+    """
+  with_tool(() => {
+    expect run_command("path - --radius 3 --lead 0.05", input: input) == CommandResult { stdout }
   })
 }
 
