@@ -1,9 +1,12 @@
 // What's left uncut wherever the cutter is wedged, and whether that's just an inside corner, which
 // no round cutter can empty, or a feature that's too narrow for this one.
+part wording
+
 import ./grid { Point, Radius, Vector, mm, tolerance, width_rounding }
 import ./outline { Corner, Outline }
 import ./rolling { Wedge }
 import ./sides { Side, Sides, angle_rounding, lip_bend }
+import ./touch
 import ./wall { Opening, Wall, above_feet, has_room, is_round_cutout, opening, slot_taper }
 
 // A notch that leaves no more than 0.02 mm is just a scratch, and counts as an inside corner.
@@ -205,7 +208,7 @@ fn Recess.behind(wedge: Wedge, outline: Outline, sides: Sides, radius: Radius) -
   deepest = corners.max_by(corner => (corner.point.vector() - wedge.center).length())
     else panic("there's a corner between any two touches")
   depth = (deepest.point.vector() - wedge.center).length() - radius
-  (first, last) = (first_side(wedge, sides), last_side(wedge, sides))
+  (first, last) = (touch.first_side(wedge, sides), touch.last_side(wedge, sides))
   turns = sides.turns(first, last)
   if depth <= tolerance and turns.all(turn => turn < 0) { return none }
 
@@ -235,7 +238,7 @@ fn Recess.behind(wedge: Wedge, outline: Outline, sides: Sides, radius: Radius) -
     width,
   }
 
-  headings = cutter_headings(wedge, sides.at(first))
+  headings = touch.cutter_headings(wedge, sides.at(first))
   var near_wall = Wall.between(first, last, sides, radius)
   var far_wall = Wall.between(last, first, sides, radius)
   if is_scratch {
@@ -252,47 +255,6 @@ fn steps_down(side: Wall?, heading: F64, rim: Side, other_lip: Vector) -> Bool {
   side is some(wall)
     and (wall.heading - heading).abs() > 90 - slot_taper
     and rim.depth_of(other_lip) > tolerance
-}
-
-// The cutter moves square to each touch. The first is on `side`, or on the lip that ends it.
-fn cutter_headings(wedge: Wedge, side: Side) -> (F64, F64) {
-  (before, after) = (wedge.center - wedge.touches.0, wedge.center - wedge.touches.1)
-  arriving = side.heading + degrees_between(side.direction(), before) - 90
-  (arriving, arriving + degrees_between(before, after).abs())
-}
-
-fn degrees_between(from: Vector, to: Vector) -> F64 {
-  from.cross(to).atan2(from.dot(to)).to_degrees()
-}
-
-// The side that the cutter leaves, or the one before the lip that it rests on. Near a lip, rounding
-// can decide which edge is touched, so there this asks whether the center is really out over it.
-fn first_side(wedge: Wedge, sides: Sides) -> Int {
-  side = sides.find(wedge.first_edge)
-  inner = [side + 1, side].first_where(i => is_at_outside_corner(wedge.touches.0, i, sides))
-    else return side
-  wall = sides.at(inner).segment
-  if is_past(wedge.center, wall.to, wall.from) { inner - 1 } else { inner }
-}
-
-// The same for the side that the cutter goes on to.
-fn last_side(wedge: Wedge, sides: Sides) -> Int {
-  side = sides.find(wedge.last_edge)
-  outer = [side, side + 1].first_where(i => is_at_outside_corner(wedge.touches.1, i, sides))
-    else return side
-  wall = sides.at(outer - 1).segment
-  if is_past(wedge.center, wall.from, wall.to) { outer } else { outer - 1 }
-}
-
-// Whether a side begins with an outside corner, and the touch is at that corner.
-fn is_at_outside_corner(touch: Vector, side: Int, sides: Sides) -> Bool {
-  sides.turn(side) < 0 and (touch - sides.at(side).segment.from.vector()).length() <= tolerance
-}
-
-// Whether a place is beyond the top of a wall, by more than rounding could put it.
-fn is_past(place: Vector, foot: Point, top: Point) -> Bool {
-  up = top.minus(foot).vector()
-  (place - top.vector()).dot(up) > width_rounding * up.length()
 }
 
 // A round end that's drawn as short edges is a little tighter than the circle that it stands for,
@@ -318,19 +280,3 @@ fn kind_of(turns: [F64]) -> Kind {
 }
 
 pub fn Leftover.is_too_narrow(self) -> Bool { @kind is not :inside_corner }
-
-pub fn Leftover.message(self) -> Text {
-  if not @is_too_narrow() {
-    return "{mm(@depth)} mm is left in the inside corner at {@deepest.label()}"
-  }
-
-  (from, to) = (@corners.0.line, @corners.1.line)
-  (first, last) = if @is_listed_forward { (from, to) } else { (to, from) }
-  lines = if first == last { "at line {first}" } else { "between lines {first} and {last}" }
-
-  walls = if @width is some(width) { "; its walls are {mm(width)} mm apart" } else { "" }
-  span = @touches.0.minus(@touches.1).vector().length()
-  "the {@kind.name} {lines} is too narrow: the cutter stops between {@touches.0.label()} and "
-    + "{@touches.1.label()}, which are {mm(span)} mm apart, and {mm(@depth)} mm short of "
-    + "{@deepest.label()}{walls}"
-}
