@@ -73,8 +73,10 @@ fn Bank.foot_through(self, side: Int) -> Foot? {
     wall -= @step
   }
 
+  // A side on the way up to a ceiling doesn't show what's level.
+  floor = try @floor_below(side, if @leads_to_ceiling(wall) { side } else { wall })
+
   // Upright is square to the floor if the slot's taper allows that, and else along a wall.
-  floor = try @floor_below(side, if @is_ceiling(wall) { side } else { wall })
   upright = (@slope(floor) + 90).clamp(min(@slope(wall), @parallel), max(@slope(wall), @parallel))
   if @slope(wall) - upright < upright - @slope(side) { Foot { wall, floor, upright } } else { none }
 }
@@ -112,26 +114,11 @@ fn Bank.is_low(self, foot: Foot, radius: Radius) -> Bool {
 // Whether a side is just more of a taller foot. A wall may go on to a steeper side too, but so
 // gently that it takes `rounding_radii` to bend as much as it does at its foot.
 fn Bank.curves_on(self, side: Int, steeper: Int, radius: Radius) -> Bool {
-  if @is_ceiling(steeper) { return false }
+  if @leads_to_ceiling(steeper) { return false }
 
   length = (@pitch(steeper).foot - @pitch(side).foot).length()
   (@slope(steeper) - @slope(side) - angle_rounding) * rounding_radii * radius
     > (@slope(side) - @slope(side + @step)) * length
-}
-
-// A wall needn't end in a lip. It may close in on the other wall, and go on until it
-// overhangs by more than a slot's taper. A side on that way up doesn't show what's level, or that
-// the wall below it is just more of a foot.
-fn Bank.is_ceiling(self, side: Int) -> Bool {
-  if @slope(side) <= @parallel + angle_rounding { return false }
-
-  var above = side
-  while @slope(above) <= @parallel + slot_taper {
-    if @slope(side) - @slope(above) > lip_bend { return false }
-    above -= @step
-  }
-
-  true
 }
 
 fn Bank.pitch(self, side: Int) -> Pitch { Pitch.of(side, @step, @sides) }

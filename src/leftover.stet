@@ -102,9 +102,8 @@ fn start_of_shallow_slot(
     if turn >= 360 { return none }  // That's all the way round a small hole.
 
     near_wall = near.near_wall else continue
-    if near_wall.is_a_foot_across_from(far_wall) or far_wall.is_a_foot_across_from(near_wall) {
-      continue
-    }
+    above = [near_wall.above(far_wall), far_wall.above(near_wall)]
+    if above.has(:real_wall) { continue }
 
     if max(near.leftover.depth, far.leftover.depth) <= tolerance { continue }
     gap = narrow_opening(near_wall, far_wall, outline, radius) else continue
@@ -112,7 +111,7 @@ fn start_of_shallow_slot(
     // A cutter that has turned right round may have been between these walls, though they're close.
     // One may be below a pocket's ceiling, or they may be close the other way round a small hole,
     // as the two sides of a tab are.
-    is_pocket = near_wall.is_cut_short() or far_wall.is_cut_short()
+    is_pocket = above.has(:ceiling)
     is_shut_in = not (gap.keeps_out(near.center) and gap.keeps_out(far.center))
     if turn >= 180 and (is_pocket or is_shut_in) { continue }
 

@@ -1,6 +1,6 @@
 // The walls of a slot, and how far apart they are. In a shallow one the cutter is wedged at each
 // wall as if by a low step, so where it touches says little about the slot's width.
-part cutout, foot
+part ceiling, cutout, foot
 
 import vectors { vec2 }
 import ./grid { Radius, Vector, width_rounding }
@@ -27,7 +27,7 @@ pub type Wall {
   face: List<Vector>,     // The corners from the top to the foot.
   pub readonly heading: F64,
   pub readonly is_below_a_lip: Bool,  // If not, the cutter touches the wall itself.
-  slope_above: F64? = none,  // That of a steeper side, if this may be just the chamfer below it.
+  slope_above: F64? = none,  // Set if it's as short as a chamfer, below a sharp inside corner.
 }
 
 // A side, taken in the direction that leads down into the slot. A steeper one has a greater slope.
@@ -55,17 +55,9 @@ pub fn Wall.between(rim: Int, floor: Int, sides: Sides, radius: Radius) -> Wall?
   if not (is_steep and touched.rounds_into(above, radius)) { return wall }
 
   // A window's or a pocket's own wall is often this short, and the sharp corner at its top is then
-  // no rounding. Only the slot's other wall can tell that from a chamfer.
+  // no rounding. `Wall.above` tells that from a chamfer, once the slot's other wall is known.
   is_sharp = above.slope - touched.slope > slot_taper
   if is_sharp { Wall { ..wall, slope_above: above.slope } } else { none }
-}
-
-// Whether this is a short wall, with a sharp inside corner at its top.
-pub fn Wall.is_cut_short(self) -> Bool { @slope_above is not none }
-
-// Whether the slot's real wall is the side above this one. One that overhangs too far is a ceiling.
-pub fn Wall.is_a_foot_across_from(self, other: Wall) -> Bool {
-  @slope_above is some(slope) and slope < @parallel_to(other) + slot_taper
 }
 
 // The slope that this wall would have if it were parallel to the other.
