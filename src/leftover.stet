@@ -1,6 +1,6 @@
 // What's left uncut wherever the cutter is wedged, and whether that's just an inside corner, which
 // no round cutter can empty, or a feature that's too narrow for this one.
-part wording
+part recess, scratch, wording
 
 import ./grid { Point, Radius, Vector, mm, tolerance, width_rounding }
 import ./outline { Corner, Outline }
@@ -8,9 +8,6 @@ import ./rolling { Wedge }
 import ./sides { Side, Sides, angle_rounding, lip_bend }
 import ./touch
 import ./wall { Opening, Wall, above_feet, has_room, is_round_cutout, opening, slot_taper }
-
-// A notch that leaves no more than 0.02 mm is just a scratch, and counts as an inside corner.
-const max_scratch = 200.0
 
 pub type Kind =
   | inside_corner
@@ -36,16 +33,6 @@ type Fit =
 
 fn Fit.width(self) -> F64? {
   if self is :too_close(width) { width } else { none }
-}
-
-// What's behind a wedge, or behind all the wedges of a shallow slot.
-data Recess {
-  leftover: Leftover,
-  center: Vector,
-  // The cutter's, as it arrives and as it leaves. They count as a side's does.
-  headings: (F64, F64),
-  near_wall: Wall?,  // The one that the cutter meets first, if this is the start of a slot.
-  far_wall: Wall?,   // The one that it meets last, if this is the end of one.
 }
 
 // Returns what the wedges of a lap leave, apart from what's within the tolerance.
@@ -149,7 +136,7 @@ fn fit_above_feet(
   near_floor = low_near.floor(far, sides) else return :held_out
   far_floor = low_far.floor(near, sides) else return :held_out
   (first, last) = (min(near_floor, far_floor), max(near_floor, far_floor))
-  stretches: List<(Int, Int)> = if is_only_scratched(first, last, sides) {
+  stretches: List<(Int, Int)> = if is_scratched_floor(first, last, sides) {
     [(low_near.rim, first), (last, low_far.rim)]
   } else {
     [(low_near.rim, last), (first, last), (first, low_far.rim)]
@@ -166,14 +153,6 @@ fn fit_above_feet(
   } else {
     :held_out
   }
-}
-
-// Whether there are notches between two sides of a floor, but none that's more than a scratch.
-fn is_only_scratched(first: Int, last: Int, sides: Sides) -> Bool {
-  if kind_of(sides.turns(first, last)) is not :notch { return false }
-
-  corners = List.filled_by(last - first, i => sides.at(first + 1 + i).segment.from.vector())
-  corners.all(corner => sides.at(first).depth_of(corner).abs().round() <= max_scratch)
 }
 
 // What seem to be the walls between two touches, if either touch is really on a foot.
@@ -196,86 +175,6 @@ fn joined(recesses: [Recess], fit: Fit) -> Recess {
   }
 
   Recess { ..worst, leftover }
-}
-
-// This is none for a wedge that's made by rounding alone, on a straight side or an outward curve.
-fn Recess.behind(wedge: Wedge, outline: Outline, sides: Sides, radius: Radius) -> Recess? {
-  corners = List.filled_by(
-    wedge.last_edge - wedge.first_edge,
-    i => outline.corner(wedge.first_edge + 1 + i),
-  )
-  deepest = corners.max_by(corner => (corner.point.vector() - wedge.center).length())
-    else panic("there's a corner between any two touches")
-  depth = (deepest.point.vector() - wedge.center).length() - radius
-  (first, last) = (touch.first_side(wedge, sides), touch.last_side(wedge, sides))
-  turns = sides.turns(first, last)
-  if depth <= tolerance and turns.all(turn => turn < 0) { return none }
-
-  is_harmless = depth <= tolerance or is_round_end(turns, depth, radius)
-  var kind: Kind = if is_harmless { :inside_corner } else { kind_of(turns) }
-  is_scratch = kind is :notch and depth.round() <= max_scratch
-  if is_scratch { kind = :inside_corner }
-
-  var width: F64? = none
-  if kind is :slot and walls_on_a_foot(first, last, sides, radius) is some((near, far)) {
-    fit = fit_above_feet(near, far, outline, sides, radius)
-    if fit is :fits { kind = :inside_corner }
-    width = fit.width()
-  }
-
-  // However its walls are shaped, a neck mustn't leave another room of a hole uncut.
-  may_be_neck = outline.hole is not none and depth > tolerance and kind is not :slot
-  if may_be_neck and wedge.hides_room(outline, radius) { kind = :slot }
-
-  leftover = Leftover {
-    kind,
-    corners: (corners[0], corners[corners.size - 1]),
-    is_listed_forward: outline.is_listed_forward(),
-    touches: (Point.nearest(wedge.touches.0), Point.nearest(wedge.touches.1)),
-    deepest,
-    depth,
-    width,
-  }
-
-  headings = touch.cutter_headings(wedge, sides.at(first))
-  var near_wall = Wall.between(first, last, sides, radius)
-  var far_wall = Wall.between(last, first, sides, radius)
-  if is_scratch {
-    if not steps_down(near_wall, headings.0, sides.at(first), wedge.touches.1) { near_wall = none }
-    if not steps_down(far_wall, headings.1, sides.at(last), wedge.touches.0) { far_wall = none }
-  }
-
-  Recess { leftover, center: wedge.center, headings, near_wall, far_wall }
-}
-
-// A scratch's side is only the wall of a wider slot if it's steep to the cutter's heading, and the
-// scratch's other lip is lower than its rim.
-fn steps_down(side: Wall?, heading: F64, rim: Side, other_lip: Vector) -> Bool {
-  side is some(wall)
-    and (wall.heading - heading).abs() > 90 - slot_taper
-    and rim.depth_of(other_lip) > tolerance
-}
-
-// A round end that's drawn as short edges is a little tighter than the circle that it stands for,
-// so a cutter that fits the slot stops just short of its end. A flat floor that's out of reach
-// between a slot's walls always leaves more than this.
-fn is_round_end(turns: [F64], depth: F64, radius: Radius) -> Bool {
-  turns.all(turn => turn > -angle_rounding) and depth < radius / 4
-}
-
-// Takes the turns of the outline between the two touches, in degrees and positive at an inside
-// corner. It goes by their running total, so it doesn't matter how finely a curve is divided.
-fn kind_of(turns: [F64]) -> Kind {
-  var heading = 0.0, lowest = 0.0
-  var highest: F64? = none  // Since the first lip, so that one bend can't count as both lips.
-  for turn in turns {
-    heading += turn
-    if heading - lowest > 180 - slot_taper { return :slot }
-    lowest = min(lowest, heading)
-    if -lowest > lip_bend and turn > 0 { highest = max(highest else heading, heading) }
-  }
-
-  if highest is some(peak) and peak - heading > lip_bend { :notch } else { :inside_corner }
 }
 
 pub fn Leftover.is_too_narrow(self) -> Bool { @kind is not :inside_corner }
