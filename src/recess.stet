@@ -52,8 +52,8 @@ fn Verdict.by_shape(missed: Missed, outline: Outline, sides: Sides, radius: Radi
     :slot => {
       (near, far) =
         walls_on_a_foot(missed.first, missed.last, sides, radius) else return :slot(none)
-      fit = fit_above_feet(near, far, outline, sides, radius)
-      if fit is :fits { :low_foot } else { :slot(fit.width()) }
+      misfit = misfit_above_feet(near, far, outline, sides, radius) else return :low_foot
+      :slot(misfit.width())
     }
   }
 }
