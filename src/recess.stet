@@ -25,9 +25,14 @@ type Verdict =
   | neck       // There's more of the hole behind it.
 
 table Verdict.kind(self) -> Kind {
-  :inside_corner or :within_tolerance or :round_end or :scratch or :low_foot => :inside_corner
+  :inside_corner    => :inside_corner
   :notch            => :notch
-  :slot(_) or :neck => :slot
+  :slot(_)          => :slot
+  :within_tolerance => :inside_corner
+  :round_end        => :inside_corner
+  :scratch          => :inside_corner
+  :low_foot         => :inside_corner
+  :neck             => :slot
 }
 
 fn Verdict.on(
