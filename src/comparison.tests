@@ -1,5 +1,6 @@
 // These tests call the real C code, in its sandbox.
 import random
+import ./draw
 import ./model
 
 fn compared(corners: Str, radius: Radius) -> Comparison {
@@ -65,8 +66,8 @@ test "a corner that cuts into the part is named even if both of its neighbors do
 
 test "no move of the old path comes too close without one of its corners being named" (seed: u32) {
   var rng = random.new(seed)
-  (outline, radius) = (model.tangle(edit rng, 1, 0.3), F64(rng.between(100, 8_000)))
-  found = Comparison.of(model.alone(outline), radius)
+  (outline, radius) = (draw.tangle(edit rng, 1, 0.3), F64(rng.between(100, 8_000)))
+  found = Comparison.of(draw.alone(outline), radius)
   turns = old_offset.path(outline.corners.map(corner => corner.point.vector()), radius)
   for i, turn in turns {
     for eighths in 0..8 {
@@ -96,11 +97,12 @@ test "each corner where the old path turns too close is named, with at least tha
   seed: u32,
 ) {
   var rng = random.new(seed)
-  (outline, radius) = (model.tangle(edit rng, 1, 0.3), F64(rng.between(100, 8_000)))
-  gouges = Comparison.of(model.alone(outline), radius).gouges
+  (outline, radius) = (draw.tangle(edit rng, 1, 0.3), F64(rng.between(100, 8_000)))
+  workpiece = draw.alone(outline)
+  gouges = Comparison.of(workpiece, radius).gouges
   turns = old_offset.path(outline.corners.map(corner => corner.point.vector()), radius)
   for i, turn in turns {
-    distance = model.approach(outline, turn, turn)
+    distance = model.approach_to_part(workpiece, turn, turn)
     if distance < radius - 11 {
       expect gouges.any(
         gouge => gouge.corner == outline.corner(i) and gouge.clearance <= distance + 0.01
@@ -112,7 +114,7 @@ test "each corner where the old path turns too close is named, with at least tha
 // This knows nothing of the C. A shifted corner is r / cos(a / 2) away, where the edges turn by a.
 test "the spikes are just the corners where the old path turns over two radii out" (seed: u32) {
   var rng = random.new(seed), expected = List<(Int, F64)>()
-  (outline, radius) = (model.tangle(edit rng, 1, 0.3), F64(rng.between(100, 8_000)))
+  (outline, radius) = (draw.tangle(edit rng, 1, 0.3), F64(rng.between(100, 8_000)))
   for i, corner in outline.corners {
     here = corner.point.vector()
     (before, after) =
@@ -131,21 +133,22 @@ test "the spikes are just the corners where the old path turns over two radii ou
   }
 
   expected.sort_by(spike => spike.0)
-  spikes = Comparison.of(model.alone(outline), radius).spikes
+  spikes = Comparison.of(draw.alone(outline), radius).spikes
   expect spikes.map(spike => spike.corner.line) == expected.map(spike => spike.0)
   for i, spike in spikes { expect spike.distance.is_near(expected[i].1, 0.1) }
 }
 
 test "no corner is named for a gouge unless its own turn or one of its moves made it" (seed: u32) {
   var rng = random.new(seed)
-  (outline, radius) = (model.tangle(edit rng, 1, 0.3), F64(rng.between(100, 8_000)))
+  (outline, radius) = (draw.tangle(edit rng, 1, 0.3), F64(rng.between(100, 8_000)))
   turns = old_offset.path(outline.corners.map(corner => corner.point.vector()), radius)
-  for gouge in Comparison.of(model.alone(outline), radius).gouges {
+  workpiece = draw.alone(outline)
+  for gouge in Comparison.of(workpiece, radius).gouges {
     i = outline.corners.find(gouge.corner) else panic("it's a corner of the outline")
     expect gouge.clearance < radius - 10
     expect [-1, 0, 1].any(step => {
       (from, to) = (turns[i], turns[(i + step).floor_mod(turns.size)])
-      gouge.clearance.is_near(model.approach(outline, from, to), 0.01)
+      gouge.clearance.is_near(model.approach_to_part(workpiece, from, to), 0.01)
     })
   }
 }
@@ -184,7 +187,7 @@ test "faults are listed by line for all outlines together, the spikes first" {
 // The model measures each outline by itself.
 test "the old laps are measured against the whole part" (seed: u32) {
   var rng = random.new(seed)
-  (workpiece, radius) = (model.perforated(edit rng), F64(rng.between(100, 30_000)))
+  (workpiece, radius) = (draw.perforated(edit rng), F64(rng.between(100, 30_000)))
   var closest = F64.infinity(), farthest = 0.0, length = 0.0
   for outline in workpiece.outlines {
     turns = old_offset.path(outline.corners.map(corner => corner.point.vector()), radius)

@@ -1,10 +1,11 @@
 import random
+import ./draw
 import ./model
 import ./rolling
 
 // The entry for a file's only outline, with a cutter whose radius is 3 mm.
 fn entry_in(file: Str, lead_in_mm: F64) -> Text {
-  outline = model.outline_of(file.replace(", ", "\n"))
+  outline = draw.outline_of(file.replace(", ", "\n"))
   lap = rolling.roll(outline, 30_000) else panic("the cutter fits")
   find(lap.path, outline, 30_000, lead_in_mm * 10_000).fields()
 }
@@ -84,11 +85,11 @@ fn halving_degrees(departures: [path.Departure]) -> F64 {
 test "an entry is where the model puts it, unless the part is in the way" (seed: u32) {
   var rng = random.new(seed)
   for _ in 0..10 {
-    part = model.tangle(edit rng, 3, if rng.chance(0.5) { 0 } else { 7 * rng.float() })
+    part = draw.tangle(edit rng, 3, if rng.chance(0.5) { 0 } else { 7 * rng.float() })
     outline = if rng.chance(0.8) { part.as_hole(0) } else { part }
     (radius, lead) = (F64(rng.between(100, 30_000)), 1_000_000 * rng.float().powi(3))
     lap = (rolling.roll(outline, radius) else continue).path
-    (start, part_of) = (lap.moves[0].from, model.alone(outline))
+    (start, part_of) = (lap.moves[0].from, draw.alone(outline))
     chosen = find(lap, outline, radius, lead).vector()
 
     // This is about the harm, and knows nothing of where an entry should be.
@@ -116,7 +117,7 @@ test "an entry is where the model puts it, unless the part is in the way" (seed:
 test "a hole's entry only changes if it's close, and then just as the model says" (seed: u32) {
   var rng = random.new(seed)
   for _ in 0..10 {
-    hole = model.tangle(edit rng, 3, 7 * rng.float()).as_hole(0)
+    hole = draw.tangle(edit rng, 3, 7 * rng.float()).as_hole(0)
     (radius, lead) = (F64(rng.between(100, 30_000)), 1_000_000 * rng.float().powi(3))
     lap = (rolling.roll(hole, radius) else continue).path
     usual = toward_middle(lap.moves[0].from, hole, radius, lead).vector()

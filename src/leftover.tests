@@ -1,6 +1,7 @@
 import math { pi }
 import random
 import vectors { vec2 }
+import ./draw
 import ./measure { nearest_between }
 import ./model
 import ./rolling
@@ -29,7 +30,7 @@ test "a feature is of the same kind from either end" (turns: List<Turn>) {
   expect kind_of(degrees) == kind_of(degrees.reversed())
 }
 
-fn hole(corners: Str) -> Outline { model.outline_of(corners.replace(", ", "\n")).as_hole(0) }
+fn hole(corners: Str) -> Outline { draw.outline_of(corners.replace(", ", "\n")).as_hole(0) }
 
 fn narrow_features(outline: Outline, radius: Radius) -> List<Leftover> {
   lap = rolling.roll(outline, radius) else panic("the cutter fits")
@@ -71,8 +72,8 @@ test "a small hole is judged by the same rules, however it's drawn" (seed: u32) 
     plain = hole(corners)
     expect (corners, verdict(plain)) == (corners, expected)
 
-    file = model.redrawn(plain.corners.map(corner => corner.point.vector() / 10_000), edit rng)
-    redrawn = model.outline_of(file) catch _ { continue }  // A repeated point may touch its edge.
+    file = draw.redrawn(plain.corners.map(corner => corner.point.vector() / 10_000), edit rng)
+    redrawn = draw.outline_of(file) catch _ { continue }  // A repeated point may touch its edge.
     expect (corners, verdict(redrawn.as_hole(0))) == (corners, expected)
   }
 }
@@ -91,8 +92,8 @@ test "a groove beside a window's wall is judged by its width, however low the wi
   expected = if width < 6 { "slot" } else { "accepted" }
   expect verdict(plain) == expected
 
-  file = model.redrawn(plain.corners.map(corner => corner.point.vector() / 10_000), edit rng)
-  redrawn = model.outline_of(file) catch _ { return }  // A repeated point may touch its edge.
+  file = draw.redrawn(plain.corners.map(corner => corner.point.vector() / 10_000), edit rng)
+  redrawn = draw.outline_of(file) catch _ { return }  // A repeated point may touch its edge.
   expect verdict(redrawn.as_hole(0)) == expected
 }
 
@@ -129,7 +130,7 @@ test "a hole is refused, or its lap passes wherever the cutter could touch an ed
     })
 
     outline = if rng.chance(0.3) {
-      model.tangle(edit rng, 1, 0.3).as_hole(0)
+      draw.tangle(edit rng, 1, 0.3).as_hole(0)
     } else {
       hole(corners.join(", "))
     }

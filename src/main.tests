@@ -2,7 +2,7 @@
 import random
 import vectors { vec2 }
 import server/scenarios { CommandResult, run_command, start_command }
-import ./model
+import ./draw
 
 const ell = "0 0\n0 20\n10 20\n10 10\n20 10\n20 0\n"
 const slotted = "0 0\n0 20\n10 20\n10 8\n14 8\n14 20\n30 20\n30 0\n"
@@ -262,7 +262,7 @@ test "a cutter of any radius fits a slot of its width, and not one that's 0.001 
       (right, 0),
       (right, base),
     ]
-    file = model.redrawn(corners.map(((x, y)) => vec2(x, y)), edit rng)
+    file = draw.redrawn(corners.map(((x, y)) => vec2(x, y)), edit rng)
     workpiece = Workpiece.parse(file) catch _ { continue }  // A repeated point may touch its edge.
     text = path_text(workpiece, in_steps(radius)) catch _ { "" }
     expect (radius, width, not text.is_empty()) == (radius, width, fits)

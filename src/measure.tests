@@ -1,5 +1,6 @@
 import random
 import vectors { vec2 }
+import ./draw
 import ./grid { Point }
 import ./model
 
@@ -27,8 +28,8 @@ test "an arc is measured on the side that it takes" {
 
 test "the approach agrees with samples along the move" (seed: u32, is_arc: Bool) {
   var rng = random.new(seed)
-  outline = model.tangle(edit rng, 1, 0.3)
-  workpiece = model.alone(outline)
+  outline = draw.tangle(edit rng, 1, 0.3)
+  workpiece = draw.alone(outline)
   gauge = Gauge.of(workpiece)
   center = Point { x: rng.between(-90_000, 150_000), y: rng.between(-90_000, 150_000) }
   radius = 1_000 + 40_000 * rng.float()
@@ -55,11 +56,11 @@ test "the approach agrees with samples along the move" (seed: u32, is_arc: Bool)
 test "a place that's level with a corner is measured on the right side of the outline" (seed: u32) {
   var rng = random.new(seed)
   cell = 10.0.pow(2.3 * rng.float())
-  corners = model.tangle(edit rng, cell, 0).corners.map(corner => corner.point.vector() / 10_000)
+  corners = draw.tangle(edit rng, cell, 0).corners.map(corner => corner.point.vector() / 10_000)
 
   // It may touch itself.
-  outline = model.outline_of(model.redrawn(corners, edit rng)) catch _ { return }
-  workpiece = model.alone(outline)
+  outline = draw.outline_of(draw.redrawn(corners, edit rng)) catch _ { return }
+  workpiece = draw.alone(outline)
   gauge = Gauge.of(workpiece)
   for _ in 0..200 {
     edge = outline.edge(rng.below(outline.size()))

@@ -1,16 +1,17 @@
 import math { pi }
 import random
 import vectors { vec2 }
+import ./draw
 import ./grid { Vector }
 import ./model
 
 // A plate whose top edge, at y = 20, has these corners in it. The first of them is on line 3.
 fn plate(top: Str) -> Outline {
-  model.outline_of("0 0, 0 20, {top}, 60 20, 60 0".replace(", ", "\n"))
+  draw.outline_of("0 0, 0 20, {top}, 60 20, 60 0".replace(", ", "\n"))
 }
 
 fn narrow_features(outline: Outline, radius: Radius) -> List<Leftover> {
-  _ = Plan.around(model.alone(outline), radius) catch e {
+  _ = Plan.around(draw.alone(outline), radius) catch e {
     return e.refusals.map(refusal => {
       :feature(_, feature) = refusal else panic("the cutter fits")
       feature
@@ -65,8 +66,8 @@ fn plate_corners(top: Str) -> List<Vector> {
 fn expect_however_drawn(top: Str, expected: Str, edit rng: random.Rng) {
   expect (top, verdict(top)) == (top, expected)
   for _ in 0..4 {
-    file = model.redrawn(plate_corners(top), edit rng)
-    outline = model.outline_of(file) catch _ { continue }  // A sharp corner may touch itself.
+    file = draw.redrawn(plate_corners(top), edit rng)
+    outline = draw.outline_of(file) catch _ { continue }  // A sharp corner may touch itself.
     kinds = narrow_features(outline, 30_000).map(feature => feature.kind.name)
     expect (top, if kinds.is_empty() { "accepted" } else { kinds.join(" ") }) == (top, expected)
   }
@@ -81,8 +82,8 @@ fn expect_in_a_hole(top: Str, expected: Str, edit rng: random.Rng) {
   corners = on_plate[1..on_plate.size - 1]
     + [vec2(120.0, 20.0), vec2(120.0, 99.0), vec2(-60.0, 99.0), vec2(-60.0, 20.0)]
   at_left = corners.map(corner => "{corner.y} {-corner.x}").join("\n")
-  for file in [at_left, model.redrawn(corners, edit rng), model.redrawn(corners, edit rng)] {
-    outline = model.outline_of(file) catch _ { continue }
+  for file in [at_left, draw.redrawn(corners, edit rng), draw.redrawn(corners, edit rng)] {
+    outline = draw.outline_of(file) catch _ { continue }
     kinds = narrow_features(outline.as_hole(0), 30_000).map(feature => feature.kind.name)
     expect (file, if kinds.is_empty() { "accepted" } else { kinds.join(" ") }) == (file, expected)
   }
@@ -138,7 +139,7 @@ test "a verdict is the same when any corner is a huddle of points" (seed: u32) {
       }
 
       file = corners.map(corner => "{corner.x} {corner.y}").join("\n")
-      outline = model.outline_of(file) catch _ { continue }  // The huddle may touch itself.
+      outline = draw.outline_of(file) catch _ { continue }  // The huddle may touch itself.
       kinds = narrow_features(outline, 30_000).map(feature => feature.kind.name)
       expect (file, if kinds.is_empty() { "accepted" } else { kinds.join(" ") }) == (file, expected)
     }
@@ -149,7 +150,7 @@ test "the slot that was refused only if it lay square is refused at every angle"
   angle = F64(each(0..90)).to_radians()
   turned = plate_corners("10 20, 10 19, 12.5 19, 15 19, 15 20")
     .map(corner => corner.rotate(vec2(angle.cos(), angle.sin())))
-  outline = model.outline_of(turned.map(corner => "{corner.x} {corner.y}").join("\n"))
+  outline = draw.outline_of(turned.map(corner => "{corner.x} {corner.y}").join("\n"))
   expect narrow_features(outline, 30_000)
       .map(feature => (feature.corners.0.line, feature.corners.1.line))
     == [(3, 7)]
@@ -331,8 +332,8 @@ test "nor is a hole that the cutter fits, with a low foot at each end of each wa
 
   // Once it's redrawn, rounding may decide for a foot that's right at the limit, as on the outside.
   lower = corners.map(corner => vec2(corner.x, corner.y * 2.99 / 3))
-  for file in [plain, model.redrawn(lower, edit rng)] {
-    outline = model.outline_of(file) catch _ { continue }
+  for file in [plain, draw.redrawn(lower, edit rng)] {
+    outline = draw.outline_of(file) catch _ { continue }
     expect narrow_features(outline.as_hole(0), 30_000).map(feature => feature.message()) == []
   }
 }
@@ -382,7 +383,7 @@ test "any slot gets the same refusal in a hole's wall as on the outside" (seed: 
   for _ in 0..50 {
     top = slot_between(ragged_wall(edit rng), ragged_wall(edit rng), 5.9 + 0.6 * rng.float())
     file = "0 60, 0 20, {top}, 60 20, 60 60".replace(", ", "\n")
-    [outside, in_hole] = [plate(top), model.outline_of(file).as_hole(0)].map(outline => {
+    [outside, in_hole] = [plate(top), draw.outline_of(file).as_hole(0)].map(outline => {
       narrow_features(outline, 30_000).map(feature => feature.message()).sorted()
     }) else panic("there are two")
 
@@ -554,7 +555,7 @@ test "a notch is refused just if it leaves over 0.02 mm, and what it leaves is s
   expect_however_drawn(top, if left < 0.02 { "accepted" } else { "notch" }, edit rng)
   if left < 0.02 {
     [corner] =
-      Plan.around(model.alone(plate(top)), 30_000).cuts[0].inside_corners else panic("there's one")
+      Plan.around(draw.alone(plate(top)), 30_000).cuts[0].inside_corners else panic("there's one")
     expect corner.depth.is_near(left * 10_000, 2)
   }
 }
@@ -597,7 +598,7 @@ test "the scratches on opposite sides of a small round hole aren't a slot's wall
     "{(radius * angle.cos()).to_fixed(2)} {(radius * angle.sin()).to_fixed(2)}"
   })
 
-  expect narrow_features(model.outline_of(corners.join("\n")).as_hole(0), 30_000) == []
+  expect narrow_features(draw.outline_of(corners.join("\n")).as_hole(0), 30_000) == []
 }
 
 // This knows only that the outline is a circle, but for its decimals.
@@ -611,7 +612,7 @@ test "a circle that's written to two decimals is cut, wherever it is" (seed: u32
     "{corner.x.to_fixed(2)} {corner.y.to_fixed(2)}"
   })
 
-  disc = model.outline_of(corners.join("\n"))
+  disc = draw.outline_of(corners.join("\n"))
   for outline in [disc, disc.as_hole(0)] {
     expect narrow_features(outline, 30_000).map(feature => feature.message()) == []
   }
@@ -637,7 +638,7 @@ test "reading down between the lines that are named passes through just the feat
   start = each(0..10) % corners.size
   lines = corners[start..] + corners[..start]
 
-  [feature] = narrow_features(model.outline_of(lines.join("\n")), 30_000) else panic("there's one")
+  [feature] = narrow_features(draw.outline_of(lines.join("\n")), 30_000) else panic("there's one")
   message = feature.message()
   ["the", _, "between", "lines", first, "and", last, ..] =
     message.words().list() else panic("it names two lines")
@@ -702,7 +703,7 @@ test "the width that's given is between the walls, and other refusals give none"
 }
 
 test "an accepted plan says what's left in each inside corner" {
-  cut = Plan.around(model.alone(plate("10 20, 20 10, 30 20")), 30_000).cuts[0]
+  cut = Plan.around(draw.alone(plate("10 20, 20 10, 30 20")), 30_000).cuts[0]
   expect cut.inside_corners.map(corner => corner.message())
     == ["1.2426 mm is left in the inside corner at line 4 (20, 10)"]
 }
@@ -720,7 +721,7 @@ test "at any angle, just the slots that are narrower than the cutter are named" 
   corners.extend([(60, 20), (60, 0)])
   angle = 7 * rng.float()
   turned = corners.map(((x, y)) => vec2(x, y).rotate(vec2(angle.cos(), angle.sin())))
-  outline = model.outline_of(turned.map(corner => "{corner.x} {corner.y}").join("\n"))
+  outline = draw.outline_of(turned.map(corner => "{corner.x} {corner.y}").join("\n"))
 
   features = narrow_features(outline, 30_000)
   expect features.map(feature => (feature.corners.0.line, feature.corners.1.line)).sorted()
@@ -730,7 +731,7 @@ test "at any angle, just the slots that are narrower than the cutter are named" 
 test "a tangle is accepted or refused alike, however it's drawn" (seed: u32) {
   var rng = random.new(seed)
   (outline, radius) = (
-    model.tangle(edit rng, 1, 0),
+    draw.tangle(edit rng, 1, 0),
     rng.choice([1_000.0, 2_300.0, 6_100.0, 13_000.0, 31_000.0]) else panic("there are radii"),
   )
   is_accepted = narrow_features(outline, radius).is_empty()
@@ -742,7 +743,7 @@ test "a tangle is accepted or refused alike, however it's drawn" (seed: u32) {
 
   corners = outline.corners.map(corner => corner.point.vector() / 10_000)
   for _ in 0..3 {
-    redrawn = model.outline_of(model.redrawn(corners, edit rng)) catch _ { continue }
+    redrawn = draw.outline_of(draw.redrawn(corners, edit rng)) catch _ { continue }
     expect narrow_features(redrawn, radius).is_empty() == is_accepted
   }
 }
@@ -750,9 +751,9 @@ test "a tangle is accepted or refused alike, however it's drawn" (seed: u32) {
 // This is about the harm, and knows nothing of slots or lips.
 test "an accepted path never leaves more than it says, or more than a few radii" (seed: u32) {
   var rng = random.new(seed)
-  outline = model.tangle(edit rng, 1, 0)
+  outline = draw.tangle(edit rng, 1, 0)
   radius = rng.choice([300.0, 1_000.0, 2_500.0, 5_000.0, 15_000.0]) else panic("there are radii")
-  cut = (Plan.around(model.alone(outline), radius) catch _ { return }).cuts[0]
+  cut = (Plan.around(draw.alone(outline), radius) catch _ { return }).cuts[0]
   expect model.is_right(cut.path, outline, radius)
 
   admitted = cut.inside_corners.map(corner => corner.depth).max() else 0.0
@@ -786,7 +787,7 @@ test "a hole doesn't change the outside's lap or its verdict, however thin the m
 
 test "each hole of an accepted part has its own right lap, and lifts join them" (seed: u32) {
   var rng = random.new(seed)
-  (workpiece, radius) = (model.perforated(edit rng), F64(rng.between(100, 30_000)))
+  (workpiece, radius) = (draw.perforated(edit rng), F64(rng.between(100, 30_000)))
   plan = Plan.around(workpiece, radius) catch _ { return }
   for i, outline in workpiece.outlines {
     path = plan.cuts[i].path
@@ -806,9 +807,9 @@ test "each hole of an accepted part has its own right lap, and lifts join them" 
 test "a lead adds a line at each end of a lap, and changes nothing else" (seed: u32) {
   var rng = random.new(seed)
   workpiece = if rng.chance(0.5) {
-    model.perforated(edit rng)
+    draw.perforated(edit rng)
   } else {
-    model.alone(model.tangle(edit rng, 3, 0).as_hole(0))
+    draw.alone(draw.tangle(edit rng, 3, 0).as_hole(0))
   }
 
   (radius, lead) = (100 + 30_000 * rng.float().powi(3), 1_000_000 * rng.float().powi(3))
@@ -860,9 +861,9 @@ test "with a lead, the output says so just where the cutter goes down close to a
   var rng = random.new(seed)
   for _ in 0..5 {
     workpiece = if rng.chance(0.7) {
-      model.perforated(edit rng)
+      draw.perforated(edit rng)
     } else {
-      model.alone(model.tangle(edit rng, 3, 0).as_hole(0))
+      draw.alone(draw.tangle(edit rng, 3, 0).as_hole(0))
     }
 
     (radius, lead) = (100 + 30_000 * rng.float().powi(3), 10.0.pow(2 + 4 * rng.float()))
@@ -883,8 +884,8 @@ test "a roomy window gets an entry that's clear of its walls, wherever its middl
     [(0.0, 0.0), (wide, 0.0), (wide, 12.0), (12.0, 12.0), (12.0, tall), (0.0, tall)][..],
     [(0.0, 0.0), (wide, 0.0), (wide, tall), (0.0, tall), (0.0, tall - 12), (25.0, 20.0)][..],
   ] {
-    file = model.redrawn(shape.map(((x, y)) => vec2(x, y)), edit rng)
-    window = model.alone((model.outline_of(file) catch _ { continue }).as_hole(0))
+    file = draw.redrawn(shape.map(((x, y)) => vec2(x, y)), edit rng)
+    window = draw.alone((draw.outline_of(file) catch _ { continue }).as_hole(0))
     plan = Plan.around(window, 30_000, 10.0.pow(4 + 2 * rng.float()))
     [(gap, is_pointed_out)] = entries(window, plan) else panic("there's one lap")
 

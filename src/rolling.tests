@@ -2,16 +2,17 @@ import math { tau }
 import random
 import ./circuit
 import ./clearance
+import ./draw
 import ./grid { whole_steps }
 import ./made_up { Shape }
 import ./model
 
 fn moves_around(corners: Str, radius: Radius) -> List<Text> {
-  moves(model.outline_of(corners.replace(", ", "\n")), radius)
+  moves(draw.outline_of(corners.replace(", ", "\n")), radius)
 }
 
 fn moves_inside(corners: Str, radius: Radius) -> List<Text> {
-  moves(model.outline_of(corners.replace(", ", "\n")).as_hole(1), radius)
+  moves(draw.outline_of(corners.replace(", ", "\n")).as_hole(1), radius)
 }
 
 fn moves(outline: Outline, radius: Radius) -> List<Text> {
@@ -73,13 +74,13 @@ fn expect_right_lap(outline: Outline, radius: Radius) {
 
 test "the lap of a made-up outline is right" (shape: Shape, seed: u32) {
   var rng = random.new(seed)
-  expect_right_lap(model.outline_of(made_up.outline_text(shape, seed)), 100 + 149_900 * rng.float())
+  expect_right_lap(draw.outline_of(made_up.outline_text(shape, seed)), 100 + 149_900 * rng.float())
 }
 
 test "the lap of a tangle is right when gaps are exactly the cutter's width" (seed: u32) {
   var rng = random.new(seed)
   angle = if rng.chance(0.5) { 0.0 } else { rng.float() }
-  outline = model.tangle(edit rng, 1, angle)
+  outline = draw.tangle(edit rng, 1, angle)
   for radius in [
     2_500.0, 5_000.0, 5_000.01, 5_000.87, 5_001.0, 7_071.0, 10_000.0, 15_000.0, 25_000.0,
   ] {
@@ -91,20 +92,20 @@ test "the lap of a tangle is right at any scale" (seed: u32) {
   var rng = random.new(seed)
   (cell, angle) = ((10.0.pow(6.3 * rng.float())).round() / 10_000, rng.float())
   radius = 10.0.pow(2 + 5 * rng.float())
-  expect_right_lap(model.tangle(edit rng, cell, angle), radius)
+  expect_right_lap(draw.tangle(edit rng, cell, angle), radius)
 }
 
 // Rounding to the grid makes such edges zigzag, with inside and outside corners that barely turn.
 test "the lap of a finely divided outline is right" (seed: u32) {
   var rng = random.new(seed), lines = List<Text>()
   (cell, angle) = (10.0.pow(4 * rng.float() - 2), rng.float())
-  for edge in model.tangle(edit rng, cell, angle).tree.edges {
+  for edge in draw.tangle(edit rng, cell, angle).tree.edges {
     for share in [0.0, 0.003, 0.006, 0.3, 0.7, 0.997] {
       lines.push(Point.nearest(edge.from.vector().mix(edge.to.vector(), share)).fields())
     }
   }
 
-  outline = model.outline_of(lines.join("\n")) catch _ { return }  // A sliver may touch itself.
+  outline = draw.outline_of(lines.join("\n")) catch _ { return }  // A sliver may touch itself.
   expect_right_lap(outline, (cell * 5_000).clamp(100, 10_000_000))
 }
 
@@ -137,7 +138,7 @@ test "no room is found in the metal beyond a sliver" {
 
 test "a lap isn't cut short by a corner that barely turns, just after it begins" {
   corners = each("40.0001 40\n80.0001 79.9999", "40 40.0001\n79.9999 80.0001")
-  hole = model.outline_of("0 0\n{corners}\n0 95").as_hole(1)
+  hole = draw.outline_of("0 0\n{corners}\n0 95").as_hole(1)
   expect roll(hole, 30_000)?.path.moves.any(move => move.to.y > 800_000) == true
 }
 
@@ -156,14 +157,14 @@ test "the lap of a made-up hole is right, and there's one if the cutter fits" (
   seed: u32,
 ) {
   var rng = random.new(seed)
-  hole = model.outline_of(made_up.outline_text(shape, seed)).as_hole(1)
+  hole = draw.outline_of(made_up.outline_text(shape, seed)).as_hole(1)
   expect_right_lap_inside(hole, 100 + 299_900 * rng.float().powi(2))
 }
 
 test "and so is that of a tangled hole, at any scale" (seed: u32) {
   var rng = random.new(seed)
   (cell, angle) = (10.0.pow(3 * rng.float() - 1), rng.float())
-  hole = model.tangle(edit rng, cell, angle).as_hole(1)
+  hole = draw.tangle(edit rng, cell, angle).as_hole(1)
   expect_right_lap_inside(hole, cell * (1_000 + 30_000 * rng.float().powi(2)))
 }
 
@@ -192,7 +193,7 @@ fn expect_regular_hole_holds_cutter(seed: u32) {
     "{reach * angle.cos()} {reach * angle.sin()}"
   })
 
-  hole = model.outline_of(corners.join("\n")).as_hole(1)
+  hole = draw.outline_of(corners.join("\n")).as_hole(1)
   lap = roll(hole, radius * 10_000) else panic("the cutter fits")
   expect lap.path.moves.all(move => move.from.vector().length() <= 3)
   expect_right_lap_inside(hole, radius * 10_000)
@@ -211,7 +212,7 @@ test "the lap is right for the largest cutter that fits, whose room is next to n
 ) {
   var rng = random.new(seed), fits = 100.0, too_large = 1_000_000.0
   angle = if rng.chance(0.5) { 0.0 } else { rng.float() }
-  hole = model.tangle(edit rng, 1, angle).as_hole(1)
+  hole = draw.tangle(edit rng, 1, angle).as_hole(1)
   for _ in 0..45 {
     radius = (fits + too_large) / 2
     if roll(hole, radius) is none { too_large = radius } else { fits = radius }
