@@ -6,7 +6,7 @@ fn at(x: Int, y: Int) -> Point { Point { x: x * 10_000, y: y * 10_000 } }
 
 // Judges a path around a square whose sides are 20 mm. Each one is 3 mm clear of every edge.
 fn passes(departures: [Departure]) -> Bool {
-  square = draw.outline_of("0 0\n0 20\n20 20\n20 0") catch _ { panic("it's a square") }
+  square = draw.outline("0 0, 0 20, 20 20, 20 0") catch _ { panic("it's a square") }
   path = Path.through(departures)
   if not path.moves.all(move => clearance.is_clear(move, square.tree, 30_000)) {
     panic("the check of clearance would catch this path")
@@ -39,7 +39,7 @@ test "nor does one that goes backward, twice around, beside the part, or round i
 }
 
 test "a hole's lap has to be inside that hole" {
-  hole = draw.outline_of("0 0\n0 20\n20 20\n20 0").as_hole(1)
+  hole = draw.hole("0 0, 0 20, 20 20, 20 0")
   expect is_circuit(Path.through(lines([(3, 3), (17, 3), (17, 17), (3, 17)])), hole)
   expect is_circuit(Path.through(lines([(10, 10)])), hole)
   expect not is_circuit(Path.through(lines([(-3, -3), (23, -3), (23, 23), (-3, 23)])), hole)

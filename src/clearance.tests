@@ -1,5 +1,5 @@
 import random
-import vectors { vec2 }
+import ./draw
 
 // A square whose sides are 10 mm.
 fn square() -> EdgeTree {
@@ -64,8 +64,8 @@ test "the chords of any arc that the cutter could make stand in for it" (seed: u
     (radius, radius - 0.8731)
   }
 
-  from = Point.nearest(vec2(start.cos(), start.sin()) * first)
-  to = Point.nearest(vec2((start - sweep).cos(), (start - sweep).sin()) * last)
+  from = Point.nearest(draw.polar(first, start))
+  to = Point.nearest(draw.polar(last, start - sweep))
   expect follows_arc(Move { from, to, center: at(0, 0) }.chords(), from, to, at(0, 0))
 }
 

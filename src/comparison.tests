@@ -4,7 +4,7 @@ import ./draw
 import ./model
 
 fn compared(corners: Str, radius: Radius) -> Comparison {
-  Comparison.of(Workpiece.parse(corners.replace(", ", "\n")), radius)
+  Comparison.of(draw.part(corners), radius)
 }
 
 test "square corners are no fault, and both paths keep one radius away" {

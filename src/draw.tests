@@ -1,4 +1,7 @@
 // Makes outlines for the tests. model.tests judges what the program makes of them.
+//
+// A *drawing* is a file that's written on one line, with a comma between its lines, as in
+// "hole, 0 0, 9 0, 0 9". Drawings, and lists of corners, are in millimeters.
 import math { tau }
 import random { Rng }
 import vectors { vec2 }
@@ -6,15 +9,67 @@ import ./grid { Vector }
 import ./outline { Outline }
 import ./workpiece { Workpiece }
 
+// A plain rectangle, on lines 1 to 4, with room for holes.
+pub const blank = "0 0, 0 40, 60 40, 60 0"
+
+// A plate whose top edge, at y = 20, has these corners in it. The first of them is on line 3.
+pub fn plate(top: Str) -> Text { "0 0, 0 20, {top}, 60 20, 60 0" }
+
+pub fn file(drawing: Str) -> Text { "{drawing.replace(", ", "\n")}\n" }
+pub fn part(drawing: Str) -> Workpiece { Workpiece.parse(file(drawing)) }
+pub fn outline(drawing: Str) -> Outline { outline_in(file(drawing)) }
+
+// The hole with these corners, which keep their own lines.
+pub fn hole(drawing: Str) -> Outline { outline(drawing).as_hole(0) }
+
 // Reads a file that has just one outline.
-pub fn outline_of(file: Str) -> Outline {
-  [only] = Workpiece.parse(file).outlines else panic("the file has one outline")
+pub fn outline_in(text: Str) -> Outline {
+  [only] = Workpiece.parse(text).outlines else panic("the file has one outline")
   only
 }
 
+// The drawing with these corners.
+pub fn through(corners: [Vector]) -> Text {
+  corners.map(corner => "{corner.x} {corner.y}").join(", ")
+}
+
+pub fn through_rounded(corners: [Vector], decimals: u8) -> Text {
+  corners.map(corner => "{corner.x.to_fixed(decimals)} {corner.y.to_fixed(decimals)}").join(", ")
+}
+
+pub fn corners_in(drawing: Str) -> List<Vector> {
+  drawing.split_text(", ").map(pair => {
+    numbers = pair.words().map(word => word.to_float() else panic("it's a number"))
+    vec2(numbers[0], numbers[1])
+  })
+}
+
+pub fn corners_of(shape: Outline) -> List<Vector> {
+  shape.corners.map(corner => corner.point.vector() / 10_000)
+}
+
+pub fn points(pairs: [(F64, F64)]) -> List<Vector> { pairs.map(((x, y)) => vec2(x, y)) }
+
+// Angles are in radians, counterclockwise from the x axis.
+pub fn polar(length: F64, angle: F64) -> Vector { vec2(angle.cos(), angle.sin()) * length }
+
+pub fn turned(corners: [Vector], angle: F64) -> List<Vector> {
+  corners.map(corner => corner.rotate(polar(1, angle)))
+}
+
+// Corners that are evenly spaced around the origin, from the angle `start`.
+pub fn circle(count: Size, radius: F64, start: F64 = 0) -> List<Vector> {
+  List.filled_by(count, i => polar(radius, start + tau * F64(i) / F64(count)))
+}
+
+// The corners of an arc that's drawn as equal edges, including both of its ends.
+pub fn arc(center: Vector, radius: F64, start: F64, sweep: F64, edges: Size) -> List<Vector> {
+  List.filled_by(edges + 1, i => center + polar(radius, start + sweep * F64(i) / F64(edges)))
+}
+
 // The part that has just this outline.
-pub fn alone(outline: Outline) -> Workpiece {
-  Workpiece.of([outline]) catch _ { panic("one outline can't clash with another") }
+pub fn alone(only: Outline) -> Workpiece {
+  Workpiece.of([only]) catch _ { panic("one outline can't clash with another") }
 }
 
 // A tangled outline whose corners are whole multiples of `cell`, so that it's full of ties: edges
@@ -36,54 +91,46 @@ pub fn tangle(edit rng: Rng, cell: F64, angle: F64) -> Outline {
 // A plate or an endless sheet, with holes in no order. Each is a few corners around the middle of
 // its own square, and may come very close to the next.
 pub fn perforated(edit rng: Rng) -> Workpiece {
-  var file = Text(if rng.chance(0.7) { "0 0\n0 60\n60 60\n60 0\n" } else { "" })
+  var outlines: List<Text> = if rng.chance(0.7) { ["0 0, 0 60, 60 60, 60 0"] } else { [] }
   var squares = List.filled_by(9, i => vec2(F64(i % 3), F64(i / 3)) * 20 + vec2(10.0, 10.0))
   rng.shuffle(edit squares)
   dent = rng.float().powi(2) * 0.9
   for middle in squares[..rng.between(1, 9)] {
-    file.add("hole\n")
     (count, start) = (rng.between(3, 10), rng.float())
-    for i in 0..count {
-      angle = start + tau * F64(i) / F64(count)
-      corner = middle + vec2(angle.cos(), angle.sin()) * (9.999 * (1 - dent * rng.float()))
-      file.add("{corner.x} {corner.y}\n")
-    }
+    corners = circle(count, 1, start).map(way => middle + way * (9.999 * (1 - dent * rng.float())))
+    outlines.push("hole, {through(corners)}")
   }
 
-  Workpiece.parse(file) catch _ { panic("the holes are apart") }
+  part(outlines.join(", ")) catch _ { panic("the holes are apart") }
 }
 
 fn drawn(cells: [(Int, Int)], cell: F64, angle: F64) -> Outline? {
-  corners =
-    cells.map(((x, y)) => vec2(F64(x), F64(y)).rotate(vec2(angle.cos(), angle.sin())) * cell)
-  outline_of(corners.map(corner => "{corner.x} {corner.y}").join("\n")) catch _ { none }
+  corners = turned(cells.map(((x, y)) => vec2(F64(x), F64(y))), angle).map(corner => corner * cell)
+  outline(through(corners)) catch _ { none }
 }
 
-// The file of the same part, drawn in another way. It's turned and moved, and may be mirrored,
+// Another drawing of the same part. It's turned and moved, and may be mirrored,
 // listed backward or from another corner, and drawn with more points along its edges. Some of those
 // are only a step or two from a corner, as they are when a drawing program repeats a point.
 pub fn redrawn(corners: [Vector], edit rng: Rng) -> Text {
-  var points = List<Vector>()
+  var placed = List<Vector>()
   (most_added, start) =
     (rng.choice([0, 1, 3, 40]) else panic("there are counts"), rng.below(corners.size))
   for i in start..start + corners.size {
     (from, to) = (corners[i % corners.size], corners[(i + 1) % corners.size])
     (pieces, near_end) =
       (rng.between(1, most_added + 1), 0.0003 * rng.float() / (to - from).length())
-    points.push(from)
-    if most_added > 0 and rng.chance(0.1) { points.push(from.mix(to, near_end)) }
+    placed.push(from)
+    if most_added > 0 and rng.chance(0.1) { placed.push(from.mix(to, near_end)) }
     for piece in 1..pieces {
-      points.push(from.mix(to, (F64(piece) + rng.float() - 0.5) / F64(pieces)))
+      placed.push(from.mix(to, (F64(piece) + rng.float() - 0.5) / F64(pieces)))
     }
 
-    if most_added > 0 and rng.chance(0.1) { points.push(from.mix(to, 1 - near_end)) }
+    if most_added > 0 and rng.chance(0.1) { placed.push(from.mix(to, 1 - near_end)) }
   }
 
-  if rng.chance(0.5) { points.reverse() }
+  if rng.chance(0.5) { placed.reverse() }
   (angle, flip) = (tau * rng.float(), if rng.chance(0.5) { -1.0 } else { 1.0 })
   shift = vec2(rng.float(), rng.float()) * 1_000
-  placed = points.map(
-    point => vec2(point.x * flip, point.y).rotate(vec2(angle.cos(), angle.sin())) + shift
-  )
-  placed.map(point => "{point.x} {point.y}").join("\n")
+  through(turned(placed.map(point => vec2(point.x * flip, point.y)), angle).map(at => at + shift))
 }

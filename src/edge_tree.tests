@@ -1,6 +1,6 @@
-import math { tau }
 import random
 import vectors { vec2 }
+import ./draw
 import ./grid { Point }
 import ./measure { distance_to_bounds, distance_to_edge }
 
@@ -27,12 +27,8 @@ fn rings(edit rng: random.Rng) -> List<Segment> {
   var radii = List.filled_by(rng.between(1, 40), i => 1_000 * F64(i + 1))
   if rng.chance(0.5) { rng.shuffle(edit radii) }
   radii.flat_map(radius => {
-    corners = List.filled_by(101, i => {
-      angle = tau * F64(i) / 100
-      Point.nearest(vec2(angle.cos(), angle.sin()) * radius)
-    })
-
-    List.filled_by(100, i => Segment { from: corners[i], to: corners[i + 1] })
+    corners = draw.circle(100, radius).map(corner => Point.nearest(corner))
+    List.filled_by(100, i => Segment { from: corners[i], to: corners[(i + 1) % 100] })
   })
 }
 

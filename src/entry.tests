@@ -4,8 +4,8 @@ import ./model
 import ./rolling
 
 // The entry for a file's only outline, with a cutter whose radius is 3 mm.
-fn entry_in(file: Str, lead_in_mm: F64) -> Text {
-  outline = draw.outline_of(file.replace(", ", "\n"))
+fn entry_in(drawing: Str, lead_in_mm: F64) -> Text {
+  outline = draw.outline(drawing)
   lap = rolling.roll(outline, 30_000) else panic("the cutter fits")
   find(lap.path, outline, 30_000, lead_in_mm * 10_000).fields()
 }

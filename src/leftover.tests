@@ -30,8 +30,6 @@ test "a feature is of the same kind from either end" (turns: List<Turn>) {
   expect kind_of(degrees) == kind_of(degrees.reversed())
 }
 
-fn hole(corners: Str) -> Outline { draw.outline_of(corners.replace(", ", "\n")).as_hole(0) }
-
 fn narrow_features(outline: Outline, radius: Radius) -> List<Leftover> {
   lap = rolling.roll(outline, radius) else panic("the cutter fits")
   find_all(lap.wedges, outline, radius).filter(each => each.is_too_narrow())
@@ -69,11 +67,11 @@ test "a small hole is judged by the same rules, however it's drawn" (seed: u32) 
     ("0 0, 20 0, 20 7, 24 7, 24 0, 44 0, 44 20, 24 20, 24 13, 20 13, 20 20, 0 20", "accepted"),
     ("0 0, 40 0, 40 6.01, 20 5.999, 0 6.01", "slot"),
   ] {
-    plain = hole(corners)
+    plain = draw.hole(corners)
     expect (corners, verdict(plain)) == (corners, expected)
 
-    file = draw.redrawn(plain.corners.map(corner => corner.point.vector() / 10_000), edit rng)
-    redrawn = draw.outline_of(file) catch _ { continue }  // A repeated point may touch its edge.
+    drawing = draw.redrawn(draw.corners_of(plain), edit rng)
+    redrawn = draw.outline(drawing) catch _ { continue }  // A repeated point may touch its edge.
     expect (corners, verdict(redrawn.as_hole(0))) == (corners, expected)
   }
 }
@@ -86,32 +84,28 @@ test "a groove beside a window's wall is judged by its width, however low the wi
   width = rng.choice([5.0, 5.9, 6.0, 6.1]) else panic("there are widths")
   (step, height) = (0.05 + 2 * rng.float(), 8.1 + 20 * rng.float().powi(2))
   chamfer = rng.choice([0.0, 0.5, 2.0]) else panic("there are sizes")
-  plain = hole(
+  plain = draw.hole(
     "0 0, {width} 0, {width} {step}, 20 {step}, 20 {height}, {chamfer} {height}, 0 {height - chamfer}"
   )
   expected = if width < 6 { "slot" } else { "accepted" }
   expect verdict(plain) == expected
 
-  file = draw.redrawn(plain.corners.map(corner => corner.point.vector() / 10_000), edit rng)
-  redrawn = draw.outline_of(file) catch _ { return }  // A repeated point may touch its edge.
+  drawing = draw.redrawn(draw.corners_of(plain), edit rng)
+  redrawn = draw.outline(drawing) catch _ { return }  // A repeated point may touch its edge.
   expect verdict(redrawn.as_hole(0)) == expected
 }
 
 test "a neck is a slot even if it's so slight that what's behind it looks like a round end" {
   // Two half circles, 20 mm apart, that a cutter of 200 mm fits. Their sides bend in by 0.08
   // degrees.
-  half = List.filled_by(
-    201,
-    i => vec2((pi * F64(i) / 200).sin(), -(pi * F64(i) / 200).cos()) * 100.005 + vec2(10.0, 0.0),
-  ) + [vec2(0.0, 99.998)]
-  pinched =
-    hole((half + half.map(corner => -corner)).map(corner => "{corner.x} {corner.y}").join(", "))
+  half = draw.arc(vec2(10.0, 0.0), 100.005, -pi / 2, pi, 200) + [vec2(0.0, 99.998)]
+  pinched = draw.hole(draw.through(half + half.map(corner => -corner)))
   expect narrow_features(pinched, 1_000_000).map(feature => feature.kind) == [:slot]
   expect narrow_features(pinched, 999_900) == []
 }
 
 test "a shallow slot that a hole's lap begins in is named once, and whole" {
-  slotted = hole("0 0, 20 0, 20 20, 0 20, 0 13, -1 13, -1.1 10, -1 7.5, 0 7.5")
+  slotted = draw.hole("0 0, 20 0, 20 20, 0 20, 0 13, -1 13, -1.1 10, -1 7.5, 0 7.5")
   expect narrow_features(slotted, 30_000)
       .map(feature => (feature.corners.0.line, feature.corners.1.line, feature.width))
     == [(5, 9, 55_000.0)]
@@ -124,15 +118,14 @@ test "a hole is refused, or its lap passes wherever the cutter could touch an ed
     // A few corners, with a gentle wave in them, leave rooms that are hard to tell apart.
     (count, wave) = (rng.between(4, 30), 10.0.pow(-3 * rng.float()))
     stretch = 1 + rng.float().powi(2)
-    corners = List.filled_by(count, i => {
-      (angle, reach) = (6.283 * F64(i) / F64(count), 4 * (1 + wave * (rng.float() - 0.5)))
-      "{reach * stretch * angle.cos()} {reach * angle.sin()}"
+    corners = draw.circle(count, 4).map(corner => {
+      vec2(corner.x * stretch, corner.y) * (1 + wave * (rng.float() - 0.5))
     })
 
     outline = if rng.chance(0.3) {
       draw.tangle(edit rng, 1, 0.3).as_hole(0)
     } else {
-      hole(corners.join(", "))
+      draw.hole(draw.through(corners))
     }
 
     radius = 40_000 * (1 - rng.float().powi(2) * 0.95)
@@ -147,10 +140,5 @@ test "a hole is refused, or its lap passes wherever the cutter could touch an ed
 }
 
 test "two steps that are in line, at opposite ends of a small hole's lap, aren't 0 mm apart" {
-  corners = List.filled_by(20_000, i => {
-    angle = 2 * pi * F64(i) / 20_000
-    "{(5.9 * angle.cos()).to_fixed(3)} {(5.9 * angle.sin()).to_fixed(3)}"
-  })
-
-  expect verdict(hole(corners.join(", "))) == "accepted"
+  expect verdict(draw.hole(draw.through_rounded(draw.circle(20_000, 5.9), 3))) == "accepted"
 }

@@ -1,7 +1,7 @@
 import ./draw
 
 test "every made-up outline is a valid one" (shape: Shape, seed: Int) {
-  expect draw.outline_of(outline_text(shape, seed)) succeeds
+  expect draw.outline_in(outline_text(shape, seed)) succeeds
 }
 
 test "a seed always gives the same outline, and another seed gives another" {

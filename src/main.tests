@@ -1,6 +1,5 @@
 // These tests run the real main on a simulated machine.
 import random
-import vectors { vec2 }
 import server/scenarios { CommandResult, run_command, start_command }
 import ./draw
 
@@ -46,7 +45,7 @@ test "a narrow slot is named, and no path is printed" with scenarios {
 }
 
 test "a slot of 1/4 inch is cut there and back by a cutter of 1/4 inch" with scenarios {
-  input = "0 0\n0 20\n10 20\n10 8\n16.35 8\n16.35 20\n30 20\n30 0\n"
+  input = draw.file("0 0, 0 20, 10 20, 10 8, 16.35 8, 16.35 20, 30 20, 30 0")
   stdout = """
     # radius 3.175 mm, tolerance 0.001 mm
     # 1.3151 mm is left in the inside corner at line 4 (10, 8)
@@ -73,7 +72,7 @@ test "a slot of 1/4 inch is cut there and back by a cutter of 1/4 inch" with sce
 
 test "a sharp V is refused as a slot, and named by its one line" with scenarios {
   with_tool(() => {
-    result = run_command("path - --radius 3", input: plate("20 20, 24 4, 28 20"))
+    result = run_command("path - --radius 3", input: draw.file(draw.plate("20 20, 24 4, 28 20")))
     expect result.exit_code == 1 and result.stdout == ""
     expect result.stderr.contains("the slot at line 4 is too narrow")
   })
@@ -95,9 +94,6 @@ test "a cutter of 3/16 inch is let into a slot of 3/16 inch that lies at an angl
     expect not run_command("compare - -r 2.38125", input: turned).stdout.contains("refused")
   })
 }
-
-// A plate with these corners in its top edge, as the owner writes one.
-fn plate(top: Str) -> Text { "0 0, 0 20, {top}, 60 20, 60 0".replace(", ", "\n") }
 
 test "a slot is cut even if a foot holds the cutter off its floor" with scenarios {
   rounded = """
@@ -145,21 +141,25 @@ test "a slot is cut even if a foot holds the cutter off its floor" with scenario
       ("20 20, 20 10, 23.5 10, 25.2678 10.7322, 26 12.5, 26 20", rounded),
       ("20 20, 20 10, 24.9 10, 26.1 12.88, 26.1 20", chamfered),
     ] {
-      expect run_command("path - -r 3", input: plate(top)) == CommandResult { stdout }
+      expect run_command("path - -r 3", input: draw.file(draw.plate(top)))
+        == CommandResult { stdout }
     }
   })
 }
 
 test "but not if that foot is taller than the cutter's radius" with scenarios {
   with_tool(() => {
-    result = run_command("path - -r 3", input: plate("20 20, 20 10, 24.4 10, 26.1 14.08, 26.1 20"))
+    result = run_command(
+      "path - -r 3",
+      input: draw.file(draw.plate("20 20, 20 10, 24.4 10, 26.1 14.08, 26.1 20")),
+    )
     expect result.exit_code == 1 and result.stdout == ""
     expect result.stderr.contains("the slot between lines 4 and 5 is too narrow")
   })
 }
 
 test "the refusal of a shallow slot says how far apart its walls are" with scenarios {
-  groove = "0 0\n0 40\n20 40\n20 19.5\n25.5 19.5\n25.5 20\n60 20\n60 0\n"
+  groove = draw.file("0 0, 0 40, 20 40, 20 19.5, 25.5 19.5, 25.5 20, 60 20, 60 0")
   refusal = "the slot between lines 4 and 6 is too narrow: the cutter stops between (20, 22.4999) "
     + "and (25.5, 20), which are 6.0415 mm apart, and 1.2426 mm short of line 4 (20, 19.5); "
     + "its walls are 5.5 mm apart"
@@ -173,9 +173,11 @@ test "the refusal of a shallow slot says how far apart its walls are" with scena
     new: {refusal}
 
     """
-  rounded_lips = plate(
-    "19 20, 19.3827 19.9239, 19.7071 19.7071, 19.9239 19.3827, 20 19, 20 18, "
-      + "25.9 18, 25.9 19, 25.9761 19.3827, 26.1929 19.7071, 26.5173 19.9239, 26.9 20"
+  rounded_lips = draw.file(
+    draw.plate(
+      "19 20, 19.3827 19.9239, 19.7071 19.7071, 19.9239 19.3827, 20 19, 20 18, "
+        + "25.9 18, 25.9 19, 25.9761 19.3827, 26.1929 19.7071, 26.5173 19.9239, 26.9 20"
+    )
   )
   with_tool(() => {
     expect run_command("compare - -r 3", input: groove) == CommandResult { stdout: compared }
@@ -189,7 +191,7 @@ test "the refusal of a shallow slot says how far apart its walls are" with scena
 }
 
 test "a shallow groove at the back of a C-shaped pocket is refused" with scenarios {
-  input = "0 0\n0 40\n60 40\n60 25\n10 25\n10 9.5\n15 9.5\n15 10\n60 10\n60 0\n"
+  input = draw.file("0 0, 0 40, 60 40, 60 25, 10 25, 10 9.5, 15 9.5, 15 10, 60 10, 60 0")
   with_tool(() => {
     result = run_command("path - --radius 3", input: input)
     expect result.exit_code == 1 and result.stdout == ""
@@ -198,7 +200,7 @@ test "a shallow groove at the back of a C-shaped pocket is refused" with scenari
 }
 
 test "a slot that the file begins in is named from its end to its top" with scenarios {
-  clockwise = "14 8\n14 20\n30 20\n30 0\n0 0\n0 20\n10 20\n10 8\n"
+  clockwise = draw.file("14 8, 14 20, 30 20, 30 0, 0 0, 0 20, 10 20, 10 8")
   compared = "# radius 2.5 mm, tolerance 0.001 mm\n"
     + "path  closest  farthest   length\n"
     + "old     1.500     3.536  146.000\n"
@@ -262,8 +264,8 @@ test "a cutter of any radius fits a slot of its width, and not one that's 0.001 
       (right, 0),
       (right, base),
     ]
-    file = draw.redrawn(corners.map(((x, y)) => vec2(x, y)), edit rng)
-    workpiece = Workpiece.parse(file) catch _ { continue }  // A repeated point may touch its edge.
+    drawing = draw.redrawn(draw.points(corners), edit rng)
+    workpiece = draw.part(drawing) catch _ { continue }  // A repeated point may touch its edge.
     text = path_text(workpiece, in_steps(radius)) catch _ { "" }
     expect (radius, width, not text.is_empty()) == (radius, width, fits)
   }
@@ -277,11 +279,8 @@ test "a reader that goes away ends the tool with 141" with scenarios {
   })
 }
 
-// The outside of the parts that have holes, on lines 1 to 4.
-const blank = "0 0\n0 40\n60 40\n60 0\n"
-
 test "a window is cut first, and a lift leads to the outside" with scenarios {
-  input = "{blank}hole\n10 10\n30 10\n30 30\n10 30\n"
+  input = draw.file("{draw.blank}, hole, 10 10, 30 10, 30 30, 10 30")
   stdout = """
     # radius 3 mm, tolerance 0.001 mm
     # hole at line 5
@@ -335,7 +334,9 @@ test "a hole in an endless sheet is the only lap" with scenarios {
 }
 
 test "holes that the cutter just fits are cut in the file's order" with scenarios {
-  input = "{blank}hole\n50 20\n56 20\n56 26\n50 26\n\nhole\n10 0.5\n10 6.5\n30 6.5\n30 0.5\n"
+  input = draw.file(
+    "{draw.blank}, hole, 50 20, 56 20, 56 26, 50 26, , hole, 10 0.5, 10 6.5, 30 6.5, 30 0.5"
+  )
   stdout = """
     # radius 3 mm, tolerance 0.001 mm
     # hole at line 5
@@ -371,29 +372,29 @@ test "holes that the cutter just fits are cut in the file's order" with scenario
 
 test "a hole that can't be cut withholds the whole path" with scenarios {
   with_tool(() => {
-    for (input, exit_code, message) in [
+    for (drawing, exit_code, message) in [
       (
-        "{blank}hole\n10 10\n20 10\n20 20\n10 20\nhole\n30 10\n50 10\n50 15.9\n30 15.9\n",
+        "{draw.blank}, hole, 10 10, 20 10, 20 20, 10 20, hole, 30 10, 50 10, 50 15.9, 30 15.9",
         1,
         "the hole at line 10 is too small for the cutter",
       ),
       (
-        "{blank}hole\n18 35\n18 30\n10 30\n10 10\n30 10\n30 30\n22 30\n22 35\n",
+        "{draw.blank}, hole, 18 35, 18 30, 10 30, 10 10, 30 10, 30 30, 22 30, 22 35",
         1,
         "in the hole at line 5, the slot between lines 12 and 7 is too narrow",
       ),
       (
-        "hole\n0 0\n20 0\n20 8\n24 8\n24 0\n44 0\n44 20\n24 20\n24 12\n20 12\n20 20\n0 20\n",
+        "hole, 0 0, 20 0, 20 8, 24 8, 24 0, 44 0, 44 20, 24 20, 24 12, 20 12, 20 20, 0 20",
         1,
         "in the hole at line 1, the slot between lines ",
       ),
       (
-        "{blank}hole\n5 5\n55 5\n55 35\n5 35\nhole\n20 15\n40 15\n40 25\n20 25\n",
+        "{draw.blank}, hole, 5 5, 55 5, 55 35, 5 35, hole, 20 15, 40 15, 40 25, 20 25",
         2,
         "the hole at line 10 is inside the hole at line 5",
       ),
     ] {
-      result = run_command("path - --radius 3", input: input)
+      result = run_command("path - --radius 3", input: draw.file(drawing))
       expect result.exit_code == exit_code and result.stdout == ""
       expect result.stderr.starts_with("cutter: {message}") and result.stderr.lines().size == 1
     }
@@ -402,7 +403,8 @@ test "a hole that can't be cut withholds the whole path" with scenarios {
 
 test "a hole that touches the outside is bad input" with scenarios {
   with_tool(() => {
-    result = run_command("path - --radius 3", input: "{blank}hole\n50 10\n60 20\n50 30\n")
+    result =
+      run_command("path - --radius 3", input: draw.file("{draw.blank}, hole, 50 10, 60 20, 50 30"))
     expect result.exit_code == 2 and result.stdout == ""
     expect result.stderr
       == "cutter: the edge between lines 3 and 4 touches the edge between lines 6 and 7\n"
@@ -410,8 +412,8 @@ test "a hole that touches the outside is bad input" with scenarios {
 }
 
 test "every outline's refusals are given, in the order of the laps" with scenarios {
-  input = plate("10 20, 11 19, 12 20")
-    + "\nhole\n30 2\n58 2\n58 16\nhole\n14 2\n22 2\n22 10\n14 10\nhole\n2 2\n4 2\n2 4\n"
+  holes = "hole, 30 2, 58 2, 58 16, hole, 14 2, 22 2, 22 10, 14 10, hole, 2 2, 4 2, 2 4"
+  input = draw.file("{draw.plate("10 20, 11 19, 12 20")}, {holes}")
   with_tool(() => {
     result = run_command("path - -r 3", input: input)
     expect result.exit_code == 1 and result.stdout == ""
@@ -424,7 +426,7 @@ test "every outline's refusals are given, in the order of the laps" with scenari
 }
 
 test "a comparison covers every lap" with scenarios {
-  input = "{blank}hole\n10 10\n25 10\n30 22\n35 10\n50 10\n50 28\n10 28\n"
+  input = draw.file("{draw.blank}, hole, 10 10, 25 10, 30 22, 35 10, 50 10, 50 28, 10 28")
   stdout = """
     # radius 2 mm, tolerance 0.001 mm
     path  closest  farthest   length
@@ -440,7 +442,7 @@ test "a comparison covers every lap" with scenarios {
 }
 
 test "a comparison names a corner for both its spike and its gouge" with scenarios {
-  input = "0 0\n0 50\n15 50\n70 45\n15 40\n15 15\n85 15\n85 70\n100 70\n100 0\n"
+  input = draw.file("0 0, 0 50, 15 50, 70 45, 15 40, 15 15, 85 15, 85 70, 100 70, 100 0")
   stdout = """
     # radius 3 mm, tolerance 0.001 mm
     path  closest  farthest   length
@@ -456,7 +458,7 @@ test "a comparison names a corner for both its spike and its gouge" with scenari
 }
 
 test "a comparison lists the old path's gouges in a hole that's too small" with scenarios {
-  input = "hole\n0 0\n20 0\n20 5\n0 5\n"
+  input = draw.file("hole, 0 0, 20 0, 20 5, 0 5")
   stdout = """
     # radius 3 mm, tolerance 0.001 mm
     path  closest  farthest  length
@@ -495,7 +497,7 @@ test "a survey prints a row for each shape, and then the totals" with scenarios 
 }
 
 test "with a lead, the cutter goes down to the left of the outside's start" with scenarios {
-  input = blank
+  input = draw.file(draw.blank)
   stdout = """
     # radius 3 mm, tolerance 0.001 mm
     line -8 0 -3 0
@@ -517,7 +519,7 @@ test "with a lead, the cutter goes down to the left of the outside's start" with
 
 test "a hole's entry is toward its middle, and a lift goes from one entry to the next"
     with scenarios {
-  input = "{blank}hole\n10 10\n30 10\n30 30\n10 30\n"
+  input = draw.file("{draw.blank}, hole, 10 10, 30 10, 30 30, 10 30")
   stdout = """
     # radius 3 mm, tolerance 0.001 mm
     # hole at line 5
@@ -551,7 +553,7 @@ test "a hole's entry is toward its middle, and a lift goes from one entry to the
 }
 
 test "an entry is never past its hole's middle" with scenarios {
-  input = "hole\n0 0\n44 0\n44 20\n30 34\n0 34\nhole\n50 0\n58 0\n58 6\n50 6\n"
+  input = draw.file("hole, 0 0, 44 0, 44 20, 30 34, 0 34, hole, 50 0, 58 0, 58 6, 50 6")
   stdout = """
     # radius 2 mm, tolerance 0.001 mm
     # hole at line 1
@@ -587,7 +589,7 @@ test "an entry is never past its hole's middle" with scenarios {
 }
 
 test "a lap that starts at its entry gets no extra moves" with scenarios {
-  input = "hole\n50 20\n56 20\n56 26\n50 26\nhole\n10 10\n30 10\n30 16\n10 16\n"
+  input = draw.file("hole, 50 20, 56 20, 56 26, 50 26, hole, 10 10, 30 10, 30 16, 10 16")
   stdout = """
     # radius 3 mm, tolerance 0.001 mm
     # hole at line 1
@@ -616,7 +618,7 @@ test "a lap that starts at its entry gets no extra moves" with scenarios {
 }
 
 test "a lead of 0 is no lead" with scenarios {
-  input = "hole\n10 10\n30 10\n30 30\n10 30\n"
+  input = draw.file("hole, 10 10, 30 10, 30 30, 10 30")
   stdout = """
     # radius 3 mm, tolerance 0.001 mm
     # hole at line 1
@@ -637,7 +639,8 @@ test "a lead of 0 is no lead" with scenarios {
 
 test "a lead is from 0 to 100 mm, and only for a path" with scenarios {
   with_tool(() => {
-    expect run_command("path - --radius 3 --lead 100", input: blank).stdout.contains("line -103 0")
+    expect run_command("path - --radius 3 --lead 100", input: draw.file(draw.blank)).stdout
+      .contains("line -103 0")
     for command in [
       "path - --radius 3 --lead 100.5",
       "path - --radius 3 --lead 100.00001",
@@ -650,14 +653,14 @@ test "a lead is from 0 to 100 mm, and only for a path" with scenarios {
       "survey --radius 3 --lead 2",
       "outline star 1 --lead 2",
     ] {
-      result = run_command(command, input: blank)
+      result = run_command(command, input: draw.file(draw.blank))
       expect result.exit_code == 2 and result.stdout == "" and result.stderr.contains("--lead")
     }
   })
 }
 
 test "a hole whose middle is in the metal is cut with a shorter lead" with scenarios {
-  input = "hole\n0 0\n40 0\n40 10\n10 10\n10 40\n0 40\n"
+  input = draw.file("hole, 0 0, 40 0, 40 10, 10 10, 10 40, 0 40")
   stdout = """
     # radius 3 mm, tolerance 0.001 mm
     # hole at line 1
@@ -683,7 +686,7 @@ test "a hole whose middle is in the metal is cut with a shorter lead" with scena
 }
 
 test "a window whose middle is on a wall gets a lead that halves its lap's corner" with scenarios {
-  input = "hole\n0 0\n40 0\n40 30\n"
+  input = draw.file("hole, 0 0, 40 0, 40 30")
   stdout = """
     # radius 3 mm, tolerance 0.001 mm
     # hole at line 1
@@ -703,7 +706,7 @@ test "a window whose middle is on a wall gets a lead that halves its lap's corne
 }
 
 test "and so does one whose entry would only just clear a wall" with scenarios {
-  input = "hole\n0 30\n0 42\n42 42\n42 0\n30 0\n30 30\n"
+  input = draw.file("hole, 0 30, 0 42, 42 42, 42 0, 30 0, 30 30")
   stdout = """
     # radius 3 mm, tolerance 0.001 mm
     # hole at line 1
@@ -729,7 +732,7 @@ test "and so does one whose entry would only just clear a wall" with scenarios {
 }
 
 test "a lap with no room for its entry says that the cutter goes down close" with scenarios {
-  input = "0 0\n0 40\n60 40\n60 0\nhole\n10 10\n30 10\n30 16.1\n10 16.1\n"
+  input = draw.file("{draw.blank}, hole, 10 10, 30 10, 30 16.1, 10 16.1")
   stdout = """
     # radius 3 mm, tolerance 0.001 mm
     # hole at line 5
@@ -764,7 +767,7 @@ test "a lap with no room for its entry says that the cutter goes down close" wit
 }
 
 test "a lead of 0.05 mm is still added to the outside's lap, below the comment" with scenarios {
-  input = "0 0\n0 40\n60 40\n60 0\n"
+  input = draw.file(draw.blank)
   stdout = """
     # radius 3 mm, tolerance 0.001 mm
     # the cutter goes down close to the wall
@@ -793,16 +796,18 @@ test "the outside's lap says so too, with any lead that's under 0.1 mm" with sce
       ("0.098", "# the cutter goes down close to the wall"),
       ("0.1", "line -3.1 0 -3 0"),
     ] {
-      expect run_command("path - -r 3 --lead {lead}", input: blank).stdout.lines()[1] == first_line
+      expect run_command("path - -r 3 --lead {lead}", input: draw.file(draw.blank)).stdout
+          .lines()[1]
+        == first_line
     }
   })
 }
 
 test "a slot that a ledge narrows is refused in a hole as on the outside" with scenarios {
   slot = "20 20, 20 10, 25.83 10, 25.83 10.75, 25.62 10.96, 26.1 10.96, 26.07 20"
-  in_hole = "hole, 0 40, 0 20, {slot}, 60 20, 60 40".replace(", ", "\n")
+  in_hole = draw.file("hole, 0 40, 0 20, {slot}, 60 20, 60 40")
   with_tool(() => {
-    for input in [plate(slot), in_hole] {
+    for input in [draw.file(draw.plate(slot)), in_hole] {
       result = run_command("path - --radius 3", input: input)
       expect result.exit_code == 1 and result.stdout == ""
       expect result.stderr.ends_with("; its walls are 5.62 mm apart\n")
@@ -812,12 +817,16 @@ test "a slot that a ledge narrows is refused in a hole as on the outside" with s
 
 test "a round cutout that the cutter fits is cut, though its lips are closer than that"
     with scenarios {
-  on_plate = plate(
-    "27.0239 20, 27.0667 19.785, 27.7549 18.7549, 28.785 18.0667, 30 17.825, 31.215 18.0667, "
-      + "32.2451 18.7549, 32.9333 19.785, 32.9761 20"
+  on_plate = draw.file(
+    draw.plate(
+      "27.0239 20, 27.0667 19.785, 27.7549 18.7549, 28.785 18.0667, 30 17.825, 31.215 18.0667, "
+        + "32.2451 18.7549, 32.9333 19.785, 32.9761 20"
+    )
   )
-  in_hole = "hole\n0 40\n0 20\n27.0179 20\n27.1854 19.375\n28.375 18.1854\n30 17.75\n"
-    + "31.625 18.1854\n32.8146 19.375\n32.9821 20\n60 20\n60 40\n"
+  in_hole = draw.file(
+    "hole, 0 40, 0 20, 27.0179 20, 27.1854 19.375, 28.375 18.1854, 30 17.75, "
+      + "31.625 18.1854, 32.8146 19.375, 32.9821 20, 60 20, 60 40"
+  )
   with_tool(() => {
     expect run_command("path - --radius 3", input: on_plate).stdout.contains("# 0.0588 mm is left")
     for (input, rows) in [
@@ -832,22 +841,20 @@ test "a round cutout that the cutter fits is cut, though its lips are closer tha
 
 test "a circle of 720 corners that's written to two decimals is cut, and so is such a hole"
     with scenarios {
-  corners = List.filled_by(720, i => {
-    angle = (F64(i) / 2).to_radians()
-    "{(5 * angle.cos()).to_fixed(2)} {(5 * angle.sin()).to_fixed(2)}\n"
-  })
-
+  circle = draw.through_rounded(draw.circle(720, 5), 2)
   with_tool(() => {
-    for heading in ["", "hole\n"] {
-      result = run_command("path - --radius 3", input: heading + corners.join(""))
+    for drawing in [circle, "hole, {circle}"] {
+      result = run_command("path - --radius 3", input: draw.file(drawing))
       expect result.exit_code == 0 and result.stderr == ""
     }
   })
 }
 
 test "a notch is only refused if it leaves more than 0.02 mm" with scenarios {
-  (slight, deeper) =
-    (plate("29.95 20, 30 19.985, 30.05 20"), plate("29.95 20, 30 19.975, 30.05 20"))
+  (slight, deeper) = (
+    draw.file(draw.plate("29.95 20, 30 19.985, 30.05 20")),
+    draw.file(draw.plate("29.95 20, 30 19.975, 30.05 20")),
+  )
   stdout = """
     # radius 2.5 mm, tolerance 0.001 mm
     path  closest  farthest   length

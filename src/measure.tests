@@ -5,7 +5,7 @@ import ./grid { Point }
 import ./model
 
 fn approach_of(stroke: Stroke) -> F64 {
-  square = Workpiece.parse("0 0\n0 0.01\n0.01 0.01\n0.01 0") catch _ { panic("it's a square") }
+  square = draw.part("0 0, 0 0.01, 0.01 0.01, 0.01 0") catch _ { panic("it's a square") }
   stroke.approach(Gauge.of(square)).round_to(6)
 }
 
@@ -33,10 +33,8 @@ test "the approach agrees with samples along the move" (seed: u32, is_arc: Bool)
   gauge = Gauge.of(workpiece)
   center = Point { x: rng.between(-90_000, 150_000), y: rng.between(-90_000, 150_000) }
   radius = 1_000 + 40_000 * rng.float()
-  ends = List.filled_by(2, _ => {
-    angle = tau * rng.float()
-    Point.nearest(center.vector() + vec2(angle.cos(), angle.sin()) * radius)
-  })
+  ends =
+    List.filled_by(2, _ => Point.nearest(center.vector() + draw.polar(radius, tau * rng.float())))
 
   move = Move { from: ends[0], to: ends[1], center: if is_arc { center } else { none } }
   var sampled = F64.infinity()
@@ -56,10 +54,10 @@ test "the approach agrees with samples along the move" (seed: u32, is_arc: Bool)
 test "a place that's level with a corner is measured on the right side of the outline" (seed: u32) {
   var rng = random.new(seed)
   cell = 10.0.pow(2.3 * rng.float())
-  corners = draw.tangle(edit rng, cell, 0).corners.map(corner => corner.point.vector() / 10_000)
+  corners = draw.corners_of(draw.tangle(edit rng, cell, 0))
 
   // It may touch itself.
-  outline = draw.outline_of(draw.redrawn(corners, edit rng)) catch _ { return }
+  outline = draw.outline(draw.redrawn(corners, edit rng)) catch _ { return }
   workpiece = draw.alone(outline)
   gauge = Gauge.of(workpiece)
   for _ in 0..200 {

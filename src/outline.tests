@@ -1,10 +1,10 @@
 import random
 import ./draw
 
-fn lines_of(text: Str) -> List<Int> { draw.outline_of(text).corners.map(corner => corner.line) }
+fn lines_of(text: Str) -> List<Int> { draw.outline_in(text).corners.map(corner => corner.line) }
 
 fn complaint(text: Str) -> Text {
-  _ = draw.outline_of(text) catch e { return e.message() }
+  _ = draw.outline_in(text) catch e { return e.message() }
   "accepted"
 }
 
@@ -56,17 +56,17 @@ test "every corner is read, and known by its line, however the lines end" (
 
   file.add(if is_last_line_ended { "-1 1\r" } else { "-1 1" })
   drawn.push((lines.size + 3, "-1 1"))
-  expect draw.outline_of(file).corners.map(corner => (corner.line, corner.point.fields())).sorted()
+  expect draw.outline_in(file).corners.map(corner => (corner.line, corner.point.fields())).sorted()
     == drawn
 }
 
 test "numbers are rounded to the grid" {
-  corners = draw.outline_of("-1.23456 0\n1e1 0.00004\n10000 -10000").corners
+  corners = draw.outline_in("-1.23456 0\n1e1 0.00004\n10000 -10000").corners
   expect corners.map(corner => corner.point.fields()) == ["-1.2346 0", "10 0", "10000 -10000"]
 }
 
 test "inside and outside corners are told apart" {
-  ell = draw.outline_of("0 0\n0 20\n10 20\n10 10\n20 10\n20 0")
+  ell = draw.outline_in("0 0\n0 20\n10 20\n10 10\n20 10\n20 0")
   expect List.filled_by(6, i => ell.is_outside_corner(i)) == [true, true, true, false, true, true]
 }
 
@@ -83,15 +83,15 @@ test complaint {
 test "an outline that crosses, touches or doubles back on itself is refused" {
   expect complaint("0 0\n9 9\n9 0\n0 9")
     == "the edge between lines 3 and 4 touches the edge between lines 1 and 2"
-  expect draw.outline_of("0 0\n0 9\n5 0\n9 9\n9 0") fails BadOutline.touches_itself(_, _)
-  expect draw.outline_of("0 0\n0 9\n0 5\n9 0") fails BadOutline.touches_itself((1, 2), (2, 3))
-  expect draw.outline_of("0 0\n1 1\n2 2") fails BadOutline.touches_itself(_, _)
+  expect draw.outline_in("0 0\n0 9\n5 0\n9 9\n9 0") fails BadOutline.touches_itself(_, _)
+  expect draw.outline_in("0 0\n0 9\n0 5\n9 0") fails BadOutline.touches_itself((1, 2), (2, 3))
+  expect draw.outline_in("0 0\n1 1\n2 2") fails BadOutline.touches_itself(_, _)
 }
 
 type Small = Int where 0 <= it <= 3
 
 test "any list of points is refused, or encloses an area clockwise" (points: List<(Small, Small)>) {
-  outline = draw.outline_of(points.map(((x, y)) => "{x} {y}").join("\n")) catch _ { return }
+  outline = draw.outline_in(points.map(((x, y)) => "{x} {y}").join("\n")) catch _ { return }
   expect outline.tree.edges.sum(edge => edge.from.x * edge.to.y - edge.to.x * edge.from.y) < 0
 }
 
@@ -107,7 +107,7 @@ test "the edges are just the lines that the file draws" (seed: u32) {
   for _ in 0..100 {
     points =
       List.filled_by(rng.between(3, 8), _ => Point { x: rng.below(4) * 12, y: rng.below(4) * 12 })
-    outline = draw.outline_of(points.map(point => point.fields()).join("\n")) catch _ { continue }
+    outline = draw.outline_in(points.map(point => point.fields()).join("\n")) catch _ { continue }
     drawn = List.filled_by(points.size, i => {
       Segment { from: points[i], to: points[(i + 1) % points.size] }
     })

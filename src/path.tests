@@ -1,4 +1,5 @@
 import random
+import ./draw
 import ./grid { Vector }
 
 const origin = Point { x: 0, y: 0 }
@@ -21,8 +22,8 @@ test "every point of an arc is within 2.25 steps of a chord" (seed: u32) {
   var rng = random.new(seed)
   radius = 100.0 * 10.0.pow(5 * rng.float())
   (start, sweep) = (tau * rng.float(), 0.1 + 6 * rng.float())
-  (from, to) = (vec2(start.cos(), start.sin()), vec2((start - sweep).cos(), (start - sweep).sin()))
-  move = Move { from: Point.nearest(from * radius), to: Point.nearest(to * radius), center: origin }
+  (from, to) = (draw.polar(radius, start), draw.polar(radius, start - sweep))
+  move = Move { from: Point.nearest(from), to: Point.nearest(to), center: origin }
 
   // The arc that's tested is the one through the rounded ends.
   (first, last) = (move.from.vector(), move.to.vector())

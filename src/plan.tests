@@ -5,11 +5,6 @@ import ./draw
 import ./grid { Vector }
 import ./model
 
-// A plate whose top edge, at y = 20, has these corners in it. The first of them is on line 3.
-fn plate(top: Str) -> Outline {
-  draw.outline_of("0 0, 0 20, {top}, 60 20, 60 0".replace(", ", "\n"))
-}
-
 fn narrow_features(outline: Outline, radius: Radius) -> List<Leftover> {
   _ = Plan.around(draw.alone(outline), radius) catch e {
     return e.refusals.map(refusal => {
@@ -23,7 +18,7 @@ fn narrow_features(outline: Outline, radius: Radius) -> List<Leftover> {
 
 // What a cutter with a radius of 3 mm makes of that plate.
 fn verdict(top: Str) -> Text {
-  features = narrow_features(plate(top), 30_000)
+  features = narrow_features(draw.outline(draw.plate(top)), 30_000)
   if features.is_empty() {
     "accepted"
   } else {
@@ -54,20 +49,12 @@ test "a slot is too narrow even if it's so shallow that the cutter touches its f
   expect verdict("10 20, 10 19.9992, 14 19.9992, 14 20") == "accepted"  // within the tolerance
 }
 
-// The plate's corners, in millimeters.
-fn plate_corners(top: Str) -> List<Vector> {
-  "0 0, 0 20, {top}, 60 20, 60 0".split_text(", ").map(pair => {
-    numbers = pair.words().map(word => word.to_float() else panic("it's a number"))
-    vec2(numbers[0], numbers[1])
-  })
-}
-
 // Draws the plate in several other ways, and expects the same kinds of feature in each.
 fn expect_however_drawn(top: Str, expected: Str, edit rng: random.Rng) {
   expect (top, verdict(top)) == (top, expected)
   for _ in 0..4 {
-    file = draw.redrawn(plate_corners(top), edit rng)
-    outline = draw.outline_of(file) catch _ { continue }  // A sharp corner may touch itself.
+    drawing = draw.redrawn(draw.corners_in(draw.plate(top)), edit rng)
+    outline = draw.outline(drawing) catch _ { continue }  // A sharp corner may touch itself.
     kinds = narrow_features(outline, 30_000).map(feature => feature.kind.name)
     expect (top, if kinds.is_empty() { "accepted" } else { kinds.join(" ") }) == (top, expected)
   }
@@ -78,14 +65,15 @@ fn expect_however_drawn(top: Str, expected: Str, edit rng: random.Rng) {
 // Makes the plate's top the bottom edge of a large hole, where it has to be judged alike. A quarter
 // turn puts it at the left, so that the hole's corners and its lap begin in the middle of it.
 fn expect_in_a_hole(top: Str, expected: Str, edit rng: random.Rng) {
-  on_plate = plate_corners(top)
+  on_plate = draw.corners_in(draw.plate(top))
   corners = on_plate[1..on_plate.size - 1]
     + [vec2(120.0, 20.0), vec2(120.0, 99.0), vec2(-60.0, 99.0), vec2(-60.0, 20.0)]
-  at_left = corners.map(corner => "{corner.y} {-corner.x}").join("\n")
-  for file in [at_left, draw.redrawn(corners, edit rng), draw.redrawn(corners, edit rng)] {
-    outline = draw.outline_of(file) catch _ { continue }
+  at_left = draw.through(corners.map(corner => vec2(corner.y, -corner.x)))
+  for drawing in [at_left, draw.redrawn(corners, edit rng), draw.redrawn(corners, edit rng)] {
+    outline = draw.outline(drawing) catch _ { continue }
     kinds = narrow_features(outline.as_hole(0), 30_000).map(feature => feature.kind.name)
-    expect (file, if kinds.is_empty() { "accepted" } else { kinds.join(" ") }) == (file, expected)
+    expect (drawing, if kinds.is_empty() { "accepted" } else { kinds.join(" ") })
+      == (drawing, expected)
   }
 }
 
@@ -131,26 +119,26 @@ test "a verdict is the same when any corner is a huddle of points" (seed: u32) {
   ] {
     for _ in 0..20 {
       angle = 7 * rng.float()
-      var corners = plate_corners(top).map(corner => corner.rotate(vec2(angle.cos(), angle.sin())))
+      var corners = draw.turned(draw.corners_in(draw.plate(top)), angle)
       at = rng.below(corners.size)
       center = corners[at]
       for _ in 0..rng.between(2, 4) {
         corners.insert(at, center + vec2(rng.float() - 0.5, rng.float() - 0.5) * 0.0003)
       }
 
-      file = corners.map(corner => "{corner.x} {corner.y}").join("\n")
-      outline = draw.outline_of(file) catch _ { continue }  // The huddle may touch itself.
+      drawing = draw.through(corners)
+      outline = draw.outline(drawing) catch _ { continue }  // The huddle may touch itself.
       kinds = narrow_features(outline, 30_000).map(feature => feature.kind.name)
-      expect (file, if kinds.is_empty() { "accepted" } else { kinds.join(" ") }) == (file, expected)
+      expect (drawing, if kinds.is_empty() { "accepted" } else { kinds.join(" ") })
+        == (drawing, expected)
     }
   }
 }
 
 test "the slot that was refused only if it lay square is refused at every angle" {
   angle = F64(each(0..90)).to_radians()
-  turned = plate_corners("10 20, 10 19, 12.5 19, 15 19, 15 20")
-    .map(corner => corner.rotate(vec2(angle.cos(), angle.sin())))
-  outline = draw.outline_of(turned.map(corner => "{corner.x} {corner.y}").join("\n"))
+  corners = draw.corners_in(draw.plate("10 20, 10 19, 12.5 19, 15 19, 15 20"))
+  outline = draw.outline(draw.through(draw.turned(corners, angle)))
   expect narrow_features(outline, 30_000)
       .map(feature => (feature.corners.0.line, feature.corners.1.line))
     == [(3, 7)]
@@ -217,10 +205,10 @@ test "a slot with upright walls and any floor is refused just if it's too narrow
   (sag, ripple) = (min(depth, width) * (rng.float() - 0.5) / 4, 0.01 * rng.float().powi(4))
   floor = List.filled_by(pieces + 1, i => {
     share = F64(i) / F64(pieces)
-    "{10 + width * share} {20 - depth - sag * (pi * share).sin() + ripple * rng.float()}"
+    vec2(10 + width * share, 20 - depth - sag * (pi * share).sin() + ripple * rng.float())
   })
 
-  top = "10 20, {floor.join(", ")}, {10 + width} 20"
+  top = "10 20, {draw.through(floor)}, {10 + width} 20"
   expect_however_drawn(top, if width < 6 { "slot" } else { "accepted" }, edit rng)
 }
 
@@ -228,10 +216,7 @@ test "a slot with upright walls and any floor is refused just if it's too narrow
 // a sharp corner. It begins at the origin, heading along x, and bends toward y.
 fn quarter(size: F64, edit rng: random.Rng) -> List<Vector> {
   edges = rng.choice([1, 2, 3, 4, 8, 16, 100]) else panic("there are counts")
-  List.filled_by(edges + 1, i => {
-    angle = pi / 2 * F64(i) / F64(edges)
-    vec2(angle.sin(), 1 - angle.cos()) * size
-  })
+  draw.arc(vec2(0.0, 0.0), 1, 0, pi / 2, edges).map(corner => vec2(corner.y, 1 - corner.x) * size)
 }
 
 // An upright wall at x = 0, from a floor at y = 0 on its left to the plate's top on its right.
@@ -253,7 +238,7 @@ test "and so is one whose walls have any height, and any chamfer or rounding at 
   right = upright_wall(edit rng).map(point => vec2(27 + width + point.x, 15 + point.y))
   var corners = left + right
   corners.dedup()
-  top = corners.map(corner => "{corner.x} {corner.y}").join(", ")
+  top = draw.through(corners)
   expect_however_drawn(top, if width < 6 { "slot" } else { "accepted" }, edit rng)
 }
 
@@ -265,7 +250,7 @@ fn any_foot(height: F64, edit rng: random.Rng) -> List<Vector> {
     corners = quarter(1, edit rng)
   } else {
     for angle in List.filled_by(rng.between(2, 5), _ => 0.35 + 1.2 * rng.float()).sorted() {
-      edge = vec2(angle.cos(), angle.sin()) * (0.2 + rng.float())
+      edge = draw.polar(0.2 + rng.float(), angle)
       corners.push(corners[corners.size - 1] + edge)
     }
   }
@@ -289,7 +274,7 @@ fn slot_between(left: [Vector], right: [Vector], width: F64, rise: F64 = 0) -> T
   var corners = left.reversed().map(point => vec2(27 - point.x, 15 + point.y))
     + right.map(point => vec2(27 + width + point.x, 15 + rise + point.y))
   corners.dedup()
-  corners.map(corner => "{corner.x} {corner.y}").join(", ")
+  draw.through(corners)
 }
 
 // This knows only how far apart it put the walls, and that no foot is taller than the radius.
@@ -328,12 +313,12 @@ test "nor is a hole that the cutter fits, with a low foot at each end of each wa
   length = 9 + 20 * rng.float().powi(2)
   corners = end_on_low_feet(width, edit rng)
     + end_on_low_feet(width, edit rng).map(point => vec2(width, length) - point)
-  plain = corners.map(corner => "{corner.x} {corner.y}").join("\n")
+  plain = draw.through(corners)
 
   // Once it's redrawn, rounding may decide for a foot that's right at the limit, as on the outside.
   lower = corners.map(corner => vec2(corner.x, corner.y * 2.99 / 3))
-  for file in [plain, draw.redrawn(lower, edit rng)] {
-    outline = draw.outline_of(file) catch _ { continue }
+  for drawing in [plain, draw.redrawn(lower, edit rng)] {
+    outline = draw.outline(drawing) catch _ { continue }
     expect narrow_features(outline.as_hole(0), 30_000).map(feature => feature.message()) == []
   }
 }
@@ -382,8 +367,8 @@ test "any slot gets the same refusal in a hole's wall as on the outside" (seed: 
   var rng = random.new(seed)
   for _ in 0..50 {
     top = slot_between(ragged_wall(edit rng), ragged_wall(edit rng), 5.9 + 0.6 * rng.float())
-    file = "0 60, 0 20, {top}, 60 20, 60 60".replace(", ", "\n")
-    [outside, in_hole] = [plate(top), draw.outline_of(file).as_hole(0)].map(outline => {
+    drawing = "0 60, 0 20, {top}, 60 20, 60 60"
+    [outside, in_hole] = [draw.outline(draw.plate(top)), draw.hole(drawing)].map(outline => {
       narrow_features(outline, 30_000).map(feature => feature.message()).sorted()
     }) else panic("there are two")
 
@@ -433,16 +418,15 @@ test "a foot belongs to the floor up to the cutter's radius, and excuses nothing
 
 test "a slot is still refused for a tall rounding that holds the cutter off its floor" {
   (radius, edges) = (each(3.1, 4.0, 5.5), each(2, 3, 8, 16, 100))
-  foot = List.filled_by(edges + 1, i => {
-    angle = pi / 2 * F64(i) / F64(edges)
-    "{26 - radius + radius * angle.sin()} {10 + radius - radius * angle.cos()}"
-  })
-
-  expect verdict("20 20, 20 10, {foot.join(", ")}, 26 20") == "slot"
+  foot = draw.arc(vec2(26 - radius, 10 + radius), radius, -pi / 2, pi / 2, edges)
+  expect verdict("20 20, 20 10, {draw.through(foot)}, 26 20") == "slot"
 }
 
 test "a low step isn't named as part of the slot beside it" {
-  features = narrow_features(plate("5 20, 5 19, 14 19, 14 20, 15 20, 15 9, 16 9, 16 20"), 30_000)
+  features = narrow_features(
+    draw.outline(draw.plate("5 20, 5 19, 14 19, 14 20, 15 20, 15 9, 16 9, 16 20")),
+    30_000,
+  )
   expect features.map(feature => (feature.corners.0.line, feature.corners.1.line)) == [(7, 10)]
 }
 
@@ -452,12 +436,8 @@ test "a tapered slot is cut if the cutter gets between its walls and down to its
 }
 
 fn round_ended_slot(edges: Int, radius: F64) -> Text {
-  end = List.filled_by(edges + 1, i => {
-    angle = pi * F64(i) / F64(edges)
-    "{13 - radius * angle.cos()} {10 - radius * angle.sin()}"
-  })
-
-  "{13 - radius} 20, {end.join(", ")}, {13 + radius} 20"
+  end = draw.arc(vec2(13.0, 10.0), radius, pi, pi, edges)
+  "{13 - radius} 20, {draw.through(end)}, {13 + radius} 20"
 }
 
 test "a slot with a round end is cut if the cutter fits it, however the end is divided" {
@@ -479,10 +459,9 @@ test "and however that slot is drawn" (seed: u32) {
 // A plate's top with a bite out of it, by a circle that's drawn with equal sides. Those are `reach`
 // from its center, which is `height` above the top. It's turned by `phase` of one side.
 fn bite(sides: Int, reach: F64, height: F64, phase: F64) -> Text {
-  circle = List.filled_by(sides + 2, i => {
-    angle = pi / 2 + 2 * pi * (F64(i - 1) + phase) / F64(sides)
-    vec2(angle.cos(), angle.sin()) * (reach / (pi / F64(sides)).cos()) + vec2(0.0, height)
-  })
+  (step, radius) = (2 * pi / F64(sides), reach / (pi / F64(sides)).cos())
+  circle =
+    draw.arc(vec2(0.0, height), radius, pi / 2 + step * (phase - 1), 2 * pi + step, sides + 1)
 
   var corners = List<Vector>()
   for i in 1..circle.size {
@@ -491,7 +470,7 @@ fn bite(sides: Int, reach: F64, height: F64, phase: F64) -> Text {
     if to.y < 0 { corners.push(to) }
   }
 
-  corners.map(corner => "{30 + corner.x} {20 + corner.y}").join(", ")
+  draw.through(corners.map(corner => corner + vec2(30.0, 20.0)))
 }
 
 // This knows only that the cutter fits the circle, and can get to its center.
@@ -525,12 +504,9 @@ test "but a round floor doesn't excuse upright walls that are too close, however
   width = rng.choice([5.5, 5.9, 5.95, 5.99]) else panic("there are widths")
   (edges, radius) = (rng.between(2, 24), 3 + 0.3 * rng.float().powi(2))
   (sweep, foot) = ((width / 2 / radius).asin(), 20 - 0.1 * 20.0.pow(rng.float()))
-  floor = List.filled_by(edges + 1, i => {
-    angle = sweep * (2 * F64(i) / F64(edges) - 1)
-    "{30 + radius * angle.sin()} {foot - radius * (angle.cos() - sweep.cos())}"
-  })
-
-  top = "{30 - width / 2} 20, {floor.join(", ")}, {30 + width / 2} 20"
+  center = vec2(30.0, foot + radius * sweep.cos())
+  floor = draw.arc(center, radius, -pi / 2 - sweep, 2 * sweep, edges)
+  top = "{30 - width / 2} 20, {draw.through(floor)}, {30 + width / 2} 20"
   expect_however_drawn(top, "slot", edit rng)
 }
 
@@ -554,8 +530,8 @@ test "a notch is refused just if it leaves over 0.02 mm, and what it leaves is s
   top = "{30 - half} 20, 30 {20 - depth}, {30 + half} 20"
   expect_however_drawn(top, if left < 0.02 { "accepted" } else { "notch" }, edit rng)
   if left < 0.02 {
-    [corner] =
-      Plan.around(draw.alone(plate(top)), 30_000).cuts[0].inside_corners else panic("there's one")
+    [corner] = Plan.around(draw.part(draw.plate(top)), 30_000).cuts[0].inside_corners
+      else panic("there's one")
     expect corner.depth.is_near(left * 10_000, 2)
   }
 }
@@ -592,13 +568,8 @@ test "but a slot is refused though its floor makes a slight notch with its wall"
 }
 
 test "the scratches on opposite sides of a small round hole aren't a slot's walls" {
-  radius = each(3.5, 3.8, 4.4)
-  corners = List.filled_by(720, i => {
-    angle = (F64(i) / 2).to_radians()
-    "{(radius * angle.cos()).to_fixed(2)} {(radius * angle.sin()).to_fixed(2)}"
-  })
-
-  expect narrow_features(draw.outline_of(corners.join("\n")).as_hole(0), 30_000) == []
+  hole = draw.hole(draw.through_rounded(draw.circle(720, each(3.5, 3.8, 4.4)), 2))
+  expect narrow_features(hole, 30_000) == []
 }
 
 // This knows only that the outline is a circle, but for its decimals.
@@ -606,20 +577,15 @@ test "a circle that's written to two decimals is cut, wherever it is" (seed: u32
   var rng = random.new(seed)
   radius = 4 + 4 * rng.float()
   (center, count) = (vec2(rng.float(), rng.float()), rng.between(100, 720))
-  corners = List.filled_by(count, i => {
-    angle = 2 * pi * F64(i) / F64(count)
-    corner = center + vec2(angle.cos(), angle.sin()) * radius
-    "{corner.x.to_fixed(2)} {corner.y.to_fixed(2)}"
-  })
-
-  disc = draw.outline_of(corners.join("\n"))
+  corners = draw.circle(count, radius).map(corner => center + corner)
+  disc = draw.outline(draw.through_rounded(corners, 2))
   for outline in [disc, disc.as_hole(0)] {
     expect narrow_features(outline, 30_000).map(feature => feature.message()) == []
   }
 }
 
 test "a refusal says where the feature is" {
-  features = narrow_features(plate("10 20, 10 8, 14 8, 14 20"), 25_000)
+  features = narrow_features(draw.outline(draw.plate("10 20, 10 8, 14 8, 14 20")), 25_000)
   expect features.map(feature => feature.message()) == [
     "the slot between lines 3 and 6 is too narrow: the cutter stops between (10, 20) and "
       + "(14, 20), which are 4 mm apart, and 11.1473 mm short of line 4 (10, 8)",
@@ -633,12 +599,12 @@ test "reading down between the lines that are named passes through just the feat
     "10 20, 11 19, 12 20",                    // a notch
     "10 20, 10 8, 16 8, 16 9, 13 9, 13 20",   // a bent slot
   )
-  var corners = "0 0, 0 20, {top}, 60 20, 60 0".split_text(", ").map(corner => Text(corner))
+  var corners = draw.plate(top).split_text(", ").map(corner => Text(corner))
   if each(false, true) { corners.reverse() }
   start = each(0..10) % corners.size
   lines = corners[start..] + corners[..start]
 
-  [feature] = narrow_features(draw.outline_of(lines.join("\n")), 30_000) else panic("there's one")
+  [feature] = narrow_features(draw.outline(lines.join(", ")), 30_000) else panic("there's one")
   message = feature.message()
   ["the", _, "between", "lines", first, "and", last, ..] =
     message.words().list() else panic("it names two lines")
@@ -667,7 +633,9 @@ test "a slot's width is given just if the cutter touches its floor" (seed: u32) 
   depth = sag * if is_shallow { 0.1 + 0.85 * rng.float() } else { 1.05 + 3 * rng.float() }
   stated: F64? = if is_shallow { width } else { none }
   top = "10 20, 10 {20 - depth}, {10 + width} {20 - depth}, {10 + width} 20"
-  expect narrow_features(plate(top), 30_000).map(feature => stated_width(feature)) == [stated]
+  expect narrow_features(draw.outline(draw.plate(top)), 30_000)
+      .map(feature => stated_width(feature))
+    == [stated]
 }
 
 test "a refusal never leaves a slot seeming as wide as the cutter" (seed: u32) {
@@ -677,7 +645,10 @@ test "a refusal never leaves a slot seeming as wide as the cutter" (seed: u32) {
     if rng.chance(0.5) { upright_wall(edit rng) } else { wall_on_any_foot(edit rng) }
   })
 
-  for feature in narrow_features(plate(slot_between(walls[0], walls[1], width)), 30_000) {
+  for feature in narrow_features(
+    draw.outline(draw.plate(slot_between(walls[0], walls[1], width))),
+    30_000,
+  ) {
     if stated_width(feature) is some(stated) {
       expect (stated - width).abs() < 0.001 and stated < 6
     } else {
@@ -697,13 +668,15 @@ test "the width that's given is between the walls, and other refusals give none"
     ("20 20, 20 10, 24.4 10, 26.1 14.08, 26.1 20", none),  // and a tall foot that does
     ("20 20, 20 10, 22 10, 22 9, 23 9, 23 10, 24.9 10, 26.1 12.88, 26.1 20", none),
   ] {
-    expect (top, narrow_features(plate(top), 30_000).map(feature => stated_width(feature)))
-      == (top, [expected])
+    expect (
+      top,
+      narrow_features(draw.outline(draw.plate(top)), 30_000).map(feature => stated_width(feature)),
+    ) == (top, [expected])
   }
 }
 
 test "an accepted plan says what's left in each inside corner" {
-  cut = Plan.around(draw.alone(plate("10 20, 20 10, 30 20")), 30_000).cuts[0]
+  cut = Plan.around(draw.part(draw.plate("10 20, 20 10, 30 20")), 30_000).cuts[0]
   expect cut.inside_corners.map(corner => corner.message())
     == ["1.2426 mm is left in the inside corner at line 4 (20, 10)"]
 }
@@ -720,8 +693,7 @@ test "at any angle, just the slots that are narrower than the cutter are named" 
 
   corners.extend([(60, 20), (60, 0)])
   angle = 7 * rng.float()
-  turned = corners.map(((x, y)) => vec2(x, y).rotate(vec2(angle.cos(), angle.sin())))
-  outline = draw.outline_of(turned.map(corner => "{corner.x} {corner.y}").join("\n"))
+  outline = draw.outline(draw.through(draw.turned(draw.points(corners), angle)))
 
   features = narrow_features(outline, 30_000)
   expect features.map(feature => (feature.corners.0.line, feature.corners.1.line)).sorted()
@@ -741,9 +713,9 @@ test "a tangle is accepted or refused alike, however it's drawn" (seed: u32) {
     if narrow_features(outline, other).is_empty() != is_accepted { return }
   }
 
-  corners = outline.corners.map(corner => corner.point.vector() / 10_000)
+  corners = draw.corners_of(outline)
   for _ in 0..3 {
-    redrawn = draw.outline_of(draw.redrawn(corners, edit rng)) catch _ { continue }
+    redrawn = draw.outline(draw.redrawn(corners, edit rng)) catch _ { continue }
     expect narrow_features(redrawn, radius).is_empty() == is_accepted
   }
 }
@@ -772,8 +744,8 @@ test "a hole doesn't change the outside's lap or its verdict, however thin the m
   // The slot's far wall is looked at behind its foot, at a place that's in this hole.
   holed = "{solid}, hole, 15 5, 15 21, 30 21, 30 5"
   for radius in [20_000.0, 30_000.0] {
-    outcomes = [solid, holed].map(file => {
-      workpiece = Workpiece.parse(file.replace(", ", "\n"))
+    outcomes = [solid, holed].map(drawing => {
+      workpiece = draw.part(drawing)
       plan = Plan.around(workpiece, radius) catch e {
         return e.refusals.map(refusal => refusal.message())
       }
@@ -884,8 +856,8 @@ test "a roomy window gets an entry that's clear of its walls, wherever its middl
     [(0.0, 0.0), (wide, 0.0), (wide, 12.0), (12.0, 12.0), (12.0, tall), (0.0, tall)][..],
     [(0.0, 0.0), (wide, 0.0), (wide, tall), (0.0, tall), (0.0, tall - 12), (25.0, 20.0)][..],
   ] {
-    file = draw.redrawn(shape.map(((x, y)) => vec2(x, y)), edit rng)
-    window = draw.alone((draw.outline_of(file) catch _ { continue }).as_hole(0))
+    drawing = draw.redrawn(draw.points(shape), edit rng)
+    window = draw.alone((draw.outline(drawing) catch _ { continue }).as_hole(0))
     plan = Plan.around(window, 30_000, 10.0.pow(4 + 2 * rng.float()))
     [(gap, is_pointed_out)] = entries(window, plan) else panic("there's one lap")
 

@@ -7,13 +7,9 @@ import ./grid { whole_steps }
 import ./made_up { Shape }
 import ./model
 
-fn moves_around(corners: Str, radius: Radius) -> List<Text> {
-  moves(draw.outline_of(corners.replace(", ", "\n")), radius)
-}
+fn moves_around(corners: Str, radius: Radius) -> List<Text> { moves(draw.outline(corners), radius) }
 
-fn moves_inside(corners: Str, radius: Radius) -> List<Text> {
-  moves(draw.outline_of(corners.replace(", ", "\n")).as_hole(1), radius)
-}
+fn moves_inside(corners: Str, radius: Radius) -> List<Text> { moves(draw.hole(corners), radius) }
 
 fn moves(outline: Outline, radius: Radius) -> List<Text> {
   lap = roll(outline, radius) else return []
@@ -74,7 +70,7 @@ fn expect_right_lap(outline: Outline, radius: Radius) {
 
 test "the lap of a made-up outline is right" (shape: Shape, seed: u32) {
   var rng = random.new(seed)
-  expect_right_lap(draw.outline_of(made_up.outline_text(shape, seed)), 100 + 149_900 * rng.float())
+  expect_right_lap(draw.outline_in(made_up.outline_text(shape, seed)), 100 + 149_900 * rng.float())
 }
 
 test "the lap of a tangle is right when gaps are exactly the cutter's width" (seed: u32) {
@@ -105,7 +101,7 @@ test "the lap of a finely divided outline is right" (seed: u32) {
     }
   }
 
-  outline = draw.outline_of(lines.join("\n")) catch _ { return }  // A sliver may touch itself.
+  outline = draw.outline(lines.join(", ")) catch _ { return }  // A sliver may touch itself.
   expect_right_lap(outline, (cell * 5_000).clamp(100, 10_000_000))
 }
 
@@ -137,8 +133,8 @@ test "no room is found in the metal beyond a sliver" {
 }
 
 test "a lap isn't cut short by a corner that barely turns, just after it begins" {
-  corners = each("40.0001 40\n80.0001 79.9999", "40 40.0001\n79.9999 80.0001")
-  hole = draw.outline_of("0 0\n{corners}\n0 95").as_hole(1)
+  corners = each("40.0001 40, 80.0001 79.9999", "40 40.0001, 79.9999 80.0001")
+  hole = draw.hole("0 0, {corners}, 0 95")
   expect roll(hole, 30_000)?.path.moves.any(move => move.to.y > 800_000) == true
 }
 
@@ -157,7 +153,7 @@ test "the lap of a made-up hole is right, and there's one if the cutter fits" (
   seed: u32,
 ) {
   var rng = random.new(seed)
-  hole = draw.outline_of(made_up.outline_text(shape, seed)).as_hole(1)
+  hole = draw.outline_in(made_up.outline_text(shape, seed)).as_hole(1)
   expect_right_lap_inside(hole, 100 + 299_900 * rng.float().powi(2))
 }
 
@@ -188,12 +184,7 @@ fn expect_regular_hole_holds_cutter(seed: u32) {
   var rng = random.new(seed)
   count = rng.choice([3, 5, 6, 7, 8, 64, 500]) else panic("there are counts")
   (radius, start) = (10.0.pow(4 * rng.float() - 1), rng.float())
-  corners = List.filled_by(count, i => {
-    (angle, reach) = (start + tau * F64(i) / F64(count), radius / (tau / 2 / F64(count)).cos())
-    "{reach * angle.cos()} {reach * angle.sin()}"
-  })
-
-  hole = draw.outline_of(corners.join("\n")).as_hole(1)
+  hole = draw.hole(draw.through(draw.circle(count, radius / (tau / 2 / F64(count)).cos(), start)))
   lap = roll(hole, radius * 10_000) else panic("the cutter fits")
   expect lap.path.moves.all(move => move.from.vector().length() <= 3)
   expect_right_lap_inside(hole, radius * 10_000)

@@ -1,7 +1,7 @@
 import random
 import ./draw
 
-fn sides_of(corners: Str) -> Sides { Sides.of(draw.outline_of(corners.replace(", ", "\n"))) }
+fn sides_of(corners: Str) -> Sides { Sides.of(draw.outline(corners)) }
 
 fn turns(corners: Str) -> List<Int> {
   sides = sides_of(corners)
@@ -35,10 +35,10 @@ test "sides and edges are counted round and round" {
 test "points that are added along the edges, at any angle, add no sides" (seed: u32) {
   var rng = random.new(seed)
   plain = draw.tangle(edit rng, 1, 0)
-  corners = plain.corners.map(corner => corner.point.vector() / 10_000)
+  corners = draw.corners_of(plain)
 
   // A sliver may touch itself.
-  redrawn = draw.outline_of(draw.redrawn(corners, edit rng)) catch _ { return }
+  redrawn = draw.outline(draw.redrawn(corners, edit rng)) catch _ { return }
 
   // The first corner always begins a side. If it's one that was added, it cuts a side in two, and
   // the smaller piece may be too short to have a heading.

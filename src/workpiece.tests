@@ -1,33 +1,30 @@
 import random
-
-const plate = "0 0, 0 40, 60 40, 60 0"
-
-fn parsed(lines: Str) -> Workpiece { Workpiece.parse(lines.replace(", ", "\n")) }
+import ./draw
 
 fn complaint(lines: Str) -> Text {
-  _ = parsed(lines) catch e { return e.message() }
+  _ = draw.part(lines) catch e { return e.message() }
   "accepted"
 }
 
 test "holes come in the file's order and run counterclockwise, and the outside is last" {
-  found = parsed("{plate}, hole # clockwise, 40 1, 40 9, 49 1, ,  hole#, 1 1, 9 1, 1 9")
+  found = draw.part("{draw.blank}, hole # clockwise, 40 1, 40 9, 49 1, ,  hole#, 1 1, 9 1, 1 9")
   expect found.outlines.map(outline => (outline.hole, outline.corners.map(corner => corner.line)))
     == [(5, [6, 8, 7]), (10, [11, 12, 13]), (none, [1, 2, 3, 4])]
 }
 
 test "with no corners before the first hole, there's no outside" {
-  expect parsed("# a sheet, hole, 1 1, 9 1, 1 9").outlines.map(outline => outline.hole) == [2]
+  expect draw.part("# a sheet, hole, 1 1, 9 1, 1 9").outlines.map(outline => outline.hole) == [2]
 }
 
 test "only the word hole begins one" {
   word = each("Hole", "holes", "hole 1", "1 hole", "hole 1 1")
-  expect complaint("{plate}, {word}, 1 1, 9 1, 1 9") == "line 5: expected two numbers, x and y"
+  expect complaint("{draw.blank}, {word}, 1 1, 9 1, 1 9") == "line 5: expected two numbers, x and y"
 }
 
 test "each outline needs three different corners" {
   too_few = "the hole at line 5 needs at least three different corners"
   for corners in ["", "hole, 1 1, 9 1, 1 9", "1 1, 2 2, 2 2, 1 1", "1 1, 2 2, 1 1, 2 2"] {
-    expect complaint("{plate}, hole, {corners}") == too_few
+    expect complaint("{draw.blank}, hole, {corners}") == too_few
   }
 
   expect complaint("0 0, 9 9, hole") == "an outline needs at least three different corners"
@@ -36,22 +33,23 @@ test "each outline needs three different corners" {
 test "edges mustn't touch, in one outline or two" {
   expect complaint("hole, 0 0, 9 9, 9 0, 0 9")
     == "the edge between lines 4 and 5 touches the edge between lines 2 and 3"
-  expect complaint("{plate}, hole, 50 10, 60 20, 50 30")
+  expect complaint("{draw.blank}, hole, 50 10, 60 20, 50 30")
     == "the edge between lines 3 and 4 touches the edge between lines 6 and 7"
   expect complaint("hole, 0 0, 9 0, 0 9, hole, 4 4, 9 9, 9 20")
     == "the edge between lines 3 and 4 touches the edge between lines 6 and 7"
 }
 
 test "a hole has to be in the metal" {
-  expect complaint("{plate}, hole, 70 1, 79 1, 70 9") == "the hole at line 5 is not inside the part"
-  expect complaint("{plate}, hole, -9 -9, 200 -9, -9 200")
+  expect complaint("{draw.blank}, hole, 70 1, 79 1, 70 9")
+    == "the hole at line 5 is not inside the part"
+  expect complaint("{draw.blank}, hole, -9 -9, 200 -9, -9 200")
     == "the hole at line 5 is not inside the part"
   expect complaint("hole, 2 2, 3 2, 2 3, hole, 0 0, 9 0, 0 9")
     == "the hole at line 1 is inside the hole at line 5"
 }
 
 test "faults are reported by their kind first, wherever they are in the file" {
-  nested = "{plate}, hole, 1 1, 9 1, 1 9, hole, 2 2, 3 2, 2 3"
+  nested = "{draw.blank}, hole, 1 1, 9 1, 1 9, hole, 2 2, 3 2, 2 3"
   astray = "{nested}, hole, 70 1, 79 1, 70 9"
   doubled_back = "{astray}, hole, 20 20, 29 20, 25 20, 25 29"
   expect complaint(nested) == "the hole at line 9 is inside the hole at line 5"
@@ -71,12 +69,12 @@ test "metal has no least thickness, even where a float couldn't tell which side 
 
 // This knows only how rectangles lie.
 test "any rectangles are accepted just if they're apart, inside the plate" (seed: u32) {
-  var rng = random.new(seed), boxes = List<(Int, Int, Int, Int)>(), file = Text(plate)
+  var rng = random.new(seed), boxes = List<(Int, Int, Int, Int)>(), drawing = Text(draw.blank)
   for _ in 0..rng.between(1, 12) {
     (x, y, most) = (rng.between(0, 62), rng.between(1, 30), if rng.chance(0.2) { 20 } else { 3 })
     (right, top) = (x + rng.between(1, most), y + rng.between(1, most))
     boxes.push((x, y, right, top))
-    file.add(", hole, {x} {y}, {right} {y}, {right} {top}, {x} {top}")
+    drawing.add(", hole, {x} {y}, {right} {y}, {right} {top}, {x} {top}")
   }
 
   var is_valid = true
@@ -87,5 +85,5 @@ test "any rectangles are accepted just if they're apart, inside the plate" (seed
     }
   }
 
-  expect (complaint(file) == "accepted") == is_valid
+  expect (complaint(drawing) == "accepted") == is_valid
 }
