@@ -5,6 +5,7 @@ import ./draw
 import ./measure { nearest_between }
 import ./model
 import ./rolling
+import ./verdicts { expect_of_hole_however_drawn, narrow_features, verdict }
 
 test kind_of {
   [90.0]                             => :inside_corner
@@ -28,17 +29,6 @@ type Turn = Int where -170 <= it <= 170
 test "a feature is of the same kind from either end" (turns: List<Turn>) {
   degrees = turns.map(turn => F64(turn))
   expect kind_of(degrees) == kind_of(degrees.reversed())
-}
-
-fn narrow_features(outline: Outline, radius: Radius) -> List<Leftover> {
-  lap = rolling.roll(outline, radius) else panic("the cutter fits")
-  find_all(lap.wedges, outline, radius).filter(each => each.is_too_narrow())
-}
-
-// What a cutter with a radius of 3 mm makes of a hole.
-fn verdict(outline: Outline) -> Text {
-  kinds = narrow_features(outline, 30_000).map(feature => feature.kind.name)
-  if kinds.is_empty() { "accepted" } else { kinds.join(" ") }
 }
 
 test "a small hole is judged by the same rules, however it's drawn" (seed: u32) {
@@ -67,12 +57,7 @@ test "a small hole is judged by the same rules, however it's drawn" (seed: u32) 
     ("0 0, 20 0, 20 7, 24 7, 24 0, 44 0, 44 20, 24 20, 24 13, 20 13, 20 20, 0 20", "accepted"),
     ("0 0, 40 0, 40 6.01, 20 5.999, 0 6.01", "slot"),
   ] {
-    plain = draw.hole(corners)
-    expect (corners, verdict(plain)) == (corners, expected)
-
-    drawing = draw.redrawn(draw.corners_of(plain), edit rng)
-    redrawn = draw.outline(drawing) catch _ { continue }  // A repeated point may touch its edge.
-    expect (corners, verdict(redrawn.as_hole(0))) == (corners, expected)
+    expect_of_hole_however_drawn(corners, expected, edit rng)
   }
 }
 
@@ -84,15 +69,9 @@ test "a groove beside a window's wall is judged by its width, however low the wi
   width = rng.choice([5.0, 5.9, 6.0, 6.1]) else panic("there are widths")
   (step, height) = (0.05 + 2 * rng.float(), 8.1 + 20 * rng.float().powi(2))
   chamfer = rng.choice([0.0, 0.5, 2.0]) else panic("there are sizes")
-  plain = draw.hole(
-    "0 0, {width} 0, {width} {step}, 20 {step}, 20 {height}, {chamfer} {height}, 0 {height - chamfer}"
-  )
-  expected = if width < 6 { "slot" } else { "accepted" }
-  expect verdict(plain) == expected
-
-  drawing = draw.redrawn(draw.corners_of(plain), edit rng)
-  redrawn = draw.outline(drawing) catch _ { return }  // A repeated point may touch its edge.
-  expect verdict(redrawn.as_hole(0)) == expected
+  window = "0 0, {width} 0, {width} {step}, 20 {step}, 20 {height}, "
+    + "{chamfer} {height}, 0 {height - chamfer}"
+  expect_of_hole_however_drawn(window, if width < 6 { "slot" } else { "accepted" }, edit rng)
 }
 
 test "a neck is a slot even if it's so slight that what's behind it looks like a round end" {
@@ -106,7 +85,7 @@ test "a neck is a slot even if it's so slight that what's behind it looks like a
 
 test "a shallow slot that a hole's lap begins in is named once, and whole" {
   slotted = draw.hole("0 0, 20 0, 20 20, 0 20, 0 13, -1 13, -1.1 10, -1 7.5, 0 7.5")
-  expect narrow_features(slotted, 30_000)
+  expect narrow_features(slotted)
       .map(feature => (feature.corners.0.line, feature.corners.1.line, feature.width))
     == [(5, 9, 55_000.0)]
 }

@@ -4,29 +4,11 @@ import vectors { vec2 }
 import ./draw
 import ./grid { Vector }
 import ./model
-
-fn narrow_features(outline: Outline, radius: Radius) -> List<Leftover> {
-  _ = Plan.around(draw.alone(outline), radius) catch e {
-    return e.refusals.map(refusal => {
-      :feature(_, feature) = refusal else panic("the cutter fits")
-      feature
-    })
-  }
-
-  []
+import ./verdicts {
+  expect_however_drawn, lines_of, narrow_features, plate_features, plate_verdict, verdict,
 }
 
-// What a cutter with a radius of 3 mm makes of that plate.
-fn verdict(top: Str) -> Text {
-  features = narrow_features(draw.outline(draw.plate(top)), 30_000)
-  if features.is_empty() {
-    "accepted"
-  } else {
-    features.map(feature => feature.kind.name).join(" ")
-  }
-}
-
-test verdict {
+test plate_verdict {
   "10 20, 10 5, 16 5, 16 20"                           => "accepted"  // exactly the cutter's width
   "10 20, 10 5, 15.9998 5, 15.9998 20"                 => "slot"
   "10 20, 10 19.9992, 10.1 19.9992, 10.1 20"           => "accepted"  // a scratch within the tolerance
@@ -43,38 +25,12 @@ test verdict {
 }
 
 test "a slot is too narrow even if it's so shallow that the cutter touches its floor" {
-  expect verdict("10 20, 10 18, 15.9 18, 15.9 20") == "slot"
-  expect verdict("10 20, 10 18, 16 18, 16 20") == "accepted"
-  expect verdict("10 20, 10 40, 20 40, 20 19.5, 25.5 19.5, 25.5 20") == "slot"
-  expect verdict("10 20, 10 19.9992, 14 19.9992, 14 20") == "accepted"  // within the tolerance
-}
+  expect plate_verdict("10 20, 10 18, 15.9 18, 15.9 20") == "slot"
+  expect plate_verdict("10 20, 10 18, 16 18, 16 20") == "accepted"
+  expect plate_verdict("10 20, 10 40, 20 40, 20 19.5, 25.5 19.5, 25.5 20") == "slot"
 
-// Draws the plate in several other ways, and expects the same kinds of feature in each.
-fn expect_however_drawn(top: Str, expected: Str, edit rng: random.Rng) {
-  expect (top, verdict(top)) == (top, expected)
-  for _ in 0..4 {
-    drawing = draw.redrawn(draw.corners_in(draw.plate(top)), edit rng)
-    outline = draw.outline(drawing) catch _ { continue }  // A sharp corner may touch itself.
-    kinds = narrow_features(outline, 30_000).map(feature => feature.kind.name)
-    expect (top, if kinds.is_empty() { "accepted" } else { kinds.join(" ") }) == (top, expected)
-  }
-
-  expect_in_a_hole(top, expected, edit rng)
-}
-
-// Makes the plate's top the bottom edge of a large hole, where it has to be judged alike. A quarter
-// turn puts it at the left, so that the hole's corners and its lap begin in the middle of it.
-fn expect_in_a_hole(top: Str, expected: Str, edit rng: random.Rng) {
-  on_plate = draw.corners_in(draw.plate(top))
-  corners = on_plate[1..on_plate.size - 1]
-    + [vec2(120.0, 20.0), vec2(120.0, 99.0), vec2(-60.0, 99.0), vec2(-60.0, 20.0)]
-  at_left = draw.through(corners.map(corner => vec2(corner.y, -corner.x)))
-  for drawing in [at_left, draw.redrawn(corners, edit rng), draw.redrawn(corners, edit rng)] {
-    outline = draw.outline(drawing) catch _ { continue }
-    kinds = narrow_features(outline.as_hole(0), 30_000).map(feature => feature.kind.name)
-    expect (drawing, if kinds.is_empty() { "accepted" } else { kinds.join(" ") })
-      == (drawing, expected)
-  }
+  // within the tolerance
+  expect plate_verdict("10 20, 10 19.9992, 14 19.9992, 14 20") == "accepted"
 }
 
 test "a verdict is the same when the part is turned, mirrored or drawn with more points" (
@@ -104,7 +60,7 @@ test "a verdict is the same when the part is turned, mirrored or drawn with more
 }
 
 test "an inside corner that's drawn three times isn't a slot" {
-  expect verdict("10 20, 10 10, 10.0002 10.0001, 10.0001 10.0001, 30 15, 30 20") == "accepted"
+  expect plate_verdict("10 20, 10 10, 10.0002 10.0001, 10.0001 10.0001, 30 15, 30 20") == "accepted"
 }
 
 test "a verdict is the same when any corner is a huddle of points" (seed: u32) {
@@ -128,9 +84,7 @@ test "a verdict is the same when any corner is a huddle of points" (seed: u32) {
 
       drawing = draw.through(corners)
       outline = draw.outline(drawing) catch _ { continue }  // The huddle may touch itself.
-      kinds = narrow_features(outline, 30_000).map(feature => feature.kind.name)
-      expect (drawing, if kinds.is_empty() { "accepted" } else { kinds.join(" ") })
-        == (drawing, expected)
+      expect (drawing, verdict(outline)) == (drawing, expected)
     }
   }
 }
@@ -139,15 +93,13 @@ test "the slot that was refused only if it lay square is refused at every angle"
   angle = F64(each(0..90)).to_radians()
   corners = draw.corners_in(draw.plate("10 20, 10 19, 12.5 19, 15 19, 15 20"))
   outline = draw.outline(draw.through(draw.turned(corners, angle)))
-  expect narrow_features(outline, 30_000)
-      .map(feature => (feature.corners.0.line, feature.corners.1.line))
-    == [(3, 7)]
+  expect lines_of(narrow_features(outline)) == [(3, 7)]
 }
 
 test "a shallow slot is judged by its width, whatever the shape of its floor" {
   height = each(19.0001, 18.9999, 19.001, 18.999, 19.1, 18.9, 18.5)
-  expect verdict("10 20, 10 19, 12.5 {height}, 15 19, 15 20") == "slot"
-  expect verdict("10 20, 10 19, 12.5 {height}, 16 19, 16 20") == "accepted"
+  expect plate_verdict("10 20, 10 19, 12.5 {height}, 15 19, 15 20") == "slot"
+  expect plate_verdict("10 20, 10 19, 12.5 {height}, 16 19, 16 20") == "accepted"
 }
 
 test "and whatever its lips, however it's drawn" (seed: u32) {
@@ -193,7 +145,7 @@ test "a shallow slot is measured between its walls, and not its roundings" {
     // 6.1 mm wide, with a rounding there instead
     ("10 20, 10 19, 13.1 19, 15.2213 19.8787, 16.1 22, 16.1 30, 20 30, 20 20", "accepted"),
   ] {
-    expect (top, verdict(top)) == (top, expected)
+    expect (top, plate_verdict(top)) == (top, expected)
   }
 }
 
@@ -318,8 +270,8 @@ test "nor is a hole that the cutter fits, with a low foot at each end of each wa
   // Once it's redrawn, rounding may decide for a foot that's right at the limit, as on the outside.
   lower = corners.map(corner => vec2(corner.x, corner.y * 2.99 / 3))
   for drawing in [plain, draw.redrawn(lower, edit rng)] {
-    outline = draw.outline(drawing) catch _ { continue }
-    expect narrow_features(outline.as_hole(0), 30_000).map(feature => feature.message()) == []
+    hole = draw.hole(drawing) catch _ { continue }
+    expect narrow_features(hole).map(feature => feature.message()) == []
   }
 }
 
@@ -351,7 +303,8 @@ test "a small pocket that the cutter turns round in isn't taken for a shallow sl
 }
 
 test "an open slot is still refused for a narrow foot, though the cutter turns round in it" {
-  expect verdict("20 20, 20 10, 25.83 10, 25.83 10.75, 25.62 10.96, 26.1 10.96, 26.07 20") == "slot"
+  expect plate_verdict("20 20, 20 10, 25.83 10, 25.83 10.75, 25.62 10.96, 26.1 10.96, 26.07 20")
+    == "slot"
 }
 
 // A wall at about x = 0, from a floor at y = 0 to y = 10. It may lean either way, and has a few
@@ -369,7 +322,7 @@ test "any slot gets the same refusal in a hole's wall as on the outside" (seed: 
     top = slot_between(ragged_wall(edit rng), ragged_wall(edit rng), 5.9 + 0.6 * rng.float())
     drawing = "0 60, 0 20, {top}, 60 20, 60 60"
     [outside, in_hole] = [draw.outline(draw.plate(top)), draw.hole(drawing)].map(outline => {
-      narrow_features(outline, 30_000).map(feature => feature.message()).sorted()
+      narrow_features(outline).map(feature => feature.message()).sorted()
     }) else panic("there are two")
 
     expect (top, in_hole) == (top, outside)
@@ -382,11 +335,11 @@ test "a low foot doesn't hide a narrower slot in the floor" (seed: u32) {
   (from, depth) = (right[0].x - 0.1 - 0.4 * rng.float(), 0.05 * 100.0.pow(rng.float()))
   to = from - 0.1 - 0.4 * rng.float()
   groove: List<Vector> = [vec2(to, 0.0), vec2(to, -depth), vec2(from, -depth), vec2(from, 0.0)]
-  expect verdict(slot_between(left, groove + right, 6)).contains("slot")
+  expect plate_verdict(slot_between(left, groove + right, 6)).contains("slot")
 }
 
 test "a groove is cut if the cutter goes straight from a tight slot's walls to the groove's floor" {
-  expect verdict("20 20, 20 10, 20.5 10, 20.5 9, 25.5 9, 25.5 10, 26 10, 26 20") == "accepted"
+  expect plate_verdict("20 20, 20 10, 20.5 10, 20.5 9, 25.5 9, 25.5 10, 26 10, 26 20") == "accepted"
 }
 
 test "a foot belongs to the floor up to the cutter's radius, and excuses nothing else" (seed: u32) {
@@ -419,20 +372,19 @@ test "a foot belongs to the floor up to the cutter's radius, and excuses nothing
 test "a slot is still refused for a tall rounding that holds the cutter off its floor" {
   (radius, edges) = (each(3.1, 4.0, 5.5), each(2, 3, 8, 16, 100))
   foot = draw.arc(vec2(26 - radius, 10 + radius), radius, -pi / 2, pi / 2, edges)
-  expect verdict("20 20, 20 10, {draw.through(foot)}, 26 20") == "slot"
+  expect plate_verdict("20 20, 20 10, {draw.through(foot)}, 26 20") == "slot"
 }
 
 test "a low step isn't named as part of the slot beside it" {
-  features = narrow_features(
-    draw.outline(draw.plate("5 20, 5 19, 14 19, 14 20, 15 20, 15 9, 16 9, 16 20")),
-    30_000,
-  )
-  expect features.map(feature => (feature.corners.0.line, feature.corners.1.line)) == [(7, 10)]
+  features = plate_features("5 20, 5 19, 14 19, 14 20, 15 20, 15 9, 16 9, 16 20")
+  expect lines_of(features) == [(7, 10)]
 }
 
 test "a tapered slot is cut if the cutter gets between its walls and down to its floor" {
-  expect verdict("10 20, 12 5, 17.5 5, 19.5 20") == "accepted"
-  expect verdict("10 20, 12 5, 17.2 5, 19.2 20") == "slot"  // It stops 0.2 mm above the floor.
+  expect plate_verdict("10 20, 12 5, 17.5 5, 19.5 20") == "accepted"
+
+  // It stops 0.2 mm above the floor.
+  expect plate_verdict("10 20, 12 5, 17.2 5, 19.2 20") == "slot"
 }
 
 fn round_ended_slot(edges: Int, radius: F64) -> Text {
@@ -442,7 +394,8 @@ fn round_ended_slot(edges: Int, radius: F64) -> Text {
 
 test "a slot with a round end is cut if the cutter fits it, however the end is divided" {
   (edges, radius) = (each(6, 8, 16, 64, 500), each(2.99, 3.0, 3.005))
-  expect verdict(round_ended_slot(edges, radius)) == if radius < 3 { "slot" } else { "accepted" }
+  expect plate_verdict(round_ended_slot(edges, radius))
+    == if radius < 3 { "slot" } else { "accepted" }
 }
 
 test "and however that slot is drawn" (seed: u32) {
@@ -495,7 +448,7 @@ test "nor is one that's right beside a wall, however near that is to its other l
 test "nor is one whose lip leaves just a sliver of its top side" {
   // The corners that are 5 degrees below the center are up to 0.003 mm below the plate's top.
   corner = 3.0001 / (pi / 72).cos() * (pi / 36).sin()
-  expect verdict(bite(72, 3.0001, corner - F64(each(0..30)) / 10_000, 0)) == "accepted"
+  expect plate_verdict(bite(72, 3.0001, corner - F64(each(0..30)) / 10_000, 0)) == "accepted"
 }
 
 // And this knows only how far apart it put the walls.
@@ -515,7 +468,7 @@ test "nor is a shallow taper taken for a round cutout" {
     "10 20, 10.2 19, 12.95 18.9, 15.7 19, 15.9 20",                        // with a dished floor
     "10 20, 10.1 19.5, 10.6 19, 12.95 18.9, 15.3 19, 15.8 19.5, 15.9 20",  // and with chamfers too
   ] {
-    expect (top, verdict(top)) == (top, "slot")
+    expect (top, plate_verdict(top)) == (top, "slot")
   }
 }
 
@@ -552,24 +505,24 @@ test "a scratch in a slot's floor doesn't change its verdict" (seed: u32) {
     (depth, slope) = (0.005 + 0.014 * rng.float(), (17 + 40 * rng.float()).to_radians())
     half = depth / slope.tan()
     scratch = "{at - half} {floor}, {at} {floor - depth}, {at + half} {floor}"
-    expect verdict("{before}, {after}") == expected
+    expect plate_verdict("{before}, {after}") == expected
     expect_however_drawn("{before}, {scratch}, {after}", expected, edit rng)
   }
 }
 
 test "a steep scratch doesn't make a slot with a wall that's near it" {
-  expect verdict("20 20, 20 10, 24 10, 24.005 9.985, 24.01 10, 40 10, 40 20") == "accepted"
-  expect verdict("20 20, 20 10, 36 10, 36.005 9.985, 36.01 10, 40 10, 40 20") == "accepted"
+  expect plate_verdict("20 20, 20 10, 24 10, 24.005 9.985, 24.01 10, 40 10, 40 20") == "accepted"
+  expect plate_verdict("20 20, 20 10, 36 10, 36.005 9.985, 36.01 10, 40 10, 40 20") == "accepted"
 }
 
 test "but a slot is refused though its floor makes a slight notch with its wall" {
-  expect verdict("10 20, 10 19.985, 10.02 19.992, 14 19.992, 14 20") == "slot"
-  expect verdict("10 20, 10 19.992, 13.98 19.992, 14 19.985, 14 20") == "slot"
+  expect plate_verdict("10 20, 10 19.985, 10.02 19.992, 14 19.992, 14 20") == "slot"
+  expect plate_verdict("10 20, 10 19.992, 13.98 19.992, 14 19.985, 14 20") == "slot"
 }
 
 test "the scratches on opposite sides of a small round hole aren't a slot's walls" {
   hole = draw.hole(draw.through_rounded(draw.circle(720, each(3.5, 3.8, 4.4)), 2))
-  expect narrow_features(hole, 30_000) == []
+  expect narrow_features(hole) == []
 }
 
 // This knows only that the outline is a circle, but for its decimals.
@@ -580,7 +533,7 @@ test "a circle that's written to two decimals is cut, wherever it is" (seed: u32
   corners = draw.circle(count, radius).map(corner => center + corner)
   disc = draw.outline(draw.through_rounded(corners, 2))
   for outline in [disc, disc.as_hole(0)] {
-    expect narrow_features(outline, 30_000).map(feature => feature.message()) == []
+    expect narrow_features(outline).map(feature => feature.message()) == []
   }
 }
 
@@ -604,7 +557,7 @@ test "reading down between the lines that are named passes through just the feat
   start = each(0..10) % corners.size
   lines = corners[start..] + corners[..start]
 
-  [feature] = narrow_features(draw.outline(lines.join(", ")), 30_000) else panic("there's one")
+  [feature] = narrow_features(draw.outline(lines.join(", "))) else panic("there's one")
   message = feature.message()
   ["the", _, "between", "lines", first, "and", last, ..] =
     message.words().list() else panic("it names two lines")
@@ -633,9 +586,7 @@ test "a slot's width is given just if the cutter touches its floor" (seed: u32) 
   depth = sag * if is_shallow { 0.1 + 0.85 * rng.float() } else { 1.05 + 3 * rng.float() }
   stated: F64? = if is_shallow { width } else { none }
   top = "10 20, 10 {20 - depth}, {10 + width} {20 - depth}, {10 + width} 20"
-  expect narrow_features(draw.outline(draw.plate(top)), 30_000)
-      .map(feature => stated_width(feature))
-    == [stated]
+  expect plate_features(top).map(feature => stated_width(feature)) == [stated]
 }
 
 test "a refusal never leaves a slot seeming as wide as the cutter" (seed: u32) {
@@ -645,10 +596,7 @@ test "a refusal never leaves a slot seeming as wide as the cutter" (seed: u32) {
     if rng.chance(0.5) { upright_wall(edit rng) } else { wall_on_any_foot(edit rng) }
   })
 
-  for feature in narrow_features(
-    draw.outline(draw.plate(slot_between(walls[0], walls[1], width))),
-    30_000,
-  ) {
+  for feature in plate_features(slot_between(walls[0], walls[1], width)) {
     if stated_width(feature) is some(stated) {
       expect (stated - width).abs() < 0.001 and stated < 6
     } else {
@@ -668,10 +616,7 @@ test "the width that's given is between the walls, and other refusals give none"
     ("20 20, 20 10, 24.4 10, 26.1 14.08, 26.1 20", none),  // and a tall foot that does
     ("20 20, 20 10, 22 10, 22 9, 23 9, 23 10, 24.9 10, 26.1 12.88, 26.1 20", none),
   ] {
-    expect (
-      top,
-      narrow_features(draw.outline(draw.plate(top)), 30_000).map(feature => stated_width(feature)),
-    ) == (top, [expected])
+    expect (top, plate_features(top).map(feature => stated_width(feature))) == (top, [expected])
   }
 }
 
@@ -695,9 +640,8 @@ test "at any angle, just the slots that are narrower than the cutter are named" 
   angle = 7 * rng.float()
   outline = draw.outline(draw.through(draw.turned(draw.points(corners), angle)))
 
-  features = narrow_features(outline, 30_000)
-  expect features.map(feature => (feature.corners.0.line, feature.corners.1.line)).sorted()
-    == narrow
+  features = narrow_features(outline)
+  expect lines_of(features).sorted() == narrow
 }
 
 test "a tangle is accepted or refused alike, however it's drawn" (seed: u32) {
@@ -857,7 +801,7 @@ test "a roomy window gets an entry that's clear of its walls, wherever its middl
     [(0.0, 0.0), (wide, 0.0), (wide, tall), (0.0, tall), (0.0, tall - 12), (25.0, 20.0)][..],
   ] {
     drawing = draw.redrawn(draw.points(shape), edit rng)
-    window = draw.alone((draw.outline(drawing) catch _ { continue }).as_hole(0))
+    window = draw.alone(draw.hole(drawing) catch _ { continue })
     plan = Plan.around(window, 30_000, 10.0.pow(4 + 2 * rng.float()))
     [(gap, is_pointed_out)] = entries(window, plan) else panic("there's one lap")
 
