@@ -6,8 +6,30 @@ import ./draw
 const ell = "0 0\n0 20\n10 20\n10 10\n20 10\n20 0\n"
 const slotted = "0 0\n0 20\n10 20\n10 8\n14 8\n14 20\n30 20\n30 0\n"
 
-fn with_tool(scene: fn()) {
+// The lap around `draw.blank`, for a radius of 3 mm.
+pub const blank_lap = """
+  line -3 0 -3 40
+  arc -3 40 0 43 0 40
+  line 0 43 60 43
+  arc 60 43 63 40 60 40
+  line 63 40 63 0
+  arc 63 0 60 -3 60 0
+  line 60 -3 0 -3
+  arc 0 -3 -3 0 0 0
+  """
+
+pub fn with_tool(scene: fn()) {
   scenarios.run(main, autostart: false, files: [("ell", ell), ("slotted", slotted)], scene)
+}
+
+// Runs a command inside `with_tool`, with a drawing as its standard input.
+pub fn run_on(command: Str, drawing: Str) -> CommandResult {
+  run_command(command, input: draw.file(drawing))
+}
+
+// Expects the command to succeed on a drawing, and to print just this.
+pub fn expect_output(command: Str, drawing: Str, stdout: Str) {
+  with_tool(() => { expect run_on(command, drawing) == CommandResult { stdout } })
 }
 
 test "a path is printed from a file or from standard input" with scenarios {
@@ -45,7 +67,7 @@ test "a narrow slot is named, and no path is printed" with scenarios {
 }
 
 test "a slot of 1/4 inch is cut there and back by a cutter of 1/4 inch" with scenarios {
-  input = draw.file("0 0, 0 20, 10 20, 10 8, 16.35 8, 16.35 20, 30 20, 30 0")
+  drawing = "0 0, 0 20, 10 20, 10 8, 16.35 8, 16.35 20, 30 20, 30 0"
   stdout = """
     # radius 3.175 mm, tolerance 0.001 mm
     # 1.3151 mm is left in the inside corner at line 4 (10, 8)
@@ -65,14 +87,12 @@ test "a slot of 1/4 inch is cut there and back by a cutter of 1/4 inch" with sce
     arc 0 -3.175 -3.175 0 0 0
 
     """
-  with_tool(() => {
-    expect run_command("path - --radius 3.175", input: input) == CommandResult { stdout }
-  })
+  expect_output("path - --radius 3.175", drawing, stdout)
 }
 
 test "a sharp V is refused as a slot, and named by its one line" with scenarios {
   with_tool(() => {
-    result = run_command("path - --radius 3", input: draw.file(draw.plate("20 20, 24 4, 28 20")))
+    result = run_on("path - --radius 3", draw.plate("20 20, 24 4, 28 20"))
     expect result.exit_code == 1 and result.stdout == ""
     expect result.stderr.contains("the slot at line 4 is too narrow")
   })
@@ -96,44 +116,43 @@ test "a cutter of 3/16 inch is let into a slot of 3/16 inch that lies at an angl
 }
 
 test "a slot is cut even if a foot holds the cutter off its floor" with scenarios {
-  rounded = """
-    # radius 3 mm, tolerance 0.001 mm
-    # 1.3112 mm is left in the inside corner at line 4 (20, 10)
-    # 0.0588 mm is left in the inside corner at line 7 (26, 12.5)
+  to_slot = """
     line -3 0 -3 20
     arc -3 20 0 23 0 20
     line 0 23 20 23
     arc 20 23 23 20 20 20
-    line 23 20 22.9999 13.0963
-    line 22.9999 13.0963 23 13.0967
-    line 23 13.0967 23 20
-    arc 23 20 26 23 26 20
-    line 26 23 60 23
+    """
+  from_slot = """
     arc 60 23 63 20 60 20
     line 63 20 63 0
     arc 63 0 60 -3 60 0
     line 60 -3 0 -3
     arc 0 -3 -3 0 0 0
+    """
+  rounded = """
+    # radius 3 mm, tolerance 0.001 mm
+    # 1.3112 mm is left in the inside corner at line 4 (20, 10)
+    # 0.0588 mm is left in the inside corner at line 7 (26, 12.5)
+    {to_slot}
+    line 23 20 22.9999 13.0963
+    line 22.9999 13.0963 23 13.0967
+    line 23 13.0967 23 20
+    arc 23 20 26 23 26 20
+    line 26 23 60 23
+    {from_slot}
 
     """
   chamfered = """
     # radius 3 mm, tolerance 0.001 mm
     # 1.4153 mm is left in the inside corner at line 4 (20, 10)
     # 0.0594 mm is left in the inside corner at line 6 (26.1, 12.88)
-    line -3 0 -3 20
-    arc -3 20 0 23 0 20
-    line 0 23 20 23
-    arc 20 23 23 20 20 20
+    {to_slot}
     line 23 20 22.9999 13.2396
     line 22.9999 13.2396 23.1 13.48
     line 23.1 13.48 23.1 20
     arc 23.1 20 26.1 23 26.1 20
     line 26.1 23 60 23
-    arc 60 23 63 20 60 20
-    line 63 20 63 0
-    arc 63 0 60 -3 60 0
-    line 60 -3 0 -3
-    arc 0 -3 -3 0 0 0
+    {from_slot}
 
     """
   with_tool(() => {
@@ -141,25 +160,21 @@ test "a slot is cut even if a foot holds the cutter off its floor" with scenario
       ("20 20, 20 10, 23.5 10, 25.2678 10.7322, 26 12.5, 26 20", rounded),
       ("20 20, 20 10, 24.9 10, 26.1 12.88, 26.1 20", chamfered),
     ] {
-      expect run_command("path - -r 3", input: draw.file(draw.plate(top)))
-        == CommandResult { stdout }
+      expect run_on("path - -r 3", draw.plate(top)) == CommandResult { stdout }
     }
   })
 }
 
 test "but not if that foot is taller than the cutter's radius" with scenarios {
   with_tool(() => {
-    result = run_command(
-      "path - -r 3",
-      input: draw.file(draw.plate("20 20, 20 10, 24.4 10, 26.1 14.08, 26.1 20")),
-    )
+    result = run_on("path - -r 3", draw.plate("20 20, 20 10, 24.4 10, 26.1 14.08, 26.1 20"))
     expect result.exit_code == 1 and result.stdout == ""
     expect result.stderr.contains("the slot between lines 4 and 5 is too narrow")
   })
 }
 
 test "the refusal of a shallow slot says how far apart its walls are" with scenarios {
-  groove = draw.file("0 0, 0 40, 20 40, 20 19.5, 25.5 19.5, 25.5 20, 60 20, 60 0")
+  groove = "0 0, 0 40, 20 40, 20 19.5, 25.5 19.5, 25.5 20, 60 20, 60 0"
   refusal = "the slot between lines 4 and 6 is too narrow: the cutter stops between (20, 22.4999) "
     + "and (25.5, 20), which are 6.0415 mm apart, and 1.2426 mm short of line 4 (20, 19.5); "
     + "its walls are 5.5 mm apart"
@@ -173,34 +188,32 @@ test "the refusal of a shallow slot says how far apart its walls are" with scena
     new: {refusal}
 
     """
-  rounded_lips = draw.file(
-    draw.plate(
-      "19 20, 19.3827 19.9239, 19.7071 19.7071, 19.9239 19.3827, 20 19, 20 18, "
-        + "25.9 18, 25.9 19, 25.9761 19.3827, 26.1929 19.7071, 26.5173 19.9239, 26.9 20"
-    )
+  rounded_lips = draw.plate(
+    "19 20, 19.3827 19.9239, 19.7071 19.7071, 19.9239 19.3827, 20 19, 20 18, "
+      + "25.9 18, 25.9 19, 25.9761 19.3827, 26.1929 19.7071, 26.5173 19.9239, 26.9 20"
   )
   with_tool(() => {
-    expect run_command("compare - -r 3", input: groove) == CommandResult { stdout: compared }
-    expect run_command("path - -r 3", input: groove)
+    expect run_on("compare - -r 3", groove) == CommandResult { stdout: compared }
+    expect run_on("path - -r 3", groove)
       == CommandResult { exit_code: 1, stderr: "cutter: {refusal}\n" }
 
-    result = run_command("path - -r 3", input: rounded_lips)
+    result = run_on("path - -r 3", rounded_lips)
     expect result.exit_code == 1 and result.stdout == ""
     expect result.stderr.ends_with("; its walls are 5.9 mm apart\n")
   })
 }
 
 test "a shallow groove at the back of a C-shaped pocket is refused" with scenarios {
-  input = draw.file("0 0, 0 40, 60 40, 60 25, 10 25, 10 9.5, 15 9.5, 15 10, 60 10, 60 0")
+  drawing = "0 0, 0 40, 60 40, 60 25, 10 25, 10 9.5, 15 9.5, 15 10, 60 10, 60 0"
   with_tool(() => {
-    result = run_command("path - --radius 3", input: input)
+    result = run_on("path - --radius 3", drawing)
     expect result.exit_code == 1 and result.stdout == ""
     expect result.stderr.ends_with("; its walls are 5 mm apart\n")
   })
 }
 
 test "a slot that the file begins in is named from its end to its top" with scenarios {
-  clockwise = draw.file("14 8, 14 20, 30 20, 30 0, 0 0, 0 20, 10 20, 10 8")
+  clockwise = "14 8, 14 20, 30 20, 30 0, 0 0, 0 20, 10 20, 10 8"
   compared = "# radius 2.5 mm, tolerance 0.001 mm\n"
     + "path  closest  farthest   length\n"
     + "old     1.500     3.536  146.000\n"
@@ -212,7 +225,7 @@ test "a slot that the file begins in is named from its end to its top" with scen
   counterclockwise =
     "# slotted plate\r# counterclockwise\r\n" + "10 20\r0 20\r0 0\r30 0\r30 20\r14 20\r14 8\r10 8\r"
   with_tool(() => {
-    expect run_command("compare - -r 2.5", input: clockwise) == CommandResult { stdout: compared }
+    expect run_on("compare - -r 2.5", clockwise) == CommandResult { stdout: compared }
 
     result = run_command("path - -r 2.5", input: counterclockwise)
     expect result.exit_code == 1 and result.stdout == ""
@@ -280,7 +293,7 @@ test "a reader that goes away ends the tool with 141" with scenarios {
 }
 
 test "a window is cut first, and a lift leads to the outside" with scenarios {
-  input = draw.file("{draw.blank}, hole, 10 10, 30 10, 30 30, 10 30")
+  drawing = "{draw.blank}, hole, 10 10, 30 10, 30 30, 10 30"
   stdout = """
     # radius 3 mm, tolerance 0.001 mm
     # hole at line 5
@@ -294,23 +307,14 @@ test "a window is cut first, and a lift leads to the outside" with scenarios {
     line 13 27 13 13
     lift 13 13 -3 0
     # outside
-    line -3 0 -3 40
-    arc -3 40 0 43 0 40
-    line 0 43 60 43
-    arc 60 43 63 40 60 40
-    line 63 40 63 0
-    arc 63 0 60 -3 60 0
-    line 60 -3 0 -3
-    arc 0 -3 -3 0 0 0
+    {blank_lap}
 
     """
-  with_tool(() => {
-    expect run_command("path - --radius 3", input: input) == CommandResult { stdout }
-  })
+  expect_output("path - --radius 3", drawing, stdout)
 }
 
 test "a hole in an endless sheet is the only lap" with scenarios {
-  input = "hole # an L, drawn clockwise\n40 10\n10 10\n10 40\n20 40\n20 20\n40 20\n"
+  drawing = "hole # an L that's drawn clockwise, 40 10, 10 10, 10 40, 20 40, 20 20, 40 20"
   stdout = """
     # radius 2 mm, tolerance 0.001 mm
     # hole at line 1
@@ -328,15 +332,11 @@ test "a hole in an endless sheet is the only lap" with scenarios {
     line 12 38 12 12
 
     """
-  with_tool(() => {
-    expect run_command("path - --radius 2", input: input) == CommandResult { stdout }
-  })
+  expect_output("path - --radius 2", drawing, stdout)
 }
 
 test "holes that the cutter just fits are cut in the file's order" with scenarios {
-  input = draw.file(
-    "{draw.blank}, hole, 50 20, 56 20, 56 26, 50 26, , hole, 10 0.5, 10 6.5, 30 6.5, 30 0.5"
-  )
+  drawing = "{draw.blank}, hole, 50 20, 56 20, 56 26, 50 26, , hole, 10 0.5, 10 6.5, 30 6.5, 30 0.5"
   stdout = """
     # radius 3 mm, tolerance 0.001 mm
     # hole at line 5
@@ -355,19 +355,10 @@ test "holes that the cutter just fits are cut in the file's order" with scenario
     line 27 3.5 13 3.5
     lift 13 3.5 -3 0
     # outside
-    line -3 0 -3 40
-    arc -3 40 0 43 0 40
-    line 0 43 60 43
-    arc 60 43 63 40 60 40
-    line 63 40 63 0
-    arc 63 0 60 -3 60 0
-    line 60 -3 0 -3
-    arc 0 -3 -3 0 0 0
+    {blank_lap}
 
     """
-  with_tool(() => {
-    expect run_command("path - --radius 3", input: input) == CommandResult { stdout }
-  })
+  expect_output("path - --radius 3", drawing, stdout)
 }
 
 test "a hole that can't be cut withholds the whole path" with scenarios {
@@ -394,7 +385,7 @@ test "a hole that can't be cut withholds the whole path" with scenarios {
         "the hole at line 10 is inside the hole at line 5",
       ),
     ] {
-      result = run_command("path - --radius 3", input: draw.file(drawing))
+      result = run_on("path - --radius 3", drawing)
       expect result.exit_code == exit_code and result.stdout == ""
       expect result.stderr.starts_with("cutter: {message}") and result.stderr.lines().size == 1
     }
@@ -403,8 +394,7 @@ test "a hole that can't be cut withholds the whole path" with scenarios {
 
 test "a hole that touches the outside is bad input" with scenarios {
   with_tool(() => {
-    result =
-      run_command("path - --radius 3", input: draw.file("{draw.blank}, hole, 50 10, 60 20, 50 30"))
+    result = run_on("path - --radius 3", "{draw.blank}, hole, 50 10, 60 20, 50 30")
     expect result.exit_code == 2 and result.stdout == ""
     expect result.stderr
       == "cutter: the edge between lines 3 and 4 touches the edge between lines 6 and 7\n"
@@ -413,9 +403,9 @@ test "a hole that touches the outside is bad input" with scenarios {
 
 test "every outline's refusals are given, in the order of the laps" with scenarios {
   holes = "hole, 30 2, 58 2, 58 16, hole, 14 2, 22 2, 22 10, 14 10, hole, 2 2, 4 2, 2 4"
-  input = draw.file("{draw.plate("10 20, 11 19, 12 20")}, {holes}")
+  drawing = "{draw.plate("10 20, 11 19, 12 20")}, {holes}"
   with_tool(() => {
-    result = run_command("path - -r 3", input: input)
+    result = run_on("path - -r 3", drawing)
     expect result.exit_code == 1 and result.stdout == ""
     expect result.stderr.lines().map(line => Text(line.cut_text(" is too").0)) == [
       "cutter: in the hole at line 8, the slot at line 9",
@@ -426,7 +416,7 @@ test "every outline's refusals are given, in the order of the laps" with scenari
 }
 
 test "a comparison covers every lap" with scenarios {
-  input = draw.file("{draw.blank}, hole, 10 10, 25 10, 30 22, 35 10, 50 10, 50 28, 10 28")
+  drawing = "{draw.blank}, hole, 10 10, 25 10, 30 22, 35 10, 50 10, 50 28, 10 28"
   stdout = """
     # radius 2 mm, tolerance 0.001 mm
     path  closest  farthest   length
@@ -436,13 +426,11 @@ test "a comparison covers every lap" with scenarios {
     old: at line 8 (30, 22) it cuts 1.2 mm into the part, at the edge between lines 11 and 12
 
     """
-  with_tool(() => {
-    expect run_command("compare - --radius 2", input: input) == CommandResult { stdout }
-  })
+  expect_output("compare - --radius 2", drawing, stdout)
 }
 
 test "a comparison names a corner for both its spike and its gouge" with scenarios {
-  input = draw.file("0 0, 0 50, 15 50, 70 45, 15 40, 15 15, 85 15, 85 70, 100 70, 100 0")
+  drawing = "0 0, 0 50, 15 50, 70 45, 15 40, 15 15, 85 15, 85 70, 100 70, 100 0"
   stdout = """
     # radius 3 mm, tolerance 0.001 mm
     path  closest  farthest   length
@@ -452,13 +440,11 @@ test "a comparison names a corner for both its spike and its gouge" with scenari
     old: at line 4 (70, 45) it cuts a whole radius or more into the part, at the edge between lines 7 and 8
 
     """
-  with_tool(() => {
-    expect run_command("compare - --radius 3", input: input) == CommandResult { stdout }
-  })
+  expect_output("compare - --radius 3", drawing, stdout)
 }
 
 test "a comparison lists the old path's gouges in a hole that's too small" with scenarios {
-  input = draw.file("hole, 0 0, 20 0, 20 5, 0 5")
+  drawing = "hole, 0 0, 20 0, 20 5, 0 5"
   stdout = """
     # radius 3 mm, tolerance 0.001 mm
     path  closest  farthest  length
@@ -471,9 +457,7 @@ test "a comparison lists the old path's gouges in a hole that's too small" with 
     new: the hole at line 1 is too small for the cutter
 
     """
-  with_tool(() => {
-    expect run_command("compare - --radius 3", input: input) == CommandResult { stdout }
-  })
+  expect_output("compare - --radius 3", drawing, stdout)
 }
 
 test "a survey prints a row for each shape, and then the totals" with scenarios {
@@ -497,29 +481,19 @@ test "a survey prints a row for each shape, and then the totals" with scenarios 
 }
 
 test "with a lead, the cutter goes down to the left of the outside's start" with scenarios {
-  input = draw.file(draw.blank)
   stdout = """
     # radius 3 mm, tolerance 0.001 mm
     line -8 0 -3 0
-    line -3 0 -3 40
-    arc -3 40 0 43 0 40
-    line 0 43 60 43
-    arc 60 43 63 40 60 40
-    line 63 40 63 0
-    arc 63 0 60 -3 60 0
-    line 60 -3 0 -3
-    arc 0 -3 -3 0 0 0
+    {blank_lap}
     line -3 0 -8 0
 
     """
-  with_tool(() => {
-    expect run_command("path - --radius 3 --lead 5", input: input) == CommandResult { stdout }
-  })
+  expect_output("path - --radius 3 --lead 5", draw.blank, stdout)
 }
 
 test "a hole's entry is toward its middle, and a lift goes from one entry to the next"
     with scenarios {
-  input = draw.file("{draw.blank}, hole, 10 10, 30 10, 30 30, 10 30")
+  drawing = "{draw.blank}, hole, 10 10, 30 10, 30 30, 10 30"
   stdout = """
     # radius 3 mm, tolerance 0.001 mm
     # hole at line 5
@@ -536,24 +510,15 @@ test "a hole's entry is toward its middle, and a lift goes from one entry to the
     lift 14.4142 14.4142 -5 0
     # outside
     line -5 0 -3 0
-    line -3 0 -3 40
-    arc -3 40 0 43 0 40
-    line 0 43 60 43
-    arc 60 43 63 40 60 40
-    line 63 40 63 0
-    arc 63 0 60 -3 60 0
-    line 60 -3 0 -3
-    arc 0 -3 -3 0 0 0
+    {blank_lap}
     line -3 0 -5 0
 
     """
-  with_tool(() => {
-    expect run_command("path - --radius 3 --lead 2", input: input) == CommandResult { stdout }
-  })
+  expect_output("path - --radius 3 --lead 2", drawing, stdout)
 }
 
 test "an entry is never past its hole's middle" with scenarios {
-  input = draw.file("hole, 0 0, 44 0, 44 20, 30 34, 0 34, hole, 50 0, 58 0, 58 6, 50 6")
+  drawing = "hole, 0 0, 44 0, 44 20, 30 34, 0 34, hole, 50 0, 58 0, 58 6, 50 6"
   stdout = """
     # radius 2 mm, tolerance 0.001 mm
     # hole at line 1
@@ -583,13 +548,11 @@ test "an entry is never past its hole's middle" with scenarios {
     line 52 2 54 3
 
     """
-  with_tool(() => {
-    expect run_command("path - --radius 2 --lead 5", input: input) == CommandResult { stdout }
-  })
+  expect_output("path - --radius 2 --lead 5", drawing, stdout)
 }
 
 test "a lap that starts at its entry gets no extra moves" with scenarios {
-  input = draw.file("hole, 50 20, 56 20, 56 26, 50 26, hole, 10 10, 30 10, 30 16, 10 16")
+  drawing = "hole, 50 20, 56 20, 56 26, 50 26, hole, 10 10, 30 10, 30 16, 10 16"
   stdout = """
     # radius 3 mm, tolerance 0.001 mm
     # hole at line 1
@@ -612,13 +575,11 @@ test "a lap that starts at its entry gets no extra moves" with scenarios {
     line 13 13 14.5 13
 
     """
-  with_tool(() => {
-    expect run_command("path - --radius 3 --lead 1.5", input: input) == CommandResult { stdout }
-  })
+  expect_output("path - --radius 3 --lead 1.5", drawing, stdout)
 }
 
 test "a lead of 0 is no lead" with scenarios {
-  input = draw.file("hole, 10 10, 30 10, 30 30, 10 30")
+  drawing = "hole, 10 10, 30 10, 30 30, 10 30"
   stdout = """
     # radius 3 mm, tolerance 0.001 mm
     # hole at line 1
@@ -632,15 +593,12 @@ test "a lead of 0 is no lead" with scenarios {
     line 13 27 13 13
 
     """
-  with_tool(() => {
-    expect run_command("path - --radius 3 --lead 0", input: input) == CommandResult { stdout }
-  })
+  expect_output("path - --radius 3 --lead 0", drawing, stdout)
 }
 
 test "a lead is from 0 to 100 mm, and only for a path" with scenarios {
   with_tool(() => {
-    expect run_command("path - --radius 3 --lead 100", input: draw.file(draw.blank)).stdout
-      .contains("line -103 0")
+    expect run_on("path - --radius 3 --lead 100", draw.blank).stdout.contains("line -103 0")
     for command in [
       "path - --radius 3 --lead 100.5",
       "path - --radius 3 --lead 100.00001",
@@ -653,14 +611,14 @@ test "a lead is from 0 to 100 mm, and only for a path" with scenarios {
       "survey --radius 3 --lead 2",
       "outline star 1 --lead 2",
     ] {
-      result = run_command(command, input: draw.file(draw.blank))
+      result = run_on(command, draw.blank)
       expect result.exit_code == 2 and result.stdout == "" and result.stderr.contains("--lead")
     }
   })
 }
 
 test "a hole whose middle is in the metal is cut with a shorter lead" with scenarios {
-  input = draw.file("hole, 0 0, 40 0, 40 10, 10 10, 10 40, 0 40")
+  drawing = "hole, 0 0, 40 0, 40 10, 10 10, 10 40, 0 40"
   stdout = """
     # radius 3 mm, tolerance 0.001 mm
     # hole at line 1
@@ -680,13 +638,11 @@ test "a hole whose middle is in the metal is cut with a shorter lead" with scena
     line 3 3 5.4396 5.4396
 
     """
-  with_tool(() => {
-    expect run_command("path - --radius 3 --lead 20", input: input) == CommandResult { stdout }
-  })
+  expect_output("path - --radius 3 --lead 20", drawing, stdout)
 }
 
 test "a window whose middle is on a wall gets a lead that halves its lap's corner" with scenarios {
-  input = draw.file("hole, 0 0, 40 0, 40 30")
+  drawing = "hole, 0 0, 40 0, 40 30"
   stdout = """
     # radius 3 mm, tolerance 0.001 mm
     # hole at line 1
@@ -700,13 +656,11 @@ test "a window whose middle is on a wall gets a lead that halves its lap's corne
     line 8.9998 2.9999 11.3715 3.7905
 
     """
-  with_tool(() => {
-    expect run_command("path - --radius 3 --lead 2.5", input: input) == CommandResult { stdout }
-  })
+  expect_output("path - --radius 3 --lead 2.5", drawing, stdout)
 }
 
 test "and so does one whose entry would only just clear a wall" with scenarios {
-  input = draw.file("hole, 0 30, 0 42, 42 42, 42 0, 30 0, 30 30")
+  drawing = "hole, 0 30, 0 42, 42 42, 42 0, 30 0, 30 30"
   stdout = """
     # radius 3 mm, tolerance 0.001 mm
     # hole at line 1
@@ -726,13 +680,11 @@ test "and so does one whose entry would only just clear a wall" with scenarios {
     line 3 33 4.4142 34.4142
 
     """
-  with_tool(() => {
-    expect run_command("path - --radius 3 --lead 2", input: input) == CommandResult { stdout }
-  })
+  expect_output("path - --radius 3 --lead 2", drawing, stdout)
 }
 
 test "a lap with no room for its entry says that the cutter goes down close" with scenarios {
-  input = draw.file("{draw.blank}, hole, 10 10, 30 10, 30 16.1, 10 16.1")
+  drawing = "{draw.blank}, hole, 10 10, 30 10, 30 16.1, 10 16.1"
   stdout = """
     # radius 3 mm, tolerance 0.001 mm
     # hole at line 5
@@ -750,42 +702,23 @@ test "a lap with no room for its entry says that the cutter goes down close" wit
     lift 14.9999 13.0143 -5 0
     # outside
     line -5 0 -3 0
-    line -3 0 -3 40
-    arc -3 40 0 43 0 40
-    line 0 43 60 43
-    arc 60 43 63 40 60 40
-    line 63 40 63 0
-    arc 63 0 60 -3 60 0
-    line 60 -3 0 -3
-    arc 0 -3 -3 0 0 0
+    {blank_lap}
     line -3 0 -5 0
 
     """
-  with_tool(() => {
-    expect run_command("path - --radius 3 --lead 2", input: input) == CommandResult { stdout }
-  })
+  expect_output("path - --radius 3 --lead 2", drawing, stdout)
 }
 
 test "a lead of 0.05 mm is still added to the outside's lap, below the comment" with scenarios {
-  input = draw.file(draw.blank)
   stdout = """
     # radius 3 mm, tolerance 0.001 mm
     # the cutter goes down close to the wall
     line -3.05 0 -3 0
-    line -3 0 -3 40
-    arc -3 40 0 43 0 40
-    line 0 43 60 43
-    arc 60 43 63 40 60 40
-    line 63 40 63 0
-    arc 63 0 60 -3 60 0
-    line 60 -3 0 -3
-    arc 0 -3 -3 0 0 0
+    {blank_lap}
     line -3 0 -3.05 0
 
     """
-  with_tool(() => {
-    expect run_command("path - --radius 3 --lead 0.05", input: input) == CommandResult { stdout }
-  })
+  expect_output("path - --radius 3 --lead 0.05", draw.blank, stdout)
 }
 
 test "the outside's lap says so too, with any lead that's under 0.1 mm" with scenarios {
@@ -796,19 +729,17 @@ test "the outside's lap says so too, with any lead that's under 0.1 mm" with sce
       ("0.098", "# the cutter goes down close to the wall"),
       ("0.1", "line -3.1 0 -3 0"),
     ] {
-      expect run_command("path - -r 3 --lead {lead}", input: draw.file(draw.blank)).stdout
-          .lines()[1]
-        == first_line
+      expect run_on("path - -r 3 --lead {lead}", draw.blank).stdout.lines()[1] == first_line
     }
   })
 }
 
 test "a slot that a ledge narrows is refused in a hole as on the outside" with scenarios {
   slot = "20 20, 20 10, 25.83 10, 25.83 10.75, 25.62 10.96, 26.1 10.96, 26.07 20"
-  in_hole = draw.file("hole, 0 40, 0 20, {slot}, 60 20, 60 40")
+  in_hole = "hole, 0 40, 0 20, {slot}, 60 20, 60 40"
   with_tool(() => {
-    for input in [draw.file(draw.plate(slot)), in_hole] {
-      result = run_command("path - --radius 3", input: input)
+    for drawing in [draw.plate(slot), in_hole] {
+      result = run_on("path - --radius 3", drawing)
       expect result.exit_code == 1 and result.stdout == ""
       expect result.stderr.ends_with("; its walls are 5.62 mm apart\n")
     }
@@ -817,24 +748,20 @@ test "a slot that a ledge narrows is refused in a hole as on the outside" with s
 
 test "a round cutout that the cutter fits is cut, though its lips are closer than that"
     with scenarios {
-  on_plate = draw.file(
-    draw.plate(
-      "27.0239 20, 27.0667 19.785, 27.7549 18.7549, 28.785 18.0667, 30 17.825, 31.215 18.0667, "
-        + "32.2451 18.7549, 32.9333 19.785, 32.9761 20"
-    )
+  on_plate = draw.plate(
+    "27.0239 20, 27.0667 19.785, 27.7549 18.7549, 28.785 18.0667, 30 17.825, 31.215 18.0667, "
+      + "32.2451 18.7549, 32.9333 19.785, 32.9761 20"
   )
-  in_hole = draw.file(
-    "hole, 0 40, 0 20, 27.0179 20, 27.1854 19.375, 28.375 18.1854, 30 17.75, "
-      + "31.625 18.1854, 32.8146 19.375, 32.9821 20, 60 20, 60 40"
-  )
+  in_hole = "hole, 0 40, 0 20, 27.0179 20, 27.1854 19.375, 28.375 18.1854, 30 17.75, "
+    + "31.625 18.1854, 32.8146 19.375, 32.9821 20, 60 20, 60 40"
   with_tool(() => {
-    expect run_command("path - --radius 3", input: on_plate).stdout.contains("# 0.0588 mm is left")
-    for (input, rows) in [
+    expect run_on("path - --radius 3", on_plate).stdout.contains("# 0.0588 mm is left")
+    for (drawing, rows) in [
       (on_plate, "old     3.000     4.243  187.412\nnew     3.000     3.000  180.672\n"),
       (in_hole, "old     3.000     3.781  139.229\nnew     3.000     3.000  137.877\n"),
     ] {
       stdout = "# radius 3 mm, tolerance 0.001 mm\npath  closest  farthest   length\n{rows}"
-      expect run_command("compare - --radius 3", input: input) == CommandResult { stdout }
+      expect run_on("compare - --radius 3", drawing) == CommandResult { stdout }
     }
   })
 }
@@ -844,17 +771,15 @@ test "a circle of 720 corners that's written to two decimals is cut, and so is s
   circle = draw.through_rounded(draw.circle(720, 5), 2)
   with_tool(() => {
     for drawing in [circle, "hole, {circle}"] {
-      result = run_command("path - --radius 3", input: draw.file(drawing))
+      result = run_on("path - --radius 3", drawing)
       expect result.exit_code == 0 and result.stderr == ""
     }
   })
 }
 
 test "a notch is only refused if it leaves more than 0.02 mm" with scenarios {
-  (slight, deeper) = (
-    draw.file(draw.plate("29.95 20, 30 19.985, 30.05 20")),
-    draw.file(draw.plate("29.95 20, 30 19.975, 30.05 20")),
-  )
+  (slight, deeper) =
+    (draw.plate("29.95 20, 30 19.985, 30.05 20"), draw.plate("29.95 20, 30 19.975, 30.05 20"))
   stdout = """
     # radius 2.5 mm, tolerance 0.001 mm
     path  closest  farthest   length
@@ -863,11 +788,11 @@ test "a notch is only refused if it leaves more than 0.02 mm" with scenarios {
 
     """
   with_tool(() => {
-    expect run_command("compare - --radius 2.5", input: slight) == CommandResult { stdout }
-    expect run_command("path - --radius 2.5", input: slight).stdout.lines()[1]
+    expect run_on("compare - --radius 2.5", slight) == CommandResult { stdout }
+    expect run_on("path - --radius 2.5", slight).stdout.lines()[1]
       == "# 0.0145 mm is left in the inside corner at line 4 (30, 19.985)"
 
-    result = run_command("path - --radius 3", input: deeper)
+    result = run_on("path - --radius 3", deeper)
     expect result.exit_code == 1 and result.stdout == ""
     expect result.stderr.contains("the notch between lines 3 and 5 is too narrow")
   })
