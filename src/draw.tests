@@ -2,12 +2,14 @@
 //
 // A *drawing* is a file that's written on one line, with a comma between its lines, as in
 // "hole, 0 0, 9 0, 0 9". Drawings, and lists of corners, are in millimeters.
-import math { tau }
+import math { pi, tau }
 import random { Rng }
 import vectors { vec2 }
 import ./grid { Vector }
 import ./outline { Outline }
 import ./workpiece { Workpiece }
+
+// --- Drawings ---
 
 // A plain rectangle, on lines 1 to 4, with room for holes.
 pub const blank = "0 0, 0 40, 60 40, 60 0"
@@ -27,6 +29,8 @@ pub fn outline_in(text: Str) -> Outline {
   [only] = Workpiece.parse(text).outlines else panic("the file has one outline")
   only
 }
+
+// --- Corners ---
 
 // The drawing with these corners.
 pub fn through(corners: [Vector]) -> Text {
@@ -71,6 +75,8 @@ pub fn arc(center: Vector, radius: F64, start: F64, sweep: F64, edges: Size) -> 
 pub fn alone(only: Outline) -> Workpiece {
   Workpiece.of([only]) catch _ { panic("one outline can't clash with another") }
 }
+
+// --- Awkward outlines ---
 
 // A tangled outline whose corners are whole multiples of `cell`, so that it's full of ties: edges
 // that are parallel, and gaps that are exactly as wide as each other.
@@ -133,4 +139,58 @@ pub fn redrawn(corners: [Vector], edit rng: Rng) -> Text {
   (angle, flip) = (tau * rng.float(), if rng.chance(0.5) { -1.0 } else { 1.0 })
   shift = vec2(rng.float(), rng.float()) * 1_000
   through(turned(placed.map(point => vec2(point.x * flip, point.y)), angle).map(at => at + shift))
+}
+
+// --- Slots ---
+
+// A quarter circle that's drawn as some number of edges. One edge makes a chamfer, and a size of 0
+// a sharp corner. It begins at the origin, heading along x, and bends toward y.
+pub fn quarter(size: F64, edit rng: Rng) -> List<Vector> {
+  edges = rng.choice([1, 2, 3, 4, 8, 16, 100]) else panic("there are counts")
+  arc(vec2(0.0, 0.0), 1, 0, pi / 2, edges).map(corner => vec2(corner.y, 1 - corner.x) * size)
+}
+
+// An upright wall at x = 0, from a floor at y = 0 on its left to the plate's top on its right.
+pub fn upright_wall(edit rng: Rng) -> List<Vector> {
+  foot = if rng.chance(0.3) { 0.0 } else { 0.2 + 2.1 * rng.float() }
+  lip = if rng.chance(0.3) { 0.0 } else { 0.2 + 2.8 * rng.float() }
+  top = foot + 0.5 + 4 * rng.float().powi(2)
+  quarter(foot, edit rng).map(point => point - vec2(foot, 0.0))
+    + quarter(lip, edit rng).map(point => vec2(point.y, top + point.x))
+    + [vec2(12.0, top + lip)]
+}
+
+// A chamfer, a quarter of an ellipse, or a few edges of any length that get steadily steeper. It
+// runs from a floor at y = 0 to the wall's bottom at (0, height).
+pub fn any_foot(height: F64, edit rng: Rng) -> List<Vector> {
+  var corners: List<Vector> = [vec2(0.0, 0.0)]
+  if rng.chance(0.6) {
+    corners = quarter(1, edit rng)
+  } else {
+    for angle in List.filled_by(rng.between(2, 5), _ => 0.35 + 1.2 * rng.float()).sorted() {
+      edge = polar(0.2 + rng.float(), angle)
+      corners.push(corners[corners.size - 1] + edge)
+    }
+  }
+
+  end = corners[corners.size - 1]
+  run = min(height * (0.02 + rng.float().powi(2)), 2.4)
+  corners.map(corner => vec2(run * (corner.x / end.x - 1), height * corner.y / end.y))
+}
+
+// An upright wall at x = 0, as for `upright_wall`, whose foot may be as tall as the cutter's
+// radius.
+pub fn wall_on_any_foot(edit rng: Rng) -> List<Vector> {
+  height =
+    rng.choice([0.0, 3.0, 3 - rng.float(), 3 - 2.5 * rng.float()]) else panic("there are heights")
+  top = height + 0.5 + 8 * rng.float().powi(2)
+  any_foot(height, edit rng) + [vec2(0.0, top), vec2(12.0, top)]
+}
+
+// The top of a plate, with a slot between two walls. The floor climbs by `rise` to the right.
+pub fn slot_between(left: [Vector], right: [Vector], width: F64, rise: F64 = 0) -> Text {
+  var corners = left.reversed().map(point => vec2(27 - point.x, 15 + point.y))
+    + right.map(point => vec2(27 + width + point.x, 15 + rise + point.y))
+  corners.dedup()
+  through(corners)
 }

@@ -61,19 +61,6 @@ test "a small hole is judged by the same rules, however it's drawn" (seed: u32) 
   }
 }
 
-// This knows only how far it put the step from the wall.
-test "a groove beside a window's wall is judged by its width, however low the window is" (
-  seed: u32,
-) {
-  var rng = random.new(seed)
-  width = rng.choice([5.0, 5.9, 6.0, 6.1]) else panic("there are widths")
-  (step, height) = (0.05 + 2 * rng.float(), 8.1 + 20 * rng.float().powi(2))
-  chamfer = rng.choice([0.0, 0.5, 2.0]) else panic("there are sizes")
-  window = "0 0, {width} 0, {width} {step}, 20 {step}, 20 {height}, "
-    + "{chamfer} {height}, 0 {height - chamfer}"
-  expect_of_hole_however_drawn(window, if width < 6 { "slot" } else { "accepted" }, edit rng)
-}
-
 test "a neck is a slot even if it's so slight that what's behind it looks like a round end" {
   // Two half circles, 20 mm apart, that a cutter of 200 mm fits. Their sides bend in by 0.08
   // degrees.

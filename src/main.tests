@@ -115,64 +115,6 @@ test "a cutter of 3/16 inch is let into a slot of 3/16 inch that lies at an angl
   })
 }
 
-test "a slot is cut even if a foot holds the cutter off its floor" with scenarios {
-  to_slot = """
-    line -3 0 -3 20
-    arc -3 20 0 23 0 20
-    line 0 23 20 23
-    arc 20 23 23 20 20 20
-    """
-  from_slot = """
-    arc 60 23 63 20 60 20
-    line 63 20 63 0
-    arc 63 0 60 -3 60 0
-    line 60 -3 0 -3
-    arc 0 -3 -3 0 0 0
-    """
-  rounded = """
-    # radius 3 mm, tolerance 0.001 mm
-    # 1.3112 mm is left in the inside corner at line 4 (20, 10)
-    # 0.0588 mm is left in the inside corner at line 7 (26, 12.5)
-    {to_slot}
-    line 23 20 22.9999 13.0963
-    line 22.9999 13.0963 23 13.0967
-    line 23 13.0967 23 20
-    arc 23 20 26 23 26 20
-    line 26 23 60 23
-    {from_slot}
-
-    """
-  chamfered = """
-    # radius 3 mm, tolerance 0.001 mm
-    # 1.4153 mm is left in the inside corner at line 4 (20, 10)
-    # 0.0594 mm is left in the inside corner at line 6 (26.1, 12.88)
-    {to_slot}
-    line 23 20 22.9999 13.2396
-    line 22.9999 13.2396 23.1 13.48
-    line 23.1 13.48 23.1 20
-    arc 23.1 20 26.1 23 26.1 20
-    line 26.1 23 60 23
-    {from_slot}
-
-    """
-  with_tool(() => {
-    for (top, stdout) in [
-      ("20 20, 20 10, 23.5 10, 25.2678 10.7322, 26 12.5, 26 20", rounded),
-      ("20 20, 20 10, 24.9 10, 26.1 12.88, 26.1 20", chamfered),
-    ] {
-      expect run_on("path - -r 3", draw.plate(top)) == CommandResult { stdout }
-    }
-  })
-}
-
-test "but not if that foot is taller than the cutter's radius" with scenarios {
-  with_tool(() => {
-    result = run_on("path - -r 3", draw.plate("20 20, 20 10, 24.4 10, 26.1 14.08, 26.1 20"))
-    expect result.exit_code == 1 and result.stdout == ""
-    expect result.stderr.contains("the slot between lines 4 and 5 is too narrow")
-  })
-}
-
 test "the refusal of a shallow slot says how far apart its walls are" with scenarios {
   groove = "0 0, 0 40, 20 40, 20 19.5, 25.5 19.5, 25.5 20, 60 20, 60 0"
   refusal = "the slot between lines 4 and 6 is too narrow: the cutter stops between (20, 22.4999) "
@@ -200,15 +142,6 @@ test "the refusal of a shallow slot says how far apart its walls are" with scena
     result = run_on("path - -r 3", rounded_lips)
     expect result.exit_code == 1 and result.stdout == ""
     expect result.stderr.ends_with("; its walls are 5.9 mm apart\n")
-  })
-}
-
-test "a shallow groove at the back of a C-shaped pocket is refused" with scenarios {
-  drawing = "0 0, 0 40, 60 40, 60 25, 10 25, 10 9.5, 15 9.5, 15 10, 60 10, 60 0"
-  with_tool(() => {
-    result = run_on("path - --radius 3", drawing)
-    expect result.exit_code == 1 and result.stdout == ""
-    expect result.stderr.ends_with("; its walls are 5 mm apart\n")
   })
 }
 

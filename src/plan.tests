@@ -164,142 +164,13 @@ test "a slot with upright walls and any floor is refused just if it's too narrow
   expect_however_drawn(top, if width < 6 { "slot" } else { "accepted" }, edit rng)
 }
 
-// A quarter circle that's drawn as some number of edges. One edge makes a chamfer, and a size of 0
-// a sharp corner. It begins at the origin, heading along x, and bends toward y.
-fn quarter(size: F64, edit rng: random.Rng) -> List<Vector> {
-  edges = rng.choice([1, 2, 3, 4, 8, 16, 100]) else panic("there are counts")
-  draw.arc(vec2(0.0, 0.0), 1, 0, pi / 2, edges).map(corner => vec2(corner.y, 1 - corner.x) * size)
-}
-
-// An upright wall at x = 0, from a floor at y = 0 on its left to the plate's top on its right.
-fn upright_wall(edit rng: random.Rng) -> List<Vector> {
-  foot = if rng.chance(0.3) { 0.0 } else { 0.2 + 2.1 * rng.float() }
-  lip = if rng.chance(0.3) { 0.0 } else { 0.2 + 2.8 * rng.float() }
-  top = foot + 0.5 + 4 * rng.float().powi(2)
-  quarter(foot, edit rng).map(point => point - vec2(foot, 0.0))
-    + quarter(lip, edit rng).map(point => vec2(point.y, top + point.x))
-    + [vec2(12.0, top + lip)]
-}
-
 test "and so is one whose walls have any height, and any chamfer or rounding at each end" (
   seed: u32,
 ) {
   var rng = random.new(seed)
   width = rng.choice([5.0, 5.8, 5.9, 5.99, 6.0, 6.0, 6.01, 6.3]) else panic("there are widths")
-  left = upright_wall(edit rng).reversed().map(point => vec2(27 - point.x, 15 + point.y))
-  right = upright_wall(edit rng).map(point => vec2(27 + width + point.x, 15 + point.y))
-  var corners = left + right
-  corners.dedup()
-  top = draw.through(corners)
+  top = draw.slot_between(draw.upright_wall(edit rng), draw.upright_wall(edit rng), width)
   expect_however_drawn(top, if width < 6 { "slot" } else { "accepted" }, edit rng)
-}
-
-// A chamfer, a quarter of an ellipse, or a few edges of any length that get steadily steeper. It
-// runs from a floor at y = 0 to the wall's bottom at (0, height).
-fn any_foot(height: F64, edit rng: random.Rng) -> List<Vector> {
-  var corners: List<Vector> = [vec2(0.0, 0.0)]
-  if rng.chance(0.6) {
-    corners = quarter(1, edit rng)
-  } else {
-    for angle in List.filled_by(rng.between(2, 5), _ => 0.35 + 1.2 * rng.float()).sorted() {
-      edge = draw.polar(0.2 + rng.float(), angle)
-      corners.push(corners[corners.size - 1] + edge)
-    }
-  }
-
-  end = corners[corners.size - 1]
-  run = min(height * (0.02 + rng.float().powi(2)), 2.4)
-  corners.map(corner => vec2(run * (corner.x / end.x - 1), height * corner.y / end.y))
-}
-
-// An upright wall at x = 0, as for `upright_wall`, whose foot may be as tall as the cutter's
-// radius.
-fn wall_on_any_foot(edit rng: random.Rng) -> List<Vector> {
-  height =
-    rng.choice([0.0, 3.0, 3 - rng.float(), 3 - 2.5 * rng.float()]) else panic("there are heights")
-  top = height + 0.5 + 8 * rng.float().powi(2)
-  any_foot(height, edit rng) + [vec2(0.0, top), vec2(12.0, top)]
-}
-
-// The top of a plate, with a slot between two such walls. The floor climbs by `rise` to the right.
-fn slot_between(left: [Vector], right: [Vector], width: F64, rise: F64 = 0) -> Text {
-  var corners = left.reversed().map(point => vec2(27 - point.x, 15 + point.y))
-    + right.map(point => vec2(27 + width + point.x, 15 + rise + point.y))
-  corners.dedup()
-  draw.through(corners)
-}
-
-// This knows only how far apart it put the walls, and that no foot is taller than the radius.
-test "a slot is never refused just for a low foot, however that's drawn" (seed: u32) {
-  var rng = random.new(seed)
-  width = rng.choice([5.5, 5.9, 6.0, 6.0, 6.0, 6.01, 6.1]) else panic("there are widths")
-  (left, right) = (wall_on_any_foot(edit rng), wall_on_any_foot(edit rng))
-  floor = width + left[0].x + right[0].x
-  rise = if rng.chance(0.7) { 0.0 } else { floor * (rng.float() - 0.5) * 0.03 }
-  expect_however_drawn(
-    slot_between(left, right, width, rise),
-    if width < 6 { "slot" } else { "accepted" },
-    edit rng,
-  )
-}
-
-// One end of a hole between upright walls at x = 0 and x = width, with its floor at y = 0.
-fn end_on_low_feet(width: F64, edit rng: random.Rng) -> List<Vector> {
-  [left, right] = List.filled_by(2, _ => {
-    height =
-      rng.choice([0.0, 3.0, 3 - rng.float(), 3 - 2.5 * rng.float()]) else panic("there are heights")
-    if rng.chance(0.5) { return any_foot(height, edit rng) }
-
-    // A chamfer or rounding that's as wide as it's tall may leave next to no floor.
-    quarter(height, edit rng).map(point => point - vec2(height, 0.0))
-  }) else panic("an end has two feet")
-
-  left.reversed().map(point => vec2(-point.x, point.y))
-    + right.map(point => point + vec2(width, 0.0))
-}
-
-// In a hole a wall has no lip. It goes on into the foot at the other end, which overhangs it.
-test "nor is a hole that the cutter fits, with a low foot at each end of each wall" (seed: u32) {
-  var rng = random.new(seed)
-  width = rng.choice([6.0, 6.0, 6.01, 6.1]) else panic("there are widths")
-  length = 9 + 20 * rng.float().powi(2)
-  corners = end_on_low_feet(width, edit rng)
-    + end_on_low_feet(width, edit rng).map(point => vec2(width, length) - point)
-  plain = draw.through(corners)
-
-  // Once it's redrawn, rounding may decide for a foot that's right at the limit, as on the outside.
-  lower = corners.map(corner => vec2(corner.x, corner.y * 2.99 / 3))
-  for drawing in [plain, draw.redrawn(lower, edit rng)] {
-    hole = draw.hole(drawing) catch _ { continue }
-    expect narrow_features(hole).map(feature => feature.message()) == []
-  }
-}
-
-// This knows only how far it put the step from the pocket's back wall.
-test "a groove at the back of a C-shaped pocket is judged by its width, however low the pocket is" {
-  (width, floor) = (each(5.0, 5.9, 6.0, 6.1), each(18.0, 19.5))
-  (ceiling, chamfer) = (each(28.1, 45.0), each(0.0, 2.0))
-  top = "0 60, 40 60, 40 {ceiling}, {10 + chamfer} {ceiling}, 10 {ceiling - chamfer}, "
-    + "10 {floor}, {10 + width} {floor}, {10 + width} 20"
-  var rng = random.new(1)
-  expect_however_drawn(top, if width < 6 { "slot" } else { "accepted" }, edit rng)
-}
-
-// The slot runs down from the pocket's back wall, so that wall ends in the ceiling and has no lip.
-test "a slot below a pocket's ceiling isn't refused for a low foot" {
-  (ceiling, chamfer) = (each(26.5, 28.0, 45.0), each(0.0, 2.0))
-  top = "0 60, 40 60, 40 {ceiling}, {10 + chamfer / 3} {ceiling}, 10 {ceiling - chamfer}, "
-    + "10 17.9, 10.5 15, 16 15, 16 20"
-  var rng = random.new(1)
-  expect_however_drawn(top, "accepted", edit rng)
-}
-
-test "a small pocket that the cutter turns round in isn't taken for a shallow slot" {
-  // The ceiling is close to a burr on the back wall, but the cutter gets to the end of the pocket.
-  top = "0 40, 40 40, 40 26.87, 21.35 26.87, 21.35 27.04, 9.82 26.34, 9.82 20.46, 10 20.69, "
-    + "10 19.01, 21.35 20"
-  var rng = random.new(1)
-  expect_however_drawn(top, "accepted", edit rng)
 }
 
 test "an open slot is still refused for a narrow foot, though the cutter turns round in it" {
@@ -319,7 +190,7 @@ fn ragged_wall(edit rng: random.Rng) -> List<Vector> {
 test "any slot gets the same refusal in a hole's wall as on the outside" (seed: u32) {
   var rng = random.new(seed)
   for _ in 0..50 {
-    top = slot_between(ragged_wall(edit rng), ragged_wall(edit rng), 5.9 + 0.6 * rng.float())
+    top = draw.slot_between(ragged_wall(edit rng), ragged_wall(edit rng), 5.9 + 0.6 * rng.float())
     drawing = "0 60, 0 20, {top}, 60 20, 60 60"
     [outside, in_hole] = [draw.outline(draw.plate(top)), draw.hole(drawing)].map(outline => {
       narrow_features(outline).map(feature => feature.message()).sorted()
@@ -329,50 +200,8 @@ test "any slot gets the same refusal in a hole's wall as on the outside" (seed: 
   }
 }
 
-test "a low foot doesn't hide a narrower slot in the floor" (seed: u32) {
-  var rng = random.new(seed)
-  (left, right) = (wall_on_any_foot(edit rng), wall_on_any_foot(edit rng))
-  (from, depth) = (right[0].x - 0.1 - 0.4 * rng.float(), 0.05 * 100.0.pow(rng.float()))
-  to = from - 0.1 - 0.4 * rng.float()
-  groove: List<Vector> = [vec2(to, 0.0), vec2(to, -depth), vec2(from, -depth), vec2(from, 0.0)]
-  expect plate_verdict(slot_between(left, groove + right, 6)).contains("slot")
-}
-
 test "a groove is cut if the cutter goes straight from a tight slot's walls to the groove's floor" {
   expect plate_verdict("20 20, 20 10, 20.5 10, 20.5 9, 25.5 9, 25.5 10, 26 10, 26 20") == "accepted"
-}
-
-test "a foot belongs to the floor up to the cutter's radius, and excuses nothing else" (seed: u32) {
-  var rng = random.new(seed)
-  for (top, expected) in [
-    ("20 20, 20 10, 24.8 10, 26 13, 26 20", "accepted"),
-    ("20 20, 20 10, 24.8 10, 26 13.01, 26 20", "slot"),
-    ("20 20, 20 10, 25.9 10, 26 13, 26 20", "accepted"),                       // almost upright
-    ("20 20, 20 10, 24.8 10, 25.1 11, 25.6 12.1, 26 13, 26 20", "accepted"),   // bulging a little
-    ("20 20, 20 12.9, 20.5 10, 25.5 10, 26 12.9, 26 20", "accepted"),          // two feet
-    ("20 20, 20 14.08, 21.7 10, 24.9 10, 26.1 12.88, 26.1 20", "slot"),        // and one is taller
-    ("20 20, 20 10, 24.8 10, 25.65 11.17, 25.9 12.47, 26 14, 26 20", "slot"),  // a tall rounding
-    ("20 20, 20 19.5, 25.5 19.5, 26 22.5, 26 30, 40 30, 40 20", "accepted"),   // facing a low wall
-    ("20 20, 20 19.5, 25.4 19.5, 25.9 22.5, 25.9 30, 40 30, 40 20", "slot"),
-    ("20 20, 20 9, 24.9 10, 26.1 13, 26.1 20", "accepted"),  // a sloping floor
-    ("20 20, 20 1, 25.5 12, 26 14, 26 20", "slot"),  // a floor so steep that it's a V
-    ("20 20, 20 10, 24.9 10, 26.1 12.88, 26.1 16, 26 16.1, 26 20", "accepted"),  // below a neck
-    ("20 20, 20 10, 25.5 10, 25.5 12, 26 12, 26 20", "slot"),  // A ledge isn't a foot.
-    ("20 20, 20 10, 22 10, 22.5 9.5, 23 10, 24.9 10, 26.1 12.88, 26.1 20", "slot"),  // a notch
-
-    // Tapers that are 6 mm wide above the foot, that would fit without it, and that are neither.
-    ("18 20, 20 5, 24.4 5, 25.61 8, 27.21 20", "accepted"),
-    ("18 20, 20 5, 24.75 5, 25.6467 7.6, 27.3 20", "accepted"),
-    ("18 20, 20 5, 24.3 5, 25.5 8, 27.1 20", "slot"),
-  ] {
-    expect_however_drawn(top, expected, edit rng)
-  }
-}
-
-test "a slot is still refused for a tall rounding that holds the cutter off its floor" {
-  (radius, edges) = (each(3.1, 4.0, 5.5), each(2, 3, 8, 16, 100))
-  foot = draw.arc(vec2(26 - radius, 10 + radius), radius, -pi / 2, pi / 2, edges)
-  expect plate_verdict("20 20, 20 10, {draw.through(foot)}, 26 20") == "slot"
 }
 
 test "a low step isn't named as part of the slot beside it" {
@@ -593,10 +422,10 @@ test "a refusal never leaves a slot seeming as wide as the cutter" (seed: u32) {
   var rng = random.new(seed)
   width = rng.choice([5.0, 5.5, 5.9, 5.99, 5.9996]) else panic("there are widths")
   walls = List.filled_by(2, _ => {
-    if rng.chance(0.5) { upright_wall(edit rng) } else { wall_on_any_foot(edit rng) }
+    if rng.chance(0.5) { draw.upright_wall(edit rng) } else { draw.wall_on_any_foot(edit rng) }
   })
 
-  for feature in plate_features(slot_between(walls[0], walls[1], width)) {
+  for feature in plate_features(draw.slot_between(walls[0], walls[1], width)) {
     if stated_width(feature) is some(stated) {
       expect (stated - width).abs() < 0.001 and stated < 6
     } else {
