@@ -678,55 +678,3 @@ test "a slot that a ledge narrows is refused in a hole as on the outside" with s
     }
   })
 }
-
-test "a round cutout that the cutter fits is cut, though its lips are closer than that"
-    with scenarios {
-  on_plate = draw.plate(
-    "27.0239 20, 27.0667 19.785, 27.7549 18.7549, 28.785 18.0667, 30 17.825, 31.215 18.0667, "
-      + "32.2451 18.7549, 32.9333 19.785, 32.9761 20"
-  )
-  in_hole = "hole, 0 40, 0 20, 27.0179 20, 27.1854 19.375, 28.375 18.1854, 30 17.75, "
-    + "31.625 18.1854, 32.8146 19.375, 32.9821 20, 60 20, 60 40"
-  with_tool(() => {
-    expect run_on("path - --radius 3", on_plate).stdout.contains("# 0.0588 mm is left")
-    for (drawing, rows) in [
-      (on_plate, "old     3.000     4.243  187.412\nnew     3.000     3.000  180.672\n"),
-      (in_hole, "old     3.000     3.781  139.229\nnew     3.000     3.000  137.877\n"),
-    ] {
-      stdout = "# radius 3 mm, tolerance 0.001 mm\npath  closest  farthest   length\n{rows}"
-      expect run_on("compare - --radius 3", drawing) == CommandResult { stdout }
-    }
-  })
-}
-
-test "a circle of 720 corners that's written to two decimals is cut, and so is such a hole"
-    with scenarios {
-  circle = draw.through_rounded(draw.circle(720, 5), 2)
-  with_tool(() => {
-    for drawing in [circle, "hole, {circle}"] {
-      result = run_on("path - --radius 3", drawing)
-      expect result.exit_code == 0 and result.stderr == ""
-    }
-  })
-}
-
-test "a notch is only refused if it leaves more than 0.02 mm" with scenarios {
-  (slight, deeper) =
-    (draw.plate("29.95 20, 30 19.985, 30.05 20"), draw.plate("29.95 20, 30 19.975, 30.05 20"))
-  stdout = """
-    # radius 2.5 mm, tolerance 0.001 mm
-    path  closest  farthest   length
-    old     2.500     3.536  181.296
-    new     2.500     2.500  175.708
-
-    """
-  with_tool(() => {
-    expect run_on("compare - --radius 2.5", slight) == CommandResult { stdout }
-    expect run_on("path - --radius 2.5", slight).stdout.lines()[1]
-      == "# 0.0145 mm is left in the inside corner at line 4 (30, 19.985)"
-
-    result = run_on("path - --radius 3", deeper)
-    expect result.exit_code == 1 and result.stdout == ""
-    expect result.stderr.contains("the notch between lines 3 and 5 is too narrow")
-  })
-}

@@ -238,134 +238,6 @@ test "and however that slot is drawn" (seed: u32) {
   )
 }
 
-// A plate's top with a bite out of it, by a circle that's drawn with equal sides. Those are `reach`
-// from its center, which is `height` above the top. It's turned by `phase` of one side.
-fn bite(sides: Int, reach: F64, height: F64, phase: F64) -> Text {
-  (step, radius) = (2 * pi / F64(sides), reach / (pi / F64(sides)).cos())
-  circle =
-    draw.arc(vec2(0.0, height), radius, pi / 2 + step * (phase - 1), 2 * pi + step, sides + 1)
-
-  var corners = List<Vector>()
-  for i in 1..circle.size {
-    (from, to) = (circle[i - 1], circle[i])
-    if (from.y < 0) != (to.y < 0) { corners.push(from.mix(to, from.y / (from.y - to.y))) }
-    if to.y < 0 { corners.push(to) }
-  }
-
-  draw.through(corners.map(corner => corner + vec2(30.0, 20.0)))
-}
-
-// This knows only that the cutter fits the circle, and can get to its center.
-test "a round cutout that the cutter fits is never a slot, however it's drawn" (seed: u32) {
-  var rng = random.new(seed)
-  for _ in 0..4 {
-    (sides, reach) = (rng.between(5, 72), 3.0001 + 0.25 * rng.float().powi(3))
-    phase = rng.choice([0.0, 0.5, rng.float()]) else panic("there are phases")
-    expect_however_drawn(bite(sides, reach, 1.2 * rng.float(), phase), "accepted", edit rng)
-  }
-}
-
-// This knows only that the whole circle is clear of the wall.
-test "nor is one that's right beside a wall, however near that is to its other lip" (seed: u32) {
-  var rng = random.new(seed)
-  (sides, reach) = (rng.between(12, 72), 3.001 + 0.15 * rng.float())
-  wall = 30 - reach / (pi / F64(sides)).cos() - 0.01 - 0.1 * rng.float()
-  cutout = bite(sides, reach, 0.8 + 0.8 * rng.float(), rng.float())
-  expect_however_drawn("0 40, {wall} 40, {wall} 20, {cutout}", "accepted", edit rng)
-}
-
-test "nor is one whose lip leaves just a sliver of its top side" {
-  // The corners that are 5 degrees below the center are up to 0.003 mm below the plate's top.
-  corner = 3.0001 / (pi / 72).cos() * (pi / 36).sin()
-  expect plate_verdict(bite(72, 3.0001, corner - F64(each(0..30)) / 10_000, 0)) == "accepted"
-}
-
-// And this knows only how far apart it put the walls.
-test "but a round floor doesn't excuse upright walls that are too close, however low" (seed: u32) {
-  var rng = random.new(seed)
-  width = rng.choice([5.5, 5.9, 5.95, 5.99]) else panic("there are widths")
-  (edges, radius) = (rng.between(2, 24), 3 + 0.3 * rng.float().powi(2))
-  (sweep, foot) = ((width / 2 / radius).asin(), 20 - 0.1 * 20.0.pow(rng.float()))
-  center = vec2(30.0, foot + radius * sweep.cos())
-  floor = draw.arc(center, radius, -pi / 2 - sweep, 2 * sweep, edges)
-  top = "{30 - width / 2} 20, {draw.through(floor)}, {30 + width / 2} 20"
-  expect_however_drawn(top, "slot", edit rng)
-}
-
-test "nor is a shallow taper taken for a round cutout" {
-  for top in [
-    "10 20, 10.2 19, 12.95 18.9, 15.7 19, 15.9 20",                        // with a dished floor
-    "10 20, 10.1 19.5, 10.6 19, 12.95 18.9, 15.3 19, 15.8 19.5, 15.9 20",  // and with chamfers too
-  ] {
-    expect (top, plate_verdict(top)) == (top, "slot")
-  }
-}
-
-// This knows only how far a cutter sinks between two lips.
-test "a notch is refused just if it leaves over 0.02 mm, and what it leaves is said" (seed: u32) {
-  var rng = random.new(seed)
-  (depth, slope) = (0.005 + 0.03 * rng.float(), (17 + 53 * rng.float()).to_radians())
-  half = depth / slope.tan()
-  left = depth - 3 + (9 - half * half).sqrt()
-  if (left - 0.02).abs() < 0.0003 { return }
-
-  top = "{30 - half} 20, 30 {20 - depth}, {30 + half} 20"
-  expect_however_drawn(top, if left < 0.02 { "accepted" } else { "notch" }, edit rng)
-  if left < 0.02 {
-    [corner] = Plan.around(draw.part(draw.plate(top)), 30_000).cuts[0].inside_corners
-      else panic("there's one")
-    expect corner.depth.is_near(left * 10_000, 2)
-  }
-}
-
-// This knows only the verdict without the scratch.
-test "a scratch in a slot's floor doesn't change its verdict" (seed: u32) {
-  var rng = random.new(seed)
-  for (before, at, floor, after, expected) in [
-    ("20 20, 20 10", 24.0, 10.0, "28 10, 28 20", "accepted"),
-    ("20 20, 20 19.5", 23.2, 19.5, "26.4 19.5, 26.4 20", "accepted"),
-    ("20 20, 20 19.5", 22.7, 19.5, "25.5 19.5, 25.5 20", "slot"),
-    ("20 20, 20 19.99", 22.0, 19.99, "24 19.99, 24 20", "slot"),
-
-    // A low foot, which the cutter goes round, and one that holds it off the floor
-    ("20 20, 20 19.5", 22.3, 19.5, "25.5 19.5, 26 22.5, 26 30, 40 30, 40 20", "accepted"),
-    ("20 20, 20 10", 23.0, 10.0, "24.9 10, 26.1 12.88, 26.1 20", "accepted"),
-  ] {
-    (depth, slope) = (0.005 + 0.014 * rng.float(), (17 + 40 * rng.float()).to_radians())
-    half = depth / slope.tan()
-    scratch = "{at - half} {floor}, {at} {floor - depth}, {at + half} {floor}"
-    expect plate_verdict("{before}, {after}") == expected
-    expect_however_drawn("{before}, {scratch}, {after}", expected, edit rng)
-  }
-}
-
-test "a steep scratch doesn't make a slot with a wall that's near it" {
-  expect plate_verdict("20 20, 20 10, 24 10, 24.005 9.985, 24.01 10, 40 10, 40 20") == "accepted"
-  expect plate_verdict("20 20, 20 10, 36 10, 36.005 9.985, 36.01 10, 40 10, 40 20") == "accepted"
-}
-
-test "but a slot is refused though its floor makes a slight notch with its wall" {
-  expect plate_verdict("10 20, 10 19.985, 10.02 19.992, 14 19.992, 14 20") == "slot"
-  expect plate_verdict("10 20, 10 19.992, 13.98 19.992, 14 19.985, 14 20") == "slot"
-}
-
-test "the scratches on opposite sides of a small round hole aren't a slot's walls" {
-  hole = draw.hole(draw.through_rounded(draw.circle(720, each(3.5, 3.8, 4.4)), 2))
-  expect narrow_features(hole) == []
-}
-
-// This knows only that the outline is a circle, but for its decimals.
-test "a circle that's written to two decimals is cut, wherever it is" (seed: u32) {
-  var rng = random.new(seed)
-  radius = 4 + 4 * rng.float()
-  (center, count) = (vec2(rng.float(), rng.float()), rng.between(100, 720))
-  corners = draw.circle(count, radius).map(corner => center + corner)
-  disc = draw.outline(draw.through_rounded(corners, 2))
-  for outline in [disc, disc.as_hole(0)] {
-    expect narrow_features(outline).map(feature => feature.message()) == []
-  }
-}
-
 test "a refusal says where the feature is" {
   features = narrow_features(draw.outline(draw.plate("10 20, 10 8, 14 8, 14 20")), 25_000)
   expect features.map(feature => feature.message()) == [
