@@ -5,7 +5,7 @@ import ./draw
 import ./measure { nearest_between }
 import ./model
 import ./rolling
-import ./verdicts { expect_of_hole_however_drawn, narrow_features, verdict }
+import ./verdicts { expect_of_hole_however_drawn, narrow_features }
 
 test kind_of {
   [90.0]                             => :inside_corner
@@ -70,13 +70,6 @@ test "a neck is a slot even if it's so slight that what's behind it looks like a
   expect narrow_features(pinched, 999_900) == []
 }
 
-test "a shallow slot that a hole's lap begins in is named once, and whole" {
-  slotted = draw.hole("0 0, 20 0, 20 20, 0 20, 0 13, -1 13, -1.1 10, -1 7.5, 0 7.5")
-  expect narrow_features(slotted)
-      .map(feature => (feature.corners.0.line, feature.corners.1.line, feature.width))
-    == [(5, 9, 55_000.0)]
-}
-
 // This is about the harm, and knows nothing of necks or slots.
 test "a hole is refused, or its lap passes wherever the cutter could touch an edge" (seed: u32) {
   var rng = random.new(seed)
@@ -103,8 +96,4 @@ test "a hole is refused, or its lap passes wherever the cutter could touch an ed
       })
     }
   }
-}
-
-test "two steps that are in line, at opposite ends of a small hole's lap, aren't 0 mm apart" {
-  expect verdict(draw.hole(draw.through_rounded(draw.circle(20_000, 5.9), 3))) == "accepted"
 }

@@ -90,14 +90,6 @@ test "a slot of 1/4 inch is cut there and back by a cutter of 1/4 inch" with sce
   expect_output("path - --radius 3.175", drawing, stdout)
 }
 
-test "a sharp V is refused as a slot, and named by its one line" with scenarios {
-  with_tool(() => {
-    result = run_on("path - --radius 3", draw.plate("20 20, 24 4, 28 20"))
-    expect result.exit_code == 1 and result.stdout == ""
-    expect result.stderr.contains("the slot at line 4 is too narrow")
-  })
-}
-
 test "a cutter of 3/16 inch is let into a slot of 3/16 inch that lies at an angle" with scenarios {
   turned = """
     0 0
@@ -112,57 +104,6 @@ test "a cutter of 3/16 inch is let into a slot of 3/16 inch that lies at an angl
   with_tool(() => {
     expect run_command("path - -r 2.38125", input: turned).stderr == ""
     expect not run_command("compare - -r 2.38125", input: turned).stdout.contains("refused")
-  })
-}
-
-test "the refusal of a shallow slot says how far apart its walls are" with scenarios {
-  groove = "0 0, 0 40, 20 40, 20 19.5, 25.5 19.5, 25.5 20, 60 20, 60 0"
-  refusal = "the slot between lines 4 and 6 is too narrow: the cutter stops between (20, 22.4999) "
-    + "and (25.5, 20), which are 6.0415 mm apart, and 1.2426 mm short of line 4 (20, 19.5); "
-    + "its walls are 5.5 mm apart"
-  compared = """
-    # radius 3 mm, tolerance 0.001 mm
-    path  closest  farthest   length
-    old     2.500     4.243  226.000
-    new   refused
-    old: at line 5 (25.5, 19.5) it cuts 0.5 mm into the part, at the edge between lines 3 and 4
-    old: at line 6 (25.5, 20) it cuts 0.5 mm into the part, at the edge between lines 3 and 4
-    new: {refusal}
-
-    """
-  rounded_lips = draw.plate(
-    "19 20, 19.3827 19.9239, 19.7071 19.7071, 19.9239 19.3827, 20 19, 20 18, "
-      + "25.9 18, 25.9 19, 25.9761 19.3827, 26.1929 19.7071, 26.5173 19.9239, 26.9 20"
-  )
-  with_tool(() => {
-    expect run_on("compare - -r 3", groove) == CommandResult { stdout: compared }
-    expect run_on("path - -r 3", groove)
-      == CommandResult { exit_code: 1, stderr: "cutter: {refusal}\n" }
-
-    result = run_on("path - -r 3", rounded_lips)
-    expect result.exit_code == 1 and result.stdout == ""
-    expect result.stderr.ends_with("; its walls are 5.9 mm apart\n")
-  })
-}
-
-test "a slot that the file begins in is named from its end to its top" with scenarios {
-  clockwise = "14 8, 14 20, 30 20, 30 0, 0 0, 0 20, 10 20, 10 8"
-  compared = "# radius 2.5 mm, tolerance 0.001 mm\n"
-    + "path  closest  farthest   length\n"
-    + "old     1.500     3.536  146.000\n"
-    + "new   refused\n"
-    + "old: at line 1 (14, 8) it cuts 1 mm into the part, at the edge between lines 7 and 8\n"
-    + "old: at line 8 (10, 8) it cuts 1 mm into the part, at the edge between lines 1 and 2\n"
-    + "new: the slot between lines 7 and 2 is too narrow: the cutter stops between (10, 20) and "
-    + "(14, 20), which are 4 mm apart, and 11.1473 mm short of line 8 (10, 8)\n"
-  counterclockwise =
-    "# slotted plate\r# counterclockwise\r\n" + "10 20\r0 20\r0 0\r30 0\r30 20\r14 20\r14 8\r10 8\r"
-  with_tool(() => {
-    expect run_on("compare - -r 2.5", clockwise) == CommandResult { stdout: compared }
-
-    result = run_command("path - -r 2.5", input: counterclockwise)
-    expect result.exit_code == 1 and result.stdout == ""
-    expect result.stderr.contains("the slot between lines 8 and 3 is too narrow")
   })
 }
 

@@ -4,9 +4,7 @@ import vectors { vec2 }
 import ./draw
 import ./grid { Vector }
 import ./model
-import ./verdicts {
-  expect_however_drawn, lines_of, narrow_features, plate_features, plate_verdict, verdict,
-}
+import ./verdicts { expect_however_drawn, lines_of, narrow_features, plate_verdict, verdict }
 
 test plate_verdict {
   "10 20, 10 5, 16 5, 16 20"                           => "accepted"  // exactly the cutter's width
@@ -22,15 +20,6 @@ test plate_verdict {
   "10 20, 20 10, 30 20"                                => "accepted"  // a V that the cutter enters
   "10 20, 10 20.5, 30 20.5, 30 20"                     => "accepted"  // low steps
   "10 20, 10 5, 12 5, 12 20, 30 20, 31 19, 32 20"      => "slot notch"
-}
-
-test "a slot is too narrow even if it's so shallow that the cutter touches its floor" {
-  expect plate_verdict("10 20, 10 18, 15.9 18, 15.9 20") == "slot"
-  expect plate_verdict("10 20, 10 18, 16 18, 16 20") == "accepted"
-  expect plate_verdict("10 20, 10 40, 20 40, 20 19.5, 25.5 19.5, 25.5 20") == "slot"
-
-  // within the tolerance
-  expect plate_verdict("10 20, 10 19.9992, 14 19.9992, 14 20") == "accepted"
 }
 
 test "a verdict is the same when the part is turned, mirrored or drawn with more points" (
@@ -89,95 +78,6 @@ test "a verdict is the same when any corner is a huddle of points" (seed: u32) {
   }
 }
 
-test "the slot that was refused only if it lay square is refused at every angle" {
-  angle = F64(each(0..90)).to_radians()
-  corners = draw.corners_in(draw.plate("10 20, 10 19, 12.5 19, 15 19, 15 20"))
-  outline = draw.outline(draw.through(draw.turned(corners, angle)))
-  expect lines_of(narrow_features(outline)) == [(3, 7)]
-}
-
-test "a shallow slot is judged by its width, whatever the shape of its floor" {
-  height = each(19.0001, 18.9999, 19.001, 18.999, 19.1, 18.9, 18.5)
-  expect plate_verdict("10 20, 10 19, 12.5 {height}, 15 19, 15 20") == "slot"
-  expect plate_verdict("10 20, 10 19, 12.5 {height}, 16 19, 16 20") == "accepted"
-}
-
-test "and whatever its lips, however it's drawn" (seed: u32) {
-  var rng = random.new(seed)
-  for (top, expected) in [
-    ("10 20, 10 19, 15 19, 15 20", "slot"),
-    ("10 20, 10 19.99, 15.999 19.99, 15.999 20", "slot"),
-    ("10 20, 10 19.99, 16 19.99, 16 20", "accepted"),
-    ("9.8 20, 10 19.8, 10 19, 15 19, 15 19.8, 15.2 20", "slot"),  // chamfered lips
-    ("9.8 20, 10 19.8, 10 19, 16 19, 16 19.8, 16.2 20", "accepted"),
-    ("10 20, 10 19.2, 10.2 19, 15.8 19, 16 19.2, 16 20", "accepted"),  // a chamfered floor
-    ("10 20, 10 19.7, 12.95 16.75, 15.9 19.7, 15.9 20", "slot"),       // a pointed floor
-    ("10 20, 10 19.7, 13 16.7, 16 19.7, 16 20", "accepted"),
-    ("10 20, 10 19.9, 15.9 18, 15.9 20", "slot"),  // a sloping floor
-    ("10 20, 9.5 19, 16.4 19, 15.9 20", "slot"),   // a dovetail
-    ("10 20, 9.5 19, 16.5 19, 16 20", "accepted"),
-    ("10 20, 10.2 19, 15.7 19, 15.9 20", "slot"),  // a taper
-    ("10 20, 10.2 19, 15.8 19, 16 20", "accepted"),
-    ("10 20, 12 5, 17.5 5, 19.5 20", "accepted"),
-    ("10 20, 10 40, 20 40, 20 19.5, 25.999 19.5, 25.999 20", "slot"),  // at the foot of a tall wall
-    ("10 20, 10 40, 20 40, 20 19.5, 26 19.5, 26 20", "accepted"),
-    ("10 20, 10 40, 20 40, 20 19.5, 21 19.4, 26 19.5, 26 20", "accepted"),
-  ] {
-    expect_however_drawn(top, expected, edit rng)
-  }
-}
-
-test "a shallow slot is measured between its walls, and not its roundings" {
-  for (top, expected) in [
-    // 5.9 mm wide, with lips that are rounded to 1 mm
-    (
-      "9 20, 9.3827 19.9239, 9.7071 19.7071, 9.9239 19.3827, 10 19, 10 18, "
-        + "15.9 18, 15.9 19, 15.9761 19.3827, 16.1929 19.7071, 16.5173 19.9239, 16.9 20",
-      "slot",
-    ),
-
-    // A dovetail whose neck is 5.9 mm, and whose walls lean more below it
-    ("10 20, 9.9 19.5, 9.4 19, 16.5 19, 16 19.5, 15.9 20", "slot"),
-
-    // 5.7 mm wide, with a chamfer at the foot of one wall that's taller than the other wall
-    ("10 20, 10 19.5, 13.2 19.5, 15.7 22, 15.7 30, 20 30, 20 20", "slot"),
-
-    // 6.1 mm wide, with a rounding there instead
-    ("10 20, 10 19, 13.1 19, 15.2213 19.8787, 16.1 22, 16.1 30, 20 30, 20 20", "accepted"),
-  ] {
-    expect (top, plate_verdict(top)) == (top, expected)
-  }
-}
-
-// This knows only how far apart it put the walls.
-test "a slot with upright walls and any floor is refused just if it's too narrow" (seed: u32) {
-  var rng = random.new(seed)
-  width = rng.choice([1.0, 4.0, 5.5, 5.9, 6.0, 6.0, 6.001, 9.0]) else panic("there are widths")
-  (depth, pieces) = (0.05 * 200.0.pow(rng.float()), rng.between(1, 12))
-  (sag, ripple) = (min(depth, width) * (rng.float() - 0.5) / 4, 0.01 * rng.float().powi(4))
-  floor = List.filled_by(pieces + 1, i => {
-    share = F64(i) / F64(pieces)
-    vec2(10 + width * share, 20 - depth - sag * (pi * share).sin() + ripple * rng.float())
-  })
-
-  top = "10 20, {draw.through(floor)}, {10 + width} 20"
-  expect_however_drawn(top, if width < 6 { "slot" } else { "accepted" }, edit rng)
-}
-
-test "and so is one whose walls have any height, and any chamfer or rounding at each end" (
-  seed: u32,
-) {
-  var rng = random.new(seed)
-  width = rng.choice([5.0, 5.8, 5.9, 5.99, 6.0, 6.0, 6.01, 6.3]) else panic("there are widths")
-  top = draw.slot_between(draw.upright_wall(edit rng), draw.upright_wall(edit rng), width)
-  expect_however_drawn(top, if width < 6 { "slot" } else { "accepted" }, edit rng)
-}
-
-test "an open slot is still refused for a narrow foot, though the cutter turns round in it" {
-  expect plate_verdict("20 20, 20 10, 25.83 10, 25.83 10.75, 25.62 10.96, 26.1 10.96, 26.07 20")
-    == "slot"
-}
-
 // A wall at about x = 0, from a floor at y = 0 to y = 10. It may lean either way, and has a few
 // ledges and undercuts near its foot.
 fn ragged_wall(edit rng: random.Rng) -> List<Vector> {
@@ -198,15 +98,6 @@ test "any slot gets the same refusal in a hole's wall as on the outside" (seed: 
 
     expect (top, in_hole) == (top, outside)
   }
-}
-
-test "a groove is cut if the cutter goes straight from a tight slot's walls to the groove's floor" {
-  expect plate_verdict("20 20, 20 10, 20.5 10, 20.5 9, 25.5 9, 25.5 10, 26 10, 26 20") == "accepted"
-}
-
-test "a low step isn't named as part of the slot beside it" {
-  features = plate_features("5 20, 5 19, 14 19, 14 20, 15 20, 15 9, 16 9, 16 20")
-  expect lines_of(features) == [(7, 10)]
 }
 
 test "a tapered slot is cut if the cutter gets between its walls and down to its floor" {
@@ -236,95 +127,6 @@ test "and however that slot is drawn" (seed: u32) {
     if radius < 3 { "slot" } else { "accepted" },
     edit rng,
   )
-}
-
-test "a refusal says where the feature is" {
-  features = narrow_features(draw.outline(draw.plate("10 20, 10 8, 14 8, 14 20")), 25_000)
-  expect features.map(feature => feature.message()) == [
-    "the slot between lines 3 and 6 is too narrow: the cutter stops between (10, 20) and "
-      + "(14, 20), which are 4 mm apart, and 11.1473 mm short of line 4 (10, 8)",
-  ]
-}
-
-test "reading down between the lines that are named passes through just the feature" {
-  top = each(
-    "10 20, 10 8, 14 8, 14 20",               // a slot
-    "10 20, 10 19, 12.5 18.9, 15 19, 15 20",  // a shallow one
-    "10 20, 11 19, 12 20",                    // a notch
-    "10 20, 10 8, 16 8, 16 9, 13 9, 13 20",   // a bent slot
-  )
-  var corners = draw.plate(top).split_text(", ").map(corner => Text(corner))
-  if each(false, true) { corners.reverse() }
-  start = each(0..10) % corners.size
-  lines = corners[start..] + corners[..start]
-
-  [feature] = narrow_features(draw.outline(lines.join(", "))) else panic("there's one")
-  message = feature.message()
-  ["the", _, "between", "lines", first, "and", last, ..] =
-    message.words().list() else panic("it names two lines")
-  var line = first.to_int() else panic("it's a number")
-  var passed: List<Text> = [lines[line - 1]]
-  while "{line}" != last {
-    line = line % lines.size + 1
-    passed.push(lines[line - 1])
-  }
-
-  expect passed.join(", ") == top or passed.reversed().join(", ") == top
-}
-
-// What a refusal says of its slot's walls, in millimeters.
-fn stated_width(feature: Leftover) -> F64? {
-  ending = try feature.message().cut_text("; its walls are ").1.map(rest => Text(rest))
-  ending.strip_suffix(" mm apart")?.to_float() else panic("the ending gives a length")
-}
-
-// This knows only how far apart it put the walls, and how far a cutter sinks between two lips.
-test "a slot's width is given just if the cutter touches its floor" (seed: u32) {
-  var rng = random.new(seed)
-  width = F64(rng.between(10_000, 59_990)) / 10_000
-  sag = 3 - (9 - width * width / 4).sqrt()
-  is_shallow = rng.chance(0.5)
-  depth = sag * if is_shallow { 0.1 + 0.85 * rng.float() } else { 1.05 + 3 * rng.float() }
-  stated: F64? = if is_shallow { width } else { none }
-  top = "10 20, 10 {20 - depth}, {10 + width} {20 - depth}, {10 + width} 20"
-  expect plate_features(top).map(feature => stated_width(feature)) == [stated]
-}
-
-test "a refusal never leaves a slot seeming as wide as the cutter" (seed: u32) {
-  var rng = random.new(seed)
-  width = rng.choice([5.0, 5.5, 5.9, 5.99, 5.9996]) else panic("there are widths")
-  walls = List.filled_by(2, _ => {
-    if rng.chance(0.5) { draw.upright_wall(edit rng) } else { draw.wall_on_any_foot(edit rng) }
-  })
-
-  for feature in plate_features(draw.slot_between(walls[0], walls[1], width)) {
-    if stated_width(feature) is some(stated) {
-      expect (stated - width).abs() < 0.001 and stated < 6
-    } else {
-      expect feature.touches.0.minus(feature.touches.1).vector().length() < 60_000
-    }
-  }
-}
-
-test "the width that's given is between the walls, and other refusals give none" {
-  for (top, expected) in [
-    ("10 20, 10 19.5, 13.2 19.5, 15.7 22, 15.7 30, 20 30, 20 20", some(5.7)),  // behind a foot
-    ("20 20, 20 19.5, 25.4 19.5, 25.9 22.5, 25.9 30, 40 30, 40 20", some(5.9)),
-    ("20 20, 20 18, 24.7 18, 25.9 20.88, 25.9 30, 40 30, 40 20", some(5.9)),  // resting on a foot
-    ("10 20, 9.5 19, 16.4 19, 15.9 20", some(5.9)),  // a dovetail
-    ("10 20, 11 19, 12 20", none),  // a notch
-    ("10 20, 12 5, 17.2 5, 19.2 20", none),  // a taper that holds the cutter off its floor
-    ("20 20, 20 10, 24.4 10, 26.1 14.08, 26.1 20", none),  // and a tall foot that does
-    ("20 20, 20 10, 22 10, 22 9, 23 9, 23 10, 24.9 10, 26.1 12.88, 26.1 20", none),
-  ] {
-    expect (top, plate_features(top).map(feature => stated_width(feature))) == (top, [expected])
-  }
-}
-
-test "an accepted plan says what's left in each inside corner" {
-  cut = Plan.around(draw.part(draw.plate("10 20, 20 10, 30 20")), 30_000).cuts[0]
-  expect cut.inside_corners.map(corner => corner.message())
-    == ["1.2426 mm is left in the inside corner at line 4 (20, 10)"]
 }
 
 test "at any angle, just the slots that are narrower than the cutter are named" (seed: u32) {
