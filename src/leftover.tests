@@ -1,37 +1,114 @@
-import math { pi }
+// What holds of every verdict. Each rule and exception has its own tests, beside its code.
 import random
 import vectors { vec2 }
+import server/scenarios
 import ./draw
-import ./measure { nearest_between }
+import ./main { run_on, with_tool }
 import ./model
-import ./rolling
-import ./verdicts { expect_of_hole_however_drawn, narrow_features }
-
-test kind_of {
-  [90.0]                             => :inside_corner
-  [149.0]                            => :inside_corner
-  [151.0]                            => :slot  // a V that's almost parallel
-  [45.0, 45.0]                       => :inside_corner  // a chamfer
-  [90.0, -90.0]                      => :inside_corner  // a low step
-  [-90.0, 45.0]                      => :inside_corner  // a low step down to a slope, which has just one lip
-  [45.0, -90.0]                      => :inside_corner
-  [-5.0, -5.0, 90.0, -5.0, -5.0]     => :inside_corner  // the crease between two lobes
-  [-90.0, 90.0, 90.0, -90.0]         => :slot
-  [90.0, 90.0, -90.0]                => :slot  // at the foot of a tall wall
-  [88.0, 88.0]                       => :slot  // with sloping walls
-  [-45.0, 90.0, -45.0]               => :notch
-  [-10.0, -10.0, 40.0, -10.0, -10.0] => :notch  // with rounded lips
-  [-60.0, 60.0, 60.0, -60.0]         => :notch  // with a flat floor
+import ./plan { Plan }
+import ./verdicts {
+  expect_however_drawn, expect_of_hole_however_drawn, narrow_features, plate_verdict, verdict,
 }
 
-type Turn = Int where -170 <= it <= 170
+// This is about the harm, and knows nothing of slots or lips.
+test "an accepted path never leaves more than it says, or more than a few radii" (seed: u32) {
+  var rng = random.new(seed)
+  outline = draw.tangle(edit rng, 1, 0)
+  radius = rng.choice([300.0, 1_000.0, 2_500.0, 5_000.0, 15_000.0]) else panic("there are radii")
+  cut = (Plan.around(draw.alone(outline), radius) catch _ { return }).cuts[0]
+  expect model.is_right(cut.path, outline, radius)
 
-test "a feature is of the same kind from either end" (turns: List<Turn>) {
-  degrees = turns.map(turn => F64(turn))
-  expect kind_of(degrees) == kind_of(degrees.reversed())
+  admitted = cut.inside_corners.map(corner => corner.depth).max() else 0.0
+  expect admitted < 4 * radius
+  for corner in outline.corners {
+    reach = radius + 10 + admitted
+    expect cut.path.moves.any(
+      move => (move.from.vector() - corner.point.vector()).length() <= reach
+    )
+  }
 }
 
-test "a small hole is judged by the same rules, however it's drawn" (seed: u32) {
+// --- However a part is drawn ---
+
+test "a verdict is the same when the part is turned, mirrored or drawn with more points" (
+  seed: u32,
+) {
+  var rng = random.new(seed)
+  for (top, expected) in [
+    ("10 20, 10 5, 16 5, 16 20", "accepted"),
+    ("10 20, 10 5, 15.999 5, 15.999 20", "slot"),
+    ("10 20, 10 19.997, 10.1 19.997, 10.1 20", "slot"),
+    ("10 20, 12 5, 17.2 5, 19.2 20", "slot"),
+    ("20 20, 20 15, 9 15, 9 3, 35 3, 35 15, 24 15, 24 20", "slot"),
+    ("20 20, 20 15, 9 15, 9 3, 35 3, 35 15, 26 15, 26 20", "accepted"),
+    ("10 20, 11 19, 12 20", "notch"),
+    ("10 20, 20 10, 30 20", "accepted"),
+    ("10 20, 10 20.5, 30 20.5, 30 20", "accepted"),
+    ("10 20, 10 19.7, 20 9.7, 30 19.7, 30 20", "accepted"),  // a wide V below low steps
+
+    // These are right at a limit.
+    ("10 20, 14.019238 5, 18.038476 20", "slot"),              // a V of 30 degrees
+    ("10 20, 10.5 19.866025, 11 20", "notch"),                 // lips of 15 degrees
+    ("10 20, 10 23, 13 23, 13 26, 16 26, 16 20", "accepted"),  // stairs of just the cutter's radius
+    ("10 20, 10 22.9, 12.9 22.9, 12.9 25.8, 16 25.8, 16 20", "notch"),
+  ] {
+    expect_however_drawn(top, expected, edit rng)
+  }
+}
+
+test "a tangle is accepted or refused alike, however it's drawn" (seed: u32) {
+  var rng = random.new(seed)
+  (outline, radius) = (
+    draw.tangle(edit rng, 1, 0),
+    rng.choice([1_000.0, 2_300.0, 6_100.0, 13_000.0, 31_000.0]) else panic("there are radii"),
+  )
+  is_accepted = narrow_features(outline, radius).is_empty()
+
+  // Rounding may decide for a part that's very near a limit.
+  for other in [radius * 98 / 100, radius * 102 / 100] {
+    if narrow_features(outline, other).is_empty() != is_accepted { return }
+  }
+
+  corners = draw.corners_of(outline)
+  for _ in 0..3 {
+    redrawn = draw.outline(draw.redrawn(corners, edit rng)) catch _ { continue }
+    expect narrow_features(redrawn, radius).is_empty() == is_accepted
+  }
+}
+
+test "an inside corner that's drawn three times isn't a slot" {
+  expect plate_verdict("10 20, 10 10, 10.0002 10.0001, 10.0001 10.0001, 30 15, 30 20") == "accepted"
+}
+
+test "a verdict is the same when any corner is a huddle of points" (seed: u32) {
+  var rng = random.new(seed)
+  for (top, expected) in [
+    ("10 20, 10 10, 30 15, 30 20", "accepted"),
+    ("10 20, 10 20.5, 30 20.5, 30 20", "accepted"),
+    ("0.5 19, 30 19, 30 20", "accepted"),  // a low step from a corner of the plate
+    ("10 20, 10 19, 15 19, 15 20", "slot"),
+    ("1 19, 2 20", "notch"),
+    ("10 20, 11 19, 12 20", "notch"),
+  ] {
+    for _ in 0..20 {
+      angle = 7 * rng.float()
+      var corners = draw.turned(draw.corners_in(draw.plate(top)), angle)
+      at = rng.below(corners.size)
+      center = corners[at]
+      for _ in 0..rng.between(2, 4) {
+        corners.insert(at, center + vec2(rng.float() - 0.5, rng.float() - 0.5) * 0.0003)
+      }
+
+      drawing = draw.through(corners)
+      outline = draw.outline(drawing) catch _ { continue }  // The huddle may touch itself.
+      expect (drawing, verdict(outline)) == (drawing, expected)
+    }
+  }
+}
+
+// --- In a hole as on the outside ---
+
+test "a small hole is judged by the outside's rules, however it's drawn" (seed: u32) {
   var rng = random.new(seed)
   for (corners, expected) in [
     ("0 0, 6 0, 6 6, 0 6", "accepted"),
@@ -61,39 +138,36 @@ test "a small hole is judged by the same rules, however it's drawn" (seed: u32) 
   }
 }
 
-test "a neck is a slot even if it's so slight that what's behind it looks like a round end" {
-  // Two half circles, 20 mm apart, that a cutter of 200 mm fits. Their sides bend in by 0.08
-  // degrees.
-  half = draw.arc(vec2(10.0, 0.0), 100.005, -pi / 2, pi, 200) + [vec2(0.0, 99.998)]
-  pinched = draw.hole(draw.through(half + half.map(corner => -corner)))
-  expect narrow_features(pinched, 1_000_000).map(feature => feature.kind) == [:slot]
-  expect narrow_features(pinched, 999_900) == []
+test "a slot that a ledge narrows is refused in a hole as on the outside" with scenarios {
+  slot = "20 20, 20 10, 25.83 10, 25.83 10.75, 25.62 10.96, 26.1 10.96, 26.07 20"
+  in_hole = "hole, 0 40, 0 20, {slot}, 60 20, 60 40"
+  with_tool(() => {
+    for drawing in [draw.plate(slot), in_hole] {
+      result = run_on("path - --radius 3", drawing)
+      expect result.exit_code == 1 and result.stdout == ""
+      expect result.stderr.ends_with("; its walls are 5.62 mm apart\n")
+    }
+  })
 }
 
-// This is about the harm, and knows nothing of necks or slots.
-test "a hole is refused, or its lap passes wherever the cutter could touch an edge" (seed: u32) {
+// A wall at about x = 0, from a floor at y = 0 to y = 10. It may lean either way, and has a few
+// ledges and undercuts near its foot.
+fn ragged_wall(edit rng: random.Rng) -> List<Vector> {
+  heights = [0.0] + List.filled_by(rng.below(5), _ => 0.1 + 1.5 * rng.float()).sorted()
+  heights.map(height => vec2(0.8 * rng.float() - 0.5, height))
+    + [vec2(0.3 * rng.float() - 0.2, 10.0), vec2(12.0, 10.0)]
+}
+
+// This has no idea which slots are too narrow.
+test "any slot gets the same refusal in a hole's wall as on the outside" (seed: u32) {
   var rng = random.new(seed)
-  for _ in 0..10 {
-    // A few corners, with a gentle wave in them, leave rooms that are hard to tell apart.
-    (count, wave) = (rng.between(4, 30), 10.0.pow(-3 * rng.float()))
-    stretch = 1 + rng.float().powi(2)
-    corners = draw.circle(count, 4).map(corner => {
-      vec2(corner.x * stretch, corner.y) * (1 + wave * (rng.float() - 0.5))
-    })
+  for _ in 0..50 {
+    top = draw.slot_between(ragged_wall(edit rng), ragged_wall(edit rng), 5.9 + 0.6 * rng.float())
+    drawing = "0 60, 0 20, {top}, 60 20, 60 60"
+    [outside, in_hole] = [draw.outline(draw.plate(top)), draw.hole(drawing)].map(outline => {
+      narrow_features(outline).map(feature => feature.message()).sorted()
+    }) else panic("there are two")
 
-    outline = if rng.chance(0.3) {
-      draw.tangle(edit rng, 1, 0.3).as_hole(0)
-    } else {
-      draw.hole(draw.through(corners))
-    }
-
-    radius = 40_000 * (1 - rng.float().powi(2) * 0.95)
-    lap = rolling.roll(outline, radius) else continue
-    if not narrow_features(outline, radius).is_empty() { continue }
-    for place in model.rooms(outline, radius) {
-      expect lap.path.moves.any(move => {
-        (place - nearest_between(place, move.from.vector(), move.to.vector())).length() <= 10
-      })
-    }
+    expect (top, in_hole) == (top, outside)
   }
 }

@@ -66,47 +66,6 @@ test "a narrow slot is named, and no path is printed" with scenarios {
   })
 }
 
-test "a slot of 1/4 inch is cut there and back by a cutter of 1/4 inch" with scenarios {
-  drawing = "0 0, 0 20, 10 20, 10 8, 16.35 8, 16.35 20, 30 20, 30 0"
-  stdout = """
-    # radius 3.175 mm, tolerance 0.001 mm
-    # 1.3151 mm is left in the inside corner at line 4 (10, 8)
-    # 1.3151 mm is left in the inside corner at line 5 (16.35, 8)
-    line -3.175 0 -3.175 20
-    arc -3.175 20 0 23.175 0 20
-    line 0 23.175 10 23.175
-    arc 10 23.175 13.175 20 10 20
-    line 13.175 20 13.175 11.175
-    line 13.175 11.175 13.175 20
-    arc 13.175 20 16.35 23.175 16.35 20
-    line 16.35 23.175 30 23.175
-    arc 30 23.175 33.175 20 30 20
-    line 33.175 20 33.175 0
-    arc 33.175 0 30 -3.175 30 0
-    line 30 -3.175 0 -3.175
-    arc 0 -3.175 -3.175 0 0 0
-
-    """
-  expect_output("path - --radius 3.175", drawing, stdout)
-}
-
-test "a cutter of 3/16 inch is let into a slot of 3/16 inch that lies at an angle" with scenarios {
-  turned = """
-    0 0
-    -1.046719 19.972591
-    8.939576 20.495950
-    9.567608 8.512396
-    14.323581 8.761646
-    13.695549 20.745200
-    28.912167 21.542669
-    29.958886 1.570079
-    """
-  with_tool(() => {
-    expect run_command("path - -r 2.38125", input: turned).stderr == ""
-    expect not run_command("compare - -r 2.38125", input: turned).stdout.contains("refused")
-  })
-}
-
 test "a made-up outline can be fed back in" with scenarios {
   with_tool(() => {
     star = run_command("outline star 1").stdout
@@ -604,18 +563,6 @@ test "the outside's lap says so too, with any lead that's under 0.1 mm" with sce
       ("0.1", "line -3.1 0 -3 0"),
     ] {
       expect run_on("path - -r 3 --lead {lead}", draw.blank).stdout.lines()[1] == first_line
-    }
-  })
-}
-
-test "a slot that a ledge narrows is refused in a hole as on the outside" with scenarios {
-  slot = "20 20, 20 10, 25.83 10, 25.83 10.75, 25.62 10.96, 26.1 10.96, 26.07 20"
-  in_hole = "hole, 0 40, 0 20, {slot}, 60 20, 60 40"
-  with_tool(() => {
-    for drawing in [draw.plate(slot), in_hole] {
-      result = run_on("path - --radius 3", drawing)
-      expect result.exit_code == 1 and result.stdout == ""
-      expect result.stderr.ends_with("; its walls are 5.62 mm apart\n")
     }
   })
 }
