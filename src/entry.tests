@@ -1,5 +1,8 @@
+// Where the cutter goes down. plan.tests has what a lead does to the rest of the path.
 import random
+import server/scenarios
 import ./draw
+import ./main { blank_lap, expect_output }
 import ./model
 import ./rolling
 
@@ -9,6 +12,8 @@ fn entry_in(drawing: Str, lead_in_mm: F64) -> Text {
   lap = rolling.roll(outline, 30_000) else panic("the cutter fits")
   find(lap.path, outline, 30_000, lead_in_mm * 10_000).fields()
 }
+
+// --- To the left of the outside, and toward a hole's middle ---
 
 test entry_in {
   "0 0, 0 40, 60 40, 60 0", 0                      => "-3 0"
@@ -24,6 +29,53 @@ test entry_in {
   "hole, 0 0, 6 0, 6 6, 0 6", 5                    => "3 3"
 }
 
+test "with a lead, the cutter goes down to the left of the outside's start" with scenarios {
+  stdout = """
+    # radius 3 mm, tolerance 0.001 mm
+    line -8 0 -3 0
+    {blank_lap}
+    line -3 0 -8 0
+
+    """
+  expect_output("path - --radius 3 --lead 5", draw.blank, stdout)
+}
+
+test "an entry is never past its hole's middle" with scenarios {
+  drawing = "hole, 0 0, 44 0, 44 20, 30 34, 0 34, hole, 50 0, 58 0, 58 6, 50 6"
+  stdout = """
+    # radius 2 mm, tolerance 0.001 mm
+    # hole at line 1
+    # 0.8284 mm is left in the inside corner at line 2 (0, 0)
+    # 0.8284 mm is left in the inside corner at line 3 (44, 0)
+    # 0.1648 mm is left in the inside corner at line 4 (44, 20)
+    # 0.1648 mm is left in the inside corner at line 5 (30, 34)
+    # 0.8284 mm is left in the inside corner at line 6 (0, 34)
+    line 6 5 2 2
+    line 2 2 42 2
+    line 42 2 42 19.1716
+    line 42 19.1716 29.1716 32
+    line 29.1716 32 2 32
+    line 2 32 2 2
+    line 2 2 6 5
+    lift 6 5 54 3
+    # hole at line 7
+    # 0.8284 mm is left in the inside corner at line 8 (50, 0)
+    # 0.8284 mm is left in the inside corner at line 9 (58, 0)
+    # 0.8284 mm is left in the inside corner at line 10 (58, 6)
+    # 0.8284 mm is left in the inside corner at line 11 (50, 6)
+    line 54 3 52 2
+    line 52 2 56 2
+    line 56 2 56 4
+    line 56 4 52 4
+    line 52 4 52 2
+    line 52 2 54 3
+
+    """
+  expect_output("path - --radius 2 --lead 5", drawing, stdout)
+}
+
+// --- Where the part is in the way ---
+
 test "a lead that would come too close to the part goes halfway to where it would" {
   // The lap starts at (3, 3), and the cutter meets the corner (10, 10) at (7.8787, 7.8787).
   ell = "hole, 0 0, 40 0, 40 10, 10 10, 10 40, 0 40"
@@ -32,54 +84,33 @@ test "a lead that would come too close to the part goes halfway to where it woul
   expect entry_in(ell, each(7.0, 15.0, 100.0)) == "5.4396 5.4396"
 }
 
-test "even if its entry would be in the waste, beyond a tongue of metal" {
+test "a hole whose middle is in the metal is cut with a shorter lead" with scenarios {
+  drawing = "hole, 0 0, 40 0, 40 10, 10 10, 10 40, 0 40"
+  stdout = """
+    # radius 3 mm, tolerance 0.001 mm
+    # hole at line 1
+    # 1.2426 mm is left in the inside corner at line 2 (0, 0)
+    # 1.2426 mm is left in the inside corner at line 3 (40, 0)
+    # 1.2426 mm is left in the inside corner at line 4 (40, 10)
+    # 1.2426 mm is left in the inside corner at line 6 (10, 40)
+    # 1.2426 mm is left in the inside corner at line 7 (0, 40)
+    line 5.4396 5.4396 3 3
+    line 3 3 37 3
+    line 37 3 37 7
+    line 37 7 10 7
+    arc 10 7 7 10 10 10
+    line 7 10 7 37
+    line 7 37 3 37
+    line 3 37 3 3
+    line 3 3 5.4396 5.4396
+
+    """
+  expect_output("path - --radius 3 --lead 20", drawing, stdout)
+}
+
+test "a lead stops short of a tongue of metal, though its entry would be in the waste beyond it" {
   tongue = "hole, 0 0, 60 0, 60 40, 12 40, 12 7, 10 7, 10 40, 0 40"
   expect entry_in(tongue, 100) == "5.1475 4.3521"
-}
-
-test "there's no lead if both ways go straight into a wall" {
-  expect entry_in("hole, 0 0, 40 0, 40 40, 34 40, 34 6, 0 6", each(0.01, 5.0, 100.0)) == "3 3"
-}
-
-test "a close entry gives way to one that halves the lap's corner, if that isn't close" {
-  triangle = "hole, 0 0, 40 0, 40 30"
-  expect entry_in(triangle, 2.5) == "11.3715 3.7905"
-  expect entry_in(triangle, 0.3) == "8.9998 2.9999"  // It would be 0.095 mm from both walls.
-
-  // The cutter would meet the far wall 29.5 mm along, and halfway there is between two steps.
-  expect entry_in(triangle, each(15.0, 29.0)) == "23.0003 7.6667"
-  expect entry_in(triangle, 100) == "23.0002 7.6667"
-
-  // The lap turns right round at the end of a slot that the cutter just fits.
-  keyhole = "hole, 0 0, 5 0, 5 -9, 30 -9, 30 40, 5 40, 5 6, 0 6"
-  expect entry_in(keyhole, 6) == "9 3"
-  expect entry_in(keyhole, 2) == "3 3"
-}
-
-test "a lap's corner is halved between its moves' headings at the start" {
-  departures = [(0, 0), (1_000, 0), (1_000, 1_000)].map(((x, y)) => path.Departure {
-    from: Point { x, y },
-    center: none,
-  })
-
-  expect halving_degrees(departures) == 22.5
-
-  // An arc sets off square to its radius, and not along its chord.
-  arc = path.Departure { ..departures[0], center: Point { x: 500, y: -500 * 3 } }
-  expect halving_degrees([arc] + departures[1..]) == 31.72
-
-  // A move of one step is just rounding.
-  blip = path.Departure { from: Point { x: 0, y: -1 }, center: none }
-  expect halving_degrees([departures[0], blip] + departures[1..]) == 22.5
-
-  // With no corner, the way is square to the lap.
-  straight_on = path.Departure { from: Point { x: -1_000, y: 0 }, center: none }
-  expect halving_degrees(departures + [straight_on]) == 90
-}
-
-fn halving_degrees(departures: [path.Departure]) -> F64 {
-  way = corner_bisector(Path.through(departures)) else panic("the lap goes somewhere")
-  way.y.atan2(way.x).to_degrees().round_to(2)
 }
 
 test "an entry is where the model puts it, unless the part is in the way" (seed: u32) {
@@ -112,6 +143,96 @@ test "an entry is where the model puts it, unless the part is in the way" (seed:
       expect model.distance_to(outline, found) > radius + 9.99
     }
   }
+}
+
+// --- The other way, for an entry that's close ---
+
+test "a close entry gives way to one that halves the lap's corner, if that isn't close" {
+  triangle = "hole, 0 0, 40 0, 40 30"
+  expect entry_in(triangle, 2.5) == "11.3715 3.7905"
+  expect entry_in(triangle, 0.3) == "8.9998 2.9999"  // It would be 0.095 mm from both walls.
+
+  // The cutter would meet the far wall 29.5 mm along, and halfway there is between two steps.
+  expect entry_in(triangle, each(15.0, 29.0)) == "23.0003 7.6667"
+  expect entry_in(triangle, 100) == "23.0002 7.6667"
+
+  // The lap turns right round at the end of a slot that the cutter just fits.
+  keyhole = "hole, 0 0, 5 0, 5 -9, 30 -9, 30 40, 5 40, 5 6, 0 6"
+  expect entry_in(keyhole, 6) == "9 3"
+  expect entry_in(keyhole, 2) == "3 3"
+}
+
+test "a window whose middle is on a wall gets a lead that halves its lap's corner" with scenarios {
+  drawing = "hole, 0 0, 40 0, 40 30"
+  stdout = """
+    # radius 3 mm, tolerance 0.001 mm
+    # hole at line 1
+    # 6.4866 mm is left in the inside corner at line 2 (0, 0)
+    # 1.2426 mm is left in the inside corner at line 3 (40, 0)
+    # 3.7081 mm is left in the inside corner at line 4 (40, 30)
+    line 11.3715 3.7905 8.9998 2.9999
+    line 8.9998 2.9999 37 3
+    line 37 3 37.0001 24.0001
+    line 37.0001 24.0001 8.9998 2.9999
+    line 8.9998 2.9999 11.3715 3.7905
+
+    """
+  expect_output("path - --radius 3 --lead 2.5", drawing, stdout)
+}
+
+test "a window whose entry would only just clear a wall gets a lead that halves its lap's corner"
+    with scenarios {
+  drawing = "hole, 0 30, 0 42, 42 42, 42 0, 30 0, 30 30"
+  stdout = """
+    # radius 3 mm, tolerance 0.001 mm
+    # hole at line 1
+    # 1.2426 mm is left in the inside corner at line 2 (0, 30)
+    # 1.2426 mm is left in the inside corner at line 3 (0, 42)
+    # 1.2426 mm is left in the inside corner at line 4 (42, 42)
+    # 1.2426 mm is left in the inside corner at line 5 (42, 0)
+    # 1.2426 mm is left in the inside corner at line 6 (30, 0)
+    line 4.4142 34.4142 3 33
+    line 3 33 30 33
+    arc 30 33 33 30 30 30
+    line 33 30 33 3
+    line 33 3 39 3
+    line 39 3 39 39
+    line 39 39 3 39
+    line 3 39 3 33
+    line 3 33 4.4142 34.4142
+
+    """
+  expect_output("path - --radius 3 --lead 2", drawing, stdout)
+}
+
+test "there's no lead if both ways go straight into a wall" {
+  expect entry_in("hole, 0 0, 40 0, 40 40, 34 40, 34 6, 0 6", each(0.01, 5.0, 100.0)) == "3 3"
+}
+
+fn halving_degrees(departures: [path.Departure]) -> F64 {
+  way = corner_bisector(Path.through(departures)) else panic("the lap goes somewhere")
+  way.y.atan2(way.x).to_degrees().round_to(2)
+}
+
+test "a lap's corner is halved between its moves' headings at the start" {
+  departures = [(0, 0), (1_000, 0), (1_000, 1_000)].map(((x, y)) => path.Departure {
+    from: Point { x, y },
+    center: none,
+  })
+
+  expect halving_degrees(departures) == 22.5
+
+  // An arc sets off square to its radius, and not along its chord.
+  arc = path.Departure { ..departures[0], center: Point { x: 500, y: -500 * 3 } }
+  expect halving_degrees([arc] + departures[1..]) == 31.72
+
+  // A move of one step is just rounding.
+  blip = path.Departure { from: Point { x: 0, y: -1 }, center: none }
+  expect halving_degrees([departures[0], blip] + departures[1..]) == 22.5
+
+  // With no corner, the way is square to the lap.
+  straight_on = path.Departure { from: Point { x: -1_000, y: 0 }, center: none }
+  expect halving_degrees(departures + [straight_on]) == 90
 }
 
 test "a hole's entry only changes if it's close, and then just as the model says" (seed: u32) {

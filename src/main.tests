@@ -125,126 +125,12 @@ test "a reader that goes away ends the tool with 141" with scenarios {
   })
 }
 
-test "a window is cut first, and a lift leads to the outside" with scenarios {
-  drawing = "{draw.blank}, hole, 10 10, 30 10, 30 30, 10 30"
-  stdout = """
-    # radius 3 mm, tolerance 0.001 mm
-    # hole at line 5
-    # 1.2426 mm is left in the inside corner at line 6 (10, 10)
-    # 1.2426 mm is left in the inside corner at line 7 (30, 10)
-    # 1.2426 mm is left in the inside corner at line 8 (30, 30)
-    # 1.2426 mm is left in the inside corner at line 9 (10, 30)
-    line 13 13 27 13
-    line 27 13 27 27
-    line 27 27 13 27
-    line 13 27 13 13
-    lift 13 13 -3 0
-    # outside
-    {blank_lap}
-
-    """
-  expect_output("path - --radius 3", drawing, stdout)
-}
-
-test "a hole in an endless sheet is the only lap" with scenarios {
-  drawing = "hole # an L that's drawn clockwise, 40 10, 10 10, 10 40, 20 40, 20 20, 40 20"
-  stdout = """
-    # radius 2 mm, tolerance 0.001 mm
-    # hole at line 1
-    # 0.8284 mm is left in the inside corner at line 2 (40, 10)
-    # 0.8284 mm is left in the inside corner at line 3 (10, 10)
-    # 0.8284 mm is left in the inside corner at line 4 (10, 40)
-    # 0.8284 mm is left in the inside corner at line 5 (20, 40)
-    # 0.8284 mm is left in the inside corner at line 7 (40, 20)
-    line 12 12 38 12
-    line 38 12 38 18
-    line 38 18 20 18
-    arc 20 18 18 20 20 20
-    line 18 20 18 38
-    line 18 38 12 38
-    line 12 38 12 12
-
-    """
-  expect_output("path - --radius 2", drawing, stdout)
-}
-
-test "holes that the cutter just fits are cut in the file's order" with scenarios {
-  drawing = "{draw.blank}, hole, 50 20, 56 20, 56 26, 50 26, , hole, 10 0.5, 10 6.5, 30 6.5, 30 0.5"
-  stdout = """
-    # radius 3 mm, tolerance 0.001 mm
-    # hole at line 5
-    # 1.2426 mm is left in the inside corner at line 6 (50, 20)
-    # 1.2426 mm is left in the inside corner at line 7 (56, 20)
-    # 1.2426 mm is left in the inside corner at line 8 (56, 26)
-    # 1.2426 mm is left in the inside corner at line 9 (50, 26)
-    line 53 23 53 23
-    lift 53 23 13 3.5
-    # hole at line 11
-    # 1.2426 mm is left in the inside corner at line 12 (10, 0.5)
-    # 1.2426 mm is left in the inside corner at line 13 (10, 6.5)
-    # 1.2426 mm is left in the inside corner at line 14 (30, 6.5)
-    # 1.2426 mm is left in the inside corner at line 15 (30, 0.5)
-    line 13 3.5 27 3.5
-    line 27 3.5 13 3.5
-    lift 13 3.5 -3 0
-    # outside
-    {blank_lap}
-
-    """
-  expect_output("path - --radius 3", drawing, stdout)
-}
-
-test "a hole that can't be cut withholds the whole path" with scenarios {
-  with_tool(() => {
-    for (drawing, exit_code, message) in [
-      (
-        "{draw.blank}, hole, 10 10, 20 10, 20 20, 10 20, hole, 30 10, 50 10, 50 15.9, 30 15.9",
-        1,
-        "the hole at line 10 is too small for the cutter",
-      ),
-      (
-        "{draw.blank}, hole, 18 35, 18 30, 10 30, 10 10, 30 10, 30 30, 22 30, 22 35",
-        1,
-        "in the hole at line 5, the slot between lines 12 and 7 is too narrow",
-      ),
-      (
-        "hole, 0 0, 20 0, 20 8, 24 8, 24 0, 44 0, 44 20, 24 20, 24 12, 20 12, 20 20, 0 20",
-        1,
-        "in the hole at line 1, the slot between lines ",
-      ),
-      (
-        "{draw.blank}, hole, 5 5, 55 5, 55 35, 5 35, hole, 20 15, 40 15, 40 25, 20 25",
-        2,
-        "the hole at line 10 is inside the hole at line 5",
-      ),
-    ] {
-      result = run_on("path - --radius 3", drawing)
-      expect result.exit_code == exit_code and result.stdout == ""
-      expect result.stderr.starts_with("cutter: {message}") and result.stderr.lines().size == 1
-    }
-  })
-}
-
 test "a hole that touches the outside is bad input" with scenarios {
   with_tool(() => {
     result = run_on("path - --radius 3", "{draw.blank}, hole, 50 10, 60 20, 50 30")
     expect result.exit_code == 2 and result.stdout == ""
     expect result.stderr
       == "cutter: the edge between lines 3 and 4 touches the edge between lines 6 and 7\n"
-  })
-}
-
-test "every outline's refusals are given, in the order of the laps" with scenarios {
-  holes = "hole, 30 2, 58 2, 58 16, hole, 14 2, 22 2, 22 10, 14 10, hole, 2 2, 4 2, 2 4"
-  drawing = "{draw.plate("10 20, 11 19, 12 20")}, {holes}"
-  with_tool(() => {
-    result = run_on("path - -r 3", drawing)
-    expect result.exit_code == 1 and result.stdout == ""
-    expect result.stderr.lines().map(line => Text(line.cut_text(" is too").0)) == [
-      "cutter: in the hole at line 8, the slot at line 9",
-      "cutter: the hole at line 17",
-      "cutter: the notch between lines 3 and 5",
-    ]
   })
 }
 
@@ -313,122 +199,6 @@ test "a survey prints a row for each shape, and then the totals" with scenarios 
   })
 }
 
-test "with a lead, the cutter goes down to the left of the outside's start" with scenarios {
-  stdout = """
-    # radius 3 mm, tolerance 0.001 mm
-    line -8 0 -3 0
-    {blank_lap}
-    line -3 0 -8 0
-
-    """
-  expect_output("path - --radius 3 --lead 5", draw.blank, stdout)
-}
-
-test "a hole's entry is toward its middle, and a lift goes from one entry to the next"
-    with scenarios {
-  drawing = "{draw.blank}, hole, 10 10, 30 10, 30 30, 10 30"
-  stdout = """
-    # radius 3 mm, tolerance 0.001 mm
-    # hole at line 5
-    # 1.2426 mm is left in the inside corner at line 6 (10, 10)
-    # 1.2426 mm is left in the inside corner at line 7 (30, 10)
-    # 1.2426 mm is left in the inside corner at line 8 (30, 30)
-    # 1.2426 mm is left in the inside corner at line 9 (10, 30)
-    line 14.4142 14.4142 13 13
-    line 13 13 27 13
-    line 27 13 27 27
-    line 27 27 13 27
-    line 13 27 13 13
-    line 13 13 14.4142 14.4142
-    lift 14.4142 14.4142 -5 0
-    # outside
-    line -5 0 -3 0
-    {blank_lap}
-    line -3 0 -5 0
-
-    """
-  expect_output("path - --radius 3 --lead 2", drawing, stdout)
-}
-
-test "an entry is never past its hole's middle" with scenarios {
-  drawing = "hole, 0 0, 44 0, 44 20, 30 34, 0 34, hole, 50 0, 58 0, 58 6, 50 6"
-  stdout = """
-    # radius 2 mm, tolerance 0.001 mm
-    # hole at line 1
-    # 0.8284 mm is left in the inside corner at line 2 (0, 0)
-    # 0.8284 mm is left in the inside corner at line 3 (44, 0)
-    # 0.1648 mm is left in the inside corner at line 4 (44, 20)
-    # 0.1648 mm is left in the inside corner at line 5 (30, 34)
-    # 0.8284 mm is left in the inside corner at line 6 (0, 34)
-    line 6 5 2 2
-    line 2 2 42 2
-    line 42 2 42 19.1716
-    line 42 19.1716 29.1716 32
-    line 29.1716 32 2 32
-    line 2 32 2 2
-    line 2 2 6 5
-    lift 6 5 54 3
-    # hole at line 7
-    # 0.8284 mm is left in the inside corner at line 8 (50, 0)
-    # 0.8284 mm is left in the inside corner at line 9 (58, 0)
-    # 0.8284 mm is left in the inside corner at line 10 (58, 6)
-    # 0.8284 mm is left in the inside corner at line 11 (50, 6)
-    line 54 3 52 2
-    line 52 2 56 2
-    line 56 2 56 4
-    line 56 4 52 4
-    line 52 4 52 2
-    line 52 2 54 3
-
-    """
-  expect_output("path - --radius 2 --lead 5", drawing, stdout)
-}
-
-test "a lap that starts at its entry gets no extra moves" with scenarios {
-  drawing = "hole, 50 20, 56 20, 56 26, 50 26, hole, 10 10, 30 10, 30 16, 10 16"
-  stdout = """
-    # radius 3 mm, tolerance 0.001 mm
-    # hole at line 1
-    # 1.2426 mm is left in the inside corner at line 2 (50, 20)
-    # 1.2426 mm is left in the inside corner at line 3 (56, 20)
-    # 1.2426 mm is left in the inside corner at line 4 (56, 26)
-    # 1.2426 mm is left in the inside corner at line 5 (50, 26)
-    # the cutter goes down close to the wall
-    line 53 23 53 23
-    lift 53 23 14.5 13
-    # hole at line 6
-    # 1.2426 mm is left in the inside corner at line 7 (10, 10)
-    # 1.2426 mm is left in the inside corner at line 8 (30, 10)
-    # 1.2426 mm is left in the inside corner at line 9 (30, 16)
-    # 1.2426 mm is left in the inside corner at line 10 (10, 16)
-    # the cutter goes down close to the wall
-    line 14.5 13 13 13
-    line 13 13 27 13
-    line 27 13 13 13
-    line 13 13 14.5 13
-
-    """
-  expect_output("path - --radius 3 --lead 1.5", drawing, stdout)
-}
-
-test "a lead of 0 is no lead" with scenarios {
-  drawing = "hole, 10 10, 30 10, 30 30, 10 30"
-  stdout = """
-    # radius 3 mm, tolerance 0.001 mm
-    # hole at line 1
-    # 1.2426 mm is left in the inside corner at line 2 (10, 10)
-    # 1.2426 mm is left in the inside corner at line 3 (30, 10)
-    # 1.2426 mm is left in the inside corner at line 4 (30, 30)
-    # 1.2426 mm is left in the inside corner at line 5 (10, 30)
-    line 13 13 27 13
-    line 27 13 27 27
-    line 27 27 13 27
-    line 13 27 13 13
-
-    """
-  expect_output("path - --radius 3 --lead 0", drawing, stdout)
-}
-
 test "a lead is from 0 to 100 mm, and only for a path" with scenarios {
   with_tool(() => {
     expect run_on("path - --radius 3 --lead 100", draw.blank).stdout.contains("line -103 0")
@@ -446,123 +216,6 @@ test "a lead is from 0 to 100 mm, and only for a path" with scenarios {
     ] {
       result = run_on(command, draw.blank)
       expect result.exit_code == 2 and result.stdout == "" and result.stderr.contains("--lead")
-    }
-  })
-}
-
-test "a hole whose middle is in the metal is cut with a shorter lead" with scenarios {
-  drawing = "hole, 0 0, 40 0, 40 10, 10 10, 10 40, 0 40"
-  stdout = """
-    # radius 3 mm, tolerance 0.001 mm
-    # hole at line 1
-    # 1.2426 mm is left in the inside corner at line 2 (0, 0)
-    # 1.2426 mm is left in the inside corner at line 3 (40, 0)
-    # 1.2426 mm is left in the inside corner at line 4 (40, 10)
-    # 1.2426 mm is left in the inside corner at line 6 (10, 40)
-    # 1.2426 mm is left in the inside corner at line 7 (0, 40)
-    line 5.4396 5.4396 3 3
-    line 3 3 37 3
-    line 37 3 37 7
-    line 37 7 10 7
-    arc 10 7 7 10 10 10
-    line 7 10 7 37
-    line 7 37 3 37
-    line 3 37 3 3
-    line 3 3 5.4396 5.4396
-
-    """
-  expect_output("path - --radius 3 --lead 20", drawing, stdout)
-}
-
-test "a window whose middle is on a wall gets a lead that halves its lap's corner" with scenarios {
-  drawing = "hole, 0 0, 40 0, 40 30"
-  stdout = """
-    # radius 3 mm, tolerance 0.001 mm
-    # hole at line 1
-    # 6.4866 mm is left in the inside corner at line 2 (0, 0)
-    # 1.2426 mm is left in the inside corner at line 3 (40, 0)
-    # 3.7081 mm is left in the inside corner at line 4 (40, 30)
-    line 11.3715 3.7905 8.9998 2.9999
-    line 8.9998 2.9999 37 3
-    line 37 3 37.0001 24.0001
-    line 37.0001 24.0001 8.9998 2.9999
-    line 8.9998 2.9999 11.3715 3.7905
-
-    """
-  expect_output("path - --radius 3 --lead 2.5", drawing, stdout)
-}
-
-test "and so does one whose entry would only just clear a wall" with scenarios {
-  drawing = "hole, 0 30, 0 42, 42 42, 42 0, 30 0, 30 30"
-  stdout = """
-    # radius 3 mm, tolerance 0.001 mm
-    # hole at line 1
-    # 1.2426 mm is left in the inside corner at line 2 (0, 30)
-    # 1.2426 mm is left in the inside corner at line 3 (0, 42)
-    # 1.2426 mm is left in the inside corner at line 4 (42, 42)
-    # 1.2426 mm is left in the inside corner at line 5 (42, 0)
-    # 1.2426 mm is left in the inside corner at line 6 (30, 0)
-    line 4.4142 34.4142 3 33
-    line 3 33 30 33
-    arc 30 33 33 30 30 30
-    line 33 30 33 3
-    line 33 3 39 3
-    line 39 3 39 39
-    line 39 39 3 39
-    line 3 39 3 33
-    line 3 33 4.4142 34.4142
-
-    """
-  expect_output("path - --radius 3 --lead 2", drawing, stdout)
-}
-
-test "a lap with no room for its entry says that the cutter goes down close" with scenarios {
-  drawing = "{draw.blank}, hole, 10 10, 30 10, 30 16.1, 10 16.1"
-  stdout = """
-    # radius 3 mm, tolerance 0.001 mm
-    # hole at line 5
-    # 1.2426 mm is left in the inside corner at line 6 (10, 10)
-    # 1.2426 mm is left in the inside corner at line 7 (30, 10)
-    # 1.2426 mm is left in the inside corner at line 8 (30, 16.1)
-    # 1.2426 mm is left in the inside corner at line 9 (10, 16.1)
-    # the cutter goes down close to the wall
-    line 14.9999 13.0143 13 13
-    line 13 13 27 13
-    line 27 13 27 13.1
-    line 27 13.1 13 13.1
-    line 13 13.1 13 13
-    line 13 13 14.9999 13.0143
-    lift 14.9999 13.0143 -5 0
-    # outside
-    line -5 0 -3 0
-    {blank_lap}
-    line -3 0 -5 0
-
-    """
-  expect_output("path - --radius 3 --lead 2", drawing, stdout)
-}
-
-test "a lead of 0.05 mm is still added to the outside's lap, below the comment" with scenarios {
-  stdout = """
-    # radius 3 mm, tolerance 0.001 mm
-    # the cutter goes down close to the wall
-    line -3.05 0 -3 0
-    {blank_lap}
-    line -3 0 -3.05 0
-
-    """
-  expect_output("path - --radius 3 --lead 0.05", draw.blank, stdout)
-}
-
-test "the outside's lap says so too, with any lead that's under 0.1 mm" with scenarios {
-  with_tool(() => {
-    for (lead, first_line) in [
-      ("0", "line -3 0 -3 40"),
-      ("1e-20", "# the cutter goes down close to the wall"),
-      ("0.098", "# the cutter goes down close to the wall"),
-      ("0.1", "line -3.1 0 -3 0"),
-    ] {
-      expect run_on("path - -r 3 --lead {lead}", draw.blank).stdout.lines()[1] == first_line
     }
   })
 }
