@@ -19,18 +19,18 @@ fn lines(points: [(Int, Int)]) -> List<Departure> {
   points.map(((x, y)) => Departure { from: at(x, y), center: none })
 }
 
-test "a path that goes once clockwise around the part passes" {
+test "a path that goes once clockwise around the part is a circuit" {
   expect passes(lines([(-3, -3), (-3, 23), (23, 23), (23, -3)]))
   expect passes(lines([(-3, 0), (-3, 23), (23, 23), (23, -3), (-3, -3)]))
   expect passes([at(-10, 10), at(30, 10)].map(from => Departure { from, center: at(10, 10) }))
 }
 
-test "a path that runs inside the part, one radius from its edges, doesn't" {
+test "a path that runs inside the part, one radius from its edges, is no circuit" {
   inside = lines([(3, 3), (3, 17), (17, 17), (17, 3)])
   expect not passes(inside) and not passes(inside.reversed())
 }
 
-test "nor does one that goes backward, twice around, beside the part, or round it and back" {
+test "a path that goes backward, twice around, beside the part, or round and back is no circuit" {
   once = lines([(-3, -3), (-3, 23), (23, 23), (23, -3)])
   expect not passes(lines([(-3, -3), (23, -3), (23, 23), (-3, 23)]))
   expect not passes(once + once)

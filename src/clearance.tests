@@ -69,14 +69,14 @@ test "the chords of any arc that the cutter could make stand in for it" (seed: u
   expect follows_arc(Move { from, to, center: at(0, 0) }.chords(), from, to, at(0, 0))
 }
 
-test "the largest coordinates don't overflow" {
+test "the largest coordinates don't overflow the check of clearance" {
   far = 200_000_000
   diagonal = Segment { from: at(-far, -far), to: at(far, far) }
   expect is_apart(diagonal, Segment { from: at(-far, far), to: at(0, far) }, 10_000_000)
 }
 
 // The proof says that the check is safe. This says that it isn't too strict.
-test "the check agrees with a search along both segments" (seed: u32) {
+test "the check of clearance agrees with a search along both segments" (seed: u32) {
   var rng = random.new(seed)
   ends = List.filled_by(4, _ => at(rng.below(40), rng.below(40)))
   (a, b) = (Segment { from: ends[0], to: ends[1] }, Segment { from: ends[2], to: ends[3] })

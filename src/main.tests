@@ -1,4 +1,5 @@
-// These tests run the real main on a simulated machine.
+// The command line itself. These tests run the real main on a simulated machine. So do some among
+// the tests of each rule, with the helpers here.
 import random
 import server/scenarios { CommandResult, run_command, start_command }
 import ./draw
@@ -31,6 +32,8 @@ pub fn run_on(command: Str, drawing: Str) -> CommandResult {
 pub fn expect_output(command: Str, drawing: Str, stdout: Str) {
   with_tool(() => { expect run_on(command, drawing) == CommandResult { stdout } })
 }
+
+// --- Input, output and exit codes ---
 
 test "a path is printed from a file or from standard input" with scenarios {
   expected = """
@@ -66,7 +69,7 @@ test "a narrow slot is named, and no path is printed" with scenarios {
   })
 }
 
-test "a made-up outline can be fed back in" with scenarios {
+test "what the outline command prints can be fed to the path command" with scenarios {
   with_tool(() => {
     star = run_command("outline star 1").stdout
     expect star.starts_with("# star 1: ")
@@ -87,6 +90,16 @@ test "bad input exits with 2" with scenarios {
     }
   })
 }
+
+test "a reader that goes away ends the tool with 141" with scenarios {
+  with_tool(() => {
+    process = start_command("path ell -r 3")
+    process.close_output()
+    expect process.wait_for_exit(1m) == 141
+  })
+}
+
+// --- Options ---
 
 test "the radius is taken as it's given" {
   expect [0.01, 0.07, 0.79371, 1000.0].map(mm => in_steps(mm)) == [100, 700, 7_937.1, 10_000_000]
@@ -115,88 +128,6 @@ test "a cutter of any radius fits a slot of its width, and not one that's 0.001 
     text = path_text(workpiece, in_steps(radius)) catch _ { "" }
     expect (radius, width, not text.is_empty()) == (radius, width, fits)
   }
-}
-
-test "a reader that goes away ends the tool with 141" with scenarios {
-  with_tool(() => {
-    process = start_command("path ell -r 3")
-    process.close_output()
-    expect process.wait_for_exit(1m) == 141
-  })
-}
-
-test "a hole that touches the outside is bad input" with scenarios {
-  with_tool(() => {
-    result = run_on("path - --radius 3", "{draw.blank}, hole, 50 10, 60 20, 50 30")
-    expect result.exit_code == 2 and result.stdout == ""
-    expect result.stderr
-      == "cutter: the edge between lines 3 and 4 touches the edge between lines 6 and 7\n"
-  })
-}
-
-test "a comparison covers every lap" with scenarios {
-  drawing = "{draw.blank}, hole, 10 10, 25 10, 30 22, 35 10, 50 10, 50 28, 10 28"
-  stdout = """
-    # radius 2 mm, tolerance 0.001 mm
-    path  closest  farthest   length
-    old     0.800     2.828  336.267
-    new     2.000     2.000  327.937
-    old: at line 8 (30, 22) it shoots 5.2 mm from the corner
-    old: at line 8 (30, 22) it cuts 1.2 mm into the part, at the edge between lines 11 and 12
-
-    """
-  expect_output("compare - --radius 2", drawing, stdout)
-}
-
-test "a comparison names a corner for both its spike and its gouge" with scenarios {
-  drawing = "0 0, 0 50, 15 50, 70 45, 15 40, 15 15, 85 15, 85 70, 100 70, 100 0"
-  stdout = """
-    # radius 3 mm, tolerance 0.001 mm
-    path  closest  farthest   length
-    old     0.000     4.243  589.246
-    new     3.000     3.000  525.689
-    old: at line 4 (70, 45) it shoots 33.1361 mm from the corner
-    old: at line 4 (70, 45) it cuts a whole radius or more into the part, at the edge between lines 7 and 8
-
-    """
-  expect_output("compare - --radius 3", drawing, stdout)
-}
-
-test "a comparison lists the old path's gouges in a hole that's too small" with scenarios {
-  drawing = "hole, 0 0, 20 0, 20 5, 0 5"
-  stdout = """
-    # radius 3 mm, tolerance 0.001 mm
-    path  closest  farthest  length
-    old     2.000     2.000  30.000
-    new   refused
-    old: at line 2 (0, 0) it cuts 1 mm into the part, at the edge between lines 4 and 5
-    old: at line 3 (20, 0) it cuts 1 mm into the part, at the edge between lines 4 and 5
-    old: at line 4 (20, 5) it cuts 1 mm into the part, at the edge between lines 2 and 3
-    old: at line 5 (0, 5) it cuts 1 mm into the part, at the edge between lines 2 and 3
-    new: the hole at line 1 is too small for the cutter
-
-    """
-  expect_output("compare - --radius 3", drawing, stdout)
-}
-
-test "a survey prints a row for each shape, and then the totals" with scenarios {
-  stdout = """
-    # radius 2 mm, tolerance 0.001 mm
-    shape    seed  old closest  old farthest  spikes  gouges  new closest  new farthest
-    wedge       1        2.000         9.317       1       0        2.000         2.000
-    star        1        2.000        11.722       4       0        2.000         2.000
-    bracket     1        2.000         2.828       0       0        2.000         2.000
-    claw        1        0.000         2.828       1       1        2.000         2.000
-    clover      1        2.000         2.003       0       0        2.000         2.000
-    comb        1        1.000         2.828       0       4      refused
-    keyhole     1        2.000         2.828       0       0        2.000         2.000
-    Of 7 outlines, the old path shot outward on 3 and cut into 2.
-    The new path was accepted for 6 and refused for 1.
-
-    """
-  with_tool(() => {
-    expect run_command("survey --radius 2 --seeds 1") == CommandResult { stdout }
-  })
 }
 
 test "a lead is from 0 to 100 mm, and only for a path" with scenarios {

@@ -26,7 +26,7 @@ test "an arc is measured on the side that it takes" {
   expect Stroke { from: top, to: bottom, center }.length().is_near(15 * tau, 1e-9)
 }
 
-test "the approach agrees with samples along the move" (seed: u32, is_arc: Bool) {
+test "a move's closest approach agrees with samples along it" (seed: u32, is_arc: Bool) {
   var rng = random.new(seed)
   outline = draw.tangle(edit rng, 1, 0.3)
   workpiece = draw.alone(outline)

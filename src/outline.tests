@@ -21,7 +21,7 @@ test "a lone carriage return ends a comment" {
   expect lines_of("0 0\n0 20 # top left\r30 20\n30 0\n") == [1, 2, 3, 4]
 }
 
-test "nothing but LF and CR ends one" {
+test "nothing but LF and CR ends a comment" {
   other = each("\u{c}", "\u{85}", "\u{2028}")
   expect lines_of("0 0\n0 20 # top left{other}30 20\n30 0\n") == [1, 2, 3]
 }

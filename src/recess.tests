@@ -39,7 +39,7 @@ test "a feature is of the same kind from either end" (turns: List<Turn>) {
 test plate_verdict {
   "10 20, 10 5, 16 5, 16 20"                           => "accepted"  // exactly the cutter's width
   "10 20, 10 5, 15.9998 5, 15.9998 20"                 => "slot"
-  "10 20, 10 19.9992, 10.1 19.9992, 10.1 20"           => "accepted"  // a scratch within the tolerance
+  "10 20, 10 19.9992, 10.1 19.9992, 10.1 20"           => "accepted"  // within the tolerance
   "10 20, 10 19.998, 10.1 19.998, 10.1 20"             => "slot"
   "10 20, 11 5, 16 5, 17 20"                           => "slot"  // wide enough at the top, but not at the floor
   "20 20, 20 15, 9 15, 9 3, 35 3, 35 15, 24 15, 24 20" => "slot"  // a chamber behind a neck

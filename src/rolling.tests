@@ -56,7 +56,7 @@ test "the cutter goes down the middle of a slot of exactly its width, and back" 
   expect moves[4..6] == ["line 13 20 13 8", "line 13 8 13 20"]
 }
 
-test "the cutter rides over a narrower slot on its lips" {
+test "the cutter rides on the lips of a slot that's narrower than it is" {
   moves = moves_around("0 0, 0 20, 10 20, 10 5, 16 5, 16 20, 30 20, 30 0", 50_000)
   expect moves[3..5] == ["arc 10 25 13 24 10 20", "arc 13 24 16 25 16 20"]
 }
@@ -157,7 +157,9 @@ test "the lap of a made-up hole is right, and there's one if the cutter fits" (
   expect_right_lap_inside(hole, 100 + 299_900 * rng.float().powi(2))
 }
 
-test "and so is that of a tangled hole, at any scale" (seed: u32) {
+test "the lap of a tangled hole is right at any scale, and there's one if the cutter fits" (
+  seed: u32,
+) {
   var rng = random.new(seed)
   (cell, angle) = (10.0.pow(3 * rng.float() - 1), rng.float())
   hole = draw.tangle(edit rng, cell, angle).as_hole(1)
@@ -175,7 +177,7 @@ test "a cutter that fits but can't move gets one line that ends where it begins"
   expect moves_inside("0 0, 0 4.7625, 4.7625 4.7625, 4.7625 0", 23_812.5).size == 1
 }
 
-test "one that can move by a step does" {
+test "a cutter that can move by just one step in a hole goes there and back" {
   expect moves_inside("0 0, 0 6, 6.0001 6, 6.0001 0", 30_000)
     == ["line 3 3 3.0001 3", "line 3.0001 3 3 3"]
 }
@@ -194,7 +196,7 @@ test "a regular hole that's drawn around the cutter holds it at its center" (see
   expect_regular_hole_holds_cutter(seed)
 }
 
-test "even if it can move a step, between places that round to one point" {
+test "a regular hole holds a cutter that can move a step, between places that round to one point" {
   expect_regular_hole_holds_cutter(2_826_104_771)
 }
 

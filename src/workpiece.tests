@@ -1,5 +1,7 @@
 import random
+import server/scenarios
 import ./draw
+import ./main { run_on, with_tool }
 
 fn complaint(lines: Str) -> Text {
   _ = draw.part(lines) catch e { return e.message() }
@@ -16,7 +18,7 @@ test "with no corners before the first hole, there's no outside" {
   expect draw.part("# a sheet, hole, 1 1, 9 1, 1 9").outlines.map(outline => outline.hole) == [2]
 }
 
-test "only the word hole begins one" {
+test "only the word hole begins a hole" {
   word = each("Hole", "holes", "hole 1", "1 hole", "hole 1 1")
   expect complaint("{draw.blank}, {word}, 1 1, 9 1, 1 9") == "line 5: expected two numbers, x and y"
 }
@@ -39,6 +41,15 @@ test "edges mustn't touch, in one outline or two" {
     == "the edge between lines 3 and 4 touches the edge between lines 6 and 7"
 }
 
+test "a hole that touches the outside is bad input" with scenarios {
+  with_tool(() => {
+    result = run_on("path - --radius 3", "{draw.blank}, hole, 50 10, 60 20, 50 30")
+    expect result.exit_code == 2 and result.stdout == ""
+    expect result.stderr
+      == "cutter: the edge between lines 3 and 4 touches the edge between lines 6 and 7\n"
+  })
+}
+
 test "a hole has to be in the metal" {
   expect complaint("{draw.blank}, hole, 70 1, 79 1, 70 9")
     == "the hole at line 5 is not inside the part"
@@ -48,7 +59,7 @@ test "a hole has to be in the metal" {
     == "the hole at line 1 is inside the hole at line 5"
 }
 
-test "faults are reported by their kind first, wherever they are in the file" {
+test "faults in a file are reported by their kind first, wherever they are" {
   nested = "{draw.blank}, hole, 1 1, 9 1, 1 9, hole, 2 2, 3 2, 2 3"
   astray = "{nested}, hole, 70 1, 79 1, 70 9"
   doubled_back = "{astray}, hole, 20 20, 29 20, 25 20, 25 29"
