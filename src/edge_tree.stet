@@ -34,7 +34,7 @@ pub fn EdgeTree.new(take edges: List<Segment>) -> EdgeTree {
 }
 
 // A tree for edges in any order, or for outlines that wind around each other as a grille's slots
-// do. It lists them by where they are, so they no longer form a line that could enclose a place.
+// do. It lists them by where they are.
 pub fn EdgeTree.by_place(take edges: List<Segment>) -> EdgeTree {
   require edges.size > 0
 
@@ -122,44 +122,27 @@ fn has_any(
   }
 }
 
-// Whether the edges go around a place. They have to form a closed line, as an outline's do.
-pub fn EdgeTree.encloses(self, place: Vector) -> Bool {
-  count = crossings(@root, @edges, place, edge => {
-    edge.delta().vector().cross(place - edge.from.vector())
-  })
-
-  count % 2 == 1
+// Splits the list into runs, and adds up a number for each. A run is either one edge, or several
+// whose rectangle misses the place.
+pub fn EdgeTree.sum_of_runs(self, place: Vector, count: fn([Segment]) -> Int) -> Int {
+  add_runs(@root, @edges, place, count)
 }
 
-// The same for a point of the grid. It's exact, however close that is to an edge.
-pub fn EdgeTree.encloses_point(self, point: Point) -> Bool {
-  count = crossings(@root, @edges, point.vector(), edge => {
-    F64(edge.delta().cross(point.minus(edge.from)))
-  })
-
-  count % 2 == 1
-}
-
-// Is odd if the node's edges cross the ray that runs left from the place an odd number of times.
-// `side` is positive if the place is to the left of a segment, and negative if it's to the right.
-fn crossings(node: Node, edges: [Segment], place: Vector, side: fn(Segment) -> F64) -> Int {
-  // Edges whose rectangle misses the place can't go around it, so one segment can stand for them.
+fn add_runs(node: Node, edges: [Segment], place: Vector, count: fn([Segment]) -> Int) -> Int {
   (low, high) = (node.bounds.low.vector(), node.bounds.high.vector())
   if not (low.x <= place.x <= high.x and low.y <= place.y <= high.y) {
-    shortcut = Segment { from: edges[node.first].from, to: edges[node.end - 1].to }
-    return if crosses_ray(shortcut, place, side(shortcut)) { 1 } else { 0 }
+    return count(edges[node.first..node.end])
   }
 
   match node.halves {
-    :leaf => edges[node.first..node.end].count(edge => crosses_ray(edge, place, side(edge)))
+    :leaf => {
+      var sum = 0
+      for i in node.first..node.end { sum += count(edges[i..i + 1]) }
+      sum
+    }
     :split(before, after) =>
-      crossings(before, edges, place, side) + crossings(after, edges, place, side)
+      add_runs(before, edges, place, count) + add_runs(after, edges, place, count)
   }
-}
-
-fn crosses_ray(segment: Segment, place: Vector, side: F64) -> Bool {
-  (from, to) = (segment.from.vector(), segment.to.vector())
-  (from.y <= place.y < to.y and side < 0) or (to.y <= place.y < from.y and side > 0)
 }
 
 pub data Nearest { edge: Size, distance: F64 }

@@ -171,7 +171,30 @@ pub fn Outline.edge(self, i: Int) -> Segment { @tree.edges[i.floor_mod(@size())]
 
 // Whether a place is on the metal's side of this outline.
 pub fn Outline.has_metal_at(self, place: Vector) -> Bool {
-  @tree.encloses(place) == (@hole is none)
+  is_inside = @goes_around(place, edge => edge.delta().vector().cross(place - edge.from.vector()))
+  is_inside == (@hole is none)
+}
+
+// Whether a point of the grid is inside this outline. It's exact, however close that is to an edge.
+pub fn Outline.encloses(self, point: Point) -> Bool {
+  @goes_around(point.vector(), edge => F64(edge.delta().cross(point.minus(edge.from))))
+}
+
+// Whether the edges cross the ray that runs left from the place an odd number of times. `side` is
+// positive if the place is to the left of a segment, and negative if it's to the right.
+fn Outline.goes_around(self, place: Vector, side: fn(Segment) -> F64) -> Bool {
+  crossings = @tree.sum_of_runs(place, run => {
+    // These edges are joined up and can't go around the place, so one segment can stand for them.
+    shortcut = Segment { from: run[0].from, to: run[run.size - 1].to }
+    if crosses_ray(shortcut, place, side(shortcut)) { 1 } else { 0 }
+  })
+
+  crossings % 2 == 1
+}
+
+fn crosses_ray(segment: Segment, place: Vector, side: F64) -> Bool {
+  (from, to) = (segment.from.vector(), segment.to.vector())
+  (from.y <= place.y < to.y and side < 0) or (to.y <= place.y < from.y and side > 0)
 }
 
 // Whether reading down the file, and on from the outline's end to its top, goes the way that the

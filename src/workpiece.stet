@@ -118,7 +118,7 @@ fn Workpiece.fail_if_a_later_one_touches(self, earlier: Outline) {
 fn Workpiece.fail_if_a_hole_is_astray(self) {
   for hole in @outlines {
     line = hole.hole else continue
-    if @outside() is some(outside) and not outside.tree.encloses_point(hole.corners[0].point) {
+    if @outside() is some(outside) and not outside.encloses(hole.corners[0].point) {
       fail BadOutline.hole_outside(line)
     }
   }
@@ -126,7 +126,7 @@ fn Workpiece.fail_if_a_hole_is_astray(self) {
   for i, hole in @outlines {
     (line, corner) = (hole.hole else continue, hole.corners[0].point)
     for j in @holes_near(corner) {
-      if j != i and @outlines[j].tree.encloses_point(corner) and @outlines[j].hole is some(outer) {
+      if j != i and @outlines[j].encloses(corner) and @outlines[j].hole is some(outer) {
         fail BadOutline.hole_in_hole(line, outer)
       }
     }
