@@ -2,26 +2,35 @@
 // in an outline are close together, so the tree just halves their list.
 import ./grid { Bounds, Coordinate, Point, Segment, Vector }
 
-const edges_per_leaf = 4
+part bounds_tree
+
+const items_per_leaf = 4
+
+// What a tree can hold.
+pub trait Bounded { rectangle(self) -> Bounds }
+
+pub Segment is Bounded {
+  fn rectangle(self) -> Bounds { @bounds() }
+}
 
 pub type EdgeTree { pub readonly edges: List<Segment>, root: Node }
   claim @root.first == 0 and @root.end == @edges.size and is_sound(@root, @edges)
 
-// The edges from `first` up to `end`, and a rectangle around them.
+// The items from `first` up to `end`, and a rectangle around them.
 type Node { first: Size, end: Size, bounds: Bounds, halves: Halves }
 type Halves = leaf | split(Node, Node)
 
-// Each rectangle holds its edges, and each pair of halves leaves none out.
-spec fn is_sound(node: Node, edges: [Segment]) -> Bool {
-  node.first <= node.end <= edges.size
-    and (every i in node.first..node.end { node.bounds.holds(edges[i]) })
+// Each rectangle holds its items, and each pair of halves leaves none out.
+spec fn is_sound<T: Bounded>(node: Node, items: [T]) -> Bool {
+  node.first <= node.end <= items.size
+    and (every i in node.first..node.end { node.bounds.holds(items[i].rectangle()) })
     and match node.halves {
       :leaf => true
       :split(before, after) => before.first == node.first
         and before.end == after.first
         and after.end == node.end
-        and is_sound(before, edges)
-        and is_sound(after, edges)
+        and is_sound(before, items)
+        and is_sound(after, items)
     }
 }
 
@@ -44,7 +53,7 @@ pub fn EdgeTree.by_place(take edges: List<Segment>) -> EdgeTree {
 
 // Puts each half of the list, and each half of those, on its own side of a line.
 fn arrange(edit edges: [Segment]) {
-  if edges.size <= edges_per_leaf { return }
+  if edges.size <= items_per_leaf { return }
 
   var spread = Bounds.of(edges[0].from)
   for edge in edges { spread = spread.joined(Bounds.of(edge.from)) }
@@ -56,19 +65,19 @@ fn arrange(edit edges: [Segment]) {
   arrange(edit edges[middle..])
 }
 
-fn build(edges: [Segment], first: Size, end: Size) -> Node {
-  require first < end <= edges.size
-  claim result.first == first and result.end == end and is_sound(result, edges)
+fn build<T: Bounded>(items: [T], first: Size, end: Size) -> Node {
+  require first < end <= items.size
+  claim result.first == first and result.end == end and is_sound(result, items)
 
-  if end - first <= edges_per_leaf {
-    var bounds = edges[first].bounds()
-    for i in first..end { bounds = bounds.joined(edges[i].bounds()) }
+  if end - first <= items_per_leaf {
+    var bounds = items[first].rectangle()
+    for i in first..end { bounds = bounds.joined(items[i].rectangle()) }
 
     return Node { first, end, bounds, halves: :leaf }
   }
 
   middle = (first + end) / 2
-  (before, after) = (build(edges, first, middle), build(edges, middle, end))
+  (before, after) = (build(items, first, middle), build(items, middle, end))
   Node { first, end, bounds: before.bounds.joined(after.bounds), halves: :split(before, after) }
 }
 
@@ -83,21 +92,27 @@ pub fn EdgeTree.near(self, place: Bounds, reach: Coordinate) -> List<Size> {
   found
 }
 
-fn collect(node: Node, edges: [Segment], place: Bounds, reach: Coordinate, edit found: List<Size>) {
-  proved require is_sound(node, edges)
+fn collect<T: Bounded>(
+  node: Node,
+  items: [T],
+  place: Bounds,
+  reach: Coordinate,
+  edit found: List<Size>,
+) {
+  proved require is_sound(node, items)
   claim every i in old found { found.has(i) }
   claim every i in node.first..node.end {
-    found.has(i) or place.is_beyond(edges[i].bounds(), reach)
+    found.has(i) or place.is_beyond(items[i].rectangle(), reach)
   }
 
   if place.is_beyond(node.bounds, reach) { return }
   match node.halves {
     :leaf => for i in node.first..node.end {
-      if not place.is_beyond(edges[i].bounds(), reach) { found.push(i) }
+      if not place.is_beyond(items[i].rectangle(), reach) { found.push(i) }
     }
     :split(before, after) => {
-      collect(before, edges, place, reach, edit found)
-      collect(after, edges, place, reach, edit found)
+      collect(before, items, place, reach, edit found)
+      collect(after, items, place, reach, edit found)
     }
   }
 }

@@ -51,7 +51,7 @@ test "the nearest edge is found without measuring those that are much further of
     expect found.distance == distance_to_edge(place, tree.edges[found.edge])
 
     // No search by rectangles can pass over a leaf whose own is as near as the answer.
-    needed += edges_per_leaf * leaves_within(tree.root, place, found.distance + 1) + 1
+    needed += items_per_leaf * leaves_within(tree.root, place, found.distance + 1) + 1
   }
 
   expect measured <= 2 * needed

@@ -97,11 +97,11 @@ pub fn Bounds.joined(self, other: Bounds) -> Bounds {
   }
 }
 
-pub spec fn Bounds.holds(self, segment: Segment) -> Bool {
-  @low.x <= segment.from.x <= @high.x
-    and @low.y <= segment.from.y <= @high.y
-    and @low.x <= segment.to.x <= @high.x
-    and @low.y <= segment.to.y <= @high.y
+pub spec fn Bounds.holds(self, other: Bounds) -> Bool {
+  @low.x <= other.low.x
+    and other.high.x <= @high.x
+    and @low.y <= other.low.y
+    and other.high.y <= @high.y
 }
 
 // Whether the two rectangles are more than `reach` apart.

@@ -1,14 +1,13 @@
 // The whole part: its outside, unless it's an endless sheet, and its holes.
-import ./edge_tree { EdgeTree }
-import ./grid { Bounds, Point, Segment, Vector }
+import ./edge_tree { BoundsTree, EdgeTree, Marked }
+import ./grid { Point, Segment, Vector }
 import ./outline { BadOutline, Outline }
 
 pub type Workpiece {
   pub readonly outlines: List<Outline>,  // In the order of their laps: the holes, then the outside.
   pub readonly tree: EdgeTree,
   pub readonly edge_lines: List<(Int, Int)>,  // For each edge of that tree.
-  diagonals: EdgeTree,                        // Those of the outlines' rectangles.
-  positions: List<Size>,                      // Of the outline that each diagonal belongs to.
+  outline_bounds: BoundsTree,                 // The rectangle around each outline.
 }
   // The tree has every edge of every outline.
   claim @outlines.size > 0
@@ -51,18 +50,8 @@ fn Workpiece.indexing(take outlines: List<Outline>) -> Workpiece {
     for edge in 0..outlines[i].size() { edge_lines.push(outlines[i].edge_lines(edge)) }
   }
 
-  diagonals = positions.map(i => {
-    bounds = outlines[i].tree.bounds()
-    Segment { from: bounds.low, to: bounds.high }
-  })
-
-  Workpiece {
-    outlines,
-    tree: EdgeTree(edges),
-    edge_lines,
-    diagonals: EdgeTree(diagonals),
-    positions,
-  }
+  rectangles = positions.map(i => Marked { bounds: outlines[i].tree.bounds(), position: i })
+  Workpiece { outlines, tree: EdgeTree(edges), edge_lines, outline_bounds: BoundsTree(rectangles) }
 }
 
 // A point's place on a curve that fills each quarter of the table before it goes on to the next.
@@ -91,8 +80,7 @@ pub fn Workpiece.has_metal_at(self, place: Vector) -> Bool {
 
 // The positions, in order, of the holes whose rectangles hold the point.
 fn Workpiece.holes_near(self, point: Point) -> List<Size> {
-  near = @diagonals.near(Bounds.of(point), 0).map(diagonal => @positions[diagonal])
-  near.filter(i => @outlines[i].hole is not none).sorted()
+  @outline_bounds.holding(point).filter(i => @outlines[i].hole is not none).sorted()
 }
 
 // Names the first outline in the file that touches a later one.
