@@ -187,6 +187,19 @@ test "no corner is named for a gouge unless its own turn or one of its moves mad
   }
 }
 
+test "the order of a file's holes doesn't change which of two equally near edges a gouge names" {
+  (triangle, window) = ("hole, 63 40, 77 40, 70 47", "hole, 9 38, 11 38, 11 42, 9 42")
+
+  // The old turn at (11, 38) is nearest to the corner (9, 42), where two edges meet.
+  for (drawing, line, edge_lines) in [
+    ("{triangle}, {window}", 7, (6, 9)),
+    ("{window}, {triangle}", 3, (2, 5)),
+  ] {
+    gouges = compared(drawing, 80_000).gouges
+    expect gouges.first_where(gouge => gouge.corner.line == line)?.edge_lines == edge_lines
+  }
+}
+
 // --- Both together ---
 
 test "a spike that runs into another wall is also a gouge" {

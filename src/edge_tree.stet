@@ -1,5 +1,13 @@
-// Finds the edges that are near a place without looking at them all. Edges that follow each other
-// in an outline are close together, so the tree just halves their list.
+// Finds the edges that are near a place without looking at them all. A tree halves its list again
+// and again, and keeps a rectangle around each half. So it's right for edges in any order, but only
+// quick if neighbors in the list are close together. by_place.stet has the orders that are used.
+//
+// There are three trees of edges.
+// - Use `Outline.tree` to ask about one outline. A position in it is that edge's number.
+// - Use `Workpiece.tree` to check or to name edges of the whole part. It's proved to have them all.
+// - Use a `Gauge`, in measure.stet, to measure how far the whole part is from many places. Its tree
+//   takes longer to build, but stays quick where outlines wind around each other.
+import ./by_place
 import ./grid { Bounds, Coordinate, Point, Segment, Vector }
 
 part bounds_tree
@@ -42,27 +50,12 @@ pub fn EdgeTree.new(take edges: List<Segment>) -> EdgeTree {
   EdgeTree { edges, root }
 }
 
-// A tree for edges in any order, or for outlines that wind around each other as a grille's slots
-// do. It lists them by where they are.
+// A tree of the same edges, in the order that's quickest to search.
 pub fn EdgeTree.by_place(take edges: List<Segment>) -> EdgeTree {
   require edges.size > 0
 
-  arrange(edit edges)
+  by_place.sort_edges(edit edges, items_per_leaf)
   EdgeTree(edges)
-}
-
-// Puts each half of the list, and each half of those, on its own side of a line.
-fn arrange(edit edges: [Segment]) {
-  if edges.size <= items_per_leaf { return }
-
-  var spread = Bounds.of(edges[0].from)
-  for edge in edges { spread = spread.joined(Bounds.of(edge.from)) }
-  span = spread.high.minus(spread.low)
-  edges.sort_by_int(edge => if span.x > span.y { edge.from.x } else { edge.from.y })
-
-  middle = edges.size / 2
-  arrange(edit edges[..middle])
-  arrange(edit edges[middle..])
 }
 
 fn build<T: Bounded>(items: [T], first: Size, end: Size) -> Node {

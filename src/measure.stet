@@ -19,21 +19,27 @@ pub fn Stroke.length(self) -> F64 {
   (@from - center).length() * @swing(center, @to)
 }
 
-// A part, with its edges in a tree that's quick to measure from anywhere.
-pub type Gauge { pub readonly workpiece: read Workpiece, by_place: EdgeTree }
+// A part, with its edges in a tree that's sorted by place, and so quick to measure from anywhere.
+pub type Gauge { pub readonly workpiece: read Workpiece, tree: EdgeTree }
 
 pub fn Gauge.of(workpiece: Workpiece) -> Gauge {
-  Gauge { workpiece, by_place: EdgeTree.by_place(workpiece.tree.edges) }
+  Gauge { workpiece, tree: EdgeTree.by_place(workpiece.tree.edges) }
 }
 
 // The stroke's closest approach to the part, which is 0 if it touches it or is in the metal.
 pub fn Stroke.approach(self, gauge: Gauge) -> F64 {
-  if gauge.workpiece.has_metal_at(@from) { 0 } else { @nearest_in(gauge.by_place).distance }
+  if gauge.workpiece.has_metal_at(@from) { 0 } else { @nearest_in(gauge.tree).distance }
 }
 
-// Which of the edges in the workpiece's own tree is nearest. That tree's order settles a tie.
+// The position in the workpiece's tree of the nearest edge. Several are often equally near, as when
+// a stroke crosses two, and that tree's order settles which is named. It can be slow to search with
+// no limit, so the gauge's tree first says how far to look.
 pub fn Stroke.nearest_edge(self, gauge: Gauge) -> Size {
-  @nearest_in(gauge.workpiece.tree, limit: @nearest_in(gauge.by_place).distance + 1).edge
+  distance = @nearest_in(gauge.tree).distance
+
+  // A search only finds what's nearer than its limit, so this has to be a little further.
+  one_step_further = distance + 1
+  @nearest_in(gauge.workpiece.tree, limit: one_step_further).edge
 }
 
 fn Stroke.nearest_in(self, tree: EdgeTree, limit: F64 = F64.infinity()) -> Nearest {
@@ -48,7 +54,7 @@ fn Stroke.nearest_in(self, tree: EdgeTree, limit: F64 = F64.infinity()) -> Neare
 // This is 0 for a place in the metal.
 pub fn distance_from_part(place: Vector, gauge: Gauge) -> F64 {
   // The side of the nearest edge wouldn't do, since floats can't always tell which edge that is.
-  if gauge.workpiece.has_metal_at(place) { 0 } else { distance_to_edges(place, gauge.by_place) }
+  if gauge.workpiece.has_metal_at(place) { 0 } else { distance_to_edges(place, gauge.tree) }
 }
 
 pub fn distance_to_edges(place: Vector, tree: EdgeTree) -> F64 {

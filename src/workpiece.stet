@@ -1,4 +1,5 @@
 // The whole part: its outside, unless it's an endless sheet, and its holes.
+import ./by_place
 import ./edge_tree { BoundsTree, EdgeTree, Marked }
 import ./grid { Point, Segment, Vector }
 import ./outline { BadOutline, Outline }
@@ -35,9 +36,9 @@ pub fn Workpiece.of(take outlines: List<Outline>) -> Workpiece {
 fn Workpiece.indexing(take outlines: List<Outline>) -> Workpiece {
   require outlines.size > 0
 
-  // A tree needs neighbors in its list to be close together, and a file may list holes at random.
+  // A file may list its holes at random, which would make slow trees.
   var positions: List<Size> = List.filled_by(outlines.size, i => i)
-  positions.sort_by_int(i => z_order(outlines[i].corners[0].point))
+  positions.sort_by_int(i => by_place.outline_key(outlines[i].corners[0].point))
   prove every i in 0..outlines.size { positions.has(i) }
 
   var edges = List<Segment>(), edge_lines = List<(Int, Int)>()
@@ -52,14 +53,6 @@ fn Workpiece.indexing(take outlines: List<Outline>) -> Workpiece {
 
   rectangles = positions.map(i => Marked { bounds: outlines[i].tree.bounds(), position: i })
   Workpiece { outlines, tree: EdgeTree(edges), edge_lines, outline_bounds: BoundsTree(rectangles) }
-}
-
-// A point's place on a curve that fills each quarter of the table before it goes on to the next.
-fn z_order(point: Point) -> Int {
-  (x, y) = (point.x + (1 << 28), point.y + (1 << 28))
-  var order = 0
-  for bit in reverse 0..29 { order = 4 * order + 2 * ((x >> bit) & 1) + ((y >> bit) & 1) }
-  order
 }
 
 pub fn Workpiece.has_holes(self) -> Bool { @outlines[0].hole is not none }
