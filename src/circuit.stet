@@ -23,17 +23,19 @@ pub fn starts_inside(path: Path, hole: Outline) -> Bool {
 pub fn is_circuit(path: Path, outline: Outline) -> Bool {
   claim if outline.hole is not none { result == starts_inside(path, outline) }
   claim if outline.hole is none {
-    result == (starts_outside(path, outline.corners) and laps(path, outline.corners[0].point) == 1)
+    result
+      == (starts_outside(path, outline.corners)
+        and winding_number(path, outline.corners[0].point) == 1)
   }
 
   if outline.hole is not none { return starts_inside(path, outline) }
 
   outline.corners.all(corner => path.moves[0].from.x < corner.point.x)
-    and laps(path, outline.corners[0].point) == 1
+    and winding_number(path, outline.corners[0].point) == 1
 }
 
 // How many times the path goes clockwise around a point.
-pub fn laps(path: Path, point: Point) -> Int {
+pub fn winding_number(path: Path, point: Point) -> Int {
   path.moves.sum(move => move.chords().sum(chord => crossing(chord, point)))
 }
 

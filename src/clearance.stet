@@ -90,37 +90,36 @@ pub spec fn arc_stays_apart(
   }
 }
 
-// Whether a move stays at least `radius` from every edge, within the tolerance.
-pub fn is_clear(move: Move, outline: EdgeTree, radius: WholeRadius) -> Bool {
+// Whether a move stays at least `radius` from every edge of a tree, within the tolerance.
+pub fn is_clear(move: Move, tree: EdgeTree, radius: WholeRadius) -> Bool {
   claim if result {
     every chord in move.chords() {
-      every edge in outline.edges { stays_apart(chord, edge, radius - 7) }
+      every edge in tree.edges { stays_apart(chord, edge, radius - 7) }
     }
   }
 
   claim if result and move.center is some(center) {
-    every edge in outline.edges {
+    every edge in tree.edges {
       arc_stays_apart(move.from, move.to, center, edge, radius - 9)
     }
   }
 
   chords = move.chords()
-  center = move.center else return chords.all(
-    chord => is_chord_clear(chord, outline, radius - tolerance + line_reserve)
-  )
+  center = move.center
+    else return chords.all(chord => is_chord_clear(chord, tree, radius - tolerance + line_reserve))
 
   gap = radius - tolerance + arc_reserve
   if not follows_arc(chords, move.from, move.to, center) { return false }
-  if not chords.all(chord => is_chord_clear(chord, outline, gap)) { return false }
+  if not chords.all(chord => is_chord_clear(chord, tree, gap)) { return false }
 
-  prove every edge in outline.edges {
+  prove every edge in tree.edges {
     arc_stays_apart(move.from, move.to, center, edge, radius - 9)
   } by {
     clear_chords_clear_the_arc(chords, move.from, move.to, center, edge, gap)
   }
 
   prove every chord in chords {
-    every edge in outline.edges { stays_apart(chord, edge, radius - 7) }
+    every edge in tree.edges { stays_apart(chord, edge, radius - 7) }
   } by {
     keeps_a_smaller_gap(chord, edge, gap, radius - 7)
   }
@@ -162,19 +161,19 @@ fn is_in_ring(chord: Segment, center: Point, inner: Coordinate, outer: Int) -> B
     and is_apart(chord, Segment { from: center, to: center }, inner)
 }
 
-// Whether a segment, which may be a single point, is at least `gap` from every edge.
-pub fn is_chord_clear(chord: Segment, outline: EdgeTree, gap: Coordinate) -> Bool {
+// Whether a segment, which may be a single point, is at least `gap` from every edge of a tree.
+pub fn is_chord_clear(chord: Segment, tree: EdgeTree, gap: Coordinate) -> Bool {
   claim if result {
-    every edge in outline.edges { stays_apart(chord, edge, gap) }
+    every edge in tree.edges { stays_apart(chord, edge, gap) }
   }
 
-  prove every edge in outline.edges {
+  prove every edge in tree.edges {
     if chord.bounds().is_beyond(edge.bounds(), gap) { stays_apart(chord, edge, gap) }
   } by {
     distant_bounds_stay_apart(chord, edge, gap)
   }
 
-  outline.near(chord.bounds(), gap).all(i => is_apart(chord, outline.edges[i], gap))
+  tree.near(chord.bounds(), gap).all(i => is_apart(chord, tree.edges[i], gap))
 }
 
 // The shortest way between two segments is at right angles to one of them, or joins two of their

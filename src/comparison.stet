@@ -138,7 +138,7 @@ pub fn Comparison.text(self) -> Text {
   ]
 
   var text =
-    "{grid.heading(@radius)}\n{unicode.format_table(rows, [:left, :right, :right, :right])}"
+    "{grid.first_line(@radius)}\n{unicode.format_table(rows, [:left, :right, :right, :right])}"
   for spike in @spikes { text.add("old: {spike.message()}\n") }
   for gouge in @gouges { text.add("old: {gouge.message(@radius)}\n") }
   if @new_path is :refused(refusals) {

@@ -59,8 +59,8 @@ fn Brim.of(wall: Wall, sides: Sides) -> Brim {
 // How far the cutter can go in a direction before it meets this side's line, if that leans as far
 // back as it may.
 fn Brim.run_from(self, center: Vector, direction: Vector, radius: Radius) -> F64 {
-  heading = F64(@step) * (@tilt - @pitch.slope.to_radians())
-  along = vec2(heading.cos(), heading.sin())
+  radians = F64(@step) * (@tilt - @pitch.slope.to_radians())
+  along = vec2(radians.cos(), radians.sin())
   room = along.cross(center - @pitch.foot) - radius + width_rounding
   if direction.cross(along) > 0 { room / direction.cross(along) } else { F64.infinity() }
 }

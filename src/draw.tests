@@ -144,7 +144,7 @@ pub fn redrawn(corners: [Vector], edit rng: Rng) -> Text {
 // --- Slots ---
 
 // A quarter circle that's drawn as some number of edges. One edge makes a chamfer, and a size of 0
-// a sharp corner. It begins at the origin, heading along x, and bends toward y.
+// a sharp corner. It begins at the origin, going along x, and bends toward y.
 pub fn quarter(size: F64, edit rng: Rng) -> List<Vector> {
   edges = rng.choice([1, 2, 3, 4, 8, 16, 100]) else panic("there are counts")
   arc(vec2(0.0, 0.0), 1, 0, pi / 2, edges).map(corner => vec2(corner.y, 1 - corner.x) * size)

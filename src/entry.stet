@@ -30,13 +30,13 @@ pub fn find(lap: Path, outline: Outline, radius: Radius, lead: Lead) -> Point {
   if is_close(other, outline.tree, radius) { usual } else { other }
 }
 
-pub fn is_close(entry: Point, walls: EdgeTree, radius: Radius) -> Bool {
-  claim result or every edge in walls.edges {
+pub fn is_close(entry: Point, tree: EdgeTree, radius: Radius) -> Bool {
+  claim result or every edge in tree.edges {
     stays_apart(Segment { from: entry, to: entry }, edge, whole_steps(radius) + 997)
   }
 
   spot = Segment { from: entry, to: entry }
-  not clearance.is_chord_clear(spot, walls, whole_steps(radius) + least_gap)
+  not clearance.is_chord_clear(spot, tree, whole_steps(radius) + least_gap)
 }
 
 // The entry on the way to a hole's middle, and never past it. It's `start` if there's no room.
@@ -74,15 +74,15 @@ fn corner_bisector(lap: Path) -> Vector? {
   start = lap.moves[0].from.vector()
   first = try lap.moves.first_where(move => (move.to.vector() - start).length() > tolerance)
   last = try lap.moves.last_where(move => (move.from.vector() - start).length() > tolerance)
-  leaving = try heading_at(start, first, first.to.vector() - start)
-  arriving = try heading_at(start, last, start - last.from.vector())
+  leaving = try direction_at(start, first, first.to.vector() - start)
+  arriving = try direction_at(start, last, start - last.from.vector())
 
   // Both terms halve it. The first vanishes if there's no corner, and the second at a U-turn.
   (leaving - arriving + (leaving + arriving).perpendicular()).normalize()
 }
 
 // Which way the cutter is going at a place on a move, which is along `chord` if that's straight.
-fn heading_at(place: Vector, move: Move, chord: Vector) -> Vector? {
+fn direction_at(place: Vector, move: Move, chord: Vector) -> Vector? {
   center = move.center else return chord.normalize()
   (center.vector() - place).perpendicular().normalize()
 }

@@ -214,7 +214,7 @@ fn halving_degrees(departures: [path.Departure]) -> F64 {
   way.y.atan2(way.x).to_degrees().round_to(2)
 }
 
-test "a lap's corner is halved between its moves' headings at the start" {
+test "a lap's corner is halved between its moves' directions at the start" {
   departures = [(0, 0), (1_000, 0), (1_000, 1_000)].map(((x, y)) => path.Departure {
     from: Point { x, y },
     center: none,
@@ -247,7 +247,7 @@ test "a hole's entry only changes if it's close, and then just as the model says
     if usual_gap > 1_010 { expect chosen == usual }
     if chosen != usual { expect model.distance_to(hole, chosen) - radius > 990 }
 
-    // The model can't tell the heading of a move that's only a few steps long.
+    // The model can't tell the direction of a move that's only a few steps long.
     ends = [lap.moves[0], lap.moves[lap.moves.size - 1]]
     if usual_gap > 990 or ends.any(move => move.to.minus(move.from).vector().length() < 100) {
       continue

@@ -101,8 +101,8 @@ fn Bank.floor_below(self, side: Int, wall: Int) -> Int? {
 fn Bank.is_low(self, foot: Foot, radius: Radius) -> Bool {
   wall = @pitch(foot.wall)
   rise = wall.foot - @pitch(foot.floor).top
-  heading = (-F64(@step) * foot.upright).to_radians()
-  along = vec2(heading.cos(), heading.sin())
+  radians = (-F64(@step) * foot.upright).to_radians()
+  along = vec2(radians.cos(), radians.sin())
 
   // Rounding can tilt a short wall, and can move a gentle corner along it.
   doubt = width_rounding

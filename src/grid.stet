@@ -41,7 +41,7 @@ pub fn whole_steps(radius: Radius) -> WholeRadius {
 }
 
 // The first line of each report, which states the tolerance.
-pub fn heading(radius: Radius) -> Text {
+pub fn first_line(radius: Radius) -> Text {
   in_mm = (radius / steps_per_mm).round_to(10).without_exponent()
   "# radius {in_mm} mm, tolerance {mm(F64(tolerance))} mm"
 }
@@ -67,6 +67,9 @@ pub fn Delta.dot(self, other: Delta) -> Int { @x * other.x + @y * other.y }
 
 // Positive if `other` points to the left of this one, and negative if it points to the right.
 pub fn Delta.cross(self, other: Delta) -> Int { @x * other.y - @y * other.x }
+
+// The angle from this direction to the other, counterclockwise. Its sign is exact.
+pub fn Delta.radians_to(self, other: Delta) -> F64 { F64(@cross(other)).atan2(F64(@dot(other))) }
 
 // Turned a quarter turn counterclockwise.
 pub fn Delta.left(self) -> Delta { Delta { x: -@y, y: @x } }

@@ -6,7 +6,7 @@ test mm {
   199_999_999.0 => "19999.9999"
 }
 
-test heading {
+test first_line {
   30_000.0 => "# radius 3 mm, tolerance 0.001 mm"
   23_812.5 => "# radius 2.38125 mm, tolerance 0.001 mm"
 }

@@ -80,14 +80,14 @@ fn Stroke.distance_to(self, edge: Segment) -> F64 {
 // The distance from the edge between a and b to the arc, leaving out the arc's ends.
 fn Stroke.distance_from_arc(self, center: Vector, a: Vector, b: Vector) -> F64 {
   radius = (@from - center).length()
-  heading = (b - a) / (b - a).length()
-  foot = a + heading * (center - a).dot(heading)
+  direction = (b - a) / (b - a).length()
+  foot = a + direction * (center - a).dot(direction)
 
   // The nearest point is an end of the edge, the foot of the perpendicular from the center, or a
   // crossing of the circle.
   half_chord = max(radius * radius - (foot - center).length_squared(), 0.0).sqrt()
   var least = F64.infinity()
-  for on_line in [a, b, foot, foot - heading * half_chord, foot + heading * half_chord] {
+  for on_line in [a, b, foot, foot - direction * half_chord, foot + direction * half_chord] {
     place = nearest_between(on_line, a, b)
     if @swing(center, place) <= @swing(center, @to) {
       least = min(least, ((place - center).length() - radius).abs())

@@ -209,10 +209,7 @@ pub fn Outline.is_outside_corner(self, i: Int) -> Bool {
 }
 
 // The angle that the outline turns by, in radians. It's positive at an inside corner.
-pub fn Outline.turn(self, i: Int) -> F64 {
-  (before, after) = (@edge(i - 1).delta(), @edge(i).delta())
-  F64(before.cross(after)).atan2(F64(before.dot(after)))
-}
+pub fn Outline.turn(self, i: Int) -> F64 { @edge(i - 1).delta().radians_to(@edge(i).delta()) }
 
 // The lines in the file of an edge's two ends, the earlier first.
 pub fn Outline.edge_lines(self, i: Int) -> (Int, Int) {

@@ -1,5 +1,5 @@
 // Decides whether a part can be cut, and if so gives the path.
-import ./circuit { laps, starts_inside, starts_outside }
+import ./circuit { starts_inside, starts_outside, winding_number }
 import ./clearance { arc_stays_apart, stays_apart }
 import ./entry { Lead }
 import ./grid { Radius, Segment, WholeRadius, whole_steps }
@@ -95,7 +95,8 @@ pub fn Plan.around(workpiece: Workpiece, radius: Radius, lead: Lead = 0) -> Plan
     }
   }
 
-  // The chords, which `laps` follows, keep clear too, and run without a break along each move.
+  // The chords, which `winding_number` follows, keep clear too, and run without a break along each
+  // move.
   claim if succeeds {
     every cut in result.cuts {
       every move in cut.path.moves {
@@ -113,7 +114,7 @@ pub fn Plan.around(workpiece: Workpiece, radius: Radius, lead: Lead = 0) -> Plan
         starts_inside(result.cuts[i].path, outline)
       } else {
         starts_outside(result.cuts[i].path, outline.corners)
-          and laps(result.cuts[i].path, outline.corners[0].point) == 1
+          and winding_number(result.cuts[i].path, outline.corners[0].point) == 1
       }
     }
   }
@@ -225,7 +226,7 @@ pub fn Plan.lift_after(self, lap: Size) -> Segment? {
 
 // A line for each move, below comments that say what the path promises.
 pub fn Plan.text(self) -> Text {
-  var text = "{grid.heading(@radius)}\n"
+  var text = "{grid.first_line(@radius)}\n"
   for i, cut in @cuts {
     if cut.hole is some(line) {
       text.add("# hole at line {line}\n")

@@ -149,7 +149,7 @@ fn Roller.edge_meets_edge(self, i: Int, j: Int) -> F64? {
   if turn <= 0 { return none }
 
   sine = F64(turn) / (@edge_length(i) * @edge_length(j))
-  one_less_cosine = (@heading(i) - @heading(j)).length_squared() / 2
+  one_less_cosine = (@direction(i) - @direction(j)).length_squared() / 2
   (@height(i, j) - @radius * one_less_cosine) / sine
 }
 
@@ -157,7 +157,7 @@ fn Roller.edge_meets_corner(self, i: Int, j: Int) -> F64? {
   height = @height(j, i)
   if not (0 < height < 2 * @radius) { return none }
 
-  (@point(j) - @point(i)).dot(@heading(i)) - (height * (2 * @radius - height)).sqrt()
+  (@point(j) - @point(i)).dot(@direction(i)) - (height * (2 * @radius - height)).sqrt()
 }
 
 fn Roller.corner_meets_edge(self, i: Int, j: Int) -> F64? {
@@ -165,7 +165,7 @@ fn Roller.corner_meets_edge(self, i: Int, j: Int) -> F64? {
   if not (0 < height < 2 * @radius) { return none }
 
   angle = 2 * (height / (2 * @radius)).sqrt().asin()
-  @along_corner(i, turned(@heading(j).perpendicular(), -angle))
+  @along_corner(i, turned(@direction(j).perpendicular(), -angle))
 }
 
 fn Roller.corner_meets_corner(self, i: Int, j: Int) -> F64? {
@@ -181,7 +181,8 @@ fn turned(vector: Vector, angle: F64) -> Vector { vector.rotate(vec2(angle.cos()
 fn Roller.point(self, corner: Int) -> Vector { @outline.corner(corner).point.vector() }
 fn Roller.edge_length(self, edge: Int) -> F64 { @outline.edge(edge).delta().vector().length() }
 
-fn Roller.heading(self, edge: Int) -> Vector {
+// The unit vector along an edge.
+fn Roller.direction(self, edge: Int) -> Vector {
   @outline.edge(edge).delta().vector() / @edge_length(edge)
 }
 
@@ -199,22 +200,25 @@ fn Roller.length(self, piece: Int) -> F64 {
 // taken from the middle of the swing, which keeps both ends far from where it wraps around.
 fn Roller.along_corner(self, corner: Int, direction: Vector) -> F64 {
   half = -@outline.turn(corner) / 2
-  middle = turned(@heading(corner - 1).perpendicular(), -half)
+  middle = turned(@direction(corner - 1).perpendicular(), -half)
   (half + direction.cross(middle).atan2(direction.dot(middle))) * @radius
 }
 
 fn Roller.place_on(self, piece: Int, center: Vector) -> Place {
   (i, offset) = (piece / 2, center - @point(piece / 2))
-  along = if is_edge(piece) { offset.dot(@heading(i)) } else { @along_corner(i, offset) }
+  along = if is_edge(piece) { offset.dot(@direction(i)) } else { @along_corner(i, offset) }
   Place { piece, along }
 }
 
 fn Roller.contact(self, place: Place) -> Contact {
   i = place.piece / 2
   if is_edge(place.piece) {
-    Contact { point: @point(i) + @heading(i) * place.along, normal: @heading(i).perpendicular() }
+    Contact {
+      point: @point(i) + @direction(i) * place.along,
+      normal: @direction(i).perpendicular(),
+    }
   } else {
-    normal = turned(@heading(i - 1).perpendicular(), -place.along / @radius)
+    normal = turned(@direction(i - 1).perpendicular(), -place.along / @radius)
     Contact { point: @point(i), normal }
   }
 }

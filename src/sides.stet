@@ -46,11 +46,11 @@ pub fn Sides.of(outline: Outline) -> Sides {
     // Going by way of the edges keeps the sign of a turn that's almost a half circle.
     heading = if previous is some(before) {
       before.heading
-        + degrees_between(before.segment.delta(), outline.edge(first - 1).delta())
+        + before.segment.delta().radians_to(outline.edge(first - 1).delta()).to_degrees()
         + outline.turn(first).to_degrees()
-        + degrees_between(outline.edge(first).delta(), segment.delta())
+        + outline.edge(first).delta().radians_to(segment.delta()).to_degrees()
     } else {
-      degrees_between(Delta { x: 1, y: 0 }, segment.delta())
+      Delta { x: 1, y: 0 }.radians_to(segment.delta()).to_degrees()
     }
 
     // Short sides go with the one before, but only near its end, or a jagged wall could vanish.
@@ -130,8 +130,4 @@ fn is_straight(outline: Outline, first: Int, end: Int) -> Bool {
 
 fn across(outline: Outline, first: Int, end: Int) -> Segment {
   Segment { from: outline.corner(first).point, to: outline.corner(end).point }
-}
-
-fn degrees_between(from: Delta, to: Delta) -> F64 {
-  F64(from.cross(to)).atan2(F64(from.dot(to))).to_degrees()
 }

@@ -29,7 +29,7 @@ pub fn report(radius: Radius, seeds: Int) -> Text {
   }
 
   count = rows.size - 1
-  "{grid.heading(radius)}\n"
+  "{grid.first_line(radius)}\n"
     + unicode.format_table(rows, [:left, :right, :right, :right, :right, :right, :right, :right])
     + "Of {count} outlines, the old path shot outward on {spiked} and cut into {gouged}.\n"
     + "The new path was accepted for {count - refused} and refused for {refused}.\n"
