@@ -21,14 +21,14 @@ pub fn starts_inside(path: Path, hole: Outline) -> Bool {
 // just once. A path that never touches an edge can't go around one corner without going around them
 // all.
 pub fn is_circuit(path: Path, outline: Outline) -> Bool {
-  claim if outline.hole is not none { result == starts_inside(path, outline) }
-  claim if outline.hole is none {
+  claim if outline.is_hole() { result == starts_inside(path, outline) }
+  claim if not outline.is_hole() {
     result
       == (starts_outside(path, outline.corners)
         and winding_number(path, outline.corners[0].point) == 1)
   }
 
-  if outline.hole is not none { return starts_inside(path, outline) }
+  if outline.is_hole() { return starts_inside(path, outline) }
 
   outline.corners.all(corner => path.moves[0].from.x < corner.point.x)
     and winding_number(path, outline.corners[0].point) == 1

@@ -21,7 +21,7 @@ pub fn find(lap: Path, outline: Outline, radius: Radius, lead: Lead) -> Point {
 
   start = lap.moves[0].from
   if lead == 0 { return start }
-  if outline.hole is none { return Point.nearest(start.vector() - vec2(lead, 0.0)) }
+  if not outline.is_hole() { return Point.nearest(start.vector() - vec2(lead, 0.0)) }
 
   usual = toward_middle(start, outline, radius, lead)
   if not is_close(usual, outline.tree, radius) { return usual }

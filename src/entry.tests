@@ -127,10 +127,10 @@ test "an entry is where the model puts it, unless the part is in the way" (seed:
     expect model.approach_to_part(part_of, chosen, start.vector()) >= radius - 10
 
     wanted = model.entry(start.vector(), outline, lead)
-    found = if outline.hole is none {
-      chosen
-    } else {
+    found = if outline.is_hole() {
       toward_middle(start, outline, radius, lead).vector()
+    } else {
+      chosen
     }
 
     expect model.approach_to_part(part_of, found, start.vector()) >= radius - 10

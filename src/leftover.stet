@@ -42,7 +42,7 @@ pub fn find_all(wedges: [Wedge], outline: Outline, radius: Radius) -> List<Lefto
 
   // A hole's lap may begin in the middle of a shallow slot. So this goes around a hole twice, and
   // keeps what ends on the second lap.
-  lap_count = if outline.hole is none { 1 } else { 2 }
+  lap_count = if outline.is_hole() { 2 } else { 1 }
   var recesses = List<Recess>(), first_kept = 0
   for lap in 0..lap_count {
     first_kept = recesses.size
@@ -65,5 +65,5 @@ pub fn find_all(wedges: [Wedge], outline: Outline, radius: Radius) -> List<Lefto
 
   leftovers =
     recesses[first_kept..].map(recess => recess.leftover).filter(each => each.depth > tolerance)
-  if outline.hole is none { leftovers } else { leftovers.sorted_by(each => each.deepest.line) }
+  if outline.is_hole() { leftovers.sorted_by(each => each.deepest.line) } else { leftovers }
 }

@@ -32,9 +32,7 @@ pub fn is_inside(outline: Outline, place: Vector) -> Bool {
 
 // How near a straight move comes to a part. It's 0 in the metal.
 pub fn approach_to_part(workpiece: Workpiece, from: Vector, to: Vector) -> F64 {
-  if workpiece.outlines.all(outline => is_inside(outline, from) == (outline.hole is none)) {
-    return 0
-  }
+  if workpiece.outlines.all(outline => is_inside(outline, from) != outline.is_hole()) { return 0 }
 
   workpiece.outlines.map(outline => approach_to_edges(outline, from, to)).min()
     else panic("a part has an outline")
@@ -101,7 +99,7 @@ pub fn is_right_inside(path: Path, hole: Outline, radius: F64) -> Bool {
 
 // Where a lead would have the cutter go down, before that's rounded, if nothing were in its way.
 pub fn entry(start: Vector, outline: Outline, lead: F64) -> Vector {
-  if outline.hole is none { return vec2(start.x - lead, start.y) }
+  if not outline.is_hole() { return vec2(start.x - lead, start.y) }
 
   xs = outline.corners.map(corner => corner.point.x).sorted()
   ys = outline.corners.map(corner => corner.point.y).sorted()

@@ -16,7 +16,7 @@ pub fn Corner.label(self) -> Text { "line {@line} {@point.label()}" }
 pub type Outline {
   pub readonly corners: List<Corner>,
   pub readonly tree: EdgeTree,
-  pub readonly hole: Int?,  // The line that a hole is known by. It's none for a part's outside.
+  pub readonly hole_line: Int?,  // The line that a hole is known by. The outside has none.
 }
   // The tree has every edge, including the one that closes the outline, and no others.
   claim @tree.edges.size == @corners.size > 0
@@ -33,9 +33,9 @@ pub type BadOutline =
   | out_of_range(line: Int)
   | too_few_corners
   | touches_itself(edge: (Int, Int), other: (Int, Int))  // Each edge is the lines of its ends.
-  | hole_too_few_corners(hole: Int)
-  | hole_outside(hole: Int)
-  | hole_in_hole(hole: Int, outer: Int)
+  | hole_too_few_corners(line: Int)
+  | hole_outside(line: Int)
+  | hole_in_hole(line: Int, outer_line: Int)
 
 pub fn BadOutline.message(self) -> Text {
   match self {
@@ -44,25 +44,26 @@ pub fn BadOutline.message(self) -> Text {
     :too_few_corners => "an outline needs at least three different corners"
     :touches_itself((a, b), (c, d)) =>
       "the edge between lines {a} and {b} touches the edge between lines {c} and {d}"
-    :hole_too_few_corners(hole) => "the hole at line {hole} needs at least three different corners"
-    :hole_outside(hole) => "the hole at line {hole} is not inside the part"
-    :hole_in_hole(hole, outer) => "the hole at line {hole} is inside the hole at line {outer}"
+    :hole_too_few_corners(line) => "the hole at line {line} needs at least three different corners"
+    :hole_outside(line) => "the hole at line {line} is not inside the part"
+    :hole_in_hole(line, outer_line) =>
+      "the hole at line {line} is inside the hole at line {outer_line}"
   }
 }
 
 // What a file lists for one outline: at least three corners, none of which repeats the one before.
-pub type Listing { hole: Int?, corners: List<Corner> }
+pub type Listing { hole_line: Int?, corners: List<Corner> }
 
 // Reads a corner from each line, as x and y in millimeters, or else the word that begins a hole.
 // A # begins a comment. A line ends with LF, CR or CR LF.
 pub fn listings(text: Str) -> List<Listing> {
-  var listed: List<Listing> = [Listing { hole: none, corners: [] }]
+  var listed: List<Listing> = [Listing { hole_line: none, corners: [] }]
   for index, whole_line in text.replace("\r\n", "\n").replace("\r", "\n").lines() {
     line = index + 1
     words = whole_line.cut('#').0.words().list()
     if words.is_empty() { continue }
     if words is ["hole"] {
-      listed.push(Listing { hole: line, corners: [] })
+      listed.push(Listing { hole_line: line, corners: [] })
       continue
     }
 
@@ -91,7 +92,7 @@ fn Listing.drop_repeats(edit self) {
     _ = @corners.pop()
   }
 
-  if @hole is some(line) {
+  if @hole_line is some(line) {
     points = @corners.map(corner => corner.point)
     if points.all(point => points.first_items(2).has(point)) {
       fail BadOutline.hole_too_few_corners(line)
@@ -103,24 +104,24 @@ fn Listing.drop_repeats(edit self) {
 
 // The corners may be listed either way round.
 pub fn Outline.of(listing: Listing) -> Outline {
-  outline = Outline.joining(clockwise_from_left(turning_corners(listing.corners)), hole: none)
+  outline = Outline.joining(clockwise_from_left(turning_corners(listing.corners)), hole_line: none)
   outline.fail_if_touching()
-  if listing.hole is some(line) { outline.as_hole(line) } else { outline }
+  if listing.hole_line is some(line) { outline.as_hole(line) } else { outline }
 }
 
 // The hole that has the same shape as this part.
 pub fn Outline.as_hole(self, line: Int) -> Outline {
-  require @hole is none
+  require not @is_hole()
 
-  Outline.joining(List.filled_by(@size(), i => @corner(-i)), hole: line)
+  Outline.joining(List.filled_by(@size(), i => @corner(-i)), hole_line: line)
 }
 
-fn Outline.joining(take corners: List<Corner>, hole: Int?) -> Outline {
+fn Outline.joining(take corners: List<Corner>, hole_line: Int?) -> Outline {
   edges = List.filled_by(corners.size, i => {
     Segment { from: corners[i].point, to: corners[(i + 1) % corners.size].point }
   })
 
-  Outline { corners, tree: EdgeTree(edges), hole }
+  Outline { corners, tree: EdgeTree(edges), hole_line }
 }
 
 // Leaves out the points where the outline goes straight on.
@@ -163,6 +164,8 @@ fn Outline.fail_if_touching(self) {
   }
 }
 
+pub fn Outline.is_hole(self) -> Bool { @hole_line is not none }
+
 pub fn Outline.size(self) -> Int { @corners.size }
 
 // These count round and round, so corner -1 is the last.
@@ -172,7 +175,7 @@ pub fn Outline.edge(self, i: Int) -> Segment { @tree.edges[i.floor_mod(@size())]
 // Whether a place is on the metal's side of this outline.
 pub fn Outline.has_metal_at(self, place: Vector) -> Bool {
   is_inside = @goes_around(place, edge => edge.delta().vector().cross(place - edge.from.vector()))
-  is_inside == (@hole is none)
+  is_inside != @is_hole()
 }
 
 // Whether a point of the grid is inside this outline. It's exact, however close that is to an edge.

@@ -14,7 +14,7 @@ pub type Plan { radius: Radius, pub readonly cuts: List<Cut> }
 
 // The lap for one outline.
 pub type Cut {
-  pub readonly hole: Int?,
+  pub readonly hole_line: Int?,
   pub readonly path: Path,
   pub readonly inside_corners: List<Leftover>,
   pub readonly warns_of_entry: Bool,  // There's a lead, and yet the cutter goes down close.
@@ -22,7 +22,7 @@ pub type Cut {
   // A narrow feature is never passed off as an inside corner.
   claim every corner in @inside_corners { corner.kind is :inside_corner }
 
-pub type Refusal = too_small(hole: Int) | feature(hole: Int?, Leftover)
+pub type Refusal = too_small(hole_line: Int) | feature(hole_line: Int?, Leftover)
 
 pub data TooNarrow { refusals: List<Refusal> } where refusals.size > 0
 
@@ -66,7 +66,7 @@ pub fn Plan.around(workpiece: Workpiece, radius: Radius, lead: Lead = 0) -> Plan
   // Each outline has its lap, in order.
   claim if succeeds {
     result.cuts.size == workpiece.outlines.size
-      and every i, outline in workpiece.outlines { result.cuts[i].hole == outline.hole }
+      and every i, outline in workpiece.outlines { result.cuts[i].hole_line == outline.hole_line }
   }
 
   // Each lap is the one that's rolled along its outline, with nothing added but a lead.
@@ -110,7 +110,7 @@ pub fn Plan.around(workpiece: Workpiece, radius: Radius, lead: Lead = 0) -> Plan
   // A hole's lap is inside it. The outside's is outside the part, and goes once around it.
   claim if succeeds {
     every i, outline in workpiece.outlines {
-      if outline.hole is not none {
+      if outline.is_hole() {
         starts_inside(result.cuts[i].path, outline)
       } else {
         starts_outside(result.cuts[i].path, outline.corners)
@@ -122,7 +122,7 @@ pub fn Plan.around(workpiece: Workpiece, radius: Radius, lead: Lead = 0) -> Plan
   var cuts = List<Cut>(), refusals = List<Refusal>()
   for at, outline in workpiece.outlines {
     invariant if refusals.is_empty() {
-      cuts.size == at and every i in 0..at { cuts[i].hole == workpiece.outlines[i].hole }
+      cuts.size == at and every i in 0..at { cuts[i].hole_line == workpiece.outlines[i].hole_line }
     }
 
     invariant if refusals.is_empty() {
@@ -181,7 +181,7 @@ fn check_clearance(path: Path, workpiece: Workpiece, radius: WholeRadius) {
 }
 
 fn Cut.along(outline: Outline, workpiece: Workpiece, radius: Radius, lead: Lead) -> Cut {
-  claim if succeeds { result.hole == outline.hole }
+  claim if succeeds { result.hole_line == outline.hole_line }
   claim if succeeds { is_lap(result.path, rolling.roll(outline, radius), lead) }
   claim if succeeds and lead > 0 {
     result.warns_of_entry or every other in workpiece.outlines {
@@ -190,19 +190,21 @@ fn Cut.along(outline: Outline, workpiece: Workpiece, radius: Radius, lead: Lead)
   }
 
   lap = rolling.roll(outline, radius) else {
-    hole = outline.hole else panic("there's always room outside a part")
-    fail TooNarrow { refusals: [:too_small(hole)] }
+    line = outline.hole_line else panic("there's always room outside a part")
+    fail TooNarrow { refusals: [:too_small(line)] }
   }
 
   leftovers = leftover.find_all(lap.wedges, outline, radius)
   features = leftovers.filter(each => each.is_too_narrow())
   if not features.is_empty() {
-    fail TooNarrow { refusals: features.map(feature => Refusal.feature(outline.hole, feature)) }
+    fail TooNarrow {
+      refusals: features.map(feature => Refusal.feature(outline.hole_line, feature)),
+    }
   }
 
   way_in = entry.find(lap.path, outline, radius, lead)
   Cut {
-    hole: outline.hole,
+    hole_line: outline.hole_line,
     path: lap.path.entered_at(way_in),
     inside_corners: leftovers,
     warns_of_entry: lead > 0 and entry.is_close(way_in, workpiece.tree, radius),
@@ -228,7 +230,7 @@ pub fn Plan.lift_after(self, lap: Size) -> Segment? {
 pub fn Plan.text(self) -> Text {
   var text = "{grid.first_line(@radius)}\n"
   for i, cut in @cuts {
-    if cut.hole is some(line) {
+    if cut.hole_line is some(line) {
       text.add("# hole at line {line}\n")
     } else if @cuts.size > 1 {
       text.add("# outside\n")
@@ -245,8 +247,8 @@ pub fn Plan.text(self) -> Text {
 
 pub fn Refusal.message(self) -> Text {
   match self {
-    :too_small(hole) => "the hole at line {hole} is too small for the cutter"
-    :feature(some(hole), feature) => "in the hole at line {hole}, {feature.message()}"
+    :too_small(line) => "the hole at line {line} is too small for the cutter"
+    :feature(some(line), feature) => "in the hole at line {line}, {feature.message()}"
     :feature(none, feature) => feature.message()
   }
 }

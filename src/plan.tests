@@ -83,10 +83,10 @@ test "each hole of an accepted part has its own right lap, and lifts join them" 
   plan = Plan.around(workpiece, radius) catch _ { return }
   for i, outline in workpiece.outlines {
     path = plan.cuts[i].path
-    if outline.hole is none {
-      expect model.is_right(path, outline, radius)
-    } else {
+    if outline.is_hole() {
       expect model.is_right_inside(path, outline, radius)
+    } else {
+      expect model.is_right(path, outline, radius)
     }
   }
 

@@ -87,7 +87,7 @@ fn is_round_end(missed: Missed, radius: Radius) -> Bool {
 
 // However its walls are shaped, a neck mustn't leave another room of a hole uncut.
 fn is_neck(wedge: Wedge, outline: Outline, radius: Radius) -> Bool {
-  outline.hole is not none and wedge.hides_room(outline, radius)
+  outline.is_hole() and wedge.hides_room(outline, radius)
 }
 
 // This is none for a wedge that's made by rounding alone, on a straight side or an outward curve.

@@ -52,7 +52,7 @@ pub fn roll(outline: Outline, radius: Radius) -> Lap? {
 
   // A hole's lap has no move that ends at `start`, which is just where some room was found.
   var place = start, wedges = List<Wedge>(), departures = List<Departure>()
-  if outline.hole is none { departures.push(roller.departure(start, start)) }
+  if not outline.is_hole() { departures.push(roller.departure(start, start)) }
   while place.piece < start.piece + 2 * outline.size() {
     (leaving, arriving) = roller.advance(place, start)
     departures.push(roller.departure(leaving, arriving))
@@ -60,7 +60,7 @@ pub fn roll(outline: Outline, radius: Radius) -> Lap? {
     place = arriving
   }
 
-  kept: List<Departure> = if outline.hole is none {
+  kept: List<Departure> = if not outline.is_hole() {
     tidied(departures)
   } else if resting_place(wedges, outline, radius) is some(from) {
     [Departure { from, center: none }]
@@ -72,7 +72,7 @@ pub fn roll(outline: Outline, radius: Radius) -> Lap? {
 }
 
 fn Roller.start(self) -> Place? {
-  if @outline.hole is not none { return @find_room(0, 2 * @outline.size()) }
+  if @outline.is_hole() { return @find_room(0, 2 * @outline.size()) }
 
   Place { piece: 0, along: @along_corner(0, vec2(-1.0, 0.0)) }
 }

@@ -66,7 +66,7 @@ pub fn Sides.of(outline: Outline) -> Sides {
     first = end
   }
 
-  Sides { list, edge_count: outline.size(), is_of_a_hole: outline.hole is not none }
+  Sides { list, edge_count: outline.size(), is_of_a_hole: outline.is_hole() }
 }
 
 // These count round and round, as an outline's edges do.

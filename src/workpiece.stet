@@ -22,7 +22,7 @@ pub fn Workpiece.parse(text: Str) -> Workpiece {
 
 // Takes the outlines in the order of the file.
 pub fn Workpiece.of(take outlines: List<Outline>) -> Workpiece {
-  if outlines[0].hole is none { outlines.push(outlines.remove(0)) }
+  if not outlines[0].is_hole() { outlines.push(outlines.remove(0)) }
 
   workpiece = Workpiece.indexing(outlines)
   if workpiece.has_holes() {
@@ -55,10 +55,10 @@ fn Workpiece.indexing(take outlines: List<Outline>) -> Workpiece {
   Workpiece { outlines, tree: EdgeTree(edges), edge_lines, outline_bounds: BoundsTree(rectangles) }
 }
 
-pub fn Workpiece.has_holes(self) -> Bool { @outlines[0].hole is not none }
+pub fn Workpiece.has_holes(self) -> Bool { @outlines[0].is_hole() }
 
 fn Workpiece.outside(self) -> read Outline? {
-  if @outlines[@outlines.size - 1].hole is none { @outlines[@outlines.size - 1] } else { none }
+  if @outlines[@outlines.size - 1].is_hole() { none } else { @outlines[@outlines.size - 1] }
 }
 
 pub fn Workpiece.has_metal_at(self, place: Vector) -> Bool {
@@ -73,14 +73,14 @@ pub fn Workpiece.has_metal_at(self, place: Vector) -> Bool {
 
 // The positions, in order, of the holes whose rectangles hold the point.
 fn Workpiece.holes_near(self, point: Point) -> List<Size> {
-  @outline_bounds.holding(point).filter(i => @outlines[i].hole is not none).sorted()
+  @outline_bounds.holding(point).filter(i => @outlines[i].is_hole()).sorted()
 }
 
 // Names the first outline in the file that touches a later one.
 fn Workpiece.fail_if_outlines_touch(self) {
   if @outside() is some(outside) { @fail_if_a_later_one_touches(outside) }
-  for hole in @outlines {
-    if hole.hole is not none { @fail_if_a_later_one_touches(hole) }
+  for outline in @outlines {
+    if outline.is_hole() { @fail_if_a_later_one_touches(outline) }
   }
 }
 
@@ -98,16 +98,16 @@ fn Workpiece.fail_if_a_later_one_touches(self, earlier: Outline) {
 // No two outlines touch, so one corner of a hole tells where all of it is.
 fn Workpiece.fail_if_a_hole_is_astray(self) {
   for hole in @outlines {
-    line = hole.hole else continue
+    line = hole.hole_line else continue
     if @outside() is some(outside) and not outside.encloses(hole.corners[0].point) {
       fail BadOutline.hole_outside(line)
     }
   }
 
   for i, hole in @outlines {
-    (line, corner) = (hole.hole else continue, hole.corners[0].point)
+    (line, corner) = (hole.hole_line else continue, hole.corners[0].point)
     for j in @holes_near(corner) {
-      if j != i and @outlines[j].encloses(corner) and @outlines[j].hole is some(outer) {
+      if j != i and @outlines[j].encloses(corner) and @outlines[j].hole_line is some(outer) {
         fail BadOutline.hole_in_hole(line, outer)
       }
     }

@@ -10,12 +10,14 @@ fn complaint(lines: Str) -> Text {
 
 test "holes come in the file's order and run counterclockwise, and the outside is last" {
   found = draw.part("{draw.blank}, hole # clockwise, 40 1, 40 9, 49 1, ,  hole#, 1 1, 9 1, 1 9")
-  expect found.outlines.map(outline => (outline.hole, outline.corners.map(corner => corner.line)))
-    == [(5, [6, 8, 7]), (10, [11, 12, 13]), (none, [1, 2, 3, 4])]
+  expect found.outlines.map(
+    outline => (outline.hole_line, outline.corners.map(corner => corner.line))
+  ) == [(5, [6, 8, 7]), (10, [11, 12, 13]), (none, [1, 2, 3, 4])]
 }
 
 test "with no corners before the first hole, there's no outside" {
-  expect draw.part("# a sheet, hole, 1 1, 9 1, 1 9").outlines.map(outline => outline.hole) == [2]
+  expect draw.part("# a sheet, hole, 1 1, 9 1, 1 9").outlines.map(outline => outline.hole_line)
+    == [2]
 }
 
 test "only the word hole begins a hole" {
