@@ -8,11 +8,31 @@ import random
 from program import TOLERANCE, file_of, joined_moves, laps_in, run
 
 
+def around_origin(radius, angles):
+    return [complex(math.cos(angle), math.sin(angle)) * radius for angle in angles]
+
+
+def curved_slot(radius, other_radius, angles):
+    return around_origin(radius, angles) + around_origin(other_radius, reversed(angles))
+
+
+def round_grille():
+    """The file of 100 concentric slots, whose rectangles all lie inside each other."""
+    angles = [math.radians(10 + 340 * step / 300) for step in range(301)]
+    slots = (curved_slot(20 + 10 * i, 27 + 10 * i, angles) for i in range(100))
+    return "".join("hole\n" + file_of(slot, decimals=4) for slot in slots)
+
+
+def timed(*arguments, text):
+    """Also returns the seconds of processor time that the run took, which a busy machine spares."""
+    before = os.times().children_user
+    return run(*arguments, text=text), os.times().children_user - before
+
+
 def check_largest_lead():
     """A curved hole of 200,000 corners, whose lead is cut short by the metal in its middle."""
     angles = [math.tau * (0.05 + 0.9 * i / 100_000) for i in range(100_001)]
-    ring = [complex(math.cos(angle), math.sin(angle)) for angle in angles]
-    hole = [point * 1000 for point in ring] + [point * 950 for point in reversed(ring)]
+    hole = curved_slot(1000, 950, angles)
     result = run("path", "-", "--radius", 3, "--lead", 100, text="hole\n" + file_of(hole))
     assert result.returncode == 0, result.stderr
     assert abs(abs(joined_moves(result.stdout)[0][0]) - 975) <= TOLERANCE
@@ -33,21 +53,9 @@ def check_many_holes():
     assert result.stdout.splitlines()[3].split() == ["new", "3.000", "3.000", "360000.000"]
 
 
-def timed(*arguments, text):
-    """Also returns the seconds of processor time that the run took, which a busy machine spares."""
-    before = os.times().children_user
-    return run(*arguments, text=text), os.times().children_user - before
-
-
 def check_round_grille():
-    """100 concentric slots, whose rectangles all lie inside each other."""
-    grille = ""
-    for i in range(100):
-        grille += "hole\n"
-        for radius, steps in (20 + 10 * i, range(301)), (27 + 10 * i, range(300, -1, -1)):
-            for angle in (math.radians(10 + 340 * step / 300) for step in steps):
-                grille += f"{radius * math.cos(angle):.4f} {radius * math.sin(angle):.4f}\n"
-
+    """`compare` keeps up with `path`, though the outlines wind around each other."""
+    grille = round_grille()
     path, path_time = timed("path", "-", "--radius", 3, text=grille)
     compared, compare_time = timed("compare", "-", "--radius", 3, text=grille)
     assert (path.returncode, compared.returncode) == (0, 0)
@@ -65,7 +73,7 @@ def check_round_grille():
 def check_largest_outline():
     """A wheel of 200,000 corners that fills the table, with the largest cutter and a usual one."""
     angles = [math.tau * i / 200_000 for i in range(200_000)]
-    wheel = file_of(complex(math.cos(angle), math.sin(angle)) * 10_000 for angle in angles)
+    wheel = file_of(around_origin(10_000, angles))
     result = run("path", "-", "--radius", 1000, text=wheel)
     assert result.returncode == 0, result.stderr
     assert all(abs(abs(move[0]) - 11_000) <= TOLERANCE for move in joined_moves(result.stdout))
@@ -77,7 +85,7 @@ def check_largest_outline():
     assert result.returncode == 0, result.stderr
     assert all(abs(abs(move[0]) - 9_000) <= TOLERANCE for move in joined_moves(result.stdout))
 
-    small = file_of(complex(math.cos(angle), math.sin(angle)) * 999 for angle in angles)
+    small = file_of(around_origin(999, angles))
     result = run("path", "-", "--radius", 1000, text="hole\n" + small)
     assert result.stderr == "cutter: the hole at line 1 is too small for the cutter\n"
 

@@ -8,6 +8,8 @@ import random
 
 from program import TOLERANCE, file_of, joined_moves, laps_in, points_in, run
 
+HOLE_SHAPES = "bracket clover comb keyhole".split()  # In a hole, the others' points are slots.
+
 
 def place_along(move, share):
     if len(move) == 2:
@@ -23,20 +25,32 @@ def distance_to_edge(place, start, end):
     return abs(place - start - (end - start) * share)
 
 
-def laps(places, point):
+def distance_to_outlines(place, outlines):
+    return min(
+        distance_to_edge(place, corners[i - 1], corner)
+        for corners in outlines
+        for i, corner in enumerate(corners)
+    )
+
+
+def winding_number(places, point):
     """Returns how many times a closed line goes clockwise around a point."""
     turns = [(places[i - 1] - point) / (place - point) for i, place in enumerate(places)]
     return round(sum(math.atan2(turn.imag, turn.real) for turn in turns) / math.tau)
+
+
+def made_up(shape, seed):
+    """Returns the corners of one of the program's made-up outlines."""
+    lines = run("outline", shape, seed).stdout.splitlines()[1:]
+    return points_in(" ".join(lines).split())
 
 
 def check_made_up_outlines():
     accepted = 0
     for shape in "wedge star bracket claw clover comb keyhole".split():
         for seed, radius in enumerate([0.01, 0.79375, 3, 40]):
-            lines = run("outline", shape, seed).stdout.splitlines()[1:]
-
             # The scaling takes the corners off the program's grid.
-            corners = [point * 1.0000123 for point in points_in(" ".join(lines).split())]
+            corners = [point * 1.0000123 for point in made_up(shape, seed)]
             result = run("path", "-", "--radius", radius, text=file_of(corners))
             if result.returncode == 1:
                 assert result.stdout == "" and "is too narrow" in result.stderr
@@ -48,24 +62,19 @@ def check_made_up_outlines():
             moves = joined_moves(result.stdout)
             places = [place_along(move, quarter / 4) for move in moves for quarter in range(4)]
             for place in places:
-                distance = min(
-                    distance_to_edge(place, corners[i - 1], corner)
-                    for i, corner in enumerate(corners)
-                )
+                distance = distance_to_outlines(place, [corners])
                 assert abs(distance - radius) <= TOLERANCE, (shape, seed, place, distance)
-            assert all(laps(places, corner) == 1 for corner in corners), (shape, seed)
+            assert all(winding_number(places, corner) == 1 for corner in corners), (shape, seed)
     assert accepted >= 18
 
 
 def check_made_up_holes():
     """Three made-up holes in a plate, whose edges are within a hair of the first one."""
     accepted = 0
-    shapes = "bracket clover comb keyhole".split()  # In a hole, the others' points are slots.
     for seed, radius in enumerate([0.01, 0.79375, 1.5, 3] * 5):
         holes = []
-        for i, shape in enumerate(random.Random(seed).sample(shapes, 3)):
-            lines = run("outline", shape, seed).stdout.splitlines()[1:]
-            holes.append([point + 300 * i for point in points_in(" ".join(lines).split())])
+        for i, shape in enumerate(random.Random(seed).sample(HOLE_SHAPES, 3)):
+            holes.append([point + 300 * i for point in made_up(shape, seed)])
         left = min(corner.real for corner in holes[0]) - 0.0001
         plate = [complex(left, -200), complex(left, 200), 800 + 200j, 800 - 200j]
         text = "hole\n".join(map(file_of, [plate, *holes]))
@@ -82,13 +91,9 @@ def check_made_up_holes():
         assert [title for title, _ in cut] == titles
         for own, (_, moves) in zip([*holes, plate], cut):
             for place in (place_along(move, half / 2) for move in moves for half in range(2)):
-                distance = min(
-                    distance_to_edge(place, outline[i - 1], corner)
-                    for outline in [*holes, plate]
-                    for i, corner in enumerate(outline)
-                )
+                distance = distance_to_outlines(place, [*holes, plate])
                 assert abs(distance - radius) <= TOLERANCE, (seed, place, distance)
-                assert abs(laps(own, place)) == (own is not plate), (seed, place)
+                assert abs(winding_number(own, place)) == (own is not plate), (seed, place)
     assert accepted >= 12, accepted
 
 
@@ -96,9 +101,9 @@ def check_leads():
     """Made-up holes in a plate. Some have metal between the lap's start and their middle."""
     whole = shortened = 0
     plate = [-200 - 200j, -200 + 200j, 200 + 200j, 200 - 200j]
-    for shape in "bracket clover comb keyhole".split():
+    for shape in HOLE_SHAPES:
         for seed, (radius, lead) in enumerate([(0.01, 100), (0.79375, 2), (1.5, 30), (3, 100)] * 2):
-            hole = points_in(" ".join(run("outline", shape, seed).stdout.splitlines()[1:]).split())
+            hole = made_up(shape, seed)
             text = file_of(plate) + "hole\n" + file_of(hole)
             plain = run("path", "-", "--radius", radius, text=text)
             led = run("path", "-", "--radius", radius, "--lead", lead, text=text)
@@ -114,8 +119,8 @@ def check_leads():
 
             entry, start = inside[0][0], plain_inside[0][0]
             for place in (place_along([entry, start], step / 100) for step in range(100)):
-                gap = min(distance_to_edge(place, *edge) for edge in zip(hole[-1:] + hole, hole))
-                assert gap >= radius - TOLERANCE and laps(hole, place) != 0, (shape, seed)
+                assert distance_to_outlines(place, [hole]) >= radius - TOLERANCE, (shape, seed)
+                assert winding_number(hole, place) != 0, (shape, seed)
 
             xs, ys = [corner.real for corner in hole], [corner.imag for corner in hole]
             way = complex(min(xs) + max(xs), min(ys) + max(ys)) / 2 - start

@@ -10,8 +10,8 @@ def run(*arguments, text=""):
     return subprocess.run(command, input=text, capture_output=True, text=True, timeout=300)
 
 
-def file_of(corners):
-    return "".join(f"{corner.real:.9f} {corner.imag:.9f}\n" for corner in corners)
+def file_of(corners, decimals=9):
+    return "".join(f"{at.real:.{decimals}f} {at.imag:.{decimals}f}\n" for at in corners)
 
 
 def points_in(words):
