@@ -14,7 +14,7 @@ part misfit, recess, scratch, shallow_slot, wording
 import ./grid { Point, Radius, Vector, mm, tolerance, width_rounding }
 import ./outline { Corner, Outline }
 import ./rolling { Wedge }
-import ./sides { Side, Sides, angle_rounding, lip_bend }
+import ./sides { Sides, angle_rounding, lip_bend }
 import ./touch
 import ./wall { Above, Opening, Wall, above_feet, has_room, is_round_cutout, opening, slot_taper }
 

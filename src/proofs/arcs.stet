@@ -26,7 +26,7 @@ spec fn stands_in(chords: [Segment], from: Point, to: Point, center: Point) -> B
 }
 
 // Positive if the direction (x, y) is counterclockwise from the point, as seen from the center.
-spec fn cross_from(point: Point, center: Point, x: Int, y: Int) -> Int {
+spec fn skew(point: Point, center: Point, x: Int, y: Int) -> Int {
   cross(point.x - center.x, point.y - center.y, x, y)
 }
 
@@ -80,15 +80,13 @@ spec fn chord_toward(
   )
   require is_swept(from.minus(center), to.minus(center), x, y)
   claim 0 <= result < chords.size
-  claim cross_from(chords[result].from, center, x, y)
-    <= 0
-    <= cross_from(chords[result].to, center, x, y)
+  claim skew(chords[result].from, center, x, y) <= 0 <= skew(chords[result].to, center, x, y)
 
   half = chords.size / 2
   proof is_in_a_half(from.minus(center), chords[half].from.minus(center), to.minus(center), x, y)
-  if cross_from(from, center, x, y) <= 0 <= cross_from(to, center, x, y) {
+  if skew(from, center, x, y) <= 0 <= skew(to, center, x, y) {
     chord_between(chords, from, to, center, x, y, 0, chords.size - 1)
-  } else if cross_from(chords[half].from, center, x, y) <= 0 <= cross_from(to, center, x, y) {
+  } else if skew(chords[half].from, center, x, y) <= 0 <= skew(to, center, x, y) {
     chord_between(chords, from, to, center, x, y, half, chords.size - 1)
   } else {
     chord_between(chords, from, to, center, x, y, 0, half - 1)
@@ -106,16 +104,12 @@ spec fn chord_between(
   last: Int,
 ) -> Int {
   require is_chain(chords, from, to), 0 <= first <= last < chords.size
-  require cross_from(chords[first].from, center, x, y)
-    <= 0
-    <= cross_from(chords[last].to, center, x, y)
+  require skew(chords[first].from, center, x, y) <= 0 <= skew(chords[last].to, center, x, y)
   claim first <= result <= last
-  claim cross_from(chords[result].from, center, x, y)
-    <= 0
-    <= cross_from(chords[result].to, center, x, y)
+  claim skew(chords[result].from, center, x, y) <= 0 <= skew(chords[result].to, center, x, y)
   decreases last - first
 
-  if cross_from(chords[first].to, center, x, y) >= 0 { return first }
+  if skew(chords[first].to, center, x, y) >= 0 { return first }
   chord_between(chords, from, to, center, x, y, first + 1, last)
 }
 
@@ -138,9 +132,7 @@ proof fn point_is_clear(
 ) {
   require at.k > 0, 0 <= at.t <= at.k, gap >= stray, high > stray, low > 0
   require square(low * at.k) <= norm(at.x, at.y) <= square(high * at.k)
-  require cross_from(chord.from, center, at.x, at.y)
-    <= 0
-    <= cross_from(chord.to, center, at.x, at.y)
+  require skew(chord.from, center, at.x, at.y) <= 0 <= skew(chord.to, center, at.x, at.y)
   require runs_in_ring(chord, center, high - stray, low + stray), stays_apart(chord, edge, gap)
   claim is_pair_apart(center, edge, gap - stray, at)
 
