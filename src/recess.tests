@@ -144,6 +144,11 @@ test "a slot with a round end is cut if the cutter fits it, however it's drawn" 
   )
 }
 
+test "a coarse round end is cut though the cutter stops 0.5 mm short of it, between its sides" {
+  top = "26.98 20, 27.297 18.198, 28.932 16.826, 31.067 16.826, 32.702 18.198, 33.019 20"
+  expect plate_verdict(top) == "accepted"
+}
+
 // --- Necks ---
 
 test "a neck is a slot even if it's so slight that what's behind it looks like a round end" {

@@ -124,6 +124,11 @@ test "a groove is cut if the cutter goes straight from a tight slot's walls to t
   expect plate_verdict("20 20, 20 10, 20.5 10, 20.5 9, 25.5 9, 25.5 10, 26 10, 26 20") == "accepted"
 }
 
+test "a tall chamfer isn't taken for a wall, across from a low step that's clear of the real one" {
+  top = "27 20, 27 18.18, 29.6 15, 31.069 14.552, 33.1 15.073, 33.092 15.087, 50 15.087, 50 20"
+  expect plate_verdict(top) == "accepted"
+}
+
 test "an open slot is refused for a ledge that narrows it, though the cutter turns round in it" {
   expect plate_verdict("20 20, 20 10, 25.83 10, 25.83 10.75, 25.62 10.96, 26.1 10.96, 26.07 20")
     == "slot"
